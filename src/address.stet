@@ -1,0 +1,61 @@
+// A home's address as people write it, and how two spellings are known to be the same home.
+import text_search
+
+pub type Address = Text
+  where not it.is_blank() and it.char_count() <= 120, "Enter an address of up to 120 characters."
+
+pub type Neighborhood = Text
+  where not it.is_blank() and it.char_count() <= 60, "Enter a neighborhood of up to 60 characters."
+
+// Gives the same text for "12 North Elm Street" and "12 n. elm st". Slashes and hyphens are kept,
+// since 12 1/2 and 12-14 are house numbers.
+pub fn key(address: Str) -> Text { words(address).map(word => Text(shortened(word))).join(" ") }
+
+// Says whether an address has every word that was typed, either as it's spelled or shortened.
+pub fn matches(address: Str, typed: Str) -> Bool {
+  (spelled, short) = (text_search.fold(address), key(address))
+  words(typed).all(word => spelled.contains(word) or short.contains(shortened(word)))
+}
+
+// Puts a street's homes together, in the order of their numbers.
+pub fn walking_order(address: Str) -> (Text, Int, Text) {
+  whole = key(address)
+  (first_word, street) = whole.cut(' ')
+  digits = first_word.bytes[..first_word.bytes.skip(0, digit)]
+  number = digits.utf8()?.to_int() else return (copy whole, 0, whole)
+  (Text(street else ""), number, copy whole)
+}
+
+const digit = ascii_set("0123456789")
+
+fn words(text: Str) -> List<Text> {
+  var found = List<Text>(), word = ""
+  for letter in "{text_search.fold(text)} ".chars {
+    if not (letter.is_space() or letter is '.' | ',' | '#') {
+      word.push_char(letter)
+    } else if not word.is_empty() {
+      found.push(replace(edit word, ""))
+    }
+  }
+
+  found
+}
+
+fn shortened(word: Str) -> Str {
+  match word {
+    "north" => "n"
+    "south" => "s"
+    "east" => "e"
+    "west" => "w"
+    "avenue" | "av" => "ave"
+    "boulevard" => "blvd"
+    "court" => "ct"
+    "drive" => "dr"
+    "lane" => "ln"
+    "place" => "pl"
+    "road" => "rd"
+    "street" => "st"
+    "terrace" => "ter"
+    else => word
+  }
+}
