@@ -2,6 +2,8 @@ import server/access_test { Customer }
 import server/scenarios { anonymous }
 import server/two_worlds
 import ./account { joined, signed_in }
+import ./contractors { hired }
+import ./homes { add_home }
 import ./main { play }
 import ./people { invited }
 
@@ -20,15 +22,15 @@ test "each route keeps users apart" with scenarios {
 // The test above lets a `:shared` route send anything. This one plays a scene twice, changing only
 // a secret, and fails if any route then sends an outsider something different. Copy it for each
 // thing that your app hides, such as a private title or a bid.
-test "only staff can tell what a member's email address is" with scenarios {
+test "only officers can tell what a member's email address is" with scenarios {
   set_time_limit(5m)
   two_worlds.run(play, worlds => {
-    (admin, (bo, _)) = (signed_in("admin"), invited("bo"))
+    (admin, brook) = (signed_in("admin"), hired("Brook", "bo"))
     _ = worlds.secretly_either(
       owner: admin,
-      outsiders: [bo, anonymous()],
-      () => admin.post_call(Server.people.invite("Ann", "ann@example.com", :contractor)),
-      () => admin.post_call(Server.people.invite("Ann", "amy@example.com", :contractor)),
+      outsiders: [brook.client, anonymous()],
+      () => admin.post_call(Server.people.invite(:contractor, "Ann", "ann@example.com", none)),
+      () => admin.post_call(Server.people.invite(:contractor, "Ann", "amy@example.com", none)),
     )
   })
 }
@@ -36,21 +38,32 @@ test "only staff can tell what a member's email address is" with scenarios {
 // List what a lower role may use after `except`, so that a route that's added later is refused too.
 const only_for_admins = """
   /_calls/people/* except /_calls/people/list /_calls/people/invite /_calls/people/withdraw
-  /_calls/people/set_disabled
+  /_calls/people/set_disabled /_calls/people/set_contractor
   """
 
-// This is called for each of two users, on one server. If the test can't make an export work, it
-// prints a line to add here, and a release waits for that.
+// Someone who is waiting to be let in may only use their account.
+const only_once_let_in = """
+  /_calls/* except /_calls/account/join /_calls/account/sign_in /_calls/account/change_password
+  /_calls/reset/* /_calls/session /_calls/sign_out
+  """
+
+// This is called for each of two contractors, on one server.
 fn set_up_users(name: Str) -> Customer {
-  (user, signed_out, admin) = (joined(name), joined("old-{name}"), signed_in("admin"))
+  (crew, admin) = (hired("Firm {name}", name), signed_in("admin"))
+  (newcomer, signed_out) = (joined("new-{name}"), joined("old-{name}"))
   expect signed_out.post("/_calls/sign_out", "").status() == 204
-  ((clerk, _), (leaver, leaver_id)) =
-    (invited("clerk-{name}", :officer), invited("left-{name}", :officer))
+  (clerk, _) = invited("clerk-{name}", :officer)
+  (leaver, leaver_id) = invited("left-{name}", contractor_id: some(copy crew.id))
+  _ = add_home(admin, if name == access_test.names[0] { "1 Elm St" } else { "2 Elm St" })
   Customer {
-    people: [user],
-    staff: [copy admin, copy clerk],  // They may see every user's data.
-    staff_only: ["/_calls/people/*", "/_calls/homes/add"],
-    refused: [(signed_out, "/_calls/account/my_name"), (clerk, only_for_admins)],
+    people: [copy crew.client],
+    staff: [copy admin, copy clerk],  // They may see every contractor's data.
+    staff_only: ["/_calls/people/*", "/_calls/contractors/*", "/_calls/homes/add"],
+    refused: [
+      (signed_out, "/_calls/account/me"),
+      (newcomer, only_once_let_in),
+      (clerk, only_for_admins),
+    ],
     leavers: [(leaver, admin.new_call(Server.people.set_disabled(leaver_id, true)))],
   }
 }

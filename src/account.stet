@@ -2,7 +2,9 @@
 import calls
 import server/backend { Password, Session, User }
 import ../share/joining { anyone_may_join }
+import ./access
 import ./account_mail
+import ./roles
 import ./roles { Role }
 import ./state { database, State }
 
@@ -10,13 +12,20 @@ pub type UserName = state.UserName
 
 pub fn name_of(db: State, user_id: Str) -> Text { db.names.get(user_id) else "" }
 
-export query my_name(user: User, db: State) -> Text { name_of(db, user.id) }
+pub data Employer { id: Text, name: Text }
 
-export query is_staff(user: User) -> Bool { user.role >= Role.officer.rank() }
-export query is_admin(user: User) -> Bool { user.role >= Role.admin.rank() }
+// `employer` is none for an officer.
+pub data Me { name: Text, role: Role, employer: Employer? }
+
+export query me(user: User, db: State) -> Me {
+  viewer = access.viewer(db, user)
+  employer =
+    viewer.contractor_id.map(id => Employer { id, name: access.contractor_name(db, viewer, id) })
+  Me { name: name_of(db, user.id), role: roles.with_rank(user.role), employer }
+}
 
 // The page calls this twice: the first call mails a code, and the second brings it. Without that, a
-// stranger could take someone's address, and be given their records by staff who go by it. The
+// stranger could take someone's address, and be given their records by an officer who go by it. The
 // function that's passed last runs in the transaction that adds the user. It can refuse them or
 // save rows.
 export mutation join(

@@ -18,7 +18,7 @@ pub data HomeRow { key id: Text, address: Text, neighborhood: Text }
 pub HomeRow is fields.Fields
 
 export query list(user: User, db: State, query: Query) -> ServerPage<HomeRow> {
-  var rows = access.homes(db, user)
+  var rows = access.homes(db, access.viewer(db, user))
     .filter(((_, home)) => address.matches(home.address, query.search))
     .map(((id, home)) => HomeRow { id, address: home.address, neighborhood: home.neighborhood })
   rows.sort_by(row => address.walking_order(row.address))

@@ -1,15 +1,20 @@
-import test_tabs { open_tab }
-import server/scenarios { TestClient, anonymous, checkpoint }
-import ./account { mailed_code, signed_in }
+import test_tabs { css, open_tab }
+import server/scenarios { TestClient, anonymous, becomes_true, checkpoint }
+import ./account { join_by_form, mailed_code, signed_in }
+import ./contractors { hired }
 import ./main { play }
 import ./people
 import ./reset
 import ./roles { Role }
 
 // Returns someone whom the admin has invited, and their account's id.
-pub fn invited(name: Str, role: Role = :contractor) -> (TestClient, Text) {
+pub fn invited(
+  name: Str,
+  role: Role = :contractor,
+  contractor_id: Text? = none,
+) -> (TestClient, Text) {
   (admin, since) = (signed_in("admin"), checkpoint())
-  admin.send(Server.people.invite(name, "{name}@example.com", role))
+  admin.send(Server.people.invite(role, name, "{name}@example.com", contractor_id))
   anonymous().send(Server.reset.set_password(mailed_code(name, since), "a-password"))
   (signed_in(name), id_of(admin, name))
 }
@@ -19,11 +24,12 @@ fn id_of(staff: TestClient, name: Str) -> Text {
   copy (everyone.first_where(it => it.email == "{name}@example.com") else panic("not listed")).id
 }
 
-test "an admin invites someone as staff, demotes them, and disables them"
+test "an admin invites someone as an officer, demotes them, and disables them"
     with scenarios, test_tabs {
   play(() => {
     (office, since) = (signed_in("admin").open_tab("/account"), checkpoint())
     office.click("People")
+    office.click("Invite someone")
     office.type("Their name", "ann")
     office.type("Their email", "ann@example.com")
     office.type("Their role", "officer")
@@ -32,17 +38,19 @@ test "an admin invites someone as staff, demotes them, and disables them"
 
     ann = signed_in("ann")
     expect ann.send(Server.people.list()).size == 2
-    office.click("Make ann@example.com contractor")
+    office.click("Change ann@example.com")
+    office.click("Make contractor")
     expect ann.send(Server.people.list()) fails e and e.kind is :forbidden
-    office.click("Disable ann@example.com")
+    office.click("Change ann@example.com")
+    office.click("Disable")
     expect ann.send(Server.people.list()) fails e and e.kind is :signed_out
   })
 }
 
-test "staff can't give a role, or change their equals or an admin" with scenarios {
+test "an officer can't give a role, or change their equals or an admin" with scenarios {
   play(() => {
     ((ann, _), _) = (invited("ann", :officer), invited("bo", :officer))
-    inviting = Server.people.invite("cy", "cy@example.com", :officer)
+    inviting = Server.people.invite(:officer, "cy", "cy@example.com", none)
     expect ann.send(inviting) fails e and e.kind is :forbidden
     for person in ann.send(Server.people.list()) {
       expect ann.send(Server.people.set_disabled(person.id, true)) fails e and e.kind is :forbidden
@@ -56,5 +64,47 @@ test "an admin can disable another, even the first, but not themselves" with sce
     ann.send(Server.people.set_disabled(id_of(ann, "admin"), true))
     expect first.send(Server.people.list()) fails e and e.kind is :signed_out
     expect ann.send(Server.people.set_disabled(ann_id, true)) fails e and e.kind is :forbidden
+  })
+}
+
+test "a newcomer waits until an officer puts them with a contractor" with scenarios, test_tabs {
+  play(() => {
+    _ = hired("Acme", "ann")
+    newcomer = open_tab("/addresses")
+    join_by_form(newcomer, "bo")
+    expect newcomer.is_visible("You've joined")
+
+    office = signed_in("admin").open_tab("/people")
+    employers = css("tbody .works-for")
+    expect office.texts(employers) == ["The program, as an admin", "Acme", "Waiting to be let in"]
+    office.click("Change bo@example.com")
+    office.click("Put with Acme")
+    expect office.texts(employers) == ["The program, as an admin", "Acme", "Acme"]
+    expect becomes_true(15s, () => newcomer.has_text(css("h1"), "Addresses"))
+  })
+}
+
+test "an invitation puts someone with the contractor that it names" with scenarios, test_tabs {
+  play(() => {
+    _ = hired("Acme", "ann")
+    office = invited("olga", :officer).0.open_tab("/people")
+    office.click("Invite someone")
+    office.type("Their name", "bo")
+    office.type("Their email", "bo@example.com")
+    office.type("Their contractor", "Acme")
+    office.click("Invite")
+    expect signed_in("admin").send(Server.contractors.list())[0].people == 2
+  })
+}
+
+test "nobody is both an officer and a contractor's" with scenarios {
+  play(() => {
+    (acme, admin) = (hired("Acme", "ann"), signed_in("admin"))
+    admin.send(Server.people.set_role(acme.user_id, :officer))
+    expect acme.client.send(Server.account.me()).employer is none
+    expect admin.send(Server.people.set_contractor(acme.user_id, acme.id)) fails e
+      and e.message == "An officer can't also work for a contractor."
+    admin.send(Server.people.set_role(acme.user_id, :contractor))
+    expect acme.client.send(Server.account.me()) fails e and e.code == "waiting"
   })
 }

@@ -1,5 +1,6 @@
 // What the server saves, and the rules that it follows. Rows are held in memory, and each change is
 // synced to a log on disk before the reply is sent.
+import unicode
 import server/members
 import server/saved_state
 import server/store
@@ -9,6 +10,19 @@ import ./roles { Role }
 // A form shows the message that follows each `where`.
 pub type UserName = Text
   where not it.is_blank() and it.char_count() <= 100, "Enter a name of up to 100 characters."
+
+pub type ContractorName = Text
+  where not it.is_blank() and it.char_count() <= 80, "Enter a name of up to 80 characters."
+
+pub data Contractor { name: ContractorName }
+
+pub data ContractorIndexes { name: store.Index<Text> }
+
+pub ContractorIndexes is store.Indexes<Text, Contractor> {
+  fn add_keys(edit self, _id: Text, contractor: Contractor) {
+    @name.add_unique(unicode.name_key(contractor.name))
+  }
+}
 
 pub data Home { address: Address, neighborhood: Neighborhood }
 
@@ -22,6 +36,8 @@ pub HomeIndexes is store.Indexes<Text, Home> {
 pub type State {
   // By user id. Show these to others, and not email addresses.
   pub names: store.Table<Text, UserName> = store.Table(),
+  pub contractors: store.Table<Text, Contractor, store.InMemory, ContractorIndexes> = store.Table(),
+  pub crews: store.Table<Text, Text> = store.Table(),  // whom each person works for, by user id
   pub homes: store.Table<Text, Home, store.InMemory, HomeIndexes> = store.Table(),
 }
 
@@ -48,14 +64,16 @@ pub State is saved_state.Stored {
   // This runs after every change, whichever mutation, job or sign-up made it. If a rule is broken,
   // nothing is saved.
   fn rules(before: State, after: State, edit tx: saved_state.Tx) {
-    State { names, homes } = after
+    State { names, contractors, crews, homes } = after
     is_officer = tx.role >= Role.officer.rank()
 
     only_own_name = names.all_changes(before.names, (member_id, _, _) => member_id == tx.user_id)
     tx.guard_rule("only an officer can set someone else's name", only_own_name or is_officer)
 
-    same_homes = homes.all_changes(before.homes, (_, _, _) => false)
-    kept_lists = tx.keeps_rule("only an officer keeps the lists", same_homes or is_officer)
+    same_lists = homes.all_changes(before.homes, (_, _, _) => false)
+      and contractors.all_changes(before.contractors, (_, _, _) => false)
+      and crews.all_changes(before.crews, (_, _, _) => false)
+    kept_lists = tx.keeps_rule("only an officer keeps the lists", same_lists or is_officer)
     proved require kept_lists
   }
 }

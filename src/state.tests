@@ -17,7 +17,16 @@ test "only an officer can set someone else's name" {
 }
 
 test "only an officer keeps the lists" {
-  home = Home { address: "1 Elm St", neighborhood: "Mill" }
-  expect broken_by("olga", State {}, db => db.homes.put("elm", home)) == ""
-  expect broken_by("ann", State {}, db => db.homes.put("elm", home)).contains("keeps the lists")
+  list = each("homes", "contractors", "crews")
+  expect broken_by("olga", State {}, db => add_to(edit db, list)) == ""
+  expect broken_by(each("ann", ""), State {}, db => add_to(edit db, list))
+    .contains("keeps the lists")
+}
+
+fn add_to(edit db: State, list: Str) {
+  match list {
+    "homes" => db.homes.put("oak", Home { address: "1 Oak St", neighborhood: "Mill" })
+    "contractors" => db.contractors.put("cole", Contractor { name: "Cole" })
+    else => db.crews.put("ann", "brook")
+  }
 }

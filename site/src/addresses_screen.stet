@@ -14,7 +14,7 @@ view AddressesScreen(
   edit page: Int = 1,
   edit page_size: Int = 25,
 ) at "/addresses" in Shell {
-  live is_officer = await Server.account.is_staff()
+  live me = await Server.account.me()
   live found = await Server.homes.list(Query {
     search: @search,
     filter: @filter,
@@ -51,7 +51,7 @@ view AddressesScreen(
   <main class="flow">
     <header>
       <h1>"Addresses"</h1>
-      if @is_officer {
+      if @me.employer is none {
         <button class="primary" on.click={@is_adding = true}>
           <Icon name={icons.plus}/>"Add an address"
         </button>

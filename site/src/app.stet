@@ -4,6 +4,7 @@ import site
 import ./layout { Layout }
 import ./account_screen
 import ./addresses_screen
+import ./contractors_screen
 import ./overview_screen
 import ./people_screen
 import ./reset_screens
@@ -18,9 +19,20 @@ view ErrorPage(error: CallError) at else in Layout {
     // If a session has just ended, the layout is already offering a sign-in.
     if error.kind is :signed_out and not Server.session_ended {
       <SignInForm/>
+    } else if error.code == "waiting" {
+      <Waiting reason={error.message}/>
     } else {
       <h1>{error.message}</h1>
       <a href="/">"Go to the overview"</a>
     }
   </main>
+}
+
+view Waiting(reason: Str) {
+  // The app opens by itself as soon as they're let in.
+  task live { await Server.follow_changes() }
+
+  <h1>"You've joined"</h1>
+  <p>"{reason} This page will open when they have."</p>
+  <div><button on.click={Server.sign_out("/")}>"Sign out"</button></div>
 }

@@ -24,8 +24,7 @@ pub view Layout(children: view()) {
 
 // Goes around the screens that need an account.
 pub view Shell(children: view()) in Layout {
-  live name = await Server.account.my_name()
-  live is_officer = await Server.account.is_staff()
+  live me = await Server.account.me()
 
   task live { await Server.follow_changes() }
 
@@ -36,13 +35,16 @@ pub view Shell(children: view()) in Layout {
         <NavLink href="/addresses" section="addresses">
           <Icon name={icons.house}/>"Addresses"
         </NavLink>
-        if @is_officer {
+        if @me.employer is none {
+          <NavLink href="/contractors" section="contractors">
+            <Icon name={icons.hard_hat}/>"Contractors"
+          </NavLink>
           <NavLink href="/people" section="people"><Icon name={icons.users}/>"People"</NavLink>
         }
       </nav>
       <menus.Menu aria-label="Your account" class="ghost">
         view label() {
-          <Avatar name={@name}/> <span class="wide-only">{@name}</span>
+          <Avatar name={@me.name}/> <span class="wide-only">{@me.name}</span>
         }
         <menus.MenuLink href="/account">"Change password"</menus.MenuLink>
         <menus.MenuItem on.click={Server.sign_out("/")}>"Sign out"</menus.MenuItem>

@@ -1,0 +1,49 @@
+// The firms that do the work. Officers keep the list, and a firm stays on it for good, since its
+// lines and its credit do.
+import calls { Edit }
+import fields
+import unicode
+import server/backend { Staff, Tx }
+import ./state { Contractor, State }
+
+pub type ContractorName = state.ContractorName
+
+pub data ContractorRow { key id: Text, name: ContractorName, people: Int }
+
+pub ContractorRow is fields.Fields
+
+export query list(_: Staff, db: State) -> List<ContractorRow> {
+  employers = db.crews.all().values()
+  db.contractors.all_by(it => it.name).to_list().map(((id, contractor)) => ContractorRow {
+    id,
+    name: contractor.name,
+    people: employers.count(employer => employer == id),
+  })
+}
+
+export mutation add(_: Staff, edit db: State, edit tx: Tx, name: ContractorName) -> Text {
+  id = tx.new_id()
+  save(edit db, id, name)
+  id
+}
+
+export mutation rename(
+  _: Staff,
+  edit db: State,
+  id: Text,
+  name: Edit<ContractorName>,
+) -> ContractorName {
+  saved = db.contractors.get(id) else fail calls.not_found("There's no such contractor.")
+  new_name = name.over(saved.name)
+  save(edit db, id, new_name)
+  new_name
+}
+
+fn save(edit db: State, id: Str, name: ContractorName) {
+  namesake = db.contractors.find(it => it.name, unicode.name_key(name))
+  if namesake is some((other_id, other)) and other_id != id {
+    fail calls.invalid("{other.name} is already a contractor.")
+  }
+
+  db.contractors.put(id, Contractor { name })
+}

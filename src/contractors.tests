@@ -1,0 +1,31 @@
+import test_tabs { css }
+import server/scenarios { TestClient }
+import ./account { signed_in }
+import ./main { play }
+import ./people { invited }
+
+// A contractor, and a client for the one person who works there.
+pub data Crew { id: Text, client: TestClient, user_id: Text }
+
+pub fn hired(contractor: Str, person: Str) -> Crew {
+  id = signed_in("admin").send(Server.contractors.add(contractor))
+  (client, user_id) = invited(person, contractor_id: some(copy id))
+  Crew { id, client, user_id }
+}
+
+test "an officer adds and renames contractors, and no two share a name" with scenarios, test_tabs {
+  play(() => {
+    _ = hired("Brook Plumbing", "bo")
+    tab = signed_in("admin").open_tab("/contractors")
+    tab.type("New contractor", "brook plumbing ")
+    tab.click("Add")
+    expect tab.is_visible("Brook Plumbing is already a contractor.")
+    tab.type("New contractor", "Acme")
+    tab.click("Add")
+    tab.click("Rename Acme")
+    tab.type("Name", "Acme Pipe")
+    tab.click("Save")
+    expect tab.texts(css("tbody .name")) == ["Acme Pipe", "Brook Plumbing"]
+    expect tab.texts(css("tbody .people")) == ["0", "1"]
+  })
+}
