@@ -2,9 +2,14 @@
 // synced to a log on disk before the reply is sent.
 import unicode
 import server/members
+import server/private_rows
+import server/private_rows { Private }
 import server/saved_state
 import server/store
+import ../share/pipe { Half, Work }
 import ./address { Address, Neighborhood }
+import ./line { Line }
+import ./line_rules { Change }
 import ./roles { Role }
 
 // A form shows the message that follows each `where`.
@@ -33,12 +38,60 @@ pub HomeIndexes is store.Indexes<Text, Home> {
   fn add_keys(edit self, _id: Text, home: Home) { @address.add_unique(address.key(home.address)) }
 }
 
+pub data LineIndexes {
+  home: store.Index<Text>,
+  report: store.Index<(Text, Text)>,  // by contractor and month, as in 2027-02
+  status: store.Index<(Text, Text)>,  // by status and contractor
+}
+
+pub LineIndexes is store.Indexes<Text, Private<Line>> {
+  fn add_keys(edit self, _id: Text, stored: Private<Line>) {
+    line = stored.read_for_index(@home)
+    @home.add(line.entry.home_id)
+    @report.add((stored.owner, "{line.entry.work.day.year_month()}"))
+    @status.add((line.status.name, stored.owner))
+  }
+}
+
+// The part of an accepted line that everyone in the program may see. Homes are sorted by these.
+pub data Finding { home_id: Text, contractor_id: Text, work: Work }
+
+pub data FindingIndexes {
+  home: store.Index<Text>,
+  credit: store.Index<(Text, Bool)>,  // replacements, by `half_key`
+}
+
+pub FindingIndexes is store.Indexes<Text, Finding> {
+  fn add_keys(edit self, _id: Text, finding: Finding) {
+    @home.add(finding.home_id)
+    if finding.work.is_replaced { @credit.add(half_key(finding.home_id, finding.work.half)) }
+  }
+}
+
+pub fn half_key(home_id: Str, half: Half) -> (Text, Bool) { (home_id, half is :street) }
+
 pub type State {
   // By user id. Show these to others, and not email addresses.
   pub names: store.Table<Text, UserName> = store.Table(),
   pub contractors: store.Table<Text, Contractor, store.InMemory, ContractorIndexes> = store.Table(),
   pub crews: store.Table<Text, Text> = store.Table(),  // whom each person works for, by user id
   pub homes: store.Table<Text, Home, store.InMemory, HomeIndexes> = store.Table(),
+
+  // Each line's owner is its contractor.
+  pub lines: store.Table<Text, Private<Line>, store.InMemory, LineIndexes> = store.Table(),
+  // by line
+  pub findings: store.Table<Text, Finding, store.InMemory, FindingIndexes> = store.Table(),
+}
+
+// Saves a line, which has a finding for just as long as it's accepted.
+pub fn State.put_line(edit self, id: Str, contractor_id: Str, take line: Line) {
+  if line.status is :accepted {
+    @findings.put(id, Finding { home_id: line.entry.home_id, contractor_id, work: line.entry.work })
+  } else {
+    @findings.remove(id)
+  }
+
+  @lines.put(id, Private(contractor_id, line))
 }
 
 pub State is store.Tables
@@ -64,7 +117,7 @@ pub State is saved_state.Stored {
   // This runs after every change, whichever mutation, job or sign-up made it. If a rule is broken,
   // nothing is saved.
   fn rules(before: State, after: State, edit tx: saved_state.Tx) {
-    State { names, contractors, crews, homes } = after
+    State { names, contractors, crews, homes, lines, findings: _ } = after
     is_officer = tx.role >= Role.officer.rank()
 
     only_own_name = names.all_changes(before.names, (member_id, _, _) => member_id == tx.user_id)
@@ -75,5 +128,78 @@ pub State is saved_state.Stored {
       and crews.all_changes(before.crews, (_, _, _) => false)
     kept_lists = tx.keeps_rule("only an officer keeps the lists", same_lists or is_officer)
     proved require kept_lists
+
+    employer = if is_officer { none } else { before.crews.get(tx.user_id) }
+    by_own = all_changes(lines, before.lines, change => change.is_by_its_contractor(employer))
+    kept_own = tx.keeps_rule("only a contractor's own people write its lines", by_own)
+    proved require kept_own
+
+    is_fair =
+      all_changes(lines, before.lines, change => change.is_decided_fairly(tx.user_id, is_officer))
+    kept_fair = tx.keeps_rule("only an officer who had no hand in a line decides on it", is_fair)
+    proved require kept_fair
+
+    in_order = all_changes(lines, before.lines, change => change.moves_in_order())
+    kept_order = tx.keeps_rule("a line moves one step at a time", in_order)
+    proved require kept_order
+
+    is_recorded = all_changes(lines, before.lines, change => change.is_recorded(tx.user_id, tx.now))
+    kept_history = tx.keeps_rule("a line's history is true and is never rewritten", is_recorded)
+    proved require kept_history
+
+    is_past = all_changes(lines, before.lines, change => change.is_about_the_past(tx.now))
+    kept_past = tx.keeps_rule("no line is dated in the future", is_past)
+    proved require kept_past
+
+    stays_put = homes.all_changes(before.homes, (id, was, now) => {
+      was is none or was?.address == now?.address or lines.count_by(it => it.home, id) == 0
+    })
+
+    kept_homes = tx.keeps_rule("an address that a line names stays as it is", stays_put)
+    proved require kept_homes
   }
+
+  // These are true of all the rows, and a new release tests them on the rows that it starts with.
+  fn invariants(before: State, after: State, edit checks: saved_state.Checks) {
+    State { lines, findings, .. } = after
+
+    are_in_step = lines.all_changes(
+      before.lines,
+      (id, _, stored) => findings.get(id) == finding_of(stored),
+    )
+      and findings.all_changes(
+        before.findings,
+        (id, _, finding) => finding == finding_of(lines.get(id)),
+      )
+    kept_in_step = checks.keeps_rule("the findings are just the accepted lines", are_in_step)
+    proved require kept_in_step
+
+    is_credited_once = findings.all_changes(before.findings, (_, _, finding) => {
+      Finding { home_id, work, .. } = finding else return true
+      not work.is_replaced or findings.count_by(it => it.credit, half_key(home_id, work.half)) <= 1
+    })
+
+    kept_credit = checks.keeps_rule("a half's replacement is credited once", is_credited_once)
+    proved require kept_credit
+  }
+}
+
+// ## For the rules alone
+// These look inside every contractor's lines. main.stet lets only the rules use them.
+
+type Lines = store.Table<Text, Private<Line>, store.InMemory, LineIndexes>
+
+fn opened(stored: Private<Line>?) -> (Text, Line)? {
+  row = try stored
+  (row.owner, try row.read(private_rows.read_as(row.owner)))
+}
+
+fn all_changes(lines: Lines, before: Lines, rule: fn(Change) -> Bool) -> Bool {
+  lines.all_changes(before, (_, was, now) => rule(Change { was: opened(was), now: opened(now) }))
+}
+
+fn finding_of(stored: Private<Line>?) -> Finding? {
+  (contractor_id, line) = try opened(stored)
+  if line.status is not :accepted { return none }
+  Finding { home_id: line.entry.home_id, contractor_id, work: line.entry.work }
 }

@@ -1,11 +1,16 @@
 // These tests break each rule in `State.rules` on purpose. The mutations never do, so nothing else
 // would notice if a rule were weakened or removed.
+import ../share/status { Status }
+import ./line { Entry, Step }
+import ./sorting { replaced, saw }
+
+const now = Moment.epoch() + 876_000h  // a century on
 
 // Returns the name of the rule that stops `user_id` from making this edit, or "" if none does.
 // Olga is the officer.
 fn broken_by(user_id: Str, before: State, make_edit: fn(edit State)) -> Text {
   role = if user_id == "olga" { Role.officer } else { Role.contractor }
-  var after = copy before, tx = saved_state.fake_tx(user_id, Moment.epoch(), role.rank())
+  var after = copy before, tx = saved_state.fake_tx(user_id, now, role.rank())
   make_edit(edit after)
   saved_state.run_rules(before, after, edit tx)
   if tx.broken_rule is some(rule) { "{rule.text()}" } else { "" }
@@ -29,4 +34,131 @@ fn add_to(edit db: State, list: Str) {
     "contractors" => db.contractors.put("cole", Contractor { name: "Cole" })
     else => db.crews.put("ann", "brook")
   }
+}
+
+// ## Lines
+
+// Ann works for Acme, and Bo for Brook. Each has a line, under their own name, which says that they
+// replaced the same half. Bo's is waiting.
+fn with_anns_line(status: Status) -> State {
+  var db = State {}
+  db.homes.put("elm", Home { address: "1 Elm St", neighborhood: "Mill" })
+  for (person, employer) in [("ann", "acme"), ("bo", "brook")] {
+    db.crews.put(person, employer)
+    db.put_line(person, employer, draft_by(person))
+  }
+
+  move(edit db, "bo", :waiting, by: "bo")
+  if status is not :draft {
+    move(edit db, "ann", status, by: if line.is_decision(status) { "olga" } else { "ann" })
+  }
+
+  db
+}
+
+fn draft_by(writer: Str, work: Work = replaced(:street)) -> Line {
+  Line {
+    entry: Entry { home_id: "elm", work, note: "" },
+    status: :draft,
+    writers: [writer],
+    history: [],
+  }
+}
+
+fn line_in(db: State, id: Str) -> (Text, Line) {
+  opened(db.lines.get(id)) else panic("no such line")
+}
+
+// Moves a line on, with none of the mutations' checks.
+fn move(edit db: State, id: Str, status: Status, by: Text = "olga", note: line.Note = "") {
+  (owner, saved) = line_in(db, id)
+  step = Step { status, entry: Entry { ..saved.entry, note }, by, at: now, reason: "Why?" }
+  db.put_line(id, owner, saved.after(step))
+}
+
+test "only a contractor's own people write its lines" {
+  before = with_anns_line(:draft)
+  user = each("ann", "bo", "olga", "stranger", "")
+  expected = if user == "ann" { "" } else { "own people" }
+  for broken in [
+    broken_by(user, before, db => move(edit db, "ann", :draft, by: user, note: "Changed")),
+    broken_by(user, before, db => move(edit db, "ann", :waiting, by: user)),
+    broken_by(user, before, db => db.lines.remove("ann")),
+    broken_by(user, before, db => db.put_line("new", "acme", draft_by(user))),
+  ] {
+    expect broken.contains(expected) and broken.is_empty() == (user == "ann")
+  }
+}
+
+test "nobody takes over another contractor's line, or rewords it while accepting it" {
+  taking =
+    broken_by("bo", with_anns_line(:draft), db => db.put_line("ann", "brook", draft_by("bo")))
+  expect taking.contains("own people")
+  rewording =
+    broken_by("olga", with_anns_line(:waiting), db => move(edit db, "ann", :accepted, note: "Mine"))
+  expect rewording.contains("own people")
+}
+
+test "only an officer who had no hand in a line decides on it" {
+  var before = with_anns_line(:waiting)
+  (status, user) = (each(Status.accepted, Status.returned), each("ann", "bo"))
+  expect broken_by("olga", before, db => move(edit db, "ann", status)) == ""
+  expect broken_by(user, before, db => move(edit db, "ann", status, by: user)).contains("no hand")
+  move(edit before, "ann", :waiting, by: "olga")
+  expect broken_by("olga", before, db => move(edit db, "ann", status)).contains("no hand")
+}
+
+test "a line that has been handed in isn't deleted, and an accepted one isn't changed" {
+  deleting = broken_by(
+    "ann",
+    with_anns_line(each(:waiting, :returned, :withdrawn)),
+    db => db.lines.remove("ann"),
+  )
+  expect deleting.contains("one step at a time")
+  changing =
+    broken_by("ann", with_anns_line(:accepted), db => move(edit db, "ann", :waiting, by: "ann"))
+  expect changing.contains("one step at a time")
+}
+
+test "a line's history is true and is never rewritten" {
+  before = with_anns_line(:waiting)
+  expect broken_by("olga", before, db => move(edit db, "ann", :accepted, by: "oscar"))
+    .contains("history")
+  erasing = broken_by("olga", before, db => {
+    db.put_line("ann", "acme", draft_by("ann"))
+    move(edit db, "ann", :accepted)
+  })
+
+  expect erasing.contains("history")
+}
+
+test "no line is dated in the future" {
+  early = draft_by("ann", saw(:street, :lead, "2100-01-01"))
+  expect broken_by("ann", with_anns_line(:draft), db => db.put_line("new", "acme", early))
+    .contains("future")
+}
+
+test "an address that a line names stays as it is" {
+  before = with_anns_line(:draft)
+  (moved, other) = (
+    Home { address: "1 Elm St", neighborhood: "Hill" },
+    Home { address: "2 Elm St", neighborhood: "Mill" },
+  )
+  expect broken_by("olga", before, db => db.homes.put("elm", moved)) == ""
+  expect broken_by("olga", before, db => db.homes.put("elm", other)).contains("stays as it is")
+  expect broken_by("olga", before, db => db.homes.remove("elm")).contains("stays as it is")
+}
+
+test "the findings are just the accepted lines" {
+  made_up = Finding { home_id: "elm", contractor_id: "acme", work: saw(:private, :copper) }
+  before = with_anns_line(:accepted)
+  expect broken_by("olga", before, db => db.findings.put(each("ann", "bo", "new"), made_up))
+    .contains("findings")
+  expect broken_by("olga", before, db => db.findings.remove("ann")).contains("findings")
+}
+
+test "a half's replacement is credited once" {
+  expect broken_by("olga", with_anns_line(:returned), db => move(edit db, "bo", :accepted)) == ""
+  expect broken_by("olga", with_anns_line(:accepted), db => move(edit db, "bo", :accepted))
+    .contains("credited once")
 }

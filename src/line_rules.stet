@@ -1,0 +1,55 @@
+// What `State.rules` asks of each change to a line. These are written apart from the code that
+// makes the changes, so that a slip there can't slip here too.
+import ./line { Line }
+
+// One line, before and after a change. Each has its contractor's id, and is none if there's no row.
+pub data Change { was: (Text, Line)?, now: (Text, Line)? }
+
+// Says whether this accepts or returns a line, and leaves all that the contractor wrote alone.
+fn Change.is_only_a_decision(self) -> Bool {
+  (old_owner, old_line) = @was else return false
+  (new_owner, new_line) = @now else return false
+  new_line.status is :accepted | :returned
+    and new_owner == old_owner
+    and new_line.entry == old_line.entry
+    and new_line.writers == old_line.writers
+}
+
+// `employer` is the contractor of whoever made the change.
+pub fn Change.is_by_its_contractor(self, employer: Text?) -> Bool {
+  if @is_only_a_decision() { return true }
+  if @was is some((owner, _)) and employer != owner { return false }
+  if @now is some((owner, _)) and employer != owner { return false }
+  true
+}
+
+pub fn Change.is_decided_fairly(self, user_id: Str, is_officer: Bool) -> Bool {
+  (_, line) = @now else return true
+  if line.status is :accepted | :returned {
+    return is_officer and @is_only_a_decision() and not line.writers.has(user_id)
+  }
+
+  // Anything else is the contractor's doing, and bars that person from deciding on it later.
+  if not line.writers.has(user_id) { return false }
+  (_, old_line) = @was else return true
+  old_line.writers.all(writer => line.writers.has(writer))
+}
+
+pub fn Change.moves_in_order(self) -> Bool { line.may_move(@was?.1.status, @now?.1.status) }
+
+// Each change after a draft adds one true step to the history, and touches no earlier one.
+pub fn Change.is_recorded(self, user_id: Str, now: Moment) -> Bool {
+  (_, new_line) = @now else return true
+  earlier = @was?.1.history else []
+  if new_line.status is :draft { return new_line.history == earlier }
+  step = new_line.history.last() else return false
+  new_line.history[..new_line.history.size - 1] == earlier
+    and (step.status, step.by, step.at) == (new_line.status, user_id, now)
+    and step.entry == new_line.entry
+}
+
+pub fn Change.is_about_the_past(self, now: Moment) -> Bool {
+  (_, new_line) = @now else return true
+  day = new_line.entry.work.day
+  @was?.1.entry.work.day == day or day <= line.latest_day(now)
+}
