@@ -8,7 +8,7 @@ pub table Half | label: Str {
 }
 
 // Galvanized steel holds on to lead from the pipe before it, so it has to be replaced too.
-pub table Material | label: Str | shows: Condition {
+pub table Material | label: Str         | shows: Condition {
   lead             | "Lead"             | :lead
   galvanized       | "Galvanized steel" | :lead
   copper           | "Copper"           | :lead_free
@@ -21,7 +21,7 @@ pub table Material | label: Str | shows: Condition {
 pub data Work { half: Half, material: Material, is_replaced: Bool, day: time.Date }
 
 // What the accepted lines show about one half.
-pub table Condition | label: Str | is_clear: Bool {
+pub table Condition | label: Str     | is_clear: Bool {
   replaced          | "Replaced"     | true
   lead_free         | "Free of lead" | true
   lead              | "Lead"         | false

@@ -4,8 +4,10 @@ import server/two_worlds
 import ./account { joined, signed_in }
 import ./contractors { hired }
 import ./homes { add_home }
+import ./lines { drafted, handed_in }
 import ./main { play }
 import ./people { invited }
+import ./sorting { saw }
 
 // This fails if a user can see or change what's another's, or use what's only for staff. It finds
 // each export by itself, so keep it when you replace the example. If the app is meant to share
@@ -15,7 +17,9 @@ test "each route keeps users apart" with scenarios {
   access_test.run(play, set_up_users, [
     :shared("/_calls/account/join"),
     :shared("/_calls/reset/*"),
+    // Every contractor works from the same list of addresses.
     :shared("/_calls/homes/list"),
+    :shared_input("/_calls/lines/*", "home_id"),
   ])
 }
 
@@ -54,7 +58,9 @@ fn set_up_users(name: Str) -> Customer {
   expect signed_out.post("/_calls/sign_out", "").status() == 204
   (clerk, _) = invited("clerk-{name}", :officer)
   (leaver, leaver_id) = invited("left-{name}", contractor_id: some(copy crew.id))
-  _ = add_home(admin, if name == access_test.names[0] { "1 Elm St" } else { "2 Elm St" })
+  home_id = add_home(admin, if name == access_test.names[0] { "1 Elm St" } else { "2 Elm St" })
+  _ = drafted(crew, home_id, saw(:private, :lead), "Draft of {name}")
+  _ = handed_in(crew, home_id, saw(:street, :lead), "Note of {name}")
   Customer {
     people: [copy crew.client],
     staff: [copy admin, copy clerk],  // They may see every contractor's data.

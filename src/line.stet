@@ -18,13 +18,13 @@ pub data Line { entry: Entry, status: Status, writers: List<Text>, history: List
 
 // None stands for a line that doesn't exist yet, or no longer does.
 pub table may_move(from: Status?, to: Status?) -> Bool {
-  none             | some(:draft)                                          => true
-  some(:draft)     | none or some(:draft) or some(:waiting)                => true
-  some(:waiting)   | some(:waiting) or some(:withdrawn)                    => true
-  some(:waiting)   | some(:accepted) or some(:returned)                    => true
-  some(:returned)  | some(:waiting) or some(:withdrawn)                    => true
-  some(:accepted)  | some(:returned)                                       => true
-  _                | _                                                     => false
+  none            | some(:draft)                           => true
+  some(:draft)    | none or some(:draft) or some(:waiting) => true
+  some(:waiting)  | some(:waiting) or some(:withdrawn)     => true
+  some(:waiting)  | some(:accepted) or some(:returned)     => true
+  some(:returned) | some(:waiting) or some(:withdrawn)     => true
+  some(:accepted) | some(:returned)                        => true
+  _               | _                                      => false
 }
 
 // An accepted line can only be returned, and only a draft can be deleted.

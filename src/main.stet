@@ -12,12 +12,17 @@ import server/earlier_pages
 import server/http
 import server/private_rows
 import server/saved_state
+import ./access
 import ./people
 import ./routes
 import ./state { database }
 
 // Only these can look inside a saved line. This doesn't cover a copy of what's in one.
-claim never uses private_rows.read_as except [state.State.rules, state.State.invariants]
+claim never uses private_rows.read_as except [
+  access.open,
+  state.State.rules,
+  state.State.invariants,
+]
 
 fn main() {
   system.private_file_modes()  // so that this machine's other users can't read what it saves

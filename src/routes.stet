@@ -5,7 +5,9 @@ import ./account
 import ./account_mail
 import ./contractors
 import ./homes
+import ./lines
 import ./people
+import ./reports
 import ./reset
 import ./state { database }
 
@@ -21,7 +23,9 @@ pub fn add(edit router: backend.Router) {
   account.add_routes(edit router)
   contractors.add_routes(edit router)
   homes.add_routes(edit router)
+  lines.add_routes(edit router)
   people.add_routes(edit router)
+  reports.add_routes(edit router)
   reset.add_routes(edit router)
   backend.add_sign_out(edit router, database)
   router.background(() => account_mail.send_codes(database))

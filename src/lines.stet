@@ -1,0 +1,134 @@
+// What a contractor's people do with their own lines.
+import calls { Edit, Seen }
+import time
+import server/backend { Tx, User }
+import ../share/pipe { Half, Material, Work }
+import ../share/status { Status }
+import ./access
+import ./access { OpenLine, Viewer }
+import ./line { Entry, Line, Step }
+import ./state { State }
+
+pub type Note = line.Note
+
+// A line's form. `home_id` is none until an address has been picked.
+pub data Fields {
+  home_id: Text?,
+  half: Half,
+  material: Material,
+  is_replaced: Bool,
+  day: time.Date,
+  note: Note = "",
+}
+
+// A line as someone saw it when they chose what to do. `steps` grows with its history, so that a
+// line which was changed and then changed back still counts as changed.
+pub data Version { key id: Text, status: Status, steps: Int, fields: Fields }
+
+pub fn version_of(found: OpenLine) -> Version {
+  Line { entry, status, history, .. } = found.line
+  Version { id: found.id, status, steps: history.size, fields: fields_of(entry) }
+}
+
+fn fields_of(entry: Entry) -> Fields {
+  Work { half, material, is_replaced, day } = entry.work
+  Fields { home_id: entry.home_id, half, material, is_replaced, day, note: entry.note }
+}
+
+// Saves a draft, and returns its id.
+export mutation write(user: User, edit db: State, edit tx: Tx, fields: Fields) -> Text {
+  viewer = access.viewer(db, user)
+  contractor_id = access.employer(viewer)
+  id = tx.new_id()
+  entry = checked_entry(db, viewer, id, fields, tx.now)
+  db.put_line(id, contractor_id, Line { entry, status: :draft, writers: [viewer.id], history: [] })
+  id
+}
+
+// A draft stays a draft. Any other line goes back to the officers.
+export mutation correct(
+  user: User,
+  edit db: State,
+  edit tx: Tx,
+  id: Text,
+  change: Edit<Fields>,
+) -> Fields {
+  viewer = access.viewer(db, user)
+  found = access.line_for(db, viewer, id, :correct)
+  entry = checked_entry(db, viewer, id, change.over(fields_of(found.line.entry)), tx.now)
+  status = if found.line.status is :draft { Status.draft } else { Status.waiting }
+  if entry != found.line.entry or status != found.line.status {
+    step = Step { status, entry, by: viewer.id, at: tx.now, reason: "" }
+    db.put_line(id, found.contractor_id, found.line.after(step))
+  }
+
+  fields_of(entry)
+}
+
+export mutation delete(user: User, edit db: State, seen: Seen<Version>) {
+  found = access.line_for(db, access.viewer(db, user), seen.value.id, :delete)
+  seen.check_unchanged(version_of(found))
+  db.lines.remove(found.id)
+}
+
+// Hands in just the drafts that were on the screen, or none if any of them has changed.
+export mutation hand_in(user: User, edit db: State, edit tx: Tx, seen: Seen<List<Version>>) {
+  viewer = access.viewer(db, user)
+  for version in seen.value {
+    found = access.line_for(db, viewer, version.id, :hand_in)
+    Seen.of(version).check_unchanged(version_of(found))
+    move(edit db, found, :waiting, viewer, tx.now)
+  }
+}
+
+export mutation withdraw(user: User, edit db: State, edit tx: Tx, seen: Seen<Version>) {
+  viewer = access.viewer(db, user)
+  found = access.line_for(db, viewer, seen.value.id, :withdraw)
+  seen.check_unchanged(version_of(found))
+  move(edit db, found, :withdrawn, viewer, tx.now)
+}
+
+// Changes a line's status, and leaves what it says alone.
+pub fn move(
+  edit db: State,
+  found: OpenLine,
+  status: Status,
+  by: Viewer,
+  at: Moment,
+  reason: Note = "",
+) {
+  require status is not :returned or not reason.is_blank()
+
+  step = Step { status, entry: found.line.entry, by: by.id, at, reason }
+  db.put_line(found.id, found.contractor_id, found.line.after(step))
+}
+
+// An earlier year is taken for a slip, such as 0027.
+const first_year = 2000
+
+// Gives what the line with this id would say, or refuses the field that's wrong.
+fn checked_entry(db: State, viewer: Viewer, id: Str, fields: Fields, now: Moment) -> Entry {
+  Fields { half, material, is_replaced, day, note, .. } = fields
+  home_id = fields.home_id else ""
+  if access.home(db, viewer, home_id) is none {
+    fail calls.invalid("Pick an address from the program's list.", field: "home_id")
+  }
+
+  if day > line.latest_day(now) {
+    fail calls.invalid("That day hasn't come yet.", field: "day")
+  }
+
+  if day.year < first_year { fail calls.invalid("Check the year.", field: "day") }
+
+  entry = Entry { home_id, work: Work { half, material, is_replaced, day }, note }
+  if access.lines_at(db, viewer, home_id)
+      .any(other => other.id != id and repeats(other.line, entry)) {
+    fail calls.invalid("You already have a line that says this.")
+  }
+
+  entry
+}
+
+fn repeats(other: Line, entry: Entry) -> Bool {
+  other.status is not :withdrawn and other.entry.work == entry.work
+}

@@ -1,0 +1,132 @@
+import server/scenarios { TestClient, kill, start }
+import ./account { signed_in }
+import ./contractors { Crew, hired }
+import ./homes { add_home }
+import ./main { play }
+import ./people { invited }
+import ./shown_line { ShownLine }
+import ./sorting { replaced, saw }
+import ./reports
+
+with scenarios
+
+pub fn form_for(home_id: Str, work: Work, note: Note = "") -> Fields {
+  fields_of(Entry { home_id, work, note })
+}
+
+pub const february = time.YearMonth { year: 2027, month: 2 }
+
+// Gives a line as `viewer` sees it in its contractor's report.
+pub fn line_in_report(
+  viewer: TestClient,
+  crew: Crew,
+  id: Str,
+  month: time.YearMonth = february,
+) -> ShownLine {
+  report = viewer.send(Server.reports.month(crew.id, month))
+  report.lines.first_where(it => it.version.id == id) else panic("it isn't in that report")
+}
+
+pub fn drafted(crew: Crew, home_id: Str, work: Work, note: Note = "") -> Version {
+  id = crew.client.send(Server.lines.write(form_for(home_id, work, note)))
+  Version { id, status: :draft, steps: 0, fields: form_for(home_id, work, note) }
+}
+
+pub fn handed_in(crew: Crew, home_id: Str, work: Work, note: Note = "") -> Version {
+  draft = drafted(crew, home_id, work, note)
+  crew.client.send(Server.lines.hand_in(Seen.of([copy draft])))
+  Version { ..draft, status: :waiting, steps: 1 }
+}
+
+fn acme_and_a_home() -> (Crew, Text) {
+  (hired("Acme", "ann"), add_home(signed_in("admin"), "1 Elm St"))
+}
+
+test "neither another contractor nor an officer can touch a line" {
+  play(() => {
+    (acme, elm) = acme_and_a_home()
+    (brook, admin) = (hired("Brook", "bo"), signed_in("admin"))
+    (draft, sent) =
+      (drafted(acme, elm, saw(:private, :lead)), handed_in(acme, elm, replaced(:street)))
+    change = Edit.of(sent.fields, form_for(elm, saw(:street, :copper)))
+    for (client, kind) in [
+      (copy brook.client, calls.CallErrorKind.not_found),
+      (copy admin, calls.CallErrorKind.forbidden),
+    ] {
+      expect client.send(Server.lines.correct(sent.id, change)) fails e and e.kind == kind
+      expect client.send(Server.lines.withdraw(Seen.of(sent))) fails e and e.kind == kind
+      expect client.send(Server.lines.delete(Seen.of(draft))) fails e and e.kind is :not_found
+      expect client.send(Server.lines.hand_in(Seen.of([copy draft]))) fails e
+        and e.kind is :not_found
+    }
+
+    expect admin.send(Server.lines.write(sent.fields)) fails e and e.kind is :forbidden
+    expect brook.client.send(Server.reports.all(acme.id)) fails e and e.kind is :not_found
+    expect admin.send(Server.reports.month(acme.id, february)).lines.map(it => it.version) == [sent]
+  })
+}
+
+test "a line needs a listed address and a day that has come, and isn't written twice" {
+  play(() => {
+    (acme, elm) = acme_and_a_home()
+    _ = drafted(acme, elm, replaced(:street, "2027-03-01"))
+    for (home_id, day, message) in [
+      ("nowhere", "2027-02-01", "Pick an address from the program's list."),
+      (elm[..], "2027-03-02", "That day hasn't come yet."),
+      (elm[..], "0027-02-01", "Check the year."),
+      (elm[..], "2027-03-01", "You already have a line that says this."),
+    ] {
+      expect drafted(acme, home_id, replaced(:street, day)) fails e and e.message == message
+    }
+  })
+}
+
+test "nothing is handed in if a colleague has changed one of the drafts" {
+  play(() => {
+    (acme, elm) = acme_and_a_home()
+    (colleague, _) = invited("al", contractor_id: some(copy acme.id))
+    (first, second) =
+      (drafted(acme, elm, replaced(:street)), drafted(acme, elm, saw(:private, :lead)))
+    _ = colleague.send(
+      Server.lines.correct(second.id, Edit.of(second.fields, form_for(elm, saw(:private, :copper))))
+    )
+    expect acme.client.send(Server.lines.hand_in(Seen.of([first, second]))) fails e
+      and e.code == "changed_elsewhere"
+    expect acme.client.send(Server.reports.all(acme.id)).totals.drafts == 2
+  })
+}
+
+test "a line that's handed in can be withdrawn but not deleted, and then written again" {
+  play(() => {
+    (acme, elm) = acme_and_a_home()
+    sent = handed_in(acme, elm, replaced(:street))
+    expect acme.client.send(Server.lines.delete(Seen.of(sent))) fails e
+      and e.message == "That line has already been handed in."
+    acme.client.send(Server.lines.withdraw(Seen.of(sent)))
+    withdrawn = line_in_report(acme.client, acme, sent.id)
+    expect withdrawn.version.status is :withdrawn and withdrawn.allowed.is_empty()
+    _ = drafted(acme, elm, replaced(:street))
+  })
+}
+
+test "someone who moves to another contractor leaves their lines behind" {
+  play(() => {
+    (acme, elm) = acme_and_a_home()
+    draft = drafted(acme, elm, replaced(:street))
+    signed_in("admin").send(Server.people.set_contractor(acme.user_id, hired("Brook", "bo").id))
+    expect acme.client.send(Server.lines.delete(Seen.of(draft))) fails e and e.kind is :not_found
+    expect acme.client.send(Server.reports.all(acme.id)) fails e and e.kind is :not_found
+  })
+}
+
+test "a line is saved once, even if it's sent again after the server is killed" {
+  play(() => {
+    (acme, elm) = acme_and_a_home()
+    same_call = acme.client.with_header("idempotency-key", "k1")
+    id = same_call.send(Server.lines.write(form_for(elm, replaced(:street))))
+    kill()
+    start([])
+    expect same_call.send(Server.lines.write(form_for(elm, replaced(:street)))) == id
+    expect acme.client.send(Server.reports.all(acme.id)).totals.drafts == 1
+  })
+}

@@ -1,0 +1,82 @@
+// A contractor's monthly reports. A line is in the report for the month in which its work was done.
+import fields
+import time { YearMonth }
+import server/backend { User }
+import ../share/pipe { Half }
+import ../share/status { Status }
+import ./access
+import ./access { OpenLine }
+import ./shown_line
+import ./shown_line { ShownLine }
+import ./state { State }
+
+// How many lines are at each stage, and how many replacements the accepted ones are credited with.
+pub data Counts {
+  drafts: Int,
+  waiting: Int,
+  returned: Int,
+  accepted: Int,
+  street_credits: Int,
+  private_credits: Int,
+}
+
+pub fn count(lines: [OpenLine]) -> Counts {
+  Counts {
+    drafts: with_status(lines, :draft),
+    waiting: with_status(lines, :waiting),
+    returned: with_status(lines, :returned),
+    accepted: with_status(lines, :accepted),
+    street_credits: credits(lines, :street),
+    private_credits: credits(lines, :private),
+  }
+}
+
+fn with_status(lines: [OpenLine], status: Status) -> Int {
+  lines.count(found => found.line.status == status)
+}
+
+fn credits(lines: [OpenLine], half: Half) -> Int {
+  lines.count(found => {
+    work = found.line.entry.work
+    found.line.status is :accepted and work.is_replaced and work.half == half
+  })
+}
+
+pub data MonthRow { key month: YearMonth, counts: Counts }
+
+pub MonthRow is fields.Fields
+
+pub data Reports {
+  contractor: Text,
+  totals: Counts,
+  months: List<MonthRow>,
+  returned: List<ShownLine>,
+}
+
+export query all(user: User, db: State, contractor_id: Text) -> Reports {
+  viewer = access.viewer(db, user)
+  lines = access.lines_of(db, viewer, contractor_id)
+  var by_month = Map<YearMonth, List<OpenLine>>()
+  for found in lines {
+    by_month.get_or_insert(found.line.entry.work.day.year_month(), []).push(found)
+  }
+
+  Reports {
+    contractor: access.contractor_name(db, viewer, contractor_id),
+    totals: count(lines),
+    months: by_month.map((month, its_lines) => MonthRow { month, counts: count(its_lines) }),
+    returned: shown_line.all(db, viewer, lines.filter(found => found.line.status is :returned)),
+  }
+}
+
+pub data Report { contractor: Text, counts: Counts, lines: List<ShownLine> }
+
+export query month(user: User, db: State, contractor_id: Text, month: YearMonth) -> Report {
+  viewer = access.viewer(db, user)
+  lines = access.lines_of(db, viewer, contractor_id, month)
+  Report {
+    contractor: access.contractor_name(db, viewer, contractor_id),
+    counts: count(lines),
+    lines: shown_line.all(db, viewer, lines),
+  }
+}
