@@ -2,27 +2,33 @@
 // test the user themselves. What's only for officers takes `Staff`, which the server checks.
 import calls
 import time { YearMonth }
-import server/backend { User }
+import server/backend { Tx, User }
 import server/private_rows
 import server/private_rows { Private }
 import ../share/status { Status }
 import ./line { Line }
 import ./roles { Role }
-import ./state { Home, State }
+import ./state { Finding, Home, State }
 
 // Someone who has been let in. Only this module can make one, so a query can't skip the check.
 // `contractor_id` is none for an officer.
 pub check Viewer { pub readonly id: Text, pub readonly contractor_id: Text? }
 
-pub fn viewer(db: State, user: User) -> Viewer {
-  claim succeeds == (user.role >= Role.officer.rank() or db.crews.has(user.id))
+pub fn viewer(db: State, user: User) -> Viewer { let_in(db, user.id, user.role) }
 
-  if user.role >= Role.officer.rank() { return Viewer { id: user.id, contractor_id: none } }
-  contractor_id = db.crews.get(user.id)
-    else fail calls.forbidden("A program officer hasn't said yet which contractor you work for.")
-      .with_code("waiting")
+// The same for a change, which `State.rules` judges by its `tx`.
+pub fn writer(db: State, tx: Tx) -> Viewer { let_in(db, tx.user_id, tx.role) }
 
-  Viewer { id: user.id, contractor_id }
+fn let_in(db: State, id: Str, rank: Int) -> Viewer {
+  claim succeeds == (rank >= Role.officer.rank() or db.crews.has(id))
+  claim if succeeds {
+    result.contractor_id == if rank >= Role.officer.rank() { none } else { db.crews.get(id) }
+  }
+
+  if rank >= Role.officer.rank() { return Viewer { id, contractor_id: none } }
+  waiting = calls.forbidden("A program officer hasn't said yet which contractor you work for.")
+  contractor_id = db.crews.get(id) else fail waiting.with_code("waiting")
+  Viewer { id, contractor_id }
 }
 
 // ## What everyone in the program shares
@@ -30,6 +36,11 @@ pub fn viewer(db: State, user: User) -> Viewer {
 pub fn homes(db: State, _viewer: Viewer) -> List<(Text, Home)> { db.homes.all().to_list() }
 
 pub fn home(db: State, _viewer: Viewer, id: Str) -> Home? { db.homes.get(id) }
+
+// What the accepted lines about a home found, by line id.
+pub fn findings_at(db: State, _viewer: Viewer, home_id: Str) -> List<(Text, Finding)> {
+  db.findings.all_with_key(it => it.home, home_id).to_list()
+}
 
 pub fn contractor_name(db: State, _viewer: Viewer, id: Str) -> Text {
   db.contractors.get(id)?.name else panic("a contractor is never removed")
@@ -64,6 +75,10 @@ pub fn lines_at(db: State, viewer: Viewer, home_id: Str) -> List<OpenLine> {
   open_all(viewer, db.lines.all_with_key(it => it.home, home_id).to_list())
 }
 
+pub fn waiting_lines(db: State, viewer: Viewer) -> List<OpenLine> {
+  open_all(viewer, db.lines.all_by(it => it.status).under(Status.waiting.name).to_list())
+}
+
 // Gives a contractor's lines for one month, or else for all of them.
 pub fn lines_of(
   db: State,
@@ -88,11 +103,20 @@ pub fn employer(viewer: Viewer) -> Text {
   viewer.contractor_id else fail calls.forbidden("Only a contractor's people can write lines.")
 }
 
-pub type Action = correct | delete | hand_in | withdraw
+pub type Action = correct | delete | hand_in | withdraw | accept | send_back
 
 // Returns why the viewer may not do `action` to this line, or none if they may. The page's buttons
 // come from this too, so it offers only what the server would allow.
 pub fn refusal(viewer: Viewer, open_line: OpenLine, action: Action) -> Str? {
+  if action is :accept | :send_back {
+    if viewer.contractor_id is not none { return "Only a program officer can decide on a line." }
+    if open_line.line.writers.has(viewer.id) {
+      return "You had a hand in that line, so another officer has to decide on it."
+    }
+
+    return officers_refusal(action, open_line.line.status)
+  }
+
   if viewer.contractor_id != open_line.contractor_id {
     return "Only its contractor can change a line."
   }
@@ -107,8 +131,16 @@ table contractors_refusal(action: Action, status: Status) -> Str? {
   :correct            | _          => none
   :delete or :hand_in | :draft     => none
   :delete or :hand_in | _          => "That line has already been handed in."
-  :withdraw           | :draft     => "That line hasn't been handed in."
-  :withdraw           | _          => none
+  _                   | :draft     => "That line hasn't been handed in."
+  _                   | _          => none
+}
+
+table officers_refusal(action: Action, status: Status) -> Str? {
+  _          | :waiting  => none
+  :send_back | :accepted => none
+  _          | :accepted => "That line has already been accepted."
+  _          | :returned => "That line has already been returned."
+  _          | _         => "That line has been withdrawn."
 }
 
 // Returns the line if the viewer may do `action` to it. Someone who may not see it can't tell that

@@ -1,3 +1,4 @@
+import calls { Seen }
 import server/access_test { Customer }
 import server/scenarios { anonymous }
 import server/two_worlds
@@ -7,6 +8,7 @@ import ./homes { add_home }
 import ./lines { drafted, handed_in }
 import ./main { play }
 import ./people { invited }
+import ./review { accepted }
 import ./sorting { saw }
 
 // This fails if a user can see or change what's another's, or use what's only for staff. It finds
@@ -61,10 +63,17 @@ fn set_up_users(name: Str) -> Customer {
   home_id = add_home(admin, if name == access_test.names[0] { "1 Elm St" } else { "2 Elm St" })
   _ = drafted(crew, home_id, saw(:private, :lead), "Draft of {name}")
   _ = handed_in(crew, home_id, saw(:street, :lead), "Note of {name}")
+  crew.client.send(Server.lines.withdraw(Seen.of(handed_in(crew, home_id, saw(:street, :iron)))))
+  admin.send(
+    Server.review.send_back(Seen.of(handed_in(crew, home_id, saw(:private, :iron))), "Ask {name}")
+  )
+  _ = accepted(admin, crew, home_id, saw(:private, :unknown))
   Customer {
     people: [copy crew.client],
     staff: [copy admin, copy clerk],  // They may see every contractor's data.
-    staff_only: ["/_calls/people/*", "/_calls/contractors/*", "/_calls/homes/add"],
+    staff_only: [
+      "/_calls/people/*", "/_calls/contractors/*", "/_calls/homes/add", "/_calls/review/*",
+    ],
     refused: [
       (signed_out, "/_calls/account/me"),
       (newcomer, only_once_let_in),

@@ -36,6 +36,16 @@ pub fn latest_day(now: Moment) -> time.Date { time.date(now + 14h) }
 
 // Gives the line as it is after `step`. A draft keeps no history.
 pub fn Line.after(self, step: Step) -> Line {
+  claim result.status == step.status and result.entry == step.entry
+  claim result.history == if step.status is :draft { @history } else { @history + [step] }
+  claim if is_decision(step.status) {
+    result.writers == @writers
+  } else {
+    result.writers.has(step.by)
+  }
+
+  claim @writers.all(writer => result.writers.has(writer))
+
   var line = Line { ..self, entry: step.entry, status: step.status }
   if not is_decision(step.status) and not line.writers.has(step.by) { line.writers.push(step.by) }
   if step.status is not :draft { line.history.push(step) }

@@ -1,13 +1,14 @@
 // What a contractor's people do with their own lines.
 import calls { Edit, Seen }
 import time
-import server/backend { Tx, User }
+import server/backend { Tx }
 import ../share/pipe { Half, Material, Work }
 import ../share/status { Status }
 import ./access
 import ./access { OpenLine, Viewer }
 import ./line { Entry, Line, Step }
 import ./state { State }
+import ./steps
 
 pub type Note = line.Note
 
@@ -36,24 +37,19 @@ fn fields_of(entry: Entry) -> Fields {
 }
 
 // Saves a draft, and returns its id.
-export mutation write(user: User, edit db: State, edit tx: Tx, fields: Fields) -> Text {
-  viewer = access.viewer(db, user)
+export mutation write(edit db: State, edit tx: Tx, fields: Fields) -> Text {
+  viewer = access.writer(db, tx)
   contractor_id = access.employer(viewer)
   id = tx.new_id()
+  if db.lines.has(id) { panic("the id is in use") }
   entry = checked_entry(db, viewer, id, fields, tx.now)
   db.put_line(id, contractor_id, Line { entry, status: :draft, writers: [viewer.id], history: [] })
   id
 }
 
 // A draft stays a draft. Any other line goes back to the officers.
-export mutation correct(
-  user: User,
-  edit db: State,
-  edit tx: Tx,
-  id: Text,
-  change: Edit<Fields>,
-) -> Fields {
-  viewer = access.viewer(db, user)
+export mutation correct(edit db: State, edit tx: Tx, id: Text, change: Edit<Fields>) -> Fields {
+  viewer = access.writer(db, tx)
   found = access.line_for(db, viewer, id, :correct)
   entry = checked_entry(db, viewer, id, change.over(fields_of(found.line.entry)), tx.now)
   status = if found.line.status is :draft { Status.draft } else { Status.waiting }
@@ -65,42 +61,17 @@ export mutation correct(
   fields_of(entry)
 }
 
-export mutation delete(user: User, edit db: State, seen: Seen<Version>) {
-  found = access.line_for(db, access.viewer(db, user), seen.value.id, :delete)
-  seen.check_unchanged(version_of(found))
-  db.lines.remove(found.id)
+export mutation delete(edit db: State, edit tx: Tx, seen: Seen<Version>) {
+  db.remove_line(steps.as_seen(db, access.writer(db, tx), seen.value, :delete).id)
 }
 
 // Hands in just the drafts that were on the screen, or none if any of them has changed.
-export mutation hand_in(user: User, edit db: State, edit tx: Tx, seen: Seen<List<Version>>) {
-  viewer = access.viewer(db, user)
-  for version in seen.value {
-    found = access.line_for(db, viewer, version.id, :hand_in)
-    Seen.of(version).check_unchanged(version_of(found))
-    move(edit db, found, :waiting, viewer, tx.now)
-  }
+export mutation hand_in(edit db: State, edit tx: Tx, seen: Seen<List<Version>>) {
+  steps.take_all(edit db, tx, seen.value, :hand_in)
 }
 
-export mutation withdraw(user: User, edit db: State, edit tx: Tx, seen: Seen<Version>) {
-  viewer = access.viewer(db, user)
-  found = access.line_for(db, viewer, seen.value.id, :withdraw)
-  seen.check_unchanged(version_of(found))
-  move(edit db, found, :withdrawn, viewer, tx.now)
-}
-
-// Changes a line's status, and leaves what it says alone.
-pub fn move(
-  edit db: State,
-  found: OpenLine,
-  status: Status,
-  by: Viewer,
-  at: Moment,
-  reason: Note = "",
-) {
-  require status is not :returned or not reason.is_blank()
-
-  step = Step { status, entry: found.line.entry, by: by.id, at, reason }
-  db.put_line(found.id, found.contractor_id, found.line.after(step))
+export mutation withdraw(edit db: State, edit tx: Tx, seen: Seen<Version>) {
+  steps.take_one(edit db, tx, seen.value, :withdraw)
 }
 
 // An earlier year is taken for a slip, such as 0027.
@@ -108,6 +79,8 @@ const first_year = 2000
 
 // Gives what the line with this id would say, or refuses the field that's wrong.
 fn checked_entry(db: State, viewer: Viewer, id: Str, fields: Fields, now: Moment) -> Entry {
+  claim if succeeds { result.work.day <= line.latest_day(now) }
+
   Fields { half, material, is_replaced, day, note, .. } = fields
   home_id = fields.home_id else ""
   if access.home(db, viewer, home_id) is none {

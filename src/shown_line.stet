@@ -1,12 +1,16 @@
 // A line as the screens show it, with what this viewer may do to it.
 import fields
+import ../share/pipe { Standing }
 import ../share/status { Status }
 import ./access
 import ./access { Action, OpenLine, Viewer }
 import ./account
+import ./concerns
+import ./concerns { Concern, Report }
 import ./line { Step }
 import ./lines
 import ./lines { Version }
+import ./sorting
 import ./state { State }
 
 pub data ShownLine {
@@ -16,6 +20,8 @@ pub data ShownLine {
   contractor_id: Text,
   contractor: Text,
   last_step: ShownStep?,
+  concerns: List<Concern>,
+  would_make: Standing?,  // what its home becomes if it's accepted, where that's a change
   allowed: List<Action>,
 }
 
@@ -37,6 +43,8 @@ pub fn one(db: State, viewer: Viewer, found: OpenLine) -> ShownLine {
     contractor_id: found.contractor_id,
     contractor: access.contractor_name(db, viewer, found.contractor_id),
     last_step: found.line.history.last().map(step => shown_step(db, step)),
+    concerns: concerns_about(db, viewer, found),
+    would_make: would_make(db, viewer, found),
     allowed: Action.all.filter(action => access.refusal(viewer, found, action) is none),
   }
 }
@@ -48,4 +56,34 @@ fn shown_step(db: State, step: Step) -> ShownStep {
     at: step.at,
     reason: step.reason,
   }
+}
+
+// Compares a line with the others that this viewer may see, so a contractor learns nothing of a
+// rival's line until it's accepted.
+pub fn concerns_about(db: State, viewer: Viewer, found: OpenLine) -> List<Concern> {
+  if found.line.status is :accepted | :withdrawn { return [] }
+  home_id = found.line.entry.home_id
+  accepted = access.findings_at(db, viewer, home_id).map(((_, finding)) => Report {
+    contractor: access.contractor_name(db, viewer, finding.contractor_id),
+    work: finding.work,
+    is_accepted: true,
+  })
+
+  waiting = access.lines_at(db, viewer, home_id)
+    .filter(other => other.id != found.id and other.line.status is :waiting)
+    .map(other => Report {
+      contractor: access.contractor_name(db, viewer, other.contractor_id),
+      work: other.line.entry.work,
+      is_accepted: false,
+    })
+
+  concerns.about(found.line.entry.work, accepted + waiting)
+}
+
+fn would_make(db: State, viewer: Viewer, found: OpenLine) -> Standing? {
+  if found.line.status is not :waiting { return none }
+  entry = found.line.entry
+  accepted = access.findings_at(db, viewer, entry.home_id).map(((_, finding)) => finding.work)
+  after = sorting.standing(sorting.pipe_shown_by(accepted + [entry.work]))
+  if after == sorting.standing(sorting.pipe_shown_by(accepted)) { none } else { after }
 }

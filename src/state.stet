@@ -94,6 +94,11 @@ pub fn State.put_line(edit self, id: Str, contractor_id: Str, take line: Line) {
   @lines.put(id, Private(contractor_id, line))
 }
 
+pub fn State.remove_line(edit self, id: Str) {
+  @findings.remove(id)
+  @lines.remove(id)
+}
+
 pub State is store.Tables
 
 pub const database = saved_state.Database<State>.new()
@@ -202,4 +207,27 @@ fn finding_of(stored: Private<Line>?) -> Finding? {
   (contractor_id, line) = try opened(stored)
   if line.status is not :accepted { return none }
   Finding { home_id: line.entry.home_id, contractor_id, work: line.entry.work }
+}
+
+// ## For the proofs
+// The prover follows a batch of lines one at a time, in these terms.
+
+pub spec fn State.follows_line_rules(self, before: State, id: Text, tx: saved_state.Tx) -> Bool {
+  change = Change { was: opened(before.lines.row(id)), now: opened(@lines.row(id)) }
+  is_officer = tx.role >= Role.officer.rank()
+  change.is_by_its_contractor(if is_officer { none } else { before.crews.row(tx.user_id) })
+    and change.is_decided_fairly(tx.user_id, is_officer)
+    and change.moves_in_order()
+    and change.is_recorded(tx.user_id, tx.now)
+    and change.is_about_the_past(tx.now)
+    and @findings.row(id) == finding_of(@lines.row(id))
+}
+
+pub spec fn State.has_same_line(self, before: State, id: Text) -> Bool {
+  identical(@lines.row(id), before.lines.row(id))
+    and identical(@findings.row(id), before.findings.row(id))
+}
+
+pub spec fn State.differs_only_at_line(self, before: State, id: Text) -> Bool {
+  @lines.differs_only_at(before.lines, id) and @findings.differs_only_at(before.findings, id)
 }

@@ -1,0 +1,42 @@
+// What an officer should know before accepting a line, given the others about the same home.
+import ../share/pipe { Work }
+
+// A line that's accepted, or is waiting to be.
+pub data Report { contractor: Text, work: Work, is_accepted: Bool }
+
+pub type Concern =
+  | also_replaced(Report)           // Only one of the two can be credited.
+  | lead_after_replacement(Report)  // One of the two saw lead after the other replaced it.
+  | disagrees(Report)               // One saw lead and one didn't, with no replacement between.
+  | nothing_to_replace
+
+pub fn about(work: Work, others: [Report]) -> List<Concern> {
+  same_half = others.filter(other => other.work.half == work.half)
+  all_work = same_half.map(other => other.work) + [work]
+  var found = same_half.filter_map(other => between(work, other, all_work))
+  if work.is_replaced and work.material.shows is :lead_free { found.push(:nothing_to_replace) }
+  found
+}
+
+fn between(work: Work, other: Report, all_work: [Work]) -> Concern? {
+  if work.is_replaced and other.work.is_replaced { return :also_replaced(other) }
+  if is_lead_after(work, other.work) or is_lead_after(other.work, work) {
+    return :lead_after_replacement(other)
+  }
+
+  if contradicts(work, other.work, all_work) or contradicts(other.work, work, all_work) {
+    return :disagrees(other)
+  }
+
+  none
+}
+
+fn is_lead_after(seen: Work, dug: Work) -> Bool {
+  seen.material.shows is :lead and dug.is_replaced and seen.day > dug.day
+}
+
+fn contradicts(lead: Work, clean: Work, all_work: [Work]) -> Bool {
+  is_explained =
+    all_work.any(dug => dug.is_replaced and dug != clean and lead.day <= dug.day <= clean.day)
+  lead.material.shows is :lead and clean.material.shows is :lead_free and not is_explained
+}

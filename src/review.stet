@@ -1,0 +1,82 @@
+// Officers accept or return the lines that have been handed in.
+import calls { Seen }
+import time { YearMonth }
+import server/backend { Staff, Tx, User }
+import ./access
+import ./access { Viewer }
+import ./concerns { Concern }
+import ./lines { Version }
+import ./shown_line
+import ./state { State }
+import ./steps
+
+pub type Reason = Text
+  where not it.is_blank() and it.char_count() <= 500, "Say what's wrong, in up to 500 characters."
+
+// A monthly report that has lines waiting. `since` is when the oldest of those was handed in.
+pub data WaitingReport {
+  contractor_id: Text,
+  contractor: Text,
+  month: YearMonth,
+  lines: Int,
+  with_concerns: Int,
+  since: Moment,
+}
+
+// Gives the report that has waited longest first.
+export query queue(staff: Staff, db: State) -> List<WaitingReport> {
+  viewer = access.viewer(db, User.of_staff(staff))
+  var reports = Map<(Text, YearMonth), WaitingReport>()
+  for found in access.waiting_lines(db, viewer) {
+    (contractor_id, month) = (found.contractor_id, found.line.entry.work.day.year_month())
+    since = found.line.history.last()?.at else panic("handing a line in is recorded")
+    contractor = access.contractor_name(db, viewer, contractor_id)
+    edit report = reports.get_or_insert((contractor_id, month), WaitingReport {
+      contractor_id,
+      contractor,
+      month,
+      lines: 0,
+      with_concerns: 0,
+      since,
+    })
+
+    report.lines += 1
+    if not shown_line.concerns_about(db, viewer, found).is_empty() { report.with_concerns += 1 }
+    if since < report.since { report.since = since }
+  }
+
+  reports.values().sorted_by(report => report.since)
+}
+
+// Accepts all of these lines or none. `known` are the concerns that the officer was shown and chose
+// to overrule. Any other has come up since, so they have to look again.
+export mutation accept(
+  _: Staff,
+  edit db: State,
+  edit tx: Tx,
+  seen: Seen<List<Version>>,
+  known: List<Concern>,
+) {
+  viewer = access.writer(db, tx)
+  for version in seen.value { check_warned(db, viewer, version, known) }
+  steps.take_all(edit db, tx, seen.value, :accept)
+}
+
+fn check_warned(db: State, viewer: Viewer, version: Version, known: [Concern]) {
+  found = steps.as_seen(db, viewer, version, :accept)
+  steps.check_not_credited(db, found)
+  if shown_line.concerns_about(db, viewer, found).any(concern => not known.has(concern)) {
+    fail calls.invalid("There's a warning that you haven't seen, so nothing was accepted.")
+  }
+}
+
+// This also takes back an acceptance, along with any credit that came with it.
+export mutation send_back(
+  _: Staff,
+  edit db: State,
+  edit tx: Tx,
+  seen: Seen<Version>,
+  reason: Reason,
+) {
+  steps.take_one(edit db, tx, seen.value, :send_back, reason)
+}

@@ -1,0 +1,148 @@
+import tasks
+import server/scenarios { TestClient }
+import ../share/pipe { Work }
+import ./account { signed_in }
+import ./contractors { Crew, hired }
+import ./homes { add_home }
+import ./lines { form_for, handed_in, line_in_report }
+import ./main { play }
+import ./people { invited }
+import ./sorting { replaced, saw }
+import ./reports
+
+with scenarios
+
+// Accepts a line as it now stands, whatever its warnings.
+pub fn accept_anyway(officer: TestClient, crew: Crew, sent: Version) -> Version {
+  shown = line_in_report(officer, crew, sent.id, sent.fields.day.year_month())
+  officer.send(Server.review.accept(Seen.of([copy shown.version]), shown.concerns))
+  Version { ..shown.version, status: :accepted, steps: shown.version.steps + 1 }
+}
+
+pub fn accepted(officer: TestClient, crew: Crew, home_id: Str, work: Work) -> Version {
+  accept_anyway(officer, crew, handed_in(crew, home_id, work))
+}
+
+pub data Town { admin: TestClient, acme: Crew, brook: Crew, elm: Text }
+
+pub fn small_town() -> Town {
+  admin = signed_in("admin")
+  Town {
+    acme: hired("Acme", "ann"),
+    brook: hired("Brook", "bo"),
+    elm: add_home(admin, "1 Elm St"),
+    admin,
+  }
+}
+
+fn street_credits(crew: Crew) -> Int {
+  crew.client.send(Server.reports.all(crew.id)).totals.street_credits
+}
+
+test "a replacement's credit moves only when its first line is returned" {
+  play(() => {
+    Town { admin, acme, brook, elm } = small_town()
+    first = accepted(admin, acme, elm, replaced(:street))
+    for crew in [copy acme, copy brook] {
+      expect accepted(admin, crew, elm, replaced(:street, "2027-02-20")) fails e
+        and e.message.contains("already been credited")
+    }
+
+    admin.send(Server.review.send_back(Seen.of(first), "The photo is of next door."))
+    _ = accepted(admin, brook, elm, replaced(:street, "2027-02-21"))
+    expect (street_credits(acme), street_credits(brook)) == (0, 1)
+  })
+}
+
+test "two claims on one half can't be accepted together" {
+  play(() => {
+    Town { admin, acme, brook, elm } = small_town()
+    (first, second) =
+      (handed_in(acme, elm, replaced(:street)), handed_in(brook, elm, replaced(:street)))
+    known = line_in_report(admin, acme, first.id).concerns
+      + line_in_report(admin, brook, second.id).concerns
+    expect admin.send(Server.review.accept(Seen.of([first, second]), known)) fails e
+      and e.message.contains("already been credited")
+    expect (street_credits(acme), street_credits(brook)) == (0, 0)
+  })
+}
+
+test "of two officers who accept rival claims at once, just one succeeds" {
+  play(() => {
+    simulate(only: [], () => {
+      Town { admin, acme, brook, elm } = small_town()
+      (officers, crews) = ([copy admin, invited("olga", :officer).0], [copy acme, copy brook])
+      claims = crews.map(crew => handed_in(crew, elm, replaced(:street)))
+      known = [0, 1].map(i => line_in_report(admin, crews[i], claims[i].id).concerns)
+      replies = tasks.map_index(
+        2,
+        i => officers[i].post_call(Server.review.accept(Seen.of([copy claims[i]]), known[i])),
+      )
+      expect replies.count(reply => reply.status() == 200) == 1
+      expect street_credits(acme) + street_credits(brook) == 1
+    })
+  })
+}
+
+test "a line is accepted once, even if the server crashes or its disk fails" {
+  play(() => {
+    Town { admin, acme, elm, .. } = small_town()
+    sent = handed_in(acme, elm, replaced(:street))
+    (same_call, accepting) =
+      (admin.with_header("idempotency-key", "k1"), Server.review.accept(Seen.of([copy sent]), []))
+    _ = simulate(() => same_call.post_call(accepting))
+    same_call.send(accepting)
+    expect line_in_report(admin, acme, sent.id).version.steps == 2 and street_credits(acme) == 1
+  })
+}
+
+test "a line isn't accepted if it has changed, or has a new warning, since the officer saw it" {
+  play(() => {
+    Town { admin, acme, brook, elm } = small_town()
+    sent = handed_in(acme, elm, saw(:street, :copper))
+    _ = handed_in(brook, elm, saw(:street, :lead))
+    expect admin.send(Server.review.accept(Seen.of([copy sent]), [])) fails e
+      and e.message.contains("a warning that you haven't seen")
+    _ = acme.client.send(
+      Server.lines.correct(sent.id, calls.Edit.of(sent.fields, form_for(elm, replaced(:private))))
+    )
+    expect admin.send(Server.review.accept(Seen.of([copy sent]), [])) fails e
+      and e.code == "changed_elsewhere"
+    expect admin.send(Server.review.send_back(Seen.of(sent), "No.")) fails e
+      and e.code == "changed_elsewhere"
+  })
+}
+
+test "an accepted line is locked until it's returned, and a correction then hands it in again" {
+  play(() => {
+    Town { admin, acme, elm, .. } = small_town()
+    line = accepted(admin, acme, elm, saw(:street, :copper))
+    correcting =
+      Server.lines.correct(line.id, calls.Edit.of(line.fields, form_for(elm, saw(:street, :lead))))
+    expect acme.client.send(correcting) fails e
+      and e.message.contains("ask an officer to return it")
+    expect acme.client.send(Server.lines.withdraw(Seen.of(line))) fails e and e.kind is :forbidden
+    admin.send(Server.review.send_back(Seen.of(line), "The scratch test says lead."))
+    _ = acme.client.send(correcting)
+    expect line_in_report(admin, acme, line.id).allowed == [:accept, :send_back]
+  })
+}
+
+test "nobody decides on a line that they wrote, even once they're an officer" {
+  play(() => {
+    Town { admin, acme, elm, .. } = small_town()
+    sent = handed_in(acme, elm, replaced(:street))
+    decisions = [
+      Server.review.accept(Seen.of([copy sent]), []),
+      Server.review.send_back(Seen.of(sent), "No."),
+    ]
+    for deciding in decisions {
+      expect acme.client.send(deciding) fails e and e.kind is :forbidden
+    }
+
+    admin.send(Server.people.set_role(acme.user_id, :officer))
+    for deciding in decisions {
+      expect acme.client.send(deciding) fails e and e.message.contains("had a hand in")
+    }
+  })
+}
