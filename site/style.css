@@ -13,3 +13,21 @@
 .sign-in-again > .row { order: -1 }
 .sign-in-again::backdrop { background: var(--background) }
 fieldset[name=code], .optional-field { display: contents }
+
+.back { display: inline-flex; align-items: center; gap: .35rem; text-decoration: none }
+.two-lines { display: grid; line-height: 1.3 }
+.two-lines small { color: var(--muted-foreground) }
+
+/* A dialog may be drawn inside a table's cell, and mustn't take on its layout. */
+dialog { white-space: normal; text-align: start; font-weight: normal }
+dialog.roomy { width: 36rem }
+form > footer > .start { margin-inline-end: auto }
+
+.choices { display: grid; grid-template-columns: repeat(auto-fit, minmax(9.5rem, 1fr)); gap: .5rem }
+.choices label { margin: 0; padding: .55rem .7rem; border: 1px solid var(--border); border-radius: var(--radius) }
+.choices label:has(:checked) { border-color: var(--primary); background: color-mix(in oklab, var(--primary) 10%, transparent) }
+
+.line-buttons { display: flex; justify-content: end; gap: .35rem }
+.remark-list { display: grid; gap: .2rem; font-size: .875rem }
+.remark-list p { display: flex; gap: .4rem; margin: 0; overflow-wrap: anywhere }
+.remark-list svg { flex: none; margin-top: .2em }

@@ -21,6 +21,7 @@ test "each route keeps users apart" with scenarios {
     :shared("/_calls/reset/*"),
     // Every contractor works from the same list of addresses.
     :shared("/_calls/homes/list"),
+    :shared("/_calls/homes/suggest"),
     :shared_input("/_calls/lines/*", "home_id"),
   ])
 }

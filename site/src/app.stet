@@ -5,8 +5,10 @@ import ./layout { Layout }
 import ./account_screen
 import ./addresses_screen
 import ./contractors_screen
+import ./month_screen
 import ./overview_screen
 import ./people_screen
+import ./reports_screen
 import ./reset_screens
 import ./sign_in { SignInForm }
 

@@ -35,7 +35,9 @@ pub view Shell(children: view()) in Layout {
         <NavLink href="/addresses" section="addresses">
           <Icon name={icons.house}/>"Addresses"
         </NavLink>
-        if @me.employer is none {
+        if @me.employer is some(employer) {
+          <NavLink href="/contractors/{employer.id}" section="contractors"><Icon name={icons.clipboard_list}/>"Our reports"</NavLink>
+        } else {
           <NavLink href="/contractors" section="contractors">
             <Icon name={icons.hard_hat}/>"Contractors"
           </NavLink>
@@ -59,6 +61,10 @@ view NavLink(section: Str, children: view(), ...a) {
   <a aria-current={if (router.segments().first() else "") == section { "page" }} ...>
     children()
   </a>
+}
+
+pub view BackLink(children: view(), ...a) {
+  <p><a class="back" ...><Icon name={icons.arrow_left}/>children()</a></p>
 }
 
 // Two lengths of pipe that meet at a valve.

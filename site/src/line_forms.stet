@@ -1,0 +1,109 @@
+// The dialogs in which a contractor writes a line or corrects one.
+import editing { Draft }
+import time
+import widgets/combobox
+import widgets/dialog
+import widgets/toasts
+import ../../share/pipe { Half, Material }
+import ../../src/homes
+import ../../src/lines { Fields }
+import ../../src/shown_line { ShownLine }
+import ./layout { Field }
+import ./words
+
+// `home` is the address to start with. `on.save` gets the month whose report the line went into.
+pub view NewLineDialog(home: combobox.Option? = none, on.save: time.YearMonth, on.close) {
+  var draft = Draft<Fields>.blank().preset((edit new) => new.home_id.set(home?.value))
+  var adds_another = false
+
+  <dialog.Dialog aria-label="New line" class="roomy" on.close={on.close()}>
+    <h2>"New line"</h2>
+    <form
+      edits={edit @draft}
+      key={1}
+      on.submit={
+        day = @draft.day.value()
+        _ = await Server.lines.write(form)
+        month = day?.year_month() else return
+        toasts.show("Saved as a draft in the report for {words.month_name(month)}.", kind: :success)
+        form.reset()
+        if not @adds_another { on.save(month) }
+      }
+    >
+      <LineFields line={edit @draft} home={home}/>
+      <footer>
+        <label class="start"><input type="checkbox" checked={edit @adds_another} data-never-store=""/>"Add another next"</label>
+        <button type="button" on.click={on.close()}>"Cancel"</button>
+        <button class="primary">"Save draft"</button>
+      </footer>
+    </form>
+  </dialog.Dialog>
+}
+
+pub view CorrectionDialog(line: ShownLine, on.close) {
+  var draft = Draft.of(line.version.fields)
+
+  <dialog.Dialog aria-label="Correct a line" class="roomy" on.close={on.close()}>
+    <h2>"Correct a line"</h2>
+    if line.last_step is some(step) and step.status is :returned {
+      <p class="alert warning">"{step.by} returned it: {step.reason}"</p>
+    }
+    <form
+      edits={edit @draft}
+      key={line.version.id}
+      on.submit={
+        await Server.lines.correct(line.version.id, form)
+        on.close()
+      }
+    >
+      <LineFields line={edit @draft} home={combobox.Option { value: line.home_id, label: line.address }}/>
+      <footer>
+        <button type="button" on.click={on.close()}>"Cancel"</button>
+        <button class="primary">
+          if line.version.status is :draft { "Save draft" } else { "Hand in again" }
+        </button>
+      </footer>
+    </form>
+  </dialog.Dialog>
+}
+
+view LineFields(edit line: Draft<Fields>, home: combobox.Option?) {
+  var typed = ""
+  live found = Server.homes.suggest(@typed)
+  live options = @found.map(all => all.map(it => combobox.Option { value: it.id, label: it.address }))
+
+  <div>
+    <label>
+      "Address"
+      <combobox.SelectField
+        value={edit @line.home_id}
+        options={@options}
+        saved={home}
+        mode={:auto_highlight}
+        no_options="That isn't on the program's list. An officer can add it."
+        not_an_option="Pick an address from the program's list."
+        placeholder="Start typing a number or a street"
+        required
+        on.search={@typed = value}
+      />
+    </label>
+  </div>
+  <fieldset class="choices">
+    <legend>"Which half did you see?"</legend>
+    for half in Half.all {
+      <label><input type="radio" value={half.name} checked={edit @line.half}/>{half.label}</label>
+    }
+  </fieldset>
+  <fieldset class="choices">
+    <legend>"What was it made of when you found it?"</legend>
+    for material in Material.all {
+      <label>
+        <input type="radio" value={material.name} checked={edit @line.material}/>
+        {material.label}
+      </label>
+    }
+  </fieldset>
+  <label><input type="checkbox" role="switch" checked={edit @line.is_replaced}/>"We replaced this half"</label>
+  <Field label="Day of the work" type="date" value={edit @line.day} required/>
+  <div><label>"Note for the officer" <textarea rows="2" value={edit @line.note}></textarea></label></div>
+}

@@ -1,0 +1,67 @@
+// One contractor's report for one month. They write it here, and officers decide on it here.
+import calls
+import icons { Icon }
+import router
+import time { YearMonth }
+import widgets/toasts
+import ../../src/account
+import ../../src/lines { Version }
+import ../../src/reports
+import ./layout { BackLink, Shell }
+import ./line_forms { NewLineDialog }
+import ./line_table { LineTable }
+import ./words
+
+view MonthScreen(id: Text, month: YearMonth) at "/contractors/{id}/{month}" in Shell {
+  live me = await Server.account.me()
+  live report = await Server.reports.month(id, month)
+  live drafts = @report.lines.filter(line => line.allowed.has(:hand_in)).map(line => line.version)
+  var is_adding = false
+
+  <title>"{words.month_name(month)}, {@report.contractor}"</title>
+  <main class="flow">
+    <header>
+      <hgroup>
+        <BackLink href="/contractors/{id}">{@report.contractor}</BackLink>
+        <h1>"Report for {words.month_name(month)}"</h1>
+      </hgroup>
+      if @me.employer is not none {
+        <button on.click={@is_adding = true}><Icon name={icons.plus}/>"Add a line"</button>
+        <HandInButton drafts={@drafts}/>
+      }
+    </header>
+    <dl class="stats">
+      if @me.employer is not none {
+        <div><dt>"Drafts"</dt><dd>"{@report.counts.drafts}"</dd></div>
+      }
+      <div><dt>"Waiting"</dt><dd>"{@report.counts.waiting}"</dd></div>
+      <div><dt>"Returned"</dt><dd>"{@report.counts.returned}"</dd></div>
+      <div><dt>"Accepted"</dt><dd>"{@report.counts.accepted}"</dd></div>
+    </dl>
+    <LineTable lines={@report.lines} label="Lines" empty="There are no lines for this month."/>
+  </main>
+  if @is_adding {
+    <NewLineDialog
+      on.save={
+        @is_adding = false
+        if value != month { router.push("/contractors/{id}/{value}") }
+      }
+      on.close={@is_adding = false}
+    />
+  }
+}
+
+view HandInButton(drafts: List<Version>) {
+  live decision = calls.deciding_on(drafts)
+
+  if drafts.is_empty() { return }
+  <button
+    class="primary"
+    on.click={
+      await Server.lines.hand_in(@decision.seen)
+      toasts.show("Handed in. An officer will accept or return each line.", kind: :success)
+    }
+  >
+    <Icon name={icons.send}/>"Hand in {drafts.size.with_noun("draft", "drafts")}"
+  </button>
+}

@@ -1,0 +1,38 @@
+// How the screens put the program's terms into words.
+import locale
+import time { YearMonth }
+import ../../share/pipe { Work }
+import ../../src/concerns { Concern, Report }
+import ../../src/lines { Fields }
+
+pub fn month_name(month: YearMonth) -> Text { locale.date(month.first_day(), :month_and_year) }
+
+pub fn work_in(fields: Fields) -> Work {
+  Fields { half, material, is_replaced, day, .. } = fields
+  Work { half, material, is_replaced, day }
+}
+
+// As in "Replaced lead" or "Saw copper".
+pub fn deed(work: Work) -> Text {
+  material = work.material.label.lower_ascii()
+  match (work.is_replaced, work.material) {
+    (true, :unknown) => "Replaced an unknown pipe"
+    (true, _) => "Replaced {material}"
+    (false, :unknown) => "Couldn't tell"
+    (false, _) => "Saw {material}"
+  }
+}
+
+pub fn warning(concern: Concern) -> Text {
+  match concern {
+    :also_replaced(other) if other.is_accepted => "{other.contractor} is already credited with replacing this half."
+    :also_replaced(other) => "{other.contractor} also claims to have replaced this half."
+    :lead_after_replacement(other) => "Lead was seen after a replacement. {account_of(other)}"
+    :disagrees(other) => "Another line disagrees. {account_of(other)}"
+    :nothing_to_replace => "The pipe that was replaced had no lead."
+  }
+}
+
+fn account_of(other: Report) -> Text {
+  "{other.contractor} {deed(other.work).lower_ascii()} on {locale.date(other.work.day)}."
+}

@@ -1,0 +1,110 @@
+// A contractor's screens.
+import calls { Seen }
+import test_tabs { BrowserTab, css }
+import server/scenarios { wait }
+import ./homes { add_home }
+import ./lines { drafted, handed_in }
+import ./main { play }
+import ./review { Town, accepted, small_town }
+import ./sorting { replaced, saw }
+
+with scenarios, test_tabs
+
+fn fill_in(tab: BrowserTab, address: Str, choices: [Str], day: Str) {
+  tab.type("Address", address)
+  tab.click(css("[role=option]", text: address))
+  for choice in choices { tab.click(choice) }
+  tab.type("Day of the work", day)
+}
+
+test "a contractor writes a month's lines, deletes one, and hands in the rest" {
+  play(() => {
+    Town { acme, elm, .. } = small_town()
+    _ = drafted(acme, elm, saw(:private, :copper, "2027-02-03"))
+    _ = drafted(acme, elm, saw(:private, :lead, "2027-01-31"))
+    tab = acme.client.open_tab("/")
+    tab.click("Our reports")
+    tab.click("Add a line")
+    fill_in(tab, "1 Elm St", ["Street half", "Lead", "We replaced this half"], "2027-03-09")
+    tab.click("Save draft")
+    expect tab.is_visible("That day hasn't come yet.")
+    tab.type("Day of the work", "2027-02-09")
+    tab.click("Save draft")
+    expect tab.is_visible("Report for February 2027")
+    expect tab.texts(css("tbody .work")) == ["Saw copper Private half", "Replaced lead Street half"]
+
+    tab.click("Delete 1 Elm St, private half")
+    tab.click("Delete")
+    tab.click("Hand in 1 draft")
+    expect tab.texts(css("tbody .line-status")) == ["Waiting"]
+    expect tab.texts(css(".stats dd")) == ["0", "1", "0", "0"]
+    expect acme.client.send(Server.reports.all(acme.id)).totals.drafts == 1  // January's
+  })
+}
+
+test "a line isn't saved until its half and its material have been chosen" {
+  play(() => {
+    Town { acme, .. } = small_town()
+    tab = acme.client.open_tab("/contractors/{acme.id}")
+    tab.click("Add a line")
+    fill_in(tab, "1 Elm St", [each("Street half", "Copper")], "2027-02-09")
+    tab.click("Save draft")
+    expect tab.is_visible("New line")
+      and acme.client.send(Server.reports.all(acme.id)).totals.drafts == 0
+  })
+}
+
+test "a line is written once, whatever the network does" {
+  play(() => {
+    Town { acme, .. } = small_town()
+    tab = acme.client.open_tab("/contractors/{acme.id}")
+    tab.click("Add a line")
+    fill_in(tab, "1 Elm St", ["Private half", "Copper", "Add another next"], "2027-02-09")
+    tab.set_network(each(:lost_request(1), :lost_reply(1), :repeat(5s)))
+    tab.click("Save draft")
+    wait(45s)
+    expect acme.client.send(Server.reports.all(acme.id)).totals.drafts == 1
+    expect tab.value("Address") == "" and not tab.is_checked("Copper")
+  })
+}
+
+test "a contractor sees why a line came back, and corrects it" {
+  play(() => {
+    Town { admin, acme, elm, .. } = small_town()
+    admin.send(
+      Server.review.send_back(Seen.of(handed_in(acme, elm, saw(:street, :copper))), "Wrong half.")
+    )
+    tab = acme.client.open_tab("/contractors/{acme.id}")
+    expect tab.texts(css("tbody .remarks")) == ["Admin: Wrong half."]
+    tab.click("Correct 1 Elm St, street half")
+    tab.click("Private half")
+    tab.click("Hand in again")
+    expect not tab.is_visible("Returned, to correct or withdraw")
+    tab.click("February 2027")
+    expect tab.texts(css("tbody .work")) == ["Saw copper Private half"]
+    tab.click("Withdraw 1 Elm St, private half")
+    tab.click("Withdraw")
+    expect tab.texts(css("tbody .line-status")) == ["Withdrawn"]
+  })
+}
+
+test "the months add up, and only accepted replacements are credited" {
+  play(() => {
+    Town { admin, acme, brook, elm } = small_town()
+    (oak, ash) = (add_home(admin, "2 Oak St"), add_home(admin, "3 Ash St"))
+    for home in [copy elm, copy oak] {
+      _ = accepted(admin, acme, home, replaced(:street, "2027-01-31"))
+    }
+
+    _ = accepted(admin, acme, elm, replaced(:private, "2027-02-01"))
+    _ = accepted(admin, acme, ash, saw(:street, :lead))
+    _ = accepted(admin, brook, oak, replaced(:private))
+    _ = handed_in(acme, ash, replaced(:private))
+    _ = drafted(acme, ash, replaced(:street))
+
+    tab = acme.client.open_tab("/contractors/{acme.id}")
+    expect tab.texts(css(".stats dd")) == ["2", "1", "4", "1"]
+    expect tab.texts(css(".months tbody td")).join("|")
+      == "February 2027|1 to hand in|1|0|2|0|1|January 2027|0|0|0|2|2|0"
+  })
+}
