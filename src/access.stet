@@ -79,6 +79,14 @@ pub fn waiting_lines(db: State, viewer: Viewer) -> List<OpenLine> {
   open_all(viewer, db.lines.all_by(it => it.status).under(Status.waiting.name).to_list())
 }
 
+// Counts the lines that are waiting for an officer, or that have been returned to a contractor.
+pub fn lines_to_answer(db: State, viewer: Viewer) -> Int {
+  match viewer.contractor_id {
+    some(own) => db.lines.count_by(it => it.status, (Status.returned.name, own))
+    none => db.lines.all_by(it => it.status).under(Status.waiting.name).count()
+  }
+}
+
 // Gives a contractor's lines for one month, or else for all of them.
 pub fn lines_of(
   db: State,

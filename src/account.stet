@@ -15,13 +15,18 @@ pub fn name_of(db: State, user_id: Str) -> Text { db.names.get(user_id) else "" 
 pub data Employer { id: Text, name: Text }
 
 // `employer` is none for an officer.
-pub data Me { name: Text, role: Role, employer: Employer? }
+pub data Me { name: Text, role: Role, employer: Employer?, lines_to_answer: Int }
 
 export query me(user: User, db: State) -> Me {
   viewer = access.viewer(db, user)
   employer =
     viewer.contractor_id.map(id => Employer { id, name: access.contractor_name(db, viewer, id) })
-  Me { name: name_of(db, user.id), role: roles.with_rank(user.role), employer }
+  Me {
+    name: name_of(db, user.id),
+    role: roles.with_rank(user.role),
+    employer,
+    lines_to_answer: access.lines_to_answer(db, viewer),
+  }
 }
 
 // The page calls this twice: the first call mails a code, and the second brings it. Without that, a

@@ -3,21 +3,32 @@
 import calls { Edit }
 import fields
 import unicode
-import server/backend { Staff, Tx }
+import server/backend { Staff, Tx, User }
+import ./access
+import ./reports
+import ./reports { Counts }
 import ./state { Contractor, State }
 
 pub type ContractorName = state.ContractorName
 
-pub data ContractorRow { key id: Text, name: ContractorName, people: Int }
+pub data ContractorRow { key id: Text, name: ContractorName, people: Int, counts: Counts }
 
 pub ContractorRow is fields.Fields
 
-export query list(_: Staff, db: State) -> List<ContractorRow> {
+pub data Choice { key id: Text, name: Text }
+
+export query choices(_: Staff, db: State) -> List<Choice> {
+  db.contractors.all_by(it => it.name).map(row => Choice { id: row.key(), name: row.value().name })
+}
+
+export query list(staff: Staff, db: State) -> List<ContractorRow> {
+  viewer = access.viewer(db, User.of_staff(staff))
   employers = db.crews.all().values()
   db.contractors.all_by(it => it.name).to_list().map(((id, contractor)) => ContractorRow {
     id,
     name: contractor.name,
     people: employers.count(employer => employer == id),
+    counts: reports.count(access.lines_of(db, viewer, id)),
   })
 }
 

@@ -1,5 +1,6 @@
 // Officers accept or return the lines that have been handed in.
 import calls { Seen }
+import fields
 import time { YearMonth }
 import server/backend { Staff, Tx, User }
 import ./access
@@ -22,6 +23,8 @@ pub data WaitingReport {
   with_concerns: Int,
   since: Moment,
 }
+
+pub WaitingReport is fields.Fields
 
 // Gives the report that has waited longest first.
 export query queue(staff: Staff, db: State) -> List<WaitingReport> {

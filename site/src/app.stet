@@ -10,6 +10,7 @@ import ./overview_screen
 import ./people_screen
 import ./reports_screen
 import ./reset_screens
+import ./review_screen
 import ./sign_in { SignInForm }
 
 const config = site.Config {}

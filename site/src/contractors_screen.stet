@@ -11,6 +11,11 @@ view ContractorsScreen() at "/contractors" in Shell {
   live columns = [
     data_table.column("name", "Contractor", cell_class: "name"),
     data_table.column("people", "People", cell_class: "people"),
+    data_table.column("counts.street_credits", "Street credits"),
+    data_table.column("counts.private_credits", "Private credits"),
+    data_table.column("counts.accepted", "Lines accepted"),
+    data_table.column("counts.waiting", "Waiting"),
+    data_table.column("counts.returned", "Returned"),
     data_table.actions_column("Rename"),
   ]
   live table = data_table.table(@rows, row => row.id, @columns, default_sort: "name")
@@ -29,6 +34,7 @@ view ContractorsScreen() at "/contractors" in Shell {
     >
       view cell(row, field) {
         match field {
+          "name" => <a class="row-link" href="/contractors/{row.id}">{row.name}</a>
           "actions" => <button
             class="ghost icon"
             aria-label="Rename {row.name}"

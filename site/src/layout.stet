@@ -36,8 +36,13 @@ pub view Shell(children: view()) in Layout {
           <Icon name={icons.house}/>"Addresses"
         </NavLink>
         if @me.employer is some(employer) {
-          <NavLink href="/contractors/{employer.id}" section="contractors"><Icon name={icons.clipboard_list}/>"Our reports"</NavLink>
+          <NavLink href="/contractors/{employer.id}" section="contractors">
+            <Icon name={icons.clipboard_list}/>"Our reports"<Count number={@me.lines_to_answer}/>
+          </NavLink>
         } else {
+          <NavLink href="/review" section="review">
+            <Icon name={icons.inbox}/>"Review"<Count number={@me.lines_to_answer}/>
+          </NavLink>
           <NavLink href="/contractors" section="contractors">
             <Icon name={icons.hard_hat}/>"Contractors"
           </NavLink>
@@ -61,6 +66,12 @@ view NavLink(section: Str, children: view(), ...a) {
   <a aria-current={if (router.segments().first() else "") == section { "page" }} ...>
     children()
   </a>
+}
+
+view Count(number: Int) {
+  if number > 0 {
+    <span class="badge primary count">{number.with_commas()}</span>
+  }
 }
 
 pub view BackLink(children: view(), ...a) {

@@ -32,7 +32,10 @@ pub view NewLineDialog(home: combobox.Option? = none, on.save: time.YearMonth, o
     >
       <LineFields line={edit @draft} home={home}/>
       <footer>
-        <label class="start"><input type="checkbox" checked={edit @adds_another} data-never-store=""/>"Add another next"</label>
+        <label class="start">
+          <input type="checkbox" checked={edit @adds_another} data-never-store=""/>
+          "Add another next"
+        </label>
         <button type="button" on.click={on.close()}>"Cancel"</button>
         <button class="primary">"Save draft"</button>
       </footer>
@@ -56,7 +59,10 @@ pub view CorrectionDialog(line: ShownLine, on.close) {
         on.close()
       }
     >
-      <LineFields line={edit @draft} home={combobox.Option { value: line.home_id, label: line.address }}/>
+      <LineFields
+        line={edit @draft}
+        home={combobox.Option { value: line.home_id, label: line.address }}
+      />
       <footer>
         <button type="button" on.click={on.close()}>"Cancel"</button>
         <button class="primary">
@@ -70,7 +76,8 @@ pub view CorrectionDialog(line: ShownLine, on.close) {
 view LineFields(edit line: Draft<Fields>, home: combobox.Option?) {
   var typed = ""
   live found = Server.homes.suggest(@typed)
-  live options = @found.map(all => all.map(it => combobox.Option { value: it.id, label: it.address }))
+  live options =
+    @found.map(all => all.map(it => combobox.Option { value: it.id, label: it.address }))
 
   <div>
     <label>
@@ -103,7 +110,11 @@ view LineFields(edit line: Draft<Fields>, home: combobox.Option?) {
       </label>
     }
   </fieldset>
-  <label><input type="checkbox" role="switch" checked={edit @line.is_replaced}/>"We replaced this half"</label>
+  <label>
+    <input type="checkbox" role="switch" checked={edit @line.is_replaced}/>"We replaced this half"
+  </label>
   <Field label="Day of the work" type="date" value={edit @line.day} required/>
-  <div><label>"Note for the officer" <textarea rows="2" value={edit @line.note}></textarea></label></div>
+  <div>
+    <label>"Note for the officer" <textarea rows="2" value={edit @line.note}></textarea></label>
+  </div>
 }

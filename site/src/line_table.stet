@@ -1,7 +1,7 @@
 // A table of lines, each with its warnings and the buttons that this person may press.
-import extra/data_table
 import icons { Icon }
 import locale
+import extra/data_table
 import ../../share/status { Status }
 import ../../src/shown_line { ShownLine }
 import ./line_buttons { LineButtons }
@@ -16,8 +16,18 @@ pub view LineTable(lines: List<ShownLine>, label: Str, empty: Str = "") {
     data_table.column("address", "Address", cell_class: "address"),
     data_table.column(day_field, "Day", cell_class: "day"),
     data_table.column("version.fields.half", "Work", cell_class: "work"),
-    data_table.column(status_field, "Status", options: @statuses, cell_class: "line-status card-top"),
-    data_table.column("version.fields.note", "Remarks", sortable: false, cell_class: "wrap remarks"),
+    data_table.column(
+      status_field,
+      "Status",
+      options: @statuses,
+      cell_class: "line-status card-top",
+    ),
+    data_table.column(
+      "version.fields.note",
+      "Remarks",
+      sortable: false,
+      cell_class: "wrap remarks",
+    ),
     data_table.actions_column("Actions", width: 190),
   ]
   live table = data_table.table(lines, line => line.version.id, @columns, default_sort: day_field)
@@ -37,10 +47,13 @@ pub view LineTable(lines: List<ShownLine>, label: Str, empty: Str = "") {
 
 view LineCell(line: ShownLine, field: Text) {
   work = words.work_in(line.version.fields)
+
   match field {
     "address" => <a href="/addresses/{line.home_id}">{line.address}</a>
     "version.fields.day" => "{locale.date(work.day)}"
-    "version.fields.half" => <span class="two-lines">{words.deed(work)} " " <small>{work.half.label}</small></span>
+    "version.fields.half" => <span class="two-lines">
+      {words.deed(work)} " " <small>{work.half.label}</small>
+    </span>
     "version.status" => <StatusBadge status={line.version.status}/>
     "version.fields.note" => <Remarks line={line}/>
     else => <LineButtons line={line} key={line.version.id}/>
@@ -48,7 +61,12 @@ view LineCell(line: ShownLine, field: Text) {
 }
 
 pub view StatusBadge(status: Status) {
-  <span class="badge" class.primary={status is :waiting} class.success={status is :accepted} class.danger={status is :returned}>
+  <span
+    class="badge"
+    class.primary={status is :waiting}
+    class.success={status is :accepted}
+    class.danger={status is :returned}
+  >
     {status.label}
   </span>
 }
@@ -65,7 +83,9 @@ pub view Remarks(line: ShownLine) {
       <p><Icon name={icons.message_square}/>{line.version.fields.note}</p>
     }
     if line.would_make is some(standing) {
-      <p class="muted"><Icon name={icons.arrow_right}/>"If accepted, the home is {standing.label.lower_ascii()}."</p>
+      <p class="muted">
+        <Icon name={icons.arrow_right}/>"If accepted, the home is {standing.label.lower_ascii()}."
+      </p>
     }
   </div>
 }

@@ -7,6 +7,7 @@ import widgets/toasts
 import ../../src/account
 import ../../src/lines { Version }
 import ../../src/reports
+import ./decision_buttons { AcceptAllButton }
 import ./layout { BackLink, Shell }
 import ./line_forms { NewLineDialog }
 import ./line_table { LineTable }
@@ -16,6 +17,9 @@ view MonthScreen(id: Text, month: YearMonth) at "/contractors/{id}/{month}" in S
   live me = await Server.account.me()
   live report = await Server.reports.month(id, month)
   live drafts = @report.lines.filter(line => line.allowed.has(:hand_in)).map(line => line.version)
+  live plain = @report.lines
+    .filter(line => line.allowed.has(:accept) and line.concerns.is_empty())
+    .map(line => line.version)
   var is_adding = false
 
   <title>"{words.month_name(month)}, {@report.contractor}"</title>
@@ -28,6 +32,8 @@ view MonthScreen(id: Text, month: YearMonth) at "/contractors/{id}/{month}" in S
       if @me.employer is not none {
         <button on.click={@is_adding = true}><Icon name={icons.plus}/>"Add a line"</button>
         <HandInButton drafts={@drafts}/>
+      } else {
+        <AcceptAllButton lines={@plain}/>
       }
     </header>
     <dl class="stats">

@@ -6,14 +6,14 @@ import widgets/dialog
 import widgets/menus { MenuItem }
 import widgets/toasts
 import ../../src/account
-import ../../src/contractors { ContractorRow }
+import ../../src/contractors { Choice }
 import ../../src/people { Person }
 import ../../src/roles { Role }
 import ./layout { Field, Shell }
 
 view PeopleScreen() at "/people" in Shell {
   live everyone = await Server.people.list()
-  live employers = await Server.contractors.list()
+  live employers = await Server.contractors.choices()
   live me = await Server.account.me()
   live columns = [
     data_table.column("name", "Name", also_shows: ["email"]),
@@ -63,7 +63,7 @@ view NameCell(person: Person) {
   </span>
 }
 
-view PersonMenu(person: Person, employers: [ContractorRow], is_admin: Bool) {
+view PersonMenu(person: Person, employers: [Choice], is_admin: Bool) {
   if not person.may_change { return }
   <menus.Menu aria-label="Change {person.email}" class="ghost icon">
     view label() { <Icon name={icons.ellipsis}/> }
@@ -89,7 +89,7 @@ view PersonMenu(person: Person, employers: [ContractorRow], is_admin: Bool) {
   </menus.Menu>
 }
 
-view InviteDialog(employers: [ContractorRow], is_admin: Bool, on.close) {
+view InviteDialog(employers: [Choice], is_admin: Bool, on.close) {
   var role = Role.contractor
 
   <dialog.Dialog aria-label="Invitation" on.close={on.close()}>

@@ -1,7 +1,7 @@
 // One contractor's monthly reports, with what they've been credited and what has come back.
-import extra/data_table
 import icons { Icon }
 import router
+import extra/data_table
 import ../../src/account
 import ../../src/reports { MonthRow }
 import ./layout { BackLink, Shell }
@@ -23,7 +23,9 @@ view ReportsScreen(id: Text) at "/contractors/{id}" in Shell {
         <h1>{@found.contractor}</h1>
       </hgroup>
       if @me.employer is not none {
-        <button class="primary" on.click={@is_adding = true}><Icon name={icons.plus}/>"Add a line"</button>
+        <button class="primary" on.click={@is_adding = true}>
+          <Icon name={icons.plus}/>"Add a line"
+        </button>
       }
     </header>
     <dl class="stats">
@@ -40,11 +42,18 @@ view ReportsScreen(id: Text) at "/contractors/{id}" in Shell {
     }
     <section>
       <h2>"Monthly reports"</h2>
-      <MonthTable contractor_id={id} months={@found.months} shows_drafts={@me.employer is not none}/>
+      <MonthTable
+        contractor_id={id}
+        months={@found.months}
+        shows_drafts={@me.employer is not none}
+      />
     </section>
   </main>
   if @is_adding {
-    <NewLineDialog on.save={router.push("/contractors/{id}/{value}")} on.close={@is_adding = false}/>
+    <NewLineDialog
+      on.save={router.push("/contractors/{id}/{value}")}
+      on.close={@is_adding = false}
+    />
   }
 }
 
@@ -60,11 +69,20 @@ view MonthTable(contractor_id: Text, months: List<MonthRow>, shows_drafts: Bool)
   ]
   live table = data_table.table(months, row => "{row.month}", @columns, default_sort: "-month")
 
-  <data_table.Table table={@table} label="Monthly reports" class="months" empty="Each line goes into the report for the month of its work. There are none yet.">
+  <data_table.Table
+    table={@table}
+    label="Monthly reports"
+    class="months"
+    empty="Each line goes into the report for the month of its work. There are none yet."
+  >
     view cell(row, field) {
       match field {
-        "month" => <a class="row-link" href="/contractors/{contractor_id}/{row.month}">{words.month_name(row.month)}</a>
-        "counts.drafts" if row.counts.drafts > 0 => <span class="badge warning">"{row.counts.drafts} to hand in"</span>
+        "month" => <a class="row-link" href="/contractors/{contractor_id}/{row.month}">
+          {words.month_name(row.month)}
+        </a>
+        "counts.drafts" if row.counts.drafts > 0 => <span class="badge warning">
+          "{row.counts.drafts} to hand in"
+        </span>
         else => "{@table.cell_text(row, field)}"
       }
     }

@@ -4,6 +4,7 @@ import time { YearMonth }
 import ../../share/pipe { Work }
 import ../../src/concerns { Concern, Report }
 import ../../src/lines { Fields }
+import ../../src/shown_line { ShownLine }
 
 pub fn month_name(month: YearMonth) -> Text { locale.date(month.first_day(), :month_and_year) }
 
@@ -11,6 +12,8 @@ pub fn work_in(fields: Fields) -> Work {
   Fields { half, material, is_replaced, day, .. } = fields
   Work { half, material, is_replaced, day }
 }
+
+pub fn line_name(line: ShownLine) -> Text { "{line.address}, {line.version.fields.half.name} half" }
 
 // As in "Replaced lead" or "Saw copper".
 pub fn deed(work: Work) -> Text {
@@ -25,7 +28,8 @@ pub fn deed(work: Work) -> Text {
 
 pub fn warning(concern: Concern) -> Text {
   match concern {
-    :also_replaced(other) if other.is_accepted => "{other.contractor} is already credited with replacing this half."
+    :also_replaced(other) if other.is_accepted =>
+      "{other.contractor} is already credited with replacing this half."
     :also_replaced(other) => "{other.contractor} also claims to have replaced this half."
     :lead_after_replacement(other) => "Lead was seen after a replacement. {account_of(other)}"
     :disagrees(other) => "Another line disagrees. {account_of(other)}"

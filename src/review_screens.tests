@@ -1,0 +1,79 @@
+// An officer's screens.
+import calls { Edit }
+import test_tabs { css }
+import server/scenarios { becomes_true }
+import ./homes { add_home }
+import ./lines { drafted, form_for, handed_in }
+import ./main { play }
+import ./review { Town, accepted, small_town }
+import ./sorting { replaced, saw }
+
+with scenarios, test_tabs
+
+test "an officer accepts the plain lines together, and settles a rival claim" {
+  play(() => {
+    Town { admin, acme, brook, elm } = small_town()
+    oak = add_home(admin, "2 Oak St")
+    _ = handed_in(brook, elm, replaced(:street))
+    _ = handed_in(acme, elm, replaced(:street, "2027-02-01"))
+    _ = handed_in(acme, oak, replaced(:street, "2027-02-02"))
+    _ = handed_in(acme, oak, saw(:private, :copper, "2027-02-03"))
+    _ = drafted(acme, elm, saw(:private, :lead))
+
+    tab = admin.open_tab("/review")
+    expect tab.texts(css("nav .count")) == ["4"]
+    expect tab.texts(css("tbody td:not(.since)")).join("|")
+      == "Brook|February 2027|1|1|Acme|February 2027|3|1"
+    tab.click("Acme, February 2027")
+    tab.click("Accept 2 lines with no warnings")
+    tab.click("Accept them")
+    expect tab.texts(css("tbody .line-status")) == ["Waiting", "Accepted", "Accepted"]
+    expect tab.texts(css(".remarks p"))
+      == ["Brook also claims to have replaced this half.", "If accepted, the home is half done."]
+    tab.click("Accept 1 Elm St, street half")
+    tab.click("Accept anyway")
+
+    tab.visit("/contractors/{brook.id}/2027-02")
+    expect tab.texts(css(".remarks p")) == ["Acme is already credited with replacing this half."]
+    expect not tab.is_visible("Accept 1 Elm St, street half")
+    tab.click("Return 1 Elm St, street half")
+    tab.type("What's wrong?", " ")
+    tab.click("Return the line")
+    expect tab.is_visible("Say what's wrong, in up to 500 characters.")
+    tab.type("What's wrong?", "Acme did this one.")
+    tab.click("Return the line")
+    expect tab.texts(css("tbody .line-status")) == ["Returned"]
+      and tab.count(css("nav .count")) == 0
+    expect brook.client.open_tab("/").texts(css("nav .count")) == ["1"]
+  })
+}
+
+test "Accept is stopped once if the line changed while the officer was away" {
+  play(() => {
+    Town { admin, acme, elm, .. } = small_town()
+    sent = handed_in(acme, elm, saw(:street, :lead))
+    tab = admin.open_tab("/contractors/{acme.id}/2027-02")
+    _ = acme.client.send(
+      Server.lines.correct(sent.id, Edit.of(sent.fields, form_for(elm, replaced(:street))))
+    )
+    expect becomes_true(15s, () => tab.texts(css("tbody .work")) == ["Replaced lead Street half"])
+    tab.click("Accept 1 Elm St, street half")
+    expect tab.has_text(css("body"), "has changed since")
+      and tab.texts(css("tbody .line-status")) == ["Waiting"]
+    tab.click("Accept 1 Elm St, street half")
+    expect tab.texts(css("tbody .line-status")) == ["Accepted"]
+  })
+}
+
+test "the list of contractors shows each one's credit and what's open" {
+  play(() => {
+    Town { admin, acme, brook, elm } = small_town()
+    oak = add_home(admin, "2 Oak St")
+    for home in [copy elm, copy oak] { _ = accepted(admin, acme, home, replaced(:street)) }
+    _ = accepted(admin, brook, elm, replaced(:private))
+    _ = accepted(admin, brook, oak, saw(:private, :lead))
+    _ = handed_in(brook, oak, replaced(:private))
+    expect admin.open_tab("/contractors").texts(css("tbody td")).join("|")
+      == "Acme|1|2|0|2|0|0||Brook|1|0|1|2|1|0|"
+  })
+}
