@@ -31,3 +31,21 @@ form > footer > .start { margin-inline-end: auto }
 .remark-list { display: grid; gap: .2rem; font-size: .875rem }
 .remark-list p { display: flex; gap: .4rem; margin: 0; overflow-wrap: anywhere }
 .remark-list svg { flex: none; margin-top: .2em }
+
+/* Clear is the blue of water. Unknown is always hatched, so that it never reads as clear. */
+:root {
+  --clear: light-dark(#0b76b5, #4fb1e8);
+  --half: light-dark(#e6a117, #e9b341);
+  --lead: light-dark(#c23b2c, #f07567);
+  --unknown: light-dark(#98a3ad, #707c88);
+}
+.is-finished, .is-replaced, .is-lead_free { --tone: var(--clear) }
+.is-half_done { --tone: var(--half) }
+.is-lead { --tone: var(--lead) }
+.is-unknown { --tone: var(--unknown) }
+.fill { background: var(--tone); print-color-adjust: exact }
+.fill.is-unknown { background: repeating-linear-gradient(-55deg, var(--tone) 0 3px, color-mix(in oklab, var(--tone) 25%, transparent) 3px 6px) }
+
+.half-tag { display: inline-flex; align-items: center; gap: .5rem }
+.half-tag .fill { width: 1.9rem; height: .55rem; border-radius: 2px }
+.standing { background: color-mix(in oklab, var(--tone) 17%, var(--background)); color: color-mix(in oklab, var(--tone) 55%, var(--foreground)) }

@@ -5,6 +5,7 @@ import time { YearMonth }
 import server/backend { Tx, User }
 import server/private_rows
 import server/private_rows { Private }
+import ../share/pipe { Work }
 import ../share/status { Status }
 import ./line { Line }
 import ./roles { Role }
@@ -33,13 +34,19 @@ fn let_in(db: State, id: Str, rank: Int) -> Viewer {
 
 // ## What everyone in the program shares
 
-pub fn homes(db: State, _viewer: Viewer) -> List<(Text, Home)> { db.homes.all().to_list() }
+pub fn homes(db: State, _viewer: Viewer) -> List<(Text, Home)> {
+  db.homes.all_by(it => it.walk).to_list()
+}
 
 pub fn home(db: State, _viewer: Viewer, id: Str) -> Home? { db.homes.get(id) }
 
 // What the accepted lines about a home found, by line id.
 pub fn findings_at(db: State, _viewer: Viewer, home_id: Str) -> List<(Text, Finding)> {
   db.findings.all_with_key(it => it.home, home_id).to_list()
+}
+
+pub fn accepted_work(db: State, _viewer: Viewer, home_id: Str) -> List<Work> {
+  db.findings.all_with_key(it => it.home, home_id).values().map(finding => finding.work)
 }
 
 pub fn contractor_name(db: State, _viewer: Viewer, id: Str) -> Text {

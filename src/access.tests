@@ -22,6 +22,7 @@ test "each route keeps users apart" with scenarios {
     // Every contractor works from the same list of addresses.
     :shared("/_calls/homes/list"),
     :shared("/_calls/homes/suggest"),
+    :shared("/_calls/homes/neighborhoods"),
     :shared_input("/_calls/lines/*", "home_id"),
   ])
 }
@@ -73,7 +74,8 @@ fn set_up_users(name: Str) -> Customer {
     people: [copy crew.client],
     staff: [copy admin, copy clerk],  // They may see every contractor's data.
     staff_only: [
-      "/_calls/people/*", "/_calls/contractors/*", "/_calls/homes/add", "/_calls/review/*",
+      "/_calls/people/*", "/_calls/contractors/*", "/_calls/homes/add", "/_calls/homes/change",
+      "/_calls/homes/remove", "/_calls/review/*",
     ],
     refused: [
       (signed_out, "/_calls/account/me"),

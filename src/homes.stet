@@ -1,31 +1,70 @@
 // The program's list of addresses, which officers keep.
-import calls
+import calls { Edit, Seen }
 import fields
 import unicode
 import extra/data_table { Query, ServerPage }
 import server/backend { Staff, Tx, User }
+import ../share/pipe { Pipe, Standing }
 import ./access
+import ./access { Viewer }
 import ./address
-import ./state { State }
+import ./sorting
+import ./state { Home, State }
 
 pub type Address = address.Address
 pub type Neighborhood = address.Neighborhood
 
 pub data Place { address: Address, neighborhood: Neighborhood }
 
-pub data HomeRow { key id: Text, address: Text, neighborhood: Text }
+pub data HomeRow { key id: Text, address: Text, neighborhood: Text, pipe: Pipe, standing: Standing }
 
 pub HomeRow is fields.Fields
 
+// Gives every home in walking order, with what its accepted lines show.
+pub fn rows(db: State, viewer: Viewer) -> List<HomeRow> {
+  access.homes(db, viewer).map(((id, home)) => {
+    pipe = sorting.pipe_shown_by(access.accepted_work(db, viewer, id))
+    HomeRow {
+      id,
+      address: home.address,
+      neighborhood: home.neighborhood,
+      pipe,
+      standing: sorting.standing(pipe),
+    }
+  })
+}
+
 export query list(user: User, db: State, query: Query) -> ServerPage<HomeRow> {
-  var rows = access.homes(db, access.viewer(db, user))
-    .filter(((_, home)) => address.matches(home.address, query.search))
-    .map(((id, home)) => HomeRow { id, address: home.address, neighborhood: home.neighborhood })
-  rows.sort_by(row => address.walking_order(row.address))
+  var found = rows(db, access.viewer(db, user))
+  keep_checked(edit found, query.filter_values("standing"), row => row.standing.name)
+  keep_checked(edit found, query.filter_values("pipe.street"), row => row.pipe.street.name)
+  keep_checked(edit found, query.filter_values("pipe.private"), row => row.pipe.private.name)
+  keep_checked(edit found, query.filter_values("neighborhood"), row => row.neighborhood)
+  if not query.search.is_blank() {
+    found.retain(row => address.matches(row.address, query.search))
+  }
+
   order = query.order("address")
-  if order.field == "neighborhood" { rows.sort_by(row => unicode.name_key(row.neighborhood)) }
-  if order.is_descending { rows.reverse() }
-  query.page_of(rows)
+  match order.field {
+    "neighborhood" => found.sort_by(row => row.neighborhood[..])
+    "standing" => found.sort_by(row => Int(row.standing))
+    "pipe.street" => found.sort_by(row => Int(row.pipe.street))
+    "pipe.private" => found.sort_by(row => Int(row.pipe.private))
+    else => {}
+  }
+
+  if order.is_descending { found.reverse() }
+  query.page_of(found)
+}
+
+fn keep_checked(edit found: List<HomeRow>, checked: [Text], value_of: fn(HomeRow) -> Text) {
+  if not checked.is_empty() { found.retain(row => checked.has(value_of(row))) }
+}
+
+export query neighborhoods(user: User, db: State) -> List<Text> {
+  var names = Set<Text>()
+  for (_, home) in access.homes(db, access.viewer(db, user)) { _ = names.add(home.neighborhood) }
+  names.into_list().sorted()
 }
 
 pub data Suggestion { id: Text, address: Text }
@@ -36,19 +75,61 @@ export query suggest(user: User, db: State, typed: Text) -> List<Suggestion> {
   var found = access.homes(db, access.viewer(db, user))
     .filter(((_, home)) => address.matches(home.address, typed))
     .map(((id, home)) => Suggestion { id, address: home.address })
-  found.sort_by(
-    it => (not address.key(it.address).starts_with(typed_key), address.walking_order(it.address))
-  )
+  found.sort_by(it => not address.key(it.address).starts_with(typed_key))
   found.truncate(min(found.size, 8))
   found
 }
 
 export mutation add(_: Staff, edit db: State, edit tx: Tx, place: Place) -> Text {
-  if db.homes.find(it => it.address, address.key(place.address)) is some((_, listed)) {
-    fail calls.invalid("That's already on the list, as {listed.address}.", field: "address")
+  id = tx.new_id()
+  db.homes.insert(id, checked_home(db, id, place))
+  id
+}
+
+export mutation change(_: Staff, edit db: State, id: Text, change: Edit<Place>) -> Place {
+  saved = db.homes.get(id) else fail calls.not_found("That address has been removed.")
+  home = checked_home(db, id, change.over(place_of(saved)))
+  if home.address != saved.address and is_reported_on(db, id) {
+    fail calls.invalid(
+      "A contractor has a line for this address, so it can't be changed.",
+      field: "address",
+    )
   }
 
-  id = tx.new_id()
-  db.homes.insert(id, state.Home { address: place.address, neighborhood: place.neighborhood })
-  id
+  db.homes.put(id, home)
+  place_of(home)
+}
+
+export mutation remove(_: Staff, edit db: State, id: Text, seen: Seen<Place>) {
+  saved = db.homes.get(id) else return
+  seen.check_unchanged(place_of(saved))
+  if is_reported_on(db, id) {
+    fail calls.invalid("A contractor has a line for this address, so it can't be removed.")
+  }
+
+  db.homes.remove(id)
+}
+
+pub fn place_of(home: Home) -> Place {
+  Place { address: home.address, neighborhood: home.neighborhood }
+}
+
+fn is_reported_on(db: State, id: Str) -> Bool { db.lines.count_by(it => it.home, id) > 0 }
+
+// Gives the row to save under `id`. A neighborhood keeps the spelling that other homes have for it.
+pub fn checked_home(db: State, id: Str, place: Place) -> Home {
+  key = address.key(place.address)
+  if key.is_empty() { fail calls.invalid("Enter an address.", field: "address") }
+  if db.homes.find(it => it.address, key) is some((other_id, other)) and other_id != id {
+    fail calls.invalid("That's already on the list, as {other.address}.", field: "address")
+  }
+
+  neighbors = db.homes.all_with_key(it => it.neighborhood, unicode.name_key(place.neighborhood))
+  neighbor = neighbors.limit(2).to_list().first_where(((other_id, _)) => other_id != id)
+  Home {
+    address: Address.of(unicode.trim(place.address)) else place.address,
+    neighborhood: neighbor?.1.neighborhood
+      else Neighborhood.of(unicode.trim(place.neighborhood))
+      else place.neighborhood,
+  }
 }

@@ -1,7 +1,10 @@
 import test_tabs { css }
 import server/scenarios { TestClient }
-import ./account { joined, signed_in }
+import ./account { signed_in }
+import ./lines { drafted, handed_in }
 import ./main { play }
+import ./review { Town, accepted, small_town }
+import ./sorting { replaced, saw }
 
 pub fn add_home(officer: TestClient, street_address: Str, neighborhood: Str = "Mill") -> Text {
   officer.send(Server.homes.add(Place { address: street_address, neighborhood }))
@@ -23,8 +26,71 @@ test "an officer lists an address once, however it's spelled" with scenarios, te
   })
 }
 
-test "a contractor can't add an address" with scenarios {
+// Adds homes of each kind to the small town. Elm is finished, and Yew only has lines that aren't
+// accepted.
+pub fn busy_town() -> Town {
+  town = small_town()
+  Town { admin, acme, brook, elm } = town
+  (oak, ash) = (add_home(admin, "2 Oak St"), add_home(admin, "3 Ash St", "Hill"))
+  (fir, yew) = (add_home(admin, "4 Fir St", " hill "), add_home(admin, "5 Yew St", "Hill"))
+  _ = accepted(admin, acme, elm, replaced(:street, "2026-12-10"))
+  _ = accepted(admin, brook, elm, replaced(:private))
+  _ = accepted(admin, acme, oak, replaced(:street, "2027-01-31"))
+  _ = accepted(admin, brook, oak, saw(:private, :galvanized))
+  _ = accepted(admin, acme, ash, saw(:street, :lead, "2026-12-01"))
+  _ = accepted(admin, brook, fir, saw(:private, :copper))
+  _ = accepted(admin, brook, fir, saw(:street, :unknown))
+  _ = handed_in(acme, yew, replaced(:street))
+  _ = drafted(acme, yew, replaced(:private))
+  town
+}
+
+test "the list shows both halves of each home, and filters by them" with scenarios, test_tabs {
   play(() => {
-    expect add_home(joined("ann"), "1 Elm St") fails e and e.kind is :forbidden
+    tab = busy_town().brook.client.open_tab("/addresses")
+    expect tab.texts(css("tbody td")).chunks(5).map(row => row.join("|")) == [
+      "3 Ash St|Hill|Lead|Unknown|Lead",
+      "1 Elm St|Mill|Replaced|Replaced|Finished",
+      "4 Fir St|Hill|Unknown|Free of lead|Half done",
+      "2 Oak St|Mill|Replaced|Lead|Half done",
+      "5 Yew St|Hill|Unknown|Unknown|Unknown",
+    ]
+    for (query, expected) in [
+      ("filter=standing:half_done", "4 Fir St|2 Oak St"),
+      ("filter=pipe.street:unknown,pipe.private:lead_free", "4 Fir St"),
+      ("filter=neighborhood:Mill&sort=-standing", "2 Oak St|1 Elm St"),
+      ("search=yew+street", "5 Yew St"),
+    ] {
+      tab.visit("/addresses?{query}")
+      expect tab.texts(css("tbody .address")).join("|") == expected
+    }
+  })
+}
+
+test "an address can't be changed or removed once a line names it" with scenarios {
+  play(() => {
+    Town { admin, acme, elm, .. } = small_town()
+    _ = drafted(acme, elm, replaced(:street))
+    was = Place { address: "1 Elm St", neighborhood: "Mill" }
+    expect admin.send(Server.homes.change(elm, Edit.of(was, Place {
+      ..was,
+      address: "9 Elm St",
+    }))) fails e and e.message.contains("can't be changed")
+
+    expect admin.send(Server.homes.remove(elm, Seen.of(was))) fails e
+      and e.message.contains("can't be removed")
+    moved = Place { ..was, neighborhood: "Hill" }
+    expect admin.send(Server.homes.change(elm, Edit.of(was, moved))) == moved
+  })
+}
+
+test "a contractor can't keep the list" with scenarios {
+  play(() => {
+    Town { acme, elm, .. } = small_town()
+    was = Place { address: "1 Elm St", neighborhood: "Mill" }
+    expect add_home(acme.client, "2 Elm St") fails e and e.kind is :forbidden
+    expect acme.client.send(Server.homes.change(elm, Edit.of(was, was))) fails e
+      and e.kind is :forbidden
+    expect acme.client.send(Server.homes.remove(elm, Seen.of(was))) fails e and e.kind is :forbidden
   })
 }

@@ -83,7 +83,7 @@ pub fn concerns_about(db: State, viewer: Viewer, found: OpenLine) -> List<Concer
 fn would_make(db: State, viewer: Viewer, found: OpenLine) -> Standing? {
   if access.refusal(viewer, found, :accept) is not none { return none }
   entry = found.line.entry
-  accepted = access.findings_at(db, viewer, entry.home_id).map(((_, finding)) => finding.work)
+  accepted = access.accepted_work(db, viewer, entry.home_id)
   after = sorting.standing(sorting.pipe_shown_by(accepted + [entry.work]))
   if after == sorting.standing(sorting.pipe_shown_by(accepted)) { none } else { after }
 }

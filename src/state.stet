@@ -31,11 +31,19 @@ pub ContractorIndexes is store.Indexes<Text, Contractor> {
 
 pub data Home { address: Address, neighborhood: Neighborhood }
 
-pub data HomeIndexes { address: store.Index<Text> }
+pub data HomeIndexes {
+  address: store.Index<Text>,
+  walk: store.Index<(Text, Int, Text)>,
+  neighborhood: store.Index<Text>,
+}
 
 pub HomeIndexes is store.Indexes<Text, Home> {
-  // No address is listed twice, however it's spelled.
-  fn add_keys(edit self, _id: Text, home: Home) { @address.add_unique(address.key(home.address)) }
+  fn add_keys(edit self, _id: Text, home: Home) {
+    // No address is listed twice, however it's spelled.
+    @address.add_unique(address.key(home.address))
+    @walk.add(address.walking_order(home.address))
+    @neighborhood.add(unicode.name_key(home.neighborhood))
+  }
 }
 
 pub data LineIndexes {

@@ -1,11 +1,12 @@
 // Every address in the program. The server searches, sorts and pages them.
 import icons { Icon }
-import extra/data_table { DataTable, Query }
-import widgets/dialog
-import widgets/toasts
+import extra/data_table { DataTable, FilterOption, Query }
+import ../../share/pipe { Condition, Standing }
 import ../../src/account
-import ../../src/homes
-import ./layout { Field, Shell }
+import ../../src/homes { HomeRow }
+import ./address_forms { NewAddressDialog }
+import ./layout { Shell }
+import ./pipe_views { HalfTag, StandingBadge }
 
 view AddressesScreen(
   edit search: Text = "",
@@ -31,9 +32,16 @@ view AddressesScreen(
     page_size: @page_size,
   }
 
+  live neighborhoods = await Server.homes.neighborhoods()
+  live places = @neighborhoods.map(name => FilterOption { value: name, label: name })
+  live standings = Standing.all.map(it => FilterOption { value: it.name, label: it.label })
+  live conditions = Condition.all.map(it => FilterOption { value: it.name, label: it.label })
   live columns = [
     data_table.column("address", "Address", cell_class: "address"),
-    data_table.column("neighborhood", "Neighborhood"),
+    data_table.column("neighborhood", "Neighborhood", options: @places),
+    data_table.column("pipe.street", "Street half", options: @conditions),
+    data_table.column("pipe.private", "Private half", options: @conditions),
+    data_table.column("standing", "Standing", options: @standings, cell_class: "card-top"),
   ]
   live table = data_table.table(
     @found.rows,
@@ -57,27 +65,22 @@ view AddressesScreen(
         </button>
       }
     </header>
-    <DataTable table={@table} label="Addresses" empty="No addresses are listed yet."/>
+    <DataTable
+      table={@table}
+      label="Addresses"
+      empty="No addresses are listed yet."
+      cell={HomeCell}
+    />
   </main>
   if @is_adding { <NewAddressDialog on.close={@is_adding = false}/> }
 }
 
-view NewAddressDialog(on.close) {
-  <dialog.Dialog aria-label="New address" on.close={on.close()}>
-    <h2>"New address"</h2>
-    <form
-      on.submit={
-        _ = await Server.homes.add(form)
-        toasts.show("The address is on the list.", kind: :success)
-        on.close()
-      }
-    >
-      <Field label="Address" name="address" placeholder="412 Alder St" required autofocus/>
-      <Field label="Neighborhood" name="neighborhood" required/>
-      <footer>
-        <button type="button" on.click={on.close()}>"Cancel"</button>
-        <button class="primary">"Add"</button>
-      </footer>
-    </form>
-  </dialog.Dialog>
+view HomeCell(home: HomeRow, field: Text) {
+  match field {
+    "address" => <a class="row-link" href="/addresses/{home.id}">{home.address}</a>
+    "pipe.street" => <HalfTag condition={home.pipe.street}/>
+    "pipe.private" => <HalfTag condition={home.pipe.private}/>
+    "standing" => <StandingBadge standing={home.standing}/>
+    else => "{home.neighborhood}"
+  }
 }

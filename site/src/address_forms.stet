@@ -1,0 +1,39 @@
+// The dialogs in which an officer adds an address or changes one.
+import editing { Draft }
+import widgets/dialog
+import widgets/toasts
+import ../../src/homes { Place }
+import ./layout { Field }
+
+pub view NewAddressDialog(on.close) {
+  var draft = Draft<Place>.blank()
+
+  <dialog.Dialog aria-label="New address" on.close={on.close()}>
+    <h2>"New address"</h2>
+    <form
+      edits={edit @draft}
+      key={1}
+      on.submit={
+        _ = await Server.homes.add(form)
+        toasts.show("The address is on the list.", kind: :success)
+        on.close()
+      }
+    >
+      <PlaceFields place={edit @draft}/>
+      <footer>
+        <button type="button" on.click={on.close()}>"Cancel"</button>
+        <button class="primary">"Add"</button>
+      </footer>
+    </form>
+  </dialog.Dialog>
+}
+
+view PlaceFields(edit place: Draft<Place>) {
+  live neighborhoods = Server.homes.neighborhoods()
+
+  <Field label="Address" value={edit @place.address} placeholder="412 Alder St" required autofocus/>
+  <Field label="Neighborhood" value={edit @place.neighborhood} list="neighborhoods" required/>
+  <datalist id="neighborhoods">
+    for name in @neighborhoods else [] { <option value={name}></option> }
+  </datalist>
+}
