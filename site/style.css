@@ -49,3 +49,6 @@ form > footer > .start { margin-inline-end: auto }
 .half-tag { display: inline-flex; align-items: center; gap: .5rem }
 .half-tag .fill { width: 1.9rem; height: .55rem; border-radius: 2px }
 .standing { background: color-mix(in oklab, var(--tone) 17%, var(--background)); color: color-mix(in oklab, var(--tone) 55%, var(--foreground)) }
+
+.halves { display: grid; grid-template-columns: repeat(auto-fit, minmax(min(18rem, 100%), 1fr)); gap: 1rem }
+.half { align-content: start; justify-content: stretch }

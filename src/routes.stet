@@ -4,6 +4,7 @@ import server/http
 import ./account
 import ./account_mail
 import ./contractors
+import ./home_record
 import ./homes
 import ./lines
 import ./people
@@ -23,6 +24,7 @@ pub fn config() -> http.Config {
 pub fn add(edit router: backend.Router) {
   account.add_routes(edit router)
   contractors.add_routes(edit router)
+  home_record.add_routes(edit router)
   homes.add_routes(edit router)
   lines.add_routes(edit router)
   people.add_routes(edit router)

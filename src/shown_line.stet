@@ -49,7 +49,7 @@ pub fn one(db: State, viewer: Viewer, found: OpenLine) -> ShownLine {
   }
 }
 
-fn shown_step(db: State, step: Step) -> ShownStep {
+pub fn shown_step(db: State, step: Step) -> ShownStep {
   ShownStep {
     status: step.status,
     by: account.name_of(db, step.by),

@@ -28,6 +28,28 @@ pub view NewAddressDialog(on.close) {
   </dialog.Dialog>
 }
 
+pub view ChangeAddressDialog(id: Text, place: Place, on.close) {
+  var draft = Draft.of(place)
+
+  <dialog.Dialog aria-label="Change an address" on.close={on.close()}>
+    <h2>"Change an address"</h2>
+    <form
+      edits={edit @draft}
+      key={id}
+      on.submit={
+        await Server.homes.change(id, form)
+        on.close()
+      }
+    >
+      <PlaceFields place={edit @draft}/>
+      <footer>
+        <button type="button" on.click={on.close()}>"Cancel"</button>
+        <button class="primary">"Save"</button>
+      </footer>
+    </form>
+  </dialog.Dialog>
+}
+
 view PlaceFields(edit place: Draft<Place>) {
   live neighborhoods = Server.homes.neighborhoods()
 

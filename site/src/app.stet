@@ -3,6 +3,7 @@ import calls { CallError }
 import site
 import ./layout { Layout }
 import ./account_screen
+import ./address_screen
 import ./addresses_screen
 import ./contractors_screen
 import ./month_screen

@@ -3,6 +3,7 @@ import locale
 import time { YearMonth }
 import ../../share/pipe { Work }
 import ../../src/concerns { Concern, Report }
+import ../../src/home_record { Event }
 import ../../src/lines { Fields }
 import ../../src/shown_line { ShownLine }
 
@@ -39,4 +40,10 @@ pub fn warning(concern: Concern) -> Text {
 
 fn account_of(other: Report) -> Text {
   "{other.contractor} {deed(other.work).lower_ascii()} on {locale.date(other.work.day)}."
+}
+
+pub fn happening(event: Event) -> Text {
+  verb = if event.step.status is :waiting { "handed in" } else if event.step.status is :withdrawn { "withdrew" } else { event.step.status.name }
+  place = if event.elsewhere is some(address) { ", at {address}" } else { "" }
+  "{event.step.by} {verb} {event.contractor}'s line: {event.work.half.name} half, {deed(event.work).lower_ascii()}{place}"
 }

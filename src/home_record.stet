@@ -1,0 +1,67 @@
+// All that a viewer may know about one address.
+import calls
+import server/backend { User }
+import ../share/pipe { Pipe, Standing, Work }
+import ./access
+import ./access { OpenLine, Viewer }
+import ./homes
+import ./homes { Place }
+import ./shown_line
+import ./shown_line { ShownLine, ShownStep }
+import ./sorting
+import ./state { State }
+
+// What one accepted line found.
+pub data Evidence { key line_id: Text, contractor: Text, work: Work }
+
+// One step in the history of one of the address's lines. `work` is what the line said then, and
+// `elsewhere` is the address that it had, if that was another.
+pub data Event { contractor: Text, work: Work, elsewhere: Text?, step: ShownStep }
+
+pub data Record {
+  place: Place,
+  pipe: Pipe,
+  standing: Standing,
+  evidence: List<Evidence>,  // oldest first
+  lines: List<ShownLine>,
+  events: List<Event>,  // newest first
+}
+
+export query get(user: User, db: State, id: Text) -> Record {
+  viewer = access.viewer(db, user)
+  home = access.home(db, viewer, id) else fail calls.not_found("That address isn't on the list.")
+  pipe = sorting.pipe_shown_by(access.accepted_work(db, viewer, id))
+  lines = access.lines_at(db, viewer, id)
+  evidence = access.findings_at(db, viewer, id).map(((line_id, finding)) => Evidence {
+    line_id,
+    contractor: access.contractor_name(db, viewer, finding.contractor_id),
+    work: finding.work,
+  })
+
+  Record {
+    place: homes.place_of(home),
+    pipe,
+    standing: sorting.standing(pipe),
+    evidence: evidence.sorted_by(it => (it.work.day, it.work.is_replaced)),
+    lines: shown_line.all(db, viewer, lines),
+    events: lines
+      .flat_map(found => events_of(db, viewer, found))
+      .sorted_by(it => it.step.at)
+      .reversed(),
+  }
+}
+
+fn events_of(db: State, viewer: Viewer, found: OpenLine) -> List<Event> {
+  found.line.history.map(step => Event {
+    contractor: access.contractor_name(db, viewer, found.contractor_id),
+    work: step.entry.work,
+    elsewhere: if step.entry.home_id != found.line.entry.home_id {
+      some(
+        access.home(db, viewer, step.entry.home_id)?.address else "an address that has been removed"
+      )
+    } else {
+      none
+    },
+    step: shown_line.shown_step(db, step),
+  })
+}
