@@ -52,3 +52,17 @@ form > footer > .start { margin-inline-end: auto }
 
 .halves { display: grid; grid-template-columns: repeat(auto-fit, minmax(min(18rem, 100%), 1fr)); gap: 1rem }
 .half { align-content: start; justify-content: stretch }
+
+.tiles { display: grid; grid-template-columns: repeat(auto-fit, minmax(9.5rem, 1fr)); gap: .5rem }
+.tile { display: grid; align-content: start; gap: .15rem; padding: .75rem; border-radius: var(--radius); color: inherit; text-decoration: none }
+.tile:hover { background: var(--muted) }
+.tile strong, .figure { font-size: 2.1rem; font-weight: 650; line-height: 1.15; font-variant-numeric: tabular-nums }
+.tile small { color: var(--muted-foreground) }
+.tile .fill, .legend .fill { width: .85rem; height: .85rem }
+
+.panels { display: grid; gap: 1rem }
+.panels > .card { align-content: space-between; min-width: 0 }
+@media (width >= 60rem) { .panels { grid-template-columns: 2fr 3fr } }
+.cases { display: grid; grid-template-columns: 1fr 1fr; gap: 1rem; margin: 0 }
+.cases dd { margin: 0 }
+.legend, .pace, .cases .muted { font-size: .875rem }

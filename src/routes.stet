@@ -7,6 +7,7 @@ import ./contractors
 import ./home_record
 import ./homes
 import ./lines
+import ./overview
 import ./people
 import ./reports
 import ./reset
@@ -27,6 +28,7 @@ pub fn add(edit router: backend.Router) {
   home_record.add_routes(edit router)
   homes.add_routes(edit router)
   lines.add_routes(edit router)
+  overview.add_routes(edit router)
   people.add_routes(edit router)
   reports.add_routes(edit router)
   reset.add_routes(edit router)

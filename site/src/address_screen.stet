@@ -26,7 +26,9 @@ view AddressScreen(id: Text) at "/addresses/{id}" in Shell {
     <header>
       <hgroup>
         <BackLink href="/addresses">"Addresses"</BackLink>
-        <div class="row"><h1>{@record.place.address}</h1><StandingBadge standing={@record.standing}/></div>
+        <div class="row">
+          <h1>{@record.place.address}</h1><StandingBadge standing={@record.standing}/>
+        </div>
         <p>{@record.place.neighborhood}</p>
       </hgroup>
       if @me.employer is none {
@@ -38,12 +40,18 @@ view AddressScreen(id: Text) at "/addresses/{id}" in Shell {
     <PipeDrawing pipe={@record.pipe}/>
     <div class="halves">
       for half in Half.all {
-        <HalfCard half={half} condition={@record.pipe.condition(half)} evidence={@record.evidence.filter(it => it.work.half == half)}/>
+        <HalfCard
+          half={half}
+          condition={@record.pipe.condition(half)}
+          evidence={@record.evidence.filter(it => it.work.half == half)}
+        />
       }
     </div>
     if not @record.lines.is_empty() {
       <section>
-        <h2>if @me.employer is none { "Lines handed in" } else { "Your lines" }</h2>
+        <h2>
+          if @me.employer is none { "Lines handed in" } else { "Your lines" }
+        </h2>
         <LineTable lines={@record.lines} label="Lines" is_one_address={true}/>
       </section>
     }
@@ -58,19 +66,27 @@ view HalfCard(half: Half, condition: Condition, evidence: [Evidence]) {
       <strong class="end"><HalfTag condition={condition}/></strong>
     </div>
     if evidence.is_empty() {
-      <p class="muted">"No line about this half has been accepted, so it doesn't count as clear."</p>
+      <p class="muted">
+        "No line about this half has been accepted, so it doesn't count as clear."
+      </p>
     } else {
       <ul class="list">
         for item in evidence {
           <li>
-            <div>{words.deed(item.work)} " " <small>"{item.contractor}, {locale.date(item.work.day)}"</small></div>
+            <div>
+              {words.deed(item.work)} " "
+              <small>"{item.contractor}, {locale.date(item.work.day)}"</small>
+            </div>
             if item.work.is_replaced { <span class="badge success">"Credited"</span> }
           </li>
         }
       </ul>
     }
-    if condition is :lead and evidence.any(it => it.work.is_replaced or it.work.material.shows is :lead_free) {
-      <p class="alert warning">"These lines disagree. Lead stands until it's replaced, or an officer returns the line that's wrong."</p>
+    if condition is :lead
+        and evidence.any(it => it.work.is_replaced or it.work.material.shows is :lead_free) {
+      <p class="alert warning">
+        "These lines disagree. Lead stands until it's replaced, or an officer returns the line that's wrong."
+      </p>
     }
   </div>
 }
@@ -95,8 +111,12 @@ view History(events: [Event]) {
 view ReportButton(home: combobox.Option) {
   var is_adding = false
 
-  <button class="primary" on.click={@is_adding = true}><Icon name={icons.plus}/>"Add a line"</button>
-  if @is_adding { <NewLineDialog home={home} on.save={@is_adding = false} on.close={@is_adding = false}/> }
+  <button class="primary" on.click={@is_adding = true}>
+    <Icon name={icons.plus}/>"Add a line"
+  </button>
+  if @is_adding {
+    <NewLineDialog home={home} on.save={@is_adding = false} on.close={@is_adding = false}/>
+  }
 }
 
 view OfficerButtons(id: Text, place: Place, has_lines: Bool) {
@@ -107,13 +127,22 @@ view OfficerButtons(id: Text, place: Place, has_lines: Bool) {
     skip if running
 
     detail = "It will no longer count in the program's totals."
-    if await dialog.confirm("Remove {place.address}?", detail: detail, accept: "Remove it", is_destructive: true) {
+    if await dialog.confirm(
+      "Remove {place.address}?",
+      detail: detail,
+      accept: "Remove it",
+      is_destructive: true,
+    ) {
       await Server.homes.remove(id, @decision.seen)
       router.push("/addresses")
     }
   }
 
   <button on.click={@is_changing = true}><Icon name={icons.pencil}/>"Change"</button>
-  if not has_lines { <button class="ghost" on.click={remove()}>"Remove"</button> }
-  if @is_changing { <ChangeAddressDialog id={id} place={place} on.close={@is_changing = false}/> }
+  if not has_lines {
+    <button class="ghost" on.click={remove()}>"Remove"</button>
+  }
+  if @is_changing {
+    <ChangeAddressDialog id={id} place={place} on.close={@is_changing = false}/>
+  }
 }

@@ -10,10 +10,19 @@ import ./words
 const day_field = "version.fields.day"
 const status_field = "version.status"
 
-pub view LineTable(lines: List<ShownLine>, label: Str, empty: Str = "", is_one_address: Bool = false) {
+pub view LineTable(
+  lines: List<ShownLine>,
+  label: Str,
+  empty: Str = "",
+  is_one_address: Bool = false,
+) {
   live statuses = Status.all.map(it => data_table.FilterOption { value: it.name, label: it.label })
   live columns = [
-    if is_one_address { data_table.column("contractor", "Report") } else { data_table.column("address", "Address", cell_class: "address") },
+    if is_one_address {
+      data_table.column("contractor", "Report")
+    } else {
+      data_table.column("address", "Address", cell_class: "address")
+    },
     data_table.column(day_field, "Day", cell_class: "day"),
     data_table.column("version.fields.half", "Work", cell_class: "work"),
     data_table.column(
@@ -50,7 +59,9 @@ view LineCell(line: ShownLine, field: Text) {
 
   match field {
     "address" => <a href="/addresses/{line.home_id}">{line.address}</a>
-    "contractor" => <a href="/contractors/{line.contractor_id}/{work.day.year_month()}">{line.contractor}</a>
+    "contractor" => <a href="/contractors/{line.contractor_id}/{work.day.year_month()}">
+      {line.contractor}
+    </a>
     "version.fields.day" => "{locale.date(work.day)}"
     "version.fields.half" => <span class="two-lines">
       {words.deed(work)} " " <small>{work.half.label}</small>

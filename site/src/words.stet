@@ -6,6 +6,14 @@ import ../../src/concerns { Concern, Report }
 import ../../src/home_record { Event }
 import ../../src/lines { Fields }
 import ../../src/shown_line { ShownLine }
+import ../../src/tally { Remaining }
+
+pub fn homes(count: Int) -> Text { count.with_noun("home", "homes") }
+
+pub fn between(left: Remaining) -> Text {
+  if left.best == left.worst { return left.best.with_commas() }
+  "{left.best.with_commas()} to {left.worst.with_commas()}"
+}
 
 pub fn month_name(month: YearMonth) -> Text { locale.date(month.first_day(), :month_and_year) }
 
@@ -43,7 +51,14 @@ fn account_of(other: Report) -> Text {
 }
 
 pub fn happening(event: Event) -> Text {
-  verb = if event.step.status is :waiting { "handed in" } else if event.step.status is :withdrawn { "withdrew" } else { event.step.status.name }
+  verb = if event.step.status is :waiting {
+    "handed in"
+  } else if event.step.status is :withdrawn {
+    "withdrew"
+  } else {
+    event.step.status.name
+  }
+
   place = if event.elsewhere is some(address) { ", at {address}" } else { "" }
   "{event.step.by} {verb} {event.contractor}'s line: {event.work.half.name} half, {deed(event.work).lower_ascii()}{place}"
 }
