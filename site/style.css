@@ -66,3 +66,6 @@ form > footer > .start { margin-inline-end: auto }
 .cases { display: grid; grid-template-columns: 1fr 1fr; gap: 1rem; margin: 0 }
 .cases dd { margin: 0 }
 .legend, .pace, .cases .muted { font-size: .875rem }
+
+.sheet { height: 9rem; field-sizing: fixed; font-family: var(--font-mono, monospace); font-size: .8125rem }
+.problems { display: block; max-height: 10rem; overflow: auto; overflow-wrap: anywhere }

@@ -7,6 +7,7 @@ import server/private_rows
 import server/private_rows { Private }
 import ../share/pipe { Work }
 import ../share/status { Status }
+import ./address
 import ./line { Line }
 import ./roles { Role }
 import ./state { Finding, Home, State }
@@ -39,6 +40,10 @@ pub fn homes(db: State, _viewer: Viewer) -> List<(Text, Home)> {
 }
 
 pub fn home(db: State, _viewer: Viewer, id: Str) -> Home? { db.homes.get(id) }
+
+pub fn home_id_for(db: State, _viewer: Viewer, typed: Str) -> Text? {
+  db.homes.find(it => it.address, address.key(typed))?.0
+}
 
 // What the accepted lines about a home found, by line id.
 pub fn findings_at(db: State, _viewer: Viewer, home_id: Str) -> List<(Text, Finding)> {

@@ -10,6 +10,7 @@ import ./main { play }
 import ./people { invited }
 import ./review { accepted }
 import ./sorting { saw }
+import ./imports
 
 // This fails if a user can see or change what's another's, or use what's only for staff. It finds
 // each export by itself, so keep it when you replace the example. If the app is meant to share
@@ -72,12 +73,16 @@ fn set_up_users(name: Str) -> Customer {
     Server.review.send_back(Seen.of(handed_in(crew, home_id, saw(:private, :iron))), "Ask {name}")
   )
   _ = accepted(admin, crew, home_id, saw(:private, :unknown))
+  _ = admin.send(Server.imports.addresses("Address,Neighborhood\n9 Oak St,Mill"))
+  _ = crew.client.send(
+    Server.imports.drafts("Address,Half,Material,Replaced,Day\n9 Oak St,street,lead,no,2027-02-01")
+  )
   Customer {
     people: [copy crew.client],
     staff: [copy admin, copy clerk],  // They may see every contractor's data.
     staff_only: [
-      "/_calls/people/*", "/_calls/contractors/*", "/_calls/homes/add", "/_calls/homes/change",
-      "/_calls/homes/remove", "/_calls/review/*",
+      "/_calls/people/*", "/_calls/contractors/*", "/_calls/homes/add", "/_calls/imports/addresses",
+      "/_calls/homes/change", "/_calls/homes/remove", "/_calls/review/*",
     ],
     refused: [
       (signed_out, "/_calls/account/me"),

@@ -39,11 +39,30 @@ fn fields_of(entry: Entry) -> Fields {
 // Saves a draft, and returns its id.
 export mutation write(edit db: State, edit tx: Tx, fields: Fields) -> Text {
   viewer = access.writer(db, tx)
-  contractor_id = access.employer(viewer)
+  _ = access.employer(viewer)
+  add_draft(edit db, edit tx, checked_entry(db, viewer, fields, tx.now))
+}
+
+pub fn add_draft(edit db: State, edit tx: Tx, entry: Entry) -> Text {
+  claim if succeeds {
+    (old db).lines.row(result) is none and db.lines.row(result) is not none
+  }
+
+  claim if succeeds {
+    db.follows_line_rules(old db, result, tx) and db.differs_only_at_line(old db, result)
+  }
+
+  viewer = access.writer(db, tx)
+  check_day(entry.work.day, tx.now)
   id = tx.new_id()
   if db.lines.has(id) { panic("the id is in use") }
-  entry = checked_entry(db, viewer, id, fields, tx.now)
-  db.put_line(id, contractor_id, Line { entry, status: :draft, writers: [viewer.id], history: [] })
+  db.put_line(id, access.employer(viewer), Line {
+    entry,
+    status: :draft,
+    writers: [viewer.id],
+    history: [],
+  })
+
   id
 }
 
@@ -51,7 +70,7 @@ export mutation write(edit db: State, edit tx: Tx, fields: Fields) -> Text {
 export mutation correct(edit db: State, edit tx: Tx, id: Text, change: Edit<Fields>) -> Fields {
   viewer = access.writer(db, tx)
   found = access.line_for(db, viewer, id, :correct)
-  entry = checked_entry(db, viewer, id, change.over(fields_of(found.line.entry)), tx.now)
+  entry = checked_entry(db, viewer, change.over(fields_of(found.line.entry)), tx.now, own_id: id)
   status = if found.line.status is :draft { Status.draft } else { Status.waiting }
   if entry != found.line.entry or status != found.line.status {
     step = Step { status, entry, by: viewer.id, at: tx.now, reason: "" }
@@ -74,11 +93,15 @@ export mutation withdraw(edit db: State, edit tx: Tx, seen: Seen<Version>) {
   steps.take_one(edit db, tx, seen.value, :withdraw)
 }
 
-// An earlier year is taken for a slip, such as 0027.
-const first_year = 2000
-
-// Gives what the line with this id would say, or refuses the field that's wrong.
-fn checked_entry(db: State, viewer: Viewer, id: Str, fields: Fields, now: Moment) -> Entry {
+// Gives what a line would say, or refuses the field that's wrong. `own_id` is the line's, if it
+// has been saved.
+fn checked_entry(
+  db: State,
+  viewer: Viewer,
+  fields: Fields,
+  now: Moment,
+  own_id: Str? = none,
+) -> Entry {
   claim if succeeds { result.work.day <= line.latest_day(now) }
 
   Fields { half, material, is_replaced, day, note, .. } = fields
@@ -87,21 +110,31 @@ fn checked_entry(db: State, viewer: Viewer, id: Str, fields: Fields, now: Moment
     fail calls.invalid("Pick an address from the program's list.", field: "home_id")
   }
 
-  if day > line.latest_day(now) {
-    fail calls.invalid("That day hasn't come yet.", field: "day")
-  }
-
-  if day.year < first_year { fail calls.invalid("Check the year.", field: "day") }
-
+  check_day(day, now)
   entry = Entry { home_id, work: Work { half, material, is_replaced, day }, note }
-  if access.lines_at(db, viewer, home_id)
-      .any(other => other.id != id and repeats(other.line, entry)) {
+  if is_written(db, viewer, entry, own_id) {
     fail calls.invalid("You already have a line that says this.")
   }
 
   entry
 }
 
-fn repeats(other: Line, entry: Entry) -> Bool {
-  other.status is not :withdrawn and other.entry.work == entry.work
+// An earlier year is taken for a slip, such as 0027.
+const first_year = 2000
+
+pub fn check_day(day: time.Date, now: Moment) {
+  if day > line.latest_day(now) {
+    fail calls.invalid("That day hasn't come yet.", field: "day")
+  }
+
+  if day.year < first_year { fail calls.invalid("Check the year.", field: "day") }
+}
+
+// Says whether another of the viewer's lines reports the same work at the same address.
+pub fn is_written(db: State, viewer: Viewer, entry: Entry, own_id: Str? = none) -> Bool {
+  access.lines_at(db, viewer, entry.home_id).any(other => {
+    other.id != own_id
+      and other.line.status is not :withdrawn
+      and other.line.entry.work == entry.work
+  })
 }

@@ -6,6 +6,7 @@ import ./account_mail
 import ./contractors
 import ./home_record
 import ./homes
+import ./imports
 import ./lines
 import ./overview
 import ./people
@@ -27,6 +28,7 @@ pub fn add(edit router: backend.Router) {
   contractors.add_routes(edit router)
   home_record.add_routes(edit router)
   homes.add_routes(edit router)
+  imports.add_routes(edit router)
   lines.add_routes(edit router)
   overview.add_routes(edit router)
   people.add_routes(edit router)

@@ -5,6 +5,7 @@ import ../../share/pipe { Condition, Standing }
 import ../../src/account
 import ../../src/homes { HomeRow }
 import ./address_forms { NewAddressDialog }
+import ./import_dialog { ImportButton }
 import ./layout { Shell }
 import ./pipe_views { HalfTag, StandingBadge }
 
@@ -60,6 +61,7 @@ view AddressesScreen(
     <header>
       <h1>"Addresses"</h1>
       if @me.employer is none {
+        <ImportButton kind={:addresses}/>
         <button class="primary" on.click={@is_adding = true}>
           <Icon name={icons.plus}/>"Add an address"
         </button>

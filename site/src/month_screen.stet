@@ -8,6 +8,7 @@ import ../../src/account
 import ../../src/lines { Version }
 import ../../src/reports
 import ./decision_buttons { AcceptAllButton }
+import ./import_dialog { ImportButton }
 import ./layout { BackLink, Shell }
 import ./line_forms { NewLineDialog }
 import ./line_table { LineTable }
@@ -30,6 +31,7 @@ view MonthScreen(id: Text, month: YearMonth) at "/contractors/{id}/{month}" in S
         <h1>"Report for {words.month_name(month)}"</h1>
       </hgroup>
       if @me.employer is not none {
+        <ImportButton kind={:lines}/>
         <button on.click={@is_adding = true}><Icon name={icons.plus}/>"Add a line"</button>
         <HandInButton drafts={@drafts}/>
       } else {

@@ -4,6 +4,7 @@ import router
 import extra/data_table
 import ../../src/account
 import ../../src/reports { MonthRow }
+import ./import_dialog { ImportButton }
 import ./layout { BackLink, Shell }
 import ./line_forms { NewLineDialog }
 import ./line_table { LineTable }
@@ -23,6 +24,7 @@ view ReportsScreen(id: Text) at "/contractors/{id}" in Shell {
         <h1>{@found.contractor}</h1>
       </hgroup>
       if @me.employer is not none {
+        <ImportButton kind={:lines}/>
         <button class="primary" on.click={@is_adding = true}>
           <Icon name={icons.plus}/>"Add a line"
         </button>

@@ -1,0 +1,124 @@
+// The button and dialog for importing addresses or lines from a spreadsheet.
+import calls
+import icons { Icon }
+import uploads
+import widgets/dialog
+import widgets/toasts
+import ../../src/imports { Outcome }
+
+pub type Kind = addresses | lines
+
+table example(kind: Kind) -> Str {
+  :addresses => "Address,Neighborhood\n412 Alder St,Old Town"
+  :lines     => "Address,Half,Material,Replaced,Day,Note\n412 Alder St,street,lead,yes,2026-11-09,"
+}
+
+table hint(kind: Kind) -> Str {
+  :addresses => "Each row needs an address and a neighborhood. Addresses that are already listed are skipped."
+  :lines     => "The half is street or private. The material is lead, galvanized, copper, plastic, iron or unknown. Rows become drafts, and any that you already have are skipped."
+}
+
+// The server takes 2 MB, and text grows as it's encoded.
+const max_bytes = 1_500_000
+const problems_shown = 20
+
+pub view ImportButton(kind: Kind) {
+  var is_open = false
+
+  <button on.click={@is_open = true}><Icon name={icons.upload}/>"Import"</button>
+  if @is_open { <ImportDialog kind={kind} on.close={@is_open = false}/> }
+}
+
+view ImportDialog(kind: Kind, on.close) {
+  var text = ""
+  var problems = List<Text>()
+
+  action load(file: File) {
+    queue if running
+
+    if await Files.read_text(file) is some(contents) {
+      (@text, @problems) = (contents, [])
+    } else {
+      @problems = ["That file isn't text. In your spreadsheet, save it as “CSV UTF-8”."]
+    }
+  }
+
+  action send() {
+    skip if running
+
+    @problems = []
+    if @text.size > max_bytes {
+      fail calls.invalid("That's too much at once. Import it in parts.")
+    }
+
+    outcome = if kind is :addresses {
+      await Server.imports.addresses(@text)
+    } else {
+      await Server.imports.drafts(@text)
+    }
+
+    @problems = outcome.problems
+    if not outcome.problems.is_empty() { return }
+    toasts.show(summary(kind, outcome), kind: :success)
+    await on.close()
+  }
+
+  <dialog.Dialog aria-label="Import {kind.name}" class="roomy" on.close={on.close()}>
+    <h2>"Import {kind.name}"</h2>
+    <form on.submit={send()}>
+      <p>
+        "Paste rows from a spreadsheet, with their headings, or choose a CSV file. {hint(kind)}"
+      </p>
+      <pre>{example(kind)}</pre>
+      <div>
+        <label>
+          "Rows"
+          <textarea
+            class="sheet"
+            value={edit @text}
+            wrap="off"
+            required
+            autofocus
+            data-never-store=""
+          ></textarea>
+        </label>
+      </div>
+      if not @problems.is_empty() { <Problems problems={@problems}/> }
+      <footer>
+        <uploads.FileButton
+          class="start"
+          accept=".csv,.tsv,.txt"
+          multiple={false}
+          on.files={for file in value { load(file) }}
+        >
+          "Choose a file"
+        </uploads.FileButton>
+        <button type="button" on.click={on.close()}>"Cancel"</button>
+        <button class="primary">"Import the rows"</button>
+      </footer>
+    </form>
+  </dialog.Dialog>
+}
+
+view Problems(problems: [Text]) {
+  <div class="alert danger problems" role="alert">
+    <strong>"Nothing was imported."</strong>
+    <ul>
+      for i, problem in problems[..min(problems.size, problems_shown)] key i { <li>{problem}</li> }
+      if problems.size > problems_shown {
+        <li>"And {(problems.size - problems_shown).with_commas()} more."</li>
+      }
+    </ul>
+  </div>
+}
+
+fn summary(kind: Kind, outcome: Outcome) -> Text {
+  added = if kind is :addresses {
+    outcome.added.with_noun("address", "addresses")
+  } else {
+    outcome.added.with_noun("draft", "drafts")
+  }
+
+  if outcome.skipped == 0 { return "Added {added}." }
+  "Added {added}, and skipped {outcome.skipped.with_noun("repeat", "repeats")}."
+}

@@ -1,0 +1,119 @@
+// Adds many addresses or lines from a spreadsheet. If any row is wrong, nothing is saved. A row
+// that's already there is skipped, so a sheet can be imported again after it has grown.
+import calls
+import server/backend { Staff, Tx }
+import ../share/pipe { Work }
+import ./access
+import ./access { Viewer }
+import ./address
+import ./address { Address, Neighborhood }
+import ./homes
+import ./homes { Place }
+import ./line { Entry, Note }
+import ./lines
+import ./sheet
+import ./sheet { Row }
+import ./state { State }
+
+// If there are `problems`, nothing was added.
+pub data Outcome { added: Int = 0, skipped: Int = 0, problems: List<Text> = [] }
+
+const max_addresses = 20_000
+const max_lines = 1_000
+
+export mutation addresses(_: Staff, edit db: State, edit tx: Tx, text: Text) -> Outcome {
+  (places, problems) =
+    read_all(sheet.read(text, ["address", "neighborhood"], max_addresses), row => place_in(row))
+  var outcome = Outcome { problems }
+  for place in places {
+    if db.homes.find(it => it.address, address.key(place.address)) is not none {
+      outcome.skipped += 1
+      continue
+    }
+
+    id = tx.new_id()
+    db.homes.insert(id, homes.checked_home(db, id, place))
+    outcome.added += 1
+  }
+
+  outcome
+}
+
+// The lines are saved as drafts, for the contractor to look over and hand in.
+export mutation drafts(edit db: State, edit tx: Tx, text: Text) -> Outcome {
+  viewer = access.writer(db, tx)
+  _ = access.employer(viewer)
+  rows = sheet.read(text, ["address", "half", "material", "replaced", "day"], max_lines)
+  (entries, problems) = read_all(rows, row => entry_in(db, viewer, row, tx.now))
+  var outcome = Outcome { problems }
+  before = copy db
+  for entry in entries {
+    invariant identical(db.crews, before.crews)
+    invariant every id: Text {
+      db.has_same_line(before, id)
+        or (db.lines.row(id) is not none and db.follows_line_rules(before, id, tx))
+    }
+
+    if lines.is_written(db, viewer, entry) {
+      outcome.skipped += 1
+    } else {
+      _ = lines.add_draft(edit db, edit tx, entry)
+      outcome.added += 1
+    }
+  }
+
+  outcome
+}
+
+// Gives either every row's value or every row's problem.
+fn read_all<T: Owned>(
+  rows: [Row],
+  read_row: fn(Row) -> T fails calls.CallError,
+) -> (List<T>, List<Text>) {
+  var values = List<T>(), problems = List<Text>()
+  for row in rows {
+    value = read_row(row) catch problem {
+      problems.push("Row {row.number}: {problem.message}")
+      continue
+    }
+
+    values.push(value)
+  }
+
+  if not problems.is_empty() { values.clear() }
+  (values, problems)
+}
+
+fn place_in(row: Row) -> Place {
+  if address.key(row.cell("address")).is_empty() { fail calls.invalid("It needs an address.") }
+  Place {
+    address: Address.of(row.cell("address"))
+      else fail calls.invalid("Keep the address to 120 characters."),
+    neighborhood: Neighborhood.of(row.cell("neighborhood"))
+      else fail calls.invalid("It needs a neighborhood of up to 60 characters."),
+  }
+}
+
+fn entry_in(db: State, viewer: Viewer, row: Row, now: Moment) -> Entry {
+  typed = row.cell("address")
+  home_id = access.home_id_for(db, viewer, typed)
+    else fail calls.invalid("“{typed}” isn't on the program's list.")
+  work = Work {
+    half: sheet.half(row.cell("half"))
+      else fail calls.invalid("The half has to be street or private."),
+    material: sheet.material(row.cell("material")) else fail calls.invalid(
+      "The material has to be lead, galvanized, copper, plastic, iron or unknown."
+    ),
+    is_replaced: sheet.yes_or_no(row.cell("replaced"))
+      else fail calls.invalid("Replaced has to be yes or no."),
+    day: sheet.day(row.cell("day"))
+      else fail calls.invalid("Write the day as 2027-02-09 or 2/9/2027."),
+  }
+
+  lines.check_day(work.day, now)
+  Entry {
+    home_id,
+    work,
+    note: Note.of(row.cell("note")) else fail calls.invalid("Keep the note to 500 characters."),
+  }
+}

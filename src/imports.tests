@@ -1,0 +1,59 @@
+import test_tabs { css }
+import server/scenarios
+import ./main { play }
+import ./review { Town, small_town }
+import ./reports
+
+with scenarios, test_tabs
+
+test "an officer imports a file of addresses, and repeats are skipped" {
+  play(() => {
+    tab = small_town().admin.open_tab("/addresses")
+    tab.click("Import")
+    tab.add_file(
+      "homes.csv",
+      "text/csv",
+      "Address,Neighborhood\n1 Elm Street,Mill\n2 Oak St,mill\n2 oak st.,Hill\n",
+    )
+    tab.type(css("input[type=file]"), "homes.csv")
+    tab.click("Import the rows")
+    expect tab.is_visible("Added 1 address, and skipped 2 repeats.")
+    expect tab.texts(css("tbody td:nth-child(-n + 2)")) == ["1 Elm St", "Mill", "2 Oak St", "Mill"]
+  })
+}
+
+const headings = "Address,Half,Material,Replaced,Day\n"
+const good_rows = "1 elm street,Street,Lead,yes,2/9/2027\n1 Elm St,private,copper,no,2027-02-10\n"
+
+test "a contractor's sheet is imported whole or not at all, and only once" {
+  play(() => {
+    Town { acme, .. } = small_town()
+    tab = acme.client.open_tab("/contractors/{acme.id}/2027-02")
+    tab.click("Import")
+    bad_rows = "9 Elm St,street,lead,no,2/9/2027\n1 Elm St,street,lead,,2/9/2027\n1 Elm St,street,lead,no,9/2/2027"
+    tab.type("Rows", "{headings}{good_rows}{bad_rows}")
+    tab.click("Import the rows")
+    expect tab.texts(css(".problems li")) == [
+      "Row 4: “9 Elm St” isn't on the program's list.",
+      "Row 5: Replaced has to be yes or no.",
+      "Row 6: That day hasn't come yet.",
+    ]
+    expect acme.client.send(Server.reports.all(acme.id)).totals.drafts == 0
+
+    tab.type("Rows", "{headings}{good_rows}")
+    tab.click("Import the rows")
+    expect tab.texts(css("tbody .work")) == ["Replaced lead Street half", "Saw copper Private half"]
+    expect acme.client.send(Server.imports.drafts("{headings}{good_rows}"))
+      == Outcome { skipped: 2 }
+  })
+}
+
+test "officers can't import lines, and contractors can't import addresses" {
+  play(() => {
+    Town { admin, acme, .. } = small_town()
+    expect admin.send(Server.imports.drafts("{headings}{good_rows}")) fails e
+      and e.kind is :forbidden
+    expect acme.client.send(Server.imports.addresses("Address,Neighborhood\n2 Oak St,Mill")) fails e
+      and e.kind is :forbidden
+  })
+}

@@ -1,0 +1,93 @@
+// Reads rows that were pasted from a spreadsheet, or saved from one as CSV.
+import calls
+import csv
+import time
+import unicode
+import ../share/pipe { Half, Material }
+
+// `number` is the row's in the spreadsheet, and `cells` are by their heading in lower case.
+pub data Row { number: Int, cells: Map<Text, Text> }
+
+pub fn Row.cell(self, heading: Str) -> Text { @cells.get(heading) else "" }
+
+// Refuses a sheet that can't be read, lacks one of the `headings`, or has no rows or too many.
+pub fn read(text: Str, headings: [Str], max_rows: Int) -> List<Row> {
+  (names, rows) = split(text, max_rows + 1) catch csv.ParseError(e) {
+    fail calls.invalid("Row {e.line} can't be read. Check its quotation marks.")
+  }
+
+  for heading in headings {
+    if names.count(name => name == heading) != 1 {
+      fail calls.invalid("The first row needs one heading for each of: {headings.join(", ")}.")
+    }
+  }
+
+  if rows.is_empty() { fail calls.invalid("There are no rows under the headings.") }
+  if rows.size > max_rows {
+    fail calls.invalid("Import at most {max_rows.with_commas()} rows at a time.")
+  }
+
+  rows
+}
+
+const max_columns = 200
+
+fn split(text: Str, max_rows: Int) -> (List<Text>, List<Row>) {
+  separator = csv.guess_separator(text)
+  repaired = csv.repair(text, separator, csv.Leniency { quotes: :allow_bare })
+  var reader = csv.reader(repaired, separator), rows = List<Row>()
+  reader.max_cells = max_columns
+  if not reader.next() { return ([], rows) }
+  names = reader.row.map(name => unicode.name_key(name))
+  while rows.size < max_rows and reader.next() {
+    if reader.row.all(cell => cell.is_blank()) { continue }
+    var cells = Map<Text, Text>()
+    for i, cell in reader.row {
+      if i < names.size {
+        cells[names[i]] = unicode.trim(cell)
+      } else if not cell.is_blank() {
+        fail calls.invalid("Row {reader.line} has more cells than there are headings.")
+      }
+    }
+
+    rows.push(Row { number: reader.line, cells })
+  }
+
+  (names, rows)
+}
+
+// ## Cells
+// None of these guesses. A blank is refused, since it might be a cell that someone forgot.
+
+pub fn half(cell: Str) -> Half? {
+  match cell.lower_ascii() {
+    "street" | "street half" | "public" => :street
+    "private" | "private half" | "customer" => :private
+    else => none
+  }
+}
+
+pub fn material(cell: Str) -> Material? {
+  Material.all.first_where(
+    it => cell.lower_ascii() == it.name or cell.lower_ascii() == it.label.lower_ascii()
+  )
+}
+
+pub fn yes_or_no(cell: Str) -> Bool? {
+  match cell.lower_ascii() {
+    "yes" | "y" | "true" => true
+    "no" | "n" | "false" => false
+    else => none
+  }
+}
+
+// Reads 2027-02-09, or 2/9/2027 with the month first.
+pub fn day(cell: Str) -> time.Date? {
+  [month, day_of_month, year] = cell.split('/').list() else return time.Date.parse(cell)
+  if year.size != 4 { return none }
+  time.Date.of(
+    try year.parse_digits(10),
+    try month.parse_digits(10),
+    try day_of_month.parse_digits(10),
+  )
+}
