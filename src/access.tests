@@ -26,6 +26,7 @@ test "each route keeps users apart" with scenarios {
     :shared("/_calls/homes/neighborhoods"),
     :shared("/_calls/home_record/get"),
     :shared("/_calls/overview/get"),
+    :shared("/_calls/inventory/as_csv"),
     :shared_input("/_calls/lines/*", "home_id"),
   ])
 }

@@ -7,6 +7,7 @@ import ./contractors
 import ./home_record
 import ./homes
 import ./imports
+import ./inventory
 import ./lines
 import ./overview
 import ./people
@@ -29,6 +30,7 @@ pub fn add(edit router: backend.Router) {
   home_record.add_routes(edit router)
   homes.add_routes(edit router)
   imports.add_routes(edit router)
+  inventory.add_routes(edit router)
   lines.add_routes(edit router)
   overview.add_routes(edit router)
   people.add_routes(edit router)

@@ -1,4 +1,5 @@
 // Every address in the program. The server searches, sorts and pages them.
+import browser
 import icons { Icon }
 import extra/data_table { DataTable, FilterOption, Query }
 import ../../share/pipe { Condition, Standing }
@@ -8,6 +9,7 @@ import ./address_forms { NewAddressDialog }
 import ./import_dialog { ImportButton }
 import ./layout { Shell }
 import ./pipe_views { HalfTag, StandingBadge }
+import ../../src/inventory
 
 view AddressesScreen(
   edit search: Text = "",
@@ -60,6 +62,12 @@ view AddressesScreen(
   <main class="flow">
     <header>
       <h1>"Addresses"</h1>
+      <button
+        class="ghost"
+        on.click={Files.download(File([await Server.inventory.as_csv()], "addresses.csv"))}
+      >
+        <Icon name={icons.download}/>"Download all"
+      </button>
       if @me.employer is none {
         <ImportButton kind={:addresses}/>
         <button class="primary" on.click={@is_adding = true}>
