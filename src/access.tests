@@ -5,16 +5,15 @@ import server/two_worlds
 import ./account { joined, signed_in }
 import ./contractors { hired }
 import ./homes { add_home }
-import ./lines { drafted, handed_in }
+import ./imports
+import ./lines { drafted, form_for, handed_in }
 import ./main { play }
 import ./people { invited }
-import ./review { accepted }
-import ./sorting { saw }
-import ./imports
+import ./review { Town, accepted, small_town }
+import ./sorting { replaced, saw }
 
-// This fails if a user can see or change what's another's, or use what's only for staff. It finds
-// each export by itself, so keep it when you replace the example. If the app is meant to share
-// something, list that here.
+// This fails if a contractor can see or change what's another's, or use what's only for officers.
+// It finds each export by itself.
 test "each route keeps users apart" with scenarios {
   set_time_limit(5m)
   access_test.run(play, set_up_users, [
@@ -31,9 +30,8 @@ test "each route keeps users apart" with scenarios {
   ])
 }
 
-// The test above lets a `:shared` route send anything. This one plays a scene twice, changing only
-// a secret, and fails if any route then sends an outsider something different. Copy it for each
-// thing that your app hides, such as a private title or a bid.
+// The test above lets a `:shared` route send anything. The next ones play a scene twice, changing
+// only a secret, and fail if any route then sends an outsider something different.
 test "only officers can tell what a member's email address is" with scenarios {
   set_time_limit(5m)
   two_worlds.run(play, worlds => {
@@ -44,6 +42,44 @@ test "only officers can tell what a member's email address is" with scenarios {
       () => admin.post_call(Server.people.invite(:contractor, "Ann", "ann@example.com", none)),
       () => admin.post_call(Server.people.invite(:contractor, "Ann", "amy@example.com", none)),
     )
+  })
+}
+
+test "a contractor can't tell what a rival has handed in, or noted" with scenarios {
+  set_time_limit(5m)
+  two_worlds.run(play, worlds => {
+    Town { admin, acme, brook, elm } = small_town()
+    _ = handed_in(brook, elm, replaced(:street))
+    _ = accepted(admin, acme, elm, saw(:private, :lead))
+    _ = worlds.secretly(owner: acme.client, outsiders: [copy brook.client, anonymous()], () => {
+      draft = drafted(acme, elm, replaced(:street, "2027-02-11"), "We got there first.")
+      acme.client.post_call(Server.lines.hand_in(Seen.of([draft])))
+    })
+
+    _ = drafted(brook, elm, replaced(:street, "2027-02-11"))
+    _ = brook.client.send(
+      Server.imports.drafts(
+        "Address,Half,Material,Replaced,Day\n1 Elm St,street,copper,no,2027-02-01"
+      )
+    )
+  })
+}
+
+// They can tell that an address has some line, since they can't remove it.
+test "an officer can't tell what a draft says" with scenarios {
+  set_time_limit(5m)
+  two_worlds.run(play, worlds => {
+    Town { admin, acme, brook, elm } = small_town()
+    rival = handed_in(brook, elm, replaced(:street))
+    _ = worlds.secretly_either(
+      owner: acme.client,
+      outsiders: [copy admin],
+      () => acme.client.post_call(Server.lines.write(form_for(elm, replaced(:street), "Ours."))),
+      () => acme.client.post_call(
+        Server.lines.write(form_for(elm, saw(:private, :copper, "2027-01-05")))
+      ),
+    )
+    admin.send(Server.review.accept(Seen.of([rival]), []))
   })
 }
 
