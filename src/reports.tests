@@ -76,10 +76,10 @@ test "a contractor sees why a line came back, and corrects it" {
     )
     tab = acme.client.open_tab("/contractors/{acme.id}")
     expect tab.texts(css("tbody .remarks")) == ["Admin: Wrong half."]
-    tab.click("Correct 1 Elm St, street half")
+    tab.click("Edit 1 Elm St, street half")
     tab.click("Private half")
     tab.click("Hand in again")
-    expect not tab.is_visible("Returned, to correct or withdraw")
+    expect not tab.is_visible("Returned lines")
     tab.click("February 2027")
     expect tab.texts(css("tbody .work")) == ["Saw copper Private half"]
     tab.click("Withdraw 1 Elm St, private half")

@@ -28,8 +28,10 @@ test "an officer accepts the plain lines together, and settles a rival claim" {
     tab.click("Accept 2 lines with no warnings")
     tab.click("Accept them")
     expect tab.texts(css("tbody .line-status")) == ["Waiting", "Accepted", "Accepted"]
-    expect tab.texts(css(".remarks p"))
-      == ["Brook also claims to have replaced this half.", "If accepted, the home is half done."]
+    expect tab.texts(css(".remarks p")) == [
+      "Brook also claims to have replaced this half.",
+      "If accepted, the home counts as half done.",
+    ]
     tab.click("Accept 1 Elm St, street half")
     tab.click("Accept anyway")
 

@@ -12,31 +12,22 @@ import ./people_screen
 import ./reports_screen
 import ./reset_screens
 import ./review_screen
-import ./sign_in { SignInForm }
+import ./welcome { Waiting, Welcome }
 
 const config = site.Config {}
 
 // This takes a screen's place if there's no such address, or if a query that the screen awaits is
 // refused.
 view ErrorPage(error: CallError) at else in Layout {
-  <main class="flow narrow">
-    // If a session has just ended, the layout is already offering a sign-in.
-    if error.kind is :signed_out and not Server.session_ended {
-      <SignInForm/>
-    } else if error.code == "waiting" {
-      <Waiting reason={error.message}/>
-    } else {
+  // If a session has just ended, the layout is already offering a sign-in.
+  if error.kind is :signed_out and not Server.session_ended {
+    <Welcome/>
+  } else if error.code == "waiting" {
+    <Waiting reason={error.message}/>
+  } else {
+    <main class="flow narrow">
       <h1>{error.message}</h1>
       <a href="/">"Go to the overview"</a>
-    }
-  </main>
-}
-
-view Waiting(reason: Str) {
-  // The app opens by itself as soon as they're let in.
-  task live { await Server.follow_changes() }
-
-  <h1>"You've joined"</h1>
-  <p>"{reason} This page will open when they have."</p>
-  <div><button on.click={Server.sign_out("/")}>"Sign out"</button></div>
+    </main>
+  }
 }

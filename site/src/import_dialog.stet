@@ -15,7 +15,7 @@ table example(kind: Kind) -> Str {
 
 table hint(kind: Kind) -> Str {
   :addresses => "Each row needs an address and a neighborhood. Addresses that are already listed are skipped."
-  :lines     => "The half is street or private. The material is lead, galvanized, copper, plastic, iron or unknown. Rows become drafts, and any that you already have are skipped."
+  :lines     => "The half is street or private. The material is lead, galvanized, copper, plastic, iron or unknown. Each row becomes a draft in the report for its month, and any that you already have are skipped."
 }
 
 // The server takes 2 MB, and text grows as it's encoded.

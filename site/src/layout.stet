@@ -32,6 +32,7 @@ pub view Shell(children: view()) in Layout {
     <header>
       <a class="brand" href="/"><Logo/>"Both Halves"</a>
       <nav>
+        <NavLink href="/" section=""><Icon name={icons.gauge}/>"Overview"</NavLink>
         <NavLink href="/addresses" section="addresses">
           <Icon name={icons.house}/>"Addresses"
         </NavLink>
@@ -70,7 +71,7 @@ view NavLink(section: Str, children: view(), ...a) {
 
 view Count(number: Int) {
   if number > 0 {
-    <span class="badge primary count">{number.with_commas()}</span>
+    <span class="badge count">{number.with_commas()}</span>
   }
 }
 

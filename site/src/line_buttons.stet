@@ -42,8 +42,8 @@ pub view LineButtons(line: ShownLine) {
   <div class="line-buttons">
     <DecisionButtons line={line}/>
     if line.allowed.has(:correct) {
-      <button class="small" aria-label="Correct {@name}" on.click={@is_correcting = true}>
-        "Correct"
+      <button class="small" aria-label="Edit {@name}" on.click={@is_correcting = true}>
+        "Edit"
       </button>
     }
     if line.allowed.has(:delete) {

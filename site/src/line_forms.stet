@@ -46,8 +46,8 @@ pub view NewLineDialog(home: combobox.Option? = none, on.save: time.YearMonth, o
 pub view CorrectionDialog(line: ShownLine, on.close) {
   var draft = Draft.of(line.version.fields)
 
-  <dialog.Dialog aria-label="Correct a line" class="roomy" on.close={on.close()}>
-    <h2>"Correct a line"</h2>
+  <dialog.Dialog aria-label="Edit a line" class="roomy" on.close={on.close()}>
+    <h2>"Edit a line"</h2>
     if line.last_step is some(step) and step.status is :returned {
       <p class="alert warning">"{step.by} returned it: {step.reason}"</p>
     }

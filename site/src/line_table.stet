@@ -96,7 +96,8 @@ pub view Remarks(line: ShownLine) {
     }
     if line.would_make is some(standing) {
       <p class="muted">
-        <Icon name={icons.arrow_right}/>"If accepted, the home is {standing.label.lower_ascii()}."
+        <Icon name={icons.arrow_right}/>
+        "If accepted, the home counts as {standing.label.lower_ascii()}."
       </p>
     }
   </div>

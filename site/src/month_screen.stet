@@ -7,6 +7,7 @@ import widgets/toasts
 import ../../src/account
 import ../../src/lines { Version }
 import ../../src/reports
+import ../../src/shown_line { ShownLine }
 import ./decision_buttons { AcceptAllButton }
 import ./import_dialog { ImportButton }
 import ./layout { BackLink, Shell }
@@ -17,10 +18,9 @@ import ./words
 view MonthScreen(id: Text, month: YearMonth) at "/contractors/{id}/{month}" in Shell {
   live me = await Server.account.me()
   live report = await Server.reports.month(id, month)
-  live drafts = @report.lines.filter(line => line.allowed.has(:hand_in)).map(line => line.version)
-  live plain = @report.lines
-    .filter(line => line.allowed.has(:accept) and line.concerns.is_empty())
-    .map(line => line.version)
+  live drafts = batch(@report.lines.filter(line => line.allowed.has(:hand_in)))
+  live plain =
+    batch(@report.lines.filter(line => line.allowed.has(:accept) and line.concerns.is_empty()))
   var is_adding = false
 
   <title>"{words.month_name(month)}, {@report.contractor}"</title>
@@ -38,7 +38,7 @@ view MonthScreen(id: Text, month: YearMonth) at "/contractors/{id}/{month}" in S
         <AcceptAllButton lines={@plain}/>
       }
     </header>
-    <dl class="stats">
+    <dl class="stats brief">
       if @me.employer is not none {
         <div><dt>"Drafts"</dt><dd>"{@report.counts.drafts}"</dd></div>
       }
@@ -57,6 +57,13 @@ view MonthScreen(id: Text, month: YearMonth) at "/contractors/{id}/{month}" in S
       on.close={@is_adding = false}
     />
   }
+}
+
+// A larger batch might not fit in one request. The button comes back for the rest.
+const max_batch = 1_000
+
+fn batch(lines: [ShownLine]) -> List<Version> {
+  lines[..min(lines.size, max_batch)].map(line => line.version)
 }
 
 view HandInButton(drafts: List<Version>) {

@@ -4,21 +4,21 @@
   height: auto;
   border: 1px solid var(--border);
   border-radius: var(--radius);
-  background: light-dark(#eef6fb, #12202b);
+  background: var(--sky);
 }
-.soil { fill: light-dark(#efe6d8, #2b2620) }
-.road { fill: light-dark(#56616b, #59636d) }
-.sidewalk { fill: light-dark(#c3c9ce, #7d868e) }
-.lawn, .tree circle { fill: light-dark(#9cc48a, #44683f) }
+.soil { fill: var(--soil) }
+.road { fill: var(--slate) }
+.sidewalk { fill: var(--concrete) }
+.lawn, .tree circle { fill: var(--grass) }
 .tree path { stroke: #8a6d4e; stroke-width: 7 }
-.house { fill: light-dark(#fff, #2c3944); stroke: light-dark(#56616b, #8793a0); stroke-width: 2 }
-.cellar { fill: light-dark(#f8f4ec, #22292f) }
-.roof { fill: light-dark(#56616b, #59636d) }
-.opening { fill: light-dark(#d7e9f5, #12202b) }
+.house { fill: var(--card); stroke: var(--steel); stroke-width: 2 }
+.cellar { fill: var(--card) }
+.roof { fill: var(--slate) }
+.opening { fill: var(--sky) }
 .boundary { stroke: var(--muted-foreground); stroke-dasharray: 4 5 }
 .caption { fill: var(--muted-foreground); font-size: 15px }
-.main { fill: light-dark(#bfe0f4, #1d4d6b); stroke: light-dark(#56616b, #8793a0); stroke-width: 7 }
-.valve, .meter { fill: light-dark(#56616b, #8793a0); stroke: light-dark(#56616b, #8793a0); stroke-width: 4; stroke-linejoin: round }
+.main { fill: var(--water); stroke: var(--steel); stroke-width: 7 }
+.valve, .meter { fill: var(--steel); stroke: var(--steel); stroke-width: 4; stroke-linejoin: round }
 
 .length rect { fill: var(--tone) }
 .length.is-unknown rect { fill: none; stroke: var(--tone); stroke-width: 2.5; stroke-dasharray: 8 6 }

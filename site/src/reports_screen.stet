@@ -38,8 +38,8 @@ view ReportsScreen(id: Text) at "/contractors/{id}" in Shell {
     </dl>
     if not @found.returned.is_empty() {
       <section>
-        <h2>"Returned, to correct or withdraw"</h2>
-        <LineTable lines={@found.returned} label="Returned lines"/>
+        <h2>"Returned lines"</h2>
+        <LineTable lines={@found.returned} label="Returned"/>
       </section>
     }
     <section>
