@@ -13,8 +13,8 @@ pub fn key(address: Str) -> Text { words(address).map(word => Text(shortened(wor
 
 // Says whether an address has every word that was typed, either as it's spelled or shortened.
 pub fn matches(address: Str, typed: Str) -> Bool {
-  (spelled, short) = (text_search.fold(address), key(address))
-  words(typed).all(word => spelled.contains(word) or short.contains(shortened(word)))
+  (spelled, short) = (text_search.fold(address), " {key(address)} ")
+  words(typed).all(word => spelled.contains(word) or short.contains(" {shortened(word)} "))
 }
 
 // Puts a street's homes together, in the order of their numbers.

@@ -12,7 +12,7 @@ test "neighbors don't share a key" {
 test "a search finds an address by any of its words, in full or shortened" {
   expect matches("12 Elm Street", each("", "elm 12", "12 elm stre", "ELM ST."))
   expect matches("12 Elm St", "elm street")
-  expect not matches("12 Elm Street", each("14 elm", "elm avenue"))
+  expect not matches("12 Elm Street", each("14 elm", "elm avenue", "east", "south"))
 }
 
 test "homes are ordered by street, and then by number" {
