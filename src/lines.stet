@@ -40,7 +40,7 @@ fn fields_of(entry: Entry) -> Fields {
 export mutation write(edit db: State, edit tx: Tx, fields: Fields) -> Text {
   viewer = access.writer(db, tx)
   _ = access.employer(viewer)
-  add_draft(edit db, edit tx, checked_entry(db, viewer, fields, tx.now))
+  add_draft(edit db, edit tx, checked_entry(db, viewer, fields))
 }
 
 pub fn add_draft(edit db: State, edit tx: Tx, entry: Entry) -> Text {
@@ -70,14 +70,24 @@ pub fn add_draft(edit db: State, edit tx: Tx, entry: Entry) -> Text {
 export mutation correct(edit db: State, edit tx: Tx, id: Text, change: Edit<Fields>) -> Fields {
   viewer = access.writer(db, tx)
   found = access.line_for(db, viewer, id, :correct)
-  entry = checked_entry(db, viewer, change.over(fields_of(found.line.entry)), tx.now, own_id: id)
-  status = if found.line.status is :draft { Status.draft } else { Status.waiting }
-  if entry != found.line.entry or status != found.line.status {
-    step = Step { status, entry, by: viewer.id, at: tx.now, reason: "" }
-    db.put_line(id, found.contractor_id, found.line.after(step))
+  entry = checked_entry(db, viewer, change.over(fields_of(found.line.entry)), own_id: id)
+
+  // A returned line may be handed in again just as it was.
+  if entry != found.line.entry or found.line.status is :returned { reword(edit db, tx, id, entry) }
+  fields_of(entry)
+}
+
+fn reword(edit db: State, tx: Tx, id: Text, entry: Entry) {
+  claim if succeeds {
+    db.follows_line_rules(old db, id, tx) and db.differs_only_at_line(old db, id)
   }
 
-  fields_of(entry)
+  viewer = access.writer(db, tx)
+  found = access.line_for(db, viewer, id, :correct)
+  check_day(entry.work.day, tx.now)
+  status = if found.line.status is :draft { Status.draft } else { Status.waiting }
+  step = Step { status, entry, by: viewer.id, at: tx.now, reason: "" }
+  db.put_line(id, found.contractor_id, found.line.after(step))
 }
 
 export mutation delete(edit db: State, edit tx: Tx, seen: Seen<Version>) {
@@ -95,22 +105,13 @@ export mutation withdraw(edit db: State, edit tx: Tx, seen: Seen<Version>) {
 
 // Gives what a line would say, or refuses the field that's wrong. `own_id` is the line's, if it
 // has been saved.
-fn checked_entry(
-  db: State,
-  viewer: Viewer,
-  fields: Fields,
-  now: Moment,
-  own_id: Str? = none,
-) -> Entry {
-  claim if succeeds { result.work.day <= line.latest_day(now) }
-
+fn checked_entry(db: State, viewer: Viewer, fields: Fields, own_id: Str? = none) -> Entry {
   Fields { half, material, is_replaced, day, note, .. } = fields
   home_id = fields.home_id else ""
   if access.home(db, viewer, home_id) is none {
     fail calls.invalid("Pick an address from the program's list.", field: "home_id")
   }
 
-  check_day(day, now)
   entry = Entry { home_id, work: Work { half, material, is_replaced, day }, note }
   if is_written(db, viewer, entry, own_id) {
     fail calls.invalid("You already have a line that says this.")

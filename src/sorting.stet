@@ -38,7 +38,13 @@ pub table standing_of(street: Condition, private: Condition) -> Standing {
   :unknown                | :unknown                => :unknown
 }
 
-pub fn standing(pipe: Pipe) -> Standing { standing_of(pipe.street, pipe.private) }
+pub fn standing(pipe: Pipe) -> Standing {
+  claim (result is :finished) == (pipe.street.is_clear and pipe.private.is_clear)
+  claim (result is :half_done) == (pipe.street.is_clear != pipe.private.is_clear)
+  claim (result is :unknown) == (pipe.street is :unknown and pipe.private is :unknown)
+
+  standing_of(pipe.street, pipe.private)
+}
 
 // ## What's proved
 // These name the materials themselves, so that a slip in their table can't pass.

@@ -174,7 +174,14 @@ pub State is saved_state.Stored {
 
   // These are true of all the rows, and a new release tests them on the rows that it starts with.
   fn invariants(before: State, after: State, edit checks: saved_state.Checks) {
-    State { lines, findings, .. } = after
+    State { homes, lines, findings, .. } = after
+
+    has_home = lines.all_changes(before.lines, (_, _, stored) => {
+      (_, line) = opened(stored) else return true
+      homes.has(line.entry.home_id)
+    })
+
+    checks.guard_rule("a line's address is on the list", has_home)
 
     are_in_step = lines.all_changes(
       before.lines,

@@ -149,6 +149,13 @@ test "an address that a line names stays as it is" {
   expect broken_by("olga", before, db => db.homes.remove("elm")).contains("stays as it is")
 }
 
+test "a line's address is on the list" {
+  var stray = draft_by("ann")
+  stray.entry.home_id = "nowhere"
+  expect broken_by("ann", with_anns_line(:draft), db => db.put_line("new", "acme", stray))
+    .contains("on the list")
+}
+
 test "the findings are just the accepted lines" {
   made_up = Finding { home_id: "elm", contractor_id: "acme", work: saw(:private, :copper) }
   before = with_anns_line(:accepted)
