@@ -17,12 +17,14 @@ test "an officer lists an address once, however it's spelled" with scenarios, te
     tab = admin.open_tab("/addresses")
     tab.click("Add an address")
     tab.type("Address", "10 elm st.")
-    tab.type("Neighborhood", "Mill")
+    tab.type("Neighborhood", "mi")
+    tab.click(css("[role=option]", text: "Mill"))
     tab.click("Add")
     expect tab.is_visible("That's already on the list, as 10 Elm Street.")
     tab.type("Address", "2 Elm St")
     tab.click("Add")
     expect tab.texts(css("tbody .address")) == ["2 Elm St", "10 Elm Street"]
+    expect tab.texts(css("tbody td:nth-child(2)")) == ["Mill", "Mill"]
   })
 }
 

@@ -1,5 +1,7 @@
 // The dialogs in which an officer adds an address or changes one.
 import editing { Draft }
+import text_search
+import widgets/combobox
 import widgets/dialog
 import widgets/toasts
 import ../../src/homes { Place }
@@ -51,11 +53,25 @@ pub view ChangeAddressDialog(id: Text, place: Place, on.close) {
 }
 
 view PlaceFields(edit place: Draft<Place>) {
-  live neighborhoods = Server.homes.neighborhoods()
+  live known = Server.homes.neighborhoods()
+  live typed = @place.neighborhood.text()
+  live offered =
+    (@known else []).filter(name => name != @typed and text_search.contains(name, @typed))
 
   <Field label="Address" value={edit @place.address} placeholder="412 Alder St" required autofocus/>
-  <Field label="Neighborhood" value={edit @place.neighborhood} list="neighborhoods" required/>
-  <datalist id="neighborhoods">
-    for name in @neighborhoods else [] { <option value={name}></option> }
-  </datalist>
+  <div>
+    <label>
+      "Neighborhood"
+      <combobox.Combobox
+        text={@typed}
+        options={@offered}
+        form-part={edit @place.neighborhood}
+        required
+        on.input={editing.enter(edit @place.neighborhood, value)}
+        on.pick={editing.enter(edit @place.neighborhood, value)}
+      >
+        view row(name) { {name} }
+      </combobox.Combobox>
+    </label>
+  </div>
 }
