@@ -61,6 +61,8 @@ test "the list shows both halves of each home, and filters by them" with scenari
       ("filter=standing:half_done", "4 Fir St|2 Oak St"),
       ("filter=pipe.street:unknown,pipe.private:lead_free", "4 Fir St"),
       ("filter=neighborhood:Mill&sort=-standing", "2 Oak St|1 Elm St"),
+      ("filter=neighborhood:Hill&sort=pipe.street", "3 Ash St|4 Fir St|5 Yew St"),
+      ("filter=neighborhood:Hill&sort=pipe.private", "4 Fir St|3 Ash St|5 Yew St"),
       ("search=yew+street", "5 Yew St"),
     ] {
       tab.visit("/addresses?{query}")

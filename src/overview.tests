@@ -4,7 +4,7 @@ import ./account { signed_in }
 import ./homes { add_home, busy_town }
 import ./main { play }
 import ./review { accepted }
-import ./sorting { replaced }
+import ./sorting { replaced, saw }
 
 with scenarios, test_tabs
 
@@ -56,6 +56,20 @@ test "street and private halves are counted apart, and this month isn't in the p
     tab = town.admin.open_tab("/")
     expect tab.texts(css(".range .number")) == ["1 to 3", "1 to 4", "2 to 5"]
     expect tab.has_text(css(".pace"), "with 3 replaced") and tab.is_visible("Review 1 line")
+  })
+}
+
+test "a month includes its last day, and a part of a month is rounded up" {
+  play(() => {
+    town = busy_town()
+    added = ["6", "7", "8", "9", "10"].map(number => add_home(town.admin, "{number} Yew St"))
+    _ = accepted(town.admin, town.acme, added[0], saw(:private, :lead, "2027-01-31"))
+    _ = accepted(town.admin, town.acme, added[1], replaced(:street))
+    tab = town.admin.open_tab("/")
+    expect tab.texts(css(".tile strong")) == ["1", "3", "2", "4"]
+    expect tab.texts(css(".trend .best")) == ["0", "1", "2", "3", "3"]
+    expect tab.texts(css(".cases .figure")) == ["3", "15"]
+    expect tab.has_text(css(".pace"), "with 4 replaced, that's 3 to 12 months")
   })
 }
 

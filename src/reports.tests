@@ -108,3 +108,24 @@ test "the months add up, and only accepted replacements are credited" {
       == "February 2027|1 to hand in|1|0|2|0|1|January 2027|0|0|0|2|2|0"
   })
 }
+
+test "each stage has its own count" {
+  play(() => {
+    Town { admin, acme, elm, .. } = small_town()
+    days = [1, 2, 3, 4].map(day => "2027-02-0{day}")
+    _ = drafted(acme, elm, saw(:street, :unknown))
+    for day in days[..2] { _ = handed_in(acme, elm, saw(:street, :lead, day)) }
+    for day in days[..3] {
+      admin.send(
+        Server.review.send_back(Seen.of(handed_in(acme, elm, saw(:street, :iron, day))), "No.")
+      )
+    }
+
+    for day in days { _ = accepted(admin, acme, elm, saw(:private, :lead, day)) }
+    tab = acme.client.open_tab("/contractors/{acme.id}")
+    expect tab.texts(css(".stats dd")) == ["0", "0", "4", "2"]
+    expect tab.texts(css(".months tbody td")).join("|") == "February 2027|1 to hand in|2|3|4|0|0"
+    tab.click("February 2027")
+    expect tab.texts(css(".stats dd")) == ["1", "2", "3", "4"]
+  })
+}

@@ -26,7 +26,6 @@ pub data WaitingReport {
 
 pub WaitingReport is fields.Fields
 
-// Gives the report that has waited longest first.
 export query queue(staff: Staff, db: State) -> List<WaitingReport> {
   viewer = access.viewer(db, User.of_staff(staff))
   var reports = Map<(Text, YearMonth), WaitingReport>()
@@ -48,7 +47,7 @@ export query queue(staff: Staff, db: State) -> List<WaitingReport> {
     if since < report.since { report.since = since }
   }
 
-  reports.values().sorted_by(report => report.since)
+  reports.values()
 }
 
 // Accepts all of these lines or none. `known` are the concerns that the officer was shown and chose

@@ -1,7 +1,7 @@
 // An officer's screens.
 import calls { Edit }
 import test_tabs { css }
-import server/scenarios { becomes_true }
+import server/scenarios { becomes_true, wait }
 import ./homes { add_home }
 import ./lines { drafted, form_for, handed_in }
 import ./main { play }
@@ -77,5 +77,24 @@ test "the list of contractors shows each one's credit and what's open" {
     _ = handed_in(brook, oak, replaced(:private))
     expect admin.open_tab("/contractors").texts(css("tbody td")).join("|")
       == "Acme|1|2|0|2|0|0||Brook|1|0|1|2|1|0|"
+  })
+}
+
+test "the report that has waited longest is first, and a warning names the other line" {
+  play(() => {
+    Town { admin, acme, brook, elm } = small_town()
+    _ = handed_in(brook, elm, saw(:street, :lead, "2027-02-20"))
+    wait(2h)
+    _ = handed_in(acme, elm, replaced(:street))
+    _ = handed_in(acme, elm, saw(:private, :copper))
+    wait(3h)
+    _ = handed_in(brook, elm, saw(:private, :lead, "2027-02-21"))
+    tab = admin.open_tab("/review")
+    expect tab.texts(css("tbody .since")) == ["5 hours ago", "3 hours ago"]
+    tab.click("Acme, February 2027")
+    expect tab.texts(css(".remarks .warning")) == [
+      "Lead was seen after a replacement. Brook saw lead on Feb 20, 2027.",
+      "Another line disagrees. Brook saw lead on Feb 21, 2027.",
+    ]
   })
 }
