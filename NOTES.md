@@ -38,3 +38,18 @@ The brief doesn't settle these. Each says what the app does until the owner deci
 - No contractor sees another's drafts, notes, or lines that aren't accepted. No officer sees a draft.
 
 ## Other rules
+- A line is in the report for the month in which its work was done. A report never closes, so a late line can still be handed in.
+- A line's material is what the crew found, before any replacement. Replacing a half clears it, whatever it was.
+- A line's day can't be before 2000, or later than today is anywhere on Earth.
+- A contractor can't have two lines with the same address, half, material, replacement and day, unless one is withdrawn.
+- A contractor can edit a line until it's accepted or withdrawn. Editing a returned line hands it in again. Withdrawing is final.
+- A contractor may hand in a replacement that another has been credited with, so as to dispute it.
+- An officer is warned of rival claims, of lines that disagree, of lead seen after a replacement, and of a replaced pipe that had no lead. They accept such a line by itself, after a question.
+- An officer can tell that an address has a draft, but only by being refused when they remove or rewrite it.
+- An address's neighborhood can always be changed. A contractor can be renamed, but never removed.
+- Someone works for one contractor at a time, and an officer for none. Their lines stay behind if they move.
+- Addresses are the same if they differ only in case, accents, spaces, periods, commas, # or the usual short forms, such as St and N.
+- An import takes up to 20,000 addresses or 1,000 lines. One wrong row stops all of it, and repeats are skipped. A day such as 2/9/2027 has its month first.
+- One press hands in or accepts up to 1,000 lines.
+- The trend uses today's addresses and today's accepted lines, by the day of their work, so a late line changes past months.
+- The pace is the accepted replacements of the last three whole months. The current month goes by UTC.

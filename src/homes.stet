@@ -1,4 +1,4 @@
-// The program's list of addresses, which officers keep.
+// The program's list of addresses, which officers keep and everyone searches.
 import calls { Edit, Seen }
 import fields
 import unicode
