@@ -27,7 +27,7 @@ The one function through which a screen can read a line never gives it to anothe
 The proofs take Stet's store and sign-in on trust. They go by account, so they can't tell if one person has two.
 
 ## What's only tested
-- Fetching each home's accepted lines for those sums, and each contractor's credits. Generated runs compare both with a plain model.
+- Fetching each home's accepted lines for those sums, adding the street and private cases together, and counting each contractor's credits. Generated runs compare these with a plain model.
 - That the changes which should be allowed are, and that a refusal says why.
 - That no count, warning or refusal gives a hidden line away, and that someone who is waiting sees nothing.
 - The warnings, the trend, the pace, telling two spellings of an address apart, importing and downloading.

@@ -71,6 +71,9 @@ pub data FindingIndexes {
 
 pub FindingIndexes is store.Indexes<Text, Finding> {
   fn add_keys(edit self, _id: Text, finding: Finding) {
+    // The rule about credit counts these keys, so it would say nothing if one were left out.
+    claim if finding.work.is_replaced { @credit.has(half_key(finding.home_id, finding.work.half)) }
+
     @home.add(finding.home_id)
     if finding.work.is_replaced { @credit.add(half_key(finding.home_id, finding.work.half)) }
   }
