@@ -1,0 +1,123 @@
+// A home is one home however its address is spelled, on every path that takes an address.
+import calls { Edit, Seen }
+import test_tabs { css }
+import time
+import extra/data_table { Query }
+import server/scenarios { TestClient }
+import ./account { signed_in }
+import ./contractors { hired }
+import ./homes { Place, add_home }
+import ./imports { Outcome }
+import ./lines
+import ./main { play }
+import ./overview
+import ./reports
+import ./review { accept_anyway }
+
+with scenarios, test_tabs
+
+fn import_addresses(officer: TestClient, addresses: [Str]) -> Outcome {
+  rows = addresses.map(it => "\"{it}\",Mill\n").join("")
+  officer.send(Server.imports.addresses("Address,Neighborhood\n{rows}"))
+}
+
+fn found_by(client: TestClient, search: Str) -> List<Text> {
+  client.send(Server.homes.list(Query { search })).rows.map(row => row.address)
+}
+
+test "an address can't be added under a second spelling, or changed to one" {
+  play(() => {
+    admin = signed_in("admin")
+    _ = add_home(admin, "14 Oak Circle")
+    refusal = "That's already on the list, as 14 Oak Circle."
+    expect add_home(admin, "14 oak cir.") fails e and e.message == refusal
+    was = Place { address: "15 Oak Circle", neighborhood: "Mill" }
+    respelling = Edit.of(was, Place { ..was, address: "14 Oak Cir" })
+    expect admin.send(Server.homes.change(add_home(admin, was.address), respelling)) fails e
+      and e.message == refusal
+  })
+}
+
+test "a period parts two words, as a space does" {
+  play(() => {
+    admin = signed_in("admin")
+    _ = add_home(admin, "12 North Elm Street")
+    expect add_home(admin, "12 N.Elm St") fails e
+      and e.message == "That's already on the list, as 12 North Elm Street."
+  })
+}
+
+test "a half that two contractors report under two spellings is credited once" {
+  play(() => {
+    (admin, acme, brook) = (signed_in("admin"), hired("Acme", "ann"), hired("Brook", "bo"))
+    oak = add_home(admin, "14 Oak Circle")
+    for (crew, spelled) in [(copy acme, "14 Oak Circle"), (copy brook, "14 Oak Cir")] {
+      sheet = "Address,Half,Material,Replaced,Day\n{spelled},street,lead,yes,2026-11-10"
+      expect crew.client.send(Server.imports.drafts(sheet)) == Outcome { added: 1 }
+      drafts = crew.client.send(Server.reports.month(crew.id, november)).lines
+      expect drafts.map(line => line.home_id) == [copy oak]
+      crew.client.send(Server.lines.hand_in(Seen.of(drafts.map(line => line.version))))
+    }
+
+    tab = admin.open_tab("/contractors/{acme.id}/2026-11")
+    expect tab.texts(css(".remarks .warning")) == ["Brook also claims to have replaced this half."]
+    tab.click("Accept 14 Oak Circle, street half")
+    tab.click("Accept anyway")
+    rival = admin.send(Server.reports.month(brook.id, november)).lines[0].version
+    expect accept_anyway(admin, brook, rival) fails e
+      and e.message.contains("already been credited")
+    expect [acme.id, brook.id].map(id => admin.send(Server.reports.all(id)).totals.street_credits)
+      == [1, 0]
+    tally = admin.send(Server.overview.get()).tally
+    expect (tally.finished, tally.half_done, tally.lead, tally.unknown) == (0, 1, 0, 0)
+  })
+}
+
+const november = time.YearMonth { year: 2026, month: 11 }
+
+test "an import skips other spellings of a quarter, and the first one shows" {
+  play(() => {
+    admin = signed_in("admin")
+    expect import_addresses(admin, [
+      "4 Oak St NW",
+      "4 Oak St N.W.",
+      "4 Oak Street Northwest",
+      "4 Oak St North West",
+      "4 Oak St NE",
+    ]) == Outcome { added: 2, skipped: 3 }
+    expect admin.open_tab("/addresses").texts(css("tbody .address"))
+      == ["4 Oak St NE", "4 Oak St NW"]
+  })
+}
+
+test "an import skips other spellings of a street's name" {
+  play(() => {
+    expect import_addresses(signed_in("admin"), [
+      "10 Saint Paul Street",
+      "10 St. Paul St",
+      "3 Mount Hope Highway",
+      "3 Mt Hope Hwy",
+    ]) == Outcome { added: 2, skipped: 2 }
+  })
+}
+
+test "a line's form and the list's search find a home by another spelling" {
+  play(() => {
+    (admin, acme) = (signed_in("admin"), hired("Acme", "ann"))
+    _ = import_addresses(admin, ["5 Lake Pkwy", "8 First Ave"])
+    tab = acme.client.open_tab("/contractors/{acme.id}")
+    tab.click("Add a line")
+    tab.type("Address", "5 Lake Parkway")
+    expect tab.texts(css("[role=option]")) == ["5 Lake Pkwy"]
+    expect found_by(admin, "8 1st Avenue") == ["8 First Ave"]
+  })
+}
+
+test "addresses that only look alike are different homes" {
+  play(() => {
+    expect import_addresses(signed_in("admin"), [
+      "1 23rd St", "12 3rd St", "5 S Tate St", "5 State St", "14 Oak Cir", "14 Oak Ct",
+      "4 Oak St N", "4 Oak St NW",
+    ]) == Outcome { added: 8 }
+  })
+}
