@@ -8,6 +8,19 @@ Open http://127.0.0.1:8081 and sign in. Import the addresses, add the contractor
 
 Anyone can also join by themselves, and sees nothing until an officer puts them with a contractor. Admins give roles, and can demote or disable each other.
 
+## Spellings of an address
+These forms are the same wherever an address is added, changed, imported or searched for. The tests read this list.
+
+- Directions: North/N, South/S, East/E, West/W
+- Quarters: Northwest/North West/NW/N.W./N W, Northeast/North East/NE/N.E./N E, Southwest/South West/SW/S.W./S W, Southeast/South East/SE/S.E./S E
+- Kinds of street: Alley/Aly, Avenue/Ave/Av, Boulevard/Blvd, Circle/Cir, Court/Ct, Crescent/Cres, Drive/Dr, Highway/Hwy, Lane/Ln, Parkway/Pkwy, Place/Pl, Plaza/Plz, Road/Rd, Route/Rte, Square/Sq, Street/St, Terrace/Ter, Trail/Trl, Turnpike/Tpke
+- Words in names: Saint/St, Mount/Mt, Fort/Ft
+- Numbered streets: First/1st, Second/2nd, Third/3rd, Fourth/4th, Fifth/5th, Sixth/6th, Seventh/7th, Eighth/8th, Ninth/9th, Tenth/10th
+
+Case, accents and extra spaces don't matter, and a period, a comma or # counts as a space. A space that parts two words does matter, so "1 23rd St" and "12 3rd St" are two homes. An address shows as it was first entered.
+
+**Any other spelling makes another home,** whose halves are credited separately. That goes for Pky, Eleventh beside 11th, North-West, and words in another order. So if an import says that an address isn't on the list, search for it before you add it.
+
 ## What's proved
 For any set of accepted lines, in any order (src/sorting.stet and src/tally.stet):
 - A home is finished exactly when both halves were replaced or seen to be free of lead, and no lead that was seen has been left. A half that nobody could make out never counts as clear.

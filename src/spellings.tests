@@ -5,6 +5,7 @@ import time
 import extra/data_table { Query }
 import server/scenarios { TestClient }
 import ./account { signed_in }
+import ./address { homes_in_readme }
 import ./contractors { hired }
 import ./homes { Place, add_home }
 import ./imports { Outcome }
@@ -119,5 +120,38 @@ test "addresses that only look alike are different homes" {
       "1 23rd St", "12 3rd St", "5 S Tate St", "5 State St", "14 Oak Cir", "14 Oak Ct",
       "4 Oak St N", "4 Oak St NW",
     ]) == Outcome { added: 8 }
+  })
+}
+
+// This judges by what the server says, so it holds whichever code compares two addresses.
+test "every spelling in README.md leads to its own home, on every path" {
+  set_time_limit(2m)
+  play(() => {
+    (admin, acme) = (signed_in("admin"), hired("Acme", "ann"))
+    spare = Place { address: "9 Spare Way", neighborhood: "Mill" }
+    spare_id = add_home(admin, spare.address)
+    homes = homes_in_readme()
+    ids = homes.map(spellings => add_home(admin, spellings[0]))
+    for i, spellings in homes {
+      refusal = "That's already on the list, as {spellings[0]}."
+      for spelled in spellings[1..] {
+        expect add_home(admin, spelled) fails e and e.message == refusal
+        respelling = Edit.of(spare, Place { ..spare, address: spelled })
+        expect admin.send(Server.homes.change(spare_id, respelling)) fails e
+          and e.message == refusal
+        expect found_by(admin, spelled).has(spellings[0])
+        expect acme.client.send(Server.homes.suggest(spelled)).first()?.id == ids[i]
+      }
+    }
+
+    every_spelling = homes.flat_map(it => it)
+    expect import_addresses(admin, every_spelling.map(it => it[..]))
+      == Outcome { skipped: every_spelling.size }
+
+    rows = every_spelling.map(it => "{it},street,lead,yes,2026-11-10\n").join("")
+    expect acme.client.send(Server.imports.drafts("Address,Half,Material,Replaced,Day\n{rows}"))
+      == Outcome { added: homes.size, skipped: every_spelling.size - homes.size }
+    drafts = acme.client.send(Server.reports.month(acme.id, november)).lines
+    expect drafts.map(line => line.home_id).sorted() == ids.sorted()
   })
 }
