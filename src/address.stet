@@ -41,21 +41,54 @@ fn words(text: Str) -> List<Text> {
   found
 }
 
+// README.md lists these, and no others are guessed at.
 fn shortened(word: Str) -> Str {
   match word {
     "north" => "n"
     "south" => "s"
     "east" => "e"
     "west" => "w"
+
+    // A quarter becomes two words, which is what North West and N.W. already come to.
+    "northwest" | "nw" => "n w"
+    "northeast" | "ne" => "n e"
+    "southwest" | "sw" => "s w"
+    "southeast" | "se" => "s e"
+
+    "alley" => "aly"
     "avenue" | "av" => "ave"
     "boulevard" => "blvd"
+    "circle" => "cir"
     "court" => "ct"
+    "crescent" => "cres"
     "drive" => "dr"
+    "highway" => "hwy"
     "lane" => "ln"
+    "parkway" => "pkwy"
     "place" => "pl"
+    "plaza" => "plz"
     "road" => "rd"
+    "route" => "rte"
+    "square" => "sq"
     "street" => "st"
     "terrace" => "ter"
+    "trail" => "trl"
+    "turnpike" => "tpke"
+
+    "saint" => "st"
+    "mount" => "mt"
+    "fort" => "ft"
+
+    "first" => "1st"
+    "second" => "2nd"
+    "third" => "3rd"
+    "fourth" => "4th"
+    "fifth" => "5th"
+    "sixth" => "6th"
+    "seventh" => "7th"
+    "eighth" => "8th"
+    "ninth" => "9th"
+    "tenth" => "10th"
     else => word
   }
 }
