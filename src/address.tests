@@ -128,3 +128,37 @@ test "a spelling that README.md doesn't list makes another home" {
     expect key(one) != key(other)
   }
 }
+
+test "a search for one quarter doesn't find the home in another" {
+  expect not matches("4 Oak St NW", "4 Oak St S.W.")
+  expect not matches("4 Pine St NW", "4 Pine St NE")
+}
+
+test "every spelling of a quarter finds the same homes" {
+  quarters = listed("Quarters")
+  for street in ["4 Oak St", "4 Pine Street", "4 Second Ave", "4 Swan Way", "4 N Elm St"] {
+    for i, forms in quarters {
+      for typed in forms.map(form => "{street} {form}") {
+        for j, others in quarters {
+          expect others.all(other => matches("{street} {other}", typed) == (i == j))
+        }
+
+        expect ["", "N", "South", "E", "West"].all(other => not matches("{street} {other}", typed))
+      }
+    }
+  }
+}
+
+test "an address is found at each keystroke, even where those spell a quarter" {
+  for (address, typed) in [
+    ("12 N Walnut St", "12 N Walnut St"),
+    ("12 North Western Ave", "North Western"),
+    ("12 S Elm St NW", "12 S Elm"),
+    ("12 N Second St", "12 Second"),
+    ("12 Nelson St SW", "Nelson"),
+    ("4 Oak St North West", "4 Oak St North West"),
+    ("4 Oak St N.W.", "4 Oak St N.W."),
+  ] {
+    for end in 0..=typed.size { expect matches(address, typed[..end]) }
+  }
+}
