@@ -11,10 +11,35 @@ pub type Neighborhood = Text
 // since 12 1/2 and 12-14 are house numbers.
 pub fn key(address: Str) -> Text { words(address).map(word => Text(shortened(word))).join(" ") }
 
-// Says whether an address has every word that was typed, either as it's spelled or shortened.
+// Says whether an address has every word that was typed, either as it's spelled or shortened. A
+// quarter has to be there whole, unless it's just the start of something else.
 pub fn matches(address: Str, typed: Str) -> Bool {
   (spelled, short) = (text_search.fold(address), " {key(address)} ")
-  words(typed).all(word => spelled.contains(word) or short.contains(" {shortened(word)} "))
+  if not words(typed).all(word => spelled.contains(word) or short.contains(" {shortened(word)} ")) {
+    return false
+  }
+
+  typed_short = " {key(typed)} "
+  quarters.all(quarter => short.contains(quarter) or not typed_short.contains(quarter))
+    or is_partly_typed(address, typed)
+}
+
+const quarters: [Str] = [" n w ", " n e ", " s w ", " s e "]
+
+// Says whether the typed words are in the address in that order, with the last one unfinished, as
+// "12 N W" is in "12 N Walnut St".
+fn is_partly_typed(address: Str, typed: Str) -> Bool {
+  var rest = words(typed)
+  for word in words(address) {
+    next = rest.first() else break
+    if shortened(word) == shortened(next) {
+      if rest.size > 1 { _ = rest.remove(0) }
+    } else if rest.size == 1 and word.starts_with(next) {
+      return true
+    }
+  }
+
+  false
 }
 
 // Puts a street's homes together, in the order of their numbers.
