@@ -42,6 +42,13 @@ fn is_partly_typed(address: Str, typed: Str) -> Bool {
   false
 }
 
+// Says whether an address starts with what was typed. Both are also compared as they're spelled,
+// since "5 Mount" may be on its way to "5 Mountain Rd".
+pub fn begins_with(address: Str, typed: Str) -> Bool {
+  key(address).starts_with(key(typed))
+    or words(address).join(" ").starts_with(words(typed).join(" "))
+}
+
 // Puts a street's homes together, in the order of their numbers.
 pub fn walking_order(address: Str) -> (Text, Int, Text) {
   whole = key(address)

@@ -71,11 +71,10 @@ pub data Suggestion { id: Text, address: Text }
 
 // Gives the first few addresses that match what's being typed, with the closest first.
 export query suggest(user: User, db: State, typed: Text) -> List<Suggestion> {
-  typed_key = address.key(typed)
   var found = access.homes(db, access.viewer(db, user))
     .filter(((_, home)) => address.matches(home.address, typed))
     .map(((id, home)) => Suggestion { id, address: home.address })
-  found.sort_by(it => not address.key(it.address).starts_with(typed_key))
+  found.sort_by(it => not address.begins_with(it.address, typed))
   found.truncate(min(found.size, 8))
   found
 }

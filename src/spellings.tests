@@ -114,6 +114,15 @@ test "a line's form and the list's search find a home by another spelling" {
   })
 }
 
+test "the address that's being typed is suggested first, even part way through a word" {
+  play(() => {
+    admin = signed_in("admin")
+    _ = import_addresses(admin, ["15 Fairmount Ave", "5 Mount Hope Rd", "5 Mountain Rd"])
+    expect admin.send(Server.homes.suggest(each("5 Mou", "5 Mount"))).map(it => it.address)
+      == ["5 Mountain Rd", "5 Mount Hope Rd", "15 Fairmount Ave"]
+  })
+}
+
 test "addresses that only look alike are different homes" {
   play(() => {
     expect import_addresses(signed_in("admin"), [
