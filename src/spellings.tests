@@ -1,9 +1,9 @@
 // A home is one home however its address is spelled, on every path that takes an address.
 import calls { Edit, Seen }
-import test_tabs { css }
+import test_tabs { BrowserTab, css }
 import time
 import extra/data_table { Query }
-import server/scenarios { TestClient }
+import server/scenarios { TestClient, wait }
 import ./account { signed_in }
 import ./address { homes_in_readme }
 import ./contractors { hired }
@@ -162,5 +162,44 @@ test "every spelling in README.md leads to its own home, on every path" {
       == Outcome { added: homes.size, skipped: every_spelling.size - homes.size }
     drafts = acme.client.send(Server.reports.month(acme.id, november)).lines
     expect drafts.map(line => line.home_id).sorted() == ids.sorted()
+  })
+}
+
+// Opens a report that has a draft for each of these homes. It takes over ten to get a search box.
+fn report_on(addresses: [Text]) -> BrowserTab {
+  (admin, acme) = (signed_in("admin"), hired("Acme", "ann"))
+  _ = import_addresses(admin, addresses.map(it => it[..]))
+  rows = addresses.map(it => "{it},street,lead,yes,2026-11-10,Dog in yard\n").join("")
+  _ = acme.client.send(Server.imports.drafts("Address,Half,Material,Replaced,Day,Note\n{rows}"))
+  acme.client.open_tab("/contractors/{acme.id}/2026-11")
+}
+
+fn lines_found_by(tab: BrowserTab, search: Str) -> List<Text> {
+  tab.type(css("input[type=search]"), search)
+  wait(1s)
+  tab.texts(css("tbody .address"))
+}
+
+test "a report's search finds a line by another spelling, along with its other columns" {
+  play(() => {
+    tab = report_on(List.filled_by(11, i => "{30 + i} Oak Cir") + ["14 Oak Cir", "14 Oak Ct"])
+    for search in ["14 Oak Circle", "14 oak cir.", "dog 14 circle 2026-11-10"] {
+      expect lines_found_by(tab, search) == ["14 Oak Cir"]
+    }
+
+    expect lines_found_by(tab, "14 Oak Circle cat") == []
+    expect lines_found_by(tab, "14 dog") == ["14 Oak Cir", "14 Oak Ct"]
+    expect lines_found_by(tab, "").size == 13
+  })
+}
+
+test "every spelling in README.md finds its home's line in a report" {
+  set_time_limit(2m)
+  play(() => {
+    homes = homes_in_readme()
+    tab = report_on(homes.map(spellings => spellings[0]))
+    for spellings in homes {
+      for spelled in spellings[1..] { expect lines_found_by(tab, spelled).has(spellings[0]) }
+    }
   })
 }
