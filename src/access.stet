@@ -5,9 +5,9 @@ import time { YearMonth }
 import server/backend { Tx, User }
 import server/private_rows
 import server/private_rows { Private }
+import ../share/address
 import ../share/pipe { Work }
 import ../share/status { Status }
-import ./address
 import ./line { Line }
 import ./roles { Role }
 import ./state { Finding, Home, State }

@@ -4,10 +4,10 @@ import fields
 import unicode
 import extra/data_table { Query, ServerPage }
 import server/backend { Staff, Tx, User }
+import ../share/address
 import ../share/pipe { Pipe, Standing }
 import ./access
 import ./access { Viewer }
-import ./address
 import ./sorting
 import ./state { Home, State }
 

@@ -2,11 +2,11 @@
 // that's already there is skipped, so a sheet can be imported again after it has grown.
 import calls
 import server/backend { Staff, Tx }
+import ../share/address
+import ../share/address { Address, Neighborhood }
 import ../share/pipe { Work }
 import ./access
 import ./access { Viewer }
-import ./address
-import ./address { Address, Neighborhood }
 import ./homes
 import ./homes { Place }
 import ./line { Entry, Note }

@@ -4,8 +4,8 @@ import test_tabs { BrowserTab, css }
 import time
 import extra/data_table { Query }
 import server/scenarios { TestClient, wait }
+import ../share/address { homes_in_readme }
 import ./account { signed_in }
-import ./address { homes_in_readme }
 import ./contractors { hired }
 import ./homes { Place, add_home }
 import ./imports { Outcome }

@@ -6,8 +6,8 @@ import server/private_rows
 import server/private_rows { Private }
 import server/saved_state
 import server/store
+import ../share/address { Address, Neighborhood }
 import ../share/pipe { Half, Work }
-import ./address { Address, Neighborhood }
 import ./line { Line }
 import ./line_rules { Change }
 import ./roles { Role }
