@@ -203,3 +203,17 @@ test "every spelling in README.md finds its home's line in a report" {
     }
   })
 }
+
+test "a report that's being searched can be paged, sorted and filtered" {
+  play(() => {
+    tab = report_on(List.filled_by(27, i => "{30 + i} Oak Cir") + ["14 Oak Ct"])
+    expect lines_found_by(tab, "circle").size == 25
+    tab.click("Next page")
+    expect tab.texts(css("tbody .address")) == ["55 Oak Cir", "56 Oak Cir"]
+    for _ in 0..2 { tab.click(css("th button", text: "Address")) }
+    expect tab.texts(css("tbody .address"))[..2] == ["56 Oak Cir", "55 Oak Cir"]
+    tab.click(css(".row button", text: "Status"))
+    tab.click("Accepted")
+    expect tab.texts(css("tbody .address")) == []
+  })
+}

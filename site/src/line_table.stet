@@ -1,14 +1,31 @@
 // A table of lines, each with its warnings and the buttons that this person may press.
+import fields
 import icons { Icon }
 import locale
-import extra/data_table
+import text_search
+import extra/data_table { Query }
+import ../../share/address
 import ../../share/status { Status }
 import ../../src/shown_line { ShownLine }
 import ./line_buttons { LineButtons }
 import ./words
 
-const day_field = "version.fields.day"
-const status_field = "version.status"
+// The table's search only finds text that a row has, and knows nothing of spellings. So a row also
+// has `typed_as`, which is those words of the search that its address spells another way.
+data Row { line: ShownLine, typed_as: Text }
+
+Row is fields.Fields
+
+// This leaves out the words that the table finds by itself, so most keystrokes change no row.
+fn row_for(line: ShownLine, search_words: [Text]) -> Row {
+  respelled = search_words
+    .filter(word => not text_search.contains(line.address, word))
+    .filter(word => address.matches(line.address, word))
+  Row { line, typed_as: respelled.join(" ") }
+}
+
+const day_field = "line.version.fields.day"
+const status_field = "line.version.status"
 
 pub view LineTable(
   lines: List<ShownLine>,
@@ -16,15 +33,18 @@ pub view LineTable(
   empty: Str = "",
   is_one_address: Bool = false,
 ) {
+  var query = Query {}
+  live search_words = @query.search_words()
+  live rows = lines.map(line => row_for(line, @search_words))
   live statuses = Status.all.map(it => data_table.FilterOption { value: it.name, label: it.label })
   live columns = [
     if is_one_address {
-      data_table.column("contractor", "Report")
+      data_table.column("line.contractor", "Report")
     } else {
-      data_table.column("address", "Address", cell_class: "address")
+      data_table.column("line.address", "Address", cell_class: "address", also_shows: ["typed_as"])
     },
     data_table.column(day_field, "Day", cell_class: "day"),
-    data_table.column("version.fields.half", "Work", cell_class: "work"),
+    data_table.column("line.version.fields.half", "Work", cell_class: "work"),
     data_table.column(
       status_field,
       "Status",
@@ -32,14 +52,21 @@ pub view LineTable(
       cell_class: "line-status card-top",
     ),
     data_table.column(
-      "version.fields.note",
+      "line.version.fields.note",
       "Remarks",
       sortable: false,
       cell_class: "wrap remarks",
     ),
     data_table.actions_column("Actions", width: 190),
   ]
-  live table = data_table.table(lines, line => line.version.id, @columns, default_sort: day_field)
+  live table = data_table.table(
+    @rows,
+    row => row.line.version.id,
+    @columns,
+    @query,
+    default_sort: day_field,
+    on.query: @query = value,
+  )
 
   <div class="stack lines">
     // A short list reads better without a toolbar.
@@ -54,20 +81,21 @@ pub view LineTable(
   </div>
 }
 
-view LineCell(line: ShownLine, field: Text) {
+view LineCell(row: Row, field: Text) {
+  line = row.line
   work = words.work_in(line.version.fields)
 
   match field {
-    "address" => <a href="/addresses/{line.home_id}">{line.address}</a>
-    "contractor" => <a href="/contractors/{line.contractor_id}/{work.day.year_month()}">
+    "line.address" => <a href="/addresses/{line.home_id}">{line.address}</a>
+    "line.contractor" => <a href="/contractors/{line.contractor_id}/{work.day.year_month()}">
       {line.contractor}
     </a>
-    "version.fields.day" => "{locale.date(work.day)}"
-    "version.fields.half" => <span class="two-lines">
+    "line.version.fields.day" => "{locale.date(work.day)}"
+    "line.version.fields.half" => <span class="two-lines">
       {words.deed(work)} " " <small>{work.half.label}</small>
     </span>
-    "version.status" => <StatusBadge status={line.version.status}/>
-    "version.fields.note" => <Remarks line={line}/>
+    "line.version.status" => <StatusBadge status={line.version.status}/>
+    "line.version.fields.note" => <Remarks line={line}/>
     else => <LineButtons line={line} key={line.version.id}/>
   }
 }
