@@ -1,12 +1,7 @@
 # Notes
 
 ## Open questions
-The brief doesn't settle these. Each says what the app does until the owner decides.
-
-1. **Is galvanized steel "free of lead"?** It soaks up lead from the pipe before it, so it counts as lead.
-2. **What if accepted lines disagree?** Lead wins. A later "copper" doesn't clear a half where lead was seen. Only a replacement does, or an officer returning the line that was wrong.
-3. **What if lead is seen on the day of a replacement, or after it?** On the same day, the sighting is taken to have come first, so the half is clear. On a later day, the half is lead again. If it's then replaced a second time, an officer has to return the first replacement before accepting the second.
-4. **Is a home with one clear half and one lead half "half done" or "lead"?** Half done, as is one whose other half is unknown. The overview says how many half-done homes still have lead, and they count as work even in the best case.
+1. **Can North West be two things?** It's always the quarter, so "12 N West St" and "12 Northwest St" are one home, as are "12 S E St" and "12 SE St". A town that has both streets couldn't list the same number on each.
 
 ## Rules that must always hold
 
@@ -21,10 +16,16 @@ The brief doesn't settle these. Each says what the app does until the owner deci
 ### Homes
 - An address is finished only when accepted lines show both halves replaced or free of lead.
 - Unknown never counts as clear, whether nobody has looked or someone looked and couldn't tell.
+- Galvanized steel counts as lead.
+- Where accepted lines disagree, lead wins. A later "copper" doesn't clear a half where lead was seen. Only a replacement does, or an officer returning the line that was wrong.
+- Lead seen on the day of a replacement is taken to have come first, so the half is clear. Lead seen on a later day makes the half lead again. If it's then replaced a second time, an officer has to return the first replacement before accepting the second.
+- A home with one clear half is half done, whether its other half is lead or unknown. The overview says how many half-done homes still have lead, and they count as work even in the best case.
 - A line counts only while it's accepted.
 - Every address is in exactly one of finished, half done, lead and unknown.
 - Whatever the unknown halves turn out to be, the work remaining is between the best case and the worst.
-- No address is listed twice.
+- No home is listed twice under spellings that README.md calls the same, so none has a half credited twice that way.
+- Addresses with different house numbers, street names, kinds of street or quarters are different homes.
+- A saved list never silently loses an address. If it has two spellings of one home, the server doesn't start, changes nothing, and logs the rows' ids.
 - An address that a line names is never removed, or changed into another.
 
 ### Lines
@@ -35,7 +36,7 @@ The brief doesn't settle these. Each says what the app does until the owner deci
 - A line is never returned without a reason.
 - A line that has been handed in is never deleted, and its history is never rewritten.
 - Nobody accepts or hands in a line that has changed since they saw it.
-- No contractor sees another's drafts, notes, or lines that aren't accepted. No officer sees a draft.
+- No contractor sees another's drafts, notes, or lines that aren't accepted. No officer sees what a draft says.
 
 ## Other rules
 - A line is in the report for the month in which its work was done. A report never closes, so a late line can still be handed in.
@@ -48,7 +49,9 @@ The brief doesn't settle these. Each says what the app does until the owner deci
 - An officer can tell that an address has a draft, but only by being refused when they remove or rewrite it.
 - An address's neighborhood can always be changed. A contractor can be renamed, but never removed.
 - Someone works for one contractor at a time, and an officer for none. Their lines stay behind if they move.
-- Addresses are the same if they differ only in case, accents, spaces, periods, commas, # or the usual short forms, such as St and N.
+- St is short for both Saint and Street, so those are one word, and a search for either finds both.
+- A search of the addresses keeps to a quarter that's typed, unless that may be an unfinished word, as "12 N W" is for 12 N Walnut St. A report's search looks for each word in every column, so a lone letter there narrows little.
+- The list sorts streets by their short forms, so First Ave comes where 1st Ave would.
 - An import takes up to 20,000 addresses or 1,000 lines. One wrong row stops all of it, and repeats are skipped. A day such as 2/9/2027 has its month first.
 - One press hands in or accepts up to 1,000 lines.
 - The trend uses today's addresses and today's accepted lines, by the day of their work, so a late line changes past months.

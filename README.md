@@ -1,6 +1,6 @@
 # Both Halves
 
-A web app for a lead pipe replacement program. Contractors hand in monthly lines that say which half of a home's pipe they saw, what it was made of and whether they replaced it. A program officer accepts or returns each line. The app sorts addresses into finished, half done, lead and unknown, and shows the best and worst case for the work remaining. NOTES.md has the rules, and the questions that the brief left open.
+A web app for a lead pipe replacement program. Contractors hand in monthly lines that say which half of a home's pipe they saw, what it was made of and whether they replaced it. A program officer accepts or returns each line. The app sorts addresses into finished, half done, lead and unknown, and shows the best and worst case for the work remaining. NOTES.md has the rules, and any question that's still open.
 
     ADMIN_EMAIL=you@example.com ADMIN_PASSWORD=a-long-password stet run --watch
 
@@ -29,7 +29,7 @@ For any set of accepted lines, in any order (src/sorting.stet and src/tally.stet
 
 For every change that the server can make (src/state.stet), where it's also checked as it runs:
 - What counts toward a home is just the accepted lines.
-- A half's replacement is credited at most once.
+- At each listed address, a half's replacement is credited at most once. Knowing that two spellings are one home is only tested.
 - Only a contractor's own people write or change its lines. Only an officer who had no hand in a line accepts or returns it.
 - An accepted line can only be returned. A line that has been handed in is never deleted, and its history only grows.
 - No line is dated later than today is anywhere on Earth.
@@ -42,15 +42,16 @@ The proofs take Stet's store and sign-in on trust. They go by account, so they c
 ## What's only tested
 - Fetching each home's accepted lines for those sums, adding the street and private cases together, and counting each contractor's credits. Generated runs compare these with a plain model.
 - That the changes which should be allowed are, and that a refusal says why.
-- That no count, warning or refusal gives a hidden line away, and that someone who is waiting sees nothing.
-- The warnings, the trend, the pace, telling two spellings of an address apart, importing and downloading.
+- That no count, warning or refusal gives a hidden line away, beyond an officer learning that an address has a draft, and that someone who is waiting sees nothing.
+- Which spellings are one home. Every form in the list above is tried on each path, and generated addresses check that different homes stay apart. The store then refuses a second row for a home, on every change and as it starts.
+- The warnings, the trend, the pace, importing and downloading.
 - Every screen, and what happens with a stale screen, two officers at once, a lost reply or a crash.
 
 test/largest_sheets.py runs the largest imports through the built server. With 60,000 addresses and 18,000 lines, the overview took about 0.15 seconds and the largest import 0.5.
 
 ## Finding your way
 - src/ is the server. Start with state.stet, which has the data and its rules, access.stet, which says who may see and do what, and sorting.stet.
-- site/src/ is the page, with a file for each screen. share/ has the words that both use.
+- site/src/ is the page, with a file for each screen. share/ has what both use, including address.stet, which knows the spellings.
 - The page uses Stet's data tables, dialogs, menus, toasts, comboboxes, file button and icons. It leaves out tabs, since an officer needs both halves of a pipe in view at once, and the upload queue, since a sheet is read on the page and sent as text. Stet has no part for charts, so those are drawn here.
 
 ## Putting it online
