@@ -1,5 +1,6 @@
 // A home is one home however its address is spelled, on every path that takes an address.
 import calls { Edit, Seen }
+import tasks
 import test_tabs { BrowserTab, css }
 import time
 import extra/data_table { Query }
@@ -36,6 +37,22 @@ test "an address can't be added under a second spelling, or changed to one" {
     respelling = Edit.of(was, Place { ..was, address: "14 Oak Cir" })
     expect admin.send(Server.homes.change(add_home(admin, was.address), respelling)) fails e
       and e.message == refusal
+  })
+}
+
+test "of three spellings that are added at once, just one is listed" {
+  play(() => {
+    admin = signed_in("admin")
+    simulate(only: [], () => {
+      places = ["4 Oak Circle NW", "4 Oak Cir N.W.", "4 Oak Cir Northwest"].map(it => Place {
+        address: it,
+        neighborhood: "Mill",
+      })
+
+      replies = tasks.map(places, place => admin.post_call(Server.homes.add(place)))
+      expect replies.count(reply => reply.status() == 200) == 1
+      expect found_by(admin, "").size == 1
+    })
   })
 }
 

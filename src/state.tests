@@ -36,6 +36,14 @@ fn add_to(edit db: State, list: Str) {
   }
 }
 
+// The same unique index keeps the server from starting on a saved list that has both spellings.
+test "the store itself refuses a second spelling of a home" {
+  var db = State {}
+  add_to(edit db, "homes")
+  expect db.homes.has_conflict("other", Home { address: "1 Oak Street", neighborhood: "Hill" })
+  expect not db.homes.has_conflict("other", Home { address: "1 Oak Cir", neighborhood: "Mill" })
+}
+
 // ## Lines
 
 // Ann works for Acme, and Bo for Brook. Each has a line, under their own name, which says that they
