@@ -26,7 +26,7 @@
 - No home is listed twice under spellings that README.md calls the same, so none has a half credited twice that way.
 - Addresses with different house numbers, street names, kinds of street or quarters are different homes.
 - A saved list never silently loses an address. If it has two spellings of one home, the server doesn't start, changes nothing, and logs the rows' ids.
-- An address that a line names is never removed, or changed into another.
+- An address that a line or its history names is never removed, or changed into another. A draft has no history, so it frees an address that it leaves.
 
 ### Lines
 - A half's replacement is credited once. Two contractors never both get it, and one never gets it twice.

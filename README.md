@@ -33,7 +33,7 @@ For every change that the server can make (src/state.stet), where it's also chec
 - Only a contractor's own people write or change its lines. Only an officer who had no hand in a line accepts or returns it.
 - An accepted line can only be returned. A line that has been handed in is never deleted, and its history only grows.
 - No line is dated later than today is anywhere on Earth.
-- Only an officer changes the addresses, the contractors or who works for whom. An address that a line names is never removed or rewritten.
+- Only an officer changes the addresses, the contractors or who works for whom. An address that a line or its history names is never removed or rewritten.
 
 The one function through which a screen can read a line never gives it to another contractor, and never gives a draft to an officer (src/access.stet).
 

@@ -51,6 +51,7 @@ export query get(user: User, db: State, id: Text) -> Record {
   }
 }
 
+// An older build let an address be removed if only a history named it.
 fn events_of(db: State, viewer: Viewer, found: OpenLine) -> List<Event> {
   found.line.history.map(step => Event {
     contractor: access.contractor_name(db, viewer, found.contractor_id),

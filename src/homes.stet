@@ -90,7 +90,7 @@ export mutation change(_: Staff, edit db: State, id: Text, change: Edit<Place>) 
   home = checked_home(db, id, change.over(place_of(saved)))
   if home.address != saved.address and is_reported_on(db, id) {
     fail calls.invalid(
-      "A contractor has a line for this address, so it can't be changed.",
+      "A line names this address, or once did, so it can't be changed.",
       field: "address",
     )
   }
@@ -103,7 +103,7 @@ export mutation remove(_: Staff, edit db: State, id: Text, seen: Seen<Place>) {
   saved = db.homes.get(id) else return
   seen.check_unchanged(place_of(saved))
   if is_reported_on(db, id) {
-    fail calls.invalid("A contractor has a line for this address, so it can't be removed.")
+    fail calls.invalid("A line names this address, or once did, so it can't be removed.")
   }
 
   db.homes.remove(id)
@@ -113,7 +113,7 @@ pub fn place_of(home: Home) -> Place {
   Place { address: home.address, neighborhood: home.neighborhood }
 }
 
-fn is_reported_on(db: State, id: Str) -> Bool { db.lines.count_by(it => it.home, id) > 0 }
+fn is_reported_on(db: State, id: Str) -> Bool { db.lines.count_by(it => it.named, id) > 0 }
 
 // Gives the row to save under `id`. A neighborhood keeps the spelling that other homes have for it.
 pub fn checked_home(db: State, id: Str, place: Place) -> Home {

@@ -1,7 +1,8 @@
 import test_tabs { css }
 import server/scenarios { TestClient }
 import ./account { signed_in }
-import ./lines { drafted, handed_in }
+import ./home_record
+import ./lines { Fields, drafted, handed_in }
 import ./main { play }
 import ./review { Town, accepted, small_town }
 import ./sorting { replaced, saw }
@@ -85,6 +86,33 @@ test "an address can't be changed or removed once a line names it" with scenario
       and e.message.contains("can't be removed")
     moved = Place { ..was, neighborhood: "Hill" }
     expect admin.send(Server.homes.change(elm, Edit.of(was, moved))) == moved
+  })
+}
+
+test "nor can an address that only a line's history names, but one that a draft left can"
+    with scenarios {
+  play(() => {
+    Town { admin, acme, elm, .. } = small_town()
+    (first, second) = (add_home(admin, "23 Elm St"), add_home(admin, "24 Elm St"))
+    for line in [
+      handed_in(acme, first, replaced(:street)),
+      drafted(acme, second, saw(:street, :iron)),
+    ] {
+      moving = Edit.of(line.fields, Fields { ..line.fields, home_id: elm })
+      _ = acme.client.send(Server.lines.correct(line.id, moving))
+    }
+
+    was = Place { address: "23 Elm St", neighborhood: "Mill" }
+    expect admin.send(Server.homes.remove(first, Seen.of(was))) fails e
+      and e.message.contains("can't be removed")
+    rewriting = Edit.of(was, Place { ..was, address: "25 Elm St" })
+    expect admin.send(Server.homes.change(first, rewriting)) fails e
+      and e.message.contains("can't be changed")
+    expect admin.send(Server.home_record.get(elm)).events.filter_map(it => it.elsewhere)
+      == ["23 Elm St"]
+    expect admin.send(Server.home_record.get(first)).lines.is_empty()
+
+    admin.send(Server.homes.remove(second, Seen.of(Place { ..was, address: "24 Elm St" })))
   })
 }
 

@@ -53,3 +53,7 @@ pub fn Line.after(self, step: Step) -> Line {
 }
 
 pub fn is_decision(status: Status) -> Bool { status is :accepted | :returned }
+
+pub spec fn Line.names(self, home_id: Text) -> Bool {
+  @entry.home_id == home_id or any step in @history { step.entry.home_id == home_id }
+}

@@ -48,14 +48,24 @@ pub HomeIndexes is store.Indexes<Text, Home> {
 
 pub data LineIndexes {
   home: store.Index<Text>,
+  named: store.Index<Text>,           // by every home that it has or that's in its history
   report: store.Index<(Text, Text)>,  // by contractor and month, as in 2027-02
   status: store.Index<(Text, Text)>,  // by status and contractor
 }
 
 pub LineIndexes is store.Indexes<Text, Private<Line>> {
   fn add_keys(edit self, _id: Text, stored: Private<Line>) {
+    claim every id: Text {
+      @named.has(id) == ((old @named).has(id) or stored.read_for_index(@named).names(id))
+    }
+
     line = stored.read_for_index(@home)
     @home.add(line.entry.home_id)
+    @named.add(line.entry.home_id)
+    for step in line.history {
+      if step.entry.home_id != line.entry.home_id { @named.add(step.entry.home_id) }
+    }
+
     @report.add((stored.owner, "{line.entry.work.day.year_month()}"))
     @status.add((line.status.name, stored.owner))
   }
@@ -168,7 +178,7 @@ pub State is saved_state.Stored {
     proved require kept_past
 
     stays_put = homes.all_changes(before.homes, (id, was, now) => {
-      was is none or was?.address == now?.address or lines.count_by(it => it.home, id) == 0
+      was is none or was?.address == now?.address or lines.count_by(it => it.named, id) == 0
     })
 
     kept_homes = tx.keeps_rule("an address that a line names stays as it is", stays_put)
@@ -248,4 +258,10 @@ pub spec fn State.has_same_line(self, before: State, id: Text) -> Bool {
 
 pub spec fn State.differs_only_at_line(self, before: State, id: Text) -> Bool {
   @lines.differs_only_at(before.lines, id) and @findings.differs_only_at(before.findings, id)
+}
+
+// The rule about addresses asks an index, so it would say nothing of a line that the index missed.
+pub proof fn every_naming_line_is_counted(db: State, line_id: Text, home_id: Text) {
+  require opened(db.lines.row(line_id)) is some((_, line)) and line.names(home_id)
+  claim db.lines.count_by(it => it.named, home_id) > 0
 }

@@ -157,6 +157,26 @@ test "an address that a line names stays as it is" {
   expect broken_by("olga", before, db => db.homes.remove("elm")).contains("stays as it is")
 }
 
+test "so does one that only a line's history names" {
+  var before = with_anns_line(:draft)
+  before.homes.put("oak", Home { address: "1 Oak St", neighborhood: "Mill" })
+  for person in ["ann", "bo"] {
+    (owner, saved) = line_in(before, person)
+    entry = Entry { ..saved.entry, home_id: "oak" }
+    before.put_line(person, owner, saved.after(Step {
+      status: saved.status,
+      entry,
+      by: person,
+      at: now,
+      reason: "",
+    }))
+  }
+
+  other = Home { address: "2 Elm St", neighborhood: "Mill" }
+  expect broken_by("olga", before, db => db.homes.put("elm", other)).contains("stays as it is")
+  expect broken_by("olga", before, db => db.homes.remove("elm")).contains("stays as it is")
+}
+
 test "a line's address is on the list" {
   var stray = draft_by("ann")
   stray.entry.home_id = "nowhere"
