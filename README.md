@@ -43,7 +43,8 @@ The proofs take Stet's store and sign-in on trust. They go by account, so they c
 - Fetching each home's accepted lines for those sums, adding the street and private cases together, and counting each contractor's credits. Generated runs compare these with a plain model.
 - That the changes which should be allowed are, and that a refusal says why.
 - That no count, warning or refusal gives a hidden line away, beyond an officer learning that an address has a draft, and that someone who is waiting sees nothing.
-- Which spellings are one home. Every form in the list above is tried on each path, and generated addresses check that different homes stay apart. The store's unique index refuses a second row for a home. That it also does so as the server starts was tried by hand.
+- Which spellings are one home. Every form in the list above is tried on each path, and generated addresses check that different homes stay apart. The store's unique index refuses a second row for a home.
+- Starting on data that the first release saved (test/older_data.py). One town keeps every address, line and credit, and another, with two spellings of a home, stops the start and is left as it was.
 - The warnings, the trend, the pace, importing and downloading.
 - Every screen, and what happens with a stale screen, two officers at once, a lost reply or a crash.
 

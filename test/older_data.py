@@ -1,0 +1,82 @@
+#!/usr/bin/env python3
+# Starts the built server on data that the first release saved. older_data/save.py says what's in it.
+import pathlib, zipfile
+from running_server import Refused, logged, serving, signed_in, started
+
+ARCHIVES = pathlib.Path(__file__).resolve().parent.parent / "older_data"
+OAK_IDS = ["0664959c9dcd200c851251e826624844", "0664959c9dd108b7eb50731262ad7357"]
+
+
+def unpacked(name):
+    with zipfile.ZipFile(ARCHIVES / f"{name}.zip") as archive:
+        archive.extractall(name)
+    return pathlib.Path(name)
+
+
+def contents(folder):
+    return {file.name: file.read_bytes() for file in folder.iterdir()}
+
+
+def refusal(call, export, **arguments):
+    try:
+        call(export, **arguments)
+    except Refused as refused:
+        return str(refused)
+    raise SystemExit(f"{export} wasn't refused")
+
+
+def download(officer):
+    return officer("inventory/as_csv").splitlines()[1:]
+
+
+def two_spellings_stop_the_start():
+    folder = unpacked("two_spellings")
+    saved = contents(folder)
+    with started(folder) as server:
+        assert server.wait(timeout=60) == 2
+    for home_id in OAK_IDS:
+        logged(f"can't start.*{home_id}")
+    assert contents(folder) == saved
+
+
+TOWN = [
+    "9 First Av,Mill,Unknown,Unknown,,,Unknown,,",
+    "23 Elm St,Mill,Unknown,Unknown,,,Unknown,,",
+    "4 Oak St NE,Mill,Unknown,Unknown,,,Unknown,,",
+    "4 Oak St NW,Mill,Finished,Replaced,Acme,2026-12-09,Free of lead,,",
+    "7 Saint Mary Circle,Mill,Lead,Unknown,,,Lead,,",
+]
+
+
+# This list once had two spellings of a home, and one was removed.
+def a_town_keeps_everything_and_carries_on():
+    folder = unpacked("town")
+    with serving(folder) as officer:
+        assert download(officer) == TOWN
+        ann = signed_in("ann")
+        acme = ann("account/me")["employer"]["id"]
+        lines = ann("reports/month", contractor_id=acme, month="2026-12")["lines"]
+        statuses = sorted(line["version"]["status"] for line in lines)
+        assert statuses == ["accepted", "draft", "returned", "waiting", "waiting", "withdrawn"]
+
+        # The old rows have today's spellings, and what their histories name is kept from now on.
+        for address in ["9 1st Avenue", "7 St Mary Cir", "4 Oak Street North West"]:
+            place = {"address": address, "neighborhood": "Mill"}
+            assert "already on the list" in refusal(officer, "homes/add", place=place)
+        ids = {row["address"]: row["id"] for row in officer("homes/list", query={})["rows"]}
+        place = {"address": "23 Elm St", "neighborhood": "Mill"}
+        assert "can't be removed" in refusal(officer, "homes/remove", id=ids["23 Elm St"], seen=place)
+
+        # One history names an address that the old build let go. Its line still shows, and moves on.
+        record = officer("home_record/get", id=ids["9 First Av"])
+        elsewhere = [event["elsewhere"] for event in record["events"] if event.get("elsewhere")]
+        assert elsewhere == ["23 Elm St", "an address that has been removed"]
+        officer("review/accept", seen=[line["version"] for line in record["lines"]], known=[])
+
+    with serving(folder) as officer:
+        finished = "9 First Av,Mill,Finished,Replaced,Acme,2026-12-09,Replaced,Acme,2026-12-09"
+        assert download(officer) == [finished, *TOWN[1:]]
+
+
+two_spellings_stop_the_start()
+a_town_keeps_everything_and_carries_on()
