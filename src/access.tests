@@ -6,7 +6,7 @@ import ./account { joined, signed_in }
 import ./contractors { hired }
 import ./homes { add_home }
 import ./imports
-import ./lines { drafted, form_for, handed_in }
+import ./lines { correct_as, drafted, form_for, handed_in }
 import ./main { play }
 import ./people { invited }
 import ./review { Town, accepted, small_town }
@@ -103,7 +103,8 @@ fn set_up_users(name: Str) -> Customer {
   (clerk, _) = invited("clerk-{name}", :officer)
   (leaver, leaver_id) = invited("left-{name}", contractor_id: some(copy crew.id))
   home_id = add_home(admin, if name == access_test.names[0] { "1 Elm St" } else { "2 Elm St" })
-  _ = drafted(crew, home_id, saw(:private, :lead), "Draft of {name}")
+  draft = drafted(crew, home_id, saw(:private, :lead))
+  _ = correct_as(crew.client, draft, form_for(home_id, saw(:private, :lead), "Draft of {name}"))
   _ = handed_in(crew, home_id, saw(:street, :lead), "Note of {name}")
   crew.client.send(Server.lines.withdraw(Seen.of(handed_in(crew, home_id, saw(:street, :iron)))))
   admin.send(

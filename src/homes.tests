@@ -2,7 +2,7 @@ import test_tabs { css }
 import server/scenarios { TestClient }
 import ./account { signed_in }
 import ./home_record
-import ./lines { Fields, drafted, handed_in }
+import ./lines { Fields, correct_as, drafted, handed_in }
 import ./main { play }
 import ./review { Town, accepted, small_town }
 import ./sorting { replaced, saw }
@@ -98,8 +98,7 @@ test "nor can an address that only a line's history names, but one that a draft 
       handed_in(acme, first, replaced(:street)),
       drafted(acme, second, saw(:street, :iron)),
     ] {
-      moving = Edit.of(line.fields, Fields { ..line.fields, home_id: elm })
-      _ = acme.client.send(Server.lines.correct(line.id, moving))
+      _ = correct_as(acme.client, line, Fields { ..line.fields, home_id: elm })
     }
 
     was = Place { address: "23 Elm St", neighborhood: "Mill" }

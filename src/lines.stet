@@ -66,10 +66,16 @@ pub fn add_draft(edit db: State, edit tx: Tx, entry: Entry) -> Text {
   id
 }
 
-// A draft stays a draft. Any other line goes back to the officers.
-export mutation correct(edit db: State, edit tx: Tx, id: Text, change: Edit<Fields>) -> Fields {
-  viewer = access.writer(db, tx)
-  found = access.line_for(db, viewer, id, :correct)
+// A draft stays a draft. Any other line goes back to the officers, so it mustn't have been handed
+// in or returned since it was seen. `change` alone wouldn't show that.
+export mutation correct(
+  edit db: State,
+  edit tx: Tx,
+  seen: Seen<Version>,
+  change: Edit<Fields>,
+) -> Fields {
+  (viewer, id) = (access.writer(db, tx), seen.value.id)
+  found = steps.as_seen(db, viewer, seen.value, :correct)
   entry = checked_entry(db, viewer, change.over(fields_of(found.line.entry)), own_id: id)
 
   // A returned line may be handed in again just as it was.

@@ -7,6 +7,7 @@ import ./people { invited }
 import ./shown_line { ShownLine }
 import ./sorting { replaced, saw }
 import ./reports
+import ./review
 
 with scenarios
 
@@ -38,6 +39,10 @@ pub fn handed_in(crew: Crew, home_id: Str, work: Work, note: Note = "") -> Versi
   Version { ..draft, status: :waiting, steps: 1 }
 }
 
+pub fn correct_as(writer: TestClient, seen: Version, fields: Fields) -> Fields {
+  writer.send(Server.lines.correct(Seen.of(seen), Edit.of(seen.fields, fields)))
+}
+
 fn acme_and_a_home() -> (Crew, Text) {
   (hired("Acme", "ann"), add_home(signed_in("admin"), "1 Elm St"))
 }
@@ -53,7 +58,7 @@ test "neither another contractor nor an officer can touch a line" {
       (copy brook.client, calls.CallErrorKind.not_found),
       (copy admin, calls.CallErrorKind.forbidden),
     ] {
-      expect client.send(Server.lines.correct(sent.id, change)) fails e and e.kind == kind
+      expect client.send(Server.lines.correct(Seen.of(sent), change)) fails e and e.kind == kind
       expect client.send(Server.lines.withdraw(Seen.of(sent))) fails e and e.kind == kind
       expect client.send(Server.lines.delete(Seen.of(draft))) fails e and e.kind is :not_found
       expect client.send(Server.lines.hand_in(Seen.of([copy draft]))) fails e
@@ -87,12 +92,25 @@ test "nothing is handed in if a colleague has changed one of the drafts" {
     (colleague, _) = invited("al", contractor_id: some(copy acme.id))
     (first, second) =
       (drafted(acme, elm, replaced(:street)), drafted(acme, elm, saw(:private, :lead)))
-    _ = colleague.send(
-      Server.lines.correct(second.id, Edit.of(second.fields, form_for(elm, saw(:private, :copper))))
-    )
+    _ = correct_as(colleague, second, form_for(elm, saw(:private, :copper)))
     expect acme.client.send(Server.lines.hand_in(Seen.of([first, second]))) fails e
       and e.code == "changed_elsewhere"
     expect acme.client.send(Server.reports.all(acme.id)).totals.drafts == 2
+  })
+}
+
+test "a correction doesn't hand a line in if it has been handed in or returned since it was seen" {
+  play(() => {
+    (acme, elm) = acme_and_a_home()
+    draft = drafted(acme, elm, saw(:street, :lead))
+    acme.client.send(Server.lines.hand_in(Seen.of([copy draft])))
+    sent = line_in_report(acme.client, acme, draft.id).version
+    fields = form_for(elm, saw(:street, each(:lead, :copper)))
+    expect correct_as(acme.client, draft, fields) fails e and e.code == "changed_elsewhere"
+    signed_in("admin").send(Server.review.send_back(Seen.of(sent), "Wrong house."))
+    expect correct_as(acme.client, sent, fields) fails e and e.code == "changed_elsewhere"
+    expect line_in_report(acme.client, acme, sent.id).version
+      == Version { ..sent, status: :returned, steps: 2 }
   })
 }
 

@@ -3,7 +3,7 @@ import calls { Seen }
 import test_tabs { BrowserTab, css }
 import server/scenarios { wait }
 import ./homes { add_home }
-import ./lines { drafted, handed_in }
+import ./lines { Fields, Version, correct_as, drafted, form_for, handed_in, line_in_report }
 import ./main { play }
 import ./review { Town, accepted, small_town }
 import ./sorting { replaced, saw }
@@ -85,6 +85,33 @@ test "a contractor sees why a line came back, and corrects it" {
     tab.click("Withdraw 1 Elm St, private half")
     tab.click("Withdraw")
     expect tab.texts(css("tbody .line-status")) == ["Withdrawn"]
+  })
+}
+
+test "Hand in again is stopped once if the line was returned or reworded while its form was open" {
+  play(() => {
+    Town { admin, acme, elm, .. } = small_town()
+    sent = handed_in(acme, elm, saw(:street, :copper))
+    tab = acme.client.open_tab("/contractors/{acme.id}/2027-02")
+    tab.click("Edit 1 Elm St, street half")
+    tab.type("Note for the officer", "Photo to follow.")
+    if each(true, false) {
+      admin.send(Server.review.send_back(Seen.of(sent), "Wrong half."))
+    } else {
+      _ = correct_as(acme.client, sent, form_for(elm, saw(:street, :iron)))
+    }
+
+    wait(each(0s, 15s))  // The page may or may not have heard.
+    changed = line_in_report(admin, acme, sent.id).version
+    tab.click("Hand in again")
+    expect line_in_report(admin, acme, sent.id).version == changed
+    tab.click("Hand in again")
+    expect line_in_report(admin, acme, sent.id).version == Version {
+      ..changed,
+      status: :waiting,
+      steps: 3,
+      fields: Fields { ..changed.fields, note: "Photo to follow." },
+    }
   })
 }
 

@@ -4,7 +4,7 @@ import ../share/pipe { Work }
 import ./account { signed_in }
 import ./contractors { Crew, hired }
 import ./homes { add_home }
-import ./lines { form_for, handed_in, line_in_report }
+import ./lines { correct_as, form_for, handed_in, line_in_report }
 import ./main { play }
 import ./people { invited }
 import ./sorting { replaced, saw }
@@ -103,9 +103,7 @@ test "a line isn't accepted if it has changed, or has a new warning, since the o
     _ = handed_in(brook, elm, saw(:street, :lead))
     expect admin.send(Server.review.accept(Seen.of([copy sent]), [])) fails e
       and e.message.contains("a warning that you haven't seen")
-    _ = acme.client.send(
-      Server.lines.correct(sent.id, calls.Edit.of(sent.fields, form_for(elm, replaced(:private))))
-    )
+    _ = correct_as(acme.client, sent, form_for(elm, replaced(:private)))
     expect admin.send(Server.review.accept(Seen.of([copy sent]), [])) fails e
       and e.code == "changed_elsewhere"
     expect admin.send(Server.review.send_back(Seen.of(sent), "No.")) fails e
@@ -117,13 +115,12 @@ test "an accepted line is locked until it's returned, and a correction then hand
   play(() => {
     Town { admin, acme, elm, .. } = small_town()
     line = accepted(admin, acme, elm, saw(:street, :copper))
-    correcting =
-      Server.lines.correct(line.id, calls.Edit.of(line.fields, form_for(elm, saw(:street, :lead))))
-    expect acme.client.send(correcting) fails e
+    corrected = form_for(elm, saw(:street, :lead))
+    expect correct_as(acme.client, line, corrected) fails e
       and e.message.contains("ask an officer to return it")
     expect acme.client.send(Server.lines.withdraw(Seen.of(line))) fails e and e.kind is :forbidden
     admin.send(Server.review.send_back(Seen.of(line), "The scratch test says lead."))
-    _ = acme.client.send(correcting)
+    _ = correct_as(acme.client, line_in_report(acme.client, acme, line.id).version, corrected)
     expect line_in_report(admin, acme, line.id).allowed == [:accept, :send_back]
   })
 }

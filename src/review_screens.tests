@@ -1,9 +1,8 @@
 // An officer's screens.
-import calls { Edit }
 import test_tabs { css }
 import server/scenarios { becomes_true, wait }
 import ./homes { add_home }
-import ./lines { drafted, form_for, handed_in }
+import ./lines { correct_as, drafted, form_for, handed_in }
 import ./main { play }
 import ./review { Town, accepted, small_town }
 import ./sorting { replaced, saw }
@@ -55,9 +54,7 @@ test "Accept is stopped once if the line changed while the officer was away" {
     Town { admin, acme, elm, .. } = small_town()
     sent = handed_in(acme, elm, saw(:street, :lead))
     tab = admin.open_tab("/contractors/{acme.id}/2027-02")
-    _ = acme.client.send(
-      Server.lines.correct(sent.id, Edit.of(sent.fields, form_for(elm, replaced(:street))))
-    )
+    _ = correct_as(acme.client, sent, form_for(elm, replaced(:street)))
     expect becomes_true(15s, () => tab.texts(css("tbody .work")) == ["Replaced lead Street half"])
     tab.click("Accept 1 Elm St, street half")
     expect tab.has_text(css("body"), "has changed since")

@@ -1,4 +1,5 @@
 // The dialogs in which a contractor writes a line or corrects one.
+import calls
 import editing { Draft }
 import time
 import widgets/combobox
@@ -45,6 +46,8 @@ pub view NewLineDialog(home: combobox.Option? = none, on.save: time.YearMonth, o
 
 pub view CorrectionDialog(line: ShownLine, on.close) {
   var draft = Draft.of(line.version.fields)
+  var first_fields = line.version.fields
+  live decision = calls.deciding_on(line.version)
 
   <dialog.Dialog aria-label="Edit a line" class="roomy" on.close={on.close()}>
     <h2>"Edit a line"</h2>
@@ -55,7 +58,10 @@ pub view CorrectionDialog(line: ShownLine, on.close) {
       edits={edit @draft}
       key={line.version.id}
       on.submit={
-        await Server.lines.correct(line.version.id, form)
+        is_reworded = line.version.fields != @first_fields
+        // allow(unchecked-edit): the form itself stops a press after a rewording, and once is enough.
+        seen = if is_reworded { calls.Seen.of(line.version) } else { @decision.seen }
+        await Server.lines.correct(seen, form)
         on.close()
       }
     >
