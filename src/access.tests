@@ -1,14 +1,17 @@
-import calls { Seen }
+import calls { Edit, ExportCall, Seen }
 import server/access_test { Customer }
-import server/scenarios { anonymous }
+import server/scenarios { TestClient, anonymous }
 import server/two_worlds
+import ../share/pipe { Material, Work }
 import ./account { joined, signed_in }
+import ./concerns { Concern, Report }
 import ./contractors { hired }
 import ./homes { add_home }
 import ./imports
-import ./lines { correct_as, drafted, form_for, handed_in }
+import ./lines { correct_as, drafted, form_for, handed_in, line_in_report }
 import ./main { play }
-import ./people { invited }
+import ./people { id_of, invited }
+import ./reports
 import ./review { Town, accepted, small_town }
 import ./sorting { replaced, saw }
 
@@ -35,33 +38,36 @@ test "each route keeps users apart" with scenarios {
 test "only officers can tell what a member's email address is" with scenarios {
   set_time_limit(5m)
   two_worlds.run(play, worlds => {
-    (admin, brook) = (signed_in("admin"), hired("Brook", "bo"))
+    town = small_town()
+    Town { admin, brook, .. } = town
     _ = worlds.secretly_either(
       owner: admin,
-      outsiders: [brook.client, anonymous()],
-      () => admin.post_call(Server.people.invite(:contractor, "Ann", "ann@example.com", none)),
-      () => admin.post_call(Server.people.invite(:contractor, "Ann", "amy@example.com", none)),
+      outsiders: [copy brook.client, anonymous()],
+      () => admin.post_call(Server.people.invite(:contractor, "Amy", "amy@example.com", none)),
+      () => admin.post_call(Server.people.invite(:contractor, "Amy", "ada@example.com", none)),
     )
+    probe(town, [copy brook.client, anonymous()])
   })
 }
 
-test "a contractor can't tell what a rival has handed in, or noted" with scenarios {
+test "a contractor can't tell what a rival has drafted, handed in, had returned or noted"
+    with scenarios {
   set_time_limit(5m)
   two_worlds.run(play, worlds => {
-    Town { admin, acme, brook, elm } = small_town()
+    town = small_town()
+    Town { admin, acme, brook, elm } = town
     _ = handed_in(brook, elm, replaced(:street))
     _ = accepted(admin, acme, elm, saw(:private, :lead))
     _ = worlds.secretly(owner: acme.client, outsiders: [copy brook.client, anonymous()], () => {
+      _ = drafted(acme, elm, saw(:street, :copper, "2027-02-01"))
+      admin.send(
+        Server.review.send_back(Seen.of(handed_in(acme, elm, saw(:street, :iron))), "No photo.")
+      )
       draft = drafted(acme, elm, replaced(:street, "2027-02-11"), "We got there first.")
       acme.client.post_call(Server.lines.hand_in(Seen.of([draft])))
     })
 
-    _ = drafted(brook, elm, replaced(:street, "2027-02-11"))
-    _ = brook.client.send(
-      Server.imports.drafts(
-        "Address,Half,Material,Replaced,Day\n1 Elm St,street,copper,no,2027-02-01"
-      )
-    )
+    probe(town, [copy brook.client, anonymous()])
   })
 }
 
@@ -69,7 +75,8 @@ test "a contractor can't tell what a rival has handed in, or noted" with scenari
 test "an officer can't tell what a draft says" with scenarios {
   set_time_limit(5m)
   two_worlds.run(play, worlds => {
-    Town { admin, acme, brook, elm } = small_town()
+    town = small_town()
+    Town { admin, acme, brook, elm } = town
     rival = handed_in(brook, elm, replaced(:street))
     _ = worlds.secretly_either(
       owner: acme.client,
@@ -80,7 +87,63 @@ test "an officer can't tell what a draft says" with scenarios {
       ),
     )
     admin.send(Server.review.accept(Seen.of([rival]), []))
+    probe(town, [copy admin])
   })
+}
+
+test "an officer can only tell that there's a draft by removing or rewriting its address"
+    with scenarios {
+  set_time_limit(5m)
+  two_worlds.run(
+    play,
+    worlds => {
+      town = small_town()
+      Town { admin, acme, .. } = town
+      writing = Server.lines.write(form_for(add_home(admin, "2 Oak St"), replaced(:street)))
+      _ = worlds.secretly(
+        owner: acme.client,
+        outsiders: [copy admin],
+        () => acme.client.post_call(writing),
+      )
+      probe(town, [copy admin])
+    },
+    except: ["POST /_calls/homes/remove", "POST /_calls/homes/change"],
+  )
+}
+
+// Sends the writes whose arguments two_worlds can't make up. Each outsider tries each one, and then
+// someone sends it who may. The lines say what the secret ones do, so as to clash with them.
+fn probe(town: Town, outsiders: [TestClient]) {
+  Town { admin, acme, brook, elm } = town
+  draft = drafted(brook, elm, saw(:private, :unknown))
+  rewording = Edit.of(draft.fields, form_for(elm, saw(:street, :iron)))
+  sent = handed_in(brook, elm, saw(:private, :plastic))
+  sheet = "Address,Half,Material,Replaced,Day\n1 Elm St,street,copper,no,2027-02-01\n1 Elm St,private,copper,no,2027-01-05"
+  admin.send(Server.people.invite(:contractor, "Cy", "cy@example.com", none))
+  newcomer_id = id_of(admin, "cy")
+  try_as(
+    outsiders,
+    brook.client,
+    Server.lines.write(form_for(elm, replaced(:street, "2027-02-11"))),
+  )
+  try_as(outsiders, brook.client, Server.lines.correct(Seen.of(draft), rewording))
+  try_as(outsiders, brook.client, Server.imports.drafts(sheet))
+  try_as(
+    outsiders,
+    admin,
+    Server.imports.addresses("Address,Neighborhood\n1 Elm St,Mill\n2 Oak St,Mill\n3 Ash St,Hill"),
+  )
+  try_as(outsiders, admin, Server.review.send_back(Seen.of(sent), "Look again."))
+  try_as(outsiders, admin, Server.people.set_contractor(newcomer_id, acme.id))
+  try_as(outsiders, admin, Server.people.withdraw(newcomer_id))
+}
+
+fn try_as<T: Owned>(outsiders: [TestClient], allowed: TestClient, call: ExportCall<T>) {
+  for outsider in outsiders {
+    if outsider != allowed { expect outsider.post_call(call).status() is 401 | 403 | 404 }
+  }
+
+  expect allowed.post_call(call).status() == 200
 }
 
 // List what a lower role may use after `except`, so that a route that's added later is refused too.
@@ -111,6 +174,24 @@ fn set_up_users(name: Str) -> Customer {
     Server.review.send_back(Seen.of(handed_in(crew, home_id, saw(:private, :iron))), "Ask {name}")
   )
   _ = accepted(admin, crew, home_id, saw(:private, :unknown))
+
+  // with warnings
+  clean = handed_in(crew, home_id, Work { ..replaced(:street), material: :copper })
+  admin.send(
+    Server.review.accept(
+      Seen.of([copy clean]),
+      line_in_report(admin, crew, clean.id).concerns + every_kind_of_concern(),
+    )
+  )
+  for material in Material.all {
+    draft_again = drafted(crew, home_id, saw(:street, material, "2027-02-02"))
+    _ = correct_as(
+      crew.client,
+      draft_again,
+      form_for(home_id, saw(:street, material, "2027-02-03")),
+    )
+  }
+
   _ = admin.send(Server.imports.addresses("Address,Neighborhood\n9 Oak St,Mill"))
   _ = crew.client.send(
     Server.imports.drafts("Address,Half,Material,Replaced,Day\n9 Oak St,street,lead,no,2027-02-01")
@@ -129,4 +210,14 @@ fn set_up_users(name: Str) -> Customer {
     ],
     leavers: [(leaver, admin.new_call(Server.people.set_disabled(leaver_id, true)))],
   }
+}
+
+fn every_kind_of_concern() -> List<Concern> {
+  reports = Material.all.map(material => Report {
+    contractor: "Other",
+    work: saw(:private, material),
+    is_accepted: false,
+  })
+
+  reports.flat_map(it => [Concern.also_replaced(it), :lead_after_replacement(it), :disagrees(it)])
 }
