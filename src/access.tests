@@ -11,7 +11,6 @@ import ./imports
 import ./lines { correct_as, drafted, form_for, handed_in, line_in_report }
 import ./main { play }
 import ./people { id_of, invited }
-import ./reports
 import ./review { Town, accepted, small_town }
 import ./sorting { replaced, saw }
 

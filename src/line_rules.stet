@@ -1,6 +1,9 @@
 // What `State.rules` asks of each change to a line. These are written apart from the code that
 // makes the changes, so that a slip there can't slip here too.
+import ../share/pipe { Work }
 import ./line { Line }
+import ./lines { Fields }
+import ./sightings { Sighting }
 
 // One line, before and after a change. Each has its contractor's id, and is none if there's no row.
 pub data Change { was: (Text, Line)?, now: (Text, Line)? }
@@ -46,6 +49,21 @@ pub fn Change.is_recorded(self, user_id: Str, now: Moment) -> Bool {
   new_line.history[..new_line.history.size - 1] == earlier
     and (step.status, step.by, step.at) == (new_line.status, user_id, now)
     and step.entry == new_line.entry
+}
+
+// Whoever adds a step to the history had the line in front of them just as it stood. `sighting` is
+// theirs. A draft is handed in as they saw it, too, and can't be reworded on the way.
+pub fn Change.is_as_seen(self, sighting: Sighting?) -> Bool {
+  (_, new_line) = @now else return true
+  if new_line.status is :draft { return true }
+  (_, old_line) = @was else return false
+  seen = sighting?.version else return false
+  Fields { home_id, half, material, is_replaced, day, note } = seen.fields
+  (seen.status, seen.steps) == (old_line.status, old_line.history.size)
+    and home_id == old_line.entry.home_id
+    and Work { half, material, is_replaced, day } == old_line.entry.work
+    and note == old_line.entry.note
+    and (old_line.status is not :draft or new_line.entry == old_line.entry)
 }
 
 pub fn Change.is_about_the_past(self, now: Moment) -> Bool {

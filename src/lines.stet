@@ -7,6 +7,8 @@ import ../share/status { Status }
 import ./access
 import ./access { OpenLine, Viewer }
 import ./line { Entry, Line, Step }
+import ./sightings
+import ./sightings { Sighting }
 import ./state { State }
 import ./steps
 
@@ -79,21 +81,26 @@ export mutation correct(
   entry = checked_entry(db, viewer, change.over(fields_of(found.line.entry)), own_id: id)
 
   // A returned line may be handed in again just as it was.
-  if entry != found.line.entry or found.line.status is :returned { reword(edit db, tx, id, entry) }
+  if entry != found.line.entry or found.line.status is :returned {
+    reword(edit db, tx, sightings.of_one(seen), entry)
+  }
+
   fields_of(entry)
 }
 
-fn reword(edit db: State, tx: Tx, id: Text, entry: Entry) {
+fn reword(edit db: State, tx: Tx, sighting: Sighting, entry: Entry) {
   claim if succeeds {
-    db.follows_line_rules(old db, id, tx) and db.differs_only_at_line(old db, id)
+    db.follows_line_rules(old db, sighting.version.id, tx)
+      and db.differs_only_at_line(old db, sighting.version.id)
   }
 
   viewer = access.writer(db, tx)
-  found = access.line_for(db, viewer, id, :correct)
+  found = steps.as_seen(db, viewer, sighting.version, :correct)
   check_day(entry.work.day, tx.now)
   status = if found.line.status is :draft { Status.draft } else { Status.waiting }
   step = Step { status, entry, by: viewer.id, at: tx.now, reason: "" }
-  db.put_line(id, found.contractor_id, found.line.after(step))
+  db.sightings.put(viewer.id, sighting)
+  db.put_line(found.id, found.contractor_id, found.line.after(step))
 }
 
 export mutation delete(edit db: State, edit tx: Tx, seen: Seen<Version>) {
@@ -102,11 +109,11 @@ export mutation delete(edit db: State, edit tx: Tx, seen: Seen<Version>) {
 
 // Hands in just the drafts that were on the screen, or none if any of them has changed.
 export mutation hand_in(edit db: State, edit tx: Tx, seen: Seen<List<Version>>) {
-  steps.take_all(edit db, tx, seen.value, :hand_in)
+  steps.take_all(edit db, tx, sightings.of_all(seen), :hand_in)
 }
 
 export mutation withdraw(edit db: State, edit tx: Tx, seen: Seen<Version>) {
-  steps.take_one(edit db, tx, seen.value, :withdraw)
+  steps.take_one(edit db, tx, sightings.of_one(seen), :withdraw)
 }
 
 // Gives what a line would say, or refuses the field that's wrong. `own_id` is the line's, if it

@@ -1,6 +1,7 @@
 // Starts the server, which embeds the built page. Its settings are HOST, PORT, HOSTS, DATA,
 // STET_BEHIND_PROXY, ADMIN_EMAIL, ADMIN_PASSWORD and those in mail_settings.stet.
 
+import calls
 import cores
 import settings
 import system
@@ -15,7 +16,9 @@ import server/saved_state
 import ./access
 import ./people
 import ./routes
+import ./sightings
 import ./state { database }
+import ./steps
 
 // Only these can look inside a saved line. This doesn't cover a copy of what's in one.
 claim never uses private_rows.read_as except [
@@ -23,6 +26,10 @@ claim never uses private_rows.read_as except [
   state.State.rules,
   state.State.invariants,
 ]
+
+// What someone saw comes from their request, and only the rules look at it afterward.
+claim never uses calls.Seen.of except [steps.as_seen]
+claim never uses sightings.Sightings.by except [state.State.rules]
 
 fn main() {
   system.private_file_modes()  // so that this machine's other users can't read what it saves

@@ -8,6 +8,7 @@ import ./access { Viewer }
 import ./concerns { Concern }
 import ./lines { Version }
 import ./shown_line
+import ./sightings
 import ./state { State }
 import ./steps
 
@@ -61,7 +62,7 @@ export mutation accept(
 ) {
   viewer = access.writer(db, tx)
   for version in seen.value { check_warned(db, viewer, version, known) }
-  steps.take_all(edit db, tx, seen.value, :accept)
+  steps.take_all(edit db, tx, sightings.of_all(seen, known), :accept)
 }
 
 fn check_warned(db: State, viewer: Viewer, version: Version, known: [Concern]) {
@@ -80,5 +81,5 @@ export mutation send_back(
   seen: Seen<Version>,
   reason: Reason,
 ) {
-  steps.take_one(edit db, tx, seen.value, :send_back, reason)
+  steps.take_one(edit db, tx, sightings.of_one(seen), :send_back, reason)
 }

@@ -11,6 +11,7 @@ import ../share/pipe { Half, Work }
 import ./line { Line }
 import ./line_rules { Change }
 import ./roles { Role }
+import ./sightings { Sightings }
 
 // A form shows the message that follows each `where`.
 pub type UserName = Text
@@ -102,6 +103,7 @@ pub type State {
   pub lines: store.Table<Text, Private<Line>, store.InMemory, LineIndexes> = store.Table(),
   // by line
   pub findings: store.Table<Text, Finding, store.InMemory, FindingIndexes> = store.Table(),
+  pub sightings: Sightings = Sightings(),
 }
 
 // Saves a line, which has a finding for just as long as it's accepted.
@@ -143,7 +145,7 @@ pub State is saved_state.Stored {
   // This runs after every change, whichever mutation, job or sign-up made it. If a rule is broken,
   // nothing is saved.
   fn rules(before: State, after: State, edit tx: saved_state.Tx) {
-    State { names, contractors, crews, homes, lines, findings: _ } = after
+    State { names, contractors, crews, homes, lines, findings: _, sightings } = after
     is_officer = tx.role >= Role.officer.rank()
 
     only_own_name = names.all_changes(before.names, (member_id, _, _) => member_id == tx.user_id)
@@ -172,6 +174,14 @@ pub State is saved_state.Stored {
     is_recorded = all_changes(lines, before.lines, change => change.is_recorded(tx.user_id, tx.now))
     kept_history = tx.keeps_rule("a line's history is true and is never rewritten", is_recorded)
     proved require kept_history
+
+    is_as_seen = lines.all_changes(before.lines, (id, was, now) => {
+      Change { was: opened(was), now: opened(now) }.is_as_seen(sightings.by(tx.user_id, id))
+    })
+
+    kept_seen =
+      tx.keeps_rule("nobody moves on a line that has changed since they saw it", is_as_seen)
+    proved require kept_seen
 
     is_past = all_changes(lines, before.lines, change => change.is_about_the_past(tx.now))
     kept_past = tx.keeps_rule("no line is dated in the future", is_past)
@@ -247,6 +257,7 @@ pub spec fn State.follows_line_rules(self, before: State, id: Text, tx: saved_st
     and change.is_decided_fairly(tx.user_id, is_officer)
     and change.moves_in_order()
     and change.is_recorded(tx.user_id, tx.now)
+    and change.is_as_seen(@sightings.by(tx.user_id, id))
     and change.is_about_the_past(tx.now)
     and @findings.row(id) == finding_of(@lines.row(id))
 }
@@ -257,7 +268,9 @@ pub spec fn State.has_same_line(self, before: State, id: Text) -> Bool {
 }
 
 pub spec fn State.differs_only_at_line(self, before: State, id: Text) -> Bool {
-  @lines.differs_only_at(before.lines, id) and @findings.differs_only_at(before.findings, id)
+  @lines.differs_only_at(before.lines, id)
+    and @findings.differs_only_at(before.findings, id)
+    and @sightings.differ_only_at(before.sightings, id)
 }
 
 // The rule about addresses asks an index, so it would say nothing of a line that the index missed.

@@ -1,7 +1,10 @@
 // These tests break each rule in `State.rules` on purpose. The mutations never do, so nothing else
 // would notice if a rule were weakened or removed.
+import calls { Seen }
 import ../share/status { Status }
+import ./access { OpenLine }
 import ./line { Entry, Step }
+import ./lines { Fields, Version }
 import ./sorting { replaced, saw }
 
 const now = Moment.epoch() + 876_000h  // a century on
@@ -77,10 +80,20 @@ fn line_in(db: State, id: Str) -> (Text, Line) {
   opened(db.lines.get(id)) else panic("no such line")
 }
 
-// Moves a line on, with none of the mutations' checks.
+fn version_in(db: State, id: Str) -> Version {
+  (contractor_id, line) = line_in(db, id)
+  lines.version_of(OpenLine { id, contractor_id, line })
+}
+
+fn note_sighting(edit db: State, user_id: Str, version: Version) {
+  db.sightings.put(user_id, sightings.of_one(Seen.of(version)))
+}
+
+// Moves a line on, with none of the mutations' checks, for someone who has just seen it.
 fn move(edit db: State, id: Str, status: Status, by: Text = "olga", note: line.Note = "") {
   (owner, saved) = line_in(db, id)
   step = Step { status, entry: Entry { ..saved.entry, note }, by, at: now, reason: "Why?" }
+  note_sighting(edit db, by, version_in(db, id))
   db.put_line(id, owner, saved.after(step))
 }
 
@@ -138,6 +151,53 @@ test "a line's history is true and is never rewritten" {
   })
 
   expect erasing.contains("history")
+}
+
+test "nobody moves on a line that has changed since they saw it" {
+  (from, to, user) = each(
+    (Status.draft, Status.waiting, "ann"),
+    (Status.returned, Status.waiting, "ann"),
+    (Status.waiting, Status.accepted, "olga"),
+    (Status.accepted, Status.returned, "olga"),
+  )
+  var before = with_anns_line(from)
+  move(edit before, "bo", :withdrawn, by: "bo")
+  current = version_in(before, "ann")
+  expect broken_by(user, before, db => move(edit db, "ann", to, by: user)) == ""
+
+  stale_fields = [
+    Fields { ..current.fields, home_id: "oak" },
+    Fields { ..current.fields, half: :private },
+    Fields { ..current.fields, material: :copper },
+    Fields { ..current.fields, is_replaced: false },
+    Fields { ..current.fields, day: saw(:street, :lead, "2027-02-11").day },
+    Fields { ..current.fields, note: "Earlier" },
+  ]
+  stale = stale_fields.map(fields => Version { ..current, fields })
+    + [Version { ..current, status: :withdrawn }, Version { ..current, steps: current.steps + 2 }]
+  for (seen_by, version) in stale.map(it => (Text(user), it)) + [("al", current)] {
+    broken = broken_by(user, before, db => {
+      move(edit db, "ann", to, by: user)
+      note_sighting(edit db, seen_by, version)
+    })
+
+    expect broken.contains("since they saw it")
+  }
+
+  unseen = broken_by(user, before, db => {
+    move(edit db, "ann", to, by: user)
+    db.sightings.clear()
+  })
+
+  expect unseen.contains("since they saw it")
+}
+
+test "a draft isn't reworded as it's handed in" {
+  expect broken_by(
+    "ann",
+    with_anns_line(:draft),
+    db => move(edit db, "ann", :waiting, by: "ann", note: "Unread"),
+  ).contains("since they saw it")
 }
 
 test "no line is dated in the future" {

@@ -7,6 +7,7 @@ import ./access { Action, OpenLine, Viewer }
 import ./line { Note, Step }
 import ./lines
 import ./lines { Version }
+import ./sightings { Sighting }
 import ./state { State }
 
 // Returns a line if the viewer may do `action` to it, and it's still as they saw it.
@@ -24,32 +25,34 @@ table status_after(action: Action) -> Status? {
   :correct or :delete => none
 }
 
-pub fn take_one(edit db: State, tx: Tx, seen: Version, action: Action, reason: Note = "") {
-  claim if succeeds { db.follows_line_rules(old db, seen.id, tx) }
-  claim if succeeds { db.differs_only_at_line(old db, seen.id) }
+pub fn take_one(edit db: State, tx: Tx, sighting: Sighting, action: Action, reason: Note = "") {
+  claim if succeeds { db.follows_line_rules(old db, sighting.version.id, tx) }
+  claim if succeeds { db.differs_only_at_line(old db, sighting.version.id) }
 
   viewer = access.writer(db, tx)
-  found = as_seen(db, viewer, seen, action)
+  found = as_seen(db, viewer, sighting.version, action)
   if action is :accept { check_not_credited(db, found) }
   status = status_after(action) else panic("that action isn't a step")
   step = Step { status, entry: found.line.entry, by: viewer.id, at: tx.now, reason }
+  db.sightings.put(viewer.id, sighting)
   db.put_line(found.id, found.contractor_id, found.line.after(step))
 }
 
 // If one of the lines is refused, the mutation fails, and so none of them moves.
-pub fn take_all(edit db: State, tx: Tx, seen: [Version], action: Action) {
+pub fn take_all(edit db: State, tx: Tx, seen: [Sighting], action: Action) {
+  db.sightings.clear()  // so that they don't pile up
   before = copy db
-  for version in seen {
+  for sighting in seen {
     invariant identical(db.crews, before.crews)
     invariant every id: Text {
       db.has_same_line(before, id) or db.follows_line_rules(before, id, tx)
     }
 
-    if db.lines.get(version.id) != before.lines.get(version.id) {
+    if db.lines.get(sighting.version.id) != before.lines.get(sighting.version.id) {
       fail calls.invalid("A line is in that list twice.")
     }
 
-    take_one(edit db, tx, version, action)
+    take_one(edit db, tx, sighting, action)
   }
 }
 
