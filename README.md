@@ -33,6 +33,7 @@ For every change that the server can make (src/state.stet), where it's also chec
 - Only a contractor's own people write or change its lines. Only an officer who had no hand in a line accepts or returns it.
 - An accepted line can only be returned. A line that has been handed in is never deleted, and its history only grows.
 - Nobody hands in, withdraws, accepts or returns a line unless their request quoted it just as it stood.
+- An officer accepts a line only if their request names each of its warnings.
 - No line is dated later than today is anywhere on Earth.
 - Only an officer changes the addresses, the contractors or who works for whom. An address that a line or its history names is never removed or rewritten.
 

@@ -47,7 +47,7 @@ pub fn home_id_for(db: State, _viewer: Viewer, typed: Str) -> Text? {
 
 // What the accepted lines about a home found, by line id.
 pub fn findings_at(db: State, _viewer: Viewer, home_id: Str) -> List<(Text, Finding)> {
-  db.findings.all_with_key(it => it.home, home_id).to_list()
+  db.findings_at(home_id)
 }
 
 pub fn accepted_work(db: State, _viewer: Viewer, home_id: Str) -> List<Work> {
@@ -84,7 +84,7 @@ fn open_all(viewer: Viewer, rows: [(Text, Private<Line>)]) -> List<OpenLine> {
 }
 
 pub fn lines_at(db: State, viewer: Viewer, home_id: Str) -> List<OpenLine> {
-  open_all(viewer, db.lines.all_with_key(it => it.home, home_id).to_list())
+  open_all(viewer, db.lines_at(home_id))
 }
 
 pub fn waiting_lines(db: State, viewer: Viewer) -> List<OpenLine> {

@@ -1,5 +1,6 @@
 // What an officer should know before accepting a line, given the others about the same home.
 import ../share/pipe { Work }
+import ./line_rules
 
 // A line that's accepted, or is waiting to be.
 pub data Report { contractor: Text, work: Work, is_accepted: Bool }
@@ -11,10 +12,34 @@ pub type Concern =
   | nothing_to_replace
 
 pub fn about(work: Work, others: [Report]) -> List<Concern> {
+  // No warning that's due is left out, and a line that needs none gets none.
+  claim line_rules.covers(result, work, others.map(other => other.work))
+  claim if line_rules.covers([], work, others.map(other => other.work)) { result.is_empty() }
+
   same_half = others.filter(other => other.work.half == work.half)
   all_work = same_half.map(other => other.work) + [work]
   var found = same_half.filter_map(other => between(work, other, all_work))
   if work.is_replaced and work.material.shows is :lead_free { found.push(:nothing_to_replace) }
+  spec works = others.map(other => other.work)
+  prove every dug in all_work { dug.half == work.half and (dug == work or works.has(dug)) }
+  prove every other in others {
+    if line_rules.clashes(work, other.work, works) {
+      found.any(it => line_rules.is_about(it, other.work))
+    }
+  } by {
+    prove same_half.has(other)
+    prove between(work, other, all_work) is some(it)
+      and line_rules.is_about(it, other.work)
+      and found.has(it)
+  }
+
+  prove every other in same_half {
+    if between(work, other, all_work) is not none { line_rules.clashes(work, other.work, works) }
+  } by {
+    prove every dug in works { dug.half != work.half or all_work.has(dug) }
+    prove all_work.has(work)
+  }
+
   found
 }
 

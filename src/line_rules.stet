@@ -1,6 +1,7 @@
 // What `State.rules` asks of each change to a line. These are written apart from the code that
 // makes the changes, so that a slip there can't slip here too.
 import ../share/pipe { Work }
+import ./concerns { Concern }
 import ./line { Line }
 import ./lines { Fields }
 import ./sightings { Sighting }
@@ -71,3 +72,41 @@ pub fn Change.is_about_the_past(self, now: Moment) -> Bool {
   day = new_line.entry.work.day
   @was?.1.entry.work.day == day or day <= line.latest_day(now)
 }
+
+// ## Warnings
+
+// Says whether `warnings` has all that an officer should know before accepting `work`. `others` is
+// the rest of the work at that home that's accepted or waiting.
+pub fn covers(warnings: [Concern], work: Work, others: [Work]) -> Bool {
+  if work.is_replaced and is_clean(work) and not warnings.has(:nothing_to_replace) { return false }
+  others.all(other => not clashes(work, other, others) or warnings.any(it => is_about(it, other)))
+}
+
+pub fn is_about(warning: Concern, other: Work) -> Bool {
+  match warning {
+    :also_replaced(it) | :lead_after_replacement(it) | :disagrees(it) => it.work == other
+    :nothing_to_replace => false
+  }
+}
+
+pub fn clashes(work: Work, other: Work, others: [Work]) -> Bool {
+  if work.half != other.half { return false }
+  if work.is_replaced and other.is_replaced { return true }
+  casts_doubt(work, other, others) or casts_doubt(other, work, others)
+}
+
+// Says whether lead was seen after `other` replaced the half, or where `other` saw none and no
+// replacement explains that.
+fn casts_doubt(seen: Work, other: Work, others: [Work]) -> Bool {
+  if seen.material is not :lead | :galvanized { return false }
+  if other.is_replaced and other.day < seen.day { return true }
+  is_clean(other)
+    and not explains(seen, seen, other)
+    and not others.any(dug => explains(dug, seen, other))
+}
+
+fn explains(dug: Work, lead: Work, clean: Work) -> Bool {
+  dug.is_replaced and dug.half == lead.half and dug != clean and lead.day <= dug.day <= clean.day
+}
+
+fn is_clean(work: Work) -> Bool { work.material is :copper | :plastic | :iron }

@@ -60,17 +60,7 @@ export mutation accept(
   seen: Seen<List<Version>>,
   known: List<Concern>,
 ) {
-  viewer = access.writer(db, tx)
-  for version in seen.value { check_warned(db, viewer, version, known) }
   steps.take_all(edit db, tx, sightings.of_all(seen, known), :accept)
-}
-
-fn check_warned(db: State, viewer: Viewer, version: Version, known: [Concern]) {
-  found = steps.as_seen(db, viewer, version, :accept)
-  steps.check_not_credited(db, found)
-  if shown_line.concerns_about(db, viewer, found).any(concern => not known.has(concern)) {
-    fail calls.invalid("There's a warning that you haven't seen, so nothing was accepted.")
-  }
 }
 
 // This also takes back an acceptance, along with any credit that came with it.

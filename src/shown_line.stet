@@ -1,5 +1,6 @@
 // A line as the screens show it, with what this viewer may do to it.
 import fields
+import server/private_rows { Private }
 import ../share/pipe { Standing }
 import ../share/status { Status }
 import ./access
@@ -7,7 +8,8 @@ import ./access { Action, OpenLine, Viewer }
 import ./account
 import ./concerns
 import ./concerns { Concern, Report }
-import ./line { Step }
+import ./line { Line, Step }
+import ./line_rules
 import ./lines
 import ./lines { Version }
 import ./sorting
@@ -61,6 +63,14 @@ pub fn shown_step(db: State, step: Step) -> ShownStep {
 // Compares a line with the others that this viewer may see, so a contractor learns nothing of a
 // rival's line until it's accepted.
 pub fn concerns_about(db: State, viewer: Viewer, found: OpenLine) -> List<Concern> {
+  claim if viewer.contractor_id is none and found.line.status is :waiting {
+    line_rules.covers(
+      result,
+      found.line.entry.work,
+      db.work_beside(found.id, found.line.entry.home_id),
+    )
+  }
+
   if found.line.status is :accepted | :withdrawn { return [] }
   home_id = found.line.entry.home_id
   accepted = access.findings_at(db, viewer, home_id).map(((_, finding)) => Report {
@@ -77,6 +87,18 @@ pub fn concerns_about(db: State, viewer: Viewer, found: OpenLine) -> List<Concer
       is_accepted: false,
     })
 
+  proof an_officer_sees_all_that_waits(viewer, found.id, db.lines_at(home_id))
+  prove accepted.map(it => it.work) == db.findings_at(home_id).map(((_, finding)) => finding.work)
+  prove waiting.map(it => it.work)
+    == access.lines_at(db, viewer, home_id)
+      .filter(other => other.id != found.id and other.line.status is :waiting)
+      .map(other => other.line.entry.work)
+  prove (accepted + waiting).map(it => it.work)
+    == accepted.map(it => it.work) + waiting.map(it => it.work)
+  prove if viewer.contractor_id is none {
+    (accepted + waiting).map(it => it.work) == db.work_beside(found.id, home_id)
+  }
+
   concerns.about(found.line.entry.work, accepted + waiting)
 }
 
@@ -86,4 +108,18 @@ fn would_make(db: State, viewer: Viewer, found: OpenLine) -> Standing? {
   accepted = access.accepted_work(db, viewer, entry.home_id)
   after = sorting.standing(sorting.pipe_shown_by(accepted + [entry.work]))
   if after == sorting.standing(sorting.pipe_shown_by(accepted)) { none } else { after }
+}
+
+proof fn an_officer_sees_all_that_waits(viewer: Viewer, id: Text, rows: [(Text, Private<Line>)]) {
+  claim if viewer.contractor_id is none {
+    rows
+        .filter_map(((other_id, stored)) => access.open(viewer, other_id, stored))
+        .filter(other => other.id != id and other.line.status is :waiting)
+        .map(other => other.line.entry.work)
+      == rows.filter_map(((other_id, stored)) => state.waiting_work(other_id != id, stored))
+  }
+
+  if rows.size > 0 {
+    an_officer_sees_all_that_waits(viewer, id, rows[..rows.size - 1])
+  }
 }

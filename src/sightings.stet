@@ -20,6 +20,7 @@ pub fn of_one(seen: Seen<Version>) -> Sighting {
 
 pub fn of_all(seen: Seen<List<Version>>, warnings: [Concern] = []) -> List<Sighting> {
   claim result.map(it => it.version) == seen.value
+  claim every it in result { it.warnings == Frozen.of(warnings.list()) }
 
   shared = Frozen.of(warnings.list())
   seen.value.map(version => Sighting { version, warnings: shared })

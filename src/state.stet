@@ -11,7 +11,7 @@ import ../share/pipe { Half, Work }
 import ./line { Line }
 import ./line_rules { Change }
 import ./roles { Role }
-import ./sightings { Sightings }
+import ./sightings { Sighting, Sightings }
 
 // A form shows the message that follows each `where`.
 pub type UserName = Text
@@ -122,6 +122,14 @@ pub fn State.remove_line(edit self, id: Str) {
   @lines.remove(id)
 }
 
+pub fn State.lines_at(self, home_id: Str) -> List<(Text, Private<Line>)> {
+  @lines.all_with_key(it => it.home, home_id).to_list()
+}
+
+pub fn State.findings_at(self, home_id: Str) -> List<(Text, Finding)> {
+  @findings.all_with_key(it => it.home, home_id).to_list()
+}
+
 pub State is store.Tables
 
 pub const database = saved_state.Database<State>.new()
@@ -183,6 +191,14 @@ pub State is saved_state.Stored {
       tx.keeps_rule("nobody moves on a line that has changed since they saw it", is_as_seen)
     proved require kept_seen
 
+    is_warned = lines.all_changes(before.lines, (id, _, now) => {
+      was_warned(before, id, now, sightings.by(tx.user_id, id))
+    })
+
+    kept_warned =
+      tx.keeps_rule("an officer has seen a line's warnings before accepting it", is_warned)
+    proved require kept_warned
+
     is_past = all_changes(lines, before.lines, change => change.is_about_the_past(tx.now))
     kept_past = tx.keeps_rule("no line is dated in the future", is_past)
     proved require kept_past
@@ -241,6 +257,26 @@ fn all_changes(lines: Lines, before: Lines, rule: fn(Change) -> Bool) -> Bool {
   lines.all_changes(before, (_, was, now) => rule(Change { was: opened(was), now: opened(now) }))
 }
 
+// A batch is judged by the warnings that its lines had before any of them was accepted.
+fn was_warned(before: State, id: Text, now: Private<Line>?, sighting: Sighting?) -> Bool {
+  (_, line) = opened(now) else return true
+  if line.status is not :accepted { return true }
+  seen = sighting else return false
+  line_rules.covers(seen.warnings, line.entry.work, before.work_beside(id, line.entry.home_id))
+}
+
+// Gives the work at a home that's accepted or waiting, apart from the waiting line `id`.
+pub fn State.work_beside(self, id: Text, home_id: Text) -> List<Work> {
+  waiting =
+    @lines_at(home_id).filter_map(((other_id, stored)) => waiting_work(other_id != id, stored))
+  @findings_at(home_id).map(((_, finding)) => finding.work) + waiting
+}
+
+pub fn waiting_work(is_other: Bool, stored: Private<Line>) -> Work? {
+  (_, other) = try opened(stored)
+  if is_other and other.status is :waiting { other.entry.work } else { none }
+}
+
 fn finding_of(stored: Private<Line>?) -> Finding? {
   (contractor_id, line) = try opened(stored)
   if line.status is not :accepted { return none }
@@ -261,6 +297,12 @@ pub spec fn State.follows_line_rules(self, before: State, id: Text, tx: saved_st
     and change.is_about_the_past(tx.now)
     and @findings.row(id) == finding_of(@lines.row(id))
 }
+
+pub spec fn State.follows_warning_rule(self, before: State, id: Text, tx: saved_state.Tx) -> Bool {
+  was_warned(before, id, @lines.row(id), @sightings.by(tx.user_id, id))
+}
+
+pub spec fn State.line(self, id: Text) -> Line? { opened(@lines.row(id))?.1 }
 
 pub spec fn State.has_same_line(self, before: State, id: Text) -> Bool {
   identical(@lines.row(id), before.lines.row(id))

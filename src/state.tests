@@ -3,6 +3,7 @@
 import calls { Seen }
 import ../share/status { Status }
 import ./access { OpenLine }
+import ./concerns { Concern, Report }
 import ./line { Entry, Step }
 import ./lines { Fields, Version }
 import ./sorting { replaced, saw }
@@ -85,15 +86,20 @@ fn version_in(db: State, id: Str) -> Version {
   lines.version_of(OpenLine { id, contractor_id, line })
 }
 
-fn note_sighting(edit db: State, user_id: Str, version: Version) {
-  db.sightings.put(user_id, sightings.of_one(Seen.of(version)))
+fn warning_of(work: Work) -> Concern {
+  :disagrees(Report { contractor: "Brook", work, is_accepted: false })
 }
 
-// Moves a line on, with none of the mutations' checks, for someone who has just seen it.
+fn note_sighting(edit db: State, user_id: Str, version: Version, warnings: [Concern] = []) {
+  db.sightings.put(user_id, sightings.of_all(Seen.of([copy version]), warnings)[0])
+}
+
+// Moves a line on, with none of the mutations' checks, for someone who has just seen it and
+// its rival.
 fn move(edit db: State, id: Str, status: Status, by: Text = "olga", note: line.Note = "") {
   (owner, saved) = line_in(db, id)
   step = Step { status, entry: Entry { ..saved.entry, note }, by, at: now, reason: "Why?" }
-  note_sighting(edit db, by, version_in(db, id))
+  note_sighting(edit db, by, version_in(db, id), warnings: [warning_of(replaced(:street))])
   db.put_line(id, owner, saved.after(step))
 }
 
@@ -160,8 +166,7 @@ test "nobody moves on a line that has changed since they saw it" {
     (Status.waiting, Status.accepted, "olga"),
     (Status.accepted, Status.returned, "olga"),
   )
-  var before = with_anns_line(from)
-  move(edit before, "bo", :withdrawn, by: "bo")
+  before = with_anns_line(from)
   current = version_in(before, "ann")
   expect broken_by(user, before, db => move(edit db, "ann", to, by: user)) == ""
 
@@ -198,6 +203,40 @@ test "a draft isn't reworded as it's handed in" {
     with_anns_line(:draft),
     db => move(edit db, "ann", :waiting, by: "ann", note: "Unread"),
   ).contains("since they saw it")
+}
+
+// Says whether Olga may accept Ann's line about `work`, knowing just these warnings.
+fn may_accept(work: Work, bos_work: Work, bos_status: Status, warnings: [Concern]) -> Bool {
+  var before = with_anns_line(:draft)
+  before.put_line("ann", "acme", Line { ..draft_by("ann", work), status: :waiting })
+  before.put_line("bo", "brook", Line { ..draft_by("bo", bos_work), status: bos_status })
+  broken = broken_by("olga", before, db => {
+    move(edit db, "ann", :accepted)
+    note_sighting(edit db, "olga", version_in(before, "ann"), warnings)
+  })
+
+  expect broken.is_empty() or broken.contains("warnings")
+  broken.is_empty()
+}
+
+test "an officer has seen a line's warnings before accepting it" {
+  (dug, lead) = (replaced(:street, "2027-02-09"), saw(:street, each(:lead, :galvanized)))
+  clean = saw(:street, each(:copper, :plastic, :iron), "2027-02-11")
+  (work, other) = each((dug, lead), (lead, dug), (lead, clean), (clean, lead))
+  for status in Status.all {
+    expect may_accept(work, other, status, []) == (status is not :waiting | :accepted)
+  }
+
+  expect may_accept(work, other, :waiting, [warning_of(other)])
+  expect not may_accept(work, other, :waiting, [warning_of(work), :nothing_to_replace])
+  expect may_accept(work, Work { ..other, half: :private }, :waiting, [])
+}
+
+test "that goes for a rival claim too, and for a replaced pipe that had no lead" {
+  expect not may_accept(replaced(:street), replaced(:street), :waiting, [])
+  copper = Work { ..replaced(:street), material: :copper }
+  expect not may_accept(copper, saw(:private, :lead), :waiting, [])
+  expect may_accept(copper, saw(:private, :lead), :waiting, [:nothing_to_replace])
 }
 
 test "no line is dated in the future" {

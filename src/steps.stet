@@ -5,8 +5,10 @@ import ../share/status { Status }
 import ./access
 import ./access { Action, OpenLine, Viewer }
 import ./line { Note, Step }
+import ./line_rules
 import ./lines
 import ./lines { Version }
+import ./shown_line
 import ./sightings { Sighting }
 import ./state { State }
 
@@ -28,6 +30,11 @@ table status_after(action: Action) -> Status? {
 pub fn take_one(edit db: State, tx: Tx, sighting: Sighting, action: Action, reason: Note = "") {
   claim if succeeds { db.follows_line_rules(old db, sighting.version.id, tx) }
   claim if succeeds { db.differs_only_at_line(old db, sighting.version.id) }
+  claim if succeeds {
+    db.sightings.by(tx.user_id, sighting.version.id) == sighting
+      and db.line(sighting.version.id)?.status == status_after(action)
+      and db.line(sighting.version.id)?.entry == (old db).line(sighting.version.id)?.entry
+  }
 
   viewer = access.writer(db, tx)
   found = as_seen(db, viewer, sighting.version, action)
@@ -45,18 +52,38 @@ pub fn take_all(edit db: State, tx: Tx, seen: [Sighting], action: Action) {
   for sighting in seen {
     invariant identical(db.crews, before.crews)
     invariant every id: Text {
-      db.has_same_line(before, id) or db.follows_line_rules(before, id, tx)
+      db.has_same_line(before, id)
+        or (db.follows_line_rules(before, id, tx) and db.follows_warning_rule(before, id, tx))
     }
 
     if db.lines.get(sighting.version.id) != before.lines.get(sighting.version.id) {
       fail calls.invalid("A line is in that list twice.")
     }
 
+    if action is :accept { check_warned(before, tx, sighting) }
     take_one(edit db, tx, sighting, action)
   }
 }
 
-pub fn check_not_credited(db: State, found: OpenLine) {
+fn check_warned(db: State, tx: Tx, sighting: Sighting) {
+  claim if succeeds {
+    db.line(sighting.version.id) is some(line)
+      and line_rules.covers(
+        sighting.warnings,
+        line.entry.work,
+        db.work_beside(sighting.version.id, line.entry.home_id),
+      )
+  }
+
+  viewer = access.writer(db, tx)
+  found = as_seen(db, viewer, sighting.version, :accept)
+  check_not_credited(db, found)
+  if shown_line.concerns_about(db, viewer, found).any(it => not sighting.warnings.has(it)) {
+    fail calls.invalid("There's a warning that you haven't seen, so nothing was accepted.")
+  }
+}
+
+fn check_not_credited(db: State, found: OpenLine) {
   entry = found.line.entry
   half = state.half_key(entry.home_id, entry.work.half)
   if entry.work.is_replaced and db.findings.count_by(it => it.credit, half) > 0 {
