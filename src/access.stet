@@ -84,6 +84,20 @@ fn open_all(viewer: Viewer, rows: [(Text, Private<Line>)]) -> List<OpenLine> {
 }
 
 pub fn lines_at(db: State, viewer: Viewer, home_id: Str) -> List<OpenLine> {
+  claim every found in result {
+    db.lines.row(found.id) is some(stored)
+      and open(viewer, found.id, stored) == found
+      and found.line.entry.home_id == home_id
+  }
+
+  claim every id: Text {
+    if db.lines.row(id) is some(stored)
+        and open(viewer, id, stored) is some(found)
+        and found.line.entry.home_id == home_id {
+      result.has(found)
+    }
+  }
+
   open_all(viewer, db.lines_at(home_id))
 }
 

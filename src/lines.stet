@@ -6,6 +6,7 @@ import ../share/pipe { Half, Material, Work }
 import ../share/status { Status }
 import ./access
 import ./access { OpenLine, Viewer }
+import ./allowed
 import ./line { Entry, Line, Step }
 import ./sightings
 import ./sightings { Sighting }
@@ -40,12 +41,26 @@ fn fields_of(entry: Entry) -> Fields {
 
 // Saves a draft, and returns its id.
 export mutation write(edit db: State, edit tx: Tx, fields: Fields) -> Text {
+  claim succeeds == allowed.may_write(old db, old tx, fields, none)
+  claim if succeeds {
+    db.line(result) is some(line)
+      and line.status is :draft
+      and line.entry == allowed.entry_in(fields)
+  }
+
   viewer = access.writer(db, tx)
   _ = access.employer(viewer)
   add_draft(edit db, edit tx, checked_entry(db, viewer, fields))
 }
 
 pub fn add_draft(edit db: State, edit tx: Tx, entry: Entry) -> Text {
+  claim succeeds
+    == (allowed.employer(old db, old tx) is not none
+      and allowed.has_come(entry.work.day, (old tx).now))
+  claim if succeeds {
+    db.line(result) is some(line) and line.status is :draft and line.entry == entry
+  }
+
   claim if succeeds {
     (old db).lines.row(result) is none and db.lines.row(result) is not none
   }
@@ -76,6 +91,19 @@ export mutation correct(
   seen: Seen<Version>,
   change: Edit<Fields>,
 ) -> Fields {
+  claim if change.over(seen.value.fields) returns fields {
+    if allowed.may_do(old db, old tx, seen.value, :correct)
+        and allowed.may_write(old db, old tx, fields, seen.value.id) {
+      succeeds
+    }
+  }
+
+  claim if succeeds {
+    db.line(seen.value.id) is some(line)
+      and line.status == (if seen.value.status is :draft { Status.draft } else { Status.waiting })
+      and line.entry == allowed.entry_in(change.over(seen.value.fields))
+  }
+
   (viewer, id) = (access.writer(db, tx), seen.value.id)
   found = steps.as_seen(db, viewer, seen.value, :correct)
   entry = checked_entry(db, viewer, change.over(fields_of(found.line.entry)), own_id: id)
@@ -89,6 +117,16 @@ export mutation correct(
 }
 
 fn reword(edit db: State, tx: Tx, sighting: Sighting, entry: Entry) {
+  claim succeeds
+    == (allowed.may_do(old db, tx, sighting.version, :correct)
+      and allowed.has_come(entry.work.day, tx.now))
+  claim if succeeds {
+    db.line(sighting.version.id) is some(line)
+      and line.status
+        == (if sighting.version.status is :draft { Status.draft } else { Status.waiting })
+      and line.entry == entry
+  }
+
   claim if succeeds {
     db.follows_line_rules(old db, sighting.version.id, tx)
       and db.differs_only_at_line(old db, sighting.version.id)
@@ -104,6 +142,9 @@ fn reword(edit db: State, tx: Tx, sighting: Sighting, entry: Entry) {
 }
 
 export mutation delete(edit db: State, edit tx: Tx, seen: Seen<Version>) {
+  claim succeeds == allowed.may_do(old db, old tx, seen.value, :delete)
+  claim if succeeds { db.line(seen.value.id) is none }
+
   db.remove_line(steps.as_seen(db, access.writer(db, tx), seen.value, :delete).id)
 }
 
@@ -113,18 +154,19 @@ export mutation hand_in(edit db: State, edit tx: Tx, seen: Seen<List<Version>>) 
 }
 
 export mutation withdraw(edit db: State, edit tx: Tx, seen: Seen<Version>) {
+  claim succeeds == allowed.may_do(old db, old tx, seen.value, :withdraw)
+  claim if succeeds { db.line(seen.value.id)?.status == :withdrawn }
+
   steps.take_one(edit db, tx, sightings.of_one(seen), :withdraw)
 }
 
 // Gives what a line would say, or refuses the field that's wrong. `own_id` is the line's, if it
 // has been saved.
-fn checked_entry(db: State, viewer: Viewer, fields: Fields, own_id: Str? = none) -> Entry {
+fn checked_entry(db: State, viewer: Viewer, fields: Fields, own_id: Text? = none) -> Entry {
   Fields { half, material, is_replaced, day, note, .. } = fields
-  home_id = fields.home_id else ""
-  if access.home(db, viewer, home_id) is none {
-    fail calls.invalid("Pick an address from the program's list.", field: "home_id")
-  }
-
+  unlisted = calls.invalid("Pick an address from the program's list.", field: "home_id")
+  home_id = fields.home_id else fail unlisted
+  if access.home(db, viewer, home_id) is none { fail unlisted }
   entry = Entry { home_id, work: Work { half, material, is_replaced, day }, note }
   if is_written(db, viewer, entry, own_id) {
     fail calls.invalid("You already have a line that says this.")
@@ -145,7 +187,9 @@ pub fn check_day(day: time.Date, now: Moment) {
 }
 
 // Says whether another of the viewer's lines reports the same work at the same address.
-pub fn is_written(db: State, viewer: Viewer, entry: Entry, own_id: Str? = none) -> Bool {
+pub fn is_written(db: State, viewer: Viewer, entry: Entry, own_id: Text? = none) -> Bool {
+  claim if viewer.contractor_id is some(own) { result == allowed.is_repeat(db, own, entry, own_id) }
+
   access.lines_at(db, viewer, entry.home_id).any(other => {
     other.id != own_id
       and other.line.status is not :withdrawn

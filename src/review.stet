@@ -5,6 +5,7 @@ import time { YearMonth }
 import server/backend { Staff, Tx, User }
 import ./access
 import ./access { Viewer }
+import ./allowed
 import ./concerns { Concern }
 import ./lines { Version }
 import ./shown_line
@@ -71,5 +72,12 @@ export mutation send_back(
   seen: Seen<Version>,
   reason: Reason,
 ) {
+  claim succeeds == allowed.may_do(old db, old tx, seen.value, :send_back)
+  claim if succeeds {
+    db.line(seen.value.id) is some(line)
+      and line.status is :returned
+      and line.history.last()?.reason == reason
+  }
+
   steps.take_one(edit db, tx, sightings.of_one(seen), :send_back, reason)
 }

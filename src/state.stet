@@ -60,6 +60,10 @@ pub LineIndexes is store.Indexes<Text, Private<Line>> {
       @named.has(id) == ((old @named).has(id) or stored.read_for_index(@named).names(id))
     }
 
+    claim every id: Text {
+      @home.has(id) == ((old @home).has(id) or stored.read_for_index(@home).entry.home_id == id)
+    }
+
     line = stored.read_for_index(@home)
     @home.add(line.entry.home_id)
     @named.add(line.entry.home_id)

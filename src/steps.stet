@@ -4,6 +4,7 @@ import server/backend { Tx }
 import ../share/status { Status }
 import ./access
 import ./access { Action, OpenLine, Viewer }
+import ./allowed
 import ./line { Note, Step }
 import ./line_rules
 import ./lines
@@ -28,6 +29,11 @@ table status_after(action: Action) -> Status? {
 }
 
 pub fn take_one(edit db: State, tx: Tx, sighting: Sighting, action: Action, reason: Note = "") {
+  claim succeeds
+    == (allowed.may_do(old db, tx, sighting.version, action)
+      and (action is not :accept
+        or (old db).line(sighting.version.id) is some(line)
+          and allowed.is_credit_free(old db, line.entry)))
   claim if succeeds { db.follows_line_rules(old db, sighting.version.id, tx) }
   claim if succeeds { db.differs_only_at_line(old db, sighting.version.id) }
   claim if succeeds {
