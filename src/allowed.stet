@@ -3,10 +3,14 @@
 import time
 import server/backend { Tx }
 import ../share/pipe { Work }
+import ../share/status { Status }
+import ./access
 import ./access { Action }
+import ./concerns { Concern }
 import ./line { Entry, Line }
 import ./lines { Fields, Version }
 import ./roles { Role }
+import ./shown_line
 import ./state { State }
 
 pub spec fn is_officer(tx: Tx) -> Bool { tx.role >= Role.officer.rank() }
@@ -36,12 +40,10 @@ pub spec fn may_do(db: State, tx: Tx, seen: Version, action: Action) -> Bool {
     }
 }
 
-pub spec fn is_credit_free(db: State, entry: Entry) -> Bool {
-  not entry.work.is_replaced or every id: Text {
-    if db.findings.row(id) is some(other) {
-      not (other.home_id == entry.home_id
-        and other.work.half == entry.work.half
-        and other.work.is_replaced)
+pub spec fn is_credit_free(db: State, fields: Fields) -> Bool {
+  not fields.is_replaced or every id: Text {
+    if db.findings.row(id) is some(other) and other.work.is_replaced {
+      other.home_id != fields.home_id or other.work.half != fields.half
     }
   }
 }
@@ -71,4 +73,45 @@ pub spec fn may_write(db: State, tx: Tx, fields: Fields, own_id: Text?) -> Bool 
   contractor_id = employer(db, tx) else return false
   entry = entry_in(fields) else return false
   may_say(db, contractor_id, entry, own_id) and has_come(fields.day, tx.now)
+}
+
+// ## Batches
+
+pub spec fn may_do_all(db: State, tx: Tx, seen: [Version], action: Action) -> Bool {
+  (every version in seen { may_do(db, tx, version, action) }) and every i in 0..seen.size {
+    every j in 0..i { seen[i].id != seen[j].id }
+  }
+}
+
+// Says whether each replacement among these is the only one on its half.
+pub spec fn are_credits_free(db: State, seen: [Version]) -> Bool {
+  every i in 0..seen.size {
+    is_credit_free(db, seen[i].fields)
+      and every j in 0..i { not are_rivals(seen[i].fields, seen[j].fields) }
+  }
+}
+
+pub spec fn are_rivals(a: Fields, b: Fields) -> Bool {
+  a.is_replaced and b.is_replaced and a.home_id == b.home_id and a.half == b.half
+}
+
+// Says whether `known` has every warning that the caller's screen shows beside this line.
+pub spec fn knows_warnings(db: State, tx: Tx, id: Text, known: [Concern]) -> Bool {
+  if access.writer(db, tx) returns viewer
+      and access.line_for(db, viewer, id, :accept) returns found
+      and shown_line.concerns_about(db, viewer, found) returns shown {
+    shown.all(warning => known.has(warning))
+  }
+}
+
+// Says whether just the lines in `seen` have changed, to `status`, and say what they did.
+pub spec fn have_moved(before: State, after: State, seen: [Version], status: Status?) -> Bool {
+  (every version in seen {
+    after.line(version.id) is some(line)
+      and line.status == status
+      and line.entry == entry_in(version.fields)
+  })
+    and every id: Text {
+      after.has_same_line(before, id) or any version in seen { version.id == id }
+    }
 }

@@ -150,6 +150,9 @@ export mutation delete(edit db: State, edit tx: Tx, seen: Seen<Version>) {
 
 // Hands in just the drafts that were on the screen, or none if any of them has changed.
 export mutation hand_in(edit db: State, edit tx: Tx, seen: Seen<List<Version>>) {
+  claim if allowed.may_do_all(old db, old tx, seen.value, :hand_in) { succeeds }
+  claim if succeeds { allowed.have_moved(old db, db, seen.value, :waiting) }
+
   steps.take_all(edit db, tx, sightings.of_all(seen), :hand_in)
 }
 

@@ -61,6 +61,14 @@ export mutation accept(
   seen: Seen<List<Version>>,
   known: List<Concern>,
 ) {
+  claim if allowed.may_do_all(old db, old tx, seen.value, :accept)
+      and allowed.are_credits_free(old db, seen.value)
+      and (every it in seen.value { allowed.knows_warnings(old db, old tx, it.id, known) }) {
+    succeeds
+  }
+
+  claim if succeeds { allowed.have_moved(old db, db, seen.value, :accepted) }
+
   steps.take_all(edit db, tx, sightings.of_all(seen, known), :accept)
 }
 

@@ -63,12 +63,12 @@ pub fn shown_step(db: State, step: Step) -> ShownStep {
 // Compares a line with the others that this viewer may see, so a contractor learns nothing of a
 // rival's line until it's accepted.
 pub fn concerns_about(db: State, viewer: Viewer, found: OpenLine) -> List<Concern> {
+  // An officer is shown each warning that's due, and none if none is.
+  spec work = found.line.entry.work
+  spec others = db.work_beside(found.id, found.line.entry.home_id)
   claim if viewer.contractor_id is none and found.line.status is :waiting {
-    line_rules.covers(
-      result,
-      found.line.entry.work,
-      db.work_beside(found.id, found.line.entry.home_id),
-    )
+    line_rules.covers(result, work, others)
+      and result.is_empty() == line_rules.covers([], work, others)
   }
 
   if found.line.status is :accepted | :withdrawn { return [] }

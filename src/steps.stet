@@ -31,9 +31,7 @@ table status_after(action: Action) -> Status? {
 pub fn take_one(edit db: State, tx: Tx, sighting: Sighting, action: Action, reason: Note = "") {
   claim succeeds
     == (allowed.may_do(old db, tx, sighting.version, action)
-      and (action is not :accept
-        or (old db).line(sighting.version.id) is some(line)
-          and allowed.is_credit_free(old db, line.entry)))
+      and (action is not :accept or allowed.is_credit_free(old db, sighting.version.fields)))
   claim if succeeds { db.follows_line_rules(old db, sighting.version.id, tx) }
   claim if succeeds { db.differs_only_at_line(old db, sighting.version.id) }
   claim if succeeds {
@@ -53,9 +51,24 @@ pub fn take_one(edit db: State, tx: Tx, sighting: Sighting, action: Action, reas
 
 // If one of the lines is refused, the mutation fails, and so none of them moves.
 pub fn take_all(edit db: State, tx: Tx, seen: [Sighting], action: Action) {
+  spec versions = seen.map(it => it.version)
+  claim if allowed.may_do_all(old db, tx, versions, action)
+      and (action is not :accept
+        or (allowed.are_credits_free(old db, versions) and every it in seen {
+          allowed.knows_warnings(old db, tx, it.version.id, it.warnings)
+        })) {
+    succeeds
+  }
+
+  claim if succeeds {
+    allowed.have_moved(old db, db, versions, status_after(action))
+  }
+
   db.sightings.clear()  // so that they don't pile up
   before = copy db
-  for sighting in seen {
+  for done, sighting in seen {
+    invariant allowed.have_moved(before, db, versions[..done], status_after(action))
+    invariant every i in 0..done { db.follows_line_rules(before, versions[i].id, tx) }
     invariant identical(db.crews, before.crews)
     invariant every id: Text {
       db.has_same_line(before, id)
@@ -72,6 +85,12 @@ pub fn take_all(edit db: State, tx: Tx, seen: [Sighting], action: Action) {
 }
 
 fn check_warned(db: State, tx: Tx, sighting: Sighting) {
+  claim if allowed.may_do(db, tx, sighting.version, :accept)
+      and allowed.is_credit_free(db, sighting.version.fields)
+      and allowed.knows_warnings(db, tx, sighting.version.id, sighting.warnings) {
+    succeeds
+  }
+
   claim if succeeds {
     db.line(sighting.version.id) is some(line)
       and line_rules.covers(
