@@ -2,6 +2,7 @@
 // these say so. They read the saved rows for themselves, and use none of the mutations' checks.
 import time
 import server/backend { Tx }
+import ../share/address
 import ../share/pipe { Work }
 import ../share/status { Status }
 import ./access
@@ -114,4 +115,19 @@ pub spec fn have_moved(before: State, after: State, seen: [Version], status: Sta
     and every id: Text {
       after.has_same_line(before, id) or any version in seen { version.id == id }
     }
+}
+
+// ## Addresses
+
+// Says whether this could be the address of the home `own_id`, or of a new one if that's none.
+pub spec fn is_new_address(db: State, typed: Text, own_id: Text?) -> Bool {
+  not address.key(typed).is_empty() and every id: Text {
+    if db.homes.row(id) is some(home) and id != own_id {
+      address.key(home.address) != address.key(typed)
+    }
+  }
+}
+
+pub spec fn is_named(db: State, home_id: Text) -> Bool {
+  any id: Text { db.line(id) is some(line) and line.names(home_id) }
 }

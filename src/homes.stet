@@ -8,6 +8,7 @@ import ../share/address
 import ../share/pipe { Pipe, Standing }
 import ./access
 import ./access { Viewer }
+import ./allowed
 import ./sorting
 import ./state { Home, State }
 
@@ -80,12 +81,21 @@ export query suggest(user: User, db: State, typed: Text) -> List<Suggestion> {
 }
 
 export mutation add(_: Staff, edit db: State, edit tx: Tx, place: Place) -> Text {
+  claim if allowed.is_new_address(old db, place.address, none) { succeeds }
+  claim if succeeds { db.homes.row(result) is not none }
+
   id = tx.new_id()
   db.homes.insert(id, checked_home(db, id, place))
   id
 }
 
 export mutation change(_: Staff, edit db: State, id: Text, change: Edit<Place>) -> Place {
+  claim if (old db).homes.row(id) is some(saved) and change.over(place_of(saved)) returns place {
+    if allowed.is_new_address(old db, place.address, id) and not allowed.is_named(old db, id) {
+      succeeds
+    }
+  }
+
   saved = db.homes.get(id) else fail calls.not_found("That address has been removed.")
   home = checked_home(db, id, change.over(place_of(saved)))
   if home.address != saved.address and is_reported_on(db, id) {
@@ -100,6 +110,12 @@ export mutation change(_: Staff, edit db: State, id: Text, change: Edit<Place>) 
 }
 
 export mutation remove(_: Staff, edit db: State, id: Text, seen: Seen<Place>) {
+  claim if (old db).homes.row(id) is some(saved) {
+    succeeds == (seen.value == place_of(saved) and not allowed.is_named(old db, id))
+  }
+
+  claim if succeeds { db.homes.row(id) is none }
+
   saved = db.homes.get(id) else return
   seen.check_unchanged(place_of(saved))
   if is_reported_on(db, id) {
@@ -113,7 +129,11 @@ pub fn place_of(home: Home) -> Place {
   Place { address: home.address, neighborhood: home.neighborhood }
 }
 
-fn is_reported_on(db: State, id: Str) -> Bool { db.lines.count_by(it => it.named, id) > 0 }
+fn is_reported_on(db: State, id: Text) -> Bool {
+  claim result == allowed.is_named(db, id)
+
+  db.lines.count_by(it => it.named, id) > 0
+}
 
 // Gives the row to save under `id`. A neighborhood keeps the spelling that other homes have for it.
 pub fn checked_home(db: State, id: Str, place: Place) -> Home {

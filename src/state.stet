@@ -169,6 +169,10 @@ pub State is saved_state.Stored {
     kept_lists = tx.keeps_rule("only an officer keeps the lists", same_lists or is_officer)
     proved require kept_lists
 
+    all_stay = contractors.all_changes(before.contractors, (_, _, now) => now is not none)
+    kept_contractors = tx.keeps_rule("a contractor is never removed", all_stay)
+    proved require kept_contractors
+
     employer = if is_officer { none } else { before.crews.get(tx.user_id) }
     by_own = all_changes(lines, before.lines, change => change.is_by_its_contractor(employer))
     kept_own = tx.keeps_rule("only a contractor's own people write its lines", by_own)

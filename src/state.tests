@@ -32,6 +32,14 @@ test "only an officer keeps the lists" {
     .contains("keeps the lists")
 }
 
+test "a contractor is never removed" {
+  var before = State {}
+  add_to(edit before, "contractors")
+  expect broken_by("olga", before, db => db.contractors.put("cole", Contractor { name: "Coal" }))
+    == ""
+  expect broken_by("olga", before, db => db.contractors.remove("cole")).contains("never removed")
+}
+
 fn add_to(edit db: State, list: Str) {
   match list {
     "homes" => db.homes.put("oak", Home { address: "1 Oak St", neighborhood: "Mill" })
