@@ -6,10 +6,12 @@ import server/backend { Tx, User }
 import server/private_rows
 import server/private_rows { Private }
 import ../share/address
-import ../share/pipe { Work }
+import ../share/pipe { Half, Work }
 import ../share/status { Status }
 import ./line { Line }
+import ./on_record
 import ./roles { Role }
+import ./sorting
 import ./state { Finding, Home, State }
 
 // Someone who has been let in. Only this module can make one, so a query can't skip the check.
@@ -36,8 +38,15 @@ fn let_in(db: State, id: Str, rank: Int) -> Viewer {
 // ## What everyone in the program shares
 
 pub fn homes(db: State, _viewer: Viewer) -> List<(Text, Home)> {
+  claim every (id, home) in result { db.homes.row(id) == home }
+  claim every id: Text {
+    db.homes.row(id) is none or any row in result { row.0 == id }
+  }
+
   db.homes.all_by(it => it.walk).to_list()
 }
+
+pub fn homes_by_id(db: State, _viewer: Viewer) -> List<(Text, Home)> { db.homes.all().to_list() }
 
 pub fn home(db: State, _viewer: Viewer, id: Str) -> Home? { db.homes.get(id) }
 
@@ -51,7 +60,11 @@ pub fn findings_at(db: State, _viewer: Viewer, home_id: Str) -> List<(Text, Find
 }
 
 pub fn accepted_work(db: State, _viewer: Viewer, home_id: Str) -> List<Work> {
-  db.findings.all_with_key(it => it.home, home_id).values().map(finding => finding.work)
+  claim sorting.pipe_shown_by(result) == on_record.pipe(db, home_id)
+
+  accepted = db.findings.all_with_key(it => it.home, home_id).values().map(finding => finding.work)
+  proof on_record.is_shown_by(db, home_id, accepted)
+  accepted
 }
 
 pub fn contractor_name(db: State, _viewer: Viewer, id: Str) -> Text {
@@ -120,14 +133,45 @@ pub fn lines_of(
   contractor_id: Str,
   month: YearMonth? = none,
 ) -> List<OpenLine> {
+  claim if succeeds and month is none {
+    every half: Half {
+      result.count(found => on_record.earns_credit(found.line, half))
+        == on_record.credits(db, contractor_id, half)
+    }
+  }
+
   is_theirs_to_see = viewer.contractor_id is none or viewer.contractor_id == contractor_id
   if not (is_theirs_to_see and db.contractors.has(contractor_id)) { fail calls.not_found() }
   rows = match month {
     some(wanted) => db.lines.all_with_key(it => it.report, (contractor_id, "{wanted}")).to_list()
-    none => db.lines.all_by(it => it.report).under(contractor_id).to_list()
+    none => db.lines_by(contractor_id)
+  }
+
+  prove every half: Half {
+    if month is none {
+      open_all(viewer, rows).count(found => on_record.earns_credit(found.line, half))
+        == on_record.credits(db, contractor_id, half)
+    }
+  } by {
+    no_credit_is_hidden(viewer, rows, half)
   }
 
   open_all(viewer, rows)
+}
+
+proof fn no_credit_is_hidden(viewer: Viewer, rows: [(Text, Private<Line>)], half: Half) {
+  claim if every (_, stored) in rows {
+    viewer.contractor_id is none or viewer.contractor_id == stored.owner
+  } {
+    rows
+        .filter_map(((id, stored)) => open(viewer, id, stored))
+        .count(found => on_record.earns_credit(found.line, half))
+      == rows.count(
+        ((_, stored)) => state.line_of(stored) is some(line) and on_record.earns_credit(line, half)
+      )
+  }
+
+  if rows.size > 0 { no_credit_is_hidden(viewer, rows[..rows.size - 1], half) }
 }
 
 // ## Changing lines

@@ -22,6 +22,10 @@ export query choices(_: Staff, db: State) -> List<Choice> {
 }
 
 export query list(staff: Staff, db: State) -> List<ContractorRow> {
+  claim if succeeds {
+    every row in result { row.counts.has_credits_of(db, row.id) }
+  }
+
   viewer = access.viewer(db, User.of_staff(staff))
   employers = db.crews.all().values()
   db.contractors.all_by(it => it.name).to_list().map(((id, contractor)) => ContractorRow {

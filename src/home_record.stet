@@ -6,6 +6,7 @@ import ./access
 import ./access { OpenLine, Viewer }
 import ./homes
 import ./homes { Place }
+import ./on_record
 import ./shown_line
 import ./shown_line { ShownLine, ShownStep }
 import ./sorting
@@ -28,6 +29,10 @@ pub data Record {
 }
 
 export query get(user: User, db: State, id: Text) -> Record {
+  claim if succeeds {
+    result.pipe == on_record.pipe(db, id) and result.standing == sorting.standing(result.pipe)
+  }
+
   viewer = access.viewer(db, user)
   home = access.home(db, viewer, id) else fail calls.not_found("That address isn't on the list.")
   pipe = sorting.pipe_shown_by(access.accepted_work(db, viewer, id))

@@ -9,6 +9,7 @@ import ../share/pipe { Pipe, Standing }
 import ./access
 import ./access { Viewer }
 import ./allowed
+import ./on_record
 import ./sorting
 import ./state { Home, State }
 
@@ -23,6 +24,11 @@ pub HomeRow is fields.Fields
 
 // Gives every home in walking order, with what its accepted lines show.
 pub fn rows(db: State, viewer: Viewer) -> List<HomeRow> {
+  claim result.map(row => row.id) == access.homes(db, viewer).map(((id, _)) => id)
+  claim every row in result {
+    row.pipe == on_record.pipe(db, row.id) and row.standing == sorting.standing(row.pipe)
+  }
+
   access.homes(db, viewer).map(((id, home)) => {
     pipe = sorting.pipe_shown_by(access.accepted_work(db, viewer, id))
     HomeRow {
@@ -131,6 +137,12 @@ pub fn place_of(home: Home) -> Place {
 
 fn is_reported_on(db: State, id: Text) -> Bool {
   claim result == allowed.is_named(db, id)
+
+  prove every line_id: Text {
+    if db.lines.rows_with(it => it.named, id).has(line_id) {
+      db.line(line_id) is some(line) and line.names(id)
+    }
+  }
 
   db.lines.count_by(it => it.named, id) > 0
 }

@@ -5,6 +5,7 @@ import time { YearMonth }
 import server/backend { Now, User }
 import ../share/pipe { Pipe, Work }
 import ./access
+import ./on_record
 import ./sorting
 import ./state { State }
 import ./tally
@@ -29,15 +30,24 @@ pub data Overview {
 }
 
 export query get(user: User, db: State, now: Now) -> Overview {
-  viewer = access.viewer(db, user)
-  var work_by_home = List<List<Work>>(), by_neighborhood = Map<Text, List<Pipe>>()
-  for (id, home) in access.homes(db, viewer) {
-    accepted = access.accepted_work(db, viewer, id)
-    by_neighborhood.get_or_insert(home.neighborhood, []).push(sorting.pipe_shown_by(accepted))
-    work_by_home.push(accepted)
+  claim if succeeds { result.tally == tally.of(on_record.all_pipes(db)) }
+  claim if succeeds {
+    result.halves_left.best == result.tally.street_left.best + result.tally.private_left.best
+      and result.halves_left.worst
+        == result.tally.street_left.worst + result.tally.private_left.worst
   }
 
-  total = tally.of(work_by_home.map(accepted => sorting.pipe_shown_by(accepted)))
+  viewer = access.viewer(db, user)
+  listed = access.homes_by_id(db, viewer)
+  work_by_home = listed.map(((id, _)) => access.accepted_work(db, viewer, id))
+  pipes = work_by_home.map(accepted => sorting.pipe_shown_by(accepted))
+  var by_neighborhood = Map<Text, List<Pipe>>()
+  for i, (_, home) in listed {
+    by_neighborhood.get_or_insert(home.neighborhood, []).push(pipes[i])
+  }
+
+  prove pipes == on_record.all_pipes(db)
+  total = tally.of(pipes)
   halves_left = Remaining {
     best: total.street_left.best + total.private_left.best,
     worst: total.street_left.worst + total.private_left.worst,
@@ -48,7 +58,10 @@ export query get(user: User, db: State, now: Now) -> Overview {
     pace: pace(work_by_home, halves_left, this_month),
     trend: earlier_months(work_by_home, this_month)
       + [MonthEnd { month: this_month, homes_left: total.homes_left }],
-    neighborhoods: by_neighborhood.map((name, pipes) => Area { name, tally: tally.of(pipes) }),
+    neighborhoods: by_neighborhood.map((name, its_pipes) => Area {
+      name,
+      tally: tally.of(its_pipes),
+    }),
     tally: total,
     halves_left,
   }

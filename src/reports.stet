@@ -6,6 +6,7 @@ import ../share/pipe { Half }
 import ../share/status { Status }
 import ./access
 import ./access { OpenLine }
+import ./on_record
 import ./shown_line
 import ./shown_line { ShownLine }
 import ./state { State }
@@ -31,11 +32,18 @@ pub fn count(lines: [OpenLine]) -> Counts {
   }
 }
 
+pub spec fn Counts.has_credits_of(self, db: State, contractor_id: Text) -> Bool {
+  @street_credits == on_record.credits(db, contractor_id, :street)
+    and @private_credits == on_record.credits(db, contractor_id, :private)
+}
+
 fn with_status(lines: [OpenLine], status: Status) -> Int {
   lines.count(found => found.line.status == status)
 }
 
 fn credits(lines: [OpenLine], half: Half) -> Int {
+  claim result == lines.count(found => on_record.earns_credit(found.line, half))
+
   lines.count(found => {
     work = found.line.entry.work
     found.line.status is :accepted and work.is_replaced and work.half == half
@@ -54,6 +62,8 @@ pub data Reports {
 }
 
 export query all(user: User, db: State, contractor_id: Text) -> Reports {
+  claim if succeeds { result.totals.has_credits_of(db, contractor_id) }
+
   viewer = access.viewer(db, user)
   lines = access.lines_of(db, viewer, contractor_id)
   var by_month = Map<YearMonth, List<OpenLine>>()

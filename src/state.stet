@@ -49,7 +49,8 @@ pub HomeIndexes is store.Indexes<Text, Home> {
 
 pub data LineIndexes {
   home: store.Index<Text>,
-  named: store.Index<Text>,           // by every home that it has or that's in its history
+  named: store.Index<Text>,  // by every home that it has or that's in its history
+  contractor: store.Index<Text>,
   report: store.Index<(Text, Text)>,  // by contractor and month, as in 2027-02
   status: store.Index<(Text, Text)>,  // by status and contractor
 }
@@ -64,6 +65,10 @@ pub LineIndexes is store.Indexes<Text, Private<Line>> {
       @home.has(id) == ((old @home).has(id) or stored.read_for_index(@home).entry.home_id == id)
     }
 
+    claim every id: Text {
+      @contractor.has(id) == ((old @contractor).has(id) or stored.owner == id)
+    }
+
     line = stored.read_for_index(@home)
     @home.add(line.entry.home_id)
     @named.add(line.entry.home_id)
@@ -71,6 +76,7 @@ pub LineIndexes is store.Indexes<Text, Private<Line>> {
       if step.entry.home_id != line.entry.home_id { @named.add(step.entry.home_id) }
     }
 
+    @contractor.add(stored.owner)
     @report.add((stored.owner, "{line.entry.work.day.year_month()}"))
     @status.add((line.status.name, stored.owner))
   }
@@ -128,6 +134,20 @@ pub fn State.remove_line(edit self, id: Str) {
 
 pub fn State.lines_at(self, home_id: Str) -> List<(Text, Private<Line>)> {
   @lines.all_with_key(it => it.home, home_id).to_list()
+}
+
+pub fn State.lines_by(self, contractor_id: Text) -> List<(Text, Private<Line>)> {
+  claim identical(result, @lines.entries().filter(((_, stored)) => stored.owner == contractor_id))
+
+  rows = @lines.all_with_key(it => it.contractor, contractor_id).to_list()
+  spec theirs = @lines.entries().filter(((_, stored)) => stored.owner == contractor_id)
+  prove rows.strictly_sorted((a, b) => a.0 < b.0)
+  prove @lines.entries().strictly_sorted((a, b) => a.0 < b.0)
+  prove theirs.strictly_sorted((a, b) => a.0 < b.0)
+  prove every row in rows { theirs.has(row) }
+  prove every row in theirs { rows.has(row) }
+  proof same_members_sorted(rows, theirs, (a, b) => a.0 < b.0)
+  rows
 }
 
 pub fn State.findings_at(self, home_id: Str) -> List<(Text, Finding)> {
@@ -310,7 +330,9 @@ pub spec fn State.follows_warning_rule(self, before: State, id: Text, tx: saved_
   was_warned(before, id, @lines.row(id), @sightings.by(tx.user_id, id))
 }
 
-pub spec fn State.line(self, id: Text) -> Line? { opened(@lines.row(id))?.1 }
+pub spec fn line_of(stored: Private<Line>?) -> Line? { opened(stored)?.1 }
+
+pub spec fn State.line(self, id: Text) -> Line? { line_of(@lines.row(id)) }
 
 pub spec fn State.has_same_line(self, before: State, id: Text) -> Bool {
   identical(@lines.row(id), before.lines.row(id))
