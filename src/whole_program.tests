@@ -1,108 +1,291 @@
-// Plays generated runs of reporting and deciding against the real server, and compares what it says
-// with a plain model. This covers the code between the saved lines and the proved sums.
-import calls { Seen }
+// Plays generated runs against the real server and against the model in plain_model.tests. Each
+// request has to be accepted or refused as the model says, and then every figure has to agree.
+import calls { Edit, ExportCall, Seen }
 import extra/data_table { Query }
-import server/scenarios
-import ../share/pipe { Half, Material, Standing, Work }
-import ./homes { add_home }
-import ./lines { Version, handed_in }
+import server/scenarios { TestClient, kill, start }
+import ../share/pipe { Half, Standing, Work }
+import ../share/status { Status }
+import ./account { signed_in }
+import ./concerns { Concern }
+import ./contractors { Crew, hired }
+import ./homes { Place, add_home }
+import ./imports
+import ./inventory
+import ./lines { Fields, Version, form_for, line_in_report }
 import ./main { play }
 import ./overview
+import ./plain_model { Firm, House, Job, Model, ModelLine }
 import ./reports
-import ./review { Town, accept_anyway, small_town }
+import ./review
 import ./sorting { saw }
 
-type Verdict = leave | accept | send_back | accept_and_send_back
-type Day = Int where 1 <= it <= 3
+with scenarios
 
-data Job {
-  is_acme: Bool,
-  is_elm: Bool,
-  half: Half,
-  material: Material,
-  is_replaced: Bool,
-  day: Day,
-  verdict: Verdict,
+type Pick = Int where 0 <= it <= 5  // counts back from the newest line
+type Sheet = List<Job> where it.size <= 3
+type Fate = draft | waiting | accepted | accepted_and_returned
+
+table Move  | leads_to: Status? {
+  hand_in   | :waiting
+  withdraw  | :withdrawn
+  delete    | none
+  accept    | :accepted
+  send_back | :returned
 }
 
-type Jobs = List<Job> where it.size <= 16
+type Step =
+  | report(Firm, Job, Fate)
+  | finish(Firm, Job)  // the same as an accepted report, so that most runs have some
+  | import_sheet(Firm, Sheet)
+  | correct(Pick, Job)
+  | move(Pick, Move)
+  | hand_in_all(Firm)
+  | accept_all(Firm)
+  | remove_or_add(House)
+  | restart
 
-fn are_same_half(a: Job, b: Job) -> Bool { a.is_elm == b.is_elm and a.half == b.half }
+type Steps = List<Step> where it.size <= 30
 
-// Follows one half through time, and gives "lead", "clear" or "unknown".
-fn model_half(counted: [Job], is_elm: Bool, half: Half) -> Str {
-  var known: Str = "unknown"
-  for job in counted.sorted_by(it => (it.day, it.is_replaced)) {
-    if job.is_elm != is_elm or job.half != half { continue }
-    if job.is_replaced {
-      known = "clear"
-    } else if job.material is :lead | :galvanized {
-      known = "lead"
-    } else if job.material is not :unknown and known == "unknown" {
-      known = "clear"
+// `home_ids` keeps a removed home's id, so that requests go on naming it.
+data Run { admin: TestClient, crews: List<Crew>, home_ids: List<Text>, model: Model }
+
+fn new_run() -> Run {
+  admin = signed_in("admin")
+  Run {
+    crews: Firm.all.map(firm => hired(firm.label, firm.name)),
+    home_ids: House.all.map(house => add_home(admin, house.address, house.neighborhood)),
+    model: Model {},
+    admin,
+  }
+}
+
+// ## Requests
+
+fn Run.crew(self, firm: Firm) -> Crew { @crews[Int(firm)] }
+
+fn Run.form(self, job: Job) -> Fields {
+  work = Work { ..saw(job.half, job.material, job.day.date), is_replaced: job.is_replaced }
+  form_for(@home_ids[Int(job.house)], work)
+}
+
+// This comes from the model, so the server refuses it if its own line differs in any way.
+fn Run.version(self, line: ModelLine) -> Version {
+  Version { id: line.id, status: line.status, steps: line.history.size, fields: @form(line.job) }
+}
+
+fn send<T: Owned>(client: TestClient, call: ExportCall<T>, is_allowed: Bool) -> T? {
+  if is_allowed { return client.send(call) }
+  expect client.post_call(call).status() is 400 | 403 | 404
+  none
+}
+
+fn Run.take_step(edit self, step: Step) {
+  match step {
+    :report(firm, job, fate) => @report(firm, job, fate)
+    :finish(firm, job) => @report(firm, job, :accepted)
+    :import_sheet(firm, jobs) => @import_sheet(firm, jobs)
+    :correct(pick, job) => if @picked(pick) is some(i) { @correct(i, job) }
+    :move(pick, move) => if @picked(pick) is some(i) { @move([i], move) }
+    :hand_in_all(firm) => @move(@model.places_of(firm, :draft), :hand_in)
+    :accept_all(firm) => @move(@model.places_of(firm, :waiting), :accept)
+    :remove_or_add(house) => @remove_or_add(house)
+    :restart => {
+      kill()
+      start([])
     }
   }
-
-  known
 }
 
-fn model_standing(halves: [Str]) -> Standing {
-  match halves.count(it => it == "clear") {
-    2 => :finished
-    1 => :half_done
-    else => if halves.has("lead") { :lead } else { :unknown }
+fn Run.picked(self, pick: Pick) -> Int? {
+  size = @model.lines.size
+  if size == 0 { none } else { size - 1 - pick % size }
+}
+
+fn Run.report(edit self, firm: Firm, job: Job, fate: Fate) {
+  writing = Server.lines.write(@form(job))
+  id = send(@crew(firm).client, writing, @model.may_say(firm, job)) else return
+  @model.lines.push(ModelLine { id, firm, job })
+  for move in [Move.hand_in, :accept, :send_back][..Int(fate)] {
+    @move([@model.lines.size - 1], move)
   }
 }
 
-// Does each job, and gives those that end up accepted.
-fn run_jobs(town: Town, oak: Str, jobs: [Job]) -> List<Job> {
-  var done = List<Job>(), counted = List<Job>()
+fn Run.import_sheet(edit self, firm: Firm, jobs: [Job]) {
+  rows = jobs.map(
+    it => "{it.house.other_spelling},{it.half.name},{it.material.name},{it.is_replaced},{it.day.date}"
+  )
+  crew = @crew(firm)
+  importing = Server.imports.drafts("Address,Half,Material,Replaced,Day\n{rows.join("\n")}")
+  outcome = send(crew.client, importing, not jobs.is_empty()) else return
+  unlisted = jobs.count(job => @model.removed.has(job.house))
+  var added = 0
   for job in jobs {
-    if done.any(other => Job { ..other, verdict: job.verdict } == job) { continue }
-    done.push(job)
-    crew = if job.is_acme { town.acme } else { town.brook }
-    work = Work {
-      ..saw(job.half, job.material, "2027-02-0{job.day}"),
-      is_replaced: job.is_replaced,
+    if unlisted > 0 or not @model.may_say(firm, job) { continue }
+    fields = @form(job)
+    shown = crew.client.send(Server.reports.month(crew.id, fields.day.year_month())).lines
+    draft = shown.first_where(it => it.version.status is :draft and it.version.fields == fields)
+      else panic("it wasn't imported")
+    @model.lines.push(ModelLine { id: draft.version.id, firm, job })
+    added += 1
+  }
+
+  skipped = if unlisted > 0 { 0 } else { jobs.size - added }
+  expect (outcome.added, outcome.skipped, outcome.problems.size) == (added, skipped, unlisted)
+}
+
+fn Run.correct(edit self, i: Int, job: Job) {
+  line = copy @model.lines[i]
+  is_allowed = line.status is :draft | :waiting | :returned
+    and (job == line.job or @model.may_say(line.firm, job))
+  correcting = Server.lines.correct(Seen.of(@version(line)), Edit.of(@form(line.job), @form(job)))
+  if send(@crew(line.firm).client, correcting, is_allowed) is none { return }
+  @model.lines[i].job = job
+  if line.status is :returned or (line.status is :waiting and job != line.job) {
+    @model.lines[i].move_to(:waiting)
+  }
+}
+
+// `places` are one firm's lines. Only handing in and accepting take more than one.
+fn Run.move(edit self, places: [Int], move: Move) {
+  lines = places.map(i => @model.lines[i])
+  first = lines.first() else return
+  (crew, seen) = (@crew(first.firm), lines.map(line => @version(line)))
+  is_allowed = match move {
+    :hand_in | :delete => first.status is :draft
+    :withdraw => first.status is :waiting | :returned
+    :accept => first.status is :waiting and @model.may_credit(lines)
+    :send_back => first.status is :waiting | :accepted
+  }
+
+  call = match move {
+    :hand_in => Server.lines.hand_in(Seen.of(seen))
+    :delete => Server.lines.delete(Seen.of(seen[0]))
+    :withdraw => Server.lines.withdraw(Seen.of(seen[0]))
+    :send_back => Server.review.send_back(Seen.of(seen[0]), "No.")
+    :accept => Server.review.accept(Seen.of(seen), @warnings(crew, seen))
+  }
+
+  client = if move is :accept | :send_back { @admin } else { crew.client }
+  if send(client, call, is_allowed) is none { return }
+  for i in places {
+    if move.leads_to is some(next) {
+      @model.lines[i].move_to(next)
+    } else {
+      _ = @model.lines.remove(i)
     }
+  }
+}
 
-    var line = handed_in(crew, if job.is_elm { town.elm[..] } else { oak }, work)
-    if job.verdict is :accept | :accept_and_send_back {
-      if job.is_replaced and counted.any(other => other.is_replaced and are_same_half(other, job)) {
-        expect accept_anyway(town.admin, crew, line) fails e and e.message.contains("credited")
-        continue
-      }
+fn Run.warnings(self, crew: Crew, seen: [Version]) -> List<Concern> {
+  seen
+    .filter(it => it.status is :waiting)
+    .flat_map(it => line_in_report(@admin, crew, it.id, it.fields.day.year_month()).concerns)
+}
 
-      line = accept_anyway(town.admin, crew, line)
-    }
+fn Run.remove_or_add(edit self, house: House) {
+  if @model.removed.has(house) {
+    @home_ids[Int(house)] = add_home(@admin, house.address, house.neighborhood)
+    @model.removed.retain(it => it != house)
+    return
+  }
 
-    if job.verdict is :accept { counted.push(job) }
-    if job.verdict is :send_back | :accept_and_send_back {
-      town.admin.send(Server.review.send_back(Seen.of(line), "No."))
+  place = Place { address: house.address, neighborhood: house.neighborhood }
+  removing = Server.homes.remove(@home_ids[Int(house)], Seen.of(place))
+  if send(@admin, removing, not @model.names(house)) is not none { @model.removed.push(house) }
+}
+
+// ## Figures
+
+fn Run.compare(self) {
+  houses = @model.houses()
+  for reader in [copy @admin, copy @crews[1].client] {
+    rows = reader.send(Server.homes.list(Query {})).rows
+    expect rows.map(row => row.standing) == houses.map(house => @model.standing(house))
+    expect reader.send(Server.inventory.as_csv()).lines()[1..].join("\n")
+      == houses.map(house => @model.sheet_row(house)).join("\n")
+
+    shown = reader.send(Server.overview.get())
+    expect shown.tally == @model.tally(houses)
+    expect shown.halves_left == @model.halves_left(houses, Half.all)
+    expect shown.pace == @model.pace()
+    expect shown.trend.map(it => ("{it.month}", it.homes_left)) == @model.trend()
+    expect shown.neighborhoods.sum(area => area.tally.homes) == houses.size
+    for area in shown.neighborhoods {
+      expect area.tally == @model.tally(houses.filter(house => house.neighborhood == area.name))
     }
   }
 
-  counted
+  listed = @admin.send(Server.contractors.list())
+  for firm in Firm.all {
+    (crew, lines) = (@crew(firm), @model.lines.filter(line => line.firm == firm))
+    reports = crew.client.send(Server.reports.all(crew.id))
+    expect reports.totals == plain_model.counts(lines)
+    expect listed[Int(firm)].counts
+      == plain_model.counts(lines.filter(it => it.status is not :draft))
+    expect reports.months.size == Set.of(lines.map(line => line.job.day.month())).size
+    for row in reports.months {
+      in_month = lines.filter(line => line.job.day.month() == "{row.month}")
+      report = crew.client.send(Server.reports.month(crew.id, row.month))
+      expect row.counts == plain_model.counts(in_month) and report.counts == row.counts
+      expect report.lines.map(it => it.version).sorted_by(it => it.id)
+        == in_month.map(line => @version(line)).sorted_by(it => it.id)
+    }
+  }
 }
 
-test "the standings, the cases and the credits match a plain model" (jobs: Jobs) with scenarios {
+test "the server agrees with a plain model" (steps: Steps) {
   set_time_limit(5m)
   play(() => {
-    town = small_town()
-    counted = run_jobs(town, add_home(town.admin, "2 Oak St"), jobs)
-    (elm, oak) = (
-      Half.all.map(half => model_half(counted, true, half)),
-      Half.all.map(half => model_half(counted, false, half)),
-    )
+    var run = new_run()
+    for step in steps { run.take_step(step) }
+    run.compare()
+  })
+}
 
-    rows = town.brook.client.send(Server.homes.list(Query {})).rows
-    expect rows.map(row => row.standing) == [model_standing(elm), model_standing(oak)]
-    totals = town.admin.send(Server.overview.get())
-    expect totals.tally.finished == rows.count(row => row.standing is :finished)
-    expect totals.halves_left.best == (elm + oak).count(it => it == "lead")
-    expect totals.halves_left.worst == (elm + oak).count(it => it != "clear")
-    credits = town.admin.send(Server.reports.all(town.acme.id)).totals
-    expect credits.street_credits + credits.private_credits
-      == counted.count(job => job.is_acme and job.is_replaced)
+// Generated runs are mostly short, so this one takes every kind of step, and compares after each.
+test "they agree all through a year's work" {
+  set_time_limit(2m)
+  lead = Job { house: :elm, half: :street, material: :lead, is_replaced: false, day: :long_ago }
+  dug = Job { ..lead, is_replaced: true, day: :december }
+  steps: List<Step> = [
+    :finish(:acme, lead),
+    :report(:acme, dug, :waiting),
+    :report(:brook, Job { ..dug, day: :january }, :accepted),
+    :accept_all(:acme),  // refused, since Brook has the credit
+    :move(0, :send_back),
+    :accept_all(:acme),
+    :correct(0, Job { ..dug, house: :oak, day: :february }),
+    :correct(0, Job { ..dug, half: :private, day: :february }),
+    :remove_or_add(:oak),  // refused, since that line's history names it
+    :remove_or_add(:fir),
+    :import_sheet(:brook, [Job { ..lead, house: :fir }, lead]),
+    :remove_or_add(:fir),
+    :import_sheet(:brook, [
+      Job { ..dug, house: :fir, day: :november },
+      Job { ..dug, house: :ash, day: :today },
+      Job { ..dug, house: :ash, day: :today },
+    ]),
+    :hand_in_all(:brook),
+    :restart,
+    :accept_all(:brook),
+    :finish(:acme, Job { ..lead, house: :ash, half: :private, material: :copper, day: :february }),
+    :report(:acme, Job { ..lead, day: :today }, :accepted_and_returned),
+    :correct(0, Job { ..lead, day: :today }),
+    :move(0, :accept),
+    :report(:acme, Job { ..lead, house: :oak }, :waiting),
+    :move(0, :withdraw),
+    :report(:acme, Job { ..lead, house: :oak }, :draft),
+    :move(0, :delete),
+  ]
+
+  play(() => {
+    var run = new_run()
+    for step in steps {
+      run.take_step(step)
+      run.compare()
+    }
+
+    expect run.model.houses().map(house => run.model.standing(house))
+      == [Standing.finished, :half_done, :half_done, :unknown]
   })
 }

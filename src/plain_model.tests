@@ -1,0 +1,175 @@
+// The program as NOTES.md describes it, on plain lists. It shares only its types with the server.
+import ../share/pipe { Condition, Half, Material, Standing }
+import ../share/status { Status }
+import ./overview { Pace }
+import ./reports { Counts }
+import ./tally { Remaining, Tally }
+
+pub table Firm | label: Str { acme | "Acme"; brook | "Brook" }
+
+// These are in walking order.
+pub table House | address: Str | other_spelling: Str | neighborhood: Str {
+  ash | "3 Ash St" | "3 ash street" | "Hill"
+  elm | "1 Elm St NW" | "1 Elm Street North West" | "Mill"
+  fir | "4 Fir Ave" | "4 Fir Av." | "Hill"
+  oak | "2 Oak St" | "2 OAK ST" | "Mill"
+}
+
+// A scene's today is 2027-03-01, so the pace is December's to February's, and the trend can go back
+// to April.
+pub table Day | date: Str {
+  february | "2027-02-28"
+  today | "2027-03-01"
+  january | "2027-01-31"
+  december | "2026-12-01"
+  november | "2026-11-30"
+  long_ago | "2026-02-14"
+}
+
+pub fn Day.month(self) -> Text { @date.first_bytes(7) }
+
+pub data Job { house: House, half: Half, material: Material, is_replaced: Bool, day: Day }
+
+// `history` has the house that it named at each step.
+pub data ModelLine { id: Text, firm: Firm, job: Job, status: Status = :draft, history: List<House> = [] }
+
+pub fn ModelLine.move_to(edit self, status: Status) {
+  @status = status
+  @history.push(@job.house)
+}
+
+pub data Model { lines: List<ModelLine> = [], removed: List<House> = [] }
+
+pub fn Model.houses(self) -> List<House> { House.all.filter(house => not @removed.has(house)) }
+
+pub fn Model.places_of(self, firm: Firm, status: Status) -> List<Int> {
+  var places = List<Int>()
+  for i, line in @lines {
+    if line.firm == firm and line.status == status { places.push(i) }
+  }
+
+  places
+}
+
+// ## What's allowed
+
+pub fn Model.may_say(self, firm: Firm, job: Job) -> Bool {
+  not @removed.has(job.house)
+    and not @lines.any(it => it.firm == firm and it.job == job and it.status is not :withdrawn)
+}
+
+pub fn Model.may_credit(self, more: [ModelLine]) -> Bool {
+  dug = (@accepted() + more).filter(line => line.job.is_replaced)
+  Set.of(dug.map(line => (line.job.house.name, line.job.half.name))).size == dug.size
+}
+
+pub fn Model.names(self, house: House) -> Bool {
+  @lines.any(line => line.job.house == house or line.history.has(house))
+}
+
+// ## What's shown
+
+fn Model.accepted(self) -> List<ModelLine> { @lines.filter(line => line.status is :accepted) }
+
+// Follows one half through time.
+fn Model.condition(self, house: House, half: Half) -> Condition {
+  var known = Condition.unknown
+  for job in @accepted().map(line => line.job).sorted_by(it => (it.day.date, it.is_replaced)) {
+    if job.house != house or job.half != half { continue }
+    if job.is_replaced {
+      known = :replaced
+    } else if job.material is :lead | :galvanized {
+      known = :lead
+    } else if job.material is not :unknown and known is :unknown {
+      known = :lead_free
+    }
+  }
+
+  known
+}
+
+fn Model.has_lead(self, house: House) -> Bool { Half.all.any(half => @condition(house, half) is :lead) }
+
+pub fn Model.standing(self, house: House) -> Standing {
+  match Half.all.count(half => @condition(house, half) is :replaced | :lead_free) {
+    2 => :finished
+    1 => :half_done
+    else => if @has_lead(house) { :lead } else { :unknown }
+  }
+}
+
+pub fn Model.halves_left(self, houses: [House], halves: [Half]) -> Remaining {
+  found = houses.flat_map(house => halves.map(half => @condition(house, half)))
+  Remaining { best: found.count(it => it is :lead), worst: found.count(it => it is :lead | :unknown) }
+}
+
+pub fn Model.tally(self, houses: [House]) -> Tally {
+  standings = houses.map(house => @standing(house))
+  Tally {
+    homes: houses.size,
+    finished: standings.count(it => it is :finished),
+    half_done: standings.count(it => it is :half_done),
+    lead: standings.count(it => it is :lead),
+    unknown: standings.count(it => it is :unknown),
+    half_done_with_lead: houses.count(house => @standing(house) is :half_done and @has_lead(house)),
+    homes_left: Remaining {
+      best: houses.count(house => @has_lead(house)),
+      worst: standings.count(it => it is not :finished),
+    },
+    street_left: @halves_left(houses, [:street]),
+    private_left: @halves_left(houses, [:private]),
+  }
+}
+
+const months: [Str] = [
+  "2026-04", "2026-05", "2026-06", "2026-07", "2026-08", "2026-09", "2026-10", "2026-11", "2026-12",
+  "2027-01", "2027-02", "2027-03",
+]
+
+// It begins with the last month before any work, and always has last month.
+pub fn Model.trend(self) -> List<(Text, Remaining)> {
+  var trend = List<(Text, Remaining)>()
+  for month in months {
+    then = Model { ..self, lines: @accepted().filter(line => line.job.day.month() <= month) }
+    if then.lines.is_empty() and month != "2027-03" { trend.clear() }
+    trend.push((month, then.tally(@houses()).homes_left))
+  }
+
+  trend
+}
+
+pub fn Model.pace(self) -> Pace? {
+  replaced = @accepted().count(it => it.job.is_replaced and it.job.day is :december | :january | :february)
+  left = @halves_left(@houses(), Half.all)
+  if replaced == 0 or left.worst == 0 { return none }
+  months_left = Remaining { best: months_for(left.best, replaced), worst: months_for(left.worst, replaced) }
+  Pace { replaced, months_left }
+}
+
+fn months_for(halves: Int, in_three_months: Int) -> Int {
+  var needed = 0
+  while needed * in_three_months < halves * 3 { needed += 1 }
+  needed
+}
+
+pub fn Model.sheet_row(self, house: House) -> Text {
+  var row = "{house.address},{house.neighborhood},{@standing(house).label}"
+  for half in Half.all {
+    dug = @accepted().first_where(it => it.job.is_replaced and (it.job.house, it.job.half) == (house, half))
+    row.add(",{@condition(house, half).label},{dug?.firm.label else ""},{dug?.job.day.date else ""}")
+  }
+
+  row
+}
+
+pub fn counts(lines: [ModelLine]) -> Counts {
+  dug = lines.filter(line => line.status is :accepted and line.job.is_replaced)
+  Counts {
+    drafts: lines.count(line => line.status is :draft),
+    waiting: lines.count(line => line.status is :waiting),
+    returned: lines.count(line => line.status is :returned),
+    accepted: lines.count(line => line.status is :accepted),
+    street_credits: dug.count(line => line.job.half is :street),
+    private_credits: dug.count(line => line.job.half is :private),
+  }
+}
