@@ -12,6 +12,10 @@ pub data Entry { home_id: Text, work: Work, note: Note }
 pub data Step { status: Status, entry: Entry, by: Text, at: Moment, reason: Note }
   where status is not :returned or not reason.is_blank()
 
+pub proof fn a_return_has_a_reason(step: Step) {
+  claim if step.status is :returned { not step.reason.is_blank() }
+}
+
 // `writers` are the people who have had a hand in it for the contractor. `history` begins when it's
 // first handed in.
 pub data Line { entry: Entry, status: Status, writers: List<Text>, history: List<Step> }

@@ -1,6 +1,7 @@
 // These tests break each rule in `State.rules` on purpose. The mutations never do, so nothing else
 // would notice if a rule were weakened or removed.
 import calls { Seen }
+import time
 import ../share/status { Status }
 import ./access { OpenLine }
 import ./concerns { Concern, Report }
@@ -143,6 +144,56 @@ test "only an officer who had no hand in a line decides on it" {
   expect broken_by("olga", before, db => move(edit db, "ann", status)).contains("no hand")
 }
 
+// Moves Ann's line on properly and then tampers with it, to give the rule that stops just that.
+fn broken_by_tampering(from: Status, to: Status, tamper: fn(edit Line)) -> Text {
+  user = if line.is_decision(to) { "olga" } else { "ann" }
+  var before = with_anns_line(from)
+  before.put_line("ann", "acme", Line { ..line_in(before, "ann").1, writers: ["ann", "al"] })
+  expect broken_by(user, before, db => move(edit db, "ann", to, by: user)) == ""
+  broken_by(user, before, db => {
+    move(edit db, "ann", to, by: user)
+    var moved = line_in(db, "ann").1
+    tamper(edit moved)
+    db.put_line("ann", "acme", moved)
+  })
+}
+
+test "nobody hides who had a hand in a line" {
+  expect broken_by("ann", with_anns_line(:draft), db => db.put_line("new", "acme", draft_by("al")))
+    .contains("no hand")
+  for left_out in ["ann", "al"] {
+    leave_out =
+      broken_by_tampering(:draft, :waiting, it => it.writers.retain(writer => writer != left_out))
+    expect leave_out.contains("no hand")
+  }
+
+  expect broken_by_tampering(:waiting, :accepted, it => it.writers.clear()).contains("own people")
+}
+
+test "an officer doesn't give a line to another contractor, or write one for an old employer" {
+  giving = broken_by("olga", with_anns_line(:waiting), db => {
+    move(edit db, "ann", :accepted)
+    db.put_line("ann", "brook", line_in(db, "ann").1)
+  })
+
+  expect giving.contains("own people")
+
+  var before = with_anns_line(:draft)
+  before.crews.put("olga", "acme")
+  expect broken_by("olga", before, db => db.put_line("new", "acme", draft_by("olga")))
+    .contains("own people")
+}
+
+test "a line takes just the steps that NOTES.md gives it" {
+  (from, to) = (each(Status.all), each(Status.all))
+  is_allowed = "{from.name} {to.name}" is "draft draft" | "draft waiting" | "waiting waiting"
+    | "waiting accepted" | "waiting returned" | "waiting withdrawn" | "returned waiting"
+    | "returned withdrawn" | "accepted returned"
+  user = if line.is_decision(to) { "olga" } else { "ann" }
+  broken = broken_by(user, with_anns_line(from), db => move(edit db, "ann", to, by: user))
+  expect if is_allowed { broken == "" } else { broken.contains("one step at a time") }
+}
+
 test "a line that has been handed in isn't deleted, and an accepted one isn't changed" {
   deleting = broken_by(
     "ann",
@@ -165,6 +216,26 @@ test "a line's history is true and is never rewritten" {
   })
 
   expect erasing.contains("history")
+}
+
+test "each part of a new step is true, and a draft has no steps" {
+  for broken in [
+    broken_by_tampering(:draft, :waiting, it => { it.history[0].at = now + 1s }),
+    broken_by_tampering(:draft, :waiting, it => { it.history[0].at = now - 1s }),
+    broken_by_tampering(:draft, :waiting, it => { it.history[0].status = :accepted }),
+    broken_by_tampering(:draft, :waiting, it => { it.history[0].entry.note = "Never said" }),
+    broken_by_tampering(:draft, :waiting, it => it.history.clear()),
+    broken_by_tampering(:returned, :waiting, it => { it.history[0].reason = "Reworded" }),
+    broken_by_tampering(:draft, :draft, it => it.history.push(Step {
+      status: :accepted,
+      entry: it.entry,
+      by: "olga",
+      at: now,
+      reason: "",
+    })),
+  ] {
+    expect broken.contains("history")
+  }
 }
 
 test "nobody moves on a line that has changed since they saw it" {
@@ -253,6 +324,17 @@ test "no line is dated in the future" {
     .contains("future")
 }
 
+test "a day has come once it has begun anywhere, which is 14 hours before UTC" {
+  (midnight, early) =
+    (time.parse("2027-02-10T00:00:00Z") else panic("not a time"), each(true, false))
+  before = with_anns_line(:draft)
+  var after = copy before
+  after.put_line("new", "acme", draft_by("ann", saw(:street, :lead, "2027-02-10")))
+  var tx = saved_state.fake_tx("ann", midnight - 14h - if early { 1ms } else { 0ms })
+  saved_state.run_rules(before, after, edit tx)
+  expect (tx.broken_rule is not none) == early
+}
+
 test "an address that a line names stays as it is" {
   before = with_anns_line(:draft)
   (moved, other) = (
@@ -297,6 +379,18 @@ test "the findings are just the accepted lines" {
   expect broken_by("olga", before, db => db.findings.put(each("ann", "bo", "new"), made_up))
     .contains("findings")
   expect broken_by("olga", before, db => db.findings.remove("ann")).contains("findings")
+
+  // The line changes, and the findings are left alone.
+  (from, to) = each((Status.waiting, Status.accepted), (Status.accepted, Status.returned))
+  earlier = with_anns_line(from)
+  out_of_step = broken_by("olga", earlier, db => {
+    var moved = copy db
+    move(edit moved, "ann", to)
+    note_sighting(edit db, "olga", version_in(db, "ann"), [warning_of(replaced(:street))])
+    db.lines.put("ann", Private("acme", line_in(moved, "ann").1))
+  })
+
+  expect out_of_step.contains("findings")
 }
 
 test "a half's replacement is credited once" {
