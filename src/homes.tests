@@ -1,8 +1,9 @@
+import tasks
 import test_tabs { css }
 import server/scenarios { TestClient }
 import ./account { signed_in }
 import ./home_record
-import ./lines { Fields, correct_as, drafted, handed_in }
+import ./lines { Fields, correct_as, drafted, form_for, handed_in }
 import ./main { play }
 import ./review { Town, accepted, small_town }
 import ./sorting { replaced, saw }
@@ -112,6 +113,22 @@ test "nor can an address that only a line's history names, but one that a draft 
     expect admin.send(Server.home_record.get(first)).lines.is_empty()
 
     admin.send(Server.homes.remove(second, Seen.of(Place { ..was, address: "24 Elm St" })))
+  })
+}
+
+test "an address isn't removed just as a line is written for it" with scenarios {
+  play(() => {
+    Town { admin, acme, elm, .. } = small_town()
+    simulate(only: [], () => {
+      (removing, writing) = tasks.all(
+        () => admin.post_call(Server.homes.remove(elm, Seen.of(Place {
+          address: "1 Elm St",
+          neighborhood: "Mill",
+        }))),
+        () => acme.client.post_call(Server.lines.write(form_for(elm, replaced(:street)))),
+      )
+      expect (removing.status(), writing.status()) is (200, 400) | (400, 200)
+    })
   })
 }
 

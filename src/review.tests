@@ -84,6 +84,29 @@ test "of two officers who accept rival claims at once, just one succeeds" {
   })
 }
 
+test "of a correction and an acceptance at the same time, just one is saved" {
+  play(() => {
+    Town { admin, acme, elm, .. } = small_town()
+    (sent, corrected) =
+      (handed_in(acme, elm, saw(:street, :copper)), form_for(elm, saw(:street, :lead)))
+    simulate(only: [], () => {
+      (accepting, correcting) = tasks.all(
+        () => admin.post_call(Server.review.accept(Seen.of([copy sent]), [])),
+        () => acme.client.post_call(
+          Server.lines.correct(Seen.of(sent), calls.Edit.of(sent.fields, corrected))
+        ),
+      )
+      now = line_in_report(admin, acme, sent.id).version
+      if accepting.status() == 200 {
+        expect correcting.status() == 403 and now == Version { ..sent, status: :accepted, steps: 2 }
+      } else {
+        expect accepting.contains("changed_elsewhere") and correcting.status() == 200
+        expect now == Version { ..sent, steps: 2, fields: corrected }
+      }
+    })
+  })
+}
+
 test "a line is accepted once, even if the server crashes or its disk fails" {
   play(() => {
     Town { admin, acme, elm, .. } = small_town()

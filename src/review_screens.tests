@@ -64,6 +64,32 @@ test "Accept is stopped once if the line changed while the officer was away" {
   })
 }
 
+test "an officer is asked about each warning, even one that comes while they're being asked" {
+  play(() => {
+    Town { admin, acme, brook, elm } = small_town()
+    _ = handed_in(brook, elm, saw(:street, :lead))
+    _ = handed_in(acme, elm, saw(:street, :copper))
+    tab = admin.open_tab("/contractors/{acme.id}/2027-02")
+    tab.click("Accept 1 Elm St, street half")
+    tab.click("Cancel")
+    expect tab.texts(css("tbody .line-status")) == ["Waiting"]
+
+    tab.click("Accept 1 Elm St, street half")
+    expect tab.has_text(css("dialog"), "Brook saw lead on Feb 10, 2027.")
+    _ = handed_in(brook, elm, saw(:street, :galvanized, "2027-02-11"))
+    expect becomes_true(15s, () => tab.count(css(".remarks .warning")) == 2)
+    tab.click("Accept anyway")
+    expect tab.has_text(css("body"), "a warning that you haven't seen")
+    expect tab.texts(css("tbody .line-status")) == ["Waiting"]
+
+    tab.click("Accept 1 Elm St, street half")
+    expect tab.has_text(css("dialog"), "Feb 10, 2027")
+      and tab.has_text(css("dialog"), "Feb 11, 2027")
+    tab.click("Accept anyway")
+    expect tab.texts(css("tbody .line-status")) == ["Accepted"]
+  })
+}
+
 test "the list of contractors shows each one's credit and what's open" {
   play(() => {
     Town { admin, acme, brook, elm } = small_town()
