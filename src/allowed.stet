@@ -9,6 +9,7 @@ import ./access
 import ./access { Action }
 import ./concerns { Concern }
 import ./line { Entry, Line }
+import ./line_rules
 import ./lines { Fields, Version }
 import ./roles { Role }
 import ./shown_line
@@ -103,6 +104,12 @@ pub spec fn knows_warnings(db: State, tx: Tx, id: Text, known: [Concern]) -> Boo
       and shown_line.concerns_about(db, viewer, found) returns shown {
     shown.all(warning => known.has(warning))
   }
+}
+
+// Says whether `known` has every warning that's due for this line, by the rule's own account.
+pub spec fn is_warned(db: State, id: Text, known: [Concern]) -> Bool {
+  db.line(id) is some(line)
+    and line_rules.covers(known, line.entry.work, db.work_beside(id, line.entry.home_id))
 }
 
 // Says whether just the lines in `seen` have changed, to `status`, and say what they did.

@@ -5,25 +5,28 @@ import ./overview { Pace }
 import ./reports { Counts }
 import ./tally { Remaining, Tally }
 
-pub table Firm | label: Str { acme | "Acme"; brook | "Brook" }
+pub table Firm | label: Str {
+  acme         | "Acme"
+  brook        | "Brook"
+}
 
 // These are in walking order.
-pub table House | address: Str | other_spelling: Str | neighborhood: Str {
-  ash | "3 Ash St" | "3 ash street" | "Hill"
-  elm | "1 Elm St NW" | "1 Elm Street North West" | "Mill"
-  fir | "4 Fir Ave" | "4 Fir Av." | "Hill"
-  oak | "2 Oak St" | "2 OAK ST" | "Mill"
+pub table House | address: Str  | other_spelling: Str       | neighborhood: Str {
+  ash           | "3 Ash St"    | "3 ash street"            | "Hill"
+  elm           | "1 Elm St NW" | "1 Elm Street North West" | "Mill"
+  fir           | "4 Fir Ave"   | "4 Fir Av."               | "Hill"
+  oak           | "2 Oak St"    | "2 OAK ST"                | "Mill"
 }
 
 // A scene's today is 2027-03-01, so the pace is December's to February's, and the trend can go back
 // to April.
 pub table Day | date: Str {
-  february | "2027-02-28"
-  today | "2027-03-01"
-  january | "2027-01-31"
-  december | "2026-12-01"
-  november | "2026-11-30"
-  long_ago | "2026-02-14"
+  february    | "2027-02-28"
+  today       | "2027-03-01"
+  january     | "2027-01-31"
+  december    | "2026-12-01"
+  november    | "2026-11-30"
+  long_ago    | "2026-02-14"
 }
 
 pub fn Day.month(self) -> Text { @date.first_bytes(7) }
@@ -31,7 +34,13 @@ pub fn Day.month(self) -> Text { @date.first_bytes(7) }
 pub data Job { house: House, half: Half, material: Material, is_replaced: Bool, day: Day }
 
 // `history` has the house that it named at each step.
-pub data ModelLine { id: Text, firm: Firm, job: Job, status: Status = :draft, history: List<House> = [] }
+pub data ModelLine {
+  id: Text,
+  firm: Firm,
+  job: Job,
+  status: Status = :draft,
+  history: List<House> = [],
+}
 
 pub fn ModelLine.move_to(edit self, status: Status) {
   @status = status
@@ -88,7 +97,9 @@ fn Model.condition(self, house: House, half: Half) -> Condition {
   known
 }
 
-fn Model.has_lead(self, house: House) -> Bool { Half.all.any(half => @condition(house, half) is :lead) }
+fn Model.has_lead(self, house: House) -> Bool {
+  Half.all.any(half => @condition(house, half) is :lead)
+}
 
 pub fn Model.standing(self, house: House) -> Standing {
   match Half.all.count(half => @condition(house, half) is :replaced | :lead_free) {
@@ -100,7 +111,10 @@ pub fn Model.standing(self, house: House) -> Standing {
 
 pub fn Model.halves_left(self, houses: [House], halves: [Half]) -> Remaining {
   found = houses.flat_map(house => halves.map(half => @condition(house, half)))
-  Remaining { best: found.count(it => it is :lead), worst: found.count(it => it is :lead | :unknown) }
+  Remaining {
+    best: found.count(it => it is :lead),
+    worst: found.count(it => it is :lead | :unknown),
+  }
 }
 
 pub fn Model.tally(self, houses: [House]) -> Tally {
@@ -139,10 +153,15 @@ pub fn Model.trend(self) -> List<(Text, Remaining)> {
 }
 
 pub fn Model.pace(self) -> Pace? {
-  replaced = @accepted().count(it => it.job.is_replaced and it.job.day is :december | :january | :february)
+  replaced =
+    @accepted().count(it => it.job.is_replaced and it.job.day is :december | :january | :february)
   left = @halves_left(@houses(), Half.all)
   if replaced == 0 or left.worst == 0 { return none }
-  months_left = Remaining { best: months_for(left.best, replaced), worst: months_for(left.worst, replaced) }
+  months_left = Remaining {
+    best: months_for(left.best, replaced),
+    worst: months_for(left.worst, replaced),
+  }
+
   Pace { replaced, months_left }
 }
 
@@ -155,8 +174,11 @@ fn months_for(halves: Int, in_three_months: Int) -> Int {
 pub fn Model.sheet_row(self, house: House) -> Text {
   var row = "{house.address},{house.neighborhood},{@standing(house).label}"
   for half in Half.all {
-    dug = @accepted().first_where(it => it.job.is_replaced and (it.job.house, it.job.half) == (house, half))
-    row.add(",{@condition(house, half).label},{dug?.firm.label else ""},{dug?.job.day.date else ""}")
+    dug = @accepted()
+      .first_where(it => it.job.is_replaced and (it.job.house, it.job.half) == (house, half))
+    row.add(
+      ",{@condition(house, half).label},{dug?.firm.label else ""},{dug?.job.day.date else ""}"
+    )
   }
 
   row

@@ -68,6 +68,9 @@ export mutation accept(
   }
 
   claim if succeeds { allowed.have_moved(old db, db, seen.value, :accepted) }
+  claim if succeeds {
+    every it in seen.value { allowed.is_warned(old db, it.id, known) }
+  }
 
   steps.take_all(edit db, tx, sightings.of_all(seen, known), :accept)
 }

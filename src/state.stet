@@ -330,6 +330,30 @@ pub spec fn State.follows_warning_rule(self, before: State, id: Text, tx: saved_
   was_warned(before, id, @lines.row(id), @sightings.by(tx.user_id, id))
 }
 
+// Says that if the line `id` has a half's credit, no other line has.
+pub spec fn State.is_only_credit(self, id: Text) -> Bool {
+  if @findings.row(id) is some(it) and it.work.is_replaced {
+    @findings.rows_with(indexes => indexes.credit, (it.home_id, it.work.half is :street)).size()
+      <= 1
+  }
+}
+
+pub spec fn State.follows_credit_rule(self, before: State) -> Bool {
+  every id: Text {
+    identical(@findings.row(id), before.findings.row(id)) or @is_only_credit(id)
+  }
+}
+
+pub proof fn credit_rule_carries_on(first: State, last: State, next: State, moved_id: Text) {
+  require last.follows_credit_rule(first) and next.differs_only_at_line(last, moved_id)
+  require next.is_only_credit(moved_id)
+  require every id: Text {
+    if last.is_only_credit(id) { next.is_only_credit(id) }
+  }
+
+  claim next.follows_credit_rule(first)
+}
+
 pub spec fn line_of(stored: Private<Line>?) -> Line? { opened(stored)?.1 }
 
 pub spec fn State.line(self, id: Text) -> Line? { line_of(@lines.row(id)) }

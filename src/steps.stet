@@ -6,7 +6,6 @@ import ./access
 import ./access { Action, OpenLine, Viewer }
 import ./allowed
 import ./line { Note, Step }
-import ./line_rules
 import ./lines
 import ./lines { Version }
 import ./shown_line
@@ -34,9 +33,17 @@ pub fn take_one(edit db: State, tx: Tx, sighting: Sighting, action: Action, reas
       and (action is not :accept or allowed.is_credit_free(old db, sighting.version.fields)))
   claim if succeeds { db.follows_line_rules(old db, sighting.version.id, tx) }
   claim if succeeds { db.differs_only_at_line(old db, sighting.version.id) }
+  claim if succeeds { db.is_only_credit(sighting.version.id) }
+  claim if succeeds {
+    every id: Text {
+      if (old db).is_only_credit(id) { db.is_only_credit(id) }
+    }
+  }
+
   claim if succeeds {
     db.sightings.by(tx.user_id, sighting.version.id) == sighting
       and db.line(sighting.version.id)?.status == status_after(action)
+      and db.line(sighting.version.id)?.history.last()?.reason == reason
       and db.line(sighting.version.id)?.entry == (old db).line(sighting.version.id)?.entry
   }
 
@@ -64,12 +71,21 @@ pub fn take_all(edit db: State, tx: Tx, seen: [Sighting], action: Action) {
     allowed.have_moved(old db, db, versions, status_after(action))
   }
 
+  claim if succeeds and action is :accept {
+    every it in seen { allowed.is_warned(old db, it.version.id, it.warnings) }
+  }
+
+  claim if succeeds { db.follows_credit_rule(old db) }
+
   db.sightings.clear()  // so that they don't pile up
   before = copy db
   for done, sighting in seen {
     invariant allowed.have_moved(before, db, versions[..done], status_after(action))
     invariant every i in 0..done { db.follows_line_rules(before, versions[i].id, tx) }
+    invariant action is not :accept
+      or every it in seen[..done] { allowed.is_warned(before, it.version.id, it.warnings) }
     invariant identical(db.crews, before.crews)
+    invariant db.follows_credit_rule(before)
     invariant every id: Text {
       db.has_same_line(before, id)
         or (db.follows_line_rules(before, id, tx) and db.follows_warning_rule(before, id, tx))
@@ -80,7 +96,9 @@ pub fn take_all(edit db: State, tx: Tx, seen: [Sighting], action: Action) {
     }
 
     if action is :accept { check_warned(before, tx, sighting) }
+    spec last = db
     take_one(edit db, tx, sighting, action)
+    proof state.credit_rule_carries_on(before, last, db, sighting.version.id)
   }
 }
 
@@ -92,12 +110,7 @@ fn check_warned(db: State, tx: Tx, sighting: Sighting) {
   }
 
   claim if succeeds {
-    db.line(sighting.version.id) is some(line)
-      and line_rules.covers(
-        sighting.warnings,
-        line.entry.work,
-        db.work_beside(sighting.version.id, line.entry.home_id),
-      )
+    allowed.is_warned(db, sighting.version.id, sighting.warnings)
   }
 
   viewer = access.writer(db, tx)
