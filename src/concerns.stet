@@ -20,6 +20,8 @@ pub fn about(work: Work, others: [Report]) -> List<Concern> {
   all_work = same_half.map(other => other.work) + [work]
   var found = same_half.filter_map(other => between(work, other, all_work))
   if work.is_replaced and work.material.shows is :lead_free { found.push(:nothing_to_replace) }
+
+  // Each clash has a warning, and each warning has a clash.
   spec works = others.map(other => other.work)
   prove every dug in all_work { dug.half == work.half and (dug == work or works.has(dug)) }
   prove every other in others {
@@ -37,7 +39,6 @@ pub fn about(work: Work, others: [Report]) -> List<Concern> {
     if between(work, other, all_work) is not none { line_rules.clashes(work, other.work, works) }
   } by {
     prove every dug in works { dug.half != work.half or all_work.has(dug) }
-    prove all_work.has(work)
   }
 
   found

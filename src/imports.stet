@@ -48,7 +48,6 @@ export mutation drafts(edit db: State, edit tx: Tx, text: Text) -> Outcome {
   var outcome = Outcome { problems }
   before = copy db
   for entry in entries {
-    invariant identical(db.crews, before.crews)
     invariant every id: Text {
       db.has_same_line(before, id)
         or (db.lines.row(id) is not none and db.follows_line_rules(before, id, tx))

@@ -87,6 +87,7 @@ pub fn concerns_about(db: State, viewer: Viewer, found: OpenLine) -> List<Concer
       is_accepted: false,
     })
 
+  // For an officer, these are the same lines as the rule about warnings looks at.
   proof an_officer_sees_all_that_waits(viewer, found.id, db.lines_at(home_id))
   prove accepted.map(it => it.work) == db.findings_at(home_id).map(((_, finding)) => finding.work)
   prove waiting.map(it => it.work)

@@ -140,11 +140,11 @@ pub fn State.lines_by(self, contractor_id: Text) -> List<(Text, Private<Line>)> 
   claim identical(result, @lines.entries().filter(((_, stored)) => stored.owner == contractor_id))
 
   rows = @lines.all_with_key(it => it.contractor, contractor_id).to_list()
+
+  // Both lists are in the order of their ids, and have the same rows.
   spec theirs = @lines.entries().filter(((_, stored)) => stored.owner == contractor_id)
   prove rows.strictly_sorted((a, b) => a.0 < b.0)
   prove @lines.entries().strictly_sorted((a, b) => a.0 < b.0)
-  prove theirs.strictly_sorted((a, b) => a.0 < b.0)
-  prove every row in rows { theirs.has(row) }
   prove every row in theirs { rows.has(row) }
   proof same_members_sorted(rows, theirs, (a, b) => a.0 < b.0)
   rows
