@@ -20,6 +20,10 @@ pub data Tally {
 pub fn of(pipes: [Pipe]) -> Tally {
   claim result.finished + result.half_done + result.lead + result.unknown == pipes.size
   claim result.finished + result.homes_left.worst == pipes.size
+  claim result.homes == pipes.size
+  claim result.finished == pipes.count(pipe => pipe.street.is_clear and pipe.private.is_clear)
+  claim result.half_done == pipes.count(pipe => pipe.street.is_clear != pipe.private.is_clear)
+  claim result.unknown == pipes.count(pipe => pipe.street is :unknown and pipe.private is :unknown)
 
   Tally {
     homes: pipes.size,
