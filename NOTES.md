@@ -2,6 +2,7 @@
 
 ## Open questions
 1. **Can North West be two things?** It's always the quarter, so "12 N West St" and "12 Northwest St" are one home, as are "12 S E St" and "12 SE St". A town that has both streets couldn't list the same number on each.
+2. **Should a mistaken address stay for good?** Once a line has been handed in for it, its history names it, even after a correction or a withdrawal. So an address that was listed by mistake can't be removed then, and goes on counting as unknown.
 
 ## Rules that must always hold
 
@@ -35,7 +36,8 @@
 - An accepted line doesn't change, unless an officer returns it first.
 - A line is never returned without a reason.
 - A line that has been handed in is never deleted, and its history is never rewritten.
-- Nobody accepts or hands in a line that has changed since they saw it.
+- Nobody accepts or hands in a line that has changed since they saw it. That goes for a correction too, if the line has been handed in or returned meanwhile.
+- An officer has seen a line's warnings before accepting it.
 - No contractor sees another's drafts, notes, or lines that aren't accepted. No officer sees what a draft says.
 
 ## Other rules
@@ -47,6 +49,7 @@
 - A contractor may hand in a replacement that another has been credited with, so as to dispute it.
 - An officer is warned of rival claims, of lines that disagree, of lead seen after a replacement, and of a replaced pipe that had no lead. They accept such a line by itself, after a question.
 - An officer can tell that an address has a draft, but only by being refused when they remove or rewrite it.
+- A history may say "an address that has been removed", if that happened before histories kept their addresses.
 - An address's neighborhood can always be changed. A contractor can be renamed, but never removed.
 - Someone works for one contractor at a time, and an officer for none. Their lines stay behind if they move.
 - St is short for both Saint and Street, so those are one word, and a search for either finds both.

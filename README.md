@@ -22,38 +22,58 @@ Case, accents and extra spaces don't matter, and a period, a comma or # counts a
 **Any other spelling makes another home,** whose halves are credited separately. That goes for Pky, Eleventh beside 11th, North-West, and words in another order. So if an import says that an address isn't on the list, search for it before you add it.
 
 ## What's proved
-For any set of accepted lines, in any order (src/sorting.stet and src/tally.stet):
+**The figures** (src/sorting.stet, src/tally.stet and src/on_record.stet), for any saved lines in any order:
 - A home is finished exactly when both halves were replaced or seen to be free of lead, and no lead that was seen has been left. A half that nobody could make out never counts as clear.
-- The four standings add up to all the homes.
 - Whatever the unknown halves turn out to be, the street halves, private halves and homes left to dig are each between their best and worst case, and either case can happen.
+- An address's record, and the rows from which the list and the download are made, go by all of that home's accepted lines and no others.
+- The overview's totals count every listed home once, each in one of the four standings, and its halves left are the street's and the private ones together.
+- A contractor's total credits are its accepted replacements, in its reports and in the officers' list.
 
-For every change that the server can make (src/state.stet), where it's also checked as it runs:
+These stop at the server's answer. Searching, filtering, writing the download and drawing a screen are only tested.
+
+**Every change that the server can make** (src/state.stet), where it's also checked as it runs:
 - What counts toward a home is just the accepted lines.
 - At each listed address, a half's replacement is credited at most once. Knowing that two spellings are one home is only tested.
-- Only a contractor's own people write or change its lines. Only an officer who had no hand in a line accepts or returns it.
+- Only a contractor's own people write or change its lines. Only an officer who had no hand in a line accepts or returns it, and a return has a reason.
 - An accepted line can only be returned. A line that has been handed in is never deleted, and its history only grows.
-- Nobody hands in, withdraws, accepts or returns a line unless their request quoted it just as it stood.
-- An officer accepts a line only if their request names each of its warnings.
+- Nobody hands in, withdraws, accepts or returns a line unless their request quoted it just as it stood. That includes a correction which hands it in again.
+- An officer accepts a line only with a warning about each piece of work that clashes with it, and one if it replaced a pipe that had no lead. It's proved of today's one route for accepting that those warnings came in the officer's request.
 - No line is dated later than today is anywhere on Earth.
-- Only an officer changes the addresses, the contractors or who works for whom. An address that a line or its history names is never removed or rewritten.
+- Only an officer changes the addresses, the contractors or who works for whom. A contractor is never removed, and an address that a line or its history names is never removed or rewritten.
 
-The one function through which a screen can read a line never gives it to another contractor, and never gives a draft to an officer (src/access.stet).
+The server can't see a screen, so it's only tested that the page quotes what it showed. These rules are about changes, so a history that the first release saved may still name an address that has gone.
+
+**That a valid request is accepted** (src/allowed.stet), so a server that refused everything wouldn't pass:
+- Writing, correcting, deleting, handing in, withdrawing, accepting and returning lines all succeed when NOTES.md allows them, and leave each line as was asked. A batch moves no other line.
+- An officer is shown every warning that's due on a waiting line, and none if none is, and those are enough to accept it.
+- A new address can be added, and one that no line names can be changed or removed.
+
+These are about a call that has reached its mutation and doesn't panic. It could still be refused for its size, by a full disk, or by the checks that are listed next.
+
+**Who can read a line** (src/access.stet). The one function through which a screen can read a line never gives it to another contractor, and never gives a draft to an officer.
 
 The proofs take Stet's store and sign-in on trust. They go by account, so they can't tell if one person has two.
 
-## What's only tested
-- Fetching each home's accepted lines for those sums, adding the street and private cases together, and counting each contractor's credits. Generated runs compare these with a plain model.
-- That the changes which should be allowed are, and that a refusal says why.
-- That no count, warning or refusal gives a hidden line away, beyond an officer learning that an address has a draft, and that someone who is waiting sees nothing.
-- Which spellings are one home. Every form in the list above is tried on each path, and generated addresses check that different homes stay apart. The store's unique index refuses a second row for a home.
-- Starting on data that the first release saved (test/older_data.py). One town keeps every address, line and credit, and another, with two spellings of a home, stops the start and is left as it was.
-- The warnings, the trend, the pace, importing and downloading.
-- Every screen, and what happens with a stale screen, two officers at once, a lost reply or a crash.
+## What's checked as it runs
+These aren't proved, but a change that breaks one saves nothing.
+- A line's address is on the list.
+- No two addresses are spellings of one home, and no two contractors share a name.
+- Only an officer sets someone else's name.
 
-test/largest_sheets.py runs the largest imports through the built server. With 60,000 addresses and 18,000 lines, the overview took about 0.15 seconds and the largest import 0.5.
+## What's only tested
+- The trend, the pace, the figures for each neighborhood and month, the half-done homes that still have lead, importing and downloading. Generated runs compare these with a plain model (src/whole_program.tests), which also says which requests are refused. It has four homes and work in six months, with corrections, withdrawals, imports, batches, removed addresses and restarts.
+- That valid changes to contractors, people and a named address's neighborhood are accepted, that a refusal says why, and what a warning says.
+- That the rules in src/state.stet refuse what they should, since one that allowed too much would be proved too.
+- That no count, warning or refusal gives a hidden line away, beyond an officer learning that an address has a draft, and that someone who is waiting sees nothing.
+- Which spellings are one home. Every form in the list above is tried on each path, and generated addresses check that different homes stay apart.
+- Starting on data that the first release saved (test/older_data.py). One town keeps every address, line and credit, and another, with two spellings of a home, stops the start and is left as it was.
+- Every screen, and what happens with a stale screen, two people at once, a lost reply or a crash.
+
+test/largest_sheets.py runs the largest imports through the built server. With 60,000 addresses and 18,000 lines, the overview took about 0.1 seconds, accepting 1,000 lines 0.1, and the largest import 0.5.
 
 ## Finding your way
 - src/ is the server. Start with state.stet, which has the data and its rules, access.stet, which says who may see and do what, and sorting.stet.
+- older_data/ has two small stores that the first release saved, and the script that made them.
 - site/src/ is the page, with a file for each screen. share/ has what both use, including address.stet, which knows the spellings.
 - The page uses Stet's data tables, dialogs, menus, toasts, comboboxes, file button and icons. It leaves out tabs, since an officer needs both halves of a pipe in view at once, and the upload queue, since a sheet is read on the page and sent as text. Stet has no part for charts, so those are drawn here.
 
