@@ -65,6 +65,17 @@ test "a period parts two words, as a space does" {
   })
 }
 
+test "a pasted address with a zero-width space in it is the home that it looks like" {
+  play(() => {
+    admin = signed_in("admin")
+    _ = add_home(admin, "14 Oak St")
+    pasted = each("14 Oak St\u{200b}", "14 \u{feff}Oak St")
+    expect import_addresses(admin, [pasted]) == Outcome { skipped: 1 }
+    expect add_home(admin, pasted) fails e and e.message.contains("already on the list")
+    expect found_by(admin, pasted) == ["14 Oak St"]
+  })
+}
+
 test "a half that two contractors report under two spellings is credited once" {
   play(() => {
     (admin, acme, brook) = (signed_in("admin"), hired("Acme", "ann"), hired("Brook", "bo"))
