@@ -1,5 +1,32 @@
+import unicode
+
 test "spellings of one address share a key" {
   expect key(each("12 North Elm Street", " 12  n. ELM st.", "12\u{a0}N Elm St")) == "12 n elm st"
+}
+
+// Unicode's own lists of the characters that leave no mark.
+fn unseen_characters() -> List<Char> {
+  ranges = (unicode.property_ranges("Default_Ignorable_Code_Point") else panic("it's a property"))
+    + (unicode.category_ranges("Cc") else panic("it's a category"))
+  var found = List<Char>()
+  for i in 0..ranges.size by 2 {
+    for code in ranges[i]..=ranges[i + 1] {
+      if Char.of(code) is some(letter) and not letter.is_space() { found.push(letter) }
+    }
+  }
+
+  found
+}
+
+test "no character that can't be seen makes another home, or hides one from a search" {
+  plain = "12 North Elm Street"
+  (at, unseen) = (each(0, 1, 3, 6, 19), unseen_characters())
+  expect unseen.size > 4_000
+  for letter in unseen {
+    pasted: Text = "{plain[..at]}{letter}{plain[at..]}"
+    expect key(pasted) == key(plain)
+    expect matches(plain, pasted) and matches(pasted, "12 nort elm stree")
+  }
 }
 
 test "neighbors don't share a key" {

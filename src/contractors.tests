@@ -1,6 +1,7 @@
 import test_tabs { css }
 import server/scenarios { TestClient }
 import ./account { signed_in }
+import ./homes { add_home }
 import ./main { play }
 import ./people { invited }
 
@@ -27,5 +28,18 @@ test "an officer adds and renames contractors, and no two share a name" with sce
     tab.click("Save")
     expect tab.texts(css("tbody .name")) == ["Acme Pipe", "Brook Plumbing"]
     expect tab.texts(css("tbody .people")) == ["0", "1"]
+  })
+}
+
+test "no two contractors, and no two neighborhoods, have names that look the same" with scenarios {
+  play(() => {
+    admin = signed_in("admin")
+    _ = admin.send(Server.contractors.add("Old Mill"))
+    _ = add_home(admin, "1 Elm St", "Old Mill")
+    gap = each("  ", "\u{a0}", "\t", " \u{200b}", "\u{200e} ", " \u{2060} ")
+    expect admin.send(Server.contractors.add("Old{gap}Mill")) fails e
+      and e.message == "Old Mill is already a contractor."
+    _ = add_home(admin, "2 Elm St", "Old{gap}Mill")
+    expect admin.send(Server.homes.neighborhoods()) == ["Old Mill"]
   })
 }
