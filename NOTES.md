@@ -51,6 +51,7 @@
 - An officer can tell that an address has a draft, but only by being refused when they remove or rewrite it.
 - A history may say "an address that has been removed", if that happened before histories kept their addresses.
 - An address's neighborhood can always be changed. A contractor can be renamed, but never removed.
+- Names of contractors, or of neighborhoods, are the same if they differ only in case, in spacing or in characters that can't be seen. A neighborhood keeps the spelling that its other homes have.
 - Someone works for one contractor at a time, and an officer for none. Their lines stay behind if they move.
 - St is short for both Saint and Street, so those are one word, and a search for either finds both.
 - A search of the addresses keeps to a quarter that's typed, unless that may be an unfinished word, as "12 N W" is for 12 N Walnut St. A report's search looks for each word in every column, so a lone letter there narrows little.

@@ -17,7 +17,7 @@ These forms are the same wherever an address is added, changed, imported or sear
 - Words in names: Saint/St, Mount/Mt, Fort/Ft
 - Numbered streets: First/1st, Second/2nd, Third/3rd, Fourth/4th, Fifth/5th, Sixth/6th, Seventh/7th, Eighth/8th, Ninth/9th, Tenth/10th
 
-Case, accents and extra spaces don't matter, and a period, a comma or # counts as a space. A space that parts two words does matter, so "1 23rd St" and "12 3rd St" are two homes. An address shows as it was first entered.
+Case, accents, extra spaces and characters that can't be seen don't matter, and a period, a comma or # counts as a space. A space that parts two words does matter, so "1 23rd St" and "12 3rd St" are two homes. An address shows as it was first entered.
 
 **Any other spelling makes another home,** whose halves are credited separately. That goes for Pky, Eleventh beside 11th, North-West, and words in another order. So if an import says that an address isn't on the list, search for it before you add it.
 

@@ -1,5 +1,6 @@
 // A home's address as people write it, and how two spellings are known to be the same home.
 import text_search
+import ./looks
 
 pub type Address = Text
   where not it.is_blank() and it.char_count() <= 120, "Enter an address of up to 120 characters."
@@ -14,7 +15,7 @@ pub fn key(address: Str) -> Text { words(address).map(word => Text(shortened(wor
 // Says whether an address has every word that was typed, either as it's spelled or shortened. A
 // quarter has to be there whole, unless it's just the start of something else.
 pub fn matches(address: Str, typed: Str) -> Bool {
-  (spelled, short) = (text_search.fold(address), " {key(address)} ")
+  (spelled, short) = (folded(address), " {key(address)} ")
   if not words(typed).all(word => spelled.contains(word) or short.contains(" {shortened(word)} ")) {
     return false
   }
@@ -60,9 +61,11 @@ pub fn walking_order(address: Str) -> (Text, Int, Text) {
 
 const digit = ascii_set("0123456789")
 
+fn folded(text: Str) -> Text { text_search.fold(looks.visible(text)) }
+
 fn words(text: Str) -> List<Text> {
   var found = List<Text>(), word = ""
-  for letter in "{text_search.fold(text)} ".chars {
+  for letter in "{folded(text)} ".chars {
     if not (letter.is_space() or letter is '.' | ',' | '#') {
       word.push_char(letter)
     } else if not word.is_empty() {

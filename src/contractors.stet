@@ -2,8 +2,8 @@
 // lines and its credit do.
 import calls { Edit }
 import fields
-import unicode
 import server/backend { Staff, Tx, User }
+import ../share/looks
 import ./access
 import ./reports
 import ./reports { Counts }
@@ -54,10 +54,13 @@ export mutation rename(
   new_name
 }
 
+// This is stricter than the table's unique index, so that two saved names which only look alike
+// don't keep the server from starting.
 fn save(edit db: State, id: Str, name: ContractorName) {
-  namesake = db.contractors.find(it => it.name, unicode.name_key(name))
-  if namesake is some((other_id, other)) and other_id != id {
-    fail calls.invalid("{other.name} is already a contractor.")
+  for (other_id, other) in db.contractors.all().to_list() {
+    if other_id != id and looks.name_key(other.name) == looks.name_key(name) {
+      fail calls.invalid("{other.name} is already a contractor.")
+    }
   }
 
   db.contractors.put(id, Contractor { name })

@@ -5,6 +5,7 @@ import unicode
 import extra/data_table { Query, ServerPage }
 import server/backend { Staff, Tx, User }
 import ../share/address
+import ../share/looks
 import ../share/pipe { Pipe, Standing }
 import ./access
 import ./access { Viewer }
@@ -155,7 +156,7 @@ pub fn checked_home(db: State, id: Str, place: Place) -> Home {
     fail calls.invalid("That's already on the list, as {other.address}.", field: "address")
   }
 
-  neighbors = db.homes.all_with_key(it => it.neighborhood, unicode.name_key(place.neighborhood))
+  neighbors = db.homes.all_with_key(it => it.neighborhood, looks.name_key(place.neighborhood))
   neighbor = neighbors.limit(2).to_list().first_where(((other_id, _)) => other_id != id)
   Home {
     address: Address.of(unicode.trim(place.address)) else place.address,

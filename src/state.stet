@@ -7,6 +7,7 @@ import server/private_rows { Private }
 import server/saved_state
 import server/store
 import ../share/address { Address, Neighborhood }
+import ../share/looks
 import ../share/pipe { Half, Work }
 import ./line { Line }
 import ./line_rules { Change }
@@ -43,7 +44,7 @@ pub HomeIndexes is store.Indexes<Text, Home> {
     // No address is listed twice, however it's spelled.
     @address.add_unique(address.key(home.address))
     @walk.add(address.walking_order(home.address))
-    @neighborhood.add(unicode.name_key(home.neighborhood))
+    @neighborhood.add(looks.name_key(home.neighborhood))
   }
 }
 
