@@ -57,3 +57,17 @@ test "officers can't import lines, and contractors can't import addresses" {
       and e.kind is :forbidden
   })
 }
+
+test "a ditto mark doesn't swallow the row under it" {
+  play(() => {
+    Town { acme, .. } = small_town()
+    typed = """
+      Address,Half,Material,Replaced,Day,Note
+      1 Elm St,street,copper,no,2/9/2027,Dug at the curb
+      1 Elm St,private,copper,no,2/9/2027,"
+      1 Elm St,private,lead,no,2/10/2027,"
+      """
+    expect acme.client.send(Server.imports.drafts(typed.replace(",", each("\t", ",")))) fails e
+      and e.message == "Row 3 can't be read. Check its quotation marks."
+  })
+}
