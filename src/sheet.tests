@@ -25,6 +25,43 @@ test "no text makes the reader panic" (text: Text) {
   _ = read(text, [], 5) catch _ { [] }
 }
 
+table Cell    | text: Str {
+  blank       | ""
+  plain       | "Mill"
+  ditto       | "\""
+  inches      | "3/4\""
+  half_quoted | "\"old pipe"
+  commas      | "dug, looked, filled"
+  two_lines   | "dug, looked\nfilled, left"
+}
+
+// A spreadsheet quotes all that needs it in a file. In what's copied, it may only quote line
+// breaks.
+fn exported(grid: [List<Text>], is_pasted: Bool) -> Text {
+  rows = grid.map(cells => cells.map(cell => {
+    is_quoted = cell.has('\n') or (not is_pasted and (cell.has('"') or cell.has(',')))
+    if is_quoted { "\"{cell.replace("\"", "\"\"")}\"" } else { copy cell }
+  }))
+
+  rows.map(cells => cells.join(if is_pasted { "\t" } else { "," })).join("\r\n")
+}
+
+test "a sheet gives just the rows that its spreadsheet had, or else is refused" (
+  drawn: List<(Cell, Cell)>,
+  is_pasted: Bool,
+) {
+  headings: List<Text> = ["address", "neighborhood", "note"]
+  var rows = List<List<Text>>()
+  for i, (left, right) in drawn { rows.push(["{i} Elm St", left.text, right.text]) }
+  found = read(exported([copy headings] + rows, is_pasted), ["address"], rows.size) catch _ {
+    has_bare_quote = rows.any(cells => cells.any(cell => cell.starts_with("\"")))
+    expect rows.is_empty() or (is_pasted and has_bare_quote)
+    return
+  }
+
+  expect found.map(row => headings.map(heading => row.cell(heading))) == rows
+}
+
 test "days are read with the month first, and nothing is guessed" {
   expect day(each("2027-02-09", "2/9/2027", "02/09/2027")) == time.Date.of(2027, 2, 9)
   expect day(each("", "2/9/27", "2/30/2027", "Feb 9")) is none
