@@ -12,9 +12,7 @@ pub fn Row.cell(self, heading: Str) -> Text { @cells.get(heading) else "" }
 
 // Refuses a sheet that can't be read, lacks one of the `headings`, or has no rows or too many.
 pub fn read(text: Str, headings: [Str], max_rows: Int) -> List<Row> {
-  (names, rows) = split(text, max_rows + 1) catch csv.ParseError(e) {
-    fail calls.invalid("Row {e.line} can't be read. Check its quotation marks.")
-  }
+  (names, rows) = split(text, max_rows + 1) catch csv.ParseError(e) { fail unreadable(e.line) }
 
   for heading in headings {
     if names.count(name => name == heading) != 1 {
@@ -33,13 +31,19 @@ pub fn read(text: Str, headings: [Str], max_rows: Int) -> List<Row> {
 const max_columns = 200
 
 fn split(text: Str, max_rows: Int) -> (List<Text>, List<Row>) {
-  separator = csv.guess_separator(text)
+  // Tabs between the headings settle it, however many commas the notes have.
+  separator: csv.Separator = if text.cut('\n').0.has('\t') {
+    '\t'
+  } else {
+    csv.guess_separator(text)
+  }
+
   repaired = csv.repair(text, separator, csv.Leniency { quotes: :allow_bare })
   var reader = csv.reader(repaired, separator), rows = List<Row>()
   reader.max_cells = max_columns
-  if not reader.next() { return ([], rows) }
+  if not next_row(edit reader, separator) { return ([], rows) }
   names = reader.row.map(name => unicode.name_key(name))
-  while rows.size < max_rows and reader.next() {
+  while rows.size < max_rows and next_row(edit reader, separator) {
     if reader.row.all(cell => cell.is_blank()) { continue }
     var cells = Map<Text, Text>()
     for i, cell in reader.row {
@@ -54,6 +58,23 @@ fn split(text: Str, max_rows: Int) -> (List<Text>, List<Row>) {
   }
 
   (names, rows)
+}
+
+fn next_row(edit reader: csv.Reader, separator: csv.Separator) -> Bool {
+  if not reader.next() { return false }
+  if reader.row.any(cell => has_run_on(cell, separator)) { fail unreadable(reader.line) }
+  true
+}
+
+// A stray quotation mark, such as a ditto, opens a cell that takes in all up to the next one. No
+// real cell of a pasted sheet has a tab. Between commas, only a mark that stands alone shows.
+fn has_run_on(cell: Str, separator: csv.Separator) -> Bool {
+  if not cell.has(separator) { return false }
+  separator == '\t' or (cell.has('\n') and (cell[0] == separator or cell[0] is '\r' | '\n'))
+}
+
+fn unreadable(row_number: Int) -> calls.CallError {
+  calls.invalid("Row {row_number} can't be read. Check its quotation marks.")
 }
 
 // ## Cells

@@ -7,6 +7,12 @@ test "a sheet is read by its headings, from commas or tabs" {
   expect (row.number, row.cell("address"), row.cell("note")) == (3, "1 Elm St", "a, b")
 }
 
+test "commas in a pasted sheet's notes aren't taken for its separator" {
+  note = "\"dug, looked\nfilled, left\""
+  rows = read("address\tnote\tsize\n1 Elm St\t{note}\t\n2 Elm St\t{note}\t3/4\"", ["address"], 5)
+  expect rows.map(row => row.cell("address")) == ["1 Elm St", "2 Elm St"]
+}
+
 test "a sheet that would be misread is refused" {
   for (text, message) in [
     ("", "needs one heading"),
