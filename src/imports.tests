@@ -71,3 +71,10 @@ test "a ditto mark doesn't swallow the row under it" {
       and e.message == "Row 3 can't be read. Check its quotation marks."
   })
 }
+
+test "the headings of a second sheet, pasted under the first, aren't listed as a home" {
+  play(() => {
+    sheets = "Address,Neighborhood\n2 Oak St,Mill\nADDRESS,Neighborhood\n3 Ash St,Hill\n"
+    expect small_town().admin.send(Server.imports.addresses(sheets)) == Outcome { added: 2 }
+  })
+}
