@@ -55,11 +55,16 @@ fn exported(grid: [List<Text>], is_pasted: Bool) -> Text {
 test "a sheet gives just the rows that its spreadsheet had, or else is refused" (
   drawn: List<(Cell, Cell)>,
   is_pasted: Bool,
+  joint: u8,
 ) {
   headings: List<Text> = ["address", "neighborhood", "note"]
   var rows = List<List<Text>>()
   for i, (left, right) in drawn { rows.push(["{i} Elm St", left.text, right.text]) }
-  found = read(exported([copy headings] + rows, is_pasted), ["address"], rows.size) catch _ {
+
+  // It may have come in two parts, each with the headings.
+  var grid = [copy headings] + rows
+  if Int(joint) <= rows.size { grid.insert(Int(joint) + 1, headings) }
+  found = read(exported(grid, is_pasted), ["address"], rows.size) catch _ {
     has_bare_quote = rows.any(cells => cells.any(cell => cell.starts_with("\"")))
     expect rows.is_empty() or (is_pasted and has_bare_quote)
     return
