@@ -12,7 +12,9 @@ pub fn Row.cell(self, heading: Str) -> Text { @cells.get(heading) else "" }
 
 // Refuses a sheet that can't be read, lacks one of the `headings`, or has no rows or too many.
 pub fn read(text: Str, headings: [Str], max_rows: Int) -> List<Row> {
-  (names, rows) = split(text, max_rows + 1) catch csv.ParseError(e) { fail unreadable(e.line) }
+  (names, rows) = split(text, headings, max_rows + 1) catch csv.ParseError(e) {
+    fail unreadable(e.line)
+  }
 
   for heading in headings {
     if names.count(name => name == heading) != 1 {
@@ -30,7 +32,7 @@ pub fn read(text: Str, headings: [Str], max_rows: Int) -> List<Row> {
 
 const max_columns = 200
 
-fn split(text: Str, max_rows: Int) -> (List<Text>, List<Row>) {
+fn split(text: Str, headings: [Str], max_rows: Int) -> (List<Text>, List<Row>) {
   // Tabs between the headings settle it, however many commas the notes have.
   separator: csv.Separator = if text.cut('\n').0.has('\t') {
     '\t'
@@ -45,6 +47,14 @@ fn split(text: Str, max_rows: Int) -> (List<Text>, List<Row>) {
   names = reader.row.map(name => unicode.name_key(name))
   while rows.size < max_rows and next_row(edit reader, separator) {
     if reader.row.all(cell => cell.is_blank()) { continue }
+
+    // One sheet may have been pasted under another.
+    as_names = reader.row.map(cell => unicode.name_key(cell))
+    if as_names == names { continue }
+    if headings.all(heading => as_names.has(heading)) {
+      fail calls.invalid("Row {reader.line} has other headings. Import each sheet by itself.")
+    }
+
     var cells = Map<Text, Text>()
     for i, cell in reader.row {
       if i < names.size {

@@ -21,6 +21,7 @@ test "a sheet that would be misread is refused" {
     ("address,note", "no rows"),
     ("address,note\n1 Elm St, Apt 2,x", "Row 2 has more cells"),
     ("address,note\n\"1 Elm St,x", "can't be read"),
+    ("address,note\n1 Elm St,x\nnote,address\ny,2 Elm St", "Row 3 has other headings"),
     ("address\na\nb\nc", "at most 2 rows"),
   ] {
     expect read(text, ["address"], 2) fails e and e.message.contains(message)
