@@ -78,3 +78,13 @@ test "the headings of a second sheet, pasted under the first, aren't listed as a
     expect small_town().admin.send(Server.imports.addresses(sheets)) == Outcome { added: 2 }
   })
 }
+
+test "a sheet with two columns for one thing is refused" {
+  play(() => {
+    twice = each("Address", "Half", "Material", "Replaced", "Day", "Note")
+    sheet =
+      "Address,Half,Material,Replaced,Day,Note,{twice}\n1 Elm St,street,lead,no,2/9/2027,Bent,"
+    expect small_town().acme.client.send(Server.imports.drafts(sheet)) fails e
+      and e.message.contains("one heading for")
+  })
+}
