@@ -10,8 +10,9 @@ pub data Row { number: Int, cells: Map<Text, Text> }
 
 pub fn Row.cell(self, heading: Str) -> Text { @cells.get(heading) else "" }
 
-// Refuses a sheet that can't be read, lacks one of the `headings`, or has no rows or too many.
-pub fn read(text: Str, headings: [Str], max_rows: Int) -> List<Row> {
+// Refuses a sheet that can't be read, lacks one of the `headings`, has two of those or of the
+// `optional` ones, or has no rows or too many.
+pub fn read(text: Str, headings: [Str], max_rows: Int, optional: [Str] = []) -> List<Row> {
   (names, rows) = split(text, headings, max_rows + 1) catch csv.ParseError(e) {
     fail unreadable(e.line)
   }
@@ -19,6 +20,12 @@ pub fn read(text: Str, headings: [Str], max_rows: Int) -> List<Row> {
   for heading in headings {
     if names.count(name => name == heading) != 1 {
       fail calls.invalid("The first row needs one heading for each of: {headings.join(", ")}.")
+    }
+  }
+
+  for heading in optional {
+    if names.count(name => name == heading) > 1 {
+      fail calls.invalid("The first row can have just one heading for {heading}.")
     }
   }
 
