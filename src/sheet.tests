@@ -28,6 +28,14 @@ test "a sheet that would be misread is refused" {
   }
 }
 
+test "a row has the number that its spreadsheet shows, even under a note of several lines" {
+  top = "address,note\n1 Elm St,\"dug\nlooked\nfilled\"\n\n"
+  expect read("{top}2 Elm St,x", ["address"], 5).map(row => row.number) == [2, 4]
+  wrong =
+    each("2 Elm St,x,y", "note,address", "2 Elm St,\"x", "2 Elm St,\"\n3 Elm St,\"", "2,\"x\ny\"z")
+  expect read("{top}{wrong}", ["address"], 5) fails e and e.message.starts_with("Row 4 ")
+}
+
 test "no text makes the reader panic" (text: Text) {
   _ = read(text, [], 5) catch _ { [] }
 }
