@@ -13,9 +13,7 @@ pub fn Row.cell(self, heading: Str) -> Text { @cells.get(heading) else "" }
 // Refuses a sheet that can't be read, lacks one of the `headings`, has two of those or of the
 // `optional` ones, or has no rows or too many.
 pub fn read(text: Str, headings: [Str], max_rows: Int, optional: [Str] = []) -> List<Row> {
-  (names, rows) = split(text, headings, max_rows + 1) catch csv.ParseError(e) {
-    fail unreadable(e.line)
-  }
+  (names, rows) = split(text, headings, max_rows + 1)
 
   for heading in headings {
     if names.count(name => name == heading) != 1 {
@@ -59,7 +57,7 @@ fn split(text: Str, headings: [Str], max_rows: Int) -> (List<Text>, List<Row>) {
     as_names = reader.row.map(cell => unicode.name_key(cell))
     if as_names == names { continue }
     if headings.all(heading => as_names.has(heading)) {
-      fail calls.invalid("Row {reader.line} has other headings. Import each sheet by itself.")
+      fail calls.invalid("Row {reader.row_number} has other headings. Import each sheet by itself.")
     }
 
     var cells = Map<Text, Text>()
@@ -67,19 +65,20 @@ fn split(text: Str, headings: [Str], max_rows: Int) -> (List<Text>, List<Row>) {
       if i < names.size {
         cells[names[i]] = unicode.trim(cell)
       } else if not cell.is_blank() {
-        fail calls.invalid("Row {reader.line} has more cells than there are headings.")
+        fail calls.invalid("Row {reader.row_number} has more cells than there are headings.")
       }
     }
 
-    rows.push(Row { number: reader.line, cells })
+    rows.push(Row { number: reader.row_number, cells })
   }
 
   (names, rows)
 }
 
 fn next_row(edit reader: csv.Reader, separator: csv.Separator) -> Bool {
-  if not reader.next() { return false }
-  if reader.row.any(cell => has_run_on(cell, separator)) { fail unreadable(reader.line) }
+  has_row = reader.next() catch _ { fail unreadable(reader.row_number) }
+  if not has_row { return false }
+  if reader.row.any(cell => has_run_on(cell, separator)) { fail unreadable(reader.row_number) }
   true
 }
 
