@@ -35,6 +35,12 @@ pub table may_move(from: Status?, to: Status?) -> Bool {
 claim every to: Status? { may_move(some(:accepted), to) == (to == some(:returned)) }
 claim every from: Status? { may_move(from, none) == (from == some(:draft)) }
 
+// Lines at one address are compared with each other, and the work grows with the cube of their
+// number. This leaves room for a visit to each half every month for two years.
+pub const max_unsettled = 50
+
+pub fn is_unsettled(status: Status) -> Bool { status is :draft | :waiting | :returned }
+
 // The server doesn't know a crew's time zone, so this is today in the zone that's furthest ahead.
 pub fn latest_day(now: Moment) -> time.Date { time.date(now + 14h) }
 

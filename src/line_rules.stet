@@ -73,6 +73,13 @@ pub fn Change.is_about_the_past(self, now: Moment) -> Bool {
   @was?.1.entry.work.day == day or day <= line.latest_day(now)
 }
 
+// Gives the line's contractor and home, if it's new at that home.
+pub fn Change.arrival(self) -> (Text, Text)? {
+  (owner, new_line) = try @now
+  if @was?.1.entry.home_id == new_line.entry.home_id { return none }
+  (owner, new_line.entry.home_id)
+}
+
 // ## Warnings
 
 // Says whether `warnings` has all that an officer should know before accepting `work`. `others` is

@@ -8,6 +8,7 @@ import ./shown_line { ShownLine }
 import ./sorting { replaced, saw }
 import ./reports
 import ./review
+import ./imports
 
 with scenarios
 
@@ -146,5 +147,49 @@ test "a line is saved once, even if it's sent again after the server is killed" 
     start([])
     expect same_call.send(Server.lines.write(form_for(elm, replaced(:street)))) == id
     expect acme.client.send(Server.reports.all(acme.id)).totals.drafts == 1
+  })
+}
+
+fn import_visits(crew: Crew, count: Int) {
+  rows = List.filled_by(
+    count,
+    i => "1 Elm St,street,lead,no,{2000 + i / 12}-{(i % 12 + 1).zero_pad(2)}-01",
+  )
+  _ = crew.client.send(
+    Server.imports.drafts("Address,Half,Material,Replaced,Day\n{rows.join("\n")}")
+  )
+}
+
+const no_room = "You can have up to 50 lines at 1 Elm St that are drafts, waiting or returned."
+
+test "a contractor's 51st unsettled line at an address is refused, however it comes" {
+  play(() => {
+    (acme, elm) = acme_and_a_home()
+    at_oak = drafted(acme, add_home(signed_in("admin"), "2 Oak St"), saw(:private, :iron))
+    expect import_visits(acme, 51) fails e and e.message == no_room
+    expect acme.client.send(Server.reports.all(acme.id)).totals.drafts == 1
+
+    import_visits(acme, 50)
+    import_visits(acme, 50)  // Repeats take no room.
+    expect drafted(acme, elm, saw(:private, :iron)) fails e and e.message == no_room
+    expect correct_as(acme.client, at_oak, form_for(elm, saw(:private, :iron))) fails e
+      and e.message == no_room
+    _ = drafted(hired("Brook", "bo"), elm, saw(:private, :iron))
+  })
+}
+
+test "settling a line makes room, and a full address's lines can still be corrected" {
+  play(() => {
+    ((acme, elm), admin) = (acme_and_a_home(), signed_in("admin"))
+    import_visits(acme, 49)
+    acme.client.send(Server.lines.withdraw(Seen.of(handed_in(acme, elm, saw(:private, :iron)))))
+    settled = review.accepted(admin, acme, elm, saw(:private, :copper))
+    _ = drafted(acme, elm, saw(:private, :plastic))
+
+    // A return makes it 51.
+    admin.send(Server.review.send_back(Seen.of(settled), "Look again."))
+    returned = line_in_report(acme.client, acme, settled.id).version
+    _ = correct_as(acme.client, returned, form_for(elm, saw(:private, :lead)))
+    expect line_in_report(admin, acme, settled.id).version.status is :waiting
   })
 }

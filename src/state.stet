@@ -232,6 +232,13 @@ pub State is saved_state.Stored {
     kept_past = tx.keeps_rule("no line is dated in the future", is_past)
     proved require kept_past
 
+    has_room = all_changes(lines, before.lines, change => {
+      (contractor_id, home_id) = change.arrival() else return true
+      after.unsettled_at(contractor_id, home_id) <= line.max_unsettled
+    })
+
+    tx.guard_rule("no contractor piles up lines at one address", has_room)
+
     stays_put = homes.all_changes(before.homes, (id, was, now) => {
       was is none or was?.address == now?.address or lines.count_by(it => it.named, id) == 0
     })
@@ -304,6 +311,14 @@ pub fn State.work_beside(self, id: Text, home_id: Text) -> List<Work> {
 pub fn waiting_work(is_other: Bool, stored: Private<Line>) -> Work? {
   (_, other) = try opened(stored)
   if is_other and other.status is :waiting { other.entry.work } else { none }
+}
+
+pub fn State.unsettled_at(self, contractor_id: Text, home_id: Text) -> Int {
+  @lines_at(home_id).count(((_, stored)) => is_unsettled_by(contractor_id, stored))
+}
+
+pub fn is_unsettled_by(contractor_id: Text, stored: Private<Line>) -> Bool {
+  opened(stored) is some((owner, it)) and owner == contractor_id and line.is_unsettled(it.status)
 }
 
 fn finding_of(stored: Private<Line>?) -> Finding? {

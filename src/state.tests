@@ -144,6 +144,24 @@ test "only an officer who had no hand in a line decides on it" {
   expect broken_by("olga", before, db => move(edit db, "ann", status)).contains("no hand")
 }
 
+test "no contractor piles up lines at one address" {
+  var before = with_anns_line(each(Status.draft, Status.waiting, Status.returned))
+  before.homes.put("oak", Home { address: "1 Oak St", neighborhood: "Mill" })
+  at_elm = draft_by("ann")
+  before.put_line("at oak", "acme", Line {
+    ..at_elm,
+    entry: Entry { ..at_elm.entry, home_id: "oak" },
+  })
+
+  for i in 0..48 { before.put_line("{i}", "acme", at_elm) }
+  expect broken_by("ann", before, db => db.put_line("50th", "acme", at_elm)) == ""
+
+  before.put_line("50th", "acme", at_elm)
+  expect broken_by("ann", before, db => db.put_line(each("new", "at oak"), "acme", at_elm))
+    .contains("piles up")
+  expect broken_by("bo", before, db => db.put_line("new", "brook", draft_by("bo"))) == ""
+}
+
 // Moves Ann's line on properly and then tampers with it, to give the rule that stops just that.
 fn broken_by_tampering(from: Status, to: Status, tamper: fn(edit Line)) -> Text {
   user = if line.is_decision(to) { "olga" } else { "ann" }
