@@ -45,6 +45,7 @@
 - A line's material is what the crew found, before any replacement. Replacing a half clears it, whatever it was.
 - A line's day can't be before 2000, or later than today is anywhere on Earth.
 - A contractor can't have two lines with the same address, half, material, replacement and day, unless one is withdrawn.
+- A contractor can have up to 50 lines at one address that are drafts, waiting or returned. One more is refused, along with the rest of its sheet, until some are accepted, withdrawn or deleted.
 - A contractor can edit a line until it's accepted or withdrawn. Editing a returned line hands it in again. Withdrawing is final.
 - A contractor may hand in a replacement that another has been credited with, so as to dispute it.
 - An officer is warned of rival claims, of lines that disagree, of lead seen after a replacement, and of a replaced pipe that had no lead. They accept such a line by itself, after a question.

@@ -59,6 +59,7 @@ These aren't proved, but a change that breaks one saves nothing.
 - A line's address is on the list.
 - No two addresses are spellings of one home, and no two contractors share a name.
 - Only an officer sets someone else's name.
+- No contractor adds a line at an address where it has 50 that are drafts, waiting or returned.
 
 ## What's only tested
 - The trend, the pace, the figures for each neighborhood and month, the half-done homes that still have lead, importing and downloading. Generated runs compare these with a plain model (src/whole_program.tests), which also says which requests are refused. It has four homes and work in six months, with corrections, withdrawals, imports, batches, removed addresses and restarts.

@@ -53,7 +53,14 @@ pub spec fn is_credit_free(db: State, fields: Fields) -> Bool {
 // Says whether `contractor_id` may have a line that says `entry`, beside all of theirs but
 // `own_id`.
 pub spec fn may_say(db: State, contractor_id: Text, entry: Entry, own_id: Text?) -> Bool {
-  db.homes.row(entry.home_id) is not none and not is_repeat(db, contractor_id, entry, own_id)
+  is_already_there = own_id is some(id) and db.line(id)?.entry.home_id == entry.home_id
+  db.homes.row(entry.home_id) is not none
+    and not is_repeat(db, contractor_id, entry, own_id)
+    and (is_already_there or has_room(db, contractor_id, entry.home_id))
+}
+
+pub spec fn has_room(db: State, contractor_id: Text, home_id: Text) -> Bool {
+  db.unsettled_at(contractor_id, home_id) < 50
 }
 
 pub spec fn is_repeat(db: State, contractor_id: Text, entry: Entry, own_id: Text?) -> Bool {

@@ -58,6 +58,7 @@ export mutation drafts(edit db: State, edit tx: Tx, text: Text) -> Outcome {
     if lines.is_written(db, viewer, entry) {
       outcome.skipped += 1
     } else {
+      lines.check_room(db, viewer, entry.home_id)
       _ = lines.add_draft(edit db, edit tx, entry)
       outcome.added += 1
     }

@@ -2,6 +2,7 @@
 import calls { Edit, Seen }
 import time
 import server/backend { Tx }
+import server/private_rows { Private }
 import ../share/pipe { Half, Material, Work }
 import ../share/status { Status }
 import ./access
@@ -50,7 +51,9 @@ export mutation write(edit db: State, edit tx: Tx, fields: Fields) -> Text {
 
   viewer = access.writer(db, tx)
   _ = access.employer(viewer)
-  add_draft(edit db, edit tx, checked_entry(db, viewer, fields))
+  entry = checked_entry(db, viewer, fields)
+  check_room(db, viewer, entry.home_id)
+  add_draft(edit db, edit tx, entry)
 }
 
 pub fn add_draft(edit db: State, edit tx: Tx, entry: Entry) -> Text {
@@ -107,6 +110,7 @@ export mutation correct(
   (viewer, id) = (access.writer(db, tx), seen.value.id)
   found = steps.as_seen(db, viewer, seen.value, :correct)
   entry = checked_entry(db, viewer, change.over(fields_of(found.line.entry)), own_id: id)
+  if entry.home_id != found.line.entry.home_id { check_room(db, viewer, entry.home_id) }
 
   // A returned line may be handed in again just as it was.
   if entry != found.line.entry or found.line.status is :returned {
@@ -176,6 +180,37 @@ fn checked_entry(db: State, viewer: Viewer, fields: Fields, own_id: Text? = none
   }
 
   entry
+}
+
+// Refuses one more of the viewer's lines at a home where they have all that they may.
+pub fn check_room(db: State, viewer: Viewer, home_id: Text) {
+  claim if viewer.contractor_id is some(own) { succeeds == allowed.has_room(db, own, home_id) }
+
+  if count_unsettled(db, viewer, home_id) < line.max_unsettled { return }
+  address = access.home(db, viewer, home_id)?.address else panic("a line's home is never removed")
+  fail calls.invalid(
+    "You can have up to {line.max_unsettled} lines at {address} that are drafts, waiting or returned."
+  )
+}
+
+fn count_unsettled(db: State, viewer: Viewer, home_id: Text) -> Int {
+  claim if viewer.contractor_id is some(own) { result == db.unsettled_at(own, home_id) }
+
+  proof a_contractor_sees_its_unsettled(viewer, db.lines_at(home_id))
+  access.lines_at(db, viewer, home_id).count(it => line.is_unsettled(it.line.status))
+}
+
+proof fn a_contractor_sees_its_unsettled(viewer: Viewer, rows: [(Text, Private<Line>)]) {
+  claim if viewer.contractor_id is some(own) {
+    rows
+        .filter_map(((id, stored)) => access.open(viewer, id, stored))
+        .count(it => line.is_unsettled(it.line.status))
+      == rows.count(((_, stored)) => state.is_unsettled_by(own, stored))
+  }
+
+  if rows.size > 0 {
+    a_contractor_sees_its_unsettled(viewer, rows[..rows.size - 1])
+  }
 }
 
 // An earlier year is taken for a slip, such as 0027.

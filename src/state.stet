@@ -318,7 +318,8 @@ pub fn State.unsettled_at(self, contractor_id: Text, home_id: Text) -> Int {
 }
 
 pub fn is_unsettled_by(contractor_id: Text, stored: Private<Line>) -> Bool {
-  opened(stored) is some((owner, it)) and owner == contractor_id and line.is_unsettled(it.status)
+  (owner, line) = opened(stored) else return false
+  owner == contractor_id and line.status is not :accepted | :withdrawn
 }
 
 fn finding_of(stored: Private<Line>?) -> Finding? {
