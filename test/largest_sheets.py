@@ -41,6 +41,16 @@ def run(officer):
     assert crew("homes/suggest", typed="17 number 99")[0]["address"] == "17 Number 99 Street"
     assert len(crew("homes/neighborhoods")) == 40
     assert len(officer("inventory/as_csv").splitlines()) == SHEETS * ADDRESSES + 1
+    search_at_length(crew)
+
+
+# Whatever text a search is given, it's read once, and not once for each address.
+def search_at_length(crew):
+    for text in ["a " * 500_000, ",".join(f"neighborhood:{n}" for n in range(90_000))]:
+        assert crew("homes/suggest", typed=text) == []
+        for part in ["search", "filter", "sort"]:
+            crew("homes/list", query={part: text})
+    assert slowest["homes/suggest"] < 10 and slowest["homes/list"] < 10, slowest
 
 
 with serving() as officer:
