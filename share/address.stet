@@ -15,6 +15,7 @@ pub fn key(address: Str) -> Text { words(address).map(word => Text(shortened(wor
 // Says whether an address has every word that was typed, either as it's spelled or shortened. A
 // quarter has to be there whole, unless it's just the start of something else.
 pub fn matches(address: Str, typed: Str) -> Bool {
+  if typed.size > max_search_bytes { return false }
   (spelled, short) = (folded(address), " {key(address)} ")
   if not words(typed).all(word => spelled.contains(word) or short.contains(" {shortened(word)} ")) {
     return false
@@ -24,6 +25,9 @@ pub fn matches(address: Str, typed: Str) -> Bool {
   quarters.all(quarter => short.contains(quarter) or not typed_short.contains(quarter))
     or is_partly_typed(address, typed)
 }
+
+// No address is this long, and a search is read again for each one on the list.
+const max_search_bytes = 500
 
 const quarters: [Str] = [" n w ", " n e ", " s w ", " s e "]
 

@@ -42,8 +42,16 @@ pub fn rows(db: State, viewer: Viewer) -> List<HomeRow> {
   })
 }
 
+// Reading a filter or a sort takes time by the square of its size. This is enough to tick 500
+// neighborhoods.
+const max_choice_bytes = 50_000
+
 export query list(user: User, db: State, query: Query) -> ServerPage<HomeRow> {
   var found = rows(db, access.viewer(db, user))
+  if max(query.filter.size, query.sort.size) > max_choice_bytes {
+    fail calls.invalid("That's too much to filter or sort by.")
+  }
+
   keep_checked(edit found, query.filter_values("standing"), row => row.standing.name)
   keep_checked(edit found, query.filter_values("pipe.street"), row => row.pipe.street.name)
   keep_checked(edit found, query.filter_values("pipe.private"), row => row.pipe.private.name)
@@ -66,7 +74,8 @@ export query list(user: User, db: State, query: Query) -> ServerPage<HomeRow> {
 }
 
 fn keep_checked(edit found: List<HomeRow>, checked: [Text], value_of: fn(HomeRow) -> Text) {
-  if not checked.is_empty() { found.retain(row => checked.has(value_of(row))) }
+  wanted = Set.of(checked)
+  if not checked.is_empty() { found.retain(row => wanted.has(value_of(row))) }
 }
 
 export query neighborhoods(user: User, db: State) -> List<Text> {

@@ -2,7 +2,7 @@
 # Runs the largest sheets that the app allows through the built server, checks the totals, and
 # prints how long each kind of call took. SHEETS=3 does it three times over, for a larger town.
 import os
-from running_server import hired, serving, slowest
+from running_server import hired, refusal, serving, slowest
 
 SHEETS = int(os.environ.get("SHEETS", "1"))
 ADDRESSES, LINES = 20_000, 1_000
@@ -44,12 +44,16 @@ def run(officer):
     search_at_length(crew)
 
 
-# Whatever text a search is given, it's read once, and not once for each address.
+# Whatever text a search is given, it's soon answered.
 def search_at_length(crew):
     for text in ["a " * 500_000, ",".join(f"neighborhood:{n}" for n in range(90_000))]:
         assert crew("homes/suggest", typed=text) == []
-        for part in ["search", "filter", "sort"]:
-            crew("homes/list", query={part: text})
+        assert crew("homes/list", query={"search": text})["total"] == 0
+        for part in ["filter", "sort"]:
+            assert "too much" in refusal(crew, "homes/list", query={part: text})
+        crew("homes/list", query={"search": text[:500], "filter": text[:50_000], "sort": text[:50_000]})
+    wards = ",".join(f"neighborhood:{name}" for name in ["Ward 1", *(f"{n:60}" for n in range(499))])
+    assert crew("homes/list", query={"filter": wards})["total"] == SHEETS * ADDRESSES // 40
     assert slowest["homes/suggest"] < 10 and slowest["homes/list"] < 10, slowest
 
 

@@ -1,7 +1,7 @@
 #!/usr/bin/env python3
 # Starts the built server on data that the first release saved. older_data/save.py says what's in it.
 import pathlib, zipfile
-from running_server import Refused, logged, serving, signed_in, started
+from running_server import logged, refusal, serving, signed_in, started
 
 ARCHIVES = pathlib.Path(__file__).resolve().parent.parent / "older_data"
 OAK_IDS = ["0664959c9dcd200c851251e826624844", "0664959c9dd108b7eb50731262ad7357"]
@@ -15,14 +15,6 @@ def unpacked(name):
 
 def contents(folder):
     return {file.name: file.read_bytes() for file in folder.iterdir()}
-
-
-def refusal(call, export, **arguments):
-    try:
-        call(export, **arguments)
-    except Refused as refused:
-        return str(refused)
-    raise SystemExit(f"{export} wasn't refused")
 
 
 def download(officer):

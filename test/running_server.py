@@ -33,6 +33,14 @@ def client():
     return call
 
 
+def refusal(call, export, **arguments):
+    try:
+        call(export, **arguments)
+    except Refused as refused:
+        return str(refused)
+    raise SystemExit(f"{export} wasn't refused")
+
+
 def signed_in(name):
     call = client()
     call("account/sign_in", email=f"{name}@example.com", password=PASSWORD)
