@@ -54,6 +54,21 @@ test "a line isn't saved until its half and its material have been chosen" {
   })
 }
 
+test "Enter doesn't swap an address that isn't listed for a neighbor's" {
+  play(() => {
+    Town { admin, acme, .. } = small_town()
+    _ = add_home(admin, "112 Oak St")
+    tab = acme.client.open_tab("/contractors/{acme.id}")
+    tab.click("Add a line")
+    for choice in ["Street half", "Copper"] { tab.click(choice) }
+    tab.type("Day of the work", "2027-02-09")
+    tab.type("Address", "12 Oak St")
+    for _ in 0..2 { tab.press("enter") }
+    expect acme.client.send(Server.reports.all(acme.id)).totals.drafts == 0
+    expect tab.is_visible("Pick an address from the program's list.")
+  })
+}
+
 test "a line is written once, whatever the network does" {
   play(() => {
     Town { acme, .. } = small_town()
