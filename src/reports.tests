@@ -69,6 +69,36 @@ test "Enter doesn't swap an address that isn't listed for a neighbor's" {
   })
 }
 
+// Each home is here with another way to type it. Many are found by a search for another.
+const look_alikes: [(Str, Str)] = [
+  ("12 Oak St", "12 oak street"),
+  ("112 Oak St", "112 OAK ST."),
+  ("12 N Oak St", "12 north oak st"),
+  ("12 Oak St NW", "12 oak st n.w."),
+  ("12 Oak Court", "12 oak court"),
+  ("12 Oak Courtyard", "12 oak courtyard"),
+  ("7 Pine St", "7 pine street"),
+  ("7 E Pine St", "7 e pine st"),
+]
+
+test "Enter picks the home that was typed if it's listed, and never another" {
+  play(() => {
+    Town { admin, acme, .. } = small_town()
+    unlisted = each(0..look_alikes.size)
+    for i, (address, _) in look_alikes {
+      if i != unlisted { _ = add_home(admin, address) }
+    }
+
+    tab = acme.client.open_tab("/contractors/{acme.id}")
+    tab.click("Add a line")
+    for i, (address, typed) in look_alikes {
+      tab.type("Address", typed)
+      tab.press("enter")
+      expect tab.value("Address") == if i == unlisted { typed } else { address }
+    }
+  })
+}
+
 test "a line is written once, whatever the network does" {
   play(() => {
     Town { acme, .. } = small_town()
