@@ -56,6 +56,7 @@
 - Someone works for one contractor at a time, and an officer for none. Their lines stay behind if they move.
 - St is short for both Saint and Street, so those are one word, and a search for either finds both.
 - A search of the addresses keeps to a quarter that's typed, unless that may be an unfinished word, as "12 N W" is for 12 N Walnut St. A report's search looks for each word in every column, so a lone letter there narrows little.
+- In a line's form, Enter picks an address only if it's the home that was typed, in any spelling. Any other takes a click or an arrow key.
 - A search of over 500 bytes finds no address, and a filter with more than some 500 long names ticked is refused.
 - The list sorts streets by their short forms, so First Ave comes where 1st Ave would.
 - An import takes up to 20,000 addresses or 1,000 lines. One wrong row stops all of it, and repeats are skipped, as is a repeat of the headings. A day such as 2/9/2027 has its month first.

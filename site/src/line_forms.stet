@@ -5,6 +5,7 @@ import time
 import widgets/combobox
 import widgets/dialog
 import widgets/toasts
+import ../../share/address
 import ../../share/pipe { Half, Material }
 import ../../src/homes
 import ../../src/lines { Fields }
@@ -85,6 +86,9 @@ view LineFields(edit line: Draft<Fields>, home: combobox.Option?) {
   live options =
     @found.map(all => all.map(it => combobox.Option { value: it.id, label: it.address }))
 
+  // A search also finds neighbors, so Enter only picks by itself if this is the very home.
+  live is_listed = @found?.first() is some(best) and address.key(best.address) == address.key(@typed)
+
   <div>
     <label>
       "Address"
@@ -92,7 +96,7 @@ view LineFields(edit line: Draft<Fields>, home: combobox.Option?) {
         value={edit @line.home_id}
         options={@options}
         saved={home}
-        mode={:auto_highlight}
+        mode={if @is_listed { :auto_highlight } else { :suggest }}
         no_options="That isn't on the program's list. An officer can add it."
         not_an_option="Pick an address from the program's list."
         placeholder="Start typing a number or a street"
