@@ -160,6 +160,23 @@ test "Hand in again is stopped once if the line was returned or reworded while i
   })
 }
 
+test "Hand in again is stopped by a return, even if a colleague had reworded the line before it" {
+  play(() => {
+    Town { admin, acme, elm, .. } = small_town()
+    sent = handed_in(acme, elm, saw(:street, :copper))
+    tab = acme.client.open_tab("/contractors/{acme.id}/2027-02")
+    tab.click("Edit 1 Elm St, street half")
+    _ = correct_as(acme.client, sent, form_for(elm, saw(:street, :iron)))
+    wait(15s)
+    tab.type("Note for the officer", "Photo to follow.")
+    reworded = line_in_report(admin, acme, sent.id).version
+    admin.send(Server.review.send_back(Seen.of(reworded), "Wrong half."))
+    wait(15s)
+    tab.click("Hand in again")
+    expect line_in_report(admin, acme, sent.id).version.status is :returned
+  })
+}
+
 test "the months add up, and only accepted replacements are credited" {
   play(() => {
     Town { admin, acme, brook, elm } = small_town()
