@@ -177,6 +177,79 @@ test "Hand in again is stopped by a return, even if a colleague had reworded the
   })
 }
 
+// What can happen while a line's form is open.
+type Meanwhile = reworded | moved_on | pressed
+
+// Hands a line in, or returns it if it's waiting.
+fn move_on(town: Town, seen: Version) {
+  match seen.status {
+    :draft => town.acme.client.send(Server.lines.hand_in(Seen.of([copy seen])))
+    :waiting => town.admin.send(Server.review.send_back(Seen.of(seen), "Wrong half."))
+    else => _ = correct_as(town.acme.client, seen, seen.fields)
+  }
+}
+
+test "whatever happens to an open form's line, a press is stopped if it has moved on" {
+  set_time_limit(120s)
+  play(() => {
+    town = small_town()
+    acme = town.acme
+    draft = drafted(acme, town.elm, saw(:street, :copper))
+    if each(false, true) { move_on(town, draft) }
+    tab = acme.client.open_tab("/contractors/{acme.id}/2027-02")
+    tab.click("Edit 1 Elm St, street half")
+    tab.type("Note for the officer", "Photo to follow.")
+
+    // The form may ask about a rewording, and then the line's other changes take a press too.
+    events = [
+      each(Meanwhile.all),
+      each(Meanwhile.all),
+      each(Meanwhile.all),
+      :pressed,
+      :pressed,
+      :pressed,
+    ]
+    var has_moved = false
+    for event in events {
+      was = line_in_report(acme.client, acme, draft.id).version
+      reworded = Fields { ..was.fields, is_replaced: not was.fields.is_replaced }
+      match event {
+        :reworded => _ = correct_as(acme.client, was, reworded)
+        :moved_on => move_on(town, was)
+        :pressed => tab.click(css("dialog button.primary"))
+      }
+
+      wait(15s)
+      now = line_in_report(acme.client, acme, draft.id).version
+      if event is :pressed and now != was {
+        expect not has_moved and now.fields.note == "Photo to follow."
+        return
+      }
+
+      has_moved = event is not :pressed and (has_moved or now.status != was.status)
+    }
+
+    panic("no press went through")
+  })
+}
+
+test "a press with an unlisted address doesn't use up the stop for a return" {
+  play(() => {
+    town = small_town()
+    sent = handed_in(town.acme, town.elm, saw(:street, :copper))
+    tab = town.acme.client.open_tab("/contractors/{town.acme.id}/2027-02")
+    tab.click("Edit 1 Elm St, street half")
+    tab.type("Address", "9 Nowhere")
+    move_on(town, sent)
+    wait(15s)
+    tab.click("Hand in again")
+    tab.type("Address", "1 Elm")
+    tab.click(css("[role=option]", text: "1 Elm St"))
+    tab.click("Hand in again")
+    expect line_in_report(town.admin, town.acme, sent.id).version.status is :returned
+  })
+}
+
 test "the months add up, and only accepted replacements are credited" {
   play(() => {
     Town { admin, acme, brook, elm } = small_town()
