@@ -47,8 +47,13 @@ pub view NewLineDialog(home: combobox.Option? = none, on.save: time.YearMonth, o
 
 pub view CorrectionDialog(line: ShownLine, on.close) {
   var draft = Draft.of(line.version.fields)
-  var first_fields = line.version.fields
+  var opened = line.version
   live decision = calls.deciding_on(line.version)
+
+  // It takes two steps for a line to leave its status and come back.
+  live is_only_reworded = line.version.fields != @opened.fields
+    and line.version.status == @opened.status
+    and line.version.steps <= @opened.steps + 1
 
   <dialog.Dialog aria-label="Edit a line" class="roomy" on.close={on.close()}>
     <h2>"Edit a line"</h2>
@@ -59,9 +64,8 @@ pub view CorrectionDialog(line: ShownLine, on.close) {
       edits={edit @draft}
       key={line.version.id}
       on.submit={
-        is_reworded = line.version.fields != @first_fields
         // allow(unchecked-edit): the form itself stops a press after a rewording, and once is enough.
-        seen = if is_reworded { calls.Seen.of(line.version) } else { @decision.seen }
+        seen = if @is_only_reworded { calls.Seen.of(line.version) } else { @decision.seen }
         await Server.lines.correct(seen, form)
         on.close()
       }
