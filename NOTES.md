@@ -1,8 +1,15 @@
 # Notes
 
 ## Open questions
-1. **Can North West be two things?** It's always the quarter, so "12 N West St" and "12 Northwest St" are one home, as are "12 S E St" and "12 SE St". A town that has both streets couldn't list the same number on each.
-2. **Should a mistaken address stay for good?** Once a line has been handed in for it, its history names it, even after a correction or a withdrawal. So an address that was listed by mistake can't be removed then, and goes on counting as unknown.
+1. **Should a mistaken address stay for good?** Once a line has been handed in for it, its history names it, even after a correction or a withdrawal. So an address that was listed by mistake can't be removed then, and goes on counting as unknown. If it's a second spelling of a home, even by a character that can't be seen, it stops the server's start, and nothing merges the two.
+2. **Can a letter be two things?** "9 E St" and "9 East St" are one home, as are "12 N West St" and "12 Northwest St". In a town that has both streets, an import skips the second as a repeat, and its lines then go to the first.
+3. **Should an officer be warned when a return finishes a home?** Returning the only accepted line that saw lead, even to mend its day, lets an accepted "copper" clear that half at once.
+4. **Should lead that's seen on the day of a replacement raise a warning?** It's taken to have come first, even if another contractor saw it. In America a line can be dated tomorrow for most of the day, so that stretches to a second day.
+5. **Should a half that's replaced twice be credited twice?** Now the first contractor has to lose its credit before the home can be finished.
+6. **Should a sheet that's imported again bring back a line that was corrected or withdrawn?** Its old row comes back as a draft, since no line says that any more.
+7. **Should an import name the columns that it ignores?** One headed Notes, and not Note, is dropped without a word.
+8. **Should "Accept 12 lines with no warnings" keep to a search?** It takes the whole month's, even while the table shows one.
+9. **Is 50 unsettled lines at an address enough, and should there be a limit in all?** Nothing bounds a contractor's lines across addresses, or how often one is corrected.
 
 ## Rules that must always hold
 
@@ -48,7 +55,7 @@
 - A contractor can have up to 50 lines at one address that are drafts, waiting or returned. One more is refused, along with the rest of its sheet, until some are accepted, withdrawn or deleted.
 - A contractor can edit a line until it's accepted or withdrawn. Editing a returned line hands it in again. Withdrawing is final.
 - A contractor may hand in a replacement that another has been credited with, so as to dispute it.
-- An officer is warned of rival claims, of lines that disagree, of lead seen after a replacement, and of a replaced pipe that had no lead. They accept such a line by itself, after a question.
+- An officer is warned of rival claims, of lines that disagree, of lead seen after a replacement, and of a replaced pipe that had no lead. The page has them accept such a line by itself, after a question.
 - An officer can tell that an address has a draft, but only by being refused when they remove or rewrite it.
 - A history may say "an address that has been removed", if that happened before histories kept their addresses.
 - An address's neighborhood can always be changed. A contractor can be renamed, but never removed.

@@ -27,7 +27,7 @@ Case, accents, extra spaces and characters that can't be seen don't matter, and 
 - Whatever the unknown halves turn out to be, the street halves, private halves and homes left to dig are each between their best and worst case, and either case can happen.
 - An address's record, and the rows from which the list and the download are made, go by all of that home's accepted lines and no others.
 - The overview's totals count every listed home once, each in one of the four standings, and its halves left are the street's and the private ones together.
-- A contractor's total credits are its accepted replacements, in its reports and in the officers' list.
+- A contractor's total credits are its accepted replacements, in its reports and in the officers' list. That the list has every contractor is only tested.
 
 These stop at the server's answer. Searching, filtering, writing the download and drawing a screen are only tested.
 
@@ -37,7 +37,7 @@ These stop at the server's answer. Searching, filtering, writing the download an
 - Only a contractor's own people write or change its lines. Only an officer who had no hand in a line accepts or returns it, and a return has a reason.
 - An accepted line can only be returned. A line that has been handed in is never deleted, and its history only grows.
 - Nobody hands in, withdraws, accepts or returns a line unless their request quoted it just as it stood. That includes a correction which hands it in again.
-- An officer accepts a line only with a warning about each piece of work that clashes with it, and one if it replaced a pipe that had no lead. It's proved of today's one route for accepting that those warnings came in the officer's request.
+- An officer accepts a line only with a warning about each piece of work that clashes with it, and one if it replaced a pipe that had no lead. On today's one route for accepting, those warnings come in the officer's request. A batch has one list of them, so it's only the page that asks about each line by itself.
 - No line is dated later than today is anywhere on Earth.
 - Only an officer changes the addresses, the contractors or who works for whom. A contractor is never removed, and an address that a line or its history names is never removed or rewritten.
 
@@ -46,7 +46,7 @@ The server can't see a screen, so it's only tested that the page quotes what it 
 **That a valid request is accepted** (src/allowed.stet), so a server that refused everything wouldn't pass:
 - Writing, correcting, deleting, handing in, withdrawing, accepting and returning lines all succeed when NOTES.md allows them, and leave each line as was asked. A batch moves no other line.
 - An officer is shown every warning that's due on a waiting line, and none if none is, and those are enough to accept it.
-- A new address can be added, and one that no line names can be changed or removed.
+- A new address can be added, and one that no line names can be changed or removed. That it's saved as it was typed is only tested.
 
 These are about a call that has reached its mutation and doesn't panic. It could still be refused for its size, by a full disk, or by the checks that are listed next.
 
@@ -67,10 +67,11 @@ These aren't proved, but a change that breaks one saves nothing.
 - That the rules in src/state.stet refuse what they should, since one that allowed too much would be proved too.
 - That no count, warning or refusal gives a hidden line away, beyond an officer learning that an address has a draft, and that someone who is waiting sees nothing.
 - Which spellings are one home. Every form in the list above is tried on each path, and generated addresses check that different homes stay apart.
+- That a sheet gives just the rows that its spreadsheet had, or is refused, and that Enter in a line's form picks no home but the one that was typed.
 - Starting on data that the first release saved (test/older_data.py). One town keeps every address, line and credit, and another, with two spellings of a home, stops the start and is left as it was.
 - Every screen, and what happens with a stale screen, two people at once, a lost reply or a crash.
 
-test/largest_sheets.py runs the largest imports through the built server. With 60,000 addresses and 18,000 lines, the overview took about 0.1 seconds, accepting 1,000 lines 0.1, and the largest import 0.5.
+test/largest_sheets.py runs the largest imports through the built server. With 60,000 addresses and 18,000 lines, the overview took about 0.1 seconds, accepting 1,000 lines 0.1, and the largest import 0.5. It also sends the longest searches, and test/crowded_address.py hands in the most lines that one address can have.
 
 ## Finding your way
 - src/ is the server. Start with state.stet, which has the data and its rules, access.stet, which says who may see and do what, and sorting.stet.
