@@ -92,7 +92,9 @@ export query suggest(user: User, db: State, typed: Text) -> List<Suggestion> {
     .filter(((_, home)) => address.matches(home.address, typed))
     .map(((id, home)) => Suggestion { id, address: home.address })
   typed_key = address.key(typed)
-  found.sort_by(it => (address.key(it.address) != typed_key, not address.begins_with(it.address, typed)))
+  found.sort_by(
+    it => (address.key(it.address) != typed_key, not address.begins_with(it.address, typed))
+  )
   found.truncate(min(found.size, 8))
   found
 }

@@ -43,9 +43,8 @@ export mutation addresses(_: Staff, edit db: State, edit tx: Tx, text: Text) -> 
 export mutation drafts(edit db: State, edit tx: Tx, text: Text) -> Outcome {
   viewer = access.writer(db, tx)
   _ = access.employer(viewer)
-  rows = sheet.read(text, ["address", "half", "material", "replaced", "day"], max_lines, optional: [
-    "note",
-  ])
+  headings = ["address", "half", "material", "replaced", "day"]
+  rows = sheet.read(text, headings, max_lines, optional: ["note"])
   (entries, problems) = read_all(rows, row => entry_in(db, viewer, row, tx.now))
   var outcome = Outcome { problems }
   before = copy db

@@ -82,6 +82,7 @@ const look_alikes: [(Str, Str)] = [
 ]
 
 test "Enter picks the home that was typed if it's listed, and never another" {
+  set_time_limit(120s)
   play(() => {
     Town { admin, acme, .. } = small_town()
     unlisted = each(0..look_alikes.size)

@@ -91,7 +91,8 @@ view LineFields(edit line: Draft<Fields>, home: combobox.Option?) {
     @found.map(all => all.map(it => combobox.Option { value: it.id, label: it.address }))
 
   // A search also finds neighbors, so Enter only picks by itself if this is the very home.
-  live is_listed = @found?.first() is some(best) and address.key(best.address) == address.key(@typed)
+  live is_listed =
+    @found?.first() is some(best) and address.key(best.address) == address.key(@typed)
 
   <div>
     <label>
