@@ -1,5 +1,5 @@
-// What an officer should know before accepting a line, given the others about the same home.
-import ../share/pipe { Work }
+// What an officer should know before deciding on a line, given the others about the same home.
+import ../share/pipe { Half, Work }
 import ./line_rules
 
 // A line that's accepted, or is waiting to be.
@@ -10,6 +10,9 @@ pub type Concern =
   | lead_after_replacement(Report)  // One of the two saw lead after the other replaced it.
   | disagrees(Report)               // One saw lead and one didn't, with no replacement between.
   | nothing_to_replace
+
+// The warning that returning a line turns its half from lead to clear.
+pub data Clearing { half: Half, finishes_home: Bool }
 
 pub fn about(work: Work, others: [Report]) -> List<Concern> {
   // No warning that's due is left out, and a line that needs none gets none.

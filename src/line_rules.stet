@@ -1,7 +1,7 @@
 // What `State.rules` asks of each change to a line. These are written apart from the code that
 // makes the changes, so that a slip there can't slip here too.
-import ../share/pipe { Work }
-import ./concerns { Concern }
+import ../share/pipe { Half, Pipe, Work }
+import ./concerns { Clearing, Concern }
 import ./line { Line }
 import ./lines { Fields }
 import ./sightings { Sighting }
@@ -117,3 +117,9 @@ fn explains(dug: Work, lead: Work, clean: Work) -> Bool {
 }
 
 fn is_clean(work: Work) -> Bool { work.material is :copper | :plastic | :iron }
+
+// Gives the warning that's due if a return about `half` takes a home from `was` to `now`.
+pub fn clearing(half: Half, was: Pipe, now: Pipe) -> Clearing? {
+  if was.condition(half) is not :lead or not now.condition(half).is_clear { return none }
+  Clearing { half, finishes_home: now.street.is_clear and now.private.is_clear }
+}

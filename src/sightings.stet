@@ -2,7 +2,7 @@
 // step leaves one of these in the State, and `State.rules` compares it with the line as it stood.
 import calls { Seen }
 import server/store
-import ./concerns { Concern }
+import ./concerns { Clearing, Concern }
 import ./lines { Version }
 
 // Only this module can make one, and only from a `Seen`. main.stet keeps the server from making
@@ -10,12 +10,13 @@ import ./lines { Version }
 pub type Sighting {
   pub readonly version: Version,
   pub readonly warnings: Frozen<List<Concern>>,  // those that an officer chose to overrule
+  pub readonly clearing: Clearing?,  // the same, for a return
 }
 
-pub fn of_one(seen: Seen<Version>) -> Sighting {
-  claim result.version == seen.value
+pub fn of_one(seen: Seen<Version>, warning: Seen<Clearing?>? = none) -> Sighting {
+  claim result.version == seen.value and result.clearing == warning?.value
 
-  Sighting { version: seen.value, warnings: Frozen.of([]) }
+  Sighting { version: seen.value, warnings: Frozen.of([]), clearing: warning?.value }
 }
 
 pub fn of_all(seen: Seen<List<Version>>, warnings: [Concern] = []) -> List<Sighting> {
@@ -23,7 +24,7 @@ pub fn of_all(seen: Seen<List<Version>>, warnings: [Concern] = []) -> List<Sight
   claim every it in result { it.warnings == Frozen.of(warnings.list()) }
 
   shared = Frozen.of(warnings.list())
-  seen.value.map(version => Sighting { version, warnings: shared })
+  seen.value.map(version => Sighting { version, warnings: shared, clearing: none })
 }
 
 // Each line's latest sighting, and whose it was. One is only needed until its change has ended, so

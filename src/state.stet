@@ -8,11 +8,12 @@ import server/saved_state
 import server/store
 import ../share/address { Address, Neighborhood }
 import ../share/looks
-import ../share/pipe { Half, Work }
-import ./line { Line }
+import ../share/pipe { Half, Pipe, Work }
+import ./line { Entry, Line }
 import ./line_rules { Change }
 import ./roles { Role }
 import ./sightings { Sighting, Sightings }
+import ./sorting
 
 // A form shows the message that follows each `where`.
 pub type UserName = Text
@@ -228,6 +229,14 @@ pub State is saved_state.Stored {
       tx.keeps_rule("an officer has seen a line's warnings before accepting it", is_warned)
     proved require kept_warned
 
+    is_announced = lines.all_changes(before.lines, (id, was, _) => {
+      knew_of_clearing(before, after, was, sightings.by(tx.user_id, id))
+    })
+
+    kept_announced =
+      tx.keeps_rule("no return clears a half unless the officer was warned", is_announced)
+    proved require kept_announced
+
     is_past = all_changes(lines, before.lines, change => change.is_about_the_past(tx.now))
     kept_past = tx.keeps_rule("no line is dated in the future", is_past)
     proved require kept_past
@@ -299,6 +308,19 @@ fn was_warned(before: State, id: Text, now: Private<Line>?, sighting: Sighting?)
   if line.status is not :accepted { return true }
   seen = sighting else return false
   line_rules.covers(seen.warnings, line.entry.work, before.work_beside(id, line.entry.home_id))
+}
+
+// This goes by what really became of the home, once the whole change was made.
+fn knew_of_clearing(before: State, after: State, was: Private<Line>?, sighting: Sighting?) -> Bool {
+  (_, line) = opened(was) else return true
+  if line.status is not :accepted { return true }
+  Entry { home_id, work, .. } = line.entry
+  due = line_rules.clearing(work.half, before.pipe_at(home_id), after.pipe_at(home_id))
+  due is none or sighting?.clearing == due
+}
+
+pub fn State.pipe_at(self, home_id: Text) -> Pipe {
+  sorting.pipe_shown_by(@findings_at(home_id).map(((_, finding)) => finding.work))
 }
 
 // Gives the work at a home that's accepted or waiting, apart from the waiting line `id`.

@@ -4,8 +4,8 @@ import calls { Seen }
 import time
 import ../share/status { Status }
 import ./access { OpenLine }
-import ./concerns { Concern, Report }
-import ./line { Entry, Step }
+import ./concerns { Clearing, Concern, Report }
+import ./line { Step }
 import ./lines { Fields, Version }
 import ./sorting { replaced, saw }
 
@@ -334,6 +334,51 @@ test "that goes for a rival claim too, and for a replaced pipe that had no lead"
   copper = Work { ..replaced(:street), material: :copper }
   expect not may_accept(copper, saw(:private, :lead), :waiting, [])
   expect may_accept(copper, saw(:private, :lead), :waiting, [:nothing_to_replace])
+}
+
+// Says whether Olga may return accepted lines about this work together, knowing just this warning.
+// The rest of `accepted` stays.
+fn may_return(returned: [Work], accepted: [Work], warning: Clearing?) -> Bool {
+  var before = with_anns_line(:draft)
+  for i, work in returned + accepted {
+    before.put_line("{i}", "acme", Line { ..draft_by("ann", work), status: :accepted })
+  }
+
+  broken = broken_by("olga", before, db => {
+    for i in 0..returned.size {
+      move(edit db, "{i}", :returned)
+      seen = Seen.of(version_in(before, "{i}"))
+      db.sightings.put("olga", sightings.of_one(seen, Seen.of(warning)))
+    }
+  })
+
+  expect broken.is_empty() or broken.contains("clears a half")
+  broken.is_empty()
+}
+
+test "no return clears a half unless the officer was warned of just that" {
+  (half, other_half) = each((Half.street, Half.private), (Half.private, Half.street))
+  lead = saw(half, each(:lead, :galvanized), "2027-02-11")
+  clear = each(saw(half, :copper), replaced(half))
+  (rest, finishes_home) = each((saw(other_half, :iron), true), (saw(other_half, :lead), false))
+  expect may_return([lead], [clear, rest], Clearing { half, finishes_home })
+  for wrong in [
+    none,
+    some(Clearing { half, finishes_home: not finishes_home }),
+    some(Clearing { half: other_half, finishes_home }),
+  ] {
+    expect not may_return([lead], [clear, rest], wrong)
+  }
+}
+
+test "a return that clears nothing needs no warning, but two that clear a half together do" {
+  (lead, more_lead) = (saw(:street, :lead), saw(:street, :galvanized))
+  copper = saw(:street, :copper)
+  expect may_return([lead], [], none)
+  expect may_return([lead], [copper, more_lead], none)
+  expect may_return([lead], [replaced(:street)], none)
+  expect may_return([copper], [lead], none)
+  expect not may_return([lead, more_lead], [copper], none)
 }
 
 test "no line is dated in the future" {
