@@ -3,7 +3,6 @@
 ## Open questions
 1. **Should a mistaken address stay for good?** Once a line has been handed in for it, its history names it, even after a correction or a withdrawal. So an address that was listed by mistake can't be removed then, and goes on counting as unknown. If it's a second spelling of a home, even by a character that can't be seen, it stops the server's start, and nothing merges the two.
 2. **Can a letter be two things?** "9 E St" and "9 East St" are one home, as are "12 N West St" and "12 Northwest St". In a town that has both streets, an import skips the second as a repeat, and its lines then go to the first.
-3. **Should an officer be warned when a return finishes a home?** Returning the only accepted line that saw lead, even to mend its day, lets an accepted "copper" clear that half at once.
 4. **Should lead that's seen on the day of a replacement raise a warning?** It's taken to have come first, even if another contractor saw it. In America a line can be dated tomorrow for most of the day, so that stretches to a second day.
 5. **Should a half that's replaced twice be credited twice?** Now the first contractor has to lose its credit before the home can be finished.
 6. **Should a sheet that's imported again bring back a line that was corrected or withdrawn?** Its old row comes back as a draft, since no line says that any more.
@@ -45,6 +44,7 @@
 - A line that has been handed in is never deleted, and its history is never rewritten.
 - Nobody accepts or hands in a line that has changed since they saw it. That goes for a correction too, if the line has been handed in or returned meanwhile.
 - An officer has seen a line's warnings before accepting it.
+- No return turns a half from lead to clear unless the officer was warned of it. The warning names the half and says whether the home becomes finished, and they may go on.
 - No contractor sees another's drafts, notes, or lines that aren't accepted. No officer sees what a draft says.
 
 ## Other rules
@@ -56,6 +56,7 @@
 - A contractor can edit a line until it's accepted or withdrawn. Editing a returned line hands it in again. Withdrawing is final.
 - A contractor may hand in a replacement that another has been credited with, so as to dispute it.
 - An officer is warned of rival claims, of lines that disagree, of lead seen after a replacement, and of a replaced pipe that had no lead. The page has them accept such a line by itself, after a question.
+- If a return's warning comes, changes or goes while its dialog is open, the next press is stopped.
 - An officer can tell that an address has a draft, but only by being refused when they remove or rewrite it.
 - A history may say "an address that has been removed", if that happened before histories kept their addresses.
 - An address's neighborhood can always be changed. A contractor can be renamed, but never removed.

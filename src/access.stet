@@ -67,6 +67,36 @@ pub fn accepted_work(db: State, _viewer: Viewer, home_id: Str) -> List<Work> {
   accepted
 }
 
+// What would be left of that if the line `line_id` were returned.
+pub fn accepted_work_without(
+  db: State,
+  _viewer: Viewer,
+  home_id: Text,
+  line_id: Text,
+) -> List<Work> {
+  claim every work: Work {
+    result.has(work) == any id: Text {
+      id != line_id
+        and db.findings.row(id) is some(it)
+        and it.home_id == home_id
+        and it.work == work
+    }
+  }
+
+  rest = db.findings_at(home_id).filter(((id, _)) => id != line_id)
+  prove every (id, it) in rest {
+    id != line_id and db.findings.row(id) == it and it.home_id == home_id
+  }
+
+  prove every id: Text {
+    if id != line_id and db.findings.row(id) is some(it) and it.home_id == home_id {
+      rest.has((id, it))
+    }
+  }
+
+  rest.map(((_, finding)) => finding.work)
+}
+
 pub fn contractor_name(db: State, _viewer: Viewer, id: Str) -> Text {
   db.contractors.get(id)?.name else panic("a contractor is never removed")
 }

@@ -11,7 +11,7 @@ import ./imports
 import ./lines { correct_as, drafted, form_for, handed_in, line_in_report }
 import ./main { play }
 import ./people { id_of, invited }
-import ./review { Town, accepted, small_town }
+import ./review { Town, accepted, returning, small_town }
 import ./sorting { replaced, saw }
 
 // This fails if a contractor can see or change what's another's, or use what's only for officers.
@@ -59,9 +59,7 @@ test "a contractor can't tell what a rival has drafted, handed in, had returned 
     _ = accepted(admin, acme, elm, saw(:private, :lead))
     _ = worlds.secretly(owner: acme.client, outsiders: [copy brook.client, anonymous()], () => {
       _ = drafted(acme, elm, saw(:street, :copper, "2027-02-01"))
-      admin.send(
-        Server.review.send_back(Seen.of(handed_in(acme, elm, saw(:street, :iron))), "No photo.")
-      )
+      admin.send(returning(handed_in(acme, elm, saw(:street, :iron)), "No photo."))
       draft = drafted(acme, elm, replaced(:street, "2027-02-11"), "We got there first.")
       acme.client.post_call(Server.lines.hand_in(Seen.of([draft])))
     })
@@ -132,7 +130,7 @@ fn probe(town: Town, outsiders: [TestClient]) {
     admin,
     Server.imports.addresses("Address,Neighborhood\n1 Elm St,Mill\n2 Oak St,Mill\n3 Ash St,Hill"),
   )
-  try_as(outsiders, admin, Server.review.send_back(Seen.of(sent), "Look again."))
+  try_as(outsiders, admin, returning(sent, "Look again."))
   try_as(outsiders, admin, Server.people.set_contractor(newcomer_id, acme.id))
   try_as(outsiders, admin, Server.people.withdraw(newcomer_id))
 }
@@ -169,9 +167,7 @@ fn set_up_users(name: Str) -> Customer {
   _ = correct_as(crew.client, draft, form_for(home_id, saw(:private, :lead), "Draft of {name}"))
   _ = handed_in(crew, home_id, saw(:street, :lead), "Note of {name}")
   crew.client.send(Server.lines.withdraw(Seen.of(handed_in(crew, home_id, saw(:street, :iron)))))
-  admin.send(
-    Server.review.send_back(Seen.of(handed_in(crew, home_id, saw(:private, :iron))), "Ask {name}")
-  )
+  admin.send(returning(handed_in(crew, home_id, saw(:private, :iron)), "Ask {name}"))
   _ = accepted(admin, crew, home_id, saw(:private, :unknown))
 
   // with warnings

@@ -7,7 +7,7 @@ import ../share/pipe { Work }
 import ../share/status { Status }
 import ./access
 import ./access { Action }
-import ./concerns { Concern }
+import ./concerns { Clearing, Concern }
 import ./line { Entry, Line }
 import ./line_rules
 import ./lines { Fields, Version }
@@ -82,6 +82,16 @@ pub spec fn may_write(db: State, tx: Tx, fields: Fields, own_id: Text?) -> Bool 
   contractor_id = employer(db, tx) else return false
   entry = entry_in(fields) else return false
   may_say(db, contractor_id, entry, own_id) and has_come(fields.day, tx.now)
+}
+
+// Says whether `known` is the warning that the caller's screen has about returning this line, if it
+// has one.
+pub spec fn knows_clearing(db: State, tx: Tx, id: Text, known: Clearing?) -> Bool {
+  if access.writer(db, tx) returns viewer
+      and access.line_for(db, viewer, id, :send_back) returns found
+      and shown_line.would_clear(db, viewer, found) is some(shown) {
+    known == shown
+  }
 }
 
 // ## Batches

@@ -1,9 +1,8 @@
-import calls { Seen }
 import test_tabs { css }
 import server/scenarios { becomes_true }
 import ./lines { handed_in }
 import ./main { play }
-import ./review { Town, accepted, small_town }
+import ./review { Town, accepted, returning, small_town }
 import ./sorting { replaced, saw }
 
 with scenarios, test_tabs
@@ -24,7 +23,7 @@ test "a home is finished by two contractors months apart, and unfinished by a re
     expect tab.texts(css(".private li div")) == ["Saw copper Brook, Feb 10, 2027"]
     expect tab.count(css(".street .badge")) == 1 and tab.count(css(".private .badge")) == 0
 
-    admin.send(Server.review.send_back(Seen.of(last), "No photo."))
+    admin.send(returning(last, "No photo."))
     expect becomes_true(15s, () => tab.texts(css(".standing")) == ["Half done"])
     expect tab.texts(css(".history li div")) == [
       "Admin accepted Acme's line: street half, replaced lead",

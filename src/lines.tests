@@ -7,7 +7,7 @@ import ./people { invited }
 import ./shown_line { ShownLine }
 import ./sorting { replaced, saw }
 import ./reports
-import ./review
+import ./review { returning }
 import ./imports
 
 with scenarios
@@ -108,7 +108,7 @@ test "a correction doesn't hand a line in if it has been handed in or returned s
     sent = line_in_report(acme.client, acme, draft.id).version
     fields = form_for(elm, saw(:street, each(:lead, :copper)))
     expect correct_as(acme.client, draft, fields) fails e and e.code == "changed_elsewhere"
-    signed_in("admin").send(Server.review.send_back(Seen.of(sent), "Wrong house."))
+    signed_in("admin").send(returning(sent, "Wrong house."))
     expect correct_as(acme.client, sent, fields) fails e and e.code == "changed_elsewhere"
     expect line_in_report(acme.client, acme, sent.id).version
       == Version { ..sent, status: :returned, steps: 2 }
@@ -187,7 +187,7 @@ test "settling a line makes room, and a full address's lines can still be correc
     _ = drafted(acme, elm, saw(:private, :plastic))
 
     // A return makes it 51.
-    admin.send(Server.review.send_back(Seen.of(settled), "Look again."))
+    admin.send(returning(settled, "Look again."))
     returned = line_in_report(acme.client, acme, settled.id).version
     _ = correct_as(acme.client, returned, form_for(elm, saw(:private, :lead)))
     expect line_in_report(admin, acme, settled.id).version.status is :waiting

@@ -1,6 +1,7 @@
 // The program as NOTES.md describes it, on plain lists. It shares only its types with the server.
 import ../share/pipe { Condition, Half, Material, Standing }
 import ../share/status { Status }
+import ./concerns { Clearing }
 import ./overview { Pace }
 import ./reports { Counts }
 import ./tally { Remaining, Tally }
@@ -107,6 +108,16 @@ pub fn Model.standing(self, house: House) -> Standing {
     1 => :half_done
     else => if @has_lead(house) { :lead } else { :unknown }
   }
+}
+
+// Tries returning the line, and sees what becomes of its house.
+pub fn Model.clearing(self, line: ModelLine) -> Clearing? {
+  after = Model { ..self, lines: @lines.filter(it => it.id != line.id) }
+  house = line.job.house
+  half = try Half.all.first_where(
+    it => @condition(house, it) is :lead and after.condition(house, it) is :replaced | :lead_free
+  )
+  Clearing { half, finishes_home: after.standing(house) is :finished }
 }
 
 pub fn Model.halves_left(self, houses: [House], halves: [Half]) -> Remaining {

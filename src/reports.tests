@@ -5,7 +5,7 @@ import server/scenarios { wait }
 import ./homes { add_home }
 import ./lines { Fields, Version, correct_as, drafted, form_for, handed_in, line_in_report }
 import ./main { play }
-import ./review { Town, accepted, small_town }
+import ./review { Town, accepted, returning, small_town }
 import ./sorting { replaced, saw }
 
 with scenarios, test_tabs
@@ -117,9 +117,7 @@ test "a line is written once, whatever the network does" {
 test "a contractor sees why a line came back, and corrects it" {
   play(() => {
     Town { admin, acme, elm, .. } = small_town()
-    admin.send(
-      Server.review.send_back(Seen.of(handed_in(acme, elm, saw(:street, :copper))), "Wrong half.")
-    )
+    admin.send(returning(handed_in(acme, elm, saw(:street, :copper)), "Wrong half."))
     tab = acme.client.open_tab("/contractors/{acme.id}")
     expect tab.texts(css("tbody .remarks")) == ["Admin: Wrong half."]
     tab.click("Edit 1 Elm St, street half")
@@ -142,7 +140,7 @@ test "Hand in again is stopped once if the line was returned or reworded while i
     tab.click("Edit 1 Elm St, street half")
     tab.type("Note for the officer", "Photo to follow.")
     if each(true, false) {
-      admin.send(Server.review.send_back(Seen.of(sent), "Wrong half."))
+      admin.send(returning(sent, "Wrong half."))
     } else {
       _ = correct_as(acme.client, sent, form_for(elm, saw(:street, :iron)))
     }
@@ -171,7 +169,7 @@ test "Hand in again is stopped by a return, even if a colleague had reworded the
     wait(15s)
     tab.type("Note for the officer", "Photo to follow.")
     reworded = line_in_report(admin, acme, sent.id).version
-    admin.send(Server.review.send_back(Seen.of(reworded), "Wrong half."))
+    admin.send(returning(reworded, "Wrong half."))
     wait(15s)
     tab.click("Hand in again")
     expect line_in_report(admin, acme, sent.id).version.status is :returned
@@ -185,7 +183,7 @@ type Meanwhile = reworded | moved_on | pressed
 fn move_on(town: Town, seen: Version) {
   match seen.status {
     :draft => town.acme.client.send(Server.lines.hand_in(Seen.of([copy seen])))
-    :waiting => town.admin.send(Server.review.send_back(Seen.of(seen), "Wrong half."))
+    :waiting => town.admin.send(returning(seen, "Wrong half."))
     else => _ = correct_as(town.acme.client, seen, seen.fields)
   }
 }
@@ -279,9 +277,7 @@ test "each stage has its own count" {
     _ = drafted(acme, elm, saw(:street, :unknown))
     for day in days[..2] { _ = handed_in(acme, elm, saw(:street, :lead, day)) }
     for day in days[..3] {
-      admin.send(
-        Server.review.send_back(Seen.of(handed_in(acme, elm, saw(:street, :iron, day))), "No.")
-      )
+      admin.send(returning(handed_in(acme, elm, saw(:street, :iron, day)), "No."))
     }
 
     for day in days { _ = accepted(admin, acme, elm, saw(:private, :lead, day)) }

@@ -6,8 +6,10 @@ import server/backend { Staff, Tx, User }
 import ./access
 import ./access { Viewer }
 import ./allowed
-import ./concerns { Concern }
+import ./concerns { Clearing, Concern }
+import ./line_rules
 import ./lines { Version }
+import ./on_record
 import ./shown_line
 import ./sightings
 import ./state { State }
@@ -75,20 +77,42 @@ export mutation accept(
   steps.take_all(edit db, tx, sightings.of_all(seen, known), :accept)
 }
 
+// A line that an officer chose to return, and the warning that they were shown about doing so.
+pub data Returning { version: Version, warning: Clearing? }
+
 // This also takes back an acceptance, along with any credit that came with it.
 export mutation send_back(
   _: Staff,
   edit db: State,
   edit tx: Tx,
-  seen: Seen<Version>,
+  seen: Seen<Returning>,
   reason: Reason,
 ) {
-  claim succeeds == allowed.may_do(old db, old tx, seen.value, :send_back)
+  spec id = seen.value.version.id
+  claim succeeds
+    == (allowed.may_do(old db, old tx, seen.value.version, :send_back)
+      and allowed.knows_clearing(old db, old tx, id, seen.value.warning))
   claim if succeeds {
-    db.line(seen.value.id) is some(line)
-      and line.status is :returned
-      and line.history.last()?.reason == reason
+    db.line(id) is some(line) and line.status is :returned and line.history.last()?.reason == reason
   }
 
-  steps.take_one(edit db, tx, sightings.of_one(seen), :send_back, reason)
+  (viewer, version) = (access.writer(db, tx), seen.value.version)
+  found = steps.as_seen(db, viewer, version, :send_back)
+  due = shown_line.would_clear(db, viewer, found)
+  if due is not none {
+    unseen = "There's a warning that you haven't seen, so nothing was returned."
+    seen.check_unchanged(Returning { version, warning: due }, unseen)
+  }
+
+  spec before = db
+  steps.take_one(edit db, tx, sightings.of_return(seen), :send_back, reason)
+  prove if version.status is :accepted {
+    due == line_rules.clearing(
+      found.line.entry.work.half,
+      on_record.pipe(before, found.line.entry.home_id),
+      on_record.pipe(db, found.line.entry.home_id),
+    )
+  } by {
+    shown_line.the_warning_comes_true(before, db, viewer, found)
+  }
 }

@@ -23,6 +23,14 @@ pub fn accepted(officer: TestClient, crew: Crew, home_id: Str, work: Work) -> Ve
   accept_anyway(officer, crew, handed_in(crew, home_id, work))
 }
 
+pub fn returning(
+  version: Version,
+  reason: Reason,
+  warning: Clearing? = none,
+) -> calls.ExportCall<()> {
+  Server.review.send_back(Seen.of(Returning { version, warning }), reason)
+}
+
 pub data Town { admin: TestClient, acme: Crew, brook: Crew, elm: Text }
 
 pub fn small_town() -> Town {
@@ -48,7 +56,7 @@ test "a replacement's credit moves only when its first line is returned" {
         and e.message.contains("already been credited")
     }
 
-    admin.send(Server.review.send_back(Seen.of(first), "The photo is of next door."))
+    admin.send(returning(first, "The photo is of next door."))
     _ = accepted(admin, brook, elm, replaced(:street, "2027-02-21"))
     expect (street_credits(acme), street_credits(brook)) == (0, 1)
   })
@@ -129,8 +137,7 @@ test "a line isn't accepted if it has changed, or has a new warning, since the o
     _ = correct_as(acme.client, sent, form_for(elm, replaced(:private)))
     expect admin.send(Server.review.accept(Seen.of([copy sent]), [])) fails e
       and e.code == "changed_elsewhere"
-    expect admin.send(Server.review.send_back(Seen.of(sent), "No.")) fails e
-      and e.code == "changed_elsewhere"
+    expect admin.send(returning(sent, "No.")) fails e and e.code == "changed_elsewhere"
   })
 }
 
@@ -142,7 +149,7 @@ test "an accepted line is locked until it's returned, and a correction then hand
     expect correct_as(acme.client, line, corrected) fails e
       and e.message.contains("ask an officer to return it")
     expect acme.client.send(Server.lines.withdraw(Seen.of(line))) fails e and e.kind is :forbidden
-    admin.send(Server.review.send_back(Seen.of(line), "The scratch test says lead."))
+    admin.send(returning(line, "The scratch test says lead."))
     _ = correct_as(acme.client, line_in_report(acme.client, acme, line.id).version, corrected)
     expect line_in_report(admin, acme, line.id).allowed == [:accept, :send_back]
   })
@@ -152,10 +159,7 @@ test "nobody decides on a line that they wrote, even once they're an officer" {
   play(() => {
     Town { admin, acme, elm, .. } = small_town()
     sent = handed_in(acme, elm, replaced(:street))
-    decisions = [
-      Server.review.accept(Seen.of([copy sent]), []),
-      Server.review.send_back(Seen.of(sent), "No."),
-    ]
+    decisions = [Server.review.accept(Seen.of([copy sent]), []), returning(sent, "No.")]
     for deciding in decisions {
       expect acme.client.send(deciding) fails e and e.kind is :forbidden
     }

@@ -7,11 +7,12 @@ import ./access
 import ./access { Action, OpenLine, Viewer }
 import ./account
 import ./concerns
-import ./concerns { Concern, Report }
-import ./line { Line, Step }
+import ./concerns { Clearing, Concern, Report }
+import ./line { Entry, Line, Step }
 import ./line_rules
 import ./lines
 import ./lines { Version }
+import ./on_record
 import ./sorting
 import ./state { State }
 
@@ -23,7 +24,8 @@ pub data ShownLine {
   contractor: Text,
   last_step: ShownStep?,
   concerns: List<Concern>,
-  would_make: Standing?,  // what its home becomes if it's accepted, where that's a change
+  would_make: Standing?,   // what its home becomes if it's accepted, where that's a change
+  would_clear: Clearing?,  // the warning that's due if it's returned
   allowed: List<Action>,
 }
 
@@ -47,6 +49,7 @@ pub fn one(db: State, viewer: Viewer, found: OpenLine) -> ShownLine {
     last_step: found.line.history.last().map(step => shown_step(db, step)),
     concerns: concerns_about(db, viewer, found),
     would_make: would_make(db, viewer, found),
+    would_clear: would_clear(db, viewer, found),
     allowed: Action.all.filter(action => access.refusal(viewer, found, action) is none),
   }
 }
@@ -109,6 +112,36 @@ fn would_make(db: State, viewer: Viewer, found: OpenLine) -> Standing? {
   accepted = access.accepted_work(db, viewer, entry.home_id)
   after = sorting.standing(sorting.pipe_shown_by(accepted + [entry.work]))
   if after == sorting.standing(sorting.pipe_shown_by(accepted)) { none } else { after }
+}
+
+pub fn would_clear(db: State, viewer: Viewer, found: OpenLine) -> Clearing? {
+  if found.line.status is not :accepted { return none }
+  if access.refusal(viewer, found, :send_back) is not none { return none }
+  Entry { home_id, work, .. } = found.line.entry
+  if sorting.condition(access.accepted_work(db, viewer, home_id), work.half) is not :lead {
+    return none
+  }
+
+  after = sorting.pipe_shown_by(access.accepted_work_without(db, viewer, home_id, found.id))
+  if not after.condition(work.half).is_clear { return none }
+  Clearing { half: work.half, finishes_home: sorting.standing(after) is :finished }
+}
+
+// An officer is warned of just what a return will do, and isn't if it will clear nothing.
+pub proof fn the_warning_comes_true(before: State, after: State, viewer: Viewer, found: OpenLine) {
+  require found.line.status is :accepted and access.refusal(viewer, found, :send_back) is none
+  require after.findings.differs_only_at(before.findings, found.id)
+  require after.findings.row(found.id) is none
+
+  spec home_id = found.line.entry.home_id
+  claim would_clear(before, viewer, found) == line_rules.clearing(
+    found.line.entry.work.half,
+    on_record.pipe(before, home_id),
+    on_record.pipe(after, home_id),
+  )
+
+  spec rest = access.accepted_work_without(before, viewer, home_id, found.id)
+  proof on_record.is_shown_by(after, home_id, rest)
 }
 
 proof fn an_officer_sees_all_that_waits(viewer: Viewer, id: Text, rows: [(Text, Private<Line>)]) {

@@ -4,19 +4,26 @@ import calls { Seen }
 import server/store
 import ./concerns { Clearing, Concern }
 import ./lines { Version }
+import ./review { Returning }
 
 // Only this module can make one, and only from a `Seen`. main.stet keeps the server from making
 // those, so a mutation can't pass off the saved line as the one that was seen.
 pub type Sighting {
   pub readonly version: Version,
   pub readonly warnings: Frozen<List<Concern>>,  // those that an officer chose to overrule
-  pub readonly clearing: Clearing?,  // the same, for a return
+  pub readonly clearing: Clearing?,              // the same, for a return
 }
 
-pub fn of_one(seen: Seen<Version>, warning: Seen<Clearing?>? = none) -> Sighting {
-  claim result.version == seen.value and result.clearing == warning?.value
+pub fn of_one(seen: Seen<Version>) -> Sighting {
+  claim result.version == seen.value
 
-  Sighting { version: seen.value, warnings: Frozen.of([]), clearing: warning?.value }
+  Sighting { version: seen.value, warnings: Frozen.of([]), clearing: none }
+}
+
+pub fn of_return(seen: Seen<Returning>) -> Sighting {
+  claim result.version == seen.value.version and result.clearing == seen.value.warning
+
+  Sighting { version: seen.value.version, warnings: Frozen.of([]), clearing: seen.value.warning }
 }
 
 pub fn of_all(seen: Seen<List<Version>>, warnings: [Concern] = []) -> List<Sighting> {

@@ -11,6 +11,7 @@ import ../share/looks
 import ../share/pipe { Half, Pipe, Work }
 import ./line { Entry, Line }
 import ./line_rules { Change }
+import ./on_record
 import ./roles { Role }
 import ./sightings { Sighting, Sightings }
 import ./sorting
@@ -319,8 +320,12 @@ fn knew_of_clearing(before: State, after: State, was: Private<Line>?, sighting: 
   due is none or sighting?.clearing == due
 }
 
-pub fn State.pipe_at(self, home_id: Text) -> Pipe {
-  sorting.pipe_shown_by(@findings_at(home_id).map(((_, finding)) => finding.work))
+fn State.pipe_at(self, home_id: Text) -> Pipe {
+  claim result == on_record.pipe(self, home_id)
+
+  accepted = @findings.all_with_key(it => it.home, home_id).values().map(finding => finding.work)
+  proof on_record.is_shown_by(self, home_id, accepted)
+  sorting.pipe_shown_by(accepted)
 }
 
 // Gives the work at a home that's accepted or waiting, apart from the waiting line `id`.

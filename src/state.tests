@@ -7,6 +7,7 @@ import ./access { OpenLine }
 import ./concerns { Clearing, Concern, Report }
 import ./line { Step }
 import ./lines { Fields, Version }
+import ./review { Returning }
 import ./sorting { replaced, saw }
 
 const now = Moment.epoch() + 876_000h  // a century on
@@ -347,8 +348,8 @@ fn may_return(returned: [Work], accepted: [Work], warning: Clearing?) -> Bool {
   broken = broken_by("olga", before, db => {
     for i in 0..returned.size {
       move(edit db, "{i}", :returned)
-      seen = Seen.of(version_in(before, "{i}"))
-      db.sightings.put("olga", sightings.of_one(seen, Seen.of(warning)))
+      seen = Seen.of(Returning { version: version_in(before, "{i}"), warning })
+      db.sightings.put("olga", sightings.of_return(seen))
     }
   })
 

@@ -16,7 +16,7 @@ import ./main { play }
 import ./overview
 import ./plain_model { Firm, House, Job, Model, ModelLine }
 import ./reports
-import ./review
+import ./review { returning }
 import ./sorting { saw }
 
 with scenarios
@@ -161,8 +161,12 @@ fn Run.move(edit self, places: [Int], move: Move) {
     :hand_in => Server.lines.hand_in(Seen.of(seen))
     :delete => Server.lines.delete(Seen.of(seen[0]))
     :withdraw => Server.lines.withdraw(Seen.of(seen[0]))
-    :send_back => Server.review.send_back(Seen.of(seen[0]), "No.")
+    :send_back => returning(seen[0], "No.", @model.clearing(first))
     :accept => Server.review.accept(Seen.of(seen), @warnings(crew, seen))
+  }
+
+  if move is :send_back and @model.clearing(first) is not none {
+    expect @admin.post_call(returning(seen[0], "No.")).status() == 400
   }
 
   client = if move is :accept | :send_back { @admin } else { crew.client }
@@ -229,6 +233,10 @@ fn Run.compare(self) {
       expect row.counts == plain_model.counts(in_month) and report.counts == row.counts
       expect report.lines.map(it => it.version).sorted_by(it => it.id)
         == in_month.map(line => @version(line)).sorted_by(it => it.id)
+      for shown in @admin.send(Server.reports.month(crew.id, row.month)).lines {
+        line = in_month.first_where(it => it.id == shown.version.id) else panic("no such line")
+        expect shown.would_clear == @model.clearing(line)
+      }
     }
   }
 }
@@ -270,6 +278,9 @@ test "they agree all through a year's work" {
     :accept_all(:brook),
     :finish(:acme, Job { ..lead, house: :ash, half: :private, material: :copper, day: :february }),
     :report(:acme, Job { ..lead, day: :today }, :accepted_and_returned),
+    :correct(0, Job { ..lead, day: :today }),
+    :move(0, :accept),
+    :move(0, :send_back),  // with a warning, since it's the only lead that's left there
     :correct(0, Job { ..lead, day: :today }),
     :move(0, :accept),
     :report(:acme, Job { ..lead, house: :oak }, :waiting),

@@ -4,16 +4,19 @@ import icons { Icon }
 import widgets/dialog
 import widgets/toasts
 import ../../src/lines { Version }
-import ../../src/review
+import ../../src/review { Returning }
 import ../../src/shown_line { ShownLine }
 import ./words
 
 pub view DecisionButtons(line: ShownLine) {
   live accepting = calls.deciding_on(List.filled(1, line.version))
-  live returning = calls.deciding_on(line.version)
   live name = words.line_name(line)
   live is_credit_taken = line.concerns.any(it => it is :also_replaced(other) and other.is_accepted)
   var is_returning = false
+
+  // Only the dialog shows this warning, so it only stops a press if it changes while that's open.
+  live warning = if @is_returning { line.would_clear } else { none }
+  live returning = calls.deciding_on(Returning { version: line.version, warning: @warning })
 
   action accept() {
     skip if running
@@ -54,6 +57,9 @@ pub view DecisionButtons(line: ShownLine) {
           <p class="alert warning">
             "This line has been accepted. Once it's returned it stops counting, and any credit goes with it."
           </p>
+        }
+        if @warning is some(clearing) {
+          <p class="alert danger clearing" role="alert">{words.clearing(clearing)}</p>
         }
         <div>
           <label>

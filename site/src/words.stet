@@ -2,7 +2,7 @@
 import locale
 import time { YearMonth }
 import ../../share/pipe { Work }
-import ../../src/concerns { Concern, Report }
+import ../../src/concerns { Clearing, Concern, Report }
 import ../../src/home_record { Event }
 import ../../src/lines { Fields }
 import ../../src/shown_line { ShownLine }
@@ -44,6 +44,16 @@ pub fn warning(concern: Concern) -> Text {
     :disagrees(other) => "Another line disagrees. {account_of(other)}"
     :nothing_to_replace => "The pipe that was replaced had no lead."
   }
+}
+
+pub fn clearing(warning: Clearing) -> Text {
+  home = if warning.finishes_home {
+    "and the home becomes finished"
+  } else {
+    "but the home doesn't become finished"
+  }
+
+  "Without this line, the {warning.half.name} half goes from lead to clear, {home}."
 }
 
 fn account_of(other: Report) -> Text {
