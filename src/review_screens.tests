@@ -1,6 +1,8 @@
 // An officer's screens.
 import test_tabs { css }
 import server/scenarios { becomes_true, wait }
+import ./contractors
+import ./home_record
 import ./homes { add_home }
 import ./lines { correct_as, drafted, form_for, handed_in }
 import ./main { play }
@@ -119,5 +121,40 @@ test "the report that has waited longest is first, and a warning names the other
       "Lead was seen after a replacement. Brook saw lead on Feb 20, 2027.",
       "Another line disagrees. Brook saw lead on Feb 21, 2027.",
     ]
+  })
+}
+
+test "lead that another firm saw on a replacement's day is a warning on both lines" {
+  play(() => {
+    Town { admin, acme, brook, elm } = small_town()
+    _ = handed_in(brook, elm, saw(:street, :lead, "2026-10-01"))
+    _ = handed_in(acme, elm, replaced(:street, "2026-10-01"))
+    warning = "Lead was seen on the day of another contractor's replacement."
+    for (crew, other) in each(
+      [(copy acme, "Brook saw"), (copy brook, "Acme replaced")],
+      [(copy brook, "Acme replaced"), (copy acme, "Brook saw")],
+    ) {
+      tab = admin.open_tab("/contractors/{crew.id}/2026-10")
+      expect tab.texts(css(".remarks .warning")) == ["{warning} {other} lead on Oct 1, 2026."]
+      expect not tab.has_text(css("main"), "with no warnings")
+      tab.click("Accept 1 Elm St, street half")
+      tab.click("Accept anyway")
+    }
+
+    expect admin.send(Server.home_record.get(elm)).pipe.street is :replaced
+    expect admin.send(Server.contractors.list()).map(row => row.counts.street_credits) == [1, 0]
+  })
+}
+
+test "a firm's own sighting on the day of its replacement needs no warning" {
+  play(() => {
+    Town { admin, acme, elm, .. } = small_town()
+    _ = handed_in(acme, elm, saw(:street, :lead, "2026-10-01"))
+    _ = handed_in(acme, elm, replaced(:street, "2026-10-01"))
+    tab = admin.open_tab("/contractors/{acme.id}/2026-10")
+    expect tab.count(css(".remarks .warning")) == 0
+    tab.click("Accept 2 lines with no warnings")
+    tab.click("Accept them")
+    expect tab.texts(css("tbody .line-status")) == ["Accepted", "Accepted"]
   })
 }
