@@ -212,6 +212,7 @@ fn every_kind_of_concern() -> List<Concern> {
     contractor: "Other",
     work: saw(:private, material),
     is_accepted: false,
+    is_rival: true,
   })
 
   reports.flat_map(it => [Concern.also_replaced(it), :lead_after_replacement(it), :disagrees(it)])

@@ -126,7 +126,12 @@ pub spec fn knows_warnings(db: State, tx: Tx, id: Text, known: [Concern]) -> Boo
 // Says whether `known` has every warning that's due for this line, by the rule's own account.
 pub spec fn is_warned(db: State, id: Text, known: [Concern]) -> Bool {
   db.line(id) is some(line)
-    and line_rules.covers(known, line.entry.work, db.work_beside(id, line.entry.home_id))
+    and db.lines.row(id) is some(stored)
+    and line_rules.covers(
+      known,
+      line.entry.work,
+      db.work_beside(id, stored.owner, line.entry.home_id),
+    )
 }
 
 // Says whether just the lines in `seen` have changed, to `status`, and say what they did.

@@ -1,9 +1,12 @@
 // What an officer should know before deciding on a line, given the others about the same home.
 import ../share/pipe { Half, Work }
-import ./line_rules
+import ./line_rules { Other }
 
-// A line that's accepted, or is waiting to be.
-pub data Report { contractor: Text, work: Work, is_accepted: Bool }
+// A line that's accepted, or is waiting to be. `is_rival` says that another contractor wrote it
+// than wrote the line it's compared with.
+pub data Report { contractor: Text, work: Work, is_accepted: Bool, is_rival: Bool }
+
+pub spec fn Report.as_other(self) -> Other { Other { work: @work, is_rival: @is_rival } }
 
 pub type Concern =
   | also_replaced(Report)           // Only one of the two can be credited.
@@ -16,8 +19,8 @@ pub data Clearing { half: Half, finishes_home: Bool }
 
 pub fn about(work: Work, others: [Report]) -> List<Concern> {
   // No warning that's due is left out, and a line that needs none gets none.
-  claim line_rules.covers(result, work, others.map(other => other.work))
-  claim if line_rules.covers([], work, others.map(other => other.work)) { result.is_empty() }
+  claim line_rules.covers(result, work, others.map(it => it.as_other()))
+  claim if line_rules.covers([], work, others.map(it => it.as_other())) { result.is_empty() }
 
   same_half = others.filter(other => other.work.half == work.half)
   all_work = same_half.map(other => other.work) + [work]
@@ -25,10 +28,13 @@ pub fn about(work: Work, others: [Report]) -> List<Concern> {
   if work.is_replaced and work.material.shows is :lead_free { found.push(:nothing_to_replace) }
 
   // Each clash has a warning, and each warning has a clash.
-  spec works = others.map(other => other.work)
-  prove every dug in all_work { dug.half == work.half and (dug == work or works.has(dug)) }
+  spec works = others.map(it => it.as_other())
+  prove every dug in all_work {
+    dug.half == work.half and (dug == work or works.any(it => it.work == dug))
+  }
+
   prove every other in others {
-    if line_rules.clashes(work, other.work, works) {
+    if line_rules.clashes(work, other.as_other(), works) {
       found.any(it => line_rules.is_about(it, other.work))
     }
   } by {
@@ -39,9 +45,11 @@ pub fn about(work: Work, others: [Report]) -> List<Concern> {
   }
 
   prove every other in same_half {
-    if between(work, other, all_work) is not none { line_rules.clashes(work, other.work, works) }
+    if between(work, other, all_work) is not none {
+      line_rules.clashes(work, other.as_other(), works)
+    }
   } by {
-    prove every dug in works { dug.half != work.half or all_work.has(dug) }
+    prove every dug in works { dug.work.half != work.half or all_work.has(dug.work) }
   }
 
   found
@@ -68,4 +76,13 @@ fn contradicts(lead: Work, clean: Work, all_work: [Work]) -> Bool {
   is_explained =
     all_work.any(dug => dug.is_replaced and dug != clean and lead.day <= dug.day <= clean.day)
   lead.material.shows is :lead and clean.material.shows is :lead_free and not is_explained
+}
+
+// No contractor's word that it dug a pipe up outweighs another's that lead was there, without a
+// warning on both lines, unless the lead was seen on an earlier day.
+pub proof fn a_rivals_lead_is_never_buried(dug: Work, seen: Work, other: Report, others: [Report]) {
+  require dug.is_replaced and seen.material is :lead | :galvanized
+  require seen.half == dug.half and seen.day >= dug.day and others.has(other) and other.is_rival
+  claim if other.work == seen { not about(dug, others).is_empty() }
+  claim if other.work == dug { not about(seen, others).is_empty() }
 }

@@ -1,6 +1,8 @@
 import ./sorting { replaced, saw }
 
-fn by_brook(work: Work) -> Report { Report { contractor: "Brook", work, is_accepted: true } }
+fn by_brook(work: Work) -> Report {
+  Report { contractor: "Brook", work, is_accepted: true, is_rival: true }
+}
 
 test "seeing lead, replacing it and then seeing copper raises nothing" {
   story = [

@@ -82,11 +82,16 @@ pub fn Change.arrival(self) -> (Text, Text)? {
 
 // ## Warnings
 
+// Another line's work at the same home. `is_rival` says that it's another contractor's.
+pub data Other { work: Work, is_rival: Bool }
+
 // Says whether `warnings` has all that an officer should know before accepting `work`. `others` is
 // the rest of the work at that home that's accepted or waiting.
-pub fn covers(warnings: [Concern], work: Work, others: [Work]) -> Bool {
+pub fn covers(warnings: [Concern], work: Work, others: [Other]) -> Bool {
   if work.is_replaced and is_clean(work) and not warnings.has(:nothing_to_replace) { return false }
-  others.all(other => not clashes(work, other, others) or warnings.any(it => is_about(it, other)))
+  others.all(
+    other => not clashes(work, other, others) or warnings.any(it => is_about(it, other.work))
+  )
 }
 
 pub fn is_about(warning: Concern, other: Work) -> Bool {
@@ -96,20 +101,22 @@ pub fn is_about(warning: Concern, other: Work) -> Bool {
   }
 }
 
-pub fn clashes(work: Work, other: Work, others: [Work]) -> Bool {
-  if work.half != other.half { return false }
-  if work.is_replaced and other.is_replaced { return true }
-  casts_doubt(work, other, others) or casts_doubt(other, work, others)
+pub fn clashes(work: Work, other: Other, others: [Other]) -> Bool {
+  if work.half != other.work.half { return false }
+  if work.is_replaced and other.work.is_replaced { return true }
+  casts_doubt(work, other.work, other.is_rival, others)
+    or casts_doubt(other.work, work, other.is_rival, others)
 }
 
-// Says whether lead was seen after `other` replaced the half, or where `other` saw none and no
-// replacement explains that.
-fn casts_doubt(seen: Work, other: Work, others: [Work]) -> Bool {
+// Says whether lead was seen after `other` replaced the half, or by a rival on that day, or where
+// `other` saw none and no replacement explains that.
+fn casts_doubt(seen: Work, other: Work, are_rivals: Bool, others: [Other]) -> Bool {
   if seen.material is not :lead | :galvanized { return false }
   if other.is_replaced and other.day < seen.day { return true }
+  if other.is_replaced and other.day == seen.day and are_rivals { return true }
   is_clean(other)
     and not explains(seen, seen, other)
-    and not others.any(dug => explains(dug, seen, other))
+    and not others.any(dug => explains(dug.work, seen, other))
 }
 
 fn explains(dug: Work, lead: Work, clean: Work) -> Bool {

@@ -9,7 +9,7 @@ import ./account
 import ./concerns
 import ./concerns { Clearing, Concern, Report }
 import ./line { Entry, Line, Step }
-import ./line_rules
+import ./line_rules { Other }
 import ./lines
 import ./lines { Version }
 import ./on_record
@@ -68,7 +68,7 @@ pub fn shown_step(db: State, step: Step) -> ShownStep {
 pub fn concerns_about(db: State, viewer: Viewer, found: OpenLine) -> List<Concern> {
   // An officer is shown each warning that's due, and none if none is.
   spec work = found.line.entry.work
-  spec others = db.work_beside(found.id, found.line.entry.home_id)
+  spec others = db.work_beside(found.id, found.contractor_id, found.line.entry.home_id)
   claim if viewer.contractor_id is none and found.line.status is :waiting {
     line_rules.covers(result, work, others)
       and result.is_empty() == line_rules.covers([], work, others)
@@ -80,6 +80,7 @@ pub fn concerns_about(db: State, viewer: Viewer, found: OpenLine) -> List<Concer
     contractor: access.contractor_name(db, viewer, finding.contractor_id),
     work: finding.work,
     is_accepted: true,
+    is_rival: finding.contractor_id != found.contractor_id,
   })
 
   waiting = access.lines_at(db, viewer, home_id)
@@ -88,19 +89,26 @@ pub fn concerns_about(db: State, viewer: Viewer, found: OpenLine) -> List<Concer
       contractor: access.contractor_name(db, viewer, other.contractor_id),
       work: other.line.entry.work,
       is_accepted: false,
+      is_rival: other.contractor_id != found.contractor_id,
     })
 
   // For an officer, these are the same lines as the rule about warnings looks at.
-  proof an_officer_sees_all_that_waits(viewer, found.id, db.lines_at(home_id))
-  prove accepted.map(it => it.work) == db.findings_at(home_id).map(((_, finding)) => finding.work)
-  prove waiting.map(it => it.work)
+  proof an_officer_sees_all_that_waits(viewer, found.id, found.contractor_id, db.lines_at(home_id))
+  prove accepted.map(it => it.as_other())
+    == db.findings_at(home_id).map(((_, finding)) => finding.beside(found.contractor_id))
+  prove waiting.map(it => it.as_other())
     == access.lines_at(db, viewer, home_id)
       .filter(other => other.id != found.id and other.line.status is :waiting)
-      .map(other => other.line.entry.work)
-  prove (accepted + waiting).map(it => it.work)
-    == accepted.map(it => it.work) + waiting.map(it => it.work)
+      .map(other => Other {
+        work: other.line.entry.work,
+        is_rival: other.contractor_id != found.contractor_id,
+      })
+
+  prove (accepted + waiting).map(it => it.as_other())
+    == accepted.map(it => it.as_other()) + waiting.map(it => it.as_other())
   prove if viewer.contractor_id is none {
-    (accepted + waiting).map(it => it.work) == db.work_beside(found.id, home_id)
+    (accepted + waiting).map(it => it.as_other())
+      == db.work_beside(found.id, found.contractor_id, home_id)
   }
 
   concerns.about(found.line.entry.work, accepted + waiting)
@@ -144,16 +152,21 @@ pub proof fn the_warning_comes_true(before: State, after: State, viewer: Viewer,
   proof on_record.is_shown_by(after, home_id, rest)
 }
 
-proof fn an_officer_sees_all_that_waits(viewer: Viewer, id: Text, rows: [(Text, Private<Line>)]) {
+proof fn an_officer_sees_all_that_waits(
+  viewer: Viewer,
+  id: Text,
+  owner: Text,
+  rows: [(Text, Private<Line>)],
+) {
   claim if viewer.contractor_id is none {
     rows
         .filter_map(((other_id, stored)) => access.open(viewer, other_id, stored))
         .filter(other => other.id != id and other.line.status is :waiting)
-        .map(other => other.line.entry.work)
-      == rows.filter_map(((other_id, stored)) => state.waiting_work(other_id != id, stored))
+        .map(other => Other { work: other.line.entry.work, is_rival: other.contractor_id != owner })
+      == rows.filter_map(((other_id, stored)) => state.waiting_work(other_id != id, owner, stored))
   }
 
   if rows.size > 0 {
-    an_officer_sees_all_that_waits(viewer, id, rows[..rows.size - 1])
+    an_officer_sees_all_that_waits(viewer, id, owner, rows[..rows.size - 1])
   }
 }

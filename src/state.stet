@@ -10,7 +10,7 @@ import ../share/address { Address, Neighborhood }
 import ../share/looks
 import ../share/pipe { Half, Pipe, Work }
 import ./line { Entry, Line }
-import ./line_rules { Change }
+import ./line_rules { Change, Other }
 import ./on_record
 import ./roles { Role }
 import ./sightings { Sighting, Sightings }
@@ -305,10 +305,11 @@ fn all_changes(lines: Lines, before: Lines, rule: fn(Change) -> Bool) -> Bool {
 
 // A batch is judged by the warnings that its lines had before any of them was accepted.
 fn was_warned(before: State, id: Text, now: Private<Line>?, sighting: Sighting?) -> Bool {
-  (_, line) = opened(now) else return true
+  (owner, line) = opened(now) else return true
   if line.status is not :accepted { return true }
   seen = sighting else return false
-  line_rules.covers(seen.warnings, line.entry.work, before.work_beside(id, line.entry.home_id))
+  others = before.work_beside(id, owner, line.entry.home_id)
+  line_rules.covers(seen.warnings, line.entry.work, others)
 }
 
 // This goes by what really became of the home, once the whole change was made.
@@ -328,16 +329,21 @@ fn State.pipe_at(self, home_id: Text) -> Pipe {
   sorting.pipe_shown_by(accepted)
 }
 
-// Gives the work at a home that's accepted or waiting, apart from the waiting line `id`.
-pub fn State.work_beside(self, id: Text, home_id: Text) -> List<Work> {
-  waiting =
-    @lines_at(home_id).filter_map(((other_id, stored)) => waiting_work(other_id != id, stored))
-  @findings_at(home_id).map(((_, finding)) => finding.work) + waiting
+// Gives the work at a home that's accepted or waiting, apart from `owner`'s waiting line `id`.
+pub fn State.work_beside(self, id: Text, owner: Text, home_id: Text) -> List<Other> {
+  waiting = @lines_at(home_id)
+    .filter_map(((other_id, stored)) => waiting_work(other_id != id, owner, stored))
+  @findings_at(home_id).map(((_, finding)) => finding.beside(owner)) + waiting
 }
 
-pub fn waiting_work(is_other: Bool, stored: Private<Line>) -> Work? {
-  (_, other) = try opened(stored)
-  if is_other and other.status is :waiting { other.entry.work } else { none }
+pub fn Finding.beside(self, owner: Text) -> Other {
+  Other { work: @work, is_rival: @contractor_id != owner }
+}
+
+pub fn waiting_work(is_other: Bool, owner: Text, stored: Private<Line>) -> Other? {
+  (contractor_id, other) = try opened(stored)
+  if not is_other or other.status is not :waiting { return none }
+  Other { work: other.entry.work, is_rival: contractor_id != owner }
 }
 
 pub fn State.unsettled_at(self, contractor_id: Text, home_id: Text) -> Int {

@@ -97,7 +97,7 @@ fn version_in(db: State, id: Str) -> Version {
 }
 
 fn warning_of(work: Work) -> Concern {
-  :disagrees(Report { contractor: "Brook", work, is_accepted: false })
+  :disagrees(Report { contractor: "Brook", work, is_accepted: false, is_rival: true })
 }
 
 fn note_sighting(edit db: State, user_id: Str, version: Version, warnings: [Concern] = []) {
@@ -304,10 +304,16 @@ test "a draft isn't reworded as it's handed in" {
 }
 
 // Says whether Olga may accept Ann's line about `work`, knowing just these warnings.
-fn may_accept(work: Work, bos_work: Work, bos_status: Status, warnings: [Concern]) -> Bool {
+fn may_accept(
+  work: Work,
+  bos_work: Work,
+  bos_status: Status,
+  warnings: [Concern],
+  bos_firm: Str = "brook",
+) -> Bool {
   var before = with_anns_line(:draft)
   before.put_line("ann", "acme", Line { ..draft_by("ann", work), status: :waiting })
-  before.put_line("bo", "brook", Line { ..draft_by("bo", bos_work), status: bos_status })
+  before.put_line("bo", bos_firm, Line { ..draft_by("bo", bos_work), status: bos_status })
   broken = broken_by("olga", before, db => {
     move(edit db, "ann", :accepted)
     note_sighting(edit db, "olga", version_in(before, "ann"), warnings)
@@ -335,6 +341,15 @@ test "that goes for a rival claim too, and for a replaced pipe that had no lead"
   copper = Work { ..replaced(:street), material: :copper }
   expect not may_accept(copper, saw(:private, :lead), :waiting, [])
   expect may_accept(copper, saw(:private, :lead), :waiting, [:nothing_to_replace])
+}
+
+test "and for lead that was seen on a replacement's day, unless by the same contractor" {
+  (dug, lead) = (replaced(:street), saw(:street, each(:lead, :galvanized)))
+  (work, other) = each((dug, lead), (lead, dug))
+  expect not may_accept(work, other, each(:waiting, :accepted), [])
+  expect may_accept(work, other, :waiting, [warning_of(other)])
+  expect may_accept(work, other, :waiting, [], bos_firm: "acme")
+  expect may_accept(lead, dug, :accepted, [], bos_firm: "acme")
 }
 
 // Says whether Olga may return accepted lines about this work together, knowing just this warning.
