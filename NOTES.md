@@ -3,7 +3,6 @@
 ## Open questions
 1. **Should a mistaken address stay for good?** Once a line has been handed in for it, its history names it, even after a correction or a withdrawal. So an address that was listed by mistake can't be removed then, and goes on counting as unknown. If it's a second spelling of a home, even by a character that can't be seen, it stops the server's start, and nothing merges the two.
 2. **Can a letter be two things?** "9 E St" and "9 East St" are one home, as are "12 N West St" and "12 Northwest St". In a town that has both streets, an import skips the second as a repeat, and its lines then go to the first.
-4. **Should lead that's seen on the day of a replacement raise a warning?** It's taken to have come first, even if another contractor saw it. In America a line can be dated tomorrow for most of the day, so that stretches to a second day.
 5. **Should a half that's replaced twice be credited twice?** Now the first contractor has to lose its credit before the home can be finished.
 6. **Should a sheet that's imported again bring back a line that was corrected or withdrawn?** Its old row comes back as a draft, since no line says that any more.
 7. **Should an import name the columns that it ignores?** One headed Notes, and not Note, is dropped without a word.
@@ -55,7 +54,7 @@
 - A contractor can have up to 50 lines at one address that are drafts, waiting or returned. One more is refused, along with the rest of its sheet, until some are accepted, withdrawn or deleted.
 - A contractor can edit a line until it's accepted or withdrawn. Editing a returned line hands it in again. Withdrawing is final.
 - A contractor may hand in a replacement that another has been credited with, so as to dispute it.
-- An officer is warned of rival claims, of lines that disagree, of lead seen after a replacement, and of a replaced pipe that had no lead. The page has them accept such a line by itself, after a question.
+- An officer is warned of rival claims, of lines that disagree, of lead seen after a replacement or by another contractor on its day, and of a replaced pipe that had no lead. The page has them accept such a line by itself, after a question.
 - If a return's warning comes, changes or goes while its dialog is open, the next press is stopped.
 - An officer can tell that an address has a draft, but only by being refused when they remove or rewrite it.
 - A history may say "an address that has been removed", if that happened before histories kept their addresses.

@@ -212,8 +212,13 @@ fn every_kind_of_concern() -> List<Concern> {
     contractor: "Other",
     work: saw(:private, material),
     is_accepted: false,
-    is_rival: true,
+    is_rival: material is :lead,
   })
 
-  reports.flat_map(it => [Concern.also_replaced(it), :lead_after_replacement(it), :disagrees(it)])
+  reports.flat_map(it => [
+    Concern.also_replaced(it),
+    :lead_after_replacement(it),
+    :disagrees(it),
+    :lead_on_same_day(it),
+  ])
 }

@@ -2,8 +2,8 @@
 import ../share/pipe { Half, Work }
 import ./line_rules { Other }
 
-// A line that's accepted, or is waiting to be. `is_rival` says that another contractor wrote it
-// than wrote the line it's compared with.
+// A line that's accepted, or is waiting to be. `is_rival` says that it and the line that it's
+// compared with are two contractors'.
 pub data Report { contractor: Text, work: Work, is_accepted: Bool, is_rival: Bool }
 
 pub spec fn Report.as_other(self) -> Other { Other { work: @work, is_rival: @is_rival } }
@@ -12,6 +12,7 @@ pub type Concern =
   | also_replaced(Report)           // Only one of the two can be credited.
   | lead_after_replacement(Report)  // One of the two saw lead after the other replaced it.
   | disagrees(Report)               // One saw lead and one didn't, with no replacement between.
+  | lead_on_same_day(Report)        // One saw lead on the day that another contractor replaced it.
   | nothing_to_replace
 
 // The warning that returning a line turns its half from lead to clear.
@@ -65,11 +66,19 @@ fn between(work: Work, other: Report, all_work: [Work]) -> Concern? {
     return :disagrees(other)
   }
 
+  if other.is_rival and (is_lead_that_day(work, other.work) or is_lead_that_day(other.work, work)) {
+    return :lead_on_same_day(other)
+  }
+
   none
 }
 
 fn is_lead_after(seen: Work, dug: Work) -> Bool {
   seen.material.shows is :lead and dug.is_replaced and seen.day > dug.day
+}
+
+fn is_lead_that_day(seen: Work, dug: Work) -> Bool {
+  seen.material.shows is :lead and dug.is_replaced and seen.day == dug.day
 }
 
 fn contradicts(lead: Work, clean: Work, all_work: [Work]) -> Bool {

@@ -96,7 +96,8 @@ pub fn covers(warnings: [Concern], work: Work, others: [Other]) -> Bool {
 
 pub fn is_about(warning: Concern, other: Work) -> Bool {
   match warning {
-    :also_replaced(it) | :lead_after_replacement(it) | :disagrees(it) => it.work == other
+    :also_replaced(it) | :lead_after_replacement(it) | :disagrees(it) | :lead_on_same_day(it) =>
+      it.work == other
     :nothing_to_replace => false
   }
 }

@@ -42,6 +42,8 @@ pub fn warning(concern: Concern) -> Text {
     :also_replaced(other) => "{other.contractor} also claims to have replaced this half."
     :lead_after_replacement(other) => "Lead was seen after a replacement. {account_of(other)}"
     :disagrees(other) => "Another line disagrees. {account_of(other)}"
+    :lead_on_same_day(other) =>
+      "Lead was seen on the day of another contractor's replacement. {account_of(other)}"
     :nothing_to_replace => "The pipe that was replaced had no lead."
   }
 }
