@@ -1,5 +1,10 @@
-import test_tabs { css }
+import calls { Seen }
+import test_tabs { BrowserTab, css }
+import time
 import server/scenarios
+import ./contractors { Crew }
+import ./homes { add_home }
+import ./lines { Fields, correct_as }
 import ./main { play }
 import ./review { Town, small_town }
 import ./reports
@@ -86,5 +91,40 @@ test "a sheet with two columns for one thing is refused" {
       "Address,Half,Material,Replaced,Day,Note,{twice}\n1 Elm St,street,lead,no,2/9/2027,Bent,"
     expect small_town().acme.client.send(Server.imports.drafts(sheet)) fails e
       and e.message.contains("one heading for")
+  })
+}
+
+fn import_in_tab(crew: Crew, sheet: Str) -> BrowserTab {
+  tab = crew.client.open_tab("/contractors/{crew.id}/2026-10")
+  tab.click("Import")
+  tab.type("Rows", sheet)
+  tab.click("Import the rows")
+  tab
+}
+
+const october = time.YearMonth { year: 2026, month: 10 }
+
+test "importing a sheet again doesn't bring back a line that was corrected or withdrawn" {
+  play(() => {
+    Town { admin, acme, brook, .. } = small_town()
+    for address in ["5 Elm St", "6 Elm St"] { _ = add_home(admin, address) }
+    sheet = "{headings}5 Elm St,street,copper,no,10/1/2026\n6 Elm St,street,lead,yes,10/1/2026"
+    import_in_tab(acme, sheet).click("Hand in 2 drafts")
+    sent = acme.client.send(Server.reports.month(acme.id, october)).lines
+      .sorted_by(it => it.address[..])
+      .map(it => it.version)
+    _ = correct_as(acme.client, sent[0], Fields { ..sent[0].fields, material: :lead })
+    acme.client.send(Server.lines.withdraw(Seen.of(sent[1])))
+
+    tab = import_in_tab(acme, sheet)
+    expect acme.client.send(Server.reports.all(acme.id)).totals.drafts == 0
+    expect tab.texts(css("dialog li")) == [
+      "Row 2 was skipped, since you've corrected or withdrawn that line.",
+      "Row 3 was skipped, since you've corrected or withdrawn that line.",
+    ]
+    _ = acme.client.send(Server.lines.write(sent[1].fields))
+
+    rivals_tab = import_in_tab(brook, sheet)
+    expect rivals_tab.is_visible("Added 2 drafts.") and rivals_tab.count(css("dialog li")) == 0
   })
 }
