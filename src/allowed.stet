@@ -74,6 +74,17 @@ pub spec fn is_repeat(db: State, contractor_id: Text, entry: Entry, own_id: Text
   }
 }
 
+// Says whether one of the contractor's lines reported this work at any step of its history.
+pub spec fn was_handed_in(db: State, contractor_id: Text?, entry: Entry) -> Bool {
+  any id: Text {
+    db.line(id) is some(line)
+      and db.lines.row(id)?.owner == contractor_id
+      and any step in line.history {
+        step.entry.home_id == entry.home_id and step.entry.work == entry.work
+      }
+  }
+}
+
 pub spec fn has_come(day: time.Date, now: Moment) -> Bool {
   day.year >= 2000 and day <= time.date(now + 14h)
 }

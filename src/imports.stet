@@ -7,6 +7,7 @@ import ../share/address { Address, Neighborhood }
 import ../share/pipe { Work }
 import ./access
 import ./access { Viewer }
+import ./allowed
 import ./homes
 import ./homes { Place }
 import ./line { Entry, Note }
@@ -41,6 +42,17 @@ export mutation addresses(_: Staff, edit db: State, edit tx: Tx, text: Text) -> 
 
 // The lines are saved as drafts, for the contractor to look over and hand in.
 export mutation drafts(edit db: State, edit tx: Tx, text: Text) -> Outcome {
+  // It only adds lines, and none that says what the contractor has handed in before.
+  spec employer = allowed.employer(old db, old tx)
+  claim if succeeds {
+    every id: Text {
+      db.has_same_line(old db, id)
+        or ((old db).lines.row(id) is none
+          and db.line(id) is some(line)
+          and not allowed.was_handed_in(old db, employer, line.entry))
+    }
+  }
+
   viewer = access.writer(db, tx)
   _ = access.employer(viewer)
   headings = ["address", "half", "material", "replaced", "day"]

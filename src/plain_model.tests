@@ -34,18 +34,18 @@ pub fn Day.month(self) -> Text { @date.first_bytes(7) }
 
 pub data Job { house: House, half: Half, material: Material, is_replaced: Bool, day: Day }
 
-// `history` has the house that it named at each step.
+// `history` has what it said at each step.
 pub data ModelLine {
   id: Text,
   firm: Firm,
   job: Job,
   status: Status = :draft,
-  history: List<House> = [],
+  history: List<Job> = [],
 }
 
 pub fn ModelLine.move_to(edit self, status: Status) {
   @status = status
-  @history.push(@job.house)
+  @history.push(@job)
 }
 
 pub data Model { lines: List<ModelLine> = [], removed: List<House> = [] }
@@ -68,13 +68,17 @@ pub fn Model.may_say(self, firm: Firm, job: Job) -> Bool {
     and not @lines.any(it => it.firm == firm and it.job == job and it.status is not :withdrawn)
 }
 
+pub fn Model.has_handed_in(self, firm: Firm, job: Job) -> Bool {
+  @lines.any(it => it.firm == firm and it.history.has(job))
+}
+
 pub fn Model.may_credit(self, more: [ModelLine]) -> Bool {
   dug = (@accepted() + more).filter(line => line.job.is_replaced)
   Set.of(dug.map(line => (line.job.house.name, line.job.half.name))).size == dug.size
 }
 
 pub fn Model.names(self, house: House) -> Bool {
-  @lines.any(line => line.job.house == house or line.history.has(house))
+  @lines.any(line => line.job.house == house or line.history.any(job => job.house == house))
 }
 
 // ## What's shown

@@ -37,6 +37,7 @@ type Step =
   | report(Firm, Job, Fate)
   | finish(Firm, Job)  // the same as an accepted report, so that most runs have some
   | import_sheet(Firm, Sheet)
+  | import_again(Firm, Pick)  // all that a line has ever said, whoever's it is
   | correct(Pick, Job)
   | move(Pick, Move)
   | hand_in_all(Firm)
@@ -84,6 +85,9 @@ fn Run.take_step(edit self, step: Step) {
     :report(firm, job, fate) => @report(firm, job, fate)
     :finish(firm, job) => @report(firm, job, :accepted)
     :import_sheet(firm, jobs) => @import_sheet(firm, jobs)
+    :import_again(firm, pick) => if @picked(pick) is some(i) {
+      @import_sheet(firm, @model.lines[i].history + [@model.lines[i].job])
+    }
     :correct(pick, job) => if @picked(pick) is some(i) { @correct(i, job) }
     :move(pick, move) => if @picked(pick) is some(i) { @move([i], move) }
     :hand_in_all(firm) => @move(@model.places_of(firm, :draft), :hand_in)
@@ -120,7 +124,7 @@ fn Run.import_sheet(edit self, firm: Firm, jobs: [Job]) {
   unlisted = jobs.count(job => @model.removed.has(job.house))
   var added = 0
   for job in jobs {
-    if unlisted > 0 or not @model.may_say(firm, job) { continue }
+    if unlisted > 0 or not @model.may_say(firm, job) or @model.has_handed_in(firm, job) { continue }
     fields = @form(job)
     shown = crew.client.send(Server.reports.month(crew.id, fields.day.year_month())).lines
     draft = shown.first_where(it => it.version.status is :draft and it.version.fields == fields)
@@ -264,7 +268,8 @@ test "they agree all through a year's work" {
     :accept_all(:acme),
     :correct(0, Job { ..dug, house: :oak, day: :february }),
     :correct(0, Job { ..dug, half: :private, day: :february }),
-    :remove_or_add(:oak),  // refused, since that line's history names it
+    :import_again(:brook, 0),  // adds nothing, though the line has left the other address
+    :remove_or_add(:oak),      // refused, since that line's history names it
     :remove_or_add(:fir),
     :import_sheet(:brook, [Job { ..lead, house: :fir }, lead]),
     :remove_or_add(:fir),
@@ -285,6 +290,8 @@ test "they agree all through a year's work" {
     :move(0, :accept),
     :report(:acme, Job { ..lead, house: :oak }, :waiting),
     :move(0, :withdraw),
+    :import_again(:acme, 0),
+    :import_again(:brook, 0),
     :report(:acme, Job { ..lead, house: :oak }, :draft),
     :move(0, :delete),
   ]
