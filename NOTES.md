@@ -4,7 +4,6 @@
 1. **Should a mistaken address stay for good?** Once a line has been handed in for it, its history names it, even after a correction or a withdrawal. So an address that was listed by mistake can't be removed then, and goes on counting as unknown. If it's a second spelling of a home, even by a character that can't be seen, it stops the server's start, and nothing merges the two.
 2. **Can a letter be two things?** "9 E St" and "9 East St" are one home, as are "12 N West St" and "12 Northwest St". In a town that has both streets, an import skips the second as a repeat, and its lines then go to the first.
 5. **Should a half that's replaced twice be credited twice?** Now the first contractor has to lose its credit before the home can be finished.
-6. **Should a sheet that's imported again bring back a line that was corrected or withdrawn?** Its old row comes back as a draft, since no line says that any more.
 7. **Should an import name the columns that it ignores?** One headed Notes, and not Note, is dropped without a word.
 8. **Should "Accept 12 lines with no warnings" keep to a search?** It takes the whole month's, even while the table shows one.
 9. **Is 50 unsettled lines at an address enough, and should there be a limit in all?** Nothing bounds a contractor's lines across addresses, or how often one is corrected.
@@ -44,6 +43,7 @@
 - Nobody accepts or hands in a line that has changed since they saw it. That goes for a correction too, if the line has been handed in or returned meanwhile.
 - An officer has seen a line's warnings before accepting it.
 - No return turns a half from lead to clear unless the officer was warned of it. The warning names the half and says whether the home becomes finished, and they may go on.
+- An import never brings back what a contractor has corrected or withdrawn since handing it in. It can still be typed in by hand.
 - No contractor sees another's drafts, notes, or lines that aren't accepted. No officer sees what a draft says.
 
 ## Other rules
@@ -67,6 +67,8 @@
 - A search of over 500 bytes finds no address, and a filter with more than some 500 long names ticked is refused.
 - The list sorts streets by their short forms, so First Ave comes where 1st Ave would.
 - An import takes up to 20,000 addresses or 1,000 lines. One wrong row stops all of it, and repeats are skipped, as is a repeat of the headings. A day such as 2/9/2027 has its month first.
+- An import skips and names a row whose address, half, material, replacement and day are in the history of one of that contractor's lines. Rows that were corrected or withdrawn come first, and those that still stand share one sentence. A repeat of a draft is only counted.
+- What an import names stays on the screen until it's closed.
 - A sheet is refused if a stray quotation mark, such as a ditto, would run its cells together. Between commas, a cell that begins with a mark and then words is read as CSV has it, up to the next mark.
 - One press hands in or accepts up to 1,000 lines.
 - The trend uses today's addresses and today's accepted lines, by the day of their work, so a late line changes past months.

@@ -21,6 +21,11 @@ Case, accents, extra spaces and characters that can't be seen don't matter, and 
 
 **Any other spelling makes another home,** whose halves are credited separately. That goes for Pky, Eleventh beside 11th, North-West, and words in another order. So if an import says that an address isn't on the list, search for it before you add it.
 
+## Importing a sheet again
+A contractor can import a sheet again as it grows. A row is skipped, and named, if one of their lines said the same at any step of its history, so what they've corrected or withdrawn doesn't come back. It can still be typed in by hand.
+
+**A draft has no history.** If a line is corrected or deleted before it's first handed in, its old row does come back, so mend the sheet too.
+
 ## What's proved
 **The figures** (src/sorting.stet, src/tally.stet and src/on_record.stet), for any saved lines in any order:
 - A home is finished exactly when both halves were replaced or seen to be free of lead, and no lead that was seen has been left. A half that nobody could make out never counts as clear.
@@ -51,6 +56,8 @@ The server can't see a screen, so it's only tested that the page quotes what it 
 - A new address can be added, and one that no line names can be changed or removed. That it's saved as it was typed is only tested.
 
 These are about a call that has reached its mutation and doesn't panic. It could still be refused for its size, by a full disk, or by the checks that are listed next.
+
+**An import of lines** (src/imports.stet) changes no saved line, and adds none whose address and work are in the history of one of that contractor's lines. That it adds the other rows, and names what it skips, is only tested.
 
 **Who can read a line** (src/access.stet). The one function through which a screen can read a line never gives it to another contractor, and never gives a draft to an officer.
 

@@ -89,4 +89,5 @@ form [role=combobox] { width: 100% }
 .legend, .pace, .cases .muted { font-size: .875rem }
 
 .sheet { height: 9rem; field-sizing: fixed; font-family: var(--font-mono, monospace); font-size: .8125rem }
-.problems { display: block; max-height: 10rem; overflow: auto; overflow-wrap: anywhere }
+.problems, .notices { display: block; max-height: 10rem; overflow: auto; overflow-wrap: anywhere }
+.notices { max-height: 50dvh }

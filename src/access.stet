@@ -144,6 +144,26 @@ pub fn lines_at(db: State, viewer: Viewer, home_id: Str) -> List<OpenLine> {
   open_all(viewer, db.lines_at(home_id))
 }
 
+// Gives the lines that are at a home, or whose history is.
+pub fn lines_naming(db: State, viewer: Viewer, home_id: Text) -> List<OpenLine> {
+  claim every id: Text {
+    if db.lines.row(id) is some(stored)
+        and open(viewer, id, stored) is some(found)
+        and found.line.names(home_id) {
+      result.has(found)
+    }
+  }
+
+  rows = db.lines.all_with_key(it => it.named, home_id).to_list()
+  prove every id: Text {
+    if db.lines.row(id) is some(stored) and db.line(id) is some(line) and line.names(home_id) {
+      rows.has((id, stored))
+    }
+  }
+
+  open_all(viewer, rows)
+}
+
 pub fn waiting_lines(db: State, viewer: Viewer) -> List<OpenLine> {
   open_all(viewer, db.lines.all_by(it => it.status).under(Status.waiting.name).to_list())
 }

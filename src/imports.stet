@@ -1,5 +1,6 @@
 // Adds many addresses or lines from a spreadsheet. If any row is wrong, nothing is saved. A row
-// that's already there is skipped, so a sheet can be imported again after it has grown.
+// that's already there, or was once handed in, is skipped, so a sheet can be imported again after
+// it has grown.
 import calls
 import server/backend { Staff, Tx }
 import ../share/address
@@ -16,8 +17,13 @@ import ./sheet
 import ./sheet { Row }
 import ./state { State }
 
-// If there are `problems`, nothing was added.
-pub data Outcome { added: Int = 0, skipped: Int = 0, problems: List<Text> = [] }
+// If there are `problems`, nothing was added. `notices` name what was left out of a good sheet.
+pub data Outcome {
+  added: Int = 0,
+  skipped: Int = 0,
+  notices: List<Text> = [],
+  problems: List<Text> = [],
+}
 
 const max_addresses = 20_000
 const max_lines = 1_000
@@ -26,7 +32,7 @@ export mutation addresses(_: Staff, edit db: State, edit tx: Tx, text: Text) -> 
   (places, problems) =
     read_all(sheet.read(text, ["address", "neighborhood"], max_addresses), row => place_in(row))
   var outcome = Outcome { problems }
-  for place in places {
+  for (_, place) in places {
     if db.homes.find(it => it.address, address.key(place.address)) is not none {
       outcome.skipped += 1
       continue
@@ -58,15 +64,32 @@ export mutation drafts(edit db: State, edit tx: Tx, text: Text) -> Outcome {
   headings = ["address", "half", "material", "replaced", "day"]
   rows = sheet.read(text, headings, max_lines, optional: ["note"])
   (entries, problems) = read_all(rows, row => entry_in(db, viewer, row, tx.now))
-  var outcome = Outcome { problems }
+  var outcome = Outcome { problems }, standing_rows = List<Text>()
   before = copy db
-  for entry in entries {
+  for (number, entry) in entries {
     invariant every id: Text {
       db.has_same_line(before, id)
         or (db.lines.row(id) is not none and db.follows_line_rules(before, id, tx))
     }
 
-    if lines.is_written(db, viewer, entry) {
+    invariant every id: Text {
+      db.has_same_line(before, id)
+        or (before.lines.row(id) is none
+          and db.line(id) is some(line)
+          and not allowed.was_handed_in(before, employer, line.entry))
+    }
+
+    earlier = lines.that_once_said(before, viewer, entry)
+    if not earlier.is_empty() {
+      outcome.skipped += 1
+      if earlier.any(it => it.line.status is not :withdrawn and it.line.entry.repeats(entry)) {
+        standing_rows.push("{number}")
+      } else {
+        outcome.notices.push(
+          "Row {number} was skipped, since you've corrected or withdrawn that line."
+        )
+      }
+    } else if lines.is_written(db, viewer, entry) {
       outcome.skipped += 1
     } else {
       lines.check_room(db, viewer, entry.home_id)
@@ -75,22 +98,27 @@ export mutation drafts(edit db: State, edit tx: Tx, text: Text) -> Outcome {
     }
   }
 
+  // These may be most of the sheet, so they share one notice, under those that matter more.
+  if not standing_rows.is_empty() {
+    outcome.notices.push("Rows that you've already handed in: {standing_rows.join(", ")}.")
+  }
+
   outcome
 }
 
-// Gives either every row's value or every row's problem.
+// Gives either every row's number and value, or every row's problem.
 fn read_all<T: Owned>(
   rows: [Row],
   read_row: fn(Row) -> T fails calls.CallError,
-) -> (List<T>, List<Text>) {
-  var values = List<T>(), problems = List<Text>()
+) -> (List<(Int, T)>, List<Text>) {
+  var values = List<(Int, T)>(), problems = List<Text>()
   for row in rows {
     value = read_row(row) catch problem {
       problems.push("Row {row.number}: {problem.message}")
       continue
     }
 
-    values.push(value)
+    values.push((row.number, value))
   }
 
   if not problems.is_empty() { values.clear() }

@@ -1,13 +1,14 @@
 import calls { Seen }
 import test_tabs { BrowserTab, css }
 import time
-import server/scenarios
+import server/scenarios { wait }
 import ./contractors { Crew }
 import ./homes { add_home }
-import ./lines { Fields, correct_as }
+import ./lines { Fields, correct_as, drafted, form_for, handed_in }
 import ./main { play }
 import ./review { Town, small_town }
 import ./reports
+import ./sorting { saw }
 
 with scenarios, test_tabs
 
@@ -126,5 +127,50 @@ test "importing a sheet again doesn't bring back a line that was corrected or wi
 
     rivals_tab = import_in_tab(brook, sheet)
     expect rivals_tab.is_visible("Added 2 drafts.") and rivals_tab.count(css("dialog li")) == 0
+  })
+}
+
+test "a row is named if it was ever handed in, and what a draft once said comes back" {
+  play(() => {
+    Town { admin, acme, elm, .. } = small_town()
+    oak = add_home(admin, "2 Oak St")
+    _ = handed_in(acme, elm, saw(:street, :iron))
+    for line in [
+      handed_in(acme, elm, saw(:street, :lead)),
+      drafted(acme, elm, saw(:street, :copper)),
+    ] {
+      _ = correct_as(acme.client, line, form_for(oak, saw(:private, line.fields.material)))
+    }
+
+    rows = ["iron", "lead", "copper", "iron"].map(it => "1 Elm St,street,{it},no,2027-02-10\n")
+    expect acme.client.send(Server.imports.drafts("{headings}{rows.join("")}")) == Outcome {
+      added: 1,
+      skipped: 3,
+      notices: [
+        "Row 3 was skipped, since you've corrected or withdrawn that line.",
+        "Rows that you've already handed in: 2, 5.",
+      ],
+    }
+  })
+}
+
+test "what an import names stays until it's closed, even if its answer comes late" {
+  play(() => {
+    Town { acme, elm, .. } = small_town()
+    acme.client.send(Server.lines.withdraw(Seen.of(handed_in(acme, elm, saw(:street, :lead)))))
+    tab = acme.client.open_tab("/contractors/{acme.id}")
+    tab.click("Import")
+    tab.type("Rows", "{headings}1 Elm St,street,lead,no,2027-02-10\n{good_rows}")
+    gives_up = each(false, true)
+    tab.set_network(if gives_up { :late_request(5s) } else { :lost_reply(1) })
+    tab.click("Import the rows")
+    if gives_up { tab.click("Cancel") }
+    wait(10m)
+    expect tab.texts(css("dialog h2, dialog li")) == [
+      "Added 2 drafts, and skipped 1 repeat.",
+      "Row 2 was skipped, since you've corrected or withdrawn that line.",
+    ]
+    tab.click("Close")
+    expect tab.count(css("dialog li")) == 0
   })
 }

@@ -8,6 +8,10 @@ pub type Note = Text where it.char_count() <= 500, "Keep the note to 500 charact
 // What a line says.
 pub data Entry { home_id: Text, work: Work, note: Note }
 
+pub fn Entry.repeats(self, other: Entry) -> Bool {
+  @home_id == other.home_id and @work == other.work
+}
+
 // One thing that happened to a line, with what it said at the time.
 pub data Step { status: Status, entry: Entry, by: Text, at: Moment, reason: Note }
   where status is not :returned or not reason.is_blank()

@@ -234,3 +234,14 @@ pub fn is_written(db: State, viewer: Viewer, entry: Entry, own_id: Text? = none)
       and other.line.entry.work == entry.work
   })
 }
+
+// Gives the viewer's lines that reported the same work at the same address, at any step of their
+// history.
+pub fn that_once_said(db: State, viewer: Viewer, entry: Entry) -> List<OpenLine> {
+  claim if viewer.contractor_id is some(own) and allowed.was_handed_in(db, own, entry) {
+    not result.is_empty()
+  }
+
+  access.lines_naming(db, viewer, entry.home_id)
+    .filter(found => found.line.history.any(step => step.entry.repeats(entry)))
+}

@@ -15,7 +15,7 @@ table example(kind: Kind) -> Str {
 
 table hint(kind: Kind) -> Str {
   :addresses => "Each row needs an address and a neighborhood. Addresses that are already listed are skipped."
-  :lines     => "The half is street or private. The material is lead, galvanized, copper, plastic, iron or unknown. Each row becomes a draft in the report for its month, and any that you already have are skipped."
+  :lines     => "The half is street or private. The material is lead, galvanized, copper, plastic, iron or unknown. Each row becomes a draft in the report for its month, and any that you already have, or have ever handed in, are skipped."
 }
 
 // The server takes 2 MB, and text grows as it's encoded.
@@ -24,12 +24,27 @@ const problems_shown = 20
 
 pub view ImportButton(kind: Kind) {
   var is_open = false
+  var to_read: Outcome? = none
+
+  fn finish(outcome: Outcome) {
+    @is_open = false
+    if outcome.notices.is_empty() {
+      toasts.show(summary(kind, outcome), kind: :success)
+    } else {
+      @to_read = outcome
+    }
+  }
 
   <button on.click={@is_open = true}><Icon name={icons.upload}/>"Import"</button>
-  if @is_open { <ImportDialog kind={kind} on.close={@is_open = false}/> }
+  if @is_open {
+    <ImportDialog kind={kind} on.finish={finish(value)} on.close={@is_open = false}/>
+  }
+  if @to_read is some(outcome) {
+    <NoticesDialog kind={kind} outcome={outcome} on.close={@to_read = none}/>
+  }
 }
 
-view ImportDialog(kind: Kind, on.close) {
+view ImportDialog(kind: Kind, on.finish: Outcome, on.close) {
   var text = ""
   var problems = List<Text>()
 
@@ -58,9 +73,7 @@ view ImportDialog(kind: Kind, on.close) {
     }
 
     @problems = outcome.problems
-    if not outcome.problems.is_empty() { return }
-    toasts.show(summary(kind, outcome), kind: :success)
-    await on.close()
+    if outcome.problems.is_empty() { await on.finish(outcome) }
   }
 
   <dialog.Dialog aria-label="Import {kind.name}" class="roomy" on.close={on.close()}>
@@ -110,6 +123,19 @@ view Problems(problems: [Text]) {
       }
     </ul>
   </div>
+}
+
+// This has every notice, however many, since the import has been saved and can't be tried again.
+view NoticesDialog(kind: Kind, outcome: Outcome, on.close) {
+  <dialog.AlertDialog aria-label="What was imported" class="roomy" on.close={on.close()}>
+    <h2>{summary(kind, outcome)}</h2>
+    <div class="alert warning notices" tabindex="0" role="group" aria-label="What was left out">
+      <ul>
+        for i, notice in outcome.notices key i { <li>{notice}</li> }
+      </ul>
+    </div>
+    <footer><button class="primary" on.click={on.close()} autofocus>"Close"</button></footer>
+  </dialog.AlertDialog>
 }
 
 fn summary(kind: Kind, outcome: Outcome) -> Text {
