@@ -1,0 +1,66 @@
+// The buttons that hand in or accept many of a month's lines at once.
+import calls { Seen }
+import test_tabs { BrowserTab, css }
+import time
+import server/scenarios { wait }
+import ./imports
+import ./main { play }
+import ./reports
+import ./review { Town, small_town }
+import ./shown_line { ShownLine }
+import ./lines
+
+with scenarios, test_tabs
+
+// Gives a town where Acme has a draft for November at each of these addresses.
+fn town_with_drafts(addresses: [Text]) -> Town {
+  town = small_town()
+  homes = addresses.map(it => "{it},Mill\n").join("")
+  _ = town.admin.send(Server.imports.addresses("Address,Neighborhood\n{homes}"))
+  rows = addresses.map(it => "{it},street,lead,yes,2026-11-10\n").join("")
+  _ = town.acme.client.send(Server.imports.drafts("Address,Half,Material,Replaced,Day\n{rows}"))
+  town
+}
+
+fn november_lines(town: Town) -> List<ShownLine> {
+  november = time.YearMonth { year: 2026, month: 11 }
+  town.acme.client.send(Server.reports.month(town.acme.id, november)).lines
+}
+
+fn hand_in(town: Town, lines: [ShownLine]) {
+  town.acme.client.send(Server.lines.hand_in(Seen.of(lines.map(line => line.version))))
+}
+
+fn search(tab: BrowserTab, words: Str) {
+  tab.type(css("input[type=search]"), words)
+  wait(1s)
+}
+
+fn three_of_twelve_on_oak() -> List<Text> {
+  List.filled_by(12, i => if i % 4 == 1 { "{i} Oak St" } else { "{i} Ash St" })
+}
+
+test "Accept keeps to an officer's search" {
+  play(() => {
+    town = town_with_drafts(three_of_twelve_on_oak())
+    hand_in(town, november_lines(town))
+    tab = town.admin.open_tab("/contractors/{town.acme.id}/2026-11")
+    expect tab.is_visible("Accept 12 lines with no warnings")
+    search(tab, "Oak")
+    tab.click("Accept 3 lines with no warnings")
+    tab.click("Accept them")
+    expect tab.texts(css("tbody .line-status")) == ["Accepted", "Accepted", "Accepted"]
+    expect tab.texts(css(".stats dd")) == ["9", "0", "3"]
+  })
+}
+
+test "Hand in keeps to a contractor's search" {
+  play(() => {
+    town = town_with_drafts(three_of_twelve_on_oak())
+    tab = town.acme.client.open_tab("/contractors/{town.acme.id}/2026-11")
+    search(tab, "Oak")
+    tab.click("Hand in 3 drafts")
+    expect tab.texts(css("tbody .line-status")) == ["Waiting", "Waiting", "Waiting"]
+    expect tab.texts(css(".stats dd")) == ["9", "3", "0", "0"]
+  })
+}
