@@ -64,3 +64,55 @@ test "Hand in keeps to a contractor's search" {
     expect tab.texts(css(".stats dd")) == ["9", "3", "0", "0"]
   })
 }
+
+// Reads the table's addresses and statuses, and leaves it on its last page.
+fn every_page(tab: BrowserTab) -> List<(Text, Text)> {
+  var rows = List<(Text, Text)>()
+  loop {
+    statuses = tab.texts(css("tbody .line-status"))
+    for i, address in tab.texts(css("tbody .address")) { rows.push((address, statuses[i])) }
+    if not tab.is_visible("Next page") or tab.is_disabled("Next page") { return rows }
+    tab.click("Next page")
+  }
+}
+
+// This goes by what the table shows, so it holds however a search or a filter finds its rows.
+test "a batch is just the lines that the table has on its pages, whatever narrows it" {
+  set_time_limit(120s)
+  play(() => {
+    town = town_with_drafts(List.filled_by(34, i => if i % 8 == 0 {
+      "{i} Ash St"
+    } else {
+      "{i} Oak Cir"
+    }))
+
+    (client, from, verb) =
+      each((town.admin, "Waiting", "Accept"), (town.acme.client, "Draft", "Hand in"))
+    hand_in(
+      town,
+      november_lines(town).filter(line => line.address.contains("7") == (from == "Draft")),
+    )
+    before = november_lines(town)
+
+    tab = client.open_tab("/contractors/{town.acme.id}/2026-11")
+    (words, status) = each(("circle", ""), ("ash", "Waiting"), ("", "Draft"), ("nowhere", ""))
+    search(tab, words)
+    if not status.is_empty() {
+      tab.click(css(".row button", text: "Status"))
+      tab.click(status)
+      tab.press("escape")
+    }
+
+    due = every_page(tab).filter(row => row.1 == from).map(row => row.0)
+    button = css("main > header button.primary")
+    expect tab.texts(button).map(it => it.starts_with("{verb} {due.size} "))
+      == if due.is_empty() { [] } else { [true] }
+    if not due.is_empty() {
+      tab.click(button)
+      if verb == "Accept" { tab.click("Accept them") }
+    }
+
+    moved = november_lines(town).filter(line => not before.any(it => it.version == line.version))
+    expect moved.map(line => line.address).sorted() == due.sorted()
+  })
+}
