@@ -5,7 +5,6 @@
 2. **Can a letter be two things?** "9 E St" and "9 East St" are one home, as are "12 N West St" and "12 Northwest St". In a town that has both streets, an import skips the second as a repeat, and its lines then go to the first.
 5. **Should a half that's replaced twice be credited twice?** Now the first contractor has to lose its credit before the home can be finished.
 7. **Should an import name the columns that it ignores?** One headed Notes, and not Note, is dropped without a word.
-8. **Should "Accept 12 lines with no warnings" keep to a search?** It takes the whole month's, even while the table shows one.
 9. **Is 50 unsettled lines at an address enough, and should there be a limit in all?** Nothing bounds a contractor's lines across addresses, or how often one is corrected.
 
 ## Rules that must always hold
@@ -70,6 +69,6 @@
 - An import skips and names a row whose address, half, material, replacement and day are in the history of one of that contractor's lines. Rows that were corrected or withdrawn come first, and those that still stand share one sentence. A repeat of a draft is only counted.
 - What an import names stays on the screen until it's closed.
 - A sheet is refused if a stray quotation mark, such as a ditto, would run its cells together. Between commas, a cell that begins with a mark and then words is read as CSV has it, up to the next mark.
-- One press hands in or accepts up to 1,000 lines.
+- One press hands in or accepts up to 1,000 lines, out of those that the report's search and filter leave, on all of its pages.
 - The trend uses today's addresses and today's accepted lines, by the day of their work, so a late line changes past months.
 - The pace is the accepted replacements of the last three whole months. The current month goes by UTC.

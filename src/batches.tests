@@ -8,7 +8,7 @@ import ./main { play }
 import ./reports
 import ./review { Town, small_town }
 import ./shown_line { ShownLine }
-import ./lines
+import ./lines { Fields, correct_as }
 
 with scenarios, test_tabs
 
@@ -114,5 +114,38 @@ test "a batch is just the lines that the table has on its pages, whatever narrow
 
     moved = november_lines(town).filter(line => not before.any(it => it.version == line.version))
     expect moved.map(line => line.address).sorted() == due.sorted()
+  })
+}
+
+test "a press that comes hard on a search accepts as many lines as it asked about" {
+  play(() => {
+    town = town_with_drafts(three_of_twelve_on_oak())
+    hand_in(town, november_lines(town))
+    tab = town.admin.open_tab("/contractors/{town.acme.id}/2026-11")
+    search(tab, "Oak")
+    tab.type(css("input[type=search]"), "Ash")
+    tab.click(css("main > header button.primary"))
+    question = tab.texts(css("dialog h2"))
+    wait(1s)
+    tab.click("Accept them")
+    accepted = november_lines(town).count(line => line.version.status is :accepted)
+    expect question == ["Accept {accepted} lines?"]
+  })
+}
+
+test "a searched batch is still stopped once if one of its lines has changed" {
+  play(() => {
+    town = town_with_drafts(three_of_twelve_on_oak())
+    tab = town.acme.client.open_tab("/contractors/{town.acme.id}/2026-11")
+    search(tab, each("", "Oak"))
+    draft = november_lines(town).first_where(it => it.address == "1 Oak St")?.version
+      else panic("it's there")
+    _ = correct_as(town.acme.client, draft, Fields { ..draft.fields, material: :copper })
+    wait(15s)
+    search(tab, "Oak")
+    tab.click("Hand in 3 drafts")
+    expect tab.texts(css(".stats dd"))[0] == "12"
+    tab.click("Hand in 3 drafts")
+    expect tab.texts(css(".stats dd"))[0] == "9"
   })
 }

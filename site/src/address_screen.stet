@@ -20,6 +20,7 @@ import ./words
 view AddressScreen(id: Text) at "/addresses/{id}" in Shell {
   live me = await Server.account.me()
   live record = await Server.home_record.get(id)
+  live listed = line_table.listing(@record.lines, is_one_address: true)
 
   <title>{@record.place.address}</title>
   <main class="flow">
@@ -52,7 +53,7 @@ view AddressScreen(id: Text) at "/addresses/{id}" in Shell {
         <h2>
           if @me.employer is none { "Lines handed in" } else { "Your lines" }
         </h2>
-        <LineTable lines={@record.lines} label="Lines" is_one_address={true}/>
+        <LineTable listed={@listed} label="Lines"/>
       </section>
     }
     if not @record.events.is_empty() { <History events={@record.events}/> }

@@ -27,16 +27,13 @@ fn row_for(line: ShownLine, search_words: [Text]) -> Row {
 const day_field = "line.version.fields.day"
 const status_field = "line.version.status"
 
-pub view LineTable(
-  lines: List<ShownLine>,
-  label: Str,
-  empty: Str = "",
-  is_one_address: Bool = false,
-) {
+// A table's state, which its screen keeps so that buttons elsewhere can follow the search.
+pub helper listing(lines: List<ShownLine>, is_one_address: Bool = false) {
   var query = Query {}
   live search_words = @query.search_words()
   live rows = lines.map(line => row_for(line, @search_words))
   live statuses = Status.all.map(it => data_table.FilterOption { value: it.name, label: it.label })
+
   live columns = [
     if is_one_address {
       data_table.column("line.contractor", "Report")
@@ -59,7 +56,8 @@ pub view LineTable(
     ),
     data_table.actions_column("Actions", width: 190),
   ]
-  live table = data_table.table(
+
+  pub live table = data_table.table(
     @rows,
     row => row.line.version.id,
     @columns,
@@ -68,16 +66,23 @@ pub view LineTable(
     on.query: @query = value,
   )
 
+  // What the search and the filter leave, on all the pages.
+  pub live matching = @table.matching_rows().map(row => row.line)
+
+  // A short list reads better without a toolbar.
+  pub live is_long = lines.size > 10
+}
+
+pub view LineTable(listed: listing, label: Str, empty: Str = "") {
   <div class="stack lines">
-    // A short list reads better without a toolbar.
-    if lines.size > 10 or @table.shown_query.is_filtered() {
+    if listed.is_long or listed.table.shown_query.is_filtered() {
       <div class="row">
-        <data_table.Search table={@table}/>
-        <data_table.Filter table={@table} field={status_field}/>
+        <data_table.Search table={listed.table}/>
+        <data_table.Filter table={listed.table} field={status_field}/>
       </div>
     }
-    <data_table.Table table={@table} label={label} empty={empty} cell={LineCell}/>
-    if lines.size > 10 { <data_table.Footer table={@table} label={label}/> }
+    <data_table.Table table={listed.table} label={label} empty={empty} cell={LineCell}/>
+    if listed.is_long { <data_table.Footer table={listed.table} label={label}/> }
   </div>
 }
 

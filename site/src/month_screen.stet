@@ -18,9 +18,10 @@ import ./words
 view MonthScreen(id: Text, month: YearMonth) at "/contractors/{id}/{month}" in Shell {
   live me = await Server.account.me()
   live report = await Server.reports.month(id, month)
-  live drafts = batch(@report.lines.filter(line => line.allowed.has(:hand_in)))
+  live listed = line_table.listing(@report.lines)
+  live drafts = batch(@listed.matching.filter(line => line.allowed.has(:hand_in)))
   live plain =
-    batch(@report.lines.filter(line => line.allowed.has(:accept) and line.concerns.is_empty()))
+    batch(@listed.matching.filter(line => line.allowed.has(:accept) and line.concerns.is_empty()))
   var is_adding = false
 
   <title>"{words.month_name(month)}, {@report.contractor}"</title>
@@ -46,7 +47,7 @@ view MonthScreen(id: Text, month: YearMonth) at "/contractors/{id}/{month}" in S
       <div><dt>"Returned"</dt><dd>"{@report.counts.returned}"</dd></div>
       <div><dt>"Accepted"</dt><dd>"{@report.counts.accepted}"</dd></div>
     </dl>
-    <LineTable lines={@report.lines} label="Lines" empty="There are no lines for this month."/>
+    <LineTable listed={@listed} label="Lines" empty="There are no lines for this month."/>
   </main>
   if @is_adding {
     <NewLineDialog

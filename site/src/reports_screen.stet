@@ -14,6 +14,7 @@ view ReportsScreen(id: Text) at "/contractors/{id}" in Shell {
   live me = await Server.account.me()
   live found = await Server.reports.all(id)
   live totals = @found.totals
+  live returned = line_table.listing(@found.returned)
   var is_adding = false
 
   <title>{@found.contractor}</title>
@@ -39,7 +40,7 @@ view ReportsScreen(id: Text) at "/contractors/{id}" in Shell {
     if not @found.returned.is_empty() {
       <section>
         <h2>"Returned lines"</h2>
-        <LineTable lines={@found.returned} label="Returned"/>
+        <LineTable listed={@returned} label="Returned"/>
       </section>
     }
     <section>
