@@ -1,6 +1,6 @@
 import tasks
 import server/scenarios { TestClient }
-import ../share/pipe { Work }
+import ../share/pipe { Half, Work }
 import ./account { signed_in }
 import ./contractors { Crew, hired }
 import ./homes { add_home }
@@ -72,6 +72,28 @@ test "two claims on one half can't be accepted together" {
     expect admin.send(Server.review.accept(Seen.of([first, second]), known)) fails e
       and e.message.contains("already been credited")
     expect (street_credits(acme), street_credits(brook)) == (0, 0)
+  })
+}
+
+test "lines that have a warning are only accepted one at a time, whatever a request quotes" {
+  play(() => {
+    Town { admin, acme, elm, .. } = small_town()
+    sent = Half.all.map(half => handed_in(acme, elm, Work { ..replaced(half), material: :copper }))
+    plain = handed_in(acme, add_home(admin, "2 Oak St"), saw(:street, :lead))
+    warning = Concern.nothing_to_replace
+    for batch in [copy sent, [copy plain, copy sent[0]], [copy sent[0], copy plain]] {
+      for count in reverse 0..=2 {
+        expect admin.send(Server.review.accept(Seen.of(batch), List.filled(count, warning))) fails e
+          and e.message.contains(if count > 0 { "by itself" } else { "haven't seen" })
+      }
+    }
+
+    expect acme.client.send(Server.reports.all(acme.id)).totals.waiting == 3
+    for line in sent {
+      admin.send(Server.review.accept(Seen.of([copy line]), [copy warning]))
+    }
+
+    expect acme.client.send(Server.reports.all(acme.id)).totals.accepted == 2
   })
 }
 
