@@ -230,6 +230,14 @@ pub State is saved_state.Stored {
       tx.keeps_rule("an officer has seen a line's warnings before accepting it", is_warned)
     proved require kept_warned
 
+    is_singled_out = lines.all_changes(before.lines, (id, _, now) => {
+      lines.all_changes(before.lines, (other_id, _, _) => other_id == id)
+        or needs_no_warning(before, id, now)
+    })
+
+    kept_alone = tx.keeps_rule("a line that has a warning is accepted by itself", is_singled_out)
+    proved require kept_alone
+
     is_announced = lines.all_changes(before.lines, (id, was, _) => {
       knew_of_clearing(before, after, was, sightings.by(tx.user_id, id))
     })
@@ -310,6 +318,12 @@ fn was_warned(before: State, id: Text, now: Private<Line>?, sighting: Sighting?)
   seen = sighting else return false
   others = before.work_beside(id, owner, line.entry.home_id)
   line_rules.covers(seen.warnings, line.entry.work, others)
+}
+
+fn needs_no_warning(before: State, id: Text, now: Private<Line>?) -> Bool {
+  (owner, line) = opened(now) else return true
+  line.status is not :accepted
+    or line_rules.covers([], line.entry.work, before.work_beside(id, owner, line.entry.home_id))
 }
 
 // This goes by what really became of the home, once the whole change was made.

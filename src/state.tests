@@ -352,6 +352,23 @@ test "and for lead that was seen on a replacement's day, unless by the same cont
   expect may_accept(lead, dug, :accepted, [], bos_firm: "acme")
 }
 
+test "a line that has a warning is accepted by itself" {
+  var before = with_anns_line(:draft)
+  (is_warned, other_status) = (each(true, false), each(Status.accepted, Status.returned))
+  work = if is_warned { replaced(:street) } else { saw(:private, :copper) }
+  for (id, its_work) in [("ann", work), ("plain", saw(:private, :unknown))] {
+    before.put_line(id, "acme", Line { ..draft_by("ann", its_work), status: :waiting })
+  }
+
+  expect broken_by("olga", before, db => move(edit db, "ann", :accepted)) == ""
+  together = broken_by("olga", before, db => {
+    move(edit db, "ann", :accepted)
+    move(edit db, "plain", other_status)
+  })
+
+  expect if is_warned { together.contains("by itself") } else { together == "" }
+}
+
 // Says whether Olga may return accepted lines about this work together, knowing just this warning.
 // The rest of `accepted` stays.
 fn may_return(returned: [Work], accepted: [Work], warning: Clearing?) -> Bool {
