@@ -40,7 +40,7 @@
 - A line is never returned without a reason.
 - A line that has been handed in is never deleted, and its history is never rewritten.
 - Nobody accepts or hands in a line that has changed since they saw it. That goes for a correction too, if the line has been handed in or returned meanwhile.
-- An officer has seen a line's warnings before accepting it.
+- A line that has a warning is only ever accepted by itself, by an officer who saw that warning. A request for several lines is refused if any of them has one.
 - No return turns a half from lead to clear unless the officer was warned of it. The warning names the half and says whether the home becomes finished, and they may go on.
 - An import never brings back what a contractor has corrected or withdrawn since handing it in. It can still be typed in by hand.
 - No contractor sees another's drafts, notes, or lines that aren't accepted. No officer sees what a draft says.
@@ -53,7 +53,7 @@
 - A contractor can have up to 50 lines at one address that are drafts, waiting or returned. One more is refused, along with the rest of its sheet, until some are accepted, withdrawn or deleted.
 - A contractor can edit a line until it's accepted or withdrawn. Editing a returned line hands it in again. Withdrawing is final.
 - A contractor may hand in a replacement that another has been credited with, so as to dispute it.
-- An officer is warned of rival claims, of lines that disagree, of lead seen after a replacement or by another contractor on its day, and of a replaced pipe that had no lead. The page has them accept such a line by itself, after a question.
+- An officer is warned of rival claims, of lines that disagree, of lead seen after a replacement or by another contractor on its day, and of a replaced pipe that had no lead. The page asks a question before it accepts such a line.
 - If a return's warning comes, changes or goes while its dialog is open, the next press is stopped.
 - An officer can tell that an address has a draft, but only by being refused when they remove or rewrite it.
 - A history may say "an address that has been removed", if that happened before histories kept their addresses.

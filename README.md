@@ -42,7 +42,8 @@ These stop at the server's answer. Searching, filtering, writing the download an
 - Only a contractor's own people write or change its lines. Only an officer who had no hand in a line accepts or returns it, and a return has a reason.
 - An accepted line can only be returned. A line that has been handed in is never deleted, and its history only grows.
 - Nobody hands in, withdraws, accepts or returns a line unless their request quoted it just as it stood. That includes a correction which hands it in again.
-- An officer accepts a line only with a warning about each piece of work that clashes with it, and one if it replaced a pipe that had no lead. On today's one route for accepting, those warnings come in the officer's request. A batch has one list of them, so it's only the page that asks about each line by itself.
+- An officer accepts a line only with a warning about each piece of work that clashes with it, and one if it replaced a pipe that had no lead. Lead that another contractor saw on a replacement's day is such a clash. On today's one route for accepting, those warnings come in the officer's request.
+- A line that has a warning is only accepted by itself, with no other line changing.
 - No return turns a half from lead to clear unless the officer's request quoted the warning, with that half and whether the home becomes finished.
 - No line is dated later than today is anywhere on Earth.
 - Only an officer changes the addresses, the contractors or who works for whom. A contractor is never removed, and an address that a line or its history names is never removed or rewritten.
@@ -51,7 +52,7 @@ The server can't see a screen, so it's only tested that the page quotes what it 
 
 **That a valid request is accepted** (src/allowed.stet), so a server that refused everything wouldn't pass:
 - Writing, correcting, deleting, handing in, withdrawing, accepting and returning lines all succeed when NOTES.md allows them, and leave each line as was asked. A batch moves no other line.
-- An officer is shown every warning that's due on a waiting line, and none if none is, and those are enough to accept it.
+- An officer is shown every warning that's due on a waiting line, and none if none is, and those are enough to accept it by itself.
 - The warning that an officer is given about returning an accepted line says just what the return will do, there's none if it clears nothing, and it's enough to go on.
 - A new address can be added, and one that no line names can be changed or removed. That it's saved as it was typed is only tested.
 

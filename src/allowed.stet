@@ -134,6 +134,8 @@ pub spec fn knows_warnings(db: State, tx: Tx, id: Text, known: [Concern]) -> Boo
   }
 }
 
+pub spec fn has_no_warning(db: State, tx: Tx, id: Text) -> Bool { knows_warnings(db, tx, id, []) }
+
 // Says whether `known` has every warning that's due for this line, by the rule's own account.
 pub spec fn is_warned(db: State, id: Text, known: [Concern]) -> Bool {
   db.line(id) is some(line)

@@ -55,7 +55,8 @@ export query queue(staff: Staff, db: State) -> List<WaitingReport> {
 }
 
 // Accepts all of these lines or none. `known` are the concerns that the officer was shown and chose
-// to overrule. Any other has come up since, so they have to look again.
+// to overrule. Any other has come up since, so they have to look again. A line that has any is only
+// accepted by itself.
 export mutation accept(
   _: Staff,
   edit db: State,
@@ -65,7 +66,10 @@ export mutation accept(
 ) {
   claim if allowed.may_do_all(old db, old tx, seen.value, :accept)
       and allowed.are_credits_free(old db, seen.value)
-      and (every it in seen.value { allowed.knows_warnings(old db, old tx, it.id, known) }) {
+      and (every it in seen.value {
+        allowed.knows_warnings(old db, old tx, it.id, known)
+          and (seen.value.size == 1 or allowed.has_no_warning(old db, old tx, it.id))
+      }) {
     succeeds
   }
 

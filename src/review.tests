@@ -70,7 +70,7 @@ test "two claims on one half can't be accepted together" {
     known = line_in_report(admin, acme, first.id).concerns
       + line_in_report(admin, brook, second.id).concerns
     expect admin.send(Server.review.accept(Seen.of([first, second]), known)) fails e
-      and e.message.contains("already been credited")
+      and e.message.contains("by itself")
     expect (street_credits(acme), street_credits(brook)) == (0, 0)
   })
 }

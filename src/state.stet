@@ -394,6 +394,10 @@ pub spec fn State.follows_warning_rule(self, before: State, id: Text, tx: saved_
   was_warned(before, id, @lines.row(id), @sightings.by(tx.user_id, id))
 }
 
+pub spec fn State.may_be_in_a_batch(self, before: State, id: Text) -> Bool {
+  needs_no_warning(before, id, @lines.row(id))
+}
+
 // Says that if the line `id` has a half's credit, no other line has.
 pub spec fn State.is_only_credit(self, id: Text) -> Bool {
   if @findings.row(id) is some(it) and it.work.is_replaced {

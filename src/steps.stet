@@ -63,6 +63,7 @@ pub fn take_all(edit db: State, tx: Tx, seen: [Sighting], action: Action) {
       and (action is not :accept
         or (allowed.are_credits_free(old db, versions) and every it in seen {
           allowed.knows_warnings(old db, tx, it.version.id, it.warnings)
+            and (seen.size == 1 or allowed.has_no_warning(old db, tx, it.version.id))
         })) {
     succeeds
   }
@@ -88,36 +89,45 @@ pub fn take_all(edit db: State, tx: Tx, seen: [Sighting], action: Action) {
     invariant db.follows_credit_rule(before)
     invariant every id: Text {
       db.has_same_line(before, id)
-        or (db.follows_line_rules(before, id, tx) and db.follows_warning_rule(before, id, tx))
+        or (db.follows_line_rules(before, id, tx)
+          and db.follows_warning_rule(before, id, tx)
+          and (seen.size == 1 or db.may_be_in_a_batch(before, id)))
     }
 
     if db.lines.get(sighting.version.id) != before.lines.get(sighting.version.id) {
       fail calls.invalid("A line is in that list twice.")
     }
 
-    if action is :accept { check_warned(before, tx, sighting) }
+    if action is :accept { check_warned(before, tx, sighting, seen.size == 1) }
     spec last = db
     take_one(edit db, tx, sighting, action)
     proof state.credit_rule_carries_on(before, last, db, sighting.version.id)
   }
 }
 
-fn check_warned(db: State, tx: Tx, sighting: Sighting) {
+fn check_warned(db: State, tx: Tx, sighting: Sighting, is_alone: Bool) {
   claim if allowed.may_do(db, tx, sighting.version, :accept)
       and allowed.is_credit_free(db, sighting.version.fields)
-      and allowed.knows_warnings(db, tx, sighting.version.id, sighting.warnings) {
+      and allowed.knows_warnings(db, tx, sighting.version.id, sighting.warnings)
+      and (is_alone or allowed.has_no_warning(db, tx, sighting.version.id)) {
     succeeds
   }
 
   claim if succeeds {
     allowed.is_warned(db, sighting.version.id, sighting.warnings)
+      and (is_alone or allowed.is_warned(db, sighting.version.id, []))
   }
 
   viewer = access.writer(db, tx)
   found = as_seen(db, viewer, sighting.version, :accept)
   check_not_credited(db, found)
-  if shown_line.concerns_about(db, viewer, found).any(it => not sighting.warnings.has(it)) {
+  warnings = shown_line.concerns_about(db, viewer, found)
+  if warnings.any(it => not sighting.warnings.has(it)) {
     fail calls.invalid("There's a warning that you haven't seen, so nothing was accepted.")
+  }
+
+  if not is_alone and not warnings.is_empty() {
+    fail calls.invalid("A line that has a warning has to be accepted by itself.")
   }
 }
 

@@ -157,7 +157,9 @@ fn Run.move(edit self, places: [Int], move: Move) {
   is_allowed = match move {
     :hand_in | :delete => first.status is :draft
     :withdraw => first.status is :waiting | :returned
-    :accept => first.status is :waiting and @model.may_credit(lines)
+    :accept => first.status is :waiting
+      and @model.may_credit(lines)
+      and (lines.size == 1 or @warnings(crew, seen).is_empty())
     :send_back => first.status is :waiting | :accepted
   }
 
@@ -288,7 +290,9 @@ test "they agree all through a year's work" {
     :move(0, :send_back),  // with a warning, since it's the only lead that's left there
     :correct(0, Job { ..lead, day: :today }),
     :move(0, :accept),
+    :report(:acme, Job { ..dug, house: :oak, material: :copper }, :waiting),
     :report(:acme, Job { ..lead, house: :oak }, :waiting),
+    :accept_all(:acme),  // refused, since they have warnings
     :move(0, :withdraw),
     :import_again(:acme, 0),
     :import_again(:brook, 0),
