@@ -174,3 +174,31 @@ test "what an import names stays until it's closed, even if its answer comes lat
     expect tab.count(css("dialog li")) == 0
   })
 }
+
+test "an import names a skipped address that's written differently, and a column that it ignores" {
+  play(() => {
+    tab = small_town().admin.open_tab("/addresses")
+    tab.click("Import")
+    tab.type("Rows", "Address,Neighborhood,Parcel\n9 E St,Mill,1\n9 East St,Mill,2\n9  e st,Mill,3")
+    tab.click("Import the rows")
+    expect tab.texts(css("dialog h2, dialog li")) == [
+      "Added 1 address, and skipped 2 repeats.",
+      "The column “Parcel” was ignored.",
+      "Row 3: “9 East St” is already listed under “9 E St”.",
+    ]
+  })
+}
+
+test "a column headed Notes is read as Note, so a sheet with both is refused" {
+  play(() => {
+    Town { acme, .. } = small_town()
+    (columns, row) =
+      ("Address,Half,Material,Replaced,Day", "1 Elm St,street,lead,no,10/1/2026,Bent")
+    expect acme.client.send(Server.imports.drafts("{columns},Notes\n{row}")) == Outcome { added: 1 }
+    expect acme.client.send(Server.reports.month(acme.id, october)).lines
+        .map(it => it.version.fields.note)
+      == ["Bent"]
+    expect acme.client.send(Server.imports.drafts("{columns},Notes,Note\n{row},")) fails e
+      and e.message == "The first row can have just one heading for note."
+  })
+}
