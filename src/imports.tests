@@ -202,3 +202,39 @@ test "a column headed Notes is read as Note, so a sheet with both is refused" {
       and e.message == "The first row can have just one heading for note."
   })
 }
+
+test "whatever a column is headed, its cells are saved, or the import names it" {
+  play(() => {
+    Town { admin, acme, .. } = small_town()
+    (heading, is_first) =
+      (each("Note", " NOTES ", "Comment", "Crew notes", "Días", ""), each(true, false))
+    (columns, row, is_lines) = each(
+      ("Address,Neighborhood", "2 Oak St,Mill", false),
+      ("Address,Half,Material,Replaced,Day", "1 Elm St,street,lead,no,10/1/2026", true),
+    )
+
+    // A spreadsheet often leaves an empty column at the end, which loses nothing.
+    sheet: Text = if is_first {
+      "{heading},{columns},\nBent,{row},"
+    } else {
+      "{columns},{heading},\n{row},Bent,"
+    }
+
+    outcome = if is_lines {
+      acme.client.send(Server.imports.drafts(sheet))
+    } else {
+      admin.send(Server.imports.addresses(sheet))
+    }
+
+    drafts = acme.client.send(Server.reports.month(acme.id, october)).lines
+    is_saved = drafts.any(it => it.version.fields.note == "Bent")
+    name: Text = if heading.is_empty() {
+      "Column {if is_first { 1 } else { columns.split(',').list().size + 1 }} "
+    } else {
+      "“{heading.trim()}”"
+    }
+
+    expect outcome.added == 1
+    expect outcome.notices.map(it => it.contains(name)) == if is_saved { [] } else { [true] }
+  })
+}

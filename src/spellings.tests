@@ -193,6 +193,27 @@ test "every spelling in README.md leads to its own home, on every path" {
   })
 }
 
+test "an import names each address that it skips, unless only case or spacing sets it apart" {
+  play(() => {
+    homes = homes_in_readme()
+    var rows = List<Text>(), notices = List<Text>()
+    for spellings in homes {
+      listed = spellings[0]
+      rows.extend([copy listed, listed.upper_ascii(), listed.replace(" ", "  ")])
+      for spelled in spellings[1..] + ["{listed}.", "#{listed}"] {
+        rows.push(spelled)
+        notices.push("Row {rows.size + 1}: “{spelled}” is already listed under “{listed}”.")
+      }
+    }
+
+    admin = signed_in("admin")
+    expect import_addresses(admin, rows.map(it => it[..]))
+      == Outcome { added: homes.size, skipped: rows.size - homes.size, notices }
+    expect import_addresses(admin, rows.map(it => it[..]))
+      == Outcome { skipped: rows.size, notices }
+  })
+}
+
 // Opens a report that has a draft for each of these homes. It takes over ten to get a search box.
 fn report_on(addresses: [Text]) -> BrowserTab {
   (admin, acme) = (signed_in("admin"), hired("Acme", "ann"))
