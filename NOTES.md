@@ -2,9 +2,7 @@
 
 ## Open questions
 1. **Should a mistaken address stay for good?** Once a line has been handed in for it, its history names it, even after a correction or a withdrawal. So an address that was listed by mistake can't be removed then, and goes on counting as unknown. If it's a second spelling of a home, even by a character that can't be seen, it stops the server's start, and nothing merges the two.
-2. **Can a letter be two things?** "9 E St" and "9 East St" are one home, as are "12 N West St" and "12 Northwest St". In a town that has both streets, an import skips the second as a repeat, and its lines then go to the first.
 5. **Should a half that's replaced twice be credited twice?** Now the first contractor has to lose its credit before the home can be finished.
-7. **Should an import name the columns that it ignores?** One headed Notes, and not Note, is dropped without a word.
 9. **Is 50 unsettled lines at an address enough, and should there be a limit in all?** Nothing bounds a contractor's lines across addresses, or how often one is corrected.
 
 ## Rules that must always hold
@@ -67,6 +65,8 @@
 - The list sorts streets by their short forms, so First Ave comes where 1st Ave would.
 - An import takes up to 20,000 addresses or 1,000 lines. One wrong row stops all of it, and repeats are skipped, as is a repeat of the headings. A day such as 2/9/2027 has its month first.
 - An import skips and names a row whose address, half, material, replacement and day are in the history of one of that contractor's lines. Rows that were corrected or withdrawn come first, and those that still stand share one sentence. A repeat of a draft is only counted.
+- An import of addresses names each skipped one that's written differently from the listed one, with its row and the listed spelling. Case, spacing and characters that can't be seen don't count as a difference.
+- A column headed Notes is read as Note, so a sheet of lines with both is refused. An import names every other column that it ignores, and gives the number of one that has cells but no heading.
 - What an import names stays on the screen until it's closed.
 - A sheet is refused if a stray quotation mark, such as a ditto, would run its cells together. Between commas, a cell that begins with a mark and then words is read as CSV has it, up to the next mark.
 - One press hands in or accepts up to 1,000 lines, out of those that the report's search and filter leave, on all of its pages.

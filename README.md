@@ -19,6 +19,10 @@ These forms are the same wherever an address is added, changed, imported or sear
 
 Case, accents, extra spaces and characters that can't be seen don't matter, and a period, a comma or # counts as a space. A space that parts two words does matter, so "1 23rd St" and "12 3rd St" are two homes. An address shows as it was first entered.
 
+**A letter and its word are one street.** "9 E St" and "9 East St" are one home. North West is always the quarter, so "12 N West St" and "12 Northwest St" are one home too. An import of addresses names each one that it skips under another spelling, with its row.
+
+If your town has both streets, add a word to every address on each of them, as in "9 E St (letter)" and "9 East St (word)", or "12 N West St (two words)" and "12 Northwest St (one word)". Do it before any line names them, and have contractors write them that way. Mark both streets, and not just one, so that a row which leaves the word out is refused and doesn't go to the wrong home.
+
 **Any other spelling makes another home,** whose halves are credited separately. That goes for Pky, Eleventh beside 11th, North-West, and words in another order. So if an import says that an address isn't on the list, search for it before you add it.
 
 ## Importing a sheet again

@@ -5,6 +5,7 @@ import calls
 import server/backend { Staff, Tx }
 import ../share/address
 import ../share/address { Address, Neighborhood }
+import ../share/looks
 import ../share/pipe { Work }
 import ./access
 import ./access { Viewer }
@@ -14,10 +15,10 @@ import ./homes { Place }
 import ./line { Entry, Note }
 import ./lines
 import ./sheet
-import ./sheet { Row }
+import ./sheet { Row, Sheet }
 import ./state { State }
 
-// If there are `problems`, nothing was added. `notices` name what was left out of a good sheet.
+// If there are `problems`, nothing was added. `notices` name what's left out of the sheet.
 pub data Outcome {
   added: Int = 0,
   skipped: Int = 0,
@@ -29,12 +30,20 @@ const max_addresses = 20_000
 const max_lines = 1_000
 
 export mutation addresses(_: Staff, edit db: State, edit tx: Tx, text: Text) -> Outcome {
-  (places, problems) =
-    read_all(sheet.read(text, ["address", "neighborhood"], max_addresses), row => place_in(row))
-  var outcome = Outcome { problems }
-  for (_, place) in places {
-    if db.homes.find(it => it.address, address.key(place.address)) is not none {
+  Sheet { rows, ignored } = sheet.read(text, ["address", "neighborhood"], max_addresses)
+  (places, problems) = read_all(rows, row => place_in(row))
+  var outcome = Outcome { notices: ignored, problems }
+  for (number, place) in places {
+    if db.homes.find(it => it.address, address.key(place.address)) is some((_, listed)) {
       outcome.skipped += 1
+
+      // The town may have two streets whose names the list can't tell apart.
+      if looks.name_key(place.address) != looks.name_key(listed.address) {
+        outcome.notices.push(
+          "Row {number}: “{place.address}” is already listed under “{listed.address}”."
+        )
+      }
+
       continue
     }
 
@@ -62,9 +71,9 @@ export mutation drafts(edit db: State, edit tx: Tx, text: Text) -> Outcome {
   viewer = access.writer(db, tx)
   _ = access.employer(viewer)
   headings = ["address", "half", "material", "replaced", "day"]
-  rows = sheet.read(text, headings, max_lines, optional: ["note"])
+  Sheet { rows, ignored } = sheet.read(text, headings, max_lines, optional: ["note"])
   (entries, problems) = read_all(rows, row => entry_in(db, viewer, row, tx.now))
-  var outcome = Outcome { problems }, standing_rows = List<Text>()
+  var outcome = Outcome { notices: ignored, problems }, standing_rows = List<Text>()
   before = copy db
   for (number, entry) in entries {
     invariant every id: Text {

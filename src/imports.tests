@@ -24,6 +24,7 @@ test "an officer imports a file of addresses, and repeats are skipped" {
     tab.type(css("input[type=file]"), "homes.csv")
     tab.click("Import the rows")
     expect tab.is_visible("Added 1 address, and skipped 2 repeats.")
+    tab.click("Close")
     expect tab.texts(css("tbody td:nth-child(-n + 2)")) == ["1 Elm St", "Mill", "2 Oak St", "Mill"]
   })
 }

@@ -10,10 +10,14 @@ pub data Row { number: Int, cells: Map<Text, Text> }
 
 pub fn Row.cell(self, heading: Str) -> Text { @cells.get(heading) else "" }
 
+// `ignored` has a sentence about each column that isn't one of those asked for.
+pub data Sheet { rows: List<Row>, ignored: List<Text> }
+
 // Refuses a sheet that can't be read, lacks one of the `headings`, has two of those or of the
 // `optional` ones, or has no rows or too many.
-pub fn read(text: Str, headings: [Str], max_rows: Int, optional: [Str] = []) -> List<Row> {
-  (names, rows) = split(text, headings, max_rows + 1)
+pub fn read(text: Str, headings: [Str], max_rows: Int, optional: [Str] = []) -> Sheet {
+  (columns, rows) = split(text, headings, max_rows + 1)
+  names = columns.map(column => column.name)
 
   for heading in headings {
     if names.count(name => name == heading) != 1 {
@@ -32,12 +36,30 @@ pub fn read(text: Str, headings: [Str], max_rows: Int, optional: [Str] = []) -> 
     fail calls.invalid("Import at most {max_rows.with_commas()} rows at a time.")
   }
 
-  rows
+  var ignored = List<Text>()
+  for i, column in columns {
+    if headings.has(column.name) or optional.has(column.name) { continue }
+    if not column.name.is_empty() {
+      ignored.push("The column “{column.heading}” was ignored.")
+    } else if column.has_cells {
+      ignored.push("Column {i + 1} has no heading, so it was ignored.")
+    }
+  }
+
+  Sheet { rows, ignored }
 }
 
 const max_columns = 200
 
-fn split(text: Str, headings: [Str], max_rows: Int) -> (List<Text>, List<Row>) {
+// `heading` is as the sheet has it, and `name` is what that's read as.
+data Column { heading: Text, name: Text, has_cells: Bool = false }
+
+fn name_for(heading: Str) -> Text {
+  name = unicode.name_key(heading)
+  if name == "notes" { "note" } else { name }
+}
+
+fn split(text: Str, headings: [Str], max_rows: Int) -> (List<Column>, List<Row>) {
   // Tabs between the headings settle it, however many commas the notes have.
   separator: csv.Separator = if text.cut('\n').0.has('\t') {
     '\t'
@@ -49,12 +71,13 @@ fn split(text: Str, headings: [Str], max_rows: Int) -> (List<Text>, List<Row>) {
   var reader = csv.reader(repaired, separator), rows = List<Row>()
   reader.max_cells = max_columns
   if not next_row(edit reader, separator) { return ([], rows) }
-  names = reader.row.map(name => unicode.name_key(name))
+  var columns = reader.row.map(it => Column { heading: unicode.trim(it), name: name_for(it) })
+  names = columns.map(column => column.name)
   while rows.size < max_rows and next_row(edit reader, separator) {
     if reader.row.all(cell => cell.is_blank()) { continue }
 
     // One sheet may have been pasted under another.
-    as_names = reader.row.map(cell => unicode.name_key(cell))
+    as_names = reader.row.map(cell => name_for(cell))
     if as_names == names { continue }
     if headings.all(heading => as_names.has(heading)) {
       fail calls.invalid("Row {reader.row_number} has other headings. Import each sheet by itself.")
@@ -64,6 +87,7 @@ fn split(text: Str, headings: [Str], max_rows: Int) -> (List<Text>, List<Row>) {
     for i, cell in reader.row {
       if i < names.size {
         cells[names[i]] = unicode.trim(cell)
+        if not cell.is_blank() { columns[i].has_cells = true }
       } else if not cell.is_blank() {
         fail calls.invalid("Row {reader.row_number} has more cells than there are headings.")
       }
@@ -72,7 +96,7 @@ fn split(text: Str, headings: [Str], max_rows: Int) -> (List<Text>, List<Row>) {
     rows.push(Row { number: reader.row_number, cells })
   }
 
-  (names, rows)
+  (columns, rows)
 }
 
 fn next_row(edit reader: csv.Reader, separator: csv.Separator) -> Bool {

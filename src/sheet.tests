@@ -3,13 +3,14 @@ test "a sheet is read by its headings, from commas or tabs" {
     "\u{feff}Note, ADDRESS\r\n,\r\n\"a, b\",1 Elm St \r\n",
     "note\taddress\n\t\na, b\t1 Elm St\t\n",
   )
-  [row] = read(text, ["address"], 5) else panic("there's one row")
+  [row] = read(text, ["address"], 5).rows else panic("there's one row")
   expect (row.number, row.cell("address"), row.cell("note")) == (3, "1 Elm St", "a, b")
 }
 
 test "commas in a pasted sheet's notes aren't taken for its separator" {
   note = "\"dug, looked\nfilled, left\""
-  rows = read("address\tnote\tsize\n1 Elm St\t{note}\t\n2 Elm St\t{note}\t3/4\"", ["address"], 5)
+  rows =
+    read("address\tnote\tsize\n1 Elm St\t{note}\t\n2 Elm St\t{note}\t3/4\"", ["address"], 5).rows
   expect rows.map(row => row.cell("address")) == ["1 Elm St", "2 Elm St"]
 }
 
@@ -30,14 +31,14 @@ test "a sheet that would be misread is refused" {
 
 test "a row has the number that its spreadsheet shows, even under a note of several lines" {
   top = "address,note\n1 Elm St,\"dug\nlooked\nfilled\"\n\n"
-  expect read("{top}2 Elm St,x", ["address"], 5).map(row => row.number) == [2, 4]
+  expect read("{top}2 Elm St,x", ["address"], 5).rows.map(row => row.number) == [2, 4]
   wrong =
     each("2 Elm St,x,y", "note,address", "2 Elm St,\"x", "2 Elm St,\"\n3 Elm St,\"", "2,\"x\ny\"z")
   expect read("{top}{wrong}", ["address"], 5) fails e and e.message.starts_with("Row 4 ")
 }
 
 test "no text makes the reader panic" (text: Text) {
-  _ = read(text, [], 5) catch _ { [] }
+  _ = read(text, [], 5).rows catch _ { [] }
 }
 
 table Cell    | text: Str {
@@ -73,7 +74,7 @@ test "a sheet gives just the rows that its spreadsheet had, or else is refused" 
   // It may have come in two parts, each with the headings.
   var grid = [copy headings] + rows
   if Int(joint) <= rows.size { grid.insert(Int(joint) + 1, headings) }
-  found = read(exported(grid, is_pasted), ["address"], rows.size) catch _ {
+  found = read(exported(grid, is_pasted), ["address"], rows.size).rows catch _ {
     has_bare_quote = rows.any(cells => cells.any(cell => cell.starts_with("\"")))
     expect rows.is_empty() or (is_pasted and has_bare_quote)
     return

@@ -113,7 +113,17 @@ test "an import skips other spellings of a quarter, and the first one shows" {
       "4 Oak Street Northwest",
       "4 Oak St North West",
       "4 Oak St NE",
-    ]) == Outcome { added: 2, skipped: 3 }
+    ])
+      == Outcome {
+        added: 2,
+        skipped: 3,
+        notices: [
+          "Row 3: “4 Oak St N.W.” is already listed under “4 Oak St NW”.",
+          "Row 4: “4 Oak Street Northwest” is already listed under “4 Oak St NW”.",
+          "Row 5: “4 Oak St North West” is already listed under “4 Oak St NW”.",
+        ],
+      }
+
     expect admin.open_tab("/addresses").texts(css("tbody .address"))
       == ["4 Oak St NE", "4 Oak St NW"]
   })
@@ -126,7 +136,15 @@ test "an import skips other spellings of a street's name" {
       "10 St. Paul St",
       "3 Mount Hope Highway",
       "3 Mt Hope Hwy",
-    ]) == Outcome { added: 2, skipped: 2 }
+    ])
+      == Outcome {
+        added: 2,
+        skipped: 2,
+        notices: [
+          "Row 3: “10 St. Paul St” is already listed under “10 Saint Paul Street”.",
+          "Row 5: “3 Mt Hope Hwy” is already listed under “3 Mount Hope Highway”.",
+        ],
+      }
   })
 }
 
@@ -160,6 +178,27 @@ test "addresses that only look alike are different homes" {
   })
 }
 
+test "a town with both streets can list them apart as README.md says" {
+  play(() => {
+    (admin, acme) = (signed_in("admin"), hired("Acme", "ann"))
+    (plain, marked) = each(
+      (["9 E St", "9 East St"], ["9 E St (letter)", "9 East St (word)"]),
+      (
+        ["12 N West St", "12 Northwest St"],
+        ["12 N West St (two words)", "12 Northwest St (one word)"],
+      ),
+    )
+    expect address.key(plain[0]) == address.key(plain[1])
+    expect import_addresses(admin, marked) == Outcome { added: 2 }
+    for (addresses, expected) in [(plain, (0, 2)), (marked, (2, 0))] {
+      rows = addresses.map(it => "{it},street,lead,yes,2026-11-10\n").join("")
+      outcome =
+        acme.client.send(Server.imports.drafts("Address,Half,Material,Replaced,Day\n{rows}"))
+      expect (outcome.added, outcome.problems.size) == expected
+    }
+  })
+}
+
 // This judges by what the server says, so it holds whichever code compares two addresses.
 test "every spelling in README.md leads to its own home, on every path" {
   set_time_limit(2m)
@@ -182,8 +221,9 @@ test "every spelling in README.md leads to its own home, on every path" {
     }
 
     every_spelling = homes.flat_map(it => it)
-    expect import_addresses(admin, every_spelling.map(it => it[..]))
-      == Outcome { skipped: every_spelling.size }
+    outcome = import_addresses(admin, every_spelling.map(it => it[..]))
+    expect outcome == Outcome { skipped: every_spelling.size, notices: outcome.notices }
+    expect outcome.notices.size == every_spelling.size - homes.size
 
     rows = every_spelling.map(it => "{it},street,lead,yes,2026-11-10\n").join("")
     expect acme.client.send(Server.imports.drafts("Address,Half,Material,Replaced,Day\n{rows}"))
