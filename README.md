@@ -36,7 +36,7 @@ A contractor can import a sheet again as it grows. A row is skipped, and named, 
 - Whatever the unknown halves turn out to be, the street halves, private halves and homes left to dig are each between their best and worst case, and either case can happen.
 - An address's record, and the rows from which the list and the download are made, go by all of that home's accepted lines and no others.
 - The overview's totals count every listed home once, each in one of the four standings, and its halves left are the street's and the private ones together.
-- A contractor's total credits are its accepted replacements, in its reports and in the officers' list. That the list has every contractor is only tested.
+- A contractor's total credits are its accepted replacements, in its reports and in the officers' list. That list has every contractor.
 
 These stop at the server's answer. Searching, filtering, writing the download and drawing a screen are only tested.
 

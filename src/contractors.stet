@@ -26,6 +26,15 @@ export query list(staff: Staff, db: State) -> List<ContractorRow> {
     every row in result { row.counts.has_credits_of(db, row.id) }
   }
 
+  // Contractors are paid by this list, so none may be missing from it.
+  claim if succeeds {
+    every id: Text {
+      if db.contractors.row(id) is some(contractor) {
+        any row in result { row.id == id and row.name == contractor.name }
+      }
+    }
+  }
+
   viewer = access.viewer(db, User.of_staff(staff))
   employers = db.crews.all().values()
   db.contractors.all_by(it => it.name).to_list().map(((id, contractor)) => ContractorRow {

@@ -1,9 +1,14 @@
+import calls { Seen }
 import test_tabs { css }
 import server/scenarios { TestClient }
+import ../share/status { Status }
 import ./account { signed_in }
 import ./homes { add_home }
+import ./lines { drafted, handed_in }
 import ./main { play }
 import ./people { invited }
+import ./review { Town, accepted, returning, small_town }
+import ./sorting { replaced }
 
 // A contractor, and a client for the one person who works there.
 pub data Crew { id: Text, client: TestClient, user_id: Text }
@@ -41,5 +46,43 @@ test "no two contractors, and no two neighborhoods, have names that look the sam
       and e.message == "Old Mill is already a contractor."
     _ = add_home(admin, "2 Elm St", "Old{gap}Mill")
     expect admin.send(Server.homes.neighborhoods()) == ["Old Mill"]
+  })
+}
+
+test "a contractor whose people have all left stays on the list, whatever its lines"
+    with scenarios, test_tabs {
+  play(() => {
+    Town { admin, acme, brook, elm } = small_town()
+    work = replaced(:street)
+    status = each(Status.all)
+    match status {
+      :draft => _ = drafted(acme, elm, work)
+      :waiting => _ = handed_in(acme, elm, work)
+      :accepted => _ = accepted(admin, acme, elm, work)
+      :returned => admin.send(returning(handed_in(acme, elm, work), "No."))
+      :withdrawn => acme.client.send(Server.lines.withdraw(Seen.of(handed_in(acme, elm, work))))
+    }
+
+    admin.send(Server.people.set_contractor(acme.user_id, brook.id))
+    counts = match status {
+      :accepted => "1|0|1|0|0"
+      :waiting => "0|0|0|1|0"
+      :returned => "0|0|0|0|1"
+      else => "0|0|0|0|0"
+    }
+
+    expect admin.open_tab("/contractors").texts(css("tbody td")).join("|")
+      == "Acme|0|{counts}||Brook|2|0|0|0|0|0|"
+  })
+}
+
+test "a long list of contractors has the rest on its next page" with scenarios, test_tabs {
+  play(() => {
+    (admin, names) = (signed_in("admin"), List.filled_by(27, i => "Firm {i + 10}"))
+    for name in names { _ = admin.send(Server.contractors.add(name)) }
+    tab = admin.open_tab("/contractors")
+    first_page = tab.texts(css("tbody .name"))
+    tab.click("Next page")
+    expect first_page + tab.texts(css("tbody .name")) == names
   })
 }
