@@ -24,12 +24,14 @@ def run(officer):
     for n, month in enumerate(months):
         homes = range(n * LINES // 2, (n + 1) * LINES // 2)
         rows = [f"{address(h)},{half},lead,yes,{month}-09,{'x' * 500}" for h in homes for half in ("street", "private")]
-        assert crew("imports/drafts", text="\n".join(["Address,Half,Material,Replaced,Day,Note", *rows]))["added"] == LINES
+        text = "\n".join(["Address,Half,Material,Replaced,Day,Note", *rows])
+        assert crew("imports/drafts", text=text)["added"] == LINES
         report = crew("reports/month", contractor_id=acme, month=month)
         crew("lines/hand_in", seen=[line["version"] for line in report["lines"]])
         assert officer("review/queue")[0]["lines"] == LINES
         report = officer("reports/month", contractor_id=acme, month=month)
         officer("review/accept", seen=[line["version"] for line in report["lines"]], known=[])
+        assert crew("imports/drafts", text=text)["skipped"] == LINES
 
     finished = len(months) * LINES // 2
     overview = officer("overview/get")
@@ -42,6 +44,16 @@ def run(officer):
     assert len(crew("homes/neighborhoods")) == 40
     assert len(officer("inventory/as_csv").splitlines()) == SHEETS * ADDRESSES + 1
     search_at_length(crew)
+    name_every_row(officer)
+
+
+# Each row of the largest sheet is another spelling of a long address, and all of them are named.
+def name_every_row(officer):
+    for kind, count in [("Boulevard", "added"), ("Blvd", "skipped")]:
+        rows = [f"{n} {'Long' * 14} {kind},W" for n in range(ADDRESSES)]
+        outcome = officer("imports/addresses", text="\n".join(["Address,Neighborhood", *rows]))
+        assert outcome[count] == ADDRESSES
+    assert len(outcome["notices"]) == ADDRESSES and outcome["notices"][-1].startswith("Row 20001: ")
 
 
 # Whatever text a search is given, it's soon answered.
