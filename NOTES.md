@@ -1,9 +1,8 @@
 # Notes
 
 ## Open questions
-1. **Should a mistaken address stay for good?** Once a line has been handed in for it, its history names it, even after a correction or a withdrawal. So an address that was listed by mistake can't be removed then, and goes on counting as unknown. If it's a second spelling of a home, even by a character that can't be seen, it stops the server's start, and nothing merges the two.
-5. **Should a half that's replaced twice be credited twice?** Now the first contractor has to lose its credit before the home can be finished.
-9. **Is 50 unsettled lines at an address enough, and should there be a limit in all?** Nothing bounds a contractor's lines across addresses, or how often one is corrected.
+1. **Should a returned line that saw lead still count as a warning?** Say "lead" is returned to mend its day while a "copper" for that half is only waiting. The return clears nothing, so it has no warning. But the copper line then has none either, and a month's batch can accept it and finish the home before the lead line is back.
+2. **Should a sheet of lines name other spellings too?** Only an import of addresses does. In a sheet of lines, a row for "9 East St" goes to "9 E St" with no word, and is counted as a repeat if a draft there says the same.
 
 ## Rules that must always hold
 
@@ -31,7 +30,8 @@
 - An address that a line or its history names is never removed, or changed into another. A draft has no history, so it frees an address that it leaves.
 
 ### Lines
-- A half's replacement is credited once. Two contractors never both get it, and one never gets it twice.
+- A half's replacement is credited once. Two contractors never both get it, and one never gets it twice, even if the half is replaced twice.
+- The officers' list of contractors has every contractor, even one with no people.
 - Only a contractor's own people write or change what its lines say. No other contractor can, and no officer can.
 - Only an officer accepts or returns a line, and never one that they wrote or handed in themselves.
 - An accepted line doesn't change, unless an officer returns it first.
@@ -48,12 +48,13 @@
 - A line's material is what the crew found, before any replacement. Replacing a half clears it, whatever it was.
 - A line's day can't be before 2000, or later than today is anywhere on Earth.
 - A contractor can't have two lines with the same address, half, material, replacement and day, unless one is withdrawn.
-- A contractor can have up to 50 lines at one address that are drafts, waiting or returned. One more is refused, along with the rest of its sheet, until some are accepted, withdrawn or deleted.
+- A contractor can have up to 50 lines at one address that are drafts, waiting or returned. One more is refused, along with the rest of its sheet, until some are accepted, withdrawn or deleted. There's no limit in all.
 - A contractor can edit a line until it's accepted or withdrawn. Editing a returned line hands it in again. Withdrawing is final.
 - A contractor may hand in a replacement that another has been credited with, so as to dispute it.
 - An officer is warned of rival claims, of lines that disagree, of lead seen after a replacement or by another contractor on its day, and of a replaced pipe that had no lead. The page asks a question before it accepts such a line.
 - If a return's warning comes, changes or goes while its dialog is open, the next press is stopped.
 - An officer can tell that an address has a draft, but only by being refused when they remove or rewrite it.
+- An address that was listed by mistake stays listed once a line's history names it, and goes on counting as unknown. Nothing merges two addresses.
 - A history may say "an address that has been removed", if that happened before histories kept their addresses.
 - An address's neighborhood can always be changed. A contractor can be renamed, but never removed.
 - Names of contractors, or of neighborhoods, are the same if they differ only in case, in spacing or in characters that can't be seen. A neighborhood keeps the spelling that its other homes have.
@@ -67,7 +68,7 @@
 - An import skips and names a row whose address, half, material, replacement and day are in the history of one of that contractor's lines. Rows that were corrected or withdrawn come first, and those that still stand share one sentence. A repeat of a draft is only counted.
 - An import of addresses names each skipped one that's written differently from the listed one, with its row and the listed spelling. Case, spacing and characters that can't be seen don't count as a difference.
 - A column headed Notes is read as Note, so a sheet of lines with both is refused. An import names every other column that it ignores, and gives the number of one that has cells but no heading.
-- What an import names stays on the screen until it's closed.
+- What an import names stays on the screen until it's closed. If a reply with many thousands of names is lost on the way, the page says so, and importing the sheet again gives them.
 - A sheet is refused if a stray quotation mark, such as a ditto, would run its cells together. Between commas, a cell that begins with a mark and then words is read as CSV has it, up to the next mark.
 - One press hands in or accepts up to 1,000 lines, out of those that the report's search and filter leave, on all of its pages.
 - The trend uses today's addresses and today's accepted lines, by the day of their work, so a late line changes past months.

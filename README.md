@@ -52,7 +52,7 @@ These stop at the server's answer. Searching, filtering, writing the download an
 - No line is dated later than today is anywhere on Earth.
 - Only an officer changes the addresses, the contractors or who works for whom. A contractor is never removed, and an address that a line or its history names is never removed or rewritten.
 
-The server can't see a screen, so it's only tested that the page quotes what it showed. These rules are about changes, so a history that the first release saved may still name an address that has gone.
+The server can't see a screen, so it's only tested that each line's warnings reach the page, and that the page quotes what it showed. These rules are about changes, so a history that the first release saved may still name an address that has gone.
 
 **That a valid request is accepted** (src/allowed.stet), so a server that refused everything wouldn't pass:
 - Writing, correcting, deleting, handing in, withdrawing, accepting and returning lines all succeed when NOTES.md allows them, and leave each line as was asked. A batch moves no other line.
@@ -76,16 +76,17 @@ These aren't proved, but a change that breaks one saves nothing.
 - No contractor adds a line at an address where it has 50 that are drafts, waiting or returned.
 
 ## What's only tested
-- The trend, the pace, the figures for each neighborhood and month, the half-done homes that still have lead, importing and downloading. Generated runs compare these with a plain model (src/whole_program.tests), which also says which requests are refused. It has four homes and work in six months, with corrections, withdrawals, imports, batches, removed addresses and restarts.
+- The trend, the pace, the figures for each neighborhood and month, the half-done homes that still have lead, importing and downloading. Generated runs compare these with a plain model (src/whole_program.tests), which also says which requests are refused and which returns have a warning. It has four homes and work in six months, with corrections, withdrawals, imports, batches, removed addresses and restarts.
 - That valid changes to contractors, people and a named address's neighborhood are accepted, that a refusal says why, and what a warning says.
 - That the rules in src/state.stet refuse what they should, since one that allowed too much would be proved too.
 - That no count, warning or refusal gives a hidden line away, beyond an officer learning that an address has a draft, and that someone who is waiting sees nothing.
 - Which spellings are one home. Every form in the list above is tried on each path, and generated addresses check that different homes stay apart.
 - That a sheet gives just the rows that its spreadsheet had, or is refused, and that Enter in a line's form picks no home but the one that was typed.
+- What an import names, and that a report's Accept and Hand in take just the lines that its search and filter leave.
 - Starting on data that the first release saved (test/older_data.py). One town keeps every address, line and credit, and another, with two spellings of a home, stops the start and is left as it was.
 - Every screen, and what happens with a stale screen, two people at once, a lost reply or a crash.
 
-test/largest_sheets.py runs the largest imports through the built server. With 60,000 addresses and 18,000 lines, the overview took about 0.1 seconds, accepting 1,000 lines 0.1, and the largest import 0.5. It also sends the longest searches, and test/crowded_address.py hands in the most lines that one address can have.
+test/largest_sheets.py runs the largest imports through the built server. With 60,000 addresses and 18,000 lines, the overview took about 0.1 seconds, accepting 1,000 lines 0.1, and the largest import 0.5. It also sends the longest searches and a sheet whose every row is named, and test/crowded_address.py hands in the most lines that one address can have.
 
 ## Finding your way
 - src/ is the server. Start with state.stet, which has the data and its rules, access.stet, which says who may see and do what, and sorting.stet.

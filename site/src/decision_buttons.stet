@@ -14,7 +14,7 @@ pub view DecisionButtons(line: ShownLine) {
   live is_credit_taken = line.concerns.any(it => it is :also_replaced(other) and other.is_accepted)
   var is_returning = false
 
-  // Only the dialog shows this warning, so it only stops a press if it changes while that's open.
+  // Only the dialog shows this warning, so a press is only stopped by a change while that's open.
   live warning = if @is_returning { line.would_clear } else { none }
   live returning = calls.deciding_on(Returning { version: line.version, warning: @warning })
 

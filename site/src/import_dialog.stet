@@ -125,7 +125,7 @@ view Problems(problems: [Text]) {
   </div>
 }
 
-// This has every notice, however many, since the import has been saved and can't be tried again.
+// This has every notice, however many, since each may be about a home or a line that's missing.
 view NoticesDialog(kind: Kind, outcome: Outcome, on.close) {
   <dialog.AlertDialog aria-label="What was imported" class="roomy" on.close={on.close()}>
     <h2>{summary(kind, outcome)}</h2>
