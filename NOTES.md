@@ -1,8 +1,7 @@
 # Notes
 
 ## Open questions
-1. **Should a returned line that saw lead still count as a warning?** Say "lead" is returned to mend its day while a "copper" for that half is only waiting. The return clears nothing, so it has no warning. But the copper line then has none either, and a month's batch can accept it and finish the home before the lead line is back.
-2. **Should a sheet of lines name other spellings too?** Only an import of addresses does. In a sheet of lines, a row for "9 East St" goes to "9 E St" with no word, and is counted as a repeat if a draft there says the same.
+1. **Should an order to replace end if its half goes back to unknown?** That happens when the only line that saw lead there is returned. The ticket ends such an order only once the half is clear, so it stays open, and a crew may dig where no lead is on record. Work left shows the half as unknown beside its order to replace, and an officer can cancel it.
 
 ## Rules that must always hold
 
@@ -10,8 +9,8 @@
 | Who | Sees | Does |
 |-|-|-|
 | A visitor, or someone who has joined and is waiting | Nothing about the program | Signs in, and waits to be put with a contractor |
-| A contractor's people | The addresses, the totals, what accepted lines found, and their own contractor's lines | Write, correct, hand in and withdraw their own contractor's lines |
-| A program officer | The same, every line that has been handed in, and everyone's email address | Accepts and returns lines, keeps the lists of addresses and contractors, and says who works for whom |
+| A contractor's people | The addresses, the totals, what accepted lines found, and their own contractor's lines and orders | Write, correct, hand in and withdraw their own contractor's lines |
+| A program officer | The same, every line that has been handed in, the work left, every order, and everyone's email address | Accepts and returns lines, makes and cancels orders, keeps the lists of addresses and contractors, and says who works for whom |
 | An admin | What an officer sees | What an officer does, and gives out roles |
 
 ### Homes
@@ -43,6 +42,17 @@
 - An import never brings back what a contractor has corrected or withdrawn since handing it in. It can still be typed in by hand.
 - No contractor sees another's drafts, notes, or lines that aren't accepted. No officer sees what a draft says.
 
+### Orders
+- A half never has two open orders, and a clear half has none.
+- Orders never change a home's standing, the best or worst case, or anyone's credit. A line needs no order, and credit follows the accepted line.
+- No contractor learns of another's orders.
+- Only an officer makes or cancels an order, and never cancels one without a reason.
+- A lead half gets an order to replace it, and an unknown half an order to inspect it. It's due on the day that it's made, or later.
+- If any picked half has an open order, or its condition has changed since the officer saw it, nothing is ordered, and the refusal names it.
+- An order to inspect is done once its half is no longer unknown, and an order to replace once its half is clear. That happens by itself, whichever acceptance or return brings it about, and whoever's line it was.
+- Done and cancelled are final. If a return undoes the work, the half is listed again with no order.
+- An open order keeps its address from being removed or changed into another. A cancelled one doesn't, and goes on showing the address as it was.
+
 ## Other rules
 - A line is in the report for the month in which its work was done. A report never closes, so a late line can still be handed in.
 - A line's material is what the crew found, before any replacement. Replacing a half clears it, whatever it was.
@@ -52,6 +62,8 @@
 - A contractor can edit a line until it's accepted or withdrawn. Editing a returned line hands it in again. Withdrawing is final.
 - A contractor may hand in a replacement that another has been credited with, so as to dispute it.
 - An officer is warned of rival claims, of lines that disagree, of lead seen after a replacement or by another contractor on its day, and of a replaced pipe that had no lead. The page asks a question before it accepts such a line.
+- A returned line that saw lead and replaced nothing goes on raising its warnings on other lines, as if it were waiting, until it's corrected or withdrawn.
+- A waiting replacement has a warning if another contractor has an open order of either kind on its half. Only officers see it, and it counts like any other.
 - If a return's warning comes, changes or goes while its dialog is open, the next press is stopped.
 - An officer can tell that an address has a draft, but only by being refused when they remove or rewrite it.
 - An address that was listed by mistake stays listed once a line's history names it, and goes on counting as unknown. Nothing merges two addresses.
@@ -66,10 +78,22 @@
 - The list sorts streets by their short forms, so First Ave comes where 1st Ave would.
 - An import takes up to 20,000 addresses or 1,000 lines. One wrong row stops all of it, and repeats are skipped, as is a repeat of the headings. A day such as 2/9/2027 has its month first.
 - An import skips and names a row whose address, half, material, replacement and day are in the history of one of that contractor's lines. Rows that were corrected or withdrawn come first, and those that still stand share one sentence. A repeat of a draft is only counted.
-- An import of addresses names each skipped one that's written differently from the listed one, with its row and the listed spelling. Case, spacing and characters that can't be seen don't count as a difference.
+- An import of addresses names each skipped one that's written differently from the listed one, with its row and the listed spelling. Case, spacing and characters that can't be seen don't count as a difference. A sheet of lines names no other spellings.
 - A column headed Notes is read as Note, so a sheet of lines with both is refused. An import names every other column that it ignores, and gives the number of one that has cells but no heading.
 - What an import names stays on the screen until it's closed. If a reply with many thousands of names is lost on the way, the page says so, and importing the sheet again gives them.
 - A sheet is refused if a stray quotation mark, such as a ditto, would run its cells together. Between commas, a cell that begins with a mark and then words is read as CSV has it, up to the next mark.
 - One press hands in or accepts up to 1,000 lines, out of those that the report's search and filter leave, on all of its pages.
 - The trend uses today's addresses and today's accepted lines, by the day of their work, so a late line changes past months.
 - The pace is the accepted replacements of the last three whole months. The current month goes by UTC.
+
+### Work left and orders
+- Work left has a row for every half that isn't clear, in four groups: lead halves whose other half stands replaced, other lead halves, unknown halves whose other half is lead or replaced, and other unknown halves. The first group has the oldest replacement first, with the days since. Ties go in the address list's order, street half first.
+- A row shows its open order's contractor and due day, and says if a line about that half is waiting or returned.
+- Work left can be searched by address, and filtered by neighborhood, group, contractor, no order, and overdue. Ticking both of the last two shows both kinds of row.
+- The overview counts partial replacements, which are the first group, and overdue orders, for officers only.
+- An officer orders the rows that they've ticked, or all those with no order that the search and filter leave, on every page. One press takes the first 1,000.
+- A picked half is also refused, and named, if its address has been changed or removed since the officer saw it.
+- An open order is overdue after its due day. These days go by UTC, and a replacement that's dated ahead of UTC was 0 days ago.
+- When several lines are accepted together, an order goes by what they all leave its half as.
+- A contractor's open orders come first, by due day and then in the address list's order. The done and the cancelled follow together, with the latest to end first. The download has just the open ones.
+- An address's record shows its orders, with who made or cancelled each and when. If the address has been changed, a cancelled order stays in that record under the old one.
