@@ -1,9 +1,10 @@
 // What an officer should know before deciding on a line, given the others about the same home.
 import ../share/pipe { Half, Work }
+import ./line { Line }
 import ./line_rules { Other }
 
-// A line that's accepted, or is waiting to be. `is_rival` says that it and the line that it's
-// compared with are two contractors'.
+// A line that's accepted or pending. `is_rival` says that it and the line that it's compared with
+// are two contractors'.
 pub data Report { contractor: Text, work: Work, is_accepted: Bool, is_rival: Bool }
 
 pub spec fn Report.as_other(self) -> Other { Other { work: @work, is_rival: @is_rival } }
@@ -17,6 +18,18 @@ pub type Concern =
 
 // The warning that returning a line turns its half from lead to clear.
 pub data Clearing { half: Half, finishes_home: Bool }
+
+// Lead that was seen is still in the ground while its line is away being mended, so that line
+// goes on raising its warnings as if it were waiting.
+pub fn is_pending(line: Line) -> Bool {
+  claim result == line_rules.is_pending(line)
+
+  match line.status {
+    :waiting => true
+    :returned => line.entry.work.material.shows is :lead and not line.entry.work.is_replaced
+    else => false
+  }
+}
 
 pub fn about(work: Work, others: [Report]) -> List<Concern> {
   // No warning that's due is left out, and a line that needs none gets none.

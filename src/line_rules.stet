@@ -85,8 +85,15 @@ pub fn Change.arrival(self) -> (Text, Text)? {
 // Another line's work at the same home. `is_rival` says that it's another contractor's.
 pub data Other { work: Work, is_rival: Bool }
 
+// Says whether a line that isn't accepted still has to be weighed against the others.
+pub fn is_pending(line: Line) -> Bool {
+  Work { material, is_replaced, .. } = line.entry.work
+  line.status is :waiting
+    or (line.status is :returned and material is :lead | :galvanized and not is_replaced)
+}
+
 // Says whether `warnings` has all that an officer should know before accepting `work`. `others` is
-// the rest of the work at that home that's accepted or waiting.
+// the rest of the work at that home that's accepted or pending.
 pub fn covers(warnings: [Concern], work: Work, others: [Other]) -> Bool {
   if work.is_replaced and is_clean(work) and not warnings.has(:nothing_to_replace) { return false }
   others.all(

@@ -83,8 +83,8 @@ pub fn concerns_about(db: State, viewer: Viewer, found: OpenLine) -> List<Concer
     is_rival: finding.contractor_id != found.contractor_id,
   })
 
-  waiting = access.lines_at(db, viewer, home_id)
-    .filter(other => other.id != found.id and other.line.status is :waiting)
+  pending = access.lines_at(db, viewer, home_id)
+    .filter(other => other.id != found.id and concerns.is_pending(other.line))
     .map(other => Report {
       contractor: access.contractor_name(db, viewer, other.contractor_id),
       work: other.line.entry.work,
@@ -93,25 +93,25 @@ pub fn concerns_about(db: State, viewer: Viewer, found: OpenLine) -> List<Concer
     })
 
   // For an officer, these are the same lines as the rule about warnings looks at.
-  proof an_officer_sees_all_that_waits(viewer, found.id, found.contractor_id, db.lines_at(home_id))
+  proof an_officer_sees_all_pending(viewer, found.id, found.contractor_id, db.lines_at(home_id))
   prove accepted.map(it => it.as_other())
     == db.findings_at(home_id).map(((_, finding)) => finding.beside(found.contractor_id))
-  prove waiting.map(it => it.as_other())
+  prove pending.map(it => it.as_other())
     == access.lines_at(db, viewer, home_id)
-      .filter(other => other.id != found.id and other.line.status is :waiting)
+      .filter(other => other.id != found.id and concerns.is_pending(other.line))
       .map(other => Other {
         work: other.line.entry.work,
         is_rival: other.contractor_id != found.contractor_id,
       })
 
-  prove (accepted + waiting).map(it => it.as_other())
-    == accepted.map(it => it.as_other()) + waiting.map(it => it.as_other())
+  prove (accepted + pending).map(it => it.as_other())
+    == accepted.map(it => it.as_other()) + pending.map(it => it.as_other())
   prove if viewer.contractor_id is none {
-    (accepted + waiting).map(it => it.as_other())
+    (accepted + pending).map(it => it.as_other())
       == db.work_beside(found.id, found.contractor_id, home_id)
   }
 
-  concerns.about(found.line.entry.work, accepted + waiting)
+  concerns.about(found.line.entry.work, accepted + pending)
 }
 
 fn would_make(db: State, viewer: Viewer, found: OpenLine) -> Standing? {
@@ -152,7 +152,7 @@ pub proof fn the_warning_comes_true(before: State, after: State, viewer: Viewer,
   proof on_record.is_shown_by(after, home_id, rest)
 }
 
-proof fn an_officer_sees_all_that_waits(
+proof fn an_officer_sees_all_pending(
   viewer: Viewer,
   id: Text,
   owner: Text,
@@ -161,12 +161,12 @@ proof fn an_officer_sees_all_that_waits(
   claim if viewer.contractor_id is none {
     rows
         .filter_map(((other_id, stored)) => access.open(viewer, other_id, stored))
-        .filter(other => other.id != id and other.line.status is :waiting)
+        .filter(other => other.id != id and concerns.is_pending(other.line))
         .map(other => Other { work: other.line.entry.work, is_rival: other.contractor_id != owner })
-      == rows.filter_map(((other_id, stored)) => state.waiting_work(other_id != id, owner, stored))
+      == rows.filter_map(((other_id, stored)) => state.pending_work(other_id != id, owner, stored))
   }
 
   if rows.size > 0 {
-    an_officer_sees_all_that_waits(viewer, id, owner, rows[..rows.size - 1])
+    an_officer_sees_all_pending(viewer, id, owner, rows[..rows.size - 1])
   }
 }

@@ -343,20 +343,20 @@ fn State.pipe_at(self, home_id: Text) -> Pipe {
   sorting.pipe_shown_by(accepted)
 }
 
-// Gives the work at a home that's accepted or waiting, apart from `owner`'s waiting line `id`.
+// Gives the work at a home that's accepted or pending, apart from `owner`'s waiting line `id`.
 pub fn State.work_beside(self, id: Text, owner: Text, home_id: Text) -> List<Other> {
-  waiting = @lines_at(home_id)
-    .filter_map(((other_id, stored)) => waiting_work(other_id != id, owner, stored))
-  @findings_at(home_id).map(((_, finding)) => finding.beside(owner)) + waiting
+  pending = @lines_at(home_id)
+    .filter_map(((other_id, stored)) => pending_work(other_id != id, owner, stored))
+  @findings_at(home_id).map(((_, finding)) => finding.beside(owner)) + pending
 }
 
 pub fn Finding.beside(self, owner: Text) -> Other {
   Other { work: @work, is_rival: @contractor_id != owner }
 }
 
-pub fn waiting_work(is_other: Bool, owner: Text, stored: Private<Line>) -> Other? {
+pub fn pending_work(is_other: Bool, owner: Text, stored: Private<Line>) -> Other? {
   (contractor_id, other) = try opened(stored)
-  if not is_other or other.status is not :waiting { return none }
+  if not is_other or not line_rules.is_pending(other) { return none }
   Other { work: other.entry.work, is_rival: contractor_id != owner }
 }
 

@@ -328,7 +328,8 @@ test "an officer has seen a line's warnings before accepting it" {
   clean = saw(:street, each(:copper, :plastic, :iron), "2027-02-11")
   (work, other) = each((dug, lead), (lead, dug), (lead, clean), (clean, lead))
   for status in Status.all {
-    expect may_accept(work, other, status, []) == (status is not :waiting | :accepted)
+    counts = status is :waiting | :accepted or (status is :returned and other == lead)
+    expect may_accept(work, other, status, []) == not counts
   }
 
   expect may_accept(work, other, :waiting, [warning_of(other)])
