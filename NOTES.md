@@ -93,7 +93,7 @@
 - The overview counts partial replacements, which are the first group, and overdue orders, for officers only.
 - An officer orders the rows that they've ticked, or all those with no order that the search and filter leave, on every page. One press takes the first 1,000.
 - A picked half is also refused, and named, if its address has been changed or removed since the officer saw it.
-- An open order is overdue after its due day. These days go by UTC, and a replacement that's dated ahead of UTC was 0 days ago.
+- An open order is overdue after its due day. These days go by UTC, and a replacement that's dated ahead of UTC shows as today's.
 - When several lines are accepted together, an order goes by what they all leave its half as.
 - A contractor's open orders come first, by due day and then in the address list's order. The done and the cancelled follow together, with the latest to end first. The download has just the open ones.
 - An address's record shows its orders, with who made or cancelled each and when. If the address has been changed, a cancelled order stays in that record under the old one.

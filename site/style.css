@@ -81,6 +81,8 @@ form [role=combobox] { width: 100% }
 .tile small { color: var(--muted-foreground) }
 .tile .fill, .legend .fill { width: .85rem; height: .85rem }
 
+.urgent { min-height: 2.25rem }
+
 .panels { display: grid; gap: 1rem }
 .panels > .card { align-content: space-between; min-width: 0 }
 @media (width >= 60rem) { .panels { grid-template-columns: 2fr 3fr } }

@@ -196,7 +196,7 @@ fn set_up_users(name: Str) -> Customer {
     staff: [copy admin, copy clerk],  // They may see every contractor's data.
     staff_only: [
       "/_calls/people/*", "/_calls/contractors/*", "/_calls/homes/add", "/_calls/imports/addresses",
-      "/_calls/homes/change", "/_calls/homes/remove", "/_calls/review/*",
+      "/_calls/homes/change", "/_calls/homes/remove", "/_calls/review/*", "/_calls/work_left/*",
     ],
     refused: [
       (signed_out, "/_calls/account/me"),

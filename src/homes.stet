@@ -46,12 +46,15 @@ pub fn rows(db: State, viewer: Viewer) -> List<HomeRow> {
 // neighborhoods.
 const max_choice_bytes = 50_000
 
-export query list(user: User, db: State, query: Query) -> ServerPage<HomeRow> {
-  var found = rows(db, access.viewer(db, user))
+pub fn check_size(query: Query) {
   if max(query.filter.size, query.sort.size) > max_choice_bytes {
     fail calls.invalid("That's too much to filter or sort by.")
   }
+}
 
+export query list(user: User, db: State, query: Query) -> ServerPage<HomeRow> {
+  var found = rows(db, access.viewer(db, user))
+  check_size(query)
   keep_checked(edit found, query.filter_values("standing"), row => row.standing.name)
   keep_checked(edit found, query.filter_values("pipe.street"), row => row.pipe.street.name)
   keep_checked(edit found, query.filter_values("pipe.private"), row => row.pipe.private.name)
@@ -73,7 +76,7 @@ export query list(user: User, db: State, query: Query) -> ServerPage<HomeRow> {
   query.page_of(found)
 }
 
-fn keep_checked(edit found: List<HomeRow>, checked: [Text], value_of: fn(HomeRow) -> Text) {
+pub fn keep_checked<T: Owned>(edit found: List<T>, checked: [Text], value_of: fn(T) -> Text) {
   wanted = Set.of(checked)
   if not checked.is_empty() { found.retain(row => wanted.has(value_of(row))) }
 }

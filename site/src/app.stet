@@ -13,6 +13,7 @@ import ./reports_screen
 import ./reset_screens
 import ./review_screen
 import ./welcome { Waiting, Welcome }
+import ./work_left_screen
 
 const config = site.Config {}
 

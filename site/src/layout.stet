@@ -41,6 +41,7 @@ pub view Shell(children: view()) in Layout {
             <Icon name={icons.clipboard_list}/>"Our reports"<Count number={@me.lines_to_answer}/>
           </NavLink>
         } else {
+          <NavLink href="/work" section="work"><Icon name={icons.shovel}/>"Work left"</NavLink>
           <NavLink href="/review" section="review">
             <Icon name={icons.inbox}/>"Review"<Count number={@me.lines_to_answer}/>
           </NavLink>

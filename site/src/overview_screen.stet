@@ -6,6 +6,7 @@ import ../../share/pipe { Standing }
 import ../../src/account { Me }
 import ../../src/overview { Area, Overview }
 import ../../src/tally { Tally }
+import ../../src/work_left
 import ./charts { RangeRow, StandingBar, Trend }
 import ./layout { Shell }
 import ./words
@@ -30,6 +31,7 @@ view OverviewScreen() at "/" in Shell {
         <NextJob me={@me}/>
       </header>
       <Standings tally={@tally}/>
+      if @me.employer is none { <UrgentLinks/> }
       <div class="panels">
         <WorkLeft totals={@totals}/>
         <div class="card stack">
@@ -60,6 +62,19 @@ view NextJob(me: Me) {
   } else {
     <a class="button primary" href="/review"><Icon name={icons.inbox}/>"Review {lines}"</a>
   }
+}
+
+view UrgentLinks() {
+  live urgent = Server.work_left.urgent()
+
+  <div class="row urgent">
+    if @urgent is some(counts) {
+      <a class="button" href="/work?filter=group:partial">
+        <Icon name={icons.triangle_alert}/>
+        {counts.partial_replacements.with_noun("partial replacement", "partial replacements")}
+      </a>
+    }
+  </div>
 }
 
 view Standings(tally: Tally) {

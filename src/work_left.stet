@@ -1,0 +1,109 @@
+// The officers' list of the halves that aren't clear, with the most urgent first.
+import fields
+import time
+import extra/data_table { Query, ServerPage }
+import server/backend { Now, Staff, User }
+import ../share/address
+import ../share/pipe { Condition, Half, Pipe }
+import ../share/urgency { Group }
+import ./access
+import ./access { Viewer }
+import ./homes
+import ./homes { HomeRow }
+import ./sorting
+import ./state { State }
+
+// `days_since` is for a partial replacement, and counts from the day that the other half was
+// replaced.
+pub data HalfRow {
+  home_id: Text,
+  address: Text,
+  neighborhood: Text,
+  half: Half,
+  condition: Condition,
+  group: Group,
+  days_since: Int?,
+  has_waiting_line: Bool,
+  has_returned_line: Bool,
+}
+
+pub HalfRow is fields.Fields
+
+// A clear half is in no group. The first row that matches wins.
+table group_for(own: Condition, other: Condition) -> Group? {
+  :replaced or :lead_free | _                  => none
+  :lead                   | :replaced          => some(:partial)
+  :lead                   | _                  => some(:lead)
+  :unknown                | :lead or :replaced => some(:suspect)
+  :unknown                | _                  => some(:unknown)
+}
+
+fn group_of(pipe: Pipe, half: Half) -> Group? {
+  group_for(pipe.condition(half), pipe.condition(half.other()))
+}
+
+pub fn rows(db: State, viewer: Viewer, today: time.Date) -> List<HalfRow> {
+  homes.rows(db, viewer)
+    .flat_map(home => Half.all.filter_map(half => row_for(db, viewer, home, half, today)))
+    .sorted_by(row => (Int(row.group), -(row.days_since else 0)))
+}
+
+fn row_for(db: State, viewer: Viewer, home: HomeRow, half: Half, today: time.Date) -> HalfRow? {
+  group = try group_of(home.pipe, half)
+  lines = access.lines_at(db, viewer, home.id).filter(it => it.line.entry.work.half == half)
+  HalfRow {
+    home_id: home.id,
+    address: home.address,
+    neighborhood: home.neighborhood,
+    half,
+    condition: home.pipe.condition(half),
+    group,
+    days_since: if group is :partial {
+      some(days_since_replaced(db, viewer, home.id, half.other(), today))
+    } else {
+      none
+    },
+    has_waiting_line: lines.any(it => it.line.status is :waiting),
+    has_returned_line: lines.any(it => it.line.status is :returned),
+  }
+}
+
+// This is -1 if the work was done where the day is ahead of UTC's.
+fn days_since_replaced(
+  db: State,
+  viewer: Viewer,
+  home_id: Str,
+  half: Half,
+  today: time.Date,
+) -> Int {
+  dug = access.accepted_work(db, viewer, home_id)
+      .first_where(it => it.half == half and it.is_replaced)
+    else panic("a replaced half has a replacement")
+  Int(today.day_number()) - dug.day.day_number()
+}
+
+export query list(staff: Staff, db: State, now: Now, query: Query) -> ServerPage<HalfRow> {
+  homes.check_size(query)
+  var found = rows(db, access.viewer(db, User.of_staff(staff)), time.date(now))
+  homes.keep_checked(edit found, query.filter_values("neighborhood"), row => row.neighborhood)
+  homes.keep_checked(edit found, query.filter_values("group"), row => row.group.name)
+  if not query.search.is_blank() {
+    found.retain(row => address.matches(row.address, query.search))
+  }
+
+  query.page_of(found)
+}
+
+// What the overview tells an officer.
+pub data Urgent { partial_replacements: Int }
+
+export query urgent(staff: Staff, db: State) -> Urgent {
+  viewer = access.viewer(db, User.of_staff(staff))
+  pipes = access.homes_by_id(db, viewer)
+    .map(((id, _)) => sorting.pipe_shown_by(access.accepted_work(db, viewer, id)))
+  Urgent {
+    partial_replacements: pipes.count(
+      pipe => Half.all.any(half => group_of(pipe, half) == :partial)
+    ),
+  }
+}
