@@ -10,6 +10,7 @@ import ../share/pipe { Half, Work }
 import ../share/status { Status }
 import ./line { Line }
 import ./on_record
+import ./order { Order }
 import ./roles { Role }
 import ./sorting
 import ./state { Finding, Home, State }
@@ -279,4 +280,23 @@ pub fn line_for(db: State, viewer: Viewer, id: Str, action: Action) -> OpenLine 
   found = open(viewer, id, stored) else fail missing
   if refusal(viewer, found, action) is some(reason) { fail calls.forbidden(reason) }
   found
+}
+
+// ## Seeing orders
+
+// An order that the viewer may see.
+pub data FoundOrder { contractor_id: Text, order: Order }
+
+// This is the only way into a saved order.
+pub fn read_order(viewer: Viewer, stored: Private<Order>) -> FoundOrder? {
+  // A contractor gets just their own orders, and an officer gets them all.
+  claim (result is not none)
+    == (viewer.contractor_id is none or viewer.contractor_id == stored.owner)
+
+  order = try stored.read(private_rows.read_as(viewer.contractor_id else stored.owner))
+  FoundOrder { contractor_id: stored.owner, order }
+}
+
+pub fn open_order_on(db: State, viewer: Viewer, home_id: Str, half: Half) -> FoundOrder? {
+  read_order(viewer, try db.open_orders.get(state.half_key(home_id, half)))
 }

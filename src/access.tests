@@ -10,6 +10,7 @@ import ./homes { add_home }
 import ./imports
 import ./lines { correct_as, drafted, form_for, handed_in, line_in_report }
 import ./main { play }
+import ./orders { ordered, ordering, pick_of }
 import ./people { id_of, invited }
 import ./review { Town, accepted, returning, small_town }
 import ./sorting { replaced, saw }
@@ -131,6 +132,7 @@ fn probe(town: Town, outsiders: [TestClient]) {
     Server.imports.addresses("Address,Neighborhood\n1 Elm St,Mill\n2 Oak St,Mill\n3 Ash St,Hill"),
   )
   try_as(outsiders, admin, returning(sent, "Look again."))
+  try_as(outsiders, admin, ordering([pick_of(admin, add_home(admin, "4 Fir St"), :street)], brook))
   try_as(outsiders, admin, Server.people.set_contractor(newcomer_id, acme.id))
   try_as(outsiders, admin, Server.people.withdraw(newcomer_id))
 }
@@ -170,6 +172,8 @@ fn set_up_users(name: Str) -> Customer {
   admin.send(returning(handed_in(crew, home_id, saw(:private, :iron)), "Ask {name}"))
   _ = accepted(admin, crew, home_id, saw(:private, :unknown))
 
+  _ = ordered(admin, crew, home_id, :private)
+
   // with warnings
   clean = handed_in(crew, home_id, Work { ..replaced(:street), material: :copper })
   admin.send(
@@ -197,6 +201,7 @@ fn set_up_users(name: Str) -> Customer {
     staff_only: [
       "/_calls/people/*", "/_calls/contractors/*", "/_calls/homes/add", "/_calls/imports/addresses",
       "/_calls/homes/change", "/_calls/homes/remove", "/_calls/review/*", "/_calls/work_left/*",
+      "/_calls/orders/*",
     ],
     refused: [
       (signed_out, "/_calls/account/me"),

@@ -173,3 +173,8 @@ pub spec fn is_new_address(db: State, typed: Text, own_id: Text?) -> Bool {
 pub spec fn is_named(db: State, home_id: Text) -> Bool {
   any id: Text { db.line(id) is some(line) and line.names(home_id) }
 }
+
+pub spec fn is_in_use(db: State, home_id: Text) -> Bool {
+  is_named(db, home_id)
+    or any is_street: Bool { db.open_orders.row((home_id, is_street)) is not none }
+}

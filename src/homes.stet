@@ -113,7 +113,7 @@ export mutation add(_: Staff, edit db: State, edit tx: Tx, place: Place) -> Text
 
 export mutation change(_: Staff, edit db: State, id: Text, change: Edit<Place>) -> Place {
   claim if (old db).homes.row(id) is some(saved) and change.over(place_of(saved)) returns place {
-    if allowed.is_new_address(old db, place.address, id) and not allowed.is_named(old db, id) {
+    if allowed.is_new_address(old db, place.address, id) and not allowed.is_in_use(old db, id) {
       succeeds
     }
   }
@@ -127,13 +127,17 @@ export mutation change(_: Staff, edit db: State, id: Text, change: Edit<Place>) 
     )
   }
 
+  if home.address != saved.address and db.has_open_order(id) {
+    fail calls.invalid("This address has an open order, so it can't be changed.", field: "address")
+  }
+
   db.homes.put(id, home)
   place_of(home)
 }
 
 export mutation remove(_: Staff, edit db: State, id: Text, seen: Seen<Place>) {
   claim if (old db).homes.row(id) is some(saved) {
-    succeeds == (seen.value == place_of(saved) and not allowed.is_named(old db, id))
+    succeeds == (seen.value == place_of(saved) and not allowed.is_in_use(old db, id))
   }
 
   claim if succeeds { db.homes.row(id) is none }
@@ -142,6 +146,10 @@ export mutation remove(_: Staff, edit db: State, id: Text, seen: Seen<Place>) {
   seen.check_unchanged(place_of(saved))
   if is_reported_on(db, id) {
     fail calls.invalid("A line names this address, or once did, so it can't be removed.")
+  }
+
+  if db.has_open_order(id) {
+    fail calls.invalid("This address has an open order, so it can't be removed.")
   }
 
   db.homes.remove(id)

@@ -20,9 +20,10 @@ import ./sightings
 import ./state { database }
 import ./steps
 
-// Only these can look inside a saved line. This doesn't cover a copy of what's in one.
+// Only these can look inside a saved line or order. This doesn't cover a copy of what's in one.
 claim never uses private_rows.read_as except [
   access.open,
+  access.read_order,
   state.State.rules,
   state.State.invariants,
 ]

@@ -9,6 +9,7 @@ import ./homes
 import ./imports
 import ./inventory
 import ./lines
+import ./orders
 import ./overview
 import ./people
 import ./reports
@@ -33,6 +34,7 @@ pub fn add(edit router: backend.Router) {
   imports.add_routes(edit router)
   inventory.add_routes(edit router)
   lines.add_routes(edit router)
+  orders.add_routes(edit router)
   overview.add_routes(edit router)
   people.add_routes(edit router)
   reports.add_routes(edit router)

@@ -8,10 +8,12 @@ import server/saved_state
 import server/store
 import ../share/address { Address, Neighborhood }
 import ../share/looks
-import ../share/pipe { Half, Pipe, Work }
+import ../share/pipe { Condition, Half, Pipe, Work }
 import ./line { Entry, Line }
 import ./line_rules { Change, Other }
 import ./on_record
+import ./order { Order }
+import ./order_rules
 import ./roles { Role }
 import ./sightings { Sighting, Sightings }
 import ./sorting
@@ -117,6 +119,9 @@ pub type State {
   // by line
   pub findings: store.Table<Text, Finding, store.InMemory, FindingIndexes> = store.Table(),
   pub sightings: Sightings = Sightings(),
+
+  // Each order's owner is its contractor. These are by `half_key`, so no half can have two.
+  pub open_orders: store.Table<(Text, Bool), Private<Order>> = store.Table(),
 }
 
 // Saves a line, which has a finding for just as long as it's accepted.
@@ -157,6 +162,10 @@ pub fn State.findings_at(self, home_id: Str) -> List<(Text, Finding)> {
   @findings.all_with_key(it => it.home, home_id).to_list()
 }
 
+pub fn State.has_open_order(self, home_id: Str) -> Bool {
+  @open_orders.has(half_key(home_id, :street)) or @open_orders.has(half_key(home_id, :private))
+}
+
 pub State is store.Tables
 
 pub const database = saved_state.Database<State>.new()
@@ -180,7 +189,7 @@ pub State is saved_state.Stored {
   // This runs after every change, whichever mutation, job or sign-up made it. If a rule is broken,
   // nothing is saved.
   fn rules(before: State, after: State, edit tx: saved_state.Tx) {
-    State { names, contractors, crews, homes, lines, findings: _, sightings } = after
+    State { names, contractors, crews, homes, lines, findings: _, sightings, open_orders } = after
     is_officer = tx.role >= Role.officer.rank()
 
     only_own_name = names.all_changes(before.names, (member_id, _, _) => member_id == tx.user_id)
@@ -263,6 +272,24 @@ pub State is saved_state.Stored {
 
     kept_homes = tx.keeps_rule("an address that a line names stays as it is", stays_put)
     proved require kept_homes
+
+    stays_ordered = homes.all_changes(before.homes, (id, was, now) => {
+      was is none or was?.address == now?.address or not after.has_open_order(id)
+    })
+
+    kept_ordered = tx.keeps_rule("an address that has an open order stays as it is", stays_ordered)
+    proved require kept_ordered
+
+    same_orders = open_orders.all_changes(before.open_orders, (_, _, _) => false)
+    kept_orders = tx.keeps_rule("only an officer changes the orders", same_orders or is_officer)
+    proved require kept_orders
+
+    is_made_rightly = open_orders.all_changes(before.open_orders, (key, _, now) => {
+      after.may_be_new_order(key, now, tx.user_id, tx.now)
+    })
+
+    kept_made = tx.keeps_rule("a new order is for work that's left", is_made_rightly)
+    proved require kept_made
   }
 
   // These are true of all the rows, and a new release tests them on the rows that it starts with.
@@ -298,11 +325,11 @@ pub State is saved_state.Stored {
 }
 
 // ## For the rules alone
-// These look inside every contractor's lines. main.stet lets only the rules use them.
+// These look inside every contractor's lines and orders. main.stet lets only the rules use them.
 
 type Lines = store.Table<Text, Private<Line>, store.InMemory, LineIndexes>
 
-fn opened(stored: Private<Line>?) -> (Text, Line)? {
+fn opened<T: Owned + Copy>(stored: Private<T>?) -> (Text, T)? {
   row = try stored
   (row.owner, try row.read(private_rows.read_as(row.owner)))
 }
@@ -373,6 +400,25 @@ fn finding_of(stored: Private<Line>?) -> Finding? {
   (contractor_id, line) = try opened(stored)
   if line.status is not :accepted { return none }
   Finding { home_id: line.entry.home_id, contractor_id, work: line.entry.work }
+}
+
+fn State.condition_at(self, key: (Text, Bool)) -> Condition {
+  pipe = @pipe_at(key.0)
+  if key.1 { pipe.street } else { pipe.private }
+}
+
+pub fn State.may_be_new_order(
+  self,
+  key: (Text, Bool),
+  stored: Private<Order>?,
+  user_id: Str,
+  now: Moment,
+) -> Bool {
+  (contractor_id, made) = opened(stored) else return true
+  key == half_key(made.home_id, made.half)
+    and @contractors.has(contractor_id)
+    and @homes.get(made.home_id)?.address == made.address
+    and order_rules.is_rightly_made(made, @condition_at(key), user_id, now)
 }
 
 // ## For the proofs

@@ -2,6 +2,7 @@
 // would notice if a rule were weakened or removed.
 import calls { Seen }
 import time
+import ../share/job { Job }
 import ../share/status { Status }
 import ./access { OpenLine }
 import ./concerns { Clearing, Concern, Report }
@@ -494,4 +495,81 @@ test "a half's replacement is credited once" {
   expect broken_by("olga", with_anns_line(:returned), db => move(edit db, "bo", :accepted)) == ""
   expect broken_by("olga", with_anns_line(:accepted), db => move(edit db, "bo", :accepted))
     .contains("credited once")
+}
+
+// ## Orders
+
+const elm_street: (Text, Bool) = ("elm", true)
+
+fn inspection() -> Order {
+  Order {
+    id: "first",
+    home_id: "elm",
+    address: "1 Elm St",
+    half: :street,
+    job: :inspect,
+    due: time.date(now),
+    by: "olga",
+    at: now,
+  }
+}
+
+// Accepted lines about `work` are all that 1 Elm St has.
+fn elm_with(work: [Work]) -> State {
+  var db = State {}
+  db.homes.put("elm", Home { address: "1 Elm St", neighborhood: "Mill" })
+  db.contractors.put("acme", Contractor { name: "Acme" })
+  for i, it in work {
+    db.put_line("{i}", "acme", Line { ..draft_by("ann", it), status: :accepted })
+  }
+
+  db
+}
+
+fn put_order(edit db: State, made: Order, contractor_id: Str = "acme") {
+  db.open_orders.put(elm_street, Private(contractor_id, made))
+}
+
+test "only an officer makes an order" {
+  user = each("olga", "ann", "")
+  broken =
+    broken_by(user, elm_with([]), db => put_order(edit db, Order { ..inspection(), by: user }))
+  expect if user == "olga" { broken == "" } else { broken.contains("only an officer") }
+}
+
+test "lead is only ordered replaced, an unknown half inspected, and a clear one neither" {
+  (work, due_job) = each<(Work, Job?)>(
+    (saw(:street, :lead), some(Job.replace)),
+    (saw(:private, :lead), some(Job.inspect)),
+    (saw(:street, :copper), none),
+    (replaced(:street), none),
+  )
+  job = each(Job.all)
+  broken =
+    broken_by("olga", elm_with([work]), db => put_order(edit db, Order { ..inspection(), job }))
+  expect if job == due_job { broken == "" } else { broken.contains("work that's left") }
+}
+
+test "each part of a new order is true" {
+  for made in [
+    Order { ..inspection(), home_id: "oak" },
+    Order { ..inspection(), address: "2 Elm St" },
+    Order { ..inspection(), half: :private },
+    Order { ..inspection(), due: time.date(now - 24h) },
+    Order { ..inspection(), by: "oscar" },
+    Order { ..inspection(), at: now - 1s },
+  ] {
+    expect broken_by("olga", elm_with([]), db => put_order(edit db, made)).contains("new order")
+  }
+
+  expect broken_by("olga", elm_with([]), db => put_order(edit db, inspection(), "nobody"))
+    .contains("new order")
+}
+
+test "an address that has an open order stays as it is" {
+  var before = elm_with([])
+  before.open_orders.put(("elm", each(true, false)), Private("acme", inspection()))
+  other = Home { address: "2 Elm St", neighborhood: "Mill" }
+  expect broken_by("olga", before, db => db.homes.put("elm", other)).contains("open order")
+  expect broken_by("olga", before, db => db.homes.remove("elm")).contains("open order")
 }

@@ -10,6 +10,8 @@ import ./access
 import ./access { Viewer }
 import ./homes
 import ./homes { HomeRow }
+import ./shown_order
+import ./shown_order { ShownOrder }
 import ./sorting
 import ./state { State }
 
@@ -25,6 +27,7 @@ pub data HalfRow {
   days_since: Int?,
   has_waiting_line: Bool,
   has_returned_line: Bool,
+  order: ShownOrder?,  // the one that's open
 }
 
 pub HalfRow is fields.Fields
@@ -65,6 +68,7 @@ fn row_for(db: State, viewer: Viewer, home: HomeRow, half: Half, today: time.Dat
     },
     has_waiting_line: lines.any(it => it.line.status is :waiting),
     has_returned_line: lines.any(it => it.line.status is :returned),
+    order: access.open_order_on(db, viewer, home.id, half).map(found => shown_order.one(db, viewer, found, today)),
   }
 }
 

@@ -1,0 +1,63 @@
+// Officers send crews to the halves that are left.
+import calls
+import time
+import server/backend { Staff, Tx }
+import server/private_rows { Private }
+import ../share/pipe { Condition, Half }
+import ./access
+import ./access { Viewer }
+import ./order { Order }
+import ./sorting
+import ./state { State }
+
+// A half as an officer saw it when they picked it.
+pub data Pick { home_id: Text, address: Text, half: Half, condition: Condition }
+
+// Orders all of these halves or none.
+export mutation make(
+  _: Staff,
+  edit db: State,
+  edit tx: Tx,
+  picks: List<Pick>,
+  contractor_id: Text,
+  due: time.Date,
+) {
+  if not db.contractors.has(contractor_id) {
+    fail calls.invalid("Pick a contractor.", field: "contractor_id")
+  }
+
+  if due < time.date(tx.now) {
+    fail calls.invalid("Pick today or a later day.", field: "due")
+  }
+
+  viewer = access.writer(db, tx)
+  obstacles = picks.filter_map(pick => obstacle(db, viewer, pick))
+  if not obstacles.is_empty() {
+    fail calls.invalid("Nothing was ordered. {obstacles.join(" ")}")
+  }
+
+  for pick in picks {
+    Pick { home_id, address, half, condition } = pick
+    key = state.half_key(home_id, half)
+    if db.open_orders.has(key) { fail calls.invalid("A half is in that list twice.") }
+    job = order.job_for(condition) else fail calls.invalid("A clear half needs no order.")
+    made = Order { id: tx.new_id(), home_id, address, half, job, due, by: tx.user_id, at: tx.now }
+    db.open_orders.put(key, Private(contractor_id, made))
+  }
+}
+
+// Names the half, if it isn't as the officer saw it or isn't free.
+fn obstacle(db: State, viewer: Viewer, pick: Pick) -> Text? {
+  Pick { home_id, address, half, condition } = pick
+  problem = if access.home(db, viewer, home_id)?.address != address {
+    "is no longer listed under that address"
+  } else if access.open_order_on(db, viewer, home_id, half) is not none {
+    "already has an open order"
+  } else if sorting.condition(access.accepted_work(db, viewer, home_id), half) != condition {
+    "has changed since you saw it"
+  } else {
+    return none
+  }
+
+  "The {half.name} half of {address} {problem}."
+}

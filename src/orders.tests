@@ -1,0 +1,149 @@
+import calls { Edit, ExportCall, Seen }
+import tasks
+import extra/data_table { Query }
+import server/scenarios { TestClient }
+import ./contractors { Crew }
+import ./homes { Place }
+import ./inventory
+import ./main { play }
+import ./overview
+import ./people { invited }
+import ./review { accepted }
+import ./shown_order { ShownOrder }
+import ./sorting { saw }
+import ./work_left { ElmStreet, HalfRow, elm_street }
+
+with scenarios
+
+pub fn row_of(officer: TestClient, home_id: Str, half: Half) -> HalfRow? {
+  officer.send(Server.work_left.list(Query { page_size: 1000 })).rows
+    .first_where(row => row.home_id == home_id and row.half == half)
+}
+
+pub fn pick_of(officer: TestClient, home_id: Str, half: Half) -> Pick {
+  row = row_of(officer, home_id, half) else panic("that half isn't left")
+  Pick { home_id, address: row.address, half, condition: row.condition }
+}
+
+pub fn ordering(picks: [Pick], crew: Crew, due: Str = "2027-03-10") -> ExportCall<()> {
+  Server.orders.make(picks, crew.id, time.Date.parse(due) else panic("not a date"))
+}
+
+pub fn ordered(
+  officer: TestClient,
+  crew: Crew,
+  home_id: Str,
+  half: Half,
+  due: Str = "2027-03-10",
+) -> ShownOrder {
+  officer.send(ordering([pick_of(officer, home_id, half)], crew, due))
+  row_of(officer, home_id, half)?.order else panic("it wasn't ordered")
+}
+
+fn ElmStreet.pick(self, number: Int, half: Half) -> Pick { pick_of(@admin, @home(number), half) }
+
+// As in "Acme replace 1 Elm St private", in the order of the work left.
+fn ElmStreet.open_orders(self) -> List<Text> {
+  @admin.send(Server.work_left.list(Query {})).rows
+    .filter_map(row => row.order)
+    .map(it => "{it.contractor} {it.job.name} {it.address} {it.half.name}")
+}
+
+fn ElmStreet.figures(self) -> (overview.Overview, Text) {
+  (@admin.send(Server.overview.get()), @admin.send(Server.inventory.as_csv()))
+}
+
+test "lead is ordered replaced and an unknown half inspected, and no figure changes" {
+  play(() => {
+    town = elm_street()
+    (before, picks) = (town.figures(), [town.pick(1, :private), town.pick(5, :street)])
+    expect town.admin.send(ordering(picks, town.acme, "2027-02-28")) fails e and e.field == "due"
+    expect town.acme.client.send(ordering(picks, town.acme)) fails e and e.kind is :forbidden
+    expect town.admin.send(ordering(picks, Crew { ..town.acme, id: "nobody" })) fails e
+      and e.field == "contractor_id"
+    town.admin.send(ordering(picks, town.acme, each("2027-03-01", "2027-03-10")))
+    expect town.open_orders() == ["Acme replace 1 Elm St private", "Acme inspect 5 Elm St street"]
+    expect town.figures() == before
+      and (before.0.halves_left.best, before.0.halves_left.worst) == (4, 7)
+  })
+}
+
+test "nothing is ordered if any picked half is taken or has changed, and each such half is named" {
+  play(() => {
+    town = elm_street()
+    ElmStreet { admin, acme, brook, .. } = town
+    picks = [
+      town.pick(1, :private), town.pick(3, :private), town.pick(4, :private), town.pick(5, :street),
+    ]
+    _ = ordered(admin, acme, town.home(1), :private)
+    _ = accepted(admin, acme, town.home(4), saw(:private, each(:lead, :copper)))
+    was = Place { address: "5 Elm St", neighborhood: "Hill" }
+    if each(true, false) {
+      admin.send(Server.homes.remove(town.home(5), Seen.of(was)))
+    } else {
+      _ = admin.send(
+        Server.homes.change(town.home(5), Edit.of(was, Place { ..was, address: "5 Oak St" }))
+      )
+    }
+
+    expect admin.send(ordering(picks, brook)) fails e
+      and e.message
+        == [
+          "Nothing was ordered.",
+          "The private half of 1 Elm St already has an open order.",
+          "The private half of 4 Elm St has changed since you saw it.",
+          "The street half of 5 Elm St is no longer listed under that address.",
+        ].join(" ")
+    expect town.open_orders() == ["Acme replace 1 Elm St private"]
+  })
+}
+
+test "a request can't order a half twice, or one that's clear" {
+  play(() => {
+    town = elm_street()
+    lead = town.pick(3, :private)
+    for other in [
+      lead,
+      Pick { ..lead, half: :street },
+      Pick { ..lead, half: :street, condition: :lead_free },
+    ] {
+      expect town.admin.send(ordering([copy lead, other], town.acme)) fails e and e.kind is :invalid
+    }
+
+    expect town.open_orders().is_empty()
+  })
+}
+
+test "of two officers who order one half at once, just one succeeds" {
+  play(() => {
+    town = elm_street()
+    (olga, _) = invited("olga", :officer)
+    (shared, own) = (town.pick(1, :private), town.pick(3, :private))
+    simulate(only: [], () => {
+      replies = tasks.all(
+        () => town.admin.post_call(ordering([copy shared], town.acme)),
+        () => olga.post_call(ordering([copy own, copy shared], town.brook)),
+      )
+      expect (replies.0.status(), replies.1.status(), town.open_orders().size) is (200, 400, 1)
+        | (400, 200, 2)
+    })
+  })
+}
+
+test "an open order keeps its address, though not its neighborhood" {
+  play(() => {
+    town = elm_street()
+    (admin, five) = (town.admin, town.home(5))
+    _ = ordered(admin, town.acme, five, each(Half.all))
+    was = Place { address: "5 Elm St", neighborhood: "Hill" }
+    expect admin.send(Server.homes.remove(five, Seen.of(was))) fails e
+      and e.message == "This address has an open order, so it can't be removed."
+    expect admin.send(Server.homes.change(five, Edit.of(was, Place {
+      ..was,
+      address: "7 Elm St",
+    }))) fails e and e.message == "This address has an open order, so it can't be changed."
+
+    moved = Place { ..was, neighborhood: "Mill" }
+    expect admin.send(Server.homes.change(five, Edit.of(was, moved))) == moved
+  })
+}
