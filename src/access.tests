@@ -10,7 +10,7 @@ import ./homes { add_home }
 import ./imports
 import ./lines { correct_as, drafted, form_for, handed_in, line_in_report }
 import ./main { play }
-import ./orders { ordered, ordering, pick_of }
+import ./orders { cancelling, ordered, ordering, pick_of }
 import ./people { id_of, invited }
 import ./review { Town, accepted, returning, small_town }
 import ./sorting { replaced, saw }
@@ -132,7 +132,9 @@ fn probe(town: Town, outsiders: [TestClient]) {
     Server.imports.addresses("Address,Neighborhood\n1 Elm St,Mill\n2 Oak St,Mill\n3 Ash St,Hill"),
   )
   try_as(outsiders, admin, returning(sent, "Look again."))
-  try_as(outsiders, admin, ordering([pick_of(admin, add_home(admin, "4 Fir St"), :street)], brook))
+  fir = add_home(admin, "4 Fir St")
+  try_as(outsiders, admin, ordering([pick_of(admin, fir, :street)], brook))
+  try_as(outsiders, admin, cancelling(ordered(admin, brook, fir, :private), "Not yet."))
   try_as(outsiders, admin, Server.people.set_contractor(newcomer_id, acme.id))
   try_as(outsiders, admin, Server.people.withdraw(newcomer_id))
 }
@@ -172,6 +174,8 @@ fn set_up_users(name: Str) -> Customer {
   admin.send(returning(handed_in(crew, home_id, saw(:private, :iron)), "Ask {name}"))
   _ = accepted(admin, crew, home_id, saw(:private, :unknown))
 
+  admin.send(cancelling(ordered(admin, crew, home_id, :private), "Not for {name}"))
+  _ = accepted(admin, crew, home_id, saw(:private, :galvanized))
   _ = ordered(admin, crew, home_id, :private)
 
   // with warnings

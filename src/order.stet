@@ -3,6 +3,11 @@ import time
 import ../share/job { Job }
 import ../share/pipe { Condition, Half }
 
+pub type Reason = Text
+  where not it.is_blank() and it.char_count() <= 500, "Say why, in up to 500 characters."
+
+pub type Ending = done(at: Moment) | cancelled(by: Text, at: Moment, reason: Reason)
+
 // `address` is the home's when the order was made, which `by` did `at` that time.
 pub data Order {
   id: Text,
@@ -13,6 +18,7 @@ pub data Order {
   due: time.Date,
   by: Text,
   at: Moment,
+  ending: Ending? = none,  // This is none while it's open.
 }
 
 pub table job_for(condition: Condition) -> Job? {
@@ -21,4 +27,11 @@ pub table job_for(condition: Condition) -> Job? {
   :replaced or :lead_free => none
 }
 
-pub fn Order.is_overdue(self, today: time.Date) -> Bool { today > @due }
+pub fn Order.is_done(self, condition: Condition) -> Bool {
+  match @job {
+    :inspect => condition is not :unknown
+    :replace => condition.is_clear
+  }
+}
+
+pub fn Order.is_overdue(self, today: time.Date) -> Bool { @ending is none and today > @due }

@@ -1,6 +1,7 @@
 // What `State.rules` asks of each change to an order. These are written apart from the code that
 // makes the changes, so that a slip there can't slip here too.
 import time
+import ../share/job { Job }
 import ../share/pipe { Condition }
 import ./order { Order }
 
@@ -9,4 +10,20 @@ pub fn is_rightly_made(order: Order, condition: Condition, user_id: Str, now: Mo
   (condition, order.job) is (:lead, :replace) | (:unknown, :inspect)
     and (order.by, order.at) == (user_id, now)
     and order.due >= time.date(now)
+    and order.ending is none
+}
+
+pub table is_left_to_do(job: Job, condition: Condition) -> Bool {
+  _        | :unknown => true
+  :replace | :lead    => true
+  _        | _        => false
+}
+
+// Says whether `closed` is the order `open`, with a true account of how it has just ended.
+pub fn is_rightly_closed(open: Order, closed: Order, condition: Condition, user_id: Str, now: Moment) -> Bool {
+  closed == Order { ..open, ending: closed.ending } and match closed.ending {
+    some(:done(at)) => at == now and not is_left_to_do(open.job, condition)
+    some(:cancelled(by, at, _)) => (by, at) == (user_id, now)
+    none => false
+  }
 }

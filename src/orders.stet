@@ -5,10 +5,13 @@ import server/backend { Staff, Tx }
 import server/private_rows { Private }
 import ../share/pipe { Condition, Half }
 import ./access
-import ./access { Viewer }
-import ./order { Order }
+import ./access { FoundOrder, Viewer }
+import ./lines { Version }
+import ./order { Ending, Order }
 import ./sorting
 import ./state { State }
+
+pub type Reason = order.Reason
 
 // A half as an officer saw it when they picked it.
 pub data Pick { home_id: Text, address: Text, half: Half, condition: Condition }
@@ -53,11 +56,50 @@ fn obstacle(db: State, viewer: Viewer, pick: Pick) -> Text? {
     "is no longer listed under that address"
   } else if access.open_order_on(db, viewer, home_id, half) is not none {
     "already has an open order"
-  } else if sorting.condition(access.accepted_work(db, viewer, home_id), half) != condition {
+  } else if condition_of(db, viewer, home_id, half) != condition {
     "has changed since you saw it"
   } else {
     return none
   }
 
   "The {half.name} half of {address} {problem}."
+}
+
+fn condition_of(db: State, viewer: Viewer, home_id: Str, half: Half) -> Condition {
+  sorting.condition(access.accepted_work(db, viewer, home_id), half)
+}
+
+// `id` is the order's, since the half may have been given another since the officer saw it.
+export mutation cancel(
+  _: Staff,
+  edit db: State,
+  edit tx: Tx,
+  home_id: Text,
+  half: Half,
+  id: Text,
+  reason: Reason,
+) {
+  ended = calls.invalid("That order is no longer open.")
+  found = access.open_order_on(db, access.writer(db, tx), home_id, half) else fail ended
+  if found.order.id != id { fail ended }
+  close(edit db, state.half_key(home_id, half), found, :cancelled(tx.user_id, tx.now, reason))
+}
+
+// Ends the orders that are done now that an officer has decided on these lines. Call it once
+// they've all moved, since a half may pass through other conditions on the way.
+pub fn close_done(edit db: State, tx: Tx, decided: [Version]) {
+  viewer = access.writer(db, tx)
+  for line in decided {
+    home_id = line.fields.home_id else panic("a saved line has an address")
+    found = access.open_order_on(db, viewer, home_id, line.fields.half) else continue
+    if found.order.is_done(condition_of(db, viewer, home_id, line.fields.half)) {
+      close(edit db, state.half_key(home_id, line.fields.half), found, :done(tx.now))
+    }
+  }
+}
+
+fn close(edit db: State, key: (Text, Bool), found: FoundOrder, ending: Ending) {
+  closed = Order { ..found.order, ending }
+  db.open_orders.remove(key)
+  db.closed_orders.insert((key.0, key.1, closed.id), Private(found.contractor_id, closed))
 }

@@ -2,15 +2,17 @@ import calls { Edit, ExportCall, Seen }
 import tasks
 import extra/data_table { Query }
 import server/scenarios { TestClient }
+import ./concerns { Clearing }
 import ./contractors { Crew }
 import ./homes { Place }
 import ./inventory
 import ./main { play }
 import ./overview
 import ./people { invited }
-import ./review { accepted }
+import ./lines { Version, handed_in }
+import ./review { accept_anyway, accepted, returning }
 import ./shown_order { ShownOrder }
-import ./sorting { saw }
+import ./sorting { replaced, saw }
 import ./work_left { ElmStreet, HalfRow, elm_street }
 
 with scenarios
@@ -145,5 +147,114 @@ test "an open order keeps its address, though not its neighborhood" {
 
     moved = Place { ..was, neighborhood: "Mill" }
     expect admin.send(Server.homes.change(five, Edit.of(was, moved))) == moved
+  })
+}
+
+// ## Done and cancelled
+
+pub fn cancelling(order: ShownOrder, reason: Reason) -> ExportCall<()> {
+  Server.orders.cancel(order.home_id, order.half, order.id, reason)
+}
+
+test "an inspection is done once an accepted line makes the half out, whoever's it is" {
+  play(() => {
+    town = elm_street()
+    (admin, five, crew) = (town.admin, town.home(5), each(town.acme, town.brook))
+    order = ordered(admin, town.acme, five, :street)
+    _ = accepted(admin, crew, five, saw(:street, :unknown))
+    lead = handed_in(crew, five, saw(:street, :lead))
+    expect row_of(admin, five, :street) is some(row) and row.order == order and row.has_waiting_line
+
+    _ = accept_anyway(admin, crew, lead)
+    expect town.open_orders().is_empty()
+    expect Half.all.filter_map(half => row_of(admin, five, half)?.group.name) == ["lead", "suspect"]
+    expect admin.send(cancelling(order, "Too late.")) fails e
+      and e.message.contains("no longer open")
+  })
+}
+
+test "an order to replace stays open until its half is clear, even if a return is what clears it" {
+  play(() => {
+    town = elm_street()
+    (admin, five) = (town.admin, town.home(5))
+    lead = accepted(admin, town.brook, five, saw(:street, :lead))
+    order = ordered(admin, town.acme, five, :street)
+    _ = accepted(
+      admin,
+      town.acme,
+      five,
+      each(saw(:street, :copper), replaced(:street, "2027-02-09")),
+    )
+    expect row_of(admin, five, :street)?.order == order
+
+    admin.send(returning(lead, "Wrong house.", Clearing { half: :street, finishes_home: false }))
+    expect admin.send(cancelling(order, "Too late.")) fails e
+      and e.message.contains("no longer open")
+  })
+}
+
+test "it also stays open if the half goes back to unknown, or is clear only part of the way through a batch" {
+  play(() => {
+    town = elm_street()
+    ElmStreet { admin, acme, .. } = town
+    five = town.home(5)
+    first = accepted(admin, acme, five, saw(:street, :galvanized))
+    order = ordered(admin, acme, five, :street)
+    admin.send(returning(first, "Wrong house."))
+    expect row_of(admin, five, :street) is some(row)
+      and row.order == order
+      and row.condition is :unknown
+
+    acme.client.send(Server.lines.withdraw(Seen.of(Version {
+      ..first,
+      status: :returned,
+      steps: 3,
+    })))
+
+    copper = handed_in(acme, five, saw(:street, :copper, "2027-02-03"))
+    lead = handed_in(acme, five, saw(:street, :lead, "2027-02-01"))
+    dug = handed_in(acme, five, replaced(:street, "2027-02-02"))
+    admin.send(Server.review.accept(Seen.of([copper, lead]), []))
+    expect row_of(admin, five, :street)?.order == order
+    admin.send(Server.review.accept(Seen.of([dug]), []))
+    expect admin.send(cancelling(order, "Too late.")) fails e
+      and e.message.contains("no longer open")
+  })
+}
+
+test "an officer cancels just the order that they saw, which frees its half and its address" {
+  play(() => {
+    town = elm_street()
+    (admin, five) = (town.admin, town.home(5))
+    first = ordered(admin, town.acme, five, :street)
+    expect town.acme.client.send(cancelling(first, "Busy.")) fails e and e.kind is :forbidden
+    admin.send(cancelling(first, "Acme is busy."))
+
+    second = ordered(admin, town.brook, five, :street)
+    expect admin.send(cancelling(first, "Again.")) fails e and e.message.contains("no longer open")
+    expect town.open_orders() == ["Brook inspect 5 Elm St street"]
+    admin.send(cancelling(second, "No such house"))
+    admin.send(Server.homes.remove(five, Seen.of(Place {
+      address: "5 Elm St",
+      neighborhood: "Hill",
+    })))
+  })
+}
+
+test "a half that's cleared just as it's ordered is left with no open order" {
+  play(() => {
+    town = elm_street()
+    (olga, _) = invited("olga", :officer)
+    (pick, copper) =
+      (town.pick(5, :street), handed_in(town.acme, town.home(5), saw(:street, :copper)))
+    simulate(only: [], () => {
+      (making, accepting) = tasks.all(
+        () => town.admin.post_call(ordering([copy pick], town.acme)),
+        () => olga.post_call(Server.review.accept(Seen.of([copy copper]), [])),
+      )
+      expect making.status() is 200 | 400 and accepting.status() == 200
+      olga.send(returning(Version { ..copper, status: :accepted, steps: 2 }, "Wrong house."))
+      expect town.open_orders().is_empty()
+    })
   })
 }

@@ -10,6 +10,7 @@ import ./concerns { Clearing, Concern }
 import ./line_rules
 import ./lines { Version }
 import ./on_record
+import ./orders
 import ./shown_line
 import ./sightings
 import ./state { State }
@@ -79,6 +80,7 @@ export mutation accept(
   }
 
   steps.take_all(edit db, tx, sightings.of_all(seen, known), :accept)
+  orders.close_done(edit db, tx, seen.value)
 }
 
 // A line that an officer chose to return, and the warning that they were shown about doing so.
@@ -119,4 +121,6 @@ export mutation send_back(
   } by {
     shown_line.the_warning_comes_true(before, db, viewer, found)
   }
+
+  orders.close_done(edit db, tx, [version])
 }

@@ -122,6 +122,8 @@ pub type State {
 
   // Each order's owner is its contractor. These are by `half_key`, so no half can have two.
   pub open_orders: store.Table<(Text, Bool), Private<Order>> = store.Table(),
+  // The done and the cancelled, by that key and then their id.
+  pub closed_orders: store.Table<(Text, Bool, Text), Private<Order>> = store.Table(),
 }
 
 // Saves a line, which has a finding for just as long as it's accepted.
@@ -189,7 +191,18 @@ pub State is saved_state.Stored {
   // This runs after every change, whichever mutation, job or sign-up made it. If a rule is broken,
   // nothing is saved.
   fn rules(before: State, after: State, edit tx: saved_state.Tx) {
-    State { names, contractors, crews, homes, lines, findings: _, sightings, open_orders } = after
+    State {
+      names,
+      contractors,
+      crews,
+      homes,
+      lines,
+      findings: _,
+      sightings,
+      open_orders,
+      closed_orders,
+    } = after
+
     is_officer = tx.role >= Role.officer.rank()
 
     only_own_name = names.all_changes(before.names, (member_id, _, _) => member_id == tx.user_id)
@@ -281,6 +294,7 @@ pub State is saved_state.Stored {
     proved require kept_ordered
 
     same_orders = open_orders.all_changes(before.open_orders, (_, _, _) => false)
+      and closed_orders.all_changes(before.closed_orders, (_, _, _) => false)
     kept_orders = tx.keeps_rule("only an officer changes the orders", same_orders or is_officer)
     proved require kept_orders
 
@@ -290,11 +304,27 @@ pub State is saved_state.Stored {
 
     kept_made = tx.keeps_rule("a new order is for work that's left", is_made_rightly)
     proved require kept_made
+
+    is_closed_rightly = open_orders.all_changes(
+      before.open_orders,
+      (key, was, _) => after.has_closed(before, key, was),
+    )
+      and closed_orders.all_changes(
+        before.closed_orders,
+        (key, _, now) => after.may_be_closed_order(before, key, now, tx.user_id, tx.now),
+      )
+    kept_closed =
+      tx.keeps_rule("an order only changes by being done or cancelled", is_closed_rightly)
+    proved require kept_closed
+
+    is_final = closed_orders.all_old_rows(before.closed_orders, _ => false)
+    kept_final = tx.keeps_rule("done and cancelled are final", is_final)
+    proved require kept_final
   }
 
   // These are true of all the rows, and a new release tests them on the rows that it starts with.
   fn invariants(before: State, after: State, edit checks: saved_state.Checks) {
-    State { homes, lines, findings, .. } = after
+    State { homes, lines, findings, open_orders, .. } = after
 
     has_home = lines.all_changes(before.lines, (_, _, stored) => {
       (_, line) = opened(stored) else return true
@@ -321,6 +351,18 @@ pub State is saved_state.Stored {
 
     kept_credit = checks.keeps_rule("a half's replacement is credited once", is_credited_once)
     proved require kept_credit
+
+    // A half's condition only changes when one of its lines is accepted, or stops being.
+    is_work_left = open_orders.all_changes(
+      before.open_orders,
+      (key, _, _) => after.has_no_spent_order(key),
+    )
+      and lines.all_changes(
+        before.lines,
+        (_, was, now) => after.has_no_spent_order_for(was) and after.has_no_spent_order_for(now),
+      )
+    kept_work_left = checks.keeps_rule("no order stays open once its work is done", is_work_left)
+    proved require kept_work_left
   }
 }
 
@@ -419,6 +461,38 @@ pub fn State.may_be_new_order(
     and @contractors.has(contractor_id)
     and @homes.get(made.home_id)?.address == made.address
     and order_rules.is_rightly_made(made, @condition_at(key), user_id, now)
+}
+
+pub fn State.has_closed(self, before: State, key: (Text, Bool), was: Private<Order>?) -> Bool {
+  (_, open) = opened(was) else return true
+  @closed_orders.has((key.0, key.1, open.id))
+    and not before.closed_orders.has((key.0, key.1, open.id))
+}
+
+pub fn State.may_be_closed_order(
+  self,
+  before: State,
+  key: (Text, Bool, Text),
+  stored: Private<Order>?,
+  user_id: Str,
+  now: Moment,
+) -> Bool {
+  (owner, closed) = opened(stored) else return true
+  half = (key.0, key.1)
+  (contractor_id, open) = opened(before.open_orders.get(half)) else return false
+  (owner, key.2) == (contractor_id, open.id)
+    and opened(@open_orders.get(half))?.1.id != open.id
+    and order_rules.is_rightly_closed(open, closed, @condition_at(half), user_id, now)
+}
+
+pub fn State.has_no_spent_order(self, key: (Text, Bool)) -> Bool {
+  (_, open) = opened(@open_orders.get(key)) else return true
+  order_rules.is_left_to_do(open.job, @condition_at(key))
+}
+
+fn State.has_no_spent_order_for(self, stored: Private<Line>?) -> Bool {
+  Finding { home_id, work, .. } = finding_of(stored) else return true
+  @has_no_spent_order(half_key(home_id, work.half))
 }
 
 // ## For the proofs

@@ -558,6 +558,7 @@ test "each part of a new order is true" {
     Order { ..inspection(), due: time.date(now - 24h) },
     Order { ..inspection(), by: "oscar" },
     Order { ..inspection(), at: now - 1s },
+    Order { ..inspection(), ending: :done(now) },
   ] {
     expect broken_by("olga", elm_with([]), db => put_order(edit db, made)).contains("new order")
   }
@@ -572,4 +573,97 @@ test "an address that has an open order stays as it is" {
   other = Home { address: "2 Elm St", neighborhood: "Mill" }
   expect broken_by("olga", before, db => db.homes.put("elm", other)).contains("open order")
   expect broken_by("olga", before, db => db.homes.remove("elm")).contains("open order")
+}
+
+fn put_closed(edit db: State, closed: Order, contractor_id: Str = "acme") {
+  db.open_orders.remove(elm_street)
+  db.closed_orders.put(("elm", true, "first"), Private(contractor_id, closed))
+}
+
+fn cancelled() -> Order {
+  Order { ..inspection(), ending: :cancelled("olga", now, "Why?") }
+}
+
+test "an open order only changes by being done or cancelled, and that's truly recorded" {
+  var before = elm_with([])
+  put_order(edit before, inspection())
+  expect broken_by("olga", before, db => put_closed(edit db, cancelled())) == ""
+  expect broken_by("ann", before, db => put_closed(edit db, cancelled()))
+    .contains("only an officer")
+  for broken in [
+    broken_by("olga", before, db => db.open_orders.remove(elm_street)),
+    broken_by("olga", before, db => put_order(edit db, Order { ..inspection(), id: "second" })),
+    broken_by("olga", before, db => put_order(edit db, Order {
+      ..inspection(),
+      due: time.date(now + 24h),
+    })),
+    broken_by("olga", before, db => put_closed(edit db, cancelled(), "brook")),
+    broken_by("olga", before, db => put_closed(edit db, inspection())),
+    broken_by("olga", before, db => put_closed(edit db, Order {
+      ..cancelled(),
+      address: "2 Elm St",
+    })),
+    broken_by("olga", before, db => put_closed(edit db, Order {
+      ..inspection(),
+      ending: :done(now),
+    })),
+    broken_by("olga", before, db => put_closed(edit db, Order {
+      ..inspection(),
+      ending: :cancelled("oscar", now, "Why?"),
+    })),
+    broken_by("olga", before, db => put_closed(edit db, Order {
+      ..inspection(),
+      ending: :cancelled("olga", now - 1s, "Why?"),
+    })),
+    broken_by(
+      "olga",
+      before,
+      db => db.closed_orders.put(("elm", true, "first"), Private("acme", cancelled())),
+    ),
+    broken_by("olga", elm_with([]), db => put_closed(edit db, cancelled())),
+  ] {
+    expect broken.contains("only changes by")
+  }
+}
+
+test "done and cancelled are final" {
+  var before = elm_with([])
+  put_closed(edit before, cancelled())
+  expect broken_by("olga", before, db => db.closed_orders.clear()).contains("final")
+  expect broken_by("olga", before, db => put_closed(edit db, inspection())) != ""
+}
+
+test "no order stays open once an acceptance or a return has done its work" {
+  (lead, copper) = (saw(:street, :lead), saw(:street, :copper))
+  (job, work, status, is_done) = each<(Job, List<Work>, Status, Bool)>(
+    (:inspect, [lead], :accepted, true),
+    (:inspect, [copper], :accepted, true),
+    (:inspect, [saw(:street, :unknown)], :accepted, false),
+    (:replace, [replaced(:street), lead], :accepted, true),
+    (:replace, [saw(:street, :galvanized), lead], :accepted, false),
+    (:replace, [lead, copper], :returned, true),
+    (:replace, [lead], :returned, false),
+  )
+  var before = elm_with(work)
+  put_order(edit before, Order { ..inspection(), job })
+  if status is :accepted {
+    before.put_line("0", "acme", Line { ..draft_by("ann", work[0]), status: :waiting })
+  }
+
+  var after = copy before
+  move(edit after, "0", status)
+  warning = Clearing { half: :street, finishes_home: false }
+  after.sightings.put("olga", sightings.of_return(Seen.of(Returning {
+    version: version_in(before, "0"),
+    warning,
+  })))
+
+  left_open = broken_by("olga", before, db => { db = copy after })
+  put_closed(edit after, Order { ..inspection(), job, ending: :done(now) })
+  closed = broken_by("olga", before, db => { db = copy after })
+  if is_done {
+    expect left_open.contains("stays open") and closed == ""
+  } else {
+    expect left_open == "" and closed.contains("only changes by")
+  }
 }
