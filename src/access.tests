@@ -229,5 +229,6 @@ fn every_kind_of_concern() -> List<Concern> {
     :lead_after_replacement(it),
     :disagrees(it),
     :lead_on_same_day(it),
+    :ordered_from(it.contractor, "an order"),
   ])
 }

@@ -9,7 +9,6 @@ import ./access
 import ./access { Action }
 import ./concerns { Clearing, Concern }
 import ./line { Entry, Line }
-import ./line_rules
 import ./lines { Fields, Version }
 import ./roles { Role }
 import ./shown_line
@@ -140,11 +139,7 @@ pub spec fn has_no_warning(db: State, tx: Tx, id: Text) -> Bool { knows_warnings
 pub spec fn is_warned(db: State, id: Text, known: [Concern]) -> Bool {
   db.line(id) is some(line)
     and db.lines.row(id) is some(stored)
-    and line_rules.covers(
-      known,
-      line.entry.work,
-      db.work_beside(id, stored.owner, line.entry.home_id),
-    )
+    and db.is_covered_by(known, id, stored.owner, line.entry)
 }
 
 // Says whether just the lines in `seen` have changed, to `status`, and say what they did.

@@ -15,6 +15,7 @@ pub type Concern =
   | disagrees(Report)               // One saw lead and one didn't, with no replacement between.
   | lead_on_same_day(Report)        // One saw lead on the day that another contractor replaced it.
   | nothing_to_replace
+  | ordered_from(contractor: Text, order_id: Text)  // Another contractor was sent to that half.
 
 // The warning that returning a line turns its half from lead to clear.
 pub data Clearing { half: Half, finishes_home: Bool }

@@ -105,8 +105,14 @@ pub fn is_about(warning: Concern, other: Work) -> Bool {
   match warning {
     :also_replaced(it) | :lead_after_replacement(it) | :disagrees(it) | :lead_on_same_day(it) =>
       it.work == other
-    :nothing_to_replace => false
+    :nothing_to_replace | :ordered_from(_, _) => false
   }
+}
+
+// The same for `rival_order`, which is the id of another contractor's open order on that half.
+pub fn covers_order(warnings: [Concern], work: Work, rival_order: Text?) -> Bool {
+  id = rival_order else return true
+  not work.is_replaced or warnings.any(it => it is :ordered_from(_, order_id) and order_id == id)
 }
 
 pub fn clashes(work: Work, other: Other, others: [Other]) -> Bool {

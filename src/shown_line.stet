@@ -63,10 +63,32 @@ pub fn shown_step(db: State, step: Step) -> ShownStep {
   }
 }
 
-// Compares a line with the others that this viewer may see, so a contractor learns nothing of a
-// rival's line until it's accepted.
 pub fn concerns_about(db: State, viewer: Viewer, found: OpenLine) -> List<Concern> {
   // An officer is shown each warning that's due, and none if none is.
+  claim if viewer.contractor_id is none and found.line.status is :waiting {
+    db.is_covered_by(result, found.id, found.contractor_id, found.line.entry)
+      and result.is_empty() == db.is_covered_by([], found.id, found.contractor_id, found.line.entry)
+  }
+
+  var warnings = concerns_from_lines(db, viewer, found)
+  if concern_from_order(db, viewer, found) is some(warning) { warnings.push(warning) }
+  warnings
+}
+
+fn concern_from_order(db: State, viewer: Viewer, found: OpenLine) -> Concern? {
+  // A contractor is never given this about a line of theirs.
+  claim if viewer.contractor_id == found.contractor_id { result is none }
+
+  Entry { home_id, work, .. } = found.line.entry
+  if found.line.status is not :waiting or not work.is_replaced { return none }
+  open = try access.open_order_on(db, viewer, home_id, work.half)
+  if open.contractor_id == found.contractor_id { return none }
+  :ordered_from(access.contractor_name(db, viewer, open.contractor_id), open.order.id)
+}
+
+// Compares a line with the others that this viewer may see, so a contractor learns nothing of a
+// rival's line until it's accepted.
+fn concerns_from_lines(db: State, viewer: Viewer, found: OpenLine) -> List<Concern> {
   spec work = found.line.entry.work
   spec others = db.work_beside(found.id, found.contractor_id, found.line.entry.home_id)
   claim if viewer.contractor_id is none and found.line.status is :waiting {

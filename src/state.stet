@@ -9,6 +9,7 @@ import server/store
 import ../share/address { Address, Neighborhood }
 import ../share/looks
 import ../share/pipe { Condition, Half, Pipe, Work }
+import ./concerns { Concern }
 import ./line { Entry, Line }
 import ./line_rules { Change, Other }
 import ./on_record
@@ -385,14 +386,23 @@ fn was_warned(before: State, id: Text, now: Private<Line>?, sighting: Sighting?)
   (owner, line) = opened(now) else return true
   if line.status is not :accepted { return true }
   seen = sighting else return false
-  others = before.work_beside(id, owner, line.entry.home_id)
-  line_rules.covers(seen.warnings, line.entry.work, others)
+  before.is_covered_by(seen.warnings, id, owner, line.entry)
 }
 
 fn needs_no_warning(before: State, id: Text, now: Private<Line>?) -> Bool {
   (owner, line) = opened(now) else return true
-  line.status is not :accepted
-    or line_rules.covers([], line.entry.work, before.work_beside(id, owner, line.entry.home_id))
+  line.status is not :accepted or before.is_covered_by([], id, owner, line.entry)
+}
+
+// Says whether `warnings` has all that are due on `owner`'s waiting line `id`, which says `entry`.
+pub fn State.is_covered_by(self, warnings: [Concern], id: Text, owner: Text, entry: Entry) -> Bool {
+  line_rules.covers(warnings, entry.work, @work_beside(id, owner, entry.home_id))
+    and line_rules.covers_order(warnings, entry.work, @rival_order(owner, entry))
+}
+
+pub fn State.rival_order(self, owner: Text, entry: Entry) -> Text? {
+  (contractor_id, open) = try opened(@open_orders.get(half_key(entry.home_id, entry.work.half)))
+  if contractor_id == owner { none } else { open.id }
 }
 
 // This goes by what really became of the home, once the whole change was made.

@@ -575,6 +575,25 @@ test "an address that has an open order stays as it is" {
   expect broken_by("olga", before, db => db.homes.remove("elm")).contains("open order")
 }
 
+test "an officer is warned of another contractor's order before accepting a replacement" {
+  (work, sent_firm) =
+    (each(replaced(:street), replaced(:private), saw(:street, :lead)), each("acme", "brook"))
+  var before = elm_with([])
+  before.put_line("ann", "acme", Line { ..draft_by("ann", work), status: :waiting })
+  put_order(edit before, inspection(), sent_firm)
+  quoted = each("first", "an earlier one")
+  broken = broken_by("olga", before, db => {
+    move(edit db, "ann", :accepted)
+    note_sighting(edit db, "olga", version_in(before, "ann"), [:ordered_from("Brook", quoted)])
+    if work.half is :street {
+      put_closed(edit db, Order { ..inspection(), ending: :done(now) }, sent_firm)
+    }
+  })
+
+  is_unwarned = work == replaced(:street) and sent_firm == "brook" and quoted != "first"
+  expect if is_unwarned { broken.contains("warnings") } else { broken == "" }
+}
+
 fn put_closed(edit db: State, closed: Order, contractor_id: Str = "acme") {
   db.open_orders.remove(elm_street)
   db.closed_orders.put(("elm", true, "first"), Private(contractor_id, closed))

@@ -45,6 +45,7 @@ pub fn warning(concern: Concern) -> Text {
     :lead_on_same_day(other) =>
       "Lead was seen on the day of another contractor's replacement. {account_of(other)}"
     :nothing_to_replace => "The pipe that was replaced had no lead."
+    :ordered_from(contractor, _) => "{contractor} has an open order on this half."
   }
 }
 
