@@ -300,3 +300,7 @@ pub fn read_order(viewer: Viewer, stored: Private<Order>) -> FoundOrder? {
 pub fn open_order_on(db: State, viewer: Viewer, home_id: Str, half: Half) -> FoundOrder? {
   read_order(viewer, try db.open_orders.get(state.half_key(home_id, half)))
 }
+
+pub fn open_orders(db: State, viewer: Viewer) -> List<FoundOrder> {
+  db.open_orders.all().values().filter_map(stored => read_order(viewer, stored))
+}

@@ -68,7 +68,8 @@ fn row_for(db: State, viewer: Viewer, home: HomeRow, half: Half, today: time.Dat
     },
     has_waiting_line: lines.any(it => it.line.status is :waiting),
     has_returned_line: lines.any(it => it.line.status is :returned),
-    order: access.open_order_on(db, viewer, home.id, half).map(found => shown_order.one(db, viewer, found, today)),
+    order: access.open_order_on(db, viewer, home.id, half)
+      .map(found => shown_order.one(db, viewer, found, today)),
   }
 }
 
@@ -91,6 +92,16 @@ export query list(staff: Staff, db: State, now: Now, query: Query) -> ServerPage
   var found = rows(db, access.viewer(db, User.of_staff(staff)), time.date(now))
   homes.keep_checked(edit found, query.filter_values("neighborhood"), row => row.neighborhood)
   homes.keep_checked(edit found, query.filter_values("group"), row => row.group.name)
+  homes.keep_checked(
+    edit found,
+    query.filter_values("contractor"),
+    row => row.order?.contractor_id else "",
+  )
+  homes.keep_checked(edit found, query.filter_values("order"), row => match row.order {
+    none => "none"
+    some(open) => if open.is_overdue { "overdue" } else { "open" }
+  })
+
   if not query.search.is_blank() {
     found.retain(row => address.matches(row.address, query.search))
   }
@@ -99,9 +110,9 @@ export query list(staff: Staff, db: State, now: Now, query: Query) -> ServerPage
 }
 
 // What the overview tells an officer.
-pub data Urgent { partial_replacements: Int }
+pub data Urgent { partial_replacements: Int, overdue_orders: Int }
 
-export query urgent(staff: Staff, db: State) -> Urgent {
+export query urgent(staff: Staff, db: State, now: Now) -> Urgent {
   viewer = access.viewer(db, User.of_staff(staff))
   pipes = access.homes_by_id(db, viewer)
     .map(((id, _)) => sorting.pipe_shown_by(access.accepted_work(db, viewer, id)))
@@ -109,5 +120,6 @@ export query urgent(staff: Staff, db: State) -> Urgent {
     partial_replacements: pipes.count(
       pipe => Half.all.any(half => group_of(pipe, half) == :partial)
     ),
+    overdue_orders: access.open_orders(db, viewer).count(it => it.order.is_overdue(time.date(now))),
   }
 }

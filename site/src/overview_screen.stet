@@ -73,6 +73,10 @@ view UrgentLinks() {
         <Icon name={icons.triangle_alert}/>
         {counts.partial_replacements.with_noun("partial replacement", "partial replacements")}
       </a>
+      <a class="button" href="/work?filter=order:overdue">
+        <Icon name={icons.calendar_clock}/>
+        {counts.overdue_orders.with_noun("overdue order", "overdue orders")}
+      </a>
     }
   </div>
 }

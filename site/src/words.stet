@@ -6,6 +6,7 @@ import ../../src/concerns { Clearing, Concern, Report }
 import ../../src/home_record { Event }
 import ../../src/lines { Fields }
 import ../../src/shown_line { ShownLine }
+import ../../src/shown_order { ShownOrder }
 import ../../src/tally { Remaining }
 
 pub fn homes(count: Int) -> Text { count.with_noun("home", "homes") }
@@ -23,6 +24,8 @@ pub fn work_in(fields: Fields) -> Work {
 }
 
 pub fn line_name(line: ShownLine) -> Text { "{line.address}, {line.version.fields.half.name} half" }
+
+pub fn order_name(order: ShownOrder) -> Text { "{order.address}, {order.half.name} half" }
 
 // As in "Replaced lead" or "Saw copper".
 pub fn deed(work: Work) -> Text {
