@@ -93,3 +93,6 @@ form [role=combobox] { width: 100% }
 .sheet { height: 9rem; field-sizing: fixed; font-family: var(--font-mono, monospace); font-size: .8125rem }
 .problems, .notices { display: block; max-height: 10rem; overflow: auto; overflow-wrap: anywhere }
 .notices { max-height: 50dvh }
+
+.pick { display: flex; align-items: center; gap: .75rem }
+.picks { display: block; max-height: 11rem; overflow: auto }

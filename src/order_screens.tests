@@ -1,9 +1,12 @@
 // The screens on which orders are made, seen and cancelled.
-import test_tabs { css }
+import test_tabs { BrowserTab, css }
 import server/scenarios { wait }
 import ./account { signed_in }
 import ./main { play }
 import ./orders { ordered }
+import ./people { invited }
+import ./review { accepted }
+import ./sorting { replaced, saw }
 import ./work_left { ElmStreet, elm_street, halves_shown }
 
 with scenarios, test_tabs
@@ -56,5 +59,88 @@ test "an officer cancels an order from its row, and has to say why" {
     tab.click("Cancel the order")
     expect tab.texts(css("tbody .order")) == ["No order", "No order"]
     expect tab.count(css("dialog[open]")) == 0
+  })
+}
+
+fn make_orders(tab: BrowserTab, contractor: Str, due: Str = "2027-03-10") {
+  tab.type("From", contractor)
+  tab.type("Due day", due)
+  tab.click("Make the orders")
+}
+
+test "an officer ticks rows on several pages, and orders them for a day that hasn't passed" {
+  play(() => {
+    tab = elm_street().admin.open_tab("/work?page_size=4")
+    tab.click("Pick 1 Elm St, private half")
+    tab.click("Next page")
+    tab.click("Pick 5 Elm St, street half")
+    tab.click("Order 2 ticked")
+    expect tab.is_visible("1 to replace, and 1 to inspect.")
+    make_orders(tab, "Acme", "2027-02-28")
+    expect tab.is_visible("Pick today or a later day.")
+    make_orders(tab, "Acme")
+    expect tab.texts(css("main > header button")) == ["Order all 5 with no order"]
+    expect tab.is_disabled("Pick 5 Elm St, street half")
+    tab.visit("/work")
+    expect tab.texts(css("tbody .contractor")) == ["", "Acme", "", "", "", "Acme", ""]
+  })
+}
+
+test "an officer on an older screen is told which half is in the way, and can leave it out" {
+  play(() => {
+    town = elm_street()
+    tab = invited("olga", :officer).0.open_tab("/work")
+    tab.click("Pick 1 Elm St, private half")
+    tab.click("Pick 3 Elm St, private half")
+    is_ordered = each(true, false)
+    if is_ordered {
+      _ = ordered(town.admin, town.acme, town.home(1), :private)
+    } else {
+      _ = accepted(town.admin, town.acme, town.home(1), replaced(:private))
+    }
+
+    wait(each(0s, 15s))  // The page may or may not have heard.
+    tab.click("Order 2 ticked")
+    make_orders(tab, "Brook")
+    problem = if is_ordered { "already has an open order" } else { "has changed since you saw it" }
+    expect tab.is_visible("Nothing was ordered. The private half of 1 Elm St {problem}.")
+    expect not tab.texts(css("tbody .contractor")).has("Brook")
+
+    tab.click("Leave out 1 Elm St, private half")
+    tab.click("Make the orders")
+    tab.visit("/work?filter=contractor:{town.brook.id}")
+    expect halves_shown(tab) == "3 private"
+  })
+}
+
+test "ordering all takes the rows with no order that the search and filter leave, on every page" {
+  play(() => {
+    town = elm_street()
+    _ = ordered(town.admin, town.acme, town.home(4), :private)
+    tab = town.admin.open_tab("/work?page_size=1&filter=neighborhood:Hill")
+    is_searched = each(true, false)
+    if is_searched {
+      tab.type(css("input[type=search]"), "5 elm street")
+      wait(1s)
+    }
+
+    tab.click("Order all {if is_searched { 2 } else { 3 }} with no order")
+    make_orders(tab, "Brook")
+    expect tab.count(css("main > header button")) == 0
+    tab.visit("/work?filter=contractor:{town.brook.id}")
+    expect halves_shown(tab) == "{if is_searched { "" } else { "4 street, " }}5 street, 5 private"
+  })
+}
+
+test "it's refused if one of them changes while the dialog is open" {
+  play(() => {
+    town = elm_street()
+    tab = town.admin.open_tab("/work")
+    tab.click("Order all 7 with no order")
+    _ = accepted(town.admin, town.acme, town.home(5), saw(:street, :lead))
+    wait(15s)
+    make_orders(tab, "Acme")
+    expect tab.has_text(css("dialog"), "The street half of 5 Elm St has changed since you saw it.")
+    expect tab.texts(css("tbody .order")).all(it => it == "No order")
   })
 }

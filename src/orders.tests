@@ -20,13 +20,12 @@ import ./work_left { ElmStreet, HalfRow, elm_street }
 with scenarios
 
 pub fn row_of(officer: TestClient, home_id: Str, half: Half) -> HalfRow? {
-  officer.send(Server.work_left.list(Query { page_size: 1000 })).rows
-    .first_where(row => row.home_id == home_id and row.half == half)
+  officer.send(Server.work_left.list(Query { page_size: 1000 })).page.rows
+    .first_where(row => row.pick.home_id == home_id and row.pick.half == half)
 }
 
 pub fn pick_of(officer: TestClient, home_id: Str, half: Half) -> Pick {
-  row = row_of(officer, home_id, half) else panic("that half isn't left")
-  Pick { home_id, address: row.address, half, condition: row.condition }
+  row_of(officer, home_id, half)?.pick else panic("that half isn't left")
 }
 
 pub fn ordering(picks: [Pick], crew: Crew, due: Str = "2027-03-10") -> ExportCall<()> {
@@ -48,7 +47,7 @@ fn ElmStreet.pick(self, number: Int, half: Half) -> Pick { pick_of(@admin, @home
 
 // As in "Acme replace 1 Elm St private", in the order of the work left.
 fn ElmStreet.open_orders(self) -> List<Text> {
-  @admin.send(Server.work_left.list(Query {})).rows
+  @admin.send(Server.work_left.list(Query {})).page.rows
     .filter_map(row => row.order)
     .map(it => "{it.contractor} {it.job.name} {it.address} {it.half.name}")
 }
@@ -205,7 +204,7 @@ test "it also stays open if the half goes back to unknown, or is clear only part
     admin.send(returning(first, "Wrong house."))
     expect row_of(admin, five, :street) is some(row)
       and row.order == order
-      and row.condition is :unknown
+      and row.pick.condition is :unknown
 
     acme.client.send(Server.lines.withdraw(Seen.of(Version {
       ..first,

@@ -4,12 +4,14 @@ import time
 import extra/data_table { Query, ServerPage }
 import server/backend { Now, Staff, User }
 import ../share/address
+import ../share/batch { max_batch }
 import ../share/pipe { Condition, Half, Pipe }
 import ../share/urgency { Group }
 import ./access
 import ./access { Viewer }
 import ./homes
 import ./homes { HomeRow }
+import ./orders { Pick }
 import ./shown_order
 import ./shown_order { ShownOrder }
 import ./sorting
@@ -18,11 +20,8 @@ import ./state { State }
 // `days_since` is for a partial replacement, and counts from the day that the other half was
 // replaced.
 pub data HalfRow {
-  home_id: Text,
-  address: Text,
+  pick: Pick,
   neighborhood: Text,
-  half: Half,
-  condition: Condition,
   group: Group,
   days_since: Int?,
   has_waiting_line: Bool,
@@ -55,11 +54,13 @@ fn row_for(db: State, viewer: Viewer, home: HomeRow, half: Half, today: time.Dat
   group = try group_of(home.pipe, half)
   lines = access.lines_at(db, viewer, home.id).filter(it => it.line.entry.work.half == half)
   HalfRow {
-    home_id: home.id,
-    address: home.address,
+    pick: Pick {
+      home_id: home.id,
+      address: home.address,
+      half,
+      condition: home.pipe.condition(half),
+    },
     neighborhood: home.neighborhood,
-    half,
-    condition: home.pipe.condition(half),
     group,
     days_since: if group is :partial {
       some(days_since_replaced(db, viewer, home.id, half.other(), today))
@@ -87,7 +88,12 @@ fn days_since_replaced(
   Int(today.day_number()) - dug.day.day_number()
 }
 
-export query list(staff: Staff, db: State, now: Now, query: Query) -> ServerPage<HalfRow> {
+// `unordered` counts the rows with no order that the search and filter leave, on every page, and
+// `next_batch` is the first of those. They come with the page, so that they're as the officer saw
+// them.
+pub data Listing { page: ServerPage<HalfRow>, unordered: Int, next_batch: List<Pick> }
+
+export query list(staff: Staff, db: State, now: Now, query: Query) -> Listing {
   homes.check_size(query)
   var found = rows(db, access.viewer(db, User.of_staff(staff)), time.date(now))
   homes.keep_checked(edit found, query.filter_values("neighborhood"), row => row.neighborhood)
@@ -103,10 +109,15 @@ export query list(staff: Staff, db: State, now: Now, query: Query) -> ServerPage
   })
 
   if not query.search.is_blank() {
-    found.retain(row => address.matches(row.address, query.search))
+    found.retain(row => address.matches(row.pick.address, query.search))
   }
 
-  query.page_of(found)
+  unordered = found.filter(row => row.order is none)
+  Listing {
+    page: query.page_of(found),
+    unordered: unordered.size,
+    next_batch: unordered[..min(unordered.size, max_batch)].map(row => row.pick),
+  }
 }
 
 // What the overview tells an officer.

@@ -4,6 +4,7 @@ import icons { Icon }
 import router
 import time { YearMonth }
 import widgets/toasts
+import ../../share/batch { max_batch }
 import ../../src/account
 import ../../src/lines { Version }
 import ../../src/reports
@@ -59,9 +60,6 @@ view MonthScreen(id: Text, month: YearMonth) at "/contractors/{id}/{month}" in S
     />
   }
 }
-
-// A larger batch might not fit in one request. The button comes back for the rest.
-const max_batch = 1_000
 
 fn batch(lines: [ShownLine]) -> List<Version> {
   lines[..min(lines.size, max_batch)].map(line => line.version)

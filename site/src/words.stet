@@ -1,7 +1,7 @@
 // How the screens put the program's terms into words.
 import locale
 import time { YearMonth }
-import ../../share/pipe { Work }
+import ../../share/pipe { Half, Work }
 import ../../src/concerns { Clearing, Concern, Report }
 import ../../src/home_record { Event }
 import ../../src/lines { Fields }
@@ -10,6 +10,8 @@ import ../../src/shown_order { ShownOrder }
 import ../../src/tally { Remaining }
 
 pub fn homes(count: Int) -> Text { count.with_noun("home", "homes") }
+
+pub fn halves(count: Int) -> Text { count.with_noun("half", "halves") }
 
 pub fn between(left: Remaining) -> Text {
   if left.best == left.worst { return left.best.with_commas() }
@@ -23,9 +25,11 @@ pub fn work_in(fields: Fields) -> Work {
   Work { half, material, is_replaced, day }
 }
 
-pub fn line_name(line: ShownLine) -> Text { "{line.address}, {line.version.fields.half.name} half" }
+pub fn half_name(address: Str, half: Half) -> Text { "{address}, {half.name} half" }
 
-pub fn order_name(order: ShownOrder) -> Text { "{order.address}, {order.half.name} half" }
+pub fn line_name(line: ShownLine) -> Text { half_name(line.address, line.version.fields.half) }
+
+pub fn order_name(order: ShownOrder) -> Text { half_name(order.address, order.half) }
 
 // As in "Replaced lead" or "Saw copper".
 pub fn deed(work: Work) -> Text {

@@ -1,13 +1,19 @@
 // The halves that aren't clear, for officers. The server searches, orders and pages them.
 import extra/data_table { FilterOption, Query }
+import icons { Icon }
 import locale
+import extra/data_table/selection { Selection }
+import ../../share/batch { max_batch }
 import ../../share/urgency { Group }
 import ../../src/contractors
 import ../../src/homes
+import ../../src/orders { Pick }
 import ../../src/work_left { HalfRow }
 import ./cancel_order { CancelOrderButton }
 import ./layout { Shell }
+import ./order_dialog { OrderDialog, id_of }
 import ./pipe_views { HalfTag }
+import ./words
 
 const order_filters: List<FilterOption> = [
   FilterOption { value: "none", label: "No order" },
@@ -43,14 +49,19 @@ view WorkLeftScreen(
     data_table.actions_column("Cancel", width: 90),
   ]
   live table = data_table.table(
-    @found.rows,
-    row => "{row.home_id}/{row.half.name}",
+    @found.page.rows,
+    row => id_of(row.pick),
     @columns,
     @query,
-    server_total: @found.total,
-    is_loading: @found.query != @query,
+    server_total: @found.page.total,
+    is_loading: @found.page.query != @query,
     on.query: (@search, @filter, _, @page, @page_size) = value.parts(),
   )
+
+  // The table's own ticks would go at each new page or search, and a half that was cleared would
+  // drop out unseen.
+  var ticks = selection.empty<Pick>()
+  var batch: List<Pick>? = none
 
   <title>"Work left"</title>
   <main class="flow">
@@ -59,25 +70,69 @@ view WorkLeftScreen(
         <h1>"Work left"</h1>
         <p>"Every half that isn't clear, with the most urgent first."</p>
       </hgroup>
+      if not @found.next_batch.is_empty() {
+        <button disabled={@table.is_busy} on.click={@batch = @found.next_batch}>
+          if @found.next_batch.size < @found.unordered {
+            "Order the first {@found.next_batch.size.with_commas()} of {@found.unordered.with_commas()} with no order"
+          } else {
+            "Order all {@found.unordered.with_commas()} with no order"
+          }
+        </button>
+      }
+      if not @ticks.picked.is_empty() {
+        <button class="ghost" on.click={@ticks = selection.empty()}>"Untick all"</button>
+        <button class="primary" on.click={@batch = first_ticked(@ticks)}>
+          <Icon name={icons.send}/>"Order {@ticks.picked.size.with_commas()} ticked"
+        </button>
+      }
     </header>
-    <data_table.DataTable
-      table={@table}
-      label="Work left"
-      empty="No listed home has a half left."
-      cell={HalfCell}
-    />
+    <data_table.DataTable table={@table} label="Work left" empty="No listed home has a half left.">
+      view cell(row, field) {
+        if field == "address" { <PickCell row={row} ticks={edit @ticks}/> } else { <HalfCell row={row} field={field}/> }
+      }
+    </data_table.DataTable>
   </main>
+  if @batch is some(picks) {
+    <OrderDialog
+      picks={picks}
+      contractors={@contractors}
+      on.save={
+        @ticks.set(picks.map(pick => (id_of(pick), pick)), false)
+        @batch = none
+      }
+      on.close={@batch = none}
+    />
+  }
+}
+
+fn first_ticked(ticks: Selection<Pick>) -> List<Pick> {
+  ticks.picked.values()[..min(ticks.picked.size, max_batch)].list()
+}
+
+view PickCell(row: HalfRow, edit ticks: Selection<Pick>) {
+  live is_ticked = @ticks.picked.has(id_of(row.pick))
+
+  <span class="pick">
+    <input
+      type="checkbox"
+      aria-label="Pick {words.half_name(row.pick.address, row.pick.half)}"
+      checked={@is_ticked}
+      disabled={row.order is not none and not @is_ticked}
+      data-never-store=""
+      on.change={@ticks.set([(id_of(row.pick), row.pick)], checked)}
+    />
+    <span class="two-lines">
+      <a href="/addresses/{row.pick.home_id}">{row.pick.address}</a> " " <small>{row.pick.half.label}</small>
+    </span>
+  </span>
 }
 
 fn numbered(group: Group) -> Text { "{Int(group) + 1}. {group.label}" }
 
 view HalfCell(row: HalfRow, field: Text) {
   match field {
-    "address" => <span class="two-lines">
-      <a href="/addresses/{row.home_id}">{row.address}</a> " " <small>{row.half.label}</small>
-    </span>
     "condition" => <span class="two-lines">
-      <HalfTag condition={row.condition}/>
+      <HalfTag condition={row.pick.condition}/>
       if row.has_waiting_line { " " <small class="line-news">"A line is waiting"</small> }
       if row.has_returned_line { " " <small class="line-news">"A line is returned"</small> }
     </span>
