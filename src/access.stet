@@ -304,3 +304,14 @@ pub fn open_order_on(db: State, viewer: Viewer, home_id: Str, half: Half) -> Fou
 pub fn open_orders(db: State, viewer: Viewer) -> List<FoundOrder> {
   db.open_orders.all().values().filter_map(stored => read_order(viewer, stored))
 }
+
+pub fn closed_orders(db: State, viewer: Viewer) -> List<FoundOrder> {
+  db.closed_orders.all().values().filter_map(stored => read_order(viewer, stored))
+}
+
+// Lets in just a contractor's people.
+pub fn order_taker(db: State, user: User) -> Viewer {
+  found = viewer(db, user)
+  if found.contractor_id is none { fail calls.forbidden("Only a contractor is given orders.") }
+  found
+}

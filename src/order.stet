@@ -8,6 +8,12 @@ pub type Reason = Text
 
 pub type Ending = done(at: Moment) | cancelled(by: Text, at: Moment, reason: Reason)
 
+pub fn Ending.at(self) -> Moment {
+  match self {
+    :done(at) | :cancelled(_, at, _) => at
+  }
+}
+
 // `address` is the home's when the order was made, which `by` did `at` that time.
 pub data Order {
   id: Text,

@@ -10,6 +10,7 @@ import ./imports
 import ./inventory
 import ./lines
 import ./orders
+import ./our_orders
 import ./overview
 import ./people
 import ./reports
@@ -35,6 +36,7 @@ pub fn add(edit router: backend.Router) {
   inventory.add_routes(edit router)
   lines.add_routes(edit router)
   orders.add_routes(edit router)
+  our_orders.add_routes(edit router)
   overview.add_routes(edit router)
   people.add_routes(edit router)
   reports.add_routes(edit router)

@@ -5,34 +5,45 @@ import ../share/job { Job }
 import ../share/pipe { Half }
 import ./access
 import ./access { FoundOrder, Viewer }
-import ./order { Order }
+import ./account
+import ./order { Ending, Order }
 import ./state { State }
 
+// `neighborhood` is none if the home has been removed, or no longer has this address. In `ending`,
+// `by` is a name.
 pub data ShownOrder {
   key id: Text,
   home_id: Text,
   address: Text,
+  neighborhood: Text?,
   half: Half,
   job: Job,
   due: time.Date,
   is_overdue: Bool,
   contractor_id: Text,
   contractor: Text,
+  ending: Ending?,
 }
 
 pub ShownOrder is fields.Fields
 
 pub fn one(db: State, viewer: Viewer, found: FoundOrder, today: time.Date) -> ShownOrder {
   Order { id, home_id, address, half, job, due, .. } = found.order
+  home = access.home(db, viewer, home_id)
   ShownOrder {
     id,
     home_id,
     address,
+    neighborhood: if home?.address == address { home?.neighborhood } else { none },
     half,
     job,
     due,
     is_overdue: found.order.is_overdue(today),
     contractor_id: found.contractor_id,
     contractor: access.contractor_name(db, viewer, found.contractor_id),
+    ending: match found.order.ending {
+      some(:cancelled(by, at, reason)) => some(:cancelled(account.name_of(db, by), at, reason))
+      else => found.order.ending
+    },
   }
 }

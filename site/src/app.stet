@@ -7,6 +7,7 @@ import ./address_screen
 import ./addresses_screen
 import ./contractors_screen
 import ./month_screen
+import ./orders_screen
 import ./overview_screen
 import ./people_screen
 import ./reports_screen

@@ -37,6 +37,7 @@ pub view Shell(children: view()) in Layout {
           <Icon name={icons.house}/>"Addresses"
         </NavLink>
         if @me.employer is some(employer) {
+          <NavLink href="/orders" section="orders"><Icon name={icons.shovel}/>"Orders"</NavLink>
           <NavLink href="/contractors/{employer.id}" section="contractors">
             <Icon name={icons.clipboard_list}/>"Our reports"<Count number={@me.lines_to_answer}/>
           </NavLink>

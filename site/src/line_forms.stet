@@ -13,9 +13,18 @@ import ../../src/shown_line { ShownLine }
 import ./layout { Field }
 import ./words
 
-// `home` is the address to start with. `on.save` gets the month whose report the line went into.
-pub view NewLineDialog(home: combobox.Option? = none, on.save: time.YearMonth, on.close) {
-  var draft = Draft<Fields>.blank().preset((edit new) => new.home_id.set(home?.value))
+// `home` and `half` are those to start with. `on.save` gets the month whose report the line went
+// into.
+pub view NewLineDialog(
+  home: combobox.Option? = none,
+  half: Half? = none,
+  on.save: time.YearMonth,
+  on.close,
+) {
+  var draft = Draft<Fields>.blank().preset((edit new) => {
+    new.home_id.set(home?.value)
+    if half is some(given) { new.half.set(given) }
+  })
   var adds_another = false
 
   <dialog.Dialog aria-label="New line" class="roomy" on.close={on.close()}>

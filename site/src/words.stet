@@ -31,6 +31,8 @@ pub fn line_name(line: ShownLine) -> Text { half_name(line.address, line.version
 
 pub fn order_name(order: ShownOrder) -> Text { half_name(order.address, order.half) }
 
+pub fn job(order: ShownOrder) -> Text { "{order.job.label} the {order.half.name} half" }
+
 // As in "Replaced lead" or "Saw copper".
 pub fn deed(work: Work) -> Text {
   material = work.material.label.lower_ascii()

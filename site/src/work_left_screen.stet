@@ -12,6 +12,7 @@ import ../../src/work_left { HalfRow }
 import ./cancel_order { CancelOrderButton }
 import ./layout { Shell }
 import ./order_dialog { OrderDialog, id_of }
+import ./order_views { OrderBadge }
 import ./pipe_views { HalfTag }
 import ./words
 
@@ -145,7 +146,7 @@ view HalfCell(row: HalfRow, field: Text) {
       <span class="two-lines">
         <span>
           {order.job.label}
-          if order.is_overdue { " " <span class="badge danger">"Overdue"</span> }
+          if order.is_overdue { " " <OrderBadge order={order}/> }
         </span>
         " " <small>"Due {locale.date(order.due)}"</small>
       </span>

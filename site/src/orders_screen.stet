@@ -1,0 +1,89 @@
+// A contractor's orders, which a crew may be reading on a phone. The server orders and pages them.
+import browser
+import icons { Icon }
+import locale
+import router
+import extra/data_table { Query }
+import widgets/combobox
+import ../../src/our_orders
+import ../../src/shown_order { ShownOrder }
+import ./layout { Shell }
+import ./line_forms { NewLineDialog }
+import ./order_views { OrderBadge }
+import ./words
+
+view OrdersScreen(edit search: Text = "", edit page: Int = 1, edit page_size: Int = 25)
+    at "/orders" in Shell {
+  live found = await Server.our_orders.list(Query { search: @search, page: @page, page_size: @page_size })
+  live query = Query { search: @search, page: @page, page_size: @page_size }
+  live columns = [
+    data_table.column("address", "Address", sortable: false, cell_class: "address"),
+    data_table.column("job", "Order", sortable: false, cell_class: "job"),
+    data_table.column("due", "Due", sortable: false, cell_class: "due"),
+    data_table.column("status", "Status", sortable: false, cell_class: "order-status card-top"),
+    data_table.column("next", "Remarks", sortable: false, cell_class: "wrap remarks"),
+  ]
+  live table = data_table.table(
+    @found.rows,
+    order => order.id,
+    @columns,
+    @query,
+    server_total: @found.total,
+    is_loading: @found.query != @query,
+    on.query: (@search, _, _, @page, @page_size) = value.parts(),
+  )
+  var reporting_on: ShownOrder? = none
+
+  <title>"Orders"</title>
+  <main class="flow">
+    <header>
+      <h1>"Orders"</h1>
+      <button
+        class="ghost"
+        on.click={Files.download(File([await Server.our_orders.as_csv()], "orders.csv"))}
+      >
+        <Icon name={icons.download}/>"Download the open ones"
+      </button>
+    </header>
+    <div class="stack orders">
+      <data_table.Search table={@table}/>
+      <data_table.Table table={@table} label="Orders" empty="You haven't been given any orders.">
+        view cell(order, field) {
+          <OrderCell order={order} field={field} on.report={@reporting_on = order}/>
+        }
+      </data_table.Table>
+      <data_table.Footer table={@table}/>
+    </div>
+  </main>
+  if @reporting_on is some(order) {
+    <NewLineDialog
+      key={order.id}
+      home={combobox.Option { value: order.home_id, label: order.address }}
+      half={order.half}
+      on.save={router.push("/contractors/{order.contractor_id}/{value}")}
+      on.close={@reporting_on = none}
+    />
+  }
+}
+
+view OrderCell(order: ShownOrder, field: Text, on.report) {
+  match field {
+    "address" => if order.neighborhood is some(neighborhood) {
+      <span class="two-lines">
+        <a href="/addresses/{order.home_id}">{order.address}</a> " " <small>{neighborhood}</small>
+      </span>
+    } else {
+      {order.address}
+    }
+    "job" => "{words.job(order)}"
+    "due" => "{locale.date(order.due)}"
+    "status" => <OrderBadge order={order}/>
+    else => match order.ending {
+      none => <button aria-label="Add a line for {words.order_name(order)}" on.click={on.report()}>
+        <Icon name={icons.plus}/>"Add a line"
+      </button>
+      some(:done(at)) => <span class="muted">{locale.date_time(at)}</span>
+      some(:cancelled(_, _, reason)) => "“{reason}”"
+    }
+  }
+}

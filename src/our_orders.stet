@@ -1,0 +1,58 @@
+// A contractor's own orders, on a screen or as a sheet for a crew.
+import csv
+import time
+import extra/data_table { Query, ServerPage }
+import server/backend { Now, User }
+import ../share/address
+import ./access
+import ./access { FoundOrder, Viewer }
+import ./shown_order
+import ./shown_order { ShownOrder }
+import ./state { State }
+
+// The open ones come first, and then the rest, with the latest to end first.
+export query list(user: User, db: State, now: Now, query: Query) -> ServerPage<ShownOrder> {
+  viewer = access.order_taker(db, user)
+  closed = access.closed_orders(db, viewer)
+    .sorted_by(it => it.order.ending?.at() else panic("a closed order has ended"))
+    .reversed()
+  var found = by_due_day(db, viewer) + closed
+  if not query.search.is_blank() {
+    found.retain(it => address.matches(it.order.address, query.search))
+  }
+
+  page = query.page_of(found)
+  ServerPage {
+    rows: page.rows.map(it => shown_order.one(db, viewer, it, time.date(now))),
+    total: page.total,
+    query: page.query,
+  }
+}
+
+// Gives the open orders. A day's are in the order in which a crew would walk them.
+fn by_due_day(db: State, viewer: Viewer) -> List<FoundOrder> {
+  access.open_orders(db, viewer)
+    .map(it => ((it.order.due, address.walking_order(it.order.address), Int(it.order.half)), it))
+    .sorted_by(((place, _)) => place)
+    .map(((_, found)) => found)
+}
+
+export query as_csv(user: User, db: State) -> Text {
+  viewer = access.order_taker(db, user)
+  var sheet = csv.Writer.for_people(',')
+  sheet.write_row(["Address", "Neighborhood", "Half", "Order", "Due"])
+  for found in by_due_day(db, viewer) {
+    open = found.order
+    home = access.home(db, viewer, open.home_id) else panic("an open order keeps its address")
+    cells: List<Text> = [
+      home.address,
+      home.neighborhood,
+      open.half.label,
+      open.job.label,
+      "{open.due}",
+    ]
+    sheet.write_row(cells)
+  }
+
+  "\u{feff}{sheet.take_text()}"  // Excel needs the mark to read accents.
+}
