@@ -309,6 +309,12 @@ pub fn closed_orders(db: State, viewer: Viewer) -> List<FoundOrder> {
   db.closed_orders.all().values().filter_map(stored => read_order(viewer, stored))
 }
 
+pub fn orders_at(db: State, viewer: Viewer, home_id: Text) -> List<FoundOrder> {
+  rows =
+    db.closed_orders.all().under(home_id).values() + db.open_orders.all().under(home_id).values()
+  rows.filter_map(stored => read_order(viewer, stored))
+}
+
 // Lets in just a contractor's people.
 pub fn order_taker(db: State, user: User) -> Viewer {
   found = viewer(db, user)

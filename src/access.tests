@@ -69,6 +69,24 @@ test "a contractor can't tell what a rival has drafted, handed in, had returned 
   })
 }
 
+test "a contractor can't tell what a rival has been ordered to do" with scenarios {
+  set_time_limit(5m)
+  two_worlds.run(play, worlds => {
+    town = small_town()
+    Town { admin, acme, brook, elm } = town
+    oak = add_home(admin, "2 Oak St")
+    _ = handed_in(brook, elm, replaced(:street))
+    _ = worlds.secretly(owner: admin, outsiders: [copy brook.client, anonymous()], () => {
+      admin.send(cancelling(ordered(admin, acme, elm, :private), "Too soon."))
+      _ = ordered(admin, acme, oak, :street, "2027-03-01")
+      admin.post_call(ordering([pick_of(admin, elm, :street)], acme))
+    })
+
+    _ = accepted(admin, brook, oak, replaced(:street))  // which gets a secret order done
+    probe(town, [copy brook.client, anonymous()])
+  })
+}
+
 // They can tell that an address has some line, since they can't remove it.
 test "an officer can't tell what a draft says" with scenarios {
   set_time_limit(5m)

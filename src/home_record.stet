@@ -1,6 +1,7 @@
 // All that a viewer may know about one address.
 import calls
-import server/backend { User }
+import time
+import server/backend { Now, User }
 import ../share/pipe { Pipe, Standing, Work }
 import ./access
 import ./access { OpenLine, Viewer }
@@ -9,6 +10,8 @@ import ./homes { Place }
 import ./on_record
 import ./shown_line
 import ./shown_line { ShownLine, ShownStep }
+import ./shown_order
+import ./shown_order { ShownOrder }
 import ./sorting
 import ./state { State }
 
@@ -25,10 +28,11 @@ pub data Record {
   standing: Standing,
   evidence: List<Evidence>,  // oldest first
   lines: List<ShownLine>,
-  events: List<Event>,  // newest first
+  events: List<Event>,       // newest first
+  orders: List<ShownOrder>,  // newest first
 }
 
-export query get(user: User, db: State, id: Text) -> Record {
+export query get(user: User, db: State, now: Now, id: Text) -> Record {
   claim if succeeds {
     result.pipe == on_record.pipe(db, id) and result.standing == sorting.standing(result.pipe)
   }
@@ -52,6 +56,10 @@ export query get(user: User, db: State, id: Text) -> Record {
     events: lines
       .flat_map(found => events_of(db, viewer, found))
       .sorted_by(it => it.step.at)
+      .reversed(),
+    orders: access.orders_at(db, viewer, id)
+      .map(found => shown_order.one(db, viewer, found, time.date(now)))
+      .sorted_by(it => it.made_at)
       .reversed(),
   }
 }

@@ -1,9 +1,11 @@
 // The screens on which orders are made, seen and cancelled.
+import calls { Edit }
 import test_tabs { BrowserTab, css }
 import server/scenarios { wait }
 import ./account { signed_in }
+import ./homes { Place }
 import ./main { play }
-import ./orders { ordered }
+import ./orders { cancelling, ordered }
 import ./people { invited }
 import ./review { accepted }
 import ./sorting { replaced, saw }
@@ -142,5 +144,56 @@ test "it's refused if one of them changes while the dialog is open" {
     make_orders(tab, "Acme")
     expect tab.has_text(css("dialog"), "The street half of 5 Elm St has changed since you saw it.")
     expect tab.texts(css("tbody .order")).all(it => it == "No order")
+  })
+}
+
+// ## An address's record
+
+test "it shows who made or cancelled each order and when, and a contractor just its own" {
+  play(() => {
+    town = elm_street()
+    ElmStreet { admin, acme, brook, .. } = town
+    (five, (olga, _)) = (town.home(5), invited("olga", :officer))
+    first = ordered(admin, acme, five, :street)
+    wait(1h)
+    olga.send(cancelling(first, "No such house"))
+    was = Place { address: "5 Elm St", neighborhood: "Hill" }
+    _ = admin.send(Server.homes.change(five, Edit.of(was, Place { ..was, address: "7 Elm St" })))
+    _ = ordered(olga, brook, five, :street)
+    wait(1h)
+    _ = accepted(admin, acme, five, saw(:street, :lead))
+    _ = ordered(admin, acme, five, :street)
+
+    orders: List<Text> = [
+      "Acme: replace the street half, due Mar 10, 2027 Admin ordered it on Mar 1, 2027, 11:00 AM.",
+      "Brook: inspect the street half, due Mar 10, 2027 olga ordered it on Mar 1, 2027, 10:00 AM. It was marked done on Mar 1, 2027, 11:00 AM.",
+      "Acme: inspect the street half at 5 Elm St, due Mar 10, 2027 Admin ordered it on Mar 1, 2027, 9:00 AM. olga cancelled it on Mar 1, 2027, 10:00 AM: “No such house”",
+    ]
+    for (client, firm) in [
+      (copy admin, ""),
+      (copy acme.client, "Acme"),
+      (copy brook.client, "Brook"),
+    ] {
+      tab = client.open_tab("/addresses/{five}")
+      expect tab.texts(css(".order-history li > div")) == orders.filter(it => it.starts_with(firm))
+      expect tab.count(css(".order-history button")) == if client == admin { 1 } else { 0 }
+    }
+  })
+}
+
+test "an officer can't remove the address until they've cancelled its order there" {
+  play(() => {
+    town = elm_street()
+    _ = ordered(town.admin, town.acme, town.home(5), :street)
+    tab = town.admin.open_tab("/addresses/{town.home(5)}")
+    tab.click("Remove")
+    tab.click("Remove it")
+    expect tab.has_text(css("body"), "This address has an open order, so it can't be removed.")
+    tab.click("Cancel the order for 5 Elm St, street half")
+    tab.type("Why?", "No such house")
+    tab.click("Cancel the order")
+    tab.click("Remove")
+    tab.click("Remove it")
+    expect tab.texts(css("tbody .address")).size == 5
   })
 }

@@ -9,8 +9,8 @@ import ./account
 import ./order { Ending, Order }
 import ./state { State }
 
-// `neighborhood` is none if the home has been removed, or no longer has this address. In `ending`,
-// `by` is a name.
+// `neighborhood` is none if the home has been removed, or no longer has this address. `made_by`, and
+// `by` in `ending`, are names.
 pub data ShownOrder {
   key id: Text,
   home_id: Text,
@@ -22,6 +22,8 @@ pub data ShownOrder {
   is_overdue: Bool,
   contractor_id: Text,
   contractor: Text,
+  made_by: Text,
+  made_at: Moment,
   ending: Ending?,
 }
 
@@ -41,6 +43,8 @@ pub fn one(db: State, viewer: Viewer, found: FoundOrder, today: time.Date) -> Sh
     is_overdue: found.order.is_overdue(today),
     contractor_id: found.contractor_id,
     contractor: access.contractor_name(db, viewer, found.contractor_id),
+    made_by: account.name_of(db, found.order.by),
+    made_at: found.order.at,
     ending: match found.order.ending {
       some(:cancelled(by, at, reason)) => some(:cancelled(account.name_of(db, by), at, reason))
       else => found.order.ending

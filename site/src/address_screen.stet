@@ -13,6 +13,7 @@ import ./address_forms { ChangeAddressDialog }
 import ./layout { BackLink, Shell }
 import ./line_forms { NewLineDialog }
 import ./line_table { LineTable }
+import ./order_views { OrderHistory }
 import ./pipe_drawing { PipeDrawing }
 import ./pipe_views { HalfTag, StandingBadge }
 import ./words
@@ -48,6 +49,9 @@ view AddressScreen(id: Text) at "/addresses/{id}" in Shell {
         />
       }
     </div>
+    if not @record.orders.is_empty() {
+      <OrderHistory orders={@record.orders} address={@record.place.address} may_cancel={@me.employer is none}/>
+    }
     if not @record.lines.is_empty() {
       <section>
         <h2>
