@@ -3,7 +3,10 @@ import calls { Edit }
 import test_tabs { BrowserTab, css }
 import server/scenarios { wait }
 import ./account { signed_in }
+import ./contractors { hired }
 import ./homes { Place }
+import ./imports
+import ./our_orders
 import ./main { play }
 import ./orders { cancelling, ordered }
 import ./people { invited }
@@ -195,5 +198,24 @@ test "an officer can't remove the address until they've cancelled its order ther
     tab.click("Remove")
     tab.click("Remove it")
     expect tab.texts(css("tbody .address")).size == 5
+  })
+}
+
+// ## A large town
+
+test "one press orders the first 1,000 halves, and the next the rest" {
+  set_time_limit(5m)
+  play(() => {
+    (admin, acme) = (signed_in("admin"), hired("Acme", "ann"))
+    rows = List.filled_by(700, i => "{i + 1} Elm St,{if i % 7 == 0 { "Hill" } else { "Mill" }}")
+    _ = admin.send(Server.imports.addresses("Address,Neighborhood\n{rows.join("\n")}"))
+    tab = admin.open_tab("/work?filter=neighborhood:Mill")
+    tab.click("Order the first 1,000 of 1,200 with no order")
+    make_orders(tab, "Acme")
+    first = acme.client.send(Server.our_orders.as_csv()).lines().map(row => Text(row))
+    expect first.size == 1001 and first[1000] == "584 Elm St,Mill,Private half,Inspect,2027-03-10"
+    tab.click("Order all 200 with no order")
+    make_orders(tab, "Acme")
+    expect acme.client.send(Server.our_orders.as_csv()).lines().size == 1201
   })
 }

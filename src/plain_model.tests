@@ -19,15 +19,15 @@ pub table House | address: Str  | other_spelling: Str       | neighborhood: Str 
   oak           | "2 Oak St"    | "2 OAK ST"                | "Mill"
 }
 
-// A scene's today is 2027-03-01, so the pace is December's to February's, and the trend can go back
+// A scene starts on 2027-03-01, so the pace is December's to February's, and the trend can go back
 // to April.
-pub table Day | date: Str {
-  february    | "2027-02-28"
-  today       | "2027-03-01"
-  january     | "2027-01-31"
-  december    | "2026-12-01"
-  november    | "2026-11-30"
-  long_ago    | "2026-02-14"
+pub table Day | date: Str | days_before_march: Int {
+  february    | "2027-02-28" | 1
+  today       | "2027-03-01" | 0
+  january     | "2027-01-31" | 29
+  december    | "2026-12-01" | 90
+  november    | "2026-11-30" | 91
+  long_ago    | "2026-02-14" | 380
 }
 
 pub fn Day.month(self) -> Text { @date.first_bytes(7) }
@@ -48,7 +48,26 @@ pub fn ModelLine.move_to(edit self, status: Status) {
   @history.push(@job)
 }
 
-pub data Model { lines: List<ModelLine> = [], removed: List<House> = [] }
+pub type OrderStatus = open | done | cancelled
+
+// `due` is a day of March.
+pub data ModelOrder {
+  id: Text,
+  firm: Firm,
+  house: House,
+  half: Half,
+  is_to_replace: Bool,
+  due: Int,
+  status: OrderStatus = :open,
+}
+
+// `today` is a day of March too.
+pub data Model {
+  lines: List<ModelLine> = [],
+  removed: List<House> = [],
+  orders: List<ModelOrder> = [],
+  today: Int = 1,
+}
 
 pub fn Model.houses(self) -> List<House> { House.all.filter(house => not @removed.has(house)) }
 
@@ -86,7 +105,7 @@ pub fn Model.names(self, house: House) -> Bool {
 fn Model.accepted(self) -> List<ModelLine> { @lines.filter(line => line.status is :accepted) }
 
 // Follows one half through time.
-fn Model.condition(self, house: House, half: Half) -> Condition {
+pub fn Model.condition(self, house: House, half: Half) -> Condition {
   var known = Condition.unknown
   for job in @accepted().map(line => line.job).sorted_by(it => (it.day.date, it.is_replaced)) {
     if job.house != house or job.half != half { continue }
@@ -208,5 +227,73 @@ pub fn counts(lines: [ModelLine]) -> Counts {
     accepted: lines.count(line => line.status is :accepted),
     street_credits: dug.count(line => line.job.half is :street),
     private_credits: dug.count(line => line.job.half is :private),
+  }
+}
+
+// ## Work left and orders
+
+pub fn Model.open_order(self, house: House, half: Half) -> ModelOrder? {
+  @orders.first_where(it => (it.house, it.half, it.status) == (house, half, :open))
+}
+
+pub fn Model.may_order(self, house: House, half: Half) -> Bool {
+  not @removed.has(house) and @condition(house, half) is :lead | :unknown and @open_order(house, half) is none
+}
+
+pub fn Model.mark_done(edit self) {
+  for i in 0..@orders.size {
+    order = copy @orders[i]
+    known = @condition(order.house, order.half)
+    is_done = known is :replaced | :lead_free or (known is :lead and not order.is_to_replace)
+    if order.status is :open and is_done { @orders[i].status = :done }
+  }
+}
+
+pub fn Model.is_overdue(self, order: ModelOrder) -> Bool { order.status is :open and order.due < @today }
+
+// Gives the firm whose order an officer is warned of, beside this line.
+pub fn Model.sent_instead(self, line: ModelLine) -> Firm? {
+  order = try @open_order(line.job.house, line.job.half)
+  if line.status is :waiting and line.job.is_replaced and order.firm != line.firm { order.firm } else { none }
+}
+
+// `group` counts from 1.
+pub data HalfLeft {
+  address: Text,
+  half: Half,
+  group: Int,
+  days_since: Int?,
+  is_waiting: Bool,
+  is_returned: Bool,
+  order_id: Text?,
+}
+
+// Fills each group in turn, and the first of them a day at a time.
+pub fn Model.work_left(self) -> List<HalfLeft> {
+  all = @houses().flat_map(house => Half.all.filter_map(half => @half_left(house, half)))
+  var listed = List<HalfLeft>()
+  for days in reverse 0..500 { listed.append(all.filter(it => it.days_since == days)) }
+  for group in 2..=4 { listed.append(all.filter(it => it.group == group)) }
+  listed
+}
+
+fn Model.half_left(self, house: House, half: Half) -> HalfLeft? {
+  other = @condition(house, if half is :street { :private } else { :street })
+  group = match @condition(house, half) {
+    :lead => if other is :replaced { 1 } else { 2 }
+    :unknown => if other is :lead | :replaced { 3 } else { 4 }
+    else => return none
+  }
+
+  here = @lines.filter(it => it.job.house == house)
+  dug = here.first_where(it => it.status is :accepted and it.job.is_replaced and it.job.half != half)
+  HalfLeft {
+    address: house.address,
+    half,
+    group,
+    days_since: if group == 1 { dug.map(it => it.job.day.days_before_march + @today - 1) } else { none },
+    is_waiting: here.any(it => it.job.half == half and it.status is :waiting),
+    is_returned: here.any(it => it.job.half == half and it.status is :returned),
+    order_id: @open_order(house, half)?.id,
   }
 }

@@ -2,7 +2,7 @@
 // request has to be accepted or refused as the model says, and then every figure has to agree.
 import calls { Edit, ExportCall, Seen }
 import extra/data_table { Query }
-import server/scenarios { TestClient, kill, start }
+import server/scenarios { TestClient, kill, start, wait }
 import ../share/pipe { Half, Standing, Work }
 import ../share/status { Status }
 import ./account { signed_in }
@@ -13,16 +13,21 @@ import ./imports
 import ./inventory
 import ./lines { Fields, Version, form_for, line_in_report }
 import ./main { play }
+import ./orders { ordering, row_of }
+import ./our_orders
 import ./overview
-import ./plain_model { Firm, House, Job, Model, ModelLine }
+import ./plain_model { Firm, HalfLeft, House, Job, Model, ModelLine, ModelOrder, OrderStatus }
 import ./reports
 import ./review { returning }
 import ./sorting { saw }
+import ./work_left
 
 with scenarios
 
 type Pick = Int where 0 <= it <= 5  // counts back from the newest line
 type Sheet = List<Job> where it.size <= 3
+type Halves = List<(House, Half)> where 1 <= it.size <= 3
+type DaysAhead = Int where -1 <= it <= 1
 type Fate = draft | waiting | accepted | accepted_and_returned
 
 table Move  | leads_to: Status? {
@@ -43,6 +48,10 @@ type Step =
   | hand_in_all(Firm)
   | accept_all(Firm)
   | remove_or_add(House)
+  | order(Firm, Halves, DaysAhead)
+  | order_all(Firm)
+  | cancel(Pick)  // This one counts back from the newest order.
+  | next_day
   | restart
 
 type Steps = List<Step> where it.size <= 30
@@ -93,6 +102,19 @@ fn Run.take_step(edit self, step: Step) {
     :hand_in_all(firm) => @move(@model.places_of(firm, :draft), :hand_in)
     :accept_all(firm) => @move(@model.places_of(firm, :waiting), :accept)
     :remove_or_add(house) => @remove_or_add(house)
+    :order(firm, halves, ahead) => @order(firm, halves, @model.today + ahead)
+    :order_all(firm) => @order(
+      firm,
+      House.all.flat_map(
+        house => Half.all.filter(half => @model.may_order(house, half)).map(half => (house, half))
+      ),
+      @model.today,
+    )
+    :cancel(pick) => @cancel(pick)
+    :next_day => {
+      wait(24h)
+      @model.today += 1
+    }
     :restart => {
       kill()
       start([])
@@ -184,6 +206,8 @@ fn Run.move(edit self, places: [Int], move: Move) {
       _ = @model.lines.remove(i)
     }
   }
+
+  @model.mark_done()
 }
 
 fn Run.warnings(self, crew: Crew, seen: [Version]) -> List<Concern> {
@@ -201,7 +225,46 @@ fn Run.remove_or_add(edit self, house: House) {
 
   place = Place { address: house.address, neighborhood: house.neighborhood }
   removing = Server.homes.remove(@home_ids[Int(house)], Seen.of(place))
-  if send(@admin, removing, not @model.names(house)) is not none { @model.removed.push(house) }
+  is_free = not @model.names(house) and Half.all.all(half => @model.open_order(house, half) is none)
+  if send(@admin, removing, is_free) is not none { @model.removed.push(house) }
+}
+
+fn day_of_march(day: Int) -> Text {
+  if day == 0 { "2027-02-28" } else { "2027-03-{day.zero_pad(2)}" }
+}
+
+fn Run.order(edit self, firm: Firm, halves: [(House, Half)], due: Int) {
+  picks = halves.map(((house, half)) => orders.Pick {
+    home_id: @home_ids[Int(house)],
+    address: house.address,
+    half,
+    condition: @model.condition(house, half),
+  })
+
+  is_allowed = due >= @model.today
+    and halves.all(it => @model.may_order(it.0, it.1) and halves.count(other => other == it) == 1)
+  if send(@admin, ordering(picks, @crew(firm), day_of_march(due)), is_allowed) is none { return }
+  for i, (house, half) in halves {
+    id = row_of(@admin, picks[i].home_id, half)?.order?.id else panic("it wasn't ordered")
+    @model.orders.push(ModelOrder {
+      id,
+      firm,
+      house,
+      half,
+      is_to_replace: picks[i].condition is :lead,
+      due,
+    })
+  }
+}
+
+fn Run.cancel(edit self, pick: Pick) {
+  if @model.orders.is_empty() { return }
+  i = @model.orders.size - 1 - pick % @model.orders.size
+  order = copy @model.orders[i]
+  cancelling = Server.orders.cancel(@home_ids[Int(order.house)], order.half, order.id, "No.")
+  if send(@admin, cancelling, order.status is :open) is not none {
+    @model.orders[i].status = :cancelled
+  }
 }
 
 // ## Figures
@@ -242,7 +305,55 @@ fn Run.compare(self) {
       for shown in @admin.send(Server.reports.month(crew.id, row.month)).lines {
         line = in_month.first_where(it => it.id == shown.version.id) else panic("no such line")
         expect shown.would_clear == @model.clearing(line)
+        expect shown.concerns.filter_map(ordered_firm).first() == @model.sent_instead(line)?.label
       }
+
+      expect report.lines.all(shown => shown.concerns.filter_map(ordered_firm).is_empty())
+    }
+  }
+
+  @compare_orders()
+}
+
+fn ordered_firm(concern: Concern) -> Text? {
+  if concern is :ordered_from(firm, _) { firm } else { none }
+}
+
+fn Run.compare_orders(self) {
+  left = @model.work_left()
+  expect left == @admin.send(Server.work_left.list(Query {})).page.rows.map(row => HalfLeft {
+    address: row.pick.address,
+    half: row.pick.half,
+    group: Int(row.group) + 1,
+    days_since: row.days_since,
+    is_waiting: row.has_waiting_line,
+    is_returned: row.has_returned_line,
+    order_id: row.order?.id,
+  })
+
+  expect @admin.send(Server.work_left.urgent()) == work_left.Urgent {
+    partial_replacements: left.count(it => it.group == 1),
+    overdue_orders: @model.orders.count(it => @model.is_overdue(it)),
+  }
+
+  for firm in Firm.all {
+    theirs = @model.orders.filter(it => it.firm == firm)
+    rows = @crew(firm).client.send(Server.our_orders.list(Query { page_size: 1000 })).rows
+    open =
+      theirs.filter(it => it.status is :open).sorted_by(it => (it.due, Int(it.house), Int(it.half)))
+    expect rows.size == theirs.size and rows[..open.size].map(it => it.id) == open.map(it => it.id)
+    for order in theirs {
+      shown = rows.first_where(it => it.id == order.id) else panic("it isn't shown")
+      status: OrderStatus = match shown.ending {
+        none => :open
+        some(:done(_)) => :done
+        some(:cancelled(_, _, _)) => :cancelled
+      }
+
+      expect (shown.address, shown.half, shown.job is :replace)
+        == (order.house.address, order.half, order.is_to_replace)
+      expect (status, "{shown.due}", shown.is_overdue)
+        == (order.status, day_of_march(order.due), @model.is_overdue(order))
     }
   }
 }
@@ -262,7 +373,13 @@ test "they agree all through a year's work" {
   lead = Job { house: :elm, half: :street, material: :lead, is_replaced: false, day: :long_ago }
   dug = Job { ..lead, is_replaced: true, day: :december }
   steps: List<Step> = [
-    :finish(:acme, lead),
+    :order(:brook, [(:elm, :street), (:fir, :private)], 0),
+    :finish(:acme, lead),                                   // which gets that inspection done
+    :order(:acme, [(:elm, :street), (:fir, :private)], 1),  // refused, since Brook has one of them
+    :order(:brook, [(:elm, :street)], 1),
+    :remove_or_add(:fir),  // refused, since it has an open order
+    :next_day,
+    :cancel(1),
     :report(:acme, dug, :waiting),
     :report(:brook, Job { ..dug, day: :january }, :accepted),
     :accept_all(:acme),  // refused, since Brook has the credit
@@ -281,12 +398,14 @@ test "they agree all through a year's work" {
       Job { ..dug, house: :ash, day: :today },
     ]),
     :hand_in_all(:brook),
+    :order_all(:brook),
     :restart,
-    :accept_all(:brook),
+    :accept_all(:brook),  // which gets three of those orders done
     :finish(:acme, Job { ..lead, house: :ash, half: :private, material: :copper, day: :february }),
     :report(:acme, Job { ..lead, day: :today }, :accepted_and_returned),
     :correct(0, Job { ..lead, day: :today }),
     :move(0, :accept),
+    :order(:brook, [(:elm, :street)], 0),
     :move(0, :send_back),  // with a warning, since it's the only lead that's left there
     :correct(0, Job { ..lead, day: :today }),
     :move(0, :accept),
