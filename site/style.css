@@ -37,10 +37,13 @@ form > footer > .start { margin: 0; margin-inline-end: auto; align-self: center 
 form [role=combobox] { width: 100% }
 .legend { column-gap: 1.25rem }
 
-/* On a phone, a line's remarks get the whole width of its card. */
+/* On a phone, a line's or an order's remarks get the whole width of its card. */
 @media (width < 40rem) {
   .lines td.remarks { flex-basis: 100%; grid-column: 1 / -1 }
   .lines td.remarks::before, .lines td.remarks:not(:has(p)) { display: none }
+  .orders td.remarks { flex-basis: 100%; grid-column: 1 / -1 }
+  .orders td.remarks::before { display: none }
+  .orders td.remarks button { width: 100%; min-height: 2.75rem }
   .stats.brief { grid-template-columns: none; grid-auto-flow: column; column-gap: .75rem }
 }
 
@@ -95,4 +98,6 @@ form [role=combobox] { width: 100% }
 .notices { max-height: 50dvh }
 
 .pick { display: flex; align-items: center; gap: .75rem }
-.picks { display: block; max-height: 11rem; overflow: auto }
+.picks { display: block; max-height: 11rem; overflow: auto; margin: 0 }
+.ordering [role=alert] { display: block; max-height: 8rem; overflow: auto }
+.order-history small, .orders td.remarks { white-space: normal; overflow-wrap: anywhere }

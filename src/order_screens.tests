@@ -82,9 +82,10 @@ test "an officer ticks rows on several pages, and orders them for a day that has
     tab.click("Order 2 ticked")
     expect tab.is_visible("1 to replace, and 1 to inspect.")
     make_orders(tab, "Acme", "2027-02-28")
-    expect tab.is_visible("Pick today or a later day.")
+    expect tab.is_visible("Pick today or a later day. Days go by UTC.")
     make_orders(tab, "Acme")
-    expect tab.texts(css("main > header button")) == ["Order all 5 with no order"]
+    expect tab.texts(css("main > header button"))
+      == ["Order all 5 with no order", "Untick all", "Order 0 ticked"]
     expect tab.is_disabled("Pick 5 Elm St, street half")
     tab.visit("/work")
     expect tab.texts(css("tbody .contractor")) == ["", "Acme", "", "", "", "Acme", ""]
@@ -131,7 +132,7 @@ test "ordering all takes the rows with no order that the search and filter leave
 
     tab.click("Order all {if is_searched { 2 } else { 3 }} with no order")
     make_orders(tab, "Brook")
-    expect tab.count(css("main > header button")) == 0
+    expect not tab.has_text(css("main > header"), "Order all")
     tab.visit("/work?filter=contractor:{town.brook.id}")
     expect halves_shown(tab) == "{if is_searched { "" } else { "4 street, " }}5 street, 5 private"
   })

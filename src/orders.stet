@@ -30,7 +30,7 @@ export mutation make(
   }
 
   if due < time.date(tx.now) {
-    fail calls.invalid("Pick today or a later day.", field: "due")
+    fail calls.invalid("Pick today or a later day. Days go by UTC.", field: "due")
   }
 
   viewer = access.writer(db, tx)

@@ -82,7 +82,7 @@ view OrderCell(order: ShownOrder, field: Text, on.report) {
       none => <button aria-label="Add a line for {words.order_name(order)}" on.click={on.report()}>
         <Icon name={icons.plus}/>"Add a line"
       </button>
-      some(:done(at)) => <span class="muted">{locale.date_time(at)}</span>
+      some(:done(at)) => <span class="muted">"Marked done on {locale.date_time(at)}"</span>
       some(:cancelled(_, _, reason)) => "“{reason}”"
     }
   }

@@ -80,12 +80,13 @@ view WorkLeftScreen(
           }
         </button>
       }
-      if not @ticks.picked.is_empty() {
-        <button class="ghost" on.click={@ticks = selection.empty()}>"Untick all"</button>
-        <button class="primary" on.click={@batch = first_ticked(@ticks)}>
-          <Icon name={icons.send}/>"Order {@ticks.picked.size.with_commas()} ticked"
-        </button>
-      }
+      // These are always drawn, so that the first tick doesn't move the rows on a phone.
+      <button class="ghost" disabled={@ticks.picked.is_empty()} on.click={@ticks = selection.empty()}>
+        "Untick all"
+      </button>
+      <button class="primary" disabled={@ticks.picked.is_empty()} on.click={@batch = first_ticked(@ticks)}>
+        <Icon name={icons.send}/>"Order {@ticks.picked.size.with_commas()} ticked"
+      </button>
     </header>
     <data_table.DataTable table={@table} label="Work left" empty="No listed home has a half left.">
       view cell(row, field) {
