@@ -65,7 +65,14 @@ def a_town_keeps_everything_and_carries_on():
         assert elsewhere == ["23 Elm St", "an address that has been removed"]
         officer("review/accept", seen=[line["version"] for line in record["lines"]], known=[])
 
+        # It has no orders, and can be given them.
+        left = officer("work_left/list", query={})
+        assert left["unordered"] == left["page"]["total"] == 6 and ann("our_orders/list", query={})["total"] == 0
+        officer("orders/make", picks=left["next_batch"][:1], contractor_id=acme, due="2999-03-10")
+
     with serving(folder) as officer:
+        orders = signed_in("ann")("our_orders/as_csv").splitlines()[1:]
+        assert orders == ["7 Saint Mary Circle,Mill,Private half,Replace,2999-03-10"]
         finished = "9 First Av,Mill,Finished,Replaced,Acme,2026-12-09,Replaced,Acme,2026-12-09"
         assert download(officer) == [finished, *TOWN[1:]]
 
