@@ -7,7 +7,9 @@ pub table Half | label: Str {
   private      | "Private half"
 }
 
-pub fn Half.other(self) -> Half { if self is :street { :private } else { :street } }
+pub fn Half.other(self) -> Half {
+  if self is :street { :private } else { :street }
+}
 
 // Galvanized steel holds on to lead from the pipe before it, so it has to be replaced too.
 pub table Material | label: Str         | shows: Condition {

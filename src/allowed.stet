@@ -10,6 +10,8 @@ import ./access { Action }
 import ./concerns { Clearing, Concern }
 import ./line { Entry, Line }
 import ./lines { Fields, Version }
+import ./on_record
+import ./orders { Pick }
 import ./roles { Role }
 import ./shown_line
 import ./state { State }
@@ -172,4 +174,49 @@ pub spec fn is_named(db: State, home_id: Text) -> Bool {
 pub spec fn is_in_use(db: State, home_id: Text) -> Bool {
   is_named(db, home_id)
     or any is_street: Bool { db.open_orders.row((home_id, is_street)) is not none }
+}
+
+// ## Orders
+
+pub spec fn may_order(
+  db: State,
+  picks: [Pick],
+  contractor_id: Text,
+  due: time.Date,
+  now: Moment,
+) -> Bool {
+  db.contractors.row(contractor_id) is not none
+    and due >= time.date(now)
+    and are_different_halves(picks)
+    and every pick in picks {
+      is_free_and_as_seen(db, pick) and pick.condition is :lead | :unknown
+    }
+}
+
+spec fn key_of(pick: Pick) -> (Text, Bool) { (pick.home_id, pick.half is :street) }
+
+pub spec fn are_different_halves(picks: [Pick]) -> Bool {
+  every i in 0..picks.size {
+    every j in 0..i { key_of(picks[i]) != key_of(picks[j]) }
+  }
+}
+
+pub spec fn is_free_and_as_seen(db: State, pick: Pick) -> Bool {
+  db.open_orders.row(key_of(pick)) is none
+    and db.homes.row(pick.home_id)?.address == pick.address
+    and on_record.condition(db, pick.home_id, pick.half) == pick.condition
+}
+
+pub spec fn is_ordered(db: State, pick: Pick, contractor_id: Text, due: time.Date) -> Bool {
+  db.open_orders.row(key_of(pick))?.owner == contractor_id
+    and state.order_of(db.open_orders.row(key_of(pick))) is some(made)
+    and made.due == due
+    and (pick.condition, made.job) is (:lead, :replace) | (:unknown, :inspect)
+}
+
+pub spec fn has_only_ordered(before: State, after: State, picks: [Pick]) -> Bool {
+  every key: (Text, Bool) {
+    identical(after.open_orders.row(key), before.open_orders.row(key))
+      or any pick in picks { key_of(pick) == key }
+  }
 }

@@ -20,7 +20,13 @@ pub table is_left_to_do(job: Job, condition: Condition) -> Bool {
 }
 
 // Says whether `closed` is the order `open`, with a true account of how it has just ended.
-pub fn is_rightly_closed(open: Order, closed: Order, condition: Condition, user_id: Str, now: Moment) -> Bool {
+pub fn is_rightly_closed(
+  open: Order,
+  closed: Order,
+  condition: Condition,
+  user_id: Str,
+  now: Moment,
+) -> Bool {
   closed == Order { ..open, ending: closed.ending } and match closed.ending {
     some(:done(at)) => at == now and not is_left_to_do(open.job, condition)
     some(:cancelled(by, at, _)) => (by, at) == (user_id, now)

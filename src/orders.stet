@@ -6,7 +6,9 @@ import server/private_rows { Private }
 import ../share/pipe { Condition, Half }
 import ./access
 import ./access { FoundOrder, Viewer }
+import ./allowed
 import ./lines { Version }
+import ./on_record
 import ./order { Ending, Order }
 import ./sorting
 import ./state { State }
@@ -25,6 +27,18 @@ export mutation make(
   contractor_id: Text,
   due: time.Date,
 ) {
+  claim if allowed.is_officer(old tx) {
+    succeeds == allowed.may_order(old db, picks, contractor_id, due, (old tx).now)
+  }
+
+  claim if succeeds {
+    every pick in picks { allowed.is_ordered(db, pick, contractor_id, due) }
+  }
+
+  claim if succeeds { allowed.has_only_ordered(old db, db, picks) }
+  claim if succeeds { db.has_only_made_rightly(old db, tx) }
+  claim db.differs_only_in_orders(old db)
+
   if not db.contractors.has(contractor_id) {
     fail calls.invalid("Pick a contractor.", field: "contractor_id")
   }
@@ -39,7 +53,18 @@ export mutation make(
     fail calls.invalid("Nothing was ordered. {obstacles.join(" ")}")
   }
 
-  for pick in picks {
+  spec before = db
+  prove if allowed.is_officer(tx) {
+    every pick in picks { allowed.is_free_and_as_seen(db, pick) }
+  }
+
+  for done, pick in picks {
+    invariant db.differs_only_in_orders(before)
+    invariant allowed.has_only_ordered(before, db, picks[..done])
+      and allowed.are_different_halves(picks[..done])
+    invariant every it in picks[..done] { allowed.is_ordered(db, it, contractor_id, due) }
+    invariant db.has_only_made_rightly(before, tx)
+
     Pick { home_id, address, half, condition } = pick
     key = state.half_key(home_id, half)
     if db.open_orders.has(key) { fail calls.invalid("A half is in that list twice.") }
@@ -51,6 +76,10 @@ export mutation make(
 
 // Names the half, if it isn't as the officer saw it or isn't free.
 fn obstacle(db: State, viewer: Viewer, pick: Pick) -> Text? {
+  claim if viewer.contractor_id is none {
+    (result is none) == allowed.is_free_and_as_seen(db, pick)
+  }
+
   Pick { home_id, address, half, condition } = pick
   problem = if access.home(db, viewer, home_id)?.address != address {
     "is no longer listed under that address"
@@ -66,6 +95,8 @@ fn obstacle(db: State, viewer: Viewer, pick: Pick) -> Text? {
 }
 
 fn condition_of(db: State, viewer: Viewer, home_id: Str, half: Half) -> Condition {
+  claim result == on_record.condition(db, home_id, half)
+
   sorting.condition(access.accepted_work(db, viewer, home_id), half)
 }
 
@@ -79,6 +110,33 @@ export mutation cancel(
   id: Text,
   reason: Reason,
 ) {
+  spec key = state.half_key(home_id, half)
+  spec closed_key = (key.0, key.1, id)
+  claim if allowed.is_officer(old tx) {
+    succeeds == (state.order_of((old db).open_orders.row(key))?.id == id)
+  }
+
+  claim if succeeds {
+    db.open_orders.differs_only_at((old db).open_orders, key)
+      and db.open_orders.row(key) is none
+      and state.order_of(db.closed_orders.row(closed_key))?.ending is some(:cancelled(_, _, given))
+      and given == reason
+  }
+
+  claim if succeeds {
+    db.closed_orders.differs_only_at((old db).closed_orders, closed_key)
+      and (old db).closed_orders.row(closed_key) is none
+      and db.may_be_closed_order(
+        old db,
+        closed_key,
+        db.closed_orders.row(closed_key),
+        tx.user_id,
+        tx.now,
+      )
+  }
+
+  claim db.differs_only_in_orders(old db)
+
   ended = calls.invalid("That order is no longer open.")
   found = access.open_order_on(db, access.writer(db, tx), home_id, half) else fail ended
   if found.order.id != id { fail ended }
@@ -88,14 +146,29 @@ export mutation cancel(
 // Ends the orders that are done now that an officer has decided on these lines. Call it once
 // they've all moved, since a half may pass through other conditions on the way.
 pub fn close_done(edit db: State, tx: Tx, decided: [Version]) {
-  viewer = access.writer(db, tx)
-  for line in decided {
+  claim if allowed.is_officer(tx) { succeeds }
+  claim db.differs_only_in_orders(old db)
+  claim if succeeds { db.has_only_closed_rightly(old db, tx) }
+  claim if succeeds and allowed.is_officer(tx) {
+    every line in decided { is_settled(db, line) }
+  }
+
+  spec before = db
+  for done, line in decided {
+    invariant db.differs_only_in_orders(before) and db.has_only_closed_rightly(before, tx)
+    invariant not allowed.is_officer(tx) or every it in decided[..done] { is_settled(db, it) }
+
+    viewer = access.writer(db, tx)
     home_id = line.fields.home_id else panic("a saved line has an address")
     found = access.open_order_on(db, viewer, home_id, line.fields.half) else continue
     if found.order.is_done(condition_of(db, viewer, home_id, line.fields.half)) {
       close(edit db, state.half_key(home_id, line.fields.half), found, :done(tx.now))
     }
   }
+}
+
+spec fn is_settled(db: State, line: Version) -> Bool {
+  if line.fields.home_id is some(id) { db.has_no_spent_order(state.half_key(id, line.fields.half)) }
 }
 
 fn close(edit db: State, key: (Text, Bool), found: FoundOrder, ending: Ending) {

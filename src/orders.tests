@@ -11,7 +11,6 @@ import ./main { play }
 import ./overview
 import ./people { invited }
 import ./lines { Version, handed_in, line_in_report }
-import ./reports
 import ./review { accept_anyway, accepted, returning }
 import ./shown_order { ShownOrder }
 import ./sorting { replaced, saw }

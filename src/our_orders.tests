@@ -3,7 +3,6 @@ import calls { Edit, Seen }
 import test_tabs { BrowserTab, css }
 import server/scenarios { kill, start, wait }
 import ../share/pipe { Half }
-import ./account { signed_in }
 import ./homes { Place }
 import ./lines { form_for }
 import ./main { play }

@@ -21,7 +21,7 @@ pub table House | address: Str  | other_spelling: Str       | neighborhood: Str 
 
 // A scene starts on 2027-03-01, so the pace is December's to February's, and the trend can go back
 // to April.
-pub table Day | date: Str | days_before_march: Int {
+pub table Day | date: Str    | days_before_march: Int {
   february    | "2027-02-28" | 1
   today       | "2027-03-01" | 0
   january     | "2027-01-31" | 29
@@ -237,7 +237,9 @@ pub fn Model.open_order(self, house: House, half: Half) -> ModelOrder? {
 }
 
 pub fn Model.may_order(self, house: House, half: Half) -> Bool {
-  not @removed.has(house) and @condition(house, half) is :lead | :unknown and @open_order(house, half) is none
+  not @removed.has(house)
+    and @condition(house, half) is :lead | :unknown
+    and @open_order(house, half) is none
 }
 
 pub fn Model.mark_done(edit self) {
@@ -249,12 +251,18 @@ pub fn Model.mark_done(edit self) {
   }
 }
 
-pub fn Model.is_overdue(self, order: ModelOrder) -> Bool { order.status is :open and order.due < @today }
+pub fn Model.is_overdue(self, order: ModelOrder) -> Bool {
+  order.status is :open and order.due < @today
+}
 
 // Gives the firm whose order an officer is warned of, beside this line.
 pub fn Model.sent_instead(self, line: ModelLine) -> Firm? {
   order = try @open_order(line.job.house, line.job.half)
-  if line.status is :waiting and line.job.is_replaced and order.firm != line.firm { order.firm } else { none }
+  if line.status is :waiting and line.job.is_replaced and order.firm != line.firm {
+    order.firm
+  } else {
+    none
+  }
 }
 
 // `group` counts from 1.
@@ -286,12 +294,18 @@ fn Model.half_left(self, house: House, half: Half) -> HalfLeft? {
   }
 
   here = @lines.filter(it => it.job.house == house)
-  dug = here.first_where(it => it.status is :accepted and it.job.is_replaced and it.job.half != half)
+  dug = here.first_where(
+    it => it.status is :accepted and it.job.is_replaced and it.job.half != half
+  )
   HalfLeft {
     address: house.address,
     half,
     group,
-    days_since: if group == 1 { dug.map(it => it.job.day.days_before_march + @today - 1) } else { none },
+    days_since: if group == 1 {
+      dug.map(it => it.job.day.days_before_march + @today - 1)
+    } else {
+      none
+    },
     is_waiting: here.any(it => it.job.half == half and it.status is :waiting),
     is_returned: here.any(it => it.job.half == half and it.status is :returned),
     order_id: @open_order(house, half)?.id,

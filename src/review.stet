@@ -122,5 +122,9 @@ export mutation send_back(
     shown_line.the_warning_comes_true(before, db, viewer, found)
   }
 
+  spec returned = db
   orders.close_done(edit db, tx, [version])
+  prove db.has_only_closed_rightly(before, tx)
+  prove on_record.pipe(db, found.line.entry.home_id)
+    == on_record.pipe(returned, found.line.entry.home_id)
 }

@@ -9,8 +9,8 @@ import ./account
 import ./order { Ending, Order }
 import ./state { State }
 
-// `neighborhood` is none if the home has been removed, or no longer has this address. `made_by`, and
-// `by` in `ending`, are names.
+// `neighborhood` is none if the home has been removed, or no longer has this address. `made_by`,
+// and `by` in `ending`, are names.
 pub data ShownOrder {
   key id: Text,
   home_id: Text,

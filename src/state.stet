@@ -567,6 +567,35 @@ pub spec fn State.differs_only_at_line(self, before: State, id: Text) -> Bool {
     and @sightings.differ_only_at(before.sightings, id)
 }
 
+pub spec fn order_of(stored: Private<Order>?) -> Order? { opened(stored)?.1 }
+
+// A home's standing, the best and worst case and everyone's credit come from the other tables.
+pub spec fn State.differs_only_in_orders(self, before: State) -> Bool {
+  identical(self, State { ..before, open_orders: @open_orders, closed_orders: @closed_orders })
+}
+
+pub spec fn State.has_only_made_rightly(self, before: State, tx: saved_state.Tx) -> Bool {
+  identical(@closed_orders, before.closed_orders) and every key: (Text, Bool) {
+    identical(@open_orders.row(key), before.open_orders.row(key))
+      or (before.open_orders.row(key) is none
+        and @may_be_new_order(key, @open_orders.row(key), tx.user_id, tx.now))
+  }
+}
+
+pub spec fn State.has_only_closed_rightly(self, before: State, tx: saved_state.Tx) -> Bool {
+  (every key: (Text, Bool) {
+    identical(@open_orders.row(key), before.open_orders.row(key))
+      or (@open_orders.row(key) is none and @has_closed(before, key, before.open_orders.row(key)))
+  })
+    and every key: (Text, Bool, Text) {
+      identical(@closed_orders.row(key), before.closed_orders.row(key))
+        or (before.closed_orders.row(key) is none
+          and @closed_orders.row(key) is not none
+          and @open_orders.row((key.0, key.1)) is none
+          and @may_be_closed_order(before, key, @closed_orders.row(key), tx.user_id, tx.now))
+    }
+}
+
 // The rule about addresses asks an index, so it would say nothing of a line that the index missed.
 pub proof fn every_naming_line_is_counted(db: State, line_id: Text, home_id: Text) {
   require opened(db.lines.row(line_id)) is some((_, line)) and line.names(home_id)

@@ -1,6 +1,5 @@
 import test_tabs { BrowserTab, css }
 import server/scenarios { TestClient, wait }
-import ../share/pipe { Work }
 import ./account { signed_in }
 import ./contractors { Crew, hired }
 import ./homes { add_home }

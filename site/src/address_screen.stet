@@ -50,7 +50,11 @@ view AddressScreen(id: Text) at "/addresses/{id}" in Shell {
       }
     </div>
     if not @record.orders.is_empty() {
-      <OrderHistory orders={@record.orders} address={@record.place.address} may_cancel={@me.employer is none}/>
+      <OrderHistory
+        orders={@record.orders}
+        address={@record.place.address}
+        may_cancel={@me.employer is none}
+      />
     }
     if not @record.lines.is_empty() {
       <section>

@@ -25,6 +25,7 @@ pub view NewLineDialog(
     new.home_id.set(home?.value)
     if half is some(given) { new.half.set(given) }
   })
+
   var adds_another = false
 
   <dialog.Dialog aria-label="New line" class="roomy" on.close={on.close()}>

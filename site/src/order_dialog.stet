@@ -25,7 +25,9 @@ pub view OrderDialog(picks: List<Pick>, contractors: [Choice], on.save, on.close
         on.save()
       }
     >
-      <p>"{@lead.with_commas()} to replace, and {(@kept.size - @lead).with_commas()} to inspect."</p>
+      <p>
+        "{@lead.with_commas()} to replace, and {(@kept.size - @lead).with_commas()} to inspect."
+      </p>
       <ul class="list picks">
         for pick in @kept key id_of(pick) {
           name = words.half_name(pick.address, pick.half)

@@ -12,9 +12,13 @@ import ./line_forms { NewLineDialog }
 import ./order_views { OrderBadge }
 import ./words
 
-view OrdersScreen(edit search: Text = "", edit page: Int = 1, edit page_size: Int = 25)
-    at "/orders" in Shell {
-  live found = await Server.our_orders.list(Query { search: @search, page: @page, page_size: @page_size })
+view OrdersScreen(
+  edit search: Text = "",
+  edit page: Int = 1,
+  edit page_size: Int = 25,
+) at "/orders" in Shell {
+  live found =
+    await Server.our_orders.list(Query { search: @search, page: @page, page_size: @page_size })
   live query = Query { search: @search, page: @page, page_size: @page_size }
   live columns = [
     data_table.column("address", "Address", sortable: false, cell_class: "address"),

@@ -1,7 +1,7 @@
 // The halves that aren't clear, for officers. The server searches, orders and pages them.
-import extra/data_table { FilterOption, Query }
 import icons { Icon }
 import locale
+import extra/data_table { FilterOption, Query }
 import extra/data_table/selection { Selection }
 import ../../share/batch { max_batch }
 import ../../share/urgency { Group }
@@ -45,8 +45,20 @@ view WorkLeftScreen(
     data_table.column("neighborhood", "Neighborhood", sortable: false, options: @places),
     data_table.column("condition", "Condition", sortable: false, cell_class: "condition"),
     data_table.column("group", "Group", sortable: false, options: @groups, cell_class: "group"),
-    data_table.column("contractor", "Contractor", sortable: false, options: @firms, cell_class: "contractor"),
-    data_table.column("order", "Order", sortable: false, options: order_filters, cell_class: "order"),
+    data_table.column(
+      "contractor",
+      "Contractor",
+      sortable: false,
+      options: @firms,
+      cell_class: "contractor",
+    ),
+    data_table.column(
+      "order",
+      "Order",
+      sortable: false,
+      options: order_filters,
+      cell_class: "order",
+    ),
     data_table.actions_column("Cancel", width: 90),
   ]
   live table = data_table.table(
@@ -81,16 +93,28 @@ view WorkLeftScreen(
         </button>
       }
       // These are always drawn, so that the first tick doesn't move the rows on a phone.
-      <button class="ghost" disabled={@ticks.picked.is_empty()} on.click={@ticks = selection.empty()}>
+      <button
+        class="ghost"
+        disabled={@ticks.picked.is_empty()}
+        on.click={@ticks = selection.empty()}
+      >
         "Untick all"
       </button>
-      <button class="primary" disabled={@ticks.picked.is_empty()} on.click={@batch = first_ticked(@ticks)}>
+      <button
+        class="primary"
+        disabled={@ticks.picked.is_empty()}
+        on.click={@batch = first_ticked(@ticks)}
+      >
         <Icon name={icons.send}/>"Order {@ticks.picked.size.with_commas()} ticked"
       </button>
     </header>
     <data_table.DataTable table={@table} label="Work left" empty="No listed home has a half left.">
       view cell(row, field) {
-        if field == "address" { <PickCell row={row} ticks={edit @ticks}/> } else { <HalfCell row={row} field={field}/> }
+        if field == "address" {
+          <PickCell row={row} ticks={edit @ticks}/>
+        } else {
+          <HalfCell row={row} field={field}/>
+        }
       }
     </data_table.DataTable>
   </main>
@@ -124,7 +148,8 @@ view PickCell(row: HalfRow, edit ticks: Selection<Pick>) {
       on.change={@ticks.set([(id_of(row.pick), row.pick)], checked)}
     />
     <span class="two-lines">
-      <a href="/addresses/{row.pick.home_id}">{row.pick.address}</a> " " <small>{row.pick.half.label}</small>
+      <a href="/addresses/{row.pick.home_id}">{row.pick.address}</a> " "
+      <small>{row.pick.half.label}</small>
     </span>
   </span>
 }
