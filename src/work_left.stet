@@ -11,6 +11,7 @@ import ./access
 import ./access { Viewer }
 import ./homes
 import ./homes { HomeRow }
+import ./on_record
 import ./orders { Pick }
 import ./shown_order
 import ./shown_order { ShownOrder }
@@ -45,12 +46,53 @@ fn group_of(pipe: Pipe, half: Half) -> Group? {
 }
 
 pub fn rows(db: State, viewer: Viewer, today: time.Date) -> List<HalfRow> {
-  homes.rows(db, viewer)
-    .flat_map(home => Half.all.filter_map(half => row_for(db, viewer, home, half, today)))
-    .sorted_by(row => (Int(row.group), -(row.days_since else 0)))
+  // No half that needs a crew is left out, and no clear one is listed.
+  claim every id: Text {
+    every half: Half {
+      if db.homes.row(id) is not none and not on_record.condition(db, id, half).is_clear {
+        any row in result { row.pick.home_id == id and row.pick.half == half }
+      }
+    }
+  }
+
+  claim every row in result { is_true_to_record(db, row) }
+  claim every i in 1..result.size { Int(result[i - 1].group) <= Int(result[i].group) }
+
+  listed = homes.rows(db, viewer)
+  left =
+    listed.flat_map(home => Half.all.filter_map(half => row_for(db, viewer, home, half, today)))
+  prove every id: Text {
+    db.homes.row(id) is none or any home in listed { home.id == id }
+  }
+
+  prove every home in listed {
+    every half: Half {
+      if row_for(db, viewer, home, half, today) is some(row) { left.has(row) }
+    }
+  }
+
+  // The sort is stable, so ties stay in the address list's order.
+  left.sorted_by(row => (Int(row.group), -(row.days_since else 0)))
+}
+
+spec fn is_true_to_record(db: State, row: HalfRow) -> Bool {
+  Pick { home_id, half, condition, .. } = row.pick
+  other = on_record.condition(db, home_id, if half is :street { :private } else { :street })
+  condition == on_record.condition(db, home_id, half) and match row.group {
+    :partial => condition is :lead and other is :replaced
+    :lead => condition is :lead and other is not :replaced
+    :suspect => condition is :unknown and other is :lead | :replaced
+    :unknown => condition is :unknown and other is :unknown | :lead_free
+  }
 }
 
 fn row_for(db: State, viewer: Viewer, home: HomeRow, half: Half, today: time.Date) -> HalfRow? {
+  claim (result is none) == home.pipe.condition(half).is_clear
+  claim if result is some(row) {
+    (row.pick.home_id, row.pick.half) == (home.id, half)
+      and (home.pipe != on_record.pipe(db, home.id) or is_true_to_record(db, row))
+  }
+
   group = try group_of(home.pipe, half)
   lines = access.lines_at(db, viewer, home.id).filter(it => it.line.entry.work.half == half)
   HalfRow {
