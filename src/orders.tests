@@ -8,6 +8,7 @@ import ./contractors { Crew }
 import ./homes { Place }
 import ./inventory
 import ./main { play }
+import ./our_orders
 import ./overview
 import ./people { invited }
 import ./lines { Version, handed_in, line_in_report }
@@ -129,6 +130,18 @@ test "of two officers who order one half at once, just one succeeds" {
       expect (replies.0.status(), replies.1.status(), town.open_orders().size) is (200, 400, 1)
         | (400, 200, 2)
     })
+  })
+}
+
+test "halves are ordered once and together, even if the server crashes or its disk fails" {
+  play(() => {
+    town = elm_street()
+    same_call = town.admin.with_header("idempotency-key", "k1")
+    making = ordering([town.pick(1, :private), town.pick(5, :street)], town.acme)
+    _ = simulate(() => same_call.post_call(making))
+    expect town.open_orders().size is 0 | 2
+    same_call.send(making)
+    expect town.acme.client.send(Server.our_orders.list(Query {})).total == 2
   })
 }
 
