@@ -91,7 +91,7 @@
 - A row shows its open order's contractor and due day, and says if a line about that half is waiting or returned.
 - Work left can be searched by address, and filtered by neighborhood, group, contractor, no order, and overdue. Ticking both of the last two shows both kinds of row.
 - The overview counts partial replacements, which are the first group, and overdue orders, for officers only.
-- An officer orders the rows that they've ticked, or all those with no order that the search and filter leave, on every page. One press takes the first 1,000.
+- An officer orders the rows that they've ticked, on any page or under any search, or all those with no order that the search and filter leave, on every page. One press takes the first 1,000, and lists them so that any can be left out.
 - A picked half is also refused, and named, if its address has been changed or removed since the officer saw it.
 - An open order is overdue after its due day. These days go by UTC, and a replacement that's dated ahead of UTC shows as today's.
 - When several lines are accepted together, an order goes by what they all leave its half as.
