@@ -160,8 +160,8 @@ view HalfCell(row: HalfRow, field: Text) {
   match field {
     "condition" => <span class="two-lines">
       <HalfTag condition={row.pick.condition}/>
-      if row.has_waiting_line { " " <small class="line-news">"A line is waiting"</small> }
-      if row.has_returned_line { " " <small class="line-news">"A line is returned"</small> }
+      if row.has_waiting_line { " " <small>"A line is waiting"</small> }
+      if row.has_returned_line { " " <small>"A line is returned"</small> }
     </span>
     "group" => <span class="two-lines">
       {numbered(row.group)}
