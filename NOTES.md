@@ -1,7 +1,10 @@
 # Notes
 
 ## Open questions
-1. **Should an order to replace end if its half goes back to unknown?** That happens when the only line that saw lead there is returned. The ticket ends such an order only once the half is clear, so it stays open, and a crew may dig where no lead is on record. Work left shows the half as unknown beside its order to replace, and an officer can cancel it.
+1. **Is it right that some cancelled orders can't be reopened?** The ticket names no exception, but reopening these would break a rule below, so the press is refused and says why:
+   - The half has another open order. Cancel that one first.
+   - The work has been done meanwhile, so the half is clear, or it's lead and the order was to inspect it. The order stays cancelled, and isn't marked done.
+   - The address has been removed, or changed into another, so a crew would go to a home that isn't the listed one. That includes mending a mistyped number, after which the half has to be ordered afresh.
 
 ## Rules that must always hold
 
@@ -10,7 +13,7 @@
 |-|-|-|
 | A visitor, or someone who has joined and is waiting | Nothing about the program | Signs in, and waits to be put with a contractor |
 | A contractor's people | The addresses, the totals, what accepted lines found, and their own contractor's lines and orders | Write, correct, hand in and withdraw their own contractor's lines |
-| A program officer | The same, every line that has been handed in, the work left, every order, and everyone's email address | Accepts and returns lines, makes and cancels orders, keeps the lists of addresses and contractors, and says who works for whom |
+| A program officer | The same, every line that has been handed in, the work left, every order, and everyone's email address | Accepts and returns lines, makes, cancels and reopens orders, keeps the lists of addresses and contractors, and says who works for whom |
 | An admin | What an officer sees | What an officer does, and gives out roles |
 
 ### Homes
@@ -45,12 +48,16 @@
 ### Orders
 - A half never has two open orders, and a clear half has none.
 - Orders never change a home's standing, the best or worst case, or anyone's credit. A line needs no order, and credit follows the accepted line.
-- No contractor learns of another's orders.
-- Only an officer makes or cancels an order, and never cancels one without a reason.
+- No contractor learns of another's orders, or of its lines that aren't accepted.
+- Only an officer makes, cancels or reopens an order, and never cancels one without a reason.
 - A lead half gets an order to replace it, and an unknown half an order to inspect it. It's due on the day that it's made, or later.
 - If any picked half has an open order, or its condition has changed since the officer saw it, nothing is ordered, and the refusal names it.
 - An order to inspect is done once its half is no longer unknown, and an order to replace once its half is clear. That happens by itself, whichever acceptance or return brings it about, and whoever's line it was.
-- Done and cancelled are final. If a return undoes the work, the half is listed again with no order.
+- Done is final. If a return undoes the work, the half is listed again with no order.
+- A cancelled order that's reopened is the same order, with its contractor, kind, due day and maker, and counts like any other open one. Reopening changes no other order.
+- An order is only reopened while its half has no open order, its work is still to do, and its home is still listed under that address.
+- No cancellation or reopening is ever lost from an order, or rewritten.
+- Nobody reopens or cancels an order that has been reopened since they saw it, even if it was then cancelled again.
 - An open order keeps its address from being removed or changed into another. A cancelled one doesn't, and goes on showing the address as it was.
 
 ## Other rules
@@ -94,6 +101,10 @@
 - An officer orders the rows that they've ticked, on any page or under any search, or all those with no order that the search and filter leave, on every page. One press takes the first 1,000, and lists them so that any can be left out.
 - A picked half is also refused, and named, if its address has been changed or removed since the officer saw it.
 - An open order is overdue after its due day. These days go by UTC, and a replacement that's dated ahead of UTC shows as today's.
+- An order to replace stays open if its half goes back to unknown, since the returned line may only need mending. A cancelled one can be reopened then too.
+- Any officer can reopen an order, with no reason. If its due day has passed, it's overdue at once. If its address has only been respelled, it takes the new spelling.
 - When several lines are accepted together, an order goes by what they all leave its half as.
 - A contractor's open orders come first, by due day and then in the address list's order. The done and the cancelled follow together, with the latest to end first. The download has just the open ones.
-- An address's record shows its orders, with who made or cancelled each and when. If the address has been changed, a cancelled order stays in that record under the old one.
+- A contractor's open order says if that contractor has a line about its half that's a draft, waiting or returned, even one from before the order. The download's last column, "Our lines", has those words in that order, as in "draft, waiting".
+- An address's record shows its orders, with who made each and when, and then every cancellation with its reason and every reopening, oldest first. If the address has been changed, a cancelled order stays in that record under the old one.
+- Once an order's address has been removed or changed, its contractor's list has no link to the record, so it shows those steps itself if the order was ever reopened.
