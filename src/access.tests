@@ -58,6 +58,7 @@ test "a contractor can't tell what a rival has drafted, handed in, had returned 
     Town { admin, acme, brook, elm } = town
     _ = handed_in(brook, elm, replaced(:street))
     _ = accepted(admin, acme, elm, saw(:private, :lead))
+    _ = ordered(admin, brook, elm, :street)  // which mentions just Brook's own lines
     _ = worlds.secretly(owner: acme.client, outsiders: [copy brook.client, anonymous()], () => {
       _ = drafted(acme, elm, saw(:street, :copper, "2027-02-01"))
       admin.send(returning(handed_in(acme, elm, saw(:street, :iron)), "No photo."))

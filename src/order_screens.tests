@@ -214,7 +214,7 @@ test "one press orders the first 1,000 halves, and the next the rest" {
     tab.click("Order the first 1,000 of 1,200 with no order")
     make_orders(tab, "Acme")
     first = acme.client.send(Server.our_orders.as_csv()).lines().map(row => Text(row))
-    expect first.size == 1001 and first[1000] == "584 Elm St,Mill,Private half,Inspect,2027-03-10"
+    expect first.size == 1001 and first[1000] == "584 Elm St,Mill,Private half,Inspect,2027-03-10,"
     tab.click("Order all 200 with no order")
     make_orders(tab, "Acme")
     expect acme.client.send(Server.our_orders.as_csv()).lines().size == 1201

@@ -3,8 +3,9 @@ import calls { Edit, Seen }
 import test_tabs { BrowserTab, css }
 import server/scenarios { kill, start, wait }
 import ../share/pipe { Half }
+import ./contractors { Crew }
 import ./homes { Place }
-import ./lines { form_for }
+import ./lines { Version, drafted, form_for, handed_in }
 import ./main { play }
 import ./orders { cancelling, ordered }
 import ./review { accept_anyway, accepted, returning }
@@ -56,11 +57,11 @@ test "a contractor sees its open orders by due day, then the rest, and downloads
 
     tab.click("Download the open ones")
     expect tab.downloads()[0].text().lines() == [
-      "Address,Neighborhood,Half,Order,Due",
-      "4 Elm St,Hill,Private half,Inspect,2027-03-01",
-      "5 Elm St,Hill,Street half,Inspect,2027-03-02",
-      "5 Elm St,Hill,Private half,Inspect,2027-03-02",
-      "1 Elm St,Mill,Private half,Replace,2027-03-10",
+      "Address,Neighborhood,Half,Order,Due,Our lines",
+      "4 Elm St,Hill,Private half,Inspect,2027-03-01,",
+      "5 Elm St,Hill,Street half,Inspect,2027-03-02,",
+      "5 Elm St,Hill,Private half,Inspect,2027-03-02,",
+      "1 Elm St,Mill,Private half,Replace,2027-03-10,",
     ]
     expect brook.client.send(Server.our_orders.list(Query {})).total == 0
     expect brook.client.send(Server.our_orders.as_csv()).lines().size == 1
@@ -120,5 +121,45 @@ test "a cancelled order shows its address as it was, even after a restart" {
     expect rows_shown(tab) == ["5 Elm St|Inspect the street half|Mar 10, 2027|Cancelled"]
     expect tab.texts(css("tbody .remarks")) == ["“No such house”"]
       and tab.count(css("tbody a")) == 0
+  })
+}
+
+// Gives what the screen says of the crew's lines, and the last cell of its one order's download.
+fn lines_mentioned(crew: Crew) -> (List<Text>, Text) {
+  [_, row] = crew.client.send(Server.our_orders.as_csv()).lines() else panic("there's one order")
+  (
+    crew.client.open_tab("/orders").texts(css(".our-lines")),
+    row.cut_text("2027-03-10,").1 else panic("it has a due day"),
+  )
+}
+
+fn saying(words: Str) -> List<Text> { ["Our lines about this half: {words}"] }
+
+test "an open order says if its own contractor has a draft, waiting or returned line on its half" {
+  play(() => {
+    town = elm_street()
+    ElmStreet { admin, acme, brook, .. } = town
+    five = town.home(5)
+    order = ordered(admin, acme, five, :street)
+    _ = handed_in(brook, five, saw(:street, :lead))
+    _ = drafted(acme, five, saw(:private, :lead))
+    _ = drafted(acme, town.home(4), saw(:street, :lead))
+    _ = accepted(admin, acme, five, saw(:street, :unknown))
+    acme.client.send(Server.lines.withdraw(Seen.of(handed_in(acme, five, saw(:street, :iron)))))
+    expect lines_mentioned(acme) == ([], "")
+
+    first = drafted(acme, five, saw(:street, :copper))
+    expect lines_mentioned(acme) == (saying("draft"), "draft")
+    acme.client.send(Server.lines.hand_in(Seen.of([copy first])))
+    _ = drafted(acme, five, saw(:street, :plastic))
+    expect lines_mentioned(acme) == (saying("draft, waiting"), `"draft, waiting"`)
+
+    admin.send(returning(Version { ..first, status: :waiting, steps: 1 }, "No photo."))
+    for day in ["2027-02-01", "2027-02-02"] { _ = handed_in(acme, five, saw(:street, :lead, day)) }
+    expect lines_mentioned(acme)
+      == (saying("draft, waiting, returned"), `"draft, waiting, returned"`)
+
+    admin.send(cancelling(order, "Acme has been."))
+    expect acme.client.open_tab("/orders").texts(css("tbody .remarks")) == ["“Acme has been.”"]
   })
 }

@@ -255,6 +255,19 @@ pub fn Model.is_overdue(self, order: ModelOrder) -> Bool {
   order.status is :open and order.due < @today
 }
 
+pub fn Model.our_lines(self, order: ModelOrder) -> List<Status> {
+  var found = Set<Text>()
+  for line in @lines {
+    if (line.firm, line.job.house, line.job.half) == (order.firm, order.house, order.half) {
+      found.add(line.status.name)
+    }
+  }
+
+  ["draft", "waiting", "returned"]
+    .filter(word => order.status is :open and found.has(word))
+    .filter_map(word => Status.from_name(word))
+}
+
 // Gives the firm whose order an officer is warned of, beside this line.
 pub fn Model.sent_instead(self, line: ModelLine) -> Firm? {
   order = try @open_order(line.job.house, line.job.half)

@@ -341,9 +341,12 @@ fn Run.compare_orders(self) {
     rows = @crew(firm).client.send(Server.our_orders.list(Query { page_size: 1000 })).rows
     open =
       theirs.filter(it => it.status is :open).sorted_by(it => (it.due, Int(it.house), Int(it.half)))
-    expect rows.size == theirs.size and rows[..open.size].map(it => it.id) == open.map(it => it.id)
+    expect rows.size == theirs.size
+      and rows[..open.size].map(it => it.order.id) == open.map(it => it.id)
     for order in theirs {
-      shown = rows.first_where(it => it.id == order.id) else panic("it isn't shown")
+      row = rows.first_where(it => it.order.id == order.id) else panic("it isn't shown")
+      expect row.our_lines == @model.our_lines(order)
+      shown = row.order
       status: OrderStatus = match shown.ending {
         none => :open
         some(:done(_)) => :done

@@ -20,7 +20,7 @@ def order_mill(officer, acme, crew):
     listing = officer("work_left/list", query=mill)
     assert listing["page"]["total"] == listing["unordered"] == 2 * IN_MILL
     officer("orders/make", picks=listing["next_batch"], contractor_id=acme, due=DUE)
-    rows = [f"{address(n)},Mill,{half} half,Inspect,{DUE}" for n in range(IN_MILL) for half in ("Street", "Private")]
+    rows = [f"{address(n)},Mill,{half} half,Inspect,{DUE}," for n in range(IN_MILL) for half in ("Street", "Private")]
     assert download(crew) == rows[:BATCH]
 
     refused = refusal(officer, "orders/make", picks=listing["next_batch"], contractor_id=acme, due=DUE)

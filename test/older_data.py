@@ -72,7 +72,7 @@ def a_town_keeps_everything_and_carries_on():
 
     with serving(folder) as officer:
         orders = signed_in("ann")("our_orders/as_csv").splitlines()[1:]
-        assert orders == ["7 Saint Mary Circle,Mill,Private half,Replace,2999-03-10"]
+        assert orders == ["7 Saint Mary Circle,Mill,Private half,Replace,2999-03-10,"]
         finished = "9 First Av,Mill,Finished,Replaced,Acme,2026-12-09,Replaced,Acme,2026-12-09"
         assert download(officer) == [finished, *TOWN[1:]]
 

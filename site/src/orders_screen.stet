@@ -5,7 +5,7 @@ import locale
 import router
 import extra/data_table { Query }
 import widgets/combobox
-import ../../src/our_orders
+import ../../src/our_orders { OrderRow }
 import ../../src/shown_order { ShownOrder }
 import ./layout { Shell }
 import ./line_forms { NewLineDialog }
@@ -29,7 +29,7 @@ view OrdersScreen(
   ]
   live table = data_table.table(
     @found.rows,
-    order => order.id,
+    row => row.order.id,
     @columns,
     @query,
     server_total: @found.total,
@@ -52,8 +52,8 @@ view OrdersScreen(
     <div class="stack orders">
       <data_table.Search table={@table}/>
       <data_table.Table table={@table} label="Orders" empty="You haven't been given any orders.">
-        view cell(order, field) {
-          <OrderCell order={order} field={field} on.report={@reporting_on = order}/>
+        view cell(row, field) {
+          <OrderCell row={row} field={field} on.report={@reporting_on = row.order}/>
         }
       </data_table.Table>
       <data_table.Footer table={@table}/>
@@ -70,7 +70,8 @@ view OrdersScreen(
   }
 }
 
-view OrderCell(order: ShownOrder, field: Text, on.report) {
+view OrderCell(row: OrderRow, field: Text, on.report) {
+  order = row.order
   match field {
     "address" => if order.neighborhood is some(neighborhood) {
       <span class="two-lines">
@@ -83,9 +84,16 @@ view OrderCell(order: ShownOrder, field: Text, on.report) {
     "due" => "{locale.date(order.due)}"
     "status" => <OrderBadge order={order}/>
     else => match order.ending {
-      none => <button aria-label="Add a line for {words.order_name(order)}" on.click={on.report()}>
-        <Icon name={icons.plus}/>"Add a line"
-      </button>
+      none => <div class="row">
+        if not row.our_lines.is_empty() {
+          <span class="our-lines warning">
+            "Our lines about this half: {row.our_lines.map(status => status.name).join(", ")}"
+          </span>
+        }
+        <button aria-label="Add a line for {words.order_name(order)}" on.click={on.report()}>
+          <Icon name={icons.plus}/>"Add a line"
+        </button>
+      </div>
       some(:done(at)) => <span class="muted">"Marked done on {locale.date_time(at)}"</span>
       some(:cancelled(_, _, reason)) => "“{reason}”"
     }
