@@ -301,6 +301,10 @@ pub fn open_order_on(db: State, viewer: Viewer, home_id: Str, half: Half) -> Fou
   read_order(viewer, try db.open_orders.get(state.half_key(home_id, half)))
 }
 
+pub fn closed_order(db: State, viewer: Viewer, key: (Text, Bool, Text)) -> FoundOrder? {
+  read_order(viewer, try db.closed_orders.get(key))
+}
+
 pub fn open_orders(db: State, viewer: Viewer) -> List<FoundOrder> {
   db.open_orders.all().values().filter_map(stored => read_order(viewer, stored))
 }

@@ -10,7 +10,7 @@ import ./homes { add_home }
 import ./imports
 import ./lines { correct_as, drafted, form_for, handed_in, line_in_report }
 import ./main { play }
-import ./orders { cancelling, ordered, ordering, pick_of }
+import ./orders { cancelling, ordered, ordering, pick_of, reopening }
 import ./people { id_of, invited }
 import ./review { Town, accepted, returning, small_town }
 import ./sorting { replaced, saw }
@@ -78,7 +78,10 @@ test "a contractor can't tell what a rival has been ordered to do" with scenario
     oak = add_home(admin, "2 Oak St")
     _ = handed_in(brook, elm, replaced(:street))
     _ = worlds.secretly(owner: admin, outsiders: [copy brook.client, anonymous()], () => {
-      admin.send(cancelling(ordered(admin, acme, elm, :private), "Too soon."))
+      early = ordered(admin, acme, elm, :private)
+      admin.send(cancelling(early, "Too soon."))
+      admin.send(reopening(early))
+      admin.send(cancelling(ordered(admin, acme, oak, :private), "Too soon."))
       _ = ordered(admin, acme, oak, :street, "2027-03-01")
       admin.post_call(ordering([pick_of(admin, elm, :street)], acme))
     })
@@ -153,7 +156,9 @@ fn probe(town: Town, outsiders: [TestClient]) {
   try_as(outsiders, admin, returning(sent, "Look again."))
   fir = add_home(admin, "4 Fir St")
   try_as(outsiders, admin, ordering([pick_of(admin, fir, :street)], brook))
-  try_as(outsiders, admin, cancelling(ordered(admin, brook, fir, :private), "Not yet."))
+  order = ordered(admin, brook, fir, :private)
+  try_as(outsiders, admin, cancelling(order, "Not yet."))
+  try_as(outsiders, admin, reopening(order))
   try_as(outsiders, admin, Server.people.set_contractor(newcomer_id, acme.id))
   try_as(outsiders, admin, Server.people.withdraw(newcomer_id))
 }
@@ -194,6 +199,9 @@ fn set_up_users(name: Str) -> Customer {
   _ = accepted(admin, crew, home_id, saw(:private, :unknown))
 
   admin.send(cancelling(ordered(admin, crew, home_id, :private), "Not for {name}"))
+  inspection = ordered(admin, crew, home_id, :private)
+  admin.send(cancelling(inspection, "Not yet for {name}"))
+  admin.send(reopening(inspection))
   _ = accepted(admin, crew, home_id, saw(:private, :galvanized))
   _ = ordered(admin, crew, home_id, :private)
 

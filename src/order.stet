@@ -14,7 +14,10 @@ pub fn Ending.at(self) -> Moment {
   }
 }
 
-// `address` is the home's when the order was made, which `by` did `at` that time.
+// A cancellation that was taken back, which `by` did `at` that time.
+pub data Reopening { cancelled_by: Text, cancelled_at: Moment, reason: Reason, by: Text, at: Moment }
+
+// `by` made the order `at` that time. `address` is the home's when the order was last open.
 pub data Order {
   id: Text,
   home_id: Text,
@@ -24,6 +27,7 @@ pub data Order {
   due: time.Date,
   by: Text,
   at: Moment,
+  reopenings: List<Reopening> = [],  // oldest first
   ending: Ending? = none,  // This is none while it's open.
 }
 

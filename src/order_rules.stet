@@ -1,15 +1,17 @@
 // What `State.rules` asks of each change to an order. These are written apart from the code that
 // makes the changes, so that a slip there can't slip here too.
 import time
+import ../share/address
 import ../share/job { Job }
 import ../share/pipe { Condition }
-import ./order { Order }
+import ./order { Order, Reopening }
 
 // Says whether `user_id` could have made this order `now`, for a half that's in this condition.
 pub fn is_rightly_made(order: Order, condition: Condition, user_id: Str, now: Moment) -> Bool {
   (condition, order.job) is (:lead, :replace) | (:unknown, :inspect)
     and (order.by, order.at) == (user_id, now)
     and order.due >= time.date(now)
+    and order.reopenings.is_empty()
     and order.ending is none
 }
 
@@ -32,4 +34,13 @@ pub fn is_rightly_closed(
     some(:cancelled(by, at, _)) => (by, at) == (user_id, now)
     none => false
   }
+}
+
+// Says whether `open` is the cancelled order `closed`, with a true account of how it has just been
+// reopened. Its address may have been respelled meanwhile.
+pub fn is_rightly_reopened(closed: Order, open: Order, user_id: Str, now: Moment) -> Bool {
+  some(:cancelled(cancelled_by, cancelled_at, reason)) = closed.ending else return false
+  latest = Reopening { cancelled_by, cancelled_at, reason, by: user_id, at: now }
+  address.key(open.address) == address.key(closed.address)
+    and open == Order { ..closed, address: open.address, reopenings: closed.reopenings + [latest], ending: none }
 }

@@ -1,15 +1,16 @@
 // Officers send crews to the halves that are left.
-import calls
+import calls { Seen }
 import time
 import server/backend { Staff, Tx }
 import server/private_rows { Private }
+import ../share/address
 import ../share/pipe { Condition, Half }
 import ./access
 import ./access { FoundOrder, Viewer }
 import ./allowed
 import ./lines { Version }
 import ./on_record
-import ./order { Ending, Order }
+import ./order { Ending, Order, Reopening }
 import ./sorting
 import ./state { State }
 
@@ -141,6 +142,52 @@ export mutation cancel(
   found = access.open_order_on(db, access.writer(db, tx), home_id, half) else fail ended
   if found.order.id != id { fail ended }
   close(edit db, state.half_key(home_id, half), found, :cancelled(tx.user_id, tx.now, reason))
+}
+
+// Takes back the cancellation that the officer saw, unless the half or its address has moved on.
+export mutation reopen(
+  _: Staff,
+  edit db: State,
+  edit tx: Tx,
+  home_id: Text,
+  half: Half,
+  id: Text,
+  times_reopened: Seen<Int>,
+) {
+  (viewer, key) = (access.writer(db, tx), state.half_key(home_id, half))
+  not_cancelled = calls.invalid("That order is no longer cancelled.")
+  found = access.closed_order(db, viewer, (key.0, key.1, id)) else fail not_cancelled
+  some(:cancelled(cancelled_by, cancelled_at, reason)) = found.order.ending else fail not_cancelled
+  times_reopened.check_unchanged(found.order.reopenings.size, reopened_since)
+
+  unlisted = not_reopened(found.order, "is no longer listed under that address")
+  home = access.home(db, viewer, home_id) else fail unlisted
+  if address.key(home.address) != address.key(found.order.address) { fail unlisted }
+  if found.order.is_done(condition_of(db, viewer, home_id, half)) {
+    fail not_reopened(found.order, "no longer needs that work")
+  }
+
+  if db.open_orders.has(key) { fail not_reopened(found.order, "has another open order") }
+
+  var reopened = Order { ..found.order, address: home.address, ending: none }
+  reopened.reopenings.push(Reopening {
+    cancelled_by,
+    cancelled_at,
+    reason,
+    by: tx.user_id,
+    at: tx.now,
+  })
+
+  db.closed_orders.remove((key.0, key.1, id))
+  db.open_orders.put(key, Private(found.contractor_id, reopened))
+}
+
+const reopened_since = "That order has been reopened since you saw it."
+
+fn not_reopened(cancelled: Order, problem: Str) -> calls.CallError {
+  calls.invalid(
+    "It can't be reopened. The {cancelled.half.name} half of {cancelled.address} {problem}."
+  )
 }
 
 // Ends the orders that are done now that an officer has decided on these lines. Call it once

@@ -6,10 +6,8 @@ import server/scenarios { TestClient }
 import ./concerns { Clearing }
 import ./contractors { Crew }
 import ./homes { Place }
-import ./inventory
 import ./main { play }
 import ./our_orders
-import ./overview
 import ./people { invited }
 import ./lines { Version, handed_in, line_in_report }
 import ./review { accept_anyway, accepted, returning }
@@ -44,17 +42,6 @@ pub fn ordered(
 }
 
 fn ElmStreet.pick(self, number: Int, half: Half) -> Pick { pick_of(@admin, @home(number), half) }
-
-// As in "Acme replace 1 Elm St private", in the order of the work left.
-fn ElmStreet.open_orders(self) -> List<Text> {
-  @admin.send(Server.work_left.list(Query {})).page.rows
-    .filter_map(row => row.order)
-    .map(it => "{it.contractor} {it.job.name} {it.address} {it.half.name}")
-}
-
-fn ElmStreet.figures(self) -> (overview.Overview, Text) {
-  (@admin.send(Server.overview.get()), @admin.send(Server.inventory.as_csv()))
-}
 
 test "lead is ordered replaced and an unknown half inspected, and no figure changes" {
   play(() => {
@@ -167,6 +154,10 @@ test "an open order keeps its address, though not its neighborhood" {
 
 pub fn cancelling(order: ShownOrder, reason: Reason) -> ExportCall<()> {
   Server.orders.cancel(order.home_id, order.half, order.id, reason)
+}
+
+pub fn reopening(order: ShownOrder) -> ExportCall<()> {
+  Server.orders.reopen(order.home_id, order.half, order.id, Seen.of(order.reopenings.size))
 }
 
 test "an inspection is done once an accepted line makes the half out, whoever's it is" {

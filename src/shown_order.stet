@@ -6,11 +6,11 @@ import ../share/pipe { Half }
 import ./access
 import ./access { FoundOrder, Viewer }
 import ./account
-import ./order { Ending, Order }
+import ./order { Ending, Order, Reopening }
 import ./state { State }
 
 // `neighborhood` is none if the home has been removed, or no longer has this address. `made_by`,
-// and `by` in `ending`, are names.
+// and the people in `reopenings` and `ending`, are names.
 pub data ShownOrder {
   key id: Text,
   home_id: Text,
@@ -24,6 +24,7 @@ pub data ShownOrder {
   contractor: Text,
   made_by: Text,
   made_at: Moment,
+  reopenings: List<Reopening>,  // oldest first
   ending: Ending?,
 }
 
@@ -45,6 +46,11 @@ pub fn one(db: State, viewer: Viewer, found: FoundOrder, today: time.Date) -> Sh
     contractor: access.contractor_name(db, viewer, found.contractor_id),
     made_by: account.name_of(db, found.order.by),
     made_at: found.order.at,
+    reopenings: found.order.reopenings.map(it => Reopening {
+      ..it,
+      cancelled_by: account.name_of(db, it.cancelled_by),
+      by: account.name_of(db, it.by),
+    }),
     ending: match found.order.ending {
       some(:cancelled(by, at, reason)) => some(:cancelled(account.name_of(db, by), at, reason))
       else => found.order.ending

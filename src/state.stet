@@ -301,9 +301,10 @@ pub State is saved_state.Stored {
 
     is_made_rightly = open_orders.all_changes(before.open_orders, (key, _, now) => {
       after.may_be_new_order(key, now, tx.user_id, tx.now)
+        or after.has_reopened(before, key, tx.user_id, tx.now)
     })
 
-    kept_made = tx.keeps_rule("a new order is for work that's left", is_made_rightly)
+    kept_made = tx.keeps_rule("a reopened or new order is for work that's left", is_made_rightly)
     proved require kept_made
 
     is_closed_rightly = open_orders.all_changes(
@@ -315,11 +316,18 @@ pub State is saved_state.Stored {
         (key, _, now) => after.may_be_closed_order(before, key, now, tx.user_id, tx.now),
       )
     kept_closed =
-      tx.keeps_rule("an order only changes by being done or cancelled", is_closed_rightly)
+      tx.keeps_rule("an open order only changes by being done or cancelled", is_closed_rightly)
     proved require kept_closed
 
-    is_final = closed_orders.all_old_rows(before.closed_orders, _ => false)
-    kept_final = tx.keeps_rule("done and cancelled are final", is_final)
+    is_final = closed_orders.all_changes(before.closed_orders, (key, was, _) => {
+      half = (key.0, key.1)
+      was is none
+        or (opened(open_orders.get(half))?.1.id == key.2
+          and after.has_reopened(before, half, tx.user_id, tx.now))
+    })
+
+    kept_final =
+      tx.keeps_rule("done is final, and a cancelled order can only be reopened", is_final)
     proved require kept_final
   }
 
@@ -471,6 +479,25 @@ pub fn State.may_be_new_order(
     and @contractors.has(contractor_id)
     and @homes.get(made.home_id)?.address == made.address
     and order_rules.is_rightly_made(made, @condition_at(key), user_id, now)
+}
+
+// Says whether the half's open order is one that was cancelled, and has just been moved back.
+pub fn State.has_reopened(
+  self,
+  before: State,
+  key: (Text, Bool),
+  user_id: Str,
+  now: Moment,
+) -> Bool {
+  (contractor_id, open) = opened(@open_orders.get(key)) else return false
+  closed_key = (key.0, key.1, open.id)
+  (owner, closed) = opened(before.closed_orders.get(closed_key)) else return false
+  owner == contractor_id
+    and not before.open_orders.has(key)
+    and not @closed_orders.has(closed_key)
+    and @homes.get(key.0)?.address == open.address
+    and order_rules.is_left_to_do(open.job, @condition_at(key))
+    and order_rules.is_rightly_reopened(closed, open, user_id, now)
 }
 
 pub fn State.has_closed(self, before: State, key: (Text, Bool), was: Private<Order>?) -> Bool {

@@ -8,6 +8,7 @@ import ./access { OpenLine }
 import ./concerns { Clearing, Concern, Report }
 import ./line { Step }
 import ./lines { Fields, Version }
+import ./order { Reopening }
 import ./review { Returning }
 import ./sorting { replaced, saw }
 
@@ -559,6 +560,7 @@ test "each part of a new order is true" {
     Order { ..inspection(), by: "oscar" },
     Order { ..inspection(), at: now - 1s },
     Order { ..inspection(), ending: :done(now) },
+    reopened(),
   ] {
     expect broken_by("olga", elm_with([]), db => put_order(edit db, made)).contains("new order")
   }
@@ -645,11 +647,84 @@ test "an open order only changes by being done or cancelled, and that's truly re
   }
 }
 
-test "done and cancelled are final" {
+test "an order that has ended is never removed or rewritten" {
   var before = elm_with([])
-  put_closed(edit before, cancelled())
+  put_closed(edit before, each(cancelled(), Order { ..inspection(), ending: :done(now) }))
   expect broken_by("olga", before, db => db.closed_orders.clear()).contains("final")
   expect broken_by("olga", before, db => put_closed(edit db, inspection())) != ""
+}
+
+fn reopening(reason: order.Reason = "Why?") -> Reopening {
+  Reopening { cancelled_by: "olga", cancelled_at: now, reason, by: "olga", at: now }
+}
+
+fn reopened(reopenings: List<Reopening> = [reopening()]) -> Order {
+  Order { ..inspection(), reopenings }
+}
+
+fn put_back(edit db: State, open: Order, contractor_id: Str = "acme") {
+  db.closed_orders.remove(("elm", true, "first"))
+  put_order(edit db, open, contractor_id)
+}
+
+test "an officer reopens the same order, and its cancellations and reopenings are all kept" {
+  (earlier, latest) = (reopening("Earlier."), reopening())
+  var before = elm_with([])
+  put_closed(edit before, Order { ..cancelled(), reopenings: [earlier] })
+  open = reopened([earlier, latest])
+  expect broken_by("olga", before, db => put_back(edit db, open)) == ""
+  expect broken_by("ann", before, db => put_back(edit db, open)).contains("only an officer")
+  expect broken_by("olga", before, db => put_back(edit db, open, "brook")).contains("reopened")
+  expect broken_by("olga", before, db => put_order(edit db, open)).contains("reopened")
+  for wrong in [
+    Order { ..open, id: "second" },
+    Order { ..open, job: :replace },
+    Order { ..open, due: time.date(now + 24h) },
+    Order { ..open, by: "oscar" },
+    Order { ..open, address: "1 Elm Street" },
+    Order { ..open, ending: cancelled().ending },
+    reopened([]),
+    reopened([earlier]),
+    reopened([latest]),
+    reopened([latest, earlier]),
+    reopened([latest, latest]),
+    reopened([earlier, reopening("Another reason.")]),
+    reopened([earlier, Reopening { ..latest, cancelled_by: "oscar" }]),
+    reopened([earlier, Reopening { ..latest, cancelled_at: now - 1s }]),
+    reopened([earlier, Reopening { ..latest, by: "oscar" }]),
+    reopened([earlier, Reopening { ..latest, at: now - 1s }]),
+  ] {
+    expect broken_by("olga", before, db => put_back(edit db, wrong)).contains("reopened")
+  }
+
+  put_back(edit before, open)
+  expect broken_by("olga", before, db => put_closed(edit db, cancelled())).contains("only changes")
+}
+
+test "it isn't reopened if it was done, or if its half or its address has moved on" {
+  change = each("none", "done", "inspected", "ordered", "removed", "moved", "another goes too")
+  var before = elm_with(if change == "inspected" { [saw(:street, :lead)] } else { [] })
+  put_closed(edit before, cancelled())
+  second = Order { ..inspection(), id: "second" }
+  match change {
+    "done" => put_closed(edit before, Order { ..inspection(), ending: :done(now) })
+    "ordered" => put_order(edit before, second)
+    "removed" => before.homes.remove("elm")
+    "moved" => before.homes.put("elm", Home { address: "2 Elm St", neighborhood: "Mill" })
+    "another goes too" => before.closed_orders.put(("elm", true, "second"), Private("acme", Order {
+      ..second,
+      ending: :done(now),
+    }))
+    else => {}
+  }
+
+  address = before.homes.get("elm")?.address else "1 Elm St"
+  broken = broken_by("olga", before, db => {
+    db.closed_orders.clear()
+    put_order(edit db, Order { ..reopened(), address })
+  })
+
+  expect if change == "none" { broken == "" } else { broken.contains("reopened") }
 }
 
 test "no order stays open once an acceptance or a return has done its work" {

@@ -3,6 +3,7 @@ import server/scenarios { TestClient, wait }
 import ./account { signed_in }
 import ./contractors { Crew, hired }
 import ./homes { add_home }
+import ./inventory
 import ./lines { drafted, handed_in }
 import ./main { play }
 import ./overview
@@ -44,6 +45,17 @@ pub fn elm_street() -> ElmStreet {
   }
 
   town
+}
+
+// As in "Acme replace 1 Elm St private", in the order of the work left.
+pub fn ElmStreet.open_orders(self) -> List<Text> {
+  @admin.send(Server.work_left.list(Query {})).page.rows
+    .filter_map(row => row.order)
+    .map(it => "{it.contractor} {it.job.name} {it.address} {it.half.name}")
+}
+
+pub fn ElmStreet.figures(self) -> (overview.Overview, Text) {
+  (@admin.send(Server.overview.get()), @admin.send(Server.inventory.as_csv()))
 }
 
 // Reads the table's halves, as in "2 street, 1 private".
