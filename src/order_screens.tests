@@ -180,7 +180,8 @@ test "it shows who made or cancelled each order and when, and a contractor just 
     ] {
       tab = client.open_tab("/addresses/{five}")
       expect tab.texts(css(".order-history li > div")) == orders.filter(it => it.starts_with(firm))
-      expect tab.count(css(".order-history button")) == if client == admin { 1 } else { 0 }
+      expect tab.texts(css(".order-history button"))
+        == if client == admin { ["Cancel", "Reopen"] } else { [] }
     }
   })
 }

@@ -1,11 +1,14 @@
 // Officers take back the cancellation of an order.
 import calls { Edit, Seen }
 import tasks
+import test_tabs { BrowserTab, css }
 import extra/data_table { Query }
-import server/scenarios { TestClient }
+import server/scenarios { TestClient, kill, start, wait }
 import ../share/address { Address }
+import ./account { signed_in }
 import ./home_record
 import ./homes { Place }
+import ./lines { handed_in }
 import ./main { play }
 import ./orders { cancelling, ordered, ordering, pick_of, reopening, row_of }
 import ./our_orders
@@ -165,5 +168,136 @@ test "an order is reopened once and never lost, even if the server crashes or it
     same_call.send(reopening(inspection))
     expect acmes_orders(town).map(it => (it.ending is none, it.reopenings.size))
       == [(true, 0), (true, 1)]
+  })
+}
+
+// ## On the screens
+
+const reopen_five = "Reopen Acme's order for 5 Elm St, street half"
+
+fn steps_shown(tab: BrowserTab) -> List<Text> { tab.texts(css(".order-history small")) }
+
+test "an officer reopens it from the record, and it's overdue at once if its day has passed"
+    with test_tabs {
+  play(() => {
+    Ordered { town, olga, inspection, .. } = two_orders()
+    olga.send(cancelling(inspection, "Owner away"))
+    wait(19 * 24h)
+    tab = signed_in("admin").open_tab("/")
+    expect tab.is_visible("1 overdue order")
+    tab.visit("/addresses/{town.home(5)}")
+    tab.click(reopen_five)
+    expect steps_shown(tab).last() == "Admin reopened it on Mar 20, 2027, 9:00 AM."
+    expect tab.texts(css(".order-history :is(.badge, button)")) == ["Overdue", "Cancel"]
+
+    tab.click("Remove")
+    tab.click("Remove it")
+    expect tab.has_text(css("body"), "This address has an open order, so it can't be removed.")
+    tab.visit("/")
+    tab.click("2 overdue orders")
+    expect tab.texts(css("tbody .order"))
+      == ["Replace Overdue Due Mar 10, 2027", "Inspect Overdue Due Mar 10, 2027"]
+  })
+}
+
+test "a press from an older screen is refused, and every step is kept in order" with test_tabs {
+  play(() => {
+    Ordered { town, olga, inspection, .. } = two_orders()
+    record = "/addresses/{town.home(5)}"
+    olga.send(cancelling(inspection, "Owner away"))
+    tab = town.admin.open_tab(record)
+    tab.set_network(:offline)  // so that it doesn't hear of what Olga does
+    wait(1m)
+    olga.send(reopening(inspection))
+    olga.send(cancelling(acmes_orders(town)[1], "Dog in the yard"))
+    expect refusal(town, inspection) == "That order has been reopened since you saw it."
+    expect steps_shown(tab).size == 2
+    tab.click(reopen_five)
+    tab.set_network(:ok)
+    wait(5s)
+    expect tab.has_text(css("body"), "That order has been reopened since you saw it.")
+    expect town.open_orders().size == 1
+
+    wait(1m)
+    tab.reload()
+    tab.click(reopen_five)
+    kill()
+    start([])
+    for client in [olga, town.admin, town.acme.client] {
+      expect steps_shown(client.open_tab(record)) == [
+        "olga ordered it on Mar 1, 2027, 9:00 AM.",
+        "olga cancelled it on Mar 1, 2027, 9:00 AM: “Owner away”",
+        "olga reopened it on Mar 1, 2027, 9:01 AM.",
+        "olga cancelled it on Mar 1, 2027, 9:01 AM: “Dog in the yard”",
+        "Admin reopened it on Mar 1, 2027, 9:02 AM.",
+      ]
+    }
+
+    expect town.brook.client.open_tab(record).count(css(".order-history")) == 0
+  })
+}
+
+test "a contractor's people have no button to reopen it, and their request is refused"
+    with test_tabs {
+  play(() => {
+    Ordered { town, olga, inspection, .. } = two_orders()
+    olga.send(cancelling(inspection, "Owner away"))
+    for crew in [town.acme, town.brook] {
+      for path in ["/orders", "/addresses/{town.home(5)}"] {
+        expect not crew.client.open_tab(path).screen().contains("Reopen")
+      }
+
+      expect crew.client.send(reopening(inspection)) fails e and e.kind is :forbidden
+    }
+  })
+}
+
+test "a reopened order warns of a rival's replacement" with test_tabs {
+  play(() => {
+    Ordered { town, olga, replacement, .. } = two_orders()
+    olga.send(cancelling(replacement, "Wrong row"))
+    olga.send(reopening(replacement))
+    _ = handed_in(town.brook, town.home(1), replaced(:private, "2027-03-01"))
+    expect olga.open_tab("/contractors/{town.brook.id}/2027-03").texts(css(".remarks .warning"))
+      == ["Acme has an open order on this half."]
+  })
+}
+
+test "a reopened order can be done, which is final and keeps its steps" with test_tabs {
+  play(() => {
+    Ordered { town, olga, inspection, .. } = two_orders()
+    olga.send(cancelling(inspection, "Owner away"))
+    olga.send(reopening(inspection))
+    copper = accepted(olga, town.acme, town.home(5), saw(:street, :copper))
+    tab = olga.open_tab("/addresses/{town.home(5)}")
+    expect tab.texts(css(".order-history :is(.badge, button)")) == ["Done"]
+    expect steps_shown(tab)[1..] == [
+      "olga cancelled it on Mar 1, 2027, 9:00 AM: “Owner away”",
+      "olga reopened it on Mar 1, 2027, 9:00 AM.",
+      "It was marked done on Mar 1, 2027, 9:00 AM.",
+    ]
+
+    olga.send(returning(copper, "Wrong house."))
+    expect refusal(town, acmes_orders(town)[1]) == "That order is no longer cancelled."
+  })
+}
+
+test "its contractor still sees every step once the address has been removed" with test_tabs {
+  play(() => {
+    Ordered { town, olga, inspection, .. } = two_orders()
+    olga.send(cancelling(inspection, "Owner away"))
+    olga.send(reopening(inspection))
+    olga.send(cancelling(acmes_orders(town)[1], "No such house"))
+    olga.send(
+      Server.homes.remove(
+        town.home(5),
+        Seen.of(Place { address: "5 Elm St", neighborhood: "Hill" }),
+      )
+    )
+    expect town.acme.client.open_tab("/orders").texts(css("tbody .remarks small"))[1..] == [
+      "olga cancelled it on Mar 1, 2027, 9:00 AM: “Owner away”",
+      "olga reopened it on Mar 1, 2027, 9:00 AM.",
+      "olga cancelled it on Mar 1, 2027, 9:00 AM: “No such house”",
+    ]
   })
 }

@@ -53,7 +53,7 @@ view AddressScreen(id: Text) at "/addresses/{id}" in Shell {
       <OrderHistory
         orders={@record.orders}
         address={@record.place.address}
-        may_cancel={@me.employer is none}
+        is_officer={@me.employer is none}
       />
     }
     if not @record.lines.is_empty() {

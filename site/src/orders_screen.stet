@@ -9,7 +9,7 @@ import ../../src/our_orders { OrderRow }
 import ../../src/shown_order { ShownOrder }
 import ./layout { Shell }
 import ./line_forms { NewLineDialog }
-import ./order_views { OrderBadge }
+import ./order_views { OrderBadge, OrderSteps }
 import ./words
 
 view OrdersScreen(
@@ -95,6 +95,9 @@ view OrderCell(row: OrderRow, field: Text, on.report) {
         </button>
       </div>
       some(:done(at)) => <span class="muted">"Marked done on {locale.date_time(at)}"</span>
+      // With its address gone, there's no link to the record that has these.
+      some(:cancelled(_, _, _)) if order.neighborhood is none and not order.reopenings.is_empty() =>
+        <span class="two-lines"><OrderSteps order={order}/></span>
       some(:cancelled(_, _, reason)) => "“{reason}”"
     }
   }
