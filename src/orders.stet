@@ -101,6 +101,8 @@ fn condition_of(db: State, viewer: Viewer, home_id: Str, half: Half) -> Conditio
   sorting.condition(access.accepted_work(db, viewer, home_id), half)
 }
 
+const reopened_since = "That order has been reopened since you saw it."
+
 // `id` is the order's, since the half may have been given another since the officer saw it.
 export mutation cancel(
   _: Staff,
@@ -109,12 +111,16 @@ export mutation cancel(
   home_id: Text,
   half: Half,
   id: Text,
+  times_reopened: Seen<Int>,
   reason: Reason,
 ) {
   spec key = state.half_key(home_id, half)
   spec closed_key = (key.0, key.1, id)
   claim if allowed.is_officer(old tx) {
-    succeeds == (state.order_of((old db).open_orders.row(key))?.id == id)
+    succeeds
+      == (state.order_of((old db).open_orders.row(key)) is some(open)
+        and open.id == id
+        and open.reopenings.size == times_reopened.value)
   }
 
   claim if succeeds {
@@ -141,6 +147,7 @@ export mutation cancel(
   ended = calls.invalid("That order is no longer open.")
   found = access.open_order_on(db, access.writer(db, tx), home_id, half) else fail ended
   if found.order.id != id { fail ended }
+  times_reopened.check_unchanged(found.order.reopenings.size, reopened_since)
   close(edit db, state.half_key(home_id, half), found, :cancelled(tx.user_id, tx.now, reason))
 }
 
@@ -181,8 +188,6 @@ export mutation reopen(
   db.closed_orders.remove((key.0, key.1, id))
   db.open_orders.put(key, Private(found.contractor_id, reopened))
 }
-
-const reopened_since = "That order has been reopened since you saw it."
 
 fn not_reopened(cancelled: Order, problem: Str) -> calls.CallError {
   calls.invalid(

@@ -153,7 +153,7 @@ test "an open order keeps its address, though not its neighborhood" {
 // ## Done and cancelled
 
 pub fn cancelling(order: ShownOrder, reason: Reason) -> ExportCall<()> {
-  Server.orders.cancel(order.home_id, order.half, order.id, reason)
+  Server.orders.cancel(order.home_id, order.half, order.id, Seen.of(order.reopenings.size), reason)
 }
 
 pub fn reopening(order: ShownOrder) -> ExportCall<()> {

@@ -237,6 +237,27 @@ test "a press from an older screen is refused, and every step is kept in order" 
   })
 }
 
+test "a cancellation from an older screen doesn't undo a reopening" with test_tabs {
+  play(() => {
+    Ordered { town, olga, inspection, .. } = two_orders()
+    tab = town.admin.open_tab(each("/work", "/addresses/{town.home(5)}"))
+    tab.click("Cancel the order for 5 Elm St, street half")
+    tab.type("Why?", "Owner away")
+    tab.set_network(:offline)
+    olga.send(cancelling(inspection, "Owner away"))
+    olga.send(reopening(inspection))
+    expect town.admin.send(cancelling(inspection, "Owner away")) fails e
+      and e.message == "That order has been reopened since you saw it."
+
+    tab.set_network(:ok)  // The page catches up, behind its dialog.
+    wait(15s)
+    tab.click("Cancel the order")
+    expect town.open_orders().size == 2
+    tab.click("Cancel the order")
+    expect town.open_orders().size == 1
+  })
+}
+
 test "a contractor's people have no button to reopen it, and their request is refused"
     with test_tabs {
   play(() => {

@@ -261,7 +261,7 @@ fn Run.cancel(edit self, pick: Pick) {
   if @model.orders.is_empty() { return }
   i = @model.orders.size - 1 - pick % @model.orders.size
   order = copy @model.orders[i]
-  cancelling = Server.orders.cancel(@home_ids[Int(order.house)], order.half, order.id, "No.")
+  cancelling = Server.orders.cancel(@home_ids[Int(order.house)], order.half, order.id, Seen.of(0), "No.")
   if send(@admin, cancelling, order.status is :open) is not none {
     @model.orders[i].status = :cancelled
   }

@@ -1,10 +1,12 @@
 // An officer's button that cancels an open order. Give it the order's id as its key.
+import calls
 import widgets/dialog
 import ../../src/orders
 import ../../src/shown_order { ShownOrder }
 import ./words
 
 pub view CancelOrderButton(order: ShownOrder) {
+  live decision = calls.deciding_on(order.reopenings.size)
   var is_asking = false
 
   <button
@@ -19,7 +21,7 @@ pub view CancelOrderButton(order: ShownOrder) {
       <h2>"Cancel {order.contractor}'s order"</h2>
       <form
         on.submit={
-          await Server.orders.cancel(order.home_id, order.half, order.id, form)
+          await Server.orders.cancel(order.home_id, order.half, order.id, @decision.seen, form)
           @is_asking = false
         }
       >
