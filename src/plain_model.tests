@@ -50,7 +50,7 @@ pub fn ModelLine.move_to(edit self, status: Status) {
 
 pub type OrderStatus = open | done | cancelled
 
-// `due` is a day of March.
+// `due` is a day of March. `steps` has each cancellation's reason, or "reopened".
 pub data ModelOrder {
   id: Text,
   firm: Firm,
@@ -59,7 +59,11 @@ pub data ModelOrder {
   is_to_replace: Bool,
   due: Int,
   status: OrderStatus = :open,
+  steps: List<Text> = [],
+  is_home_gone: Bool = false,
 }
+
+pub fn ModelOrder.times_reopened(self) -> Int { @steps.count(step => step == "reopened") }
 
 // `today` is a day of March too.
 pub data Model {
@@ -240,6 +244,16 @@ pub fn Model.may_order(self, house: House, half: Half) -> Bool {
   not @removed.has(house)
     and @condition(house, half) is :lead | :unknown
     and @open_order(house, half) is none
+}
+
+// Tries reopening it, and sees if it would stay open.
+pub fn Model.may_reopen(self, order: ModelOrder) -> Bool {
+  var tried = Model { ..self, orders: [ModelOrder { ..order, status: :open }] }
+  tried.mark_done()
+  order.status is :cancelled
+    and not order.is_home_gone
+    and @open_order(order.house, order.half) is none
+    and tried.orders[0].status is :open
 }
 
 pub fn Model.mark_done(edit self) {

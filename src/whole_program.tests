@@ -13,7 +13,7 @@ import ./imports
 import ./inventory
 import ./lines { Fields, Version, form_for, line_in_report }
 import ./main { play }
-import ./orders { ordering, row_of }
+import ./orders { Reason, ordering, row_of }
 import ./our_orders
 import ./overview
 import ./plain_model { Firm, HalfLeft, House, Job, Model, ModelLine, ModelOrder, OrderStatus }
@@ -50,7 +50,9 @@ type Step =
   | remove_or_add(House)
   | order(Firm, Halves, DaysAhead)
   | order_all(Firm)
-  | cancel(Pick)  // This one counts back from the newest order.
+  | cancel(Pick)  // These count back from the newest order.
+  | reopen(Pick)
+  | cancel_and_reopen(Pick)  // so that most runs have some
   | next_day
   | restart
 
@@ -110,7 +112,12 @@ fn Run.take_step(edit self, step: Step) {
       ),
       @model.today,
     )
-    :cancel(pick) => @cancel(pick)
+    :cancel(pick) => if @picked_order(pick) is some(i) { @cancel(i) }
+    :reopen(pick) => if @picked_order(pick) is some(i) { @reopen(i) }
+    :cancel_and_reopen(pick) => if @picked_order(pick) is some(i) {
+      @cancel(i)
+      @reopen(i)
+    }
     :next_day => {
       wait(24h)
       @model.today += 1
@@ -226,7 +233,11 @@ fn Run.remove_or_add(edit self, house: House) {
   place = Place { address: house.address, neighborhood: house.neighborhood }
   removing = Server.homes.remove(@home_ids[Int(house)], Seen.of(place))
   is_free = not @model.names(house) and Half.all.all(half => @model.open_order(house, half) is none)
-  if send(@admin, removing, is_free) is not none { @model.removed.push(house) }
+  if send(@admin, removing, is_free) is none { return }
+  @model.removed.push(house)
+  for edit order in @model.orders {
+    if order.house == house { order.is_home_gone = true }
+  }
 }
 
 fn day_of_march(day: Int) -> Text {
@@ -257,13 +268,30 @@ fn Run.order(edit self, firm: Firm, halves: [(House, Half)], due: Int) {
   }
 }
 
-fn Run.cancel(edit self, pick: Pick) {
-  if @model.orders.is_empty() { return }
-  i = @model.orders.size - 1 - pick % @model.orders.size
+fn Run.picked_order(self, pick: Pick) -> Int? {
+  size = @model.orders.size
+  if size == 0 { none } else { size - 1 - pick % size }
+}
+
+fn Run.cancel(edit self, i: Int) {
   order = copy @model.orders[i]
-  cancelling = Server.orders.cancel(@home_ids[Int(order.house)], order.half, order.id, Seen.of(0), "No.")
-  if send(@admin, cancelling, order.status is :open) is not none {
-    @model.orders[i].status = :cancelled
+  reason = Reason.of("Reason {order.steps.size}") else panic("that's a reason")
+  seen = Seen.of(order.times_reopened())
+  cancelling = Server.orders.cancel(@home_ids[Int(order.house)], order.half, order.id, seen, reason)
+  if send(@admin, cancelling, order.status is :open) is none { return }
+  @model.orders[i].status = :cancelled
+  @model.orders[i].steps.push(reason)
+}
+
+// Every older screen tries first.
+fn Run.reopen(edit self, i: Int) {
+  order = copy @model.orders[i]
+  for seen in 0..=order.times_reopened() {
+    call = Server.orders.reopen(@home_ids[Int(order.house)], order.half, order.id, Seen.of(seen))
+    is_allowed = seen == order.times_reopened() and @model.may_reopen(order)
+    if send(@admin, call, is_allowed) is none { continue }
+    @model.orders[i].status = :open
+    @model.orders[i].steps.push("reopened")
   }
 }
 
@@ -353,6 +381,9 @@ fn Run.compare_orders(self) {
         some(:cancelled(_, _, _)) => :cancelled
       }
 
+      var steps: List<Text> = shown.reopenings.flat_map(it => [Text(it.reason), "reopened"])
+      if shown.ending is some(:cancelled(_, _, reason)) { steps.push(reason) }
+      expect steps == order.steps
       expect (shown.address, shown.half, shown.job is :replace)
         == (order.house.address, order.half, order.is_to_replace)
       expect (status, "{shown.due}", shown.is_overdue)
@@ -382,7 +413,14 @@ test "they agree all through a year's work" {
     :order(:brook, [(:elm, :street)], 1),
     :remove_or_add(:fir),  // refused, since it has an open order
     :next_day,
+    :cancel_and_reopen(1),  // which leaves it overdue
     :cancel(1),
+    :reopen(1),
+    :cancel(1),
+    :order(:acme, [(:fir, :private)], 0),
+    :reopen(2),  // refused, since Acme now has that half
+    :cancel(0),
+    :reopen(3),  // refused, since it's done
     :report(:acme, dug, :waiting),
     :report(:brook, Job { ..dug, day: :january }, :accepted),
     :accept_all(:acme),  // refused, since Brook has the credit
@@ -395,6 +433,7 @@ test "they agree all through a year's work" {
     :remove_or_add(:fir),
     :import_sheet(:brook, [Job { ..lead, house: :fir }, lead]),
     :remove_or_add(:fir),
+    :reopen(0),  // refused, since that's a new home
     :import_sheet(:brook, [
       Job { ..dug, house: :fir, day: :november },
       Job { ..dug, house: :ash, day: :today },
