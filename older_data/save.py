@@ -1,24 +1,10 @@
-# Writes the archives beside this file, which test/older_data.py starts today's build on. They were
+# Writes two archives beside this file, which test/older_data.py starts today's build on. They were
 # written by the first release, commit f600eee, which knew fewer spellings and let an address go if
 # only a history named it. Don't write them again with a later build, since their age is the point.
 #
 # From an empty folder: PROGRAM=THAT_BUILD PORT=8123 URL=http://127.0.0.1:8123 python3 save.py
-import contextlib, pathlib, sys, zipfile
-
-HERE = pathlib.Path(__file__).parent
-sys.path.append(str(HERE.parent / "test"))
-from running_server import hired, serving
-
-
-# Leaves out the page's old scripts and the store's spare room, which hold no data.
-@contextlib.contextmanager
-def saving(name):
-    with serving(name) as officer:
-        yield officer
-    with zipfile.ZipFile(HERE / f"{name}.zip", "w", zipfile.ZIP_DEFLATED) as archive:
-        for file in sorted(pathlib.Path(name).glob("state.*")):
-            if file.name != "state.room":
-                archive.write(file, file.name)
+from archives import saving
+from running_server import hired
 
 
 def place(address):

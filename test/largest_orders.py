@@ -3,7 +3,7 @@
 # and prints how long each kind of call took.
 from running_server import hired, refusal, serving, slowest
 
-HOMES, IN_MILL, BATCH, DUE = 20_000, 600, 1_000, "2999-03-10"
+HOMES, IN_MILL, BATCH, REOPENINGS, DUE = 20_000, 600, 1_000, 200, "2999-03-10"
 
 
 # Those in Mill are as long as an address can be, in the largest characters.
@@ -38,11 +38,23 @@ def order_the_rest(officer, acme, crew):
 def replace_street_halves(officer, acme, crew):
     rows = [f"{address(IN_MILL + n)},street,lead,yes,2020-01-09" for n in range(BATCH)]
     crew("imports/drafts", text="\n".join(["Address,Half,Material,Replaced,Day", *rows]))
+    assert sum(row.endswith(",draft") for row in download(crew)) == BATCH
     for client, export, more in [(crew, "lines/hand_in", {}), (officer, "review/accept", {"known": []})]:
         lines = client("reports/month", contractor_id=acme, month="2020-01")["lines"]
         client(export, seen=[line["version"] for line in lines], **more)
     assert len(download(crew)) == 2 * HOMES - BATCH
     assert officer("work_left/list", query={"filter": "group:suspect"})["page"]["total"] == BATCH
+
+
+# Every reason is as long as one can be.
+def cancel_and_reopen_one_order(officer):
+    order = officer("work_left/list", query={})["page"]["rows"][0]["order"]
+    for times in range(REOPENINGS):
+        seen = {"home_id": order["home_id"], "half": order["half"], "id": order["id"], "times_reopened": times}
+        officer("orders/cancel", **seen, reason="🚰" * 500)
+        officer("orders/reopen", **seen)
+    record = officer("home_record/get", id=order["home_id"])
+    assert sorted(len(it["reopenings"]) for it in record["orders"]) == [0, REOPENINGS]
 
 
 def read_the_largest_pages(officer, crew):
@@ -66,6 +78,7 @@ with serving() as officer:
     order_mill(officer, acme, crew)
     order_the_rest(officer, acme, crew)
     replace_street_halves(officer, acme, crew)
+    cancel_and_reopen_one_order(officer)
     read_the_largest_pages(officer, crew)
 for export, seconds in slowest.items():
     print(f"{seconds:6.2f} s  {export}")

@@ -1,5 +1,5 @@
 #!/usr/bin/env python3
-# Starts the built server on data that the first release saved. older_data/save.py says what's in it.
+# Starts the built server on data that earlier releases saved. The scripts in older_data/ say what's in it.
 import pathlib, zipfile
 from running_server import logged, refusal, serving, signed_in, started
 
@@ -77,5 +77,23 @@ def a_town_keeps_everything_and_carries_on():
         assert download(officer) == [finished, *TOWN[1:]]
 
 
+def an_order_that_was_cancelled_can_be_reopened():
+    def orders():
+        return [row["order"] for row in signed_in("ann")("our_orders/list", query={})["rows"]]
+
+    folder, at = unpacked("orders"), "2027-01-09T01:45:55.775Z"
+    with serving(folder) as officer:
+        private, street = orders()
+        assert street.pop("ending") == {"cancelled": ["Admin", at, "Owner away"]} and street["reopenings"] == []
+        officer("orders/reopen", home_id=street["home_id"], half="street", id=street["id"], times_reopened=0)
+
+    with serving(folder):
+        again, other = orders()
+        [step] = again["reopenings"]
+        assert again == street | {"reopenings": [step]} and other == private
+        assert (step["cancelled_by"], step["cancelled_at"], step["reason"]) == ("Admin", at, "Owner away")
+
+
 two_spellings_stop_the_start()
 a_town_keeps_everything_and_carries_on()
+an_order_that_was_cancelled_can_be_reopened()
