@@ -3,7 +3,7 @@
 import time
 import server/backend { Tx }
 import ../share/address
-import ../share/pipe { Work }
+import ../share/pipe { Half, Work }
 import ../share/status { Status }
 import ./access
 import ./access { Action }
@@ -219,4 +219,20 @@ pub spec fn has_only_ordered(before: State, after: State, picks: [Pick]) -> Bool
     identical(after.open_orders.row(key), before.open_orders.row(key))
       or any pick in picks { key_of(pick) == key }
   }
+}
+
+pub spec fn may_reopen(
+  db: State,
+  home_id: Text,
+  half: Half,
+  id: Text,
+  times_reopened: Int,
+) -> Bool {
+  closed = state.order_of(db.closed_orders.row((home_id, half is :street, id))) else return false
+  home = db.homes.row(home_id) else return false
+  closed.ending is some(:cancelled(_, _, _))
+    and closed.reopenings.size == times_reopened
+    and db.open_orders.row((home_id, half is :street)) is none
+    and address.key(home.address) == address.key(closed.address)
+    and (closed.job, on_record.condition(db, home_id, half)) is (_, :unknown) | (:replace, :lead)
 }

@@ -15,7 +15,13 @@ pub fn Ending.at(self) -> Moment {
 }
 
 // A cancellation that was taken back, which `by` did `at` that time.
-pub data Reopening { cancelled_by: Text, cancelled_at: Moment, reason: Reason, by: Text, at: Moment }
+pub data Reopening {
+  cancelled_by: Text,
+  cancelled_at: Moment,
+  reason: Reason,
+  by: Text,
+  at: Moment,
+}
 
 // `by` made the order `at` that time. `address` is the home's when the order was last open.
 pub data Order {
@@ -28,7 +34,7 @@ pub data Order {
   by: Text,
   at: Moment,
   reopenings: List<Reopening> = [],  // oldest first
-  ending: Ending? = none,  // This is none while it's open.
+  ending: Ending? = none,            // This is none while it's open.
 }
 
 pub table job_for(condition: Condition) -> Job? {

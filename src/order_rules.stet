@@ -42,5 +42,27 @@ pub fn is_rightly_reopened(closed: Order, open: Order, user_id: Str, now: Moment
   some(:cancelled(cancelled_by, cancelled_at, reason)) = closed.ending else return false
   latest = Reopening { cancelled_by, cancelled_at, reason, by: user_id, at: now }
   address.key(open.address) == address.key(closed.address)
-    and open == Order { ..closed, address: open.address, reopenings: closed.reopenings + [latest], ending: none }
+    and open == Order {
+      ..closed,
+      address: open.address,
+      reopenings: closed.reopenings + [latest],
+      ending: none,
+    }
+}
+
+// Whichever way an order moves, its cancellations and reopenings stay, word for word and in place.
+pub proof fn nothing_is_lost(
+  was: Order,
+  next: Order,
+  condition: Condition,
+  user_id: Str,
+  now: Moment,
+) {
+  require (was.ending is none and is_rightly_closed(was, next, condition, user_id, now))
+    or is_rightly_reopened(was, next, user_id, now)
+  claim every i, earlier in was.reopenings { next.reopenings.get(i) == earlier }
+  claim if was.ending is some(:cancelled(by, at, reason)) {
+    next.reopenings.get(was.reopenings.size) is some(it)
+      and (it.cancelled_by, it.cancelled_at, it.reason) == (by, at, reason)
+  }
 }

@@ -161,9 +161,24 @@ export mutation reopen(
   id: Text,
   times_reopened: Seen<Int>,
 ) {
+  spec open_key = state.half_key(home_id, half)
+  claim if allowed.is_officer(old tx) {
+    succeeds == allowed.may_reopen(old db, home_id, half, id, times_reopened.value)
+  }
+
+  claim if succeeds {
+    db.has_reopened(old db, open_key, tx.user_id, tx.now)
+      and state.order_of(db.open_orders.row(open_key))?.id == id
+  }
+
+  claim db.open_orders.differs_only_at((old db).open_orders, open_key)
+    and db.closed_orders.differs_only_at((old db).closed_orders, (home_id, open_key.1, id))
+  claim db.differs_only_in_orders(old db)
+
   (viewer, key) = (access.writer(db, tx), state.half_key(home_id, half))
   not_cancelled = calls.invalid("That order is no longer cancelled.")
   found = access.closed_order(db, viewer, (key.0, key.1, id)) else fail not_cancelled
+  if found.order.id != id { panic("an order is saved under its own id") }
   some(:cancelled(cancelled_by, cancelled_at, reason)) = found.order.ending else fail not_cancelled
   times_reopened.check_unchanged(found.order.reopenings.size, reopened_since)
 

@@ -51,6 +51,18 @@ fn by_due_day(db: State, viewer: Viewer) -> List<FoundOrder> {
 // Says which of these statuses the viewer's lines about the order's half have, so that a crew
 // doesn't go twice.
 fn our_lines(db: State, viewer: Viewer, order: Order) -> List<Status> {
+  claim if viewer.contractor_id is some(own) {
+    every status: Status {
+      result.has(status)
+        == (status is :draft | :waiting | :returned and any id: Text {
+          db.lines.row(id)?.owner == own
+            and db.line(id) is some(line)
+            and (line.entry.home_id, line.entry.work.half, line.status)
+              == (order.home_id, order.half, status)
+        })
+    }
+  }
+
   lines = access.lines_at(db, viewer, order.home_id)
   [Status.draft, :waiting, :returned].filter(
     status => lines.any(it => it.line.entry.work.half == order.half and it.line.status == status)

@@ -72,6 +72,7 @@ view OrdersScreen(
 
 view OrderCell(row: OrderRow, field: Text, on.report) {
   order = row.order
+
   match field {
     "address" => if order.neighborhood is some(neighborhood) {
       <span class="two-lines">
@@ -96,8 +97,11 @@ view OrderCell(row: OrderRow, field: Text, on.report) {
       </div>
       some(:done(at)) => <span class="muted">"Marked done on {locale.date_time(at)}"</span>
       // With its address gone, there's no link to the record that has these.
-      some(:cancelled(_, _, _)) if order.neighborhood is none and not order.reopenings.is_empty() =>
-        <span class="two-lines"><OrderSteps order={order}/></span>
+      some(:cancelled(_, _, _))
+        if order.neighborhood is none
+          and not order.reopenings.is_empty() => <span class="two-lines">
+            <OrderSteps order={order}/>
+          </span>
       some(:cancelled(_, _, reason)) => "“{reason}”"
     }
   }
