@@ -53,8 +53,10 @@ These stop at the server's answer. Searching, filtering, writing the download an
 - No line is dated later than today is anywhere on Earth.
 - Only an officer changes the addresses, the contractors or who works for whom. A contractor is never removed, and an address that a line or its history names is never removed or rewritten. Nor is one that has an open order.
 - A half never has two open orders, since they're saved by half. A clear half has none, and an order to inspect is only open while its half is unknown.
-- Only an officer's change makes or ends an order. A new one is to replace a lead half or inspect an unknown one, at a listed address, and isn't due before today.
-- An open order changes only by being done, when its work is, or cancelled with a reason. Done and cancelled are final, and who made or cancelled an order, and when, is truly recorded.
+- Only an officer's change makes, ends or reopens an order. A new one is to replace a lead half or inspect an unknown one, at a listed address, and isn't due before today.
+- An open order changes only by being done, when its work is, or cancelled with a reason. Done is final, and who made, cancelled or reopened an order, and when, is truly recorded.
+- A cancelled order changes only by being reopened, with the same contractor, kind, due day and maker. That takes a half with no open order, work that's still to do, and an address that's still listed. Knowing that a new spelling is the same home is only tested.
+- No cancellation or reopening is ever lost from a saved order, or rewritten. That the screens show them all is only tested.
 
 The server can't see a screen, so it's only tested that each line's warnings reach the page, and that the page quotes what it showed. These rules are about changes, so a history that the first release saved may still name an address that has gone.
 
@@ -63,8 +65,9 @@ The server can't see a screen, so it's only tested that each line's warnings rea
 - An officer is shown every warning that's due on a waiting line, and none if none is, and those are enough to accept it by itself.
 - The warning that an officer is given about returning an accepted line says just what the return will do, there's none if it clears nothing, and it's enough to go on.
 - A new address can be added, and one that no line names and that has no open order can be changed or removed. That it's saved as it was typed is only tested.
-- Ordering succeeds just when the contractor and the day are valid, and each half is picked once, isn't clear, has no open order, and has the address and the condition that the request quoted. It orders just those halves, from that contractor and for that day. An open order can always be cancelled.
-- Making, cancelling and finishing orders change nothing but the orders, so no standing, best or worst case, or credit.
+- Ordering succeeds just when the contractor and the day are valid, and each half is picked once, isn't clear, has no open order, and has the address and the condition that the request quoted. It orders just those halves, from that contractor and for that day. An open order can always be cancelled, unless it has been reopened since the screen that the request quotes.
+- Reopening succeeds just when the order is cancelled, hasn't been reopened since the screen that the request quotes, and meets the conditions above. It changes no other order.
+- Making, cancelling, reopening and finishing orders change nothing but the orders, so no standing, best or worst case, or credit.
 
 These are about a call that has reached its mutation and doesn't panic. It could still be refused for its size, by a full disk, or by the checks that are listed next.
 
@@ -73,6 +76,8 @@ These are about a call that has reached its mutation and doesn't panic. It could
 **Who can read a line** (src/access.stet). The one function through which a screen can read a line never gives it to another contractor, and never gives a draft to an officer.
 
 **Who can read an order** (src/access.stet). The one function through which a screen can read an order never gives it to another contractor. That nothing else hints at one is only tested.
+
+**"Our lines"** (src/our_orders.stet). The statuses that are found for an order are just those of the reader's own contractor's draft, waiting and returned lines about its half. Their order, and putting them on the screen and in the download, are only tested.
 
 The proofs take Stet's store and sign-in on trust. They go by account, so they can't tell if one person has two.
 
@@ -84,7 +89,7 @@ These aren't proved, but a change that breaks one saves nothing.
 - No contractor adds a line at an address where it has 50 that are drafts, waiting or returned.
 
 ## What's only tested
-- The trend, the pace, the figures for each neighborhood and month, the half-done homes that still have lead, importing and downloading. Generated runs compare these with a plain model (src/whole_program.tests), which also says which requests are refused and which returns have a warning. It has four homes and work in six months, with corrections, withdrawals, imports, batches, orders, removed addresses and restarts.
+- The trend, the pace, the figures for each neighborhood and month, the half-done homes that still have lead, importing and downloading. Generated runs compare these with a plain model (src/whole_program.tests), which also says which requests are refused and which returns have a warning. It has four homes and work in six months, with corrections, withdrawals, imports, batches, orders, reopenings, removed addresses and restarts.
 - Work left's order and days, what's overdue, the overview's two counts and the order of a contractor's list, against the same model. Scenes check the filters, the download, the 1,000 halves that one press takes, and what a refusal names.
 - That valid changes to contractors, people and a named address's neighborhood are accepted, that a refusal says why, and what a warning says.
 - That the rules in src/state.stet refuse what they should, since one that allowed too much would be proved too.
@@ -92,21 +97,21 @@ These aren't proved, but a change that breaks one saves nothing.
 - Which spellings are one home. Every form in the list above is tried on each path, and generated addresses check that different homes stay apart.
 - That a sheet gives just the rows that its spreadsheet had, or is refused, and that Enter in a line's form picks no home but the one that was typed.
 - What an import names, and that a report's Accept and Hand in take just the lines that its search and filter leave.
-- Starting on data that the first release saved (test/older_data.py). One town keeps every address, line and credit, and has no orders. Another, with two spellings of a home, stops the start and is left as it was.
+- Starting on data that the first release saved (test/older_data.py). One town keeps every address, line and credit, and has no orders. Another, with two spellings of a home, stops the start and is left as it was. An order that a later release cancelled, when that was final, shows as it did and can be reopened.
 - Every screen, and what happens with a stale screen, two people at once, a lost reply or a crash.
 
-test/largest_sheets.py runs the largest imports through the built server. With 60,000 addresses and 18,000 lines, the overview took about 0.1 seconds, accepting 1,000 lines 0.1, and the largest import 0.5. It also sends the longest searches and a sheet whose every row is named, and test/crowded_address.py hands in the most lines that one address can have. test/largest_orders.py orders all 40,000 halves of a town, where Work left, a contractor's list and its download each took under 0.1 seconds.
+test/largest_sheets.py runs the largest imports through the built server. With 60,000 addresses and 18,000 lines, the overview took about 0.1 seconds, accepting 1,000 lines 0.1, and the largest import 0.5. It also sends the longest searches and a sheet whose every row is named, and test/crowded_address.py hands in the most lines that one address can have. test/largest_orders.py orders all 40,000 halves of a town, where Work left, a contractor's list and its download each took about 0.1 seconds. It also cancels and reopens one order 200 times.
 
 ## Finding your way
 - src/ is the server. Start with state.stet, which has the data and its rules, access.stet, which says who may see and do what, and sorting.stet.
-- older_data/ has two small stores that the first release saved, and the script that made them.
+- older_data/ has three small stores that earlier releases saved, and the scripts that made them.
 - site/src/ is the page, with a file for each screen. share/ has what both use, including address.stet, which knows the spellings.
 - The page uses Stet's data tables, dialogs, menus, toasts, comboboxes, file button and icons. It leaves out tabs, since an officer needs both halves of a pipe in view at once, and the upload queue, since a sheet is read on the page and sent as text. Work left keeps its ticks in the data table's `selection`, under checkboxes of its own, since the table's are lost at each new page or search when a server does the paging. Stet has no part for charts, so those are drawn here.
 
 ## Putting it online
 Stet's pages are experimental, and `stet doc KNOWN.pages` lists their known bugs.
 
-For a hosting service, run `stet release --verify --target x86_64-linux-gnu` and then `stet deploy docker`, which adds a Dockerfile and out/backup. Ship everything in out/, and give it these settings. `stet doc DEPLOY BACKUPS` has the rest. Back up before a deploy, since a release from before orders refuses data that has them.
+For a hosting service, run `stet release --verify --target x86_64-linux-gnu` and then `stet deploy docker`, which adds a Dockerfile and out/backup. Ship everything in out/, and give it these settings. `stet doc DEPLOY BACKUPS` has the rest. Back up before a deploy, since a release from before orders could be reopened refuses this one's orders.
 - HOST=0.0.0.0 serves other machines, and PORT is 8080 by default. HOSTS lists the names that people call it by, separated by commas, such as notes.example.com or a router's nas.lan or nas.fritz.box. The server refuses any other, apart from an address or a local name such as localhost.
 - STET_BEHIND_PROXY=https says that a proxy in front of it handles TLS. With no proxy, as on a local network, set it to `none`. Passwords and cookies then travel unencrypted.
 - DATA is the folder that it saves in, which has to be on a disk that lasts. After the first start, set DATA_THERE=1, so that it won't start empty if that disk is missing. Back it up with `out/backup --from FOLDER --to NEW_FOLDER`, and never with cp.
