@@ -1,4 +1,5 @@
 import calls { Edit, ExportCall, Seen }
+import time
 import server/access_test { Customer }
 import server/scenarios { TestClient, anonymous }
 import server/two_worlds
@@ -12,6 +13,7 @@ import ./lines { correct_as, drafted, form_for, handed_in, line_in_report }
 import ./main { play }
 import ./orders { cancelling, ordered, ordering, pick_of, reopening }
 import ./people { id_of, invited }
+import ./reports
 import ./review { Town, accepted, returning, small_town }
 import ./sorting { replaced, saw }
 
@@ -66,6 +68,10 @@ test "a contractor can't tell what a rival has drafted, handed in, had returned 
       acme.client.post_call(Server.lines.hand_in(Seen.of([draft])))
     })
 
+    // This has too many inputs for two_worlds to try, so ask for the month that has the secret.
+    february = time.YearMonth { year: 2027, month: 2 }
+    try_as([copy brook.client, anonymous()], acme.client, Server.reports.month(acme.id, february))
+    try_as([anonymous()], brook.client, Server.reports.month(brook.id, february))
     probe(town, [copy brook.client, anonymous()])
   })
 }
