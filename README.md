@@ -31,55 +31,64 @@ A contractor can import a sheet again as it grows. A row is skipped, and named, 
 **A draft has no history.** If a line is corrected or deleted before it's first handed in, its old row does come back, so mend the sheet too.
 
 ## What's proved
+The proofs are about the server, and four things limit them all:
+- Searching, filtering, reading a sheet, writing a download and drawing a screen are only tested. So is that the page shows each warning, and that its requests quote what it showed.
+- Knowing that two spellings are one home is only tested.
+- They go by account, so they can't tell if one person has two.
+- They take Stet's store and sign-in on trust.
+
 **The figures** (src/sorting.stet, src/tally.stet and src/on_record.stet), for any saved lines in any order:
 - A home is finished exactly when both halves were replaced or seen to be free of lead, and no lead that was seen has been left. A half that nobody could make out never counts as clear.
 - Whatever the unknown halves turn out to be, the street halves, private halves and homes left to dig are each between their best and worst case, and either case can happen.
-- An address's record, and the rows from which the list and the download are made, go by all of that home's accepted lines and no others.
+- A home's standing and the condition of each half go by all of its accepted lines and no others, in its record, the list and the download. Who the record and the download say replaced a half, and when, is only tested.
 - The overview's totals count every listed home once, each in one of the four standings, and its halves left are the street's and the private ones together.
 - A contractor's total credits are its accepted replacements, in its reports and in the officers' list. That list has every contractor.
-- The rows from which Work left is made (src/work_left.stet) have every half that isn't clear and none that is, each in its right group, with the groups in order. The order within a group, and all else that a row says, are only tested.
+- Work left (src/work_left.stet) has every half that isn't clear and none that is, each in its right group, with the groups in order. The order within a group, and all else that a row says, are only tested.
 
-These stop at the server's answer. Searching, filtering, writing the download and drawing a screen are only tested.
+**Every change follows these rules** (src/state.stet), which the server also checks as it runs.
 
-**Every change that the server can make** (src/state.stet), where it's also checked as it runs:
-- What counts toward a home is just the accepted lines.
-- At each listed address, a half's replacement is credited at most once. Knowing that two spellings are one home is only tested.
+Lines and lists:
+- Only accepted lines count toward a home.
+- At each listed address, a half's replacement is credited at most once.
 - Only a contractor's own people write or change its lines. Only an officer who had no hand in a line accepts or returns it, and a return has a reason.
 - An accepted line can only be returned. A line that has been handed in is never deleted, and its history only grows.
 - Nobody hands in, withdraws, accepts or returns a line unless their request quoted it just as it stood. That includes a correction which hands it in again.
-- An officer accepts a line only with a warning about each piece of work that clashes with it, and one if it replaced a pipe that had no lead. Lead that another contractor saw on a replacement's day is such a clash, and lead that was seen and not replaced still counts while its line is returned. A replacement also needs a warning about another contractor's open order on its half. On today's one route for accepting, those warnings come in the officer's request.
-- A line that has a warning is only accepted by itself, with no other line changing.
-- No return turns a half from lead to clear unless the officer's request quoted the warning, with that half and whether the home becomes finished.
 - No line is dated later than today is anywhere on Earth.
-- Only an officer changes the addresses, the contractors or who works for whom. A contractor is never removed, and an address that a line or its history names is never removed or rewritten. Nor is one that has an open order.
-- A half never has two open orders, since they're saved by half. A clear half has none, and an order to inspect is only open while its half is unknown.
-- Only an officer's change makes, ends or reopens an order. A new one is to replace a lead half or inspect an unknown one, at a listed address, and isn't due before today.
-- An open order changes only by being done, when its work is, or cancelled with a reason. Done is final, and who made, cancelled or reopened an order, and when, is truly recorded.
-- A cancelled order changes only by being reopened, with the same contractor, kind, due day and maker. That takes a half with no open order, work that's still to do, and an address that's still listed. Knowing that a new spelling is the same home is only tested.
-- No cancellation or reopening is ever lost from a saved order, or rewritten. That the screens show them all is only tested.
+- Only an officer changes the addresses, the contractors or who works for whom. A contractor is never removed.
+- An address is never removed or rewritten while a line, a line's history or an open order names it. A history that the first release saved may still name one that had already gone.
 
-The server can't see a screen, so it's only tested that each line's warnings reach the page, and that the page quotes what it showed. These rules are about changes, so a history that the first release saved may still name an address that has gone.
+Warnings:
+- A line that has a warning is only accepted by itself, and only if the officer's request quoted the warning.
+- A replacement has a warning if the pipe had no lead, or if another contractor has an open order on that half.
+- A line has a warning about each other line on its half that clashes with it. Two lines clash if both replaced the half, or if one saw lead after the other replaced it. If they're from different contractors, lead seen on the same day clashes too.
+- They also clash if one saw lead and the other saw none, unless a replacement in between explains it. **That replacement may still be waiting,** so one that's never accepted can keep this warning away.
+- The other lines that count are the accepted, the waiting, and the returned ones that saw lead and replaced nothing.
+- No return turns a half from lead to clear unless the officer's request quoted a warning that names the half and says whether the home becomes finished.
 
-**That a valid request is accepted** (src/allowed.stet), so a server that refused everything wouldn't pass:
+Orders:
+- A half never has two open orders. A clear half has none, and an order to inspect is only open while its half is unknown.
+- Only an officer's change makes, ends or reopens an order. Who made, cancelled or reopened it, and when, is truly recorded.
+- A new order is to replace a lead half or inspect an unknown one, at a listed address, and isn't due before today.
+- An open order can only be cancelled with a reason, or marked done once its work is. Done is final.
+- A cancelled order can only be reopened, and keeps its contractor, kind, due day and maker. Its half must have no open order, its work must still be to do, and its home must still be listed under that address.
+- No cancellation or reopening is ever lost from a saved order, or rewritten.
+
+**A valid request is accepted** (src/allowed.stet), so a server that refused everything wouldn't pass:
 - Writing, correcting, deleting, handing in, withdrawing, accepting and returning lines all succeed when NOTES.md allows them, and leave each line as was asked. A batch moves no other line.
-- An officer is shown every warning that's due on a waiting line, and none if none is, and those are enough to accept it by itself.
-- The warning that an officer is given about returning an accepted line says just what the return will do, there's none if it clears nothing, and it's enough to go on.
-- A new address can be added, and one that no line names and that has no open order can be changed or removed. That it's saved as it was typed is only tested.
-- Ordering succeeds just when the contractor and the day are valid, and each half is picked once, isn't clear, has no open order, and has the address and the condition that the request quoted. It orders just those halves, from that contractor and for that day. An open order can always be cancelled, unless it has been reopened since the screen that the request quotes.
-- Reopening succeeds just when the order is cancelled, hasn't been reopened since the screen that the request quotes, and meets the conditions above. It changes no other order.
+- An officer is given every warning that's due on a waiting line, and none if none is. Quoting those is enough to accept it by itself, unless it's a second replacement of its half.
+- The warning about returning an accepted line says just what the return will do, and quoting it is enough to go on. There's none if the return clears nothing.
+- A new address can be added, and one that no line or open order names can be changed or removed. That it's saved as it was typed is only tested.
+- Ordering succeeds just when the contractor and the day are valid, and each half is picked once, isn't clear, has no open order, and is as the request quoted it. It orders just those halves, from that contractor and for that day.
+- An open order can always be cancelled, and a cancelled one reopened whenever the rule above allows. Either is refused if the order has been reopened since the officer saw it. Reopening changes no other order.
 - Making, cancelling, reopening and finishing orders change nothing but the orders, so no standing, best or worst case, or credit.
 
-These are about a call that has reached its mutation and doesn't panic. It could still be refused for its size, by a full disk, or by the checks that are listed next.
+A valid request could still fail for its size, a full disk, a panic, or one of the checks in the next section.
 
 **An import of lines** (src/imports.stet) changes no saved line, and adds none whose address and work are in the history of one of that contractor's lines. That it adds the other rows, and names what it skips, is only tested.
 
-**Who can read a line** (src/access.stet). The one function through which a screen can read a line never gives it to another contractor, and never gives a draft to an officer.
+**Who can read a line or an order** (src/access.stet). Screens can only read them through two functions, which never give a contractor another's line or order, or an officer a draft. What an accepted line found is shared with everyone in the program. That no count, warning or refusal hints at the rest is only tested.
 
-**Who can read an order** (src/access.stet). The one function through which a screen can read an order never gives it to another contractor. That nothing else hints at one is only tested.
-
-**"Our lines"** (src/our_orders.stet). The statuses that are found for an order are just those of the reader's own contractor's draft, waiting and returned lines about its half. Their order, and putting them on the screen and in the download, are only tested.
-
-The proofs take Stet's store and sign-in on trust. They go by account, so they can't tell if one person has two.
+**"Our lines"** (src/our_orders.stet) says draft, waiting or returned just when the reader's own contractor has such a line about the order's half. The order of those words is only tested.
 
 ## What's checked as it runs
 These aren't proved, but a change that breaks one saves nothing.
