@@ -35,3 +35,30 @@ These look deliberate, or NOTES.md or README.md names them. I saw each happen, a
 8. **Removing an address puts its cancelled orders out of every officer's sight,** and they can't be reopened. The question that's asked first doesn't mention them.
 9. **An address that was listed by mistake counts for ever** once a line about it has been handed in, even if that's withdrawn. So the worst case never reaches zero.
 10. **Days go by UTC,** so in the Americas an order shows as overdue on the afternoon or evening of its due day.
+
+## 2027-01-09, a second review, at bc84d9d
+I looked where the review above didn't, using the built server and Chromium.
+- Accounts: invitations, roles, disabling, moving someone who has a screen open, and two admins demoting each other at once.
+- Forms: those that are interrupted, reloaded, used twice or edited by two people, and picking an address by Enter, Tab and the pointer, also on a slow line.
+- Files: 700 generated sheets with commas, semicolons and tabs, other encodings and line endings, and the download imported again.
+- Saved data: cut short, damaged, missing, reached through a link, and opened by a second server.
+- Sizes: in the browser, 60,000 addresses with 20,000 lines in one report, where opening it, handing in and accepting each took under a second. On the server, 100,000 accepted lines and 20,000 orders, where no call took over half a second.
+
+I found one bug. The program hasn't changed since the review above, so its two are still open.
+
+### Bug
+**A line goes to another home than the one in its form, if an officer changes that address while the form is open.**
+- Input: the list has 13 Elm St and 30 Elm St, and no line or order names 30. An officer returns Acme's replacement of 13 Elm St's street half with "Wrong house". Acme presses Edit and picks 30 Elm St. The officer then changes the address 30 Elm St to 80 Elm St. Five seconds later Acme's form still says 30 Elm St, and Acme presses "Hand in again".
+- Right answer: the press is stopped, since the home that Acme picked is no longer listed. Nobody reported work at 80 Elm St, so that half is unknown, and unknown never counts as clear. NOTES.md has an order refused in the same case.
+- What it did: it handed the line in at 80 Elm St. The form closed with no message, and the screen behind it didn't show that address. "Accept 1 line with no warnings" then made 80 Elm St half done and credited Acme. Its history doesn't mention 30 Elm St, and the address can't be changed back.
+- "Add a line" in Our reports does the same. A form that said 20 Elm St saved a draft at 200 Pine Rd, though the report that opens next does show that.
+
+### For the owner to decide
+These are in addition to the ten above. I saw each happen, and the worst is first.
+
+1. **A contractor can clear a warning about lead by changing a line's day, and no screen shows the change.** Bolt's accepted line saw lead on November 10, and Acme's replacement of November 1 is returned for that reason. Acme changes the day to November 15. The line comes back with no warning and no sign of its return in the report, and "Accept 1 line with no warnings" finishes the home. The record's history has the return, but both hand-ins read "street half, replaced lead", with no day of work. Should it show what a correction changed?
+2. **A deleted draft comes back with the next import, and can clear the wrong home.** README.md names this. Acme's sheet has a replacement at 12 Oak St, so they delete that draft and type it in at 14 Oak St. Importing the grown sheet adds 12 Oak St again and names nothing. Both lines are accepted with no warning, so one job clears two homes' halves and is credited twice.
+3. **A replacement of "Couldn't tell" has no warning, even where accepted lines show no lead.** Bolt's accepted line saw copper on August 1. Acme's "Replaced an unknown pipe" of September 1 went through "Accept 1 line with no warnings", and was credited. Should it be questioned, as a replacement of copper is?
+4. **An officer can act as any contractor without an admin.** README.md says that the rules go by account. Olga invited `olga+crew@example.com` to Acme under the name "ann", which one of Acme's people has. With it she read and deleted Acme's draft and handed in a replacement, which she then accepted as herself. The history says that ann handed it in and Olga accepted it.
+5. **A home's record loses all trace of a line that's moved to another address.** Lead at 14 Elm St was accepted and then returned, and Acme corrected the line to 15 Elm St. The record for 14 then had no lines and no history, as if nobody had ever reported lead there. It also offered "Remove", which was refused.
+6. **A crew that couldn't tell may be sent twice.** Once Acme's "Couldn't tell" is accepted, its order to inspect stays open and mentions no line, so it looks just like one that nobody has been to.
