@@ -109,3 +109,11 @@ pub proof fn a_rivals_lead_is_never_buried(dug: Work, seen: Work, other: Report,
   claim if other.work == seen { not about(dug, others).is_empty() }
   claim if other.work == dug { not about(seen, others).is_empty() }
 }
+
+// No contractor can get rid of a warning by handing more in. `later` has the lines in `others`, and
+// any number of new ones that no officer has accepted.
+pub proof fn handing_in_lifts_no_warning(work: Work, others: [Report], later: [Report]) {
+  require every it in others { later.has(it) }
+  require every it in later { others.has(it) or not it.is_accepted }
+  claim every warning in about(work, others) { about(work, later).has(warning) }
+}

@@ -8,6 +8,7 @@ import ../share/status { Status }
 import ./account { signed_in }
 import ./concerns { Concern }
 import ./contractors { Crew, hired }
+import ./home_record
 import ./homes { Place, add_home }
 import ./imports
 import ./inventory
@@ -205,7 +206,13 @@ fn Run.move(edit self, places: [Int], move: Move) {
   }
 
   client = if move is :accept | :send_back { @admin } else { crew.client }
+  warnings_before = if move is :hand_in { @warnings_beside(lines) } else { [] }
   if send(client, call, is_allowed) is none { return }
+  if not warnings_before.is_empty() {
+    warnings_after = @warnings_beside(lines)
+    expect warnings_before.all(it => warnings_after.has(it))
+  }
+
   for i in places {
     if move.leads_to is some(next) {
       @model.lines[i].move_to(next)
@@ -221,6 +228,14 @@ fn Run.warnings(self, crew: Crew, seen: [Version]) -> List<Concern> {
   seen
     .filter(it => it.status is :waiting)
     .flat_map(it => line_in_report(@admin, crew, it.id, it.fields.day.year_month()).concerns)
+}
+
+// Gives each warning that an officer sees at these lines' homes, with the id of its line.
+fn Run.warnings_beside(self, lines: [ModelLine]) -> List<(Text, Concern)> {
+  House.all
+    .filter(house => lines.any(line => line.job.house == house))
+    .flat_map(house => @admin.send(Server.home_record.get(@home_ids[Int(house)])).lines)
+    .flat_map(shown => shown.concerns.map(it => (shown.version.id, it)))
 }
 
 fn Run.remove_or_add(edit self, house: House) {
@@ -459,6 +474,13 @@ test "they agree all through a year's work" {
     :import_again(:brook, 0),
     :report(:acme, Job { ..lead, house: :oak }, :draft),
     :move(0, :delete),
+    :report(:brook, Job { ..lead, house: :oak, half: :private }, :waiting),
+    :report(
+      :acme,
+      Job { ..lead, house: :oak, half: :private, material: :iron, day: :today },
+      :waiting,
+    ),
+    :report(:acme, Job { ..dug, house: :oak, half: :private }, :waiting),  // which lifts no warning
   ]
 
   play(() => {
