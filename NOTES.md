@@ -41,6 +41,7 @@
 - A line that has been handed in is never deleted, and its history is never rewritten.
 - Nobody accepts or hands in a line that has changed since they saw it. That goes for a correction too, if the line has been handed in or returned meanwhile.
 - A line that has a warning is only ever accepted by itself, by an officer who saw that warning. A request for several lines is refused if any of them has one.
+- Handing in a draft never takes a warning off another line.
 - No return turns a half from lead to clear unless the officer was warned of it. The warning names the half and says whether the home becomes finished, and they may go on.
 - An import never brings back what a contractor has corrected or withdrawn since handing it in. It can still be typed in by hand.
 - No contractor sees another's drafts, notes, or lines that aren't accepted. No officer sees what a draft says.
@@ -69,6 +70,7 @@
 - A contractor can edit a line until it's accepted or withdrawn. Editing a returned line hands it in again. Withdrawing is final.
 - A contractor may hand in a replacement that another has been credited with, so as to dispute it.
 - An officer is warned of rival claims, of lines that disagree, of lead seen after a replacement or by another contractor on its day, and of a replaced pipe that had no lead. The page asks a question before it accepts such a line.
+- A line that saw lead disagrees with one that saw none, unless an accepted replacement is dated between them. A replacement that isn't accepted only explains the lead that it found itself.
 - A returned line that saw lead and replaced nothing goes on raising its warnings on other lines, as if it were waiting, until it's corrected or withdrawn.
 - A waiting replacement has a warning if another contractor has an open order of either kind on its half. Only officers see it, and it counts like any other.
 - If a return's warning comes, changes or goes while its dialog is open, the next press is stopped.

@@ -61,8 +61,9 @@ Warnings:
 - A line that has a warning is only accepted by itself, and only if the officer's request quoted the warning.
 - A replacement has a warning if the pipe had no lead, or if another contractor has an open order on that half.
 - A line has a warning about each other line on its half that clashes with it. Two lines clash if both replaced the half, or if one saw lead after the other replaced it. If they're from different contractors, lead seen on the same day clashes too.
-- They also clash if one saw lead and the other saw none, unless a replacement in between explains it. **That replacement may still be waiting,** so one that's never accepted can keep this warning away.
+- They also clash if one saw lead and the other saw none, unless a replacement in between explains it. That replacement has to be accepted, or else be the line that saw the lead.
 - The other lines that count are the accepted, the waiting, and the returned ones that saw lead and replaced nothing.
+- More lines that aren't accepted never take away a warning that one line has about another (src/concerns.stet). That handing in a draft takes away no warning of any kind is only tested.
 - No return turns a half from lead to clear unless the officer's request quoted a warning that names the half and says whether the home becomes finished.
 
 Orders:

@@ -7,12 +7,14 @@ import ./line_rules { Other }
 // are two contractors'.
 pub data Report { contractor: Text, work: Work, is_accepted: Bool, is_rival: Bool }
 
-pub spec fn Report.as_other(self) -> Other { Other { work: @work, is_rival: @is_rival } }
+pub spec fn Report.as_other(self) -> Other {
+  Other { work: @work, is_accepted: @is_accepted, is_rival: @is_rival }
+}
 
 pub type Concern =
   | also_replaced(Report)           // Only one of the two can be credited.
   | lead_after_replacement(Report)  // One of the two saw lead after the other replaced it.
-  | disagrees(Report)               // One saw lead and one didn't, with no replacement between.
+  | disagrees(Report)               // One saw lead and one didn't, and no replacement explains it.
   | lead_on_same_day(Report)        // One saw lead on the day that another contractor replaced it.
   | nothing_to_replace
   | ordered_from(contractor: Text, order_id: Text)  // Another contractor was sent to that half.
@@ -38,14 +40,14 @@ pub fn about(work: Work, others: [Report]) -> List<Concern> {
   claim if line_rules.covers([], work, others.map(it => it.as_other())) { result.is_empty() }
 
   same_half = others.filter(other => other.work.half == work.half)
-  all_work = same_half.map(other => other.work) + [work]
-  var found = same_half.filter_map(other => between(work, other, all_work))
+  accepted = accepted_on(work.half, others)
+  var found = same_half.filter_map(other => between(work, other, accepted))
   if work.is_replaced and work.material.shows is :lead_free { found.push(:nothing_to_replace) }
 
   // Each clash has a warning, and each warning has a clash.
   spec works = others.map(it => it.as_other())
-  prove every dug in all_work {
-    dug.half == work.half and (dug == work or works.any(it => it.work == dug))
+  prove every dug in accepted {
+    dug.half == work.half and works.any(it => it.is_accepted and it.work == dug)
   }
 
   prove every other in others {
@@ -54,29 +56,35 @@ pub fn about(work: Work, others: [Report]) -> List<Concern> {
     }
   } by {
     prove same_half.has(other)
-    prove between(work, other, all_work) is some(it)
+    prove between(work, other, accepted) is some(it)
       and line_rules.is_about(it, other.work)
       and found.has(it)
   }
 
   prove every other in same_half {
-    if between(work, other, all_work) is not none {
+    if between(work, other, accepted) is not none {
       line_rules.clashes(work, other.as_other(), works)
     }
   } by {
-    prove every dug in works { dug.work.half != work.half or all_work.has(dug.work) }
+    prove every dug in works {
+      if dug.is_accepted and dug.work.half == work.half { accepted.has(dug.work) }
+    }
   }
 
   found
 }
 
-fn between(work: Work, other: Report, all_work: [Work]) -> Concern? {
+fn accepted_on(half: Half, reports: [Report]) -> List<Work> {
+  reports.filter(it => it.is_accepted and it.work.half == half).map(it => it.work)
+}
+
+fn between(work: Work, other: Report, accepted: [Work]) -> Concern? {
   if work.is_replaced and other.work.is_replaced { return :also_replaced(other) }
   if is_lead_after(work, other.work) or is_lead_after(other.work, work) {
     return :lead_after_replacement(other)
   }
 
-  if contradicts(work, other.work, all_work) or contradicts(other.work, work, all_work) {
+  if contradicts(work, other.work, accepted) or contradicts(other.work, work, accepted) {
     return :disagrees(other)
   }
 
@@ -95,10 +103,16 @@ fn is_lead_that_day(seen: Work, dug: Work) -> Bool {
   seen.material.shows is :lead and dug.is_replaced and seen.day == dug.day
 }
 
-fn contradicts(lead: Work, clean: Work, all_work: [Work]) -> Bool {
+// A replacement that isn't accepted may never be, so it only explains the lead that it found
+// itself.
+fn contradicts(lead: Work, clean: Work, accepted: [Work]) -> Bool {
   is_explained =
-    all_work.any(dug => dug.is_replaced and dug != clean and lead.day <= dug.day <= clean.day)
+    is_dug_between(lead, lead, clean) or accepted.any(dug => is_dug_between(dug, lead, clean))
   lead.material.shows is :lead and clean.material.shows is :lead_free and not is_explained
+}
+
+fn is_dug_between(dug: Work, lead: Work, clean: Work) -> Bool {
+  dug.is_replaced and dug != clean and lead.day <= dug.day <= clean.day
 }
 
 // No contractor's word that it dug a pipe up outweighs another's that lead was there, without a
@@ -116,4 +130,22 @@ pub proof fn handing_in_lifts_no_warning(work: Work, others: [Report], later: [R
   require every it in others { later.has(it) }
   require every it in later { others.has(it) or not it.is_accepted }
   claim every warning in about(work, others) { about(work, later).has(warning) }
+
+  // Both lists have the same accepted work, so each pair of lines gets the same answer.
+  spec was = accepted_on(work.half, others)
+  spec now = accepted_on(work.half, later)
+  prove every dug in was { now.has(dug) }
+  prove every dug in now { was.has(dug) }
+  prove every other in others { between(work, other, was) == between(work, other, now) }
+  prove every other in others {
+    if other.work.half == work.half and between(work, other, was) is some(warning) {
+      about(work, later).has(warning)
+    }
+  }
+
+  prove every warning in about(work, others) {
+    (warning is :nothing_to_replace and about(work, later).has(warning)) or any other in others {
+      other.work.half == work.half and between(work, other, was) == warning
+    }
+  }
 }

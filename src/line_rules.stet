@@ -83,7 +83,7 @@ pub fn Change.arrival(self) -> (Text, Text)? {
 // ## Warnings
 
 // Another line's work at the same home. `is_rival` says that it's another contractor's.
-pub data Other { work: Work, is_rival: Bool }
+pub data Other { work: Work, is_accepted: Bool, is_rival: Bool }
 
 // Says whether a line that isn't accepted still has to be weighed against the others.
 pub fn is_pending(line: Line) -> Bool {
@@ -123,14 +123,14 @@ pub fn clashes(work: Work, other: Other, others: [Other]) -> Bool {
 }
 
 // Says whether lead was seen after `other` replaced the half, or by a rival on that day, or where
-// `other` saw none and no replacement explains that.
+// `other` saw none and neither its own replacement nor an accepted one explains that.
 fn casts_doubt(seen: Work, other: Work, are_rivals: Bool, others: [Other]) -> Bool {
   if seen.material is not :lead | :galvanized { return false }
   if other.is_replaced and other.day < seen.day { return true }
   if other.is_replaced and other.day == seen.day and are_rivals { return true }
   is_clean(other)
     and not explains(seen, seen, other)
-    and not others.any(dug => explains(dug.work, seen, other))
+    and not others.any(dug => dug.is_accepted and explains(dug.work, seen, other))
 }
 
 fn explains(dug: Work, lead: Work, clean: Work) -> Bool {

@@ -123,6 +123,7 @@ fn concerns_from_lines(db: State, viewer: Viewer, found: OpenLine) -> List<Conce
       .filter(other => other.id != found.id and concerns.is_pending(other.line))
       .map(other => Other {
         work: other.line.entry.work,
+        is_accepted: false,
         is_rival: other.contractor_id != found.contractor_id,
       })
 
@@ -184,7 +185,7 @@ proof fn an_officer_sees_all_pending(
     rows
         .filter_map(((other_id, stored)) => access.open(viewer, other_id, stored))
         .filter(other => other.id != id and concerns.is_pending(other.line))
-        .map(other => Other { work: other.line.entry.work, is_rival: other.contractor_id != owner })
+        .map(other => Other { work: other.line.entry.work, is_accepted: false, is_rival: other.contractor_id != owner })
       == rows.filter_map(((other_id, stored)) => state.pending_work(other_id != id, owner, stored))
   }
 

@@ -438,13 +438,13 @@ pub fn State.work_beside(self, id: Text, owner: Text, home_id: Text) -> List<Oth
 }
 
 pub fn Finding.beside(self, owner: Text) -> Other {
-  Other { work: @work, is_rival: @contractor_id != owner }
+  Other { work: @work, is_accepted: true, is_rival: @contractor_id != owner }
 }
 
 pub fn pending_work(is_other: Bool, owner: Text, stored: Private<Line>) -> Other? {
   (contractor_id, other) = try opened(stored)
   if not is_other or not line_rules.is_pending(other) { return none }
-  Other { work: other.entry.work, is_rival: contractor_id != owner }
+  Other { work: other.entry.work, is_accepted: false, is_rival: contractor_id != owner }
 }
 
 pub fn State.unsettled_at(self, contractor_id: Text, home_id: Text) -> Int {

@@ -355,6 +355,21 @@ test "and for lead that was seen on a replacement's day, unless by the same cont
   expect may_accept(lead, dug, :accepted, [], bos_firm: "acme")
 }
 
+test "only an accepted replacement explains copper that was seen after another line's lead" {
+  var before = with_anns_line(:draft)
+  (lead, dug_status) = (saw(:street, :lead, "2027-02-09"), each(Status.all))
+  for (id, work, status) in [
+    ("ann", saw(:street, :copper, "2027-02-11"), Status.waiting),
+    ("lead", lead, Status.waiting),
+    ("dug", replaced(:street), dug_status),
+  ] {
+    before.put_line(id, "acme", Line { ..draft_by("ann", work), status })
+  }
+
+  broken = broken_by("olga", before, db => move(edit db, "ann", :accepted))
+  expect if dug_status is :accepted { broken == "" } else { broken.contains("warnings") }
+}
+
 test "a line that has a warning is accepted by itself" {
   var before = with_anns_line(:draft)
   (is_warned, other_status) = (each(true, false), each(Status.accepted, Status.returned))
