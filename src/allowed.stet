@@ -141,7 +141,7 @@ pub spec fn has_no_warning(db: State, tx: Tx, id: Text) -> Bool { knows_warnings
 pub spec fn is_warned(db: State, id: Text, known: [Concern]) -> Bool {
   db.line(id) is some(line)
     and db.lines.row(id) is some(stored)
-    and db.is_covered_by(known, id, stored.owner, line.entry)
+    and db.is_covered_by(known, id, stored.owner, line)
 }
 
 // Says whether just the lines in `seen` have changed, to `status`, and say what they did.

@@ -18,6 +18,11 @@ pub type Concern =
   | lead_on_same_day(Report)        // One saw lead on the day that another contractor replaced it.
   | nothing_to_replace
   | ordered_from(contractor: Text, order_id: Text)  // Another contractor was sent to that half.
+  | corrected(Earlier)
+
+// What a line said when it was last handed in with another address or other work. `elsewhere` is
+// that address, if it was another.
+pub data Earlier { home_id: Text, work: Work, elsewhere: Text? }
 
 // The warning that returning a line turns its half from lead to clear.
 pub data Clearing { half: Half, finishes_home: Bool }

@@ -2,7 +2,7 @@
 // makes the changes, so that a slip there can't slip here too.
 import ../share/pipe { Half, Pipe, Work }
 import ./concerns { Clearing, Concern }
-import ./line { Line }
+import ./line { Entry, Line }
 import ./lines { Fields }
 import ./sightings { Sighting }
 
@@ -105,7 +105,7 @@ pub fn is_about(warning: Concern, other: Work) -> Bool {
   match warning {
     :also_replaced(it) | :lead_after_replacement(it) | :disagrees(it) | :lead_on_same_day(it) =>
       it.work == other
-    :nothing_to_replace | :ordered_from(_, _) => false
+    :nothing_to_replace | :ordered_from(_, _) | :corrected(_) => false
   }
 }
 
@@ -113,6 +113,14 @@ pub fn is_about(warning: Concern, other: Work) -> Bool {
 pub fn covers_order(warnings: [Concern], work: Work, rival_order: Text?) -> Bool {
   id = rival_order else return true
   not work.is_replaced or warnings.any(it => it is :ordered_from(_, order_id) and order_id == id)
+}
+
+// The same for the line's own past. Of the steps at which it said something else, the last is due.
+pub fn covers_correction(warnings: [Concern], line: Line) -> Bool {
+  Entry { home_id, work, .. } = line.entry
+  was = line.history.last_where(it => it.entry.home_id != home_id or it.entry.work != work)?.entry
+    else return true
+  warnings.any(it => it is :corrected(told) and told.home_id == was.home_id and told.work == was.work)
 }
 
 pub fn clashes(work: Work, other: Other, others: [Other]) -> Bool {

@@ -137,6 +137,24 @@ pub fn Model.standing(self, house: House) -> Standing {
   }
 }
 
+// Gives the earlier version that a line's warning has.
+pub fn ModelLine.corrected_from(self) -> Job? {
+  var found: Job? = none
+  for job in @history {
+    if @status is :waiting and job != @job { found = job }
+  }
+
+  found
+}
+
+// Gives every step in a house's record. `reader` is none for an officer.
+pub fn Model.steps_in_record(self, house: House, reader: Firm?) -> List<(Firm, Job)> {
+  @lines
+    .filter(line => reader is none or reader == line.firm)
+    .filter(line => line.history.any(job => job.house == house))
+    .flat_map(line => line.history.map(job => (line.firm, job)))
+}
+
 // Tries returning the line, and sees what becomes of its house.
 pub fn Model.clearing(self, line: ModelLine) -> Clearing? {
   after = Model { ..self, lines: @lines.filter(it => it.id != line.id) }

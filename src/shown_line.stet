@@ -66,8 +66,8 @@ pub fn shown_step(db: State, step: Step) -> ShownStep {
 pub fn concerns_about(db: State, viewer: Viewer, found: OpenLine) -> List<Concern> {
   // An officer is shown each warning that's due, and none if none is.
   claim if viewer.contractor_id is none and found.line.status is :waiting {
-    db.is_covered_by(result, found.id, found.contractor_id, found.line.entry)
-      and result.is_empty() == db.is_covered_by([], found.id, found.contractor_id, found.line.entry)
+    db.is_covered_by(result, found.id, found.contractor_id, found.line)
+      and result.is_empty() == db.is_covered_by([], found.id, found.contractor_id, found.line)
   }
 
   var warnings = concerns_from_lines(db, viewer, found)

@@ -394,18 +394,20 @@ fn was_warned(before: State, id: Text, now: Private<Line>?, sighting: Sighting?)
   (owner, line) = opened(now) else return true
   if line.status is not :accepted { return true }
   seen = sighting else return false
-  before.is_covered_by(seen.warnings, id, owner, line.entry)
+  before.is_covered_by(seen.warnings, id, owner, line)
 }
 
 fn needs_no_warning(before: State, id: Text, now: Private<Line>?) -> Bool {
   (owner, line) = opened(now) else return true
-  line.status is not :accepted or before.is_covered_by([], id, owner, line.entry)
+  line.status is not :accepted or before.is_covered_by([], id, owner, line)
 }
 
-// Says whether `warnings` has all that are due on `owner`'s waiting line `id`, which says `entry`.
-pub fn State.is_covered_by(self, warnings: [Concern], id: Text, owner: Text, entry: Entry) -> Bool {
+// Says whether `warnings` has all that are due on `owner`'s `line`, whose id is `id`.
+pub fn State.is_covered_by(self, warnings: [Concern], id: Text, owner: Text, line: Line) -> Bool {
+  entry = line.entry
   line_rules.covers(warnings, entry.work, @work_beside(id, owner, entry.home_id))
     and line_rules.covers_order(warnings, entry.work, @rival_order(owner, entry))
+    and line_rules.covers_correction(warnings, line)
 }
 
 pub fn State.rival_order(self, owner: Text, entry: Entry) -> Text? {

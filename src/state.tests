@@ -5,7 +5,7 @@ import time
 import ../share/job { Job }
 import ../share/status { Status }
 import ./access { OpenLine }
-import ./concerns { Clearing, Concern, Report }
+import ./concerns { Clearing, Concern, Earlier, Report }
 import ./line { Step }
 import ./lines { Fields, Version }
 import ./order { Reopening }
@@ -368,6 +368,49 @@ test "only an accepted replacement explains copper that was seen after another l
 
   broken = broken_by("olga", before, db => move(edit db, "ann", :accepted))
   expect if dug_status is :accepted { broken == "" } else { broken.contains("warnings") }
+}
+
+// Says whether Olga may accept a line that was handed in as each of these, knowing just `told`.
+fn may_accept_corrected(versions: [Entry], told: Entry?) -> Bool {
+  var before = with_anns_line(:draft), line = draft_by("ann")
+  for entry in versions {
+    line = line.after(Step { status: :waiting, entry, by: "ann", at: now, reason: "" })
+  }
+
+  before.put_line("ann", "acme", line)
+  before.remove_line("bo")
+  var warnings = List<Concern>()
+  if told is some(it) {
+    warnings.push(:corrected(Earlier { home_id: it.home_id, work: it.work, elsewhere: none }))
+  }
+
+  broken = broken_by("olga", before, db => {
+    move(edit db, "ann", :accepted)
+    note_sighting(edit db, "olga", version_in(before, "ann"), warnings)
+  })
+
+  expect broken.is_empty() or broken.contains("warnings")
+  broken.is_empty()
+}
+
+test "and for the last thing that the line itself said otherwise, apart from its note" {
+  latest = draft_by("ann").entry
+  (work, noted) = (latest.work, Entry { ..latest, note: "Other" })
+  oldest = Entry { ..latest, work: saw(:private, :iron) }
+  other = each(
+    Entry { ..latest, home_id: "oak" },
+    Entry { ..latest, work: Work { ..work, half: :private } },
+    Entry { ..latest, work: Work { ..work, material: :galvanized } },
+    Entry { ..latest, work: Work { ..work, is_replaced: false } },
+    Entry { ..latest, work: replaced(:street, "2027-02-11") },
+  )
+  versions = [oldest, latest, other, noted, latest]
+  expect may_accept_corrected(versions, other)
+  for wrong in [none, some(oldest), some(latest)] {
+    expect not may_accept_corrected(versions, wrong)
+  }
+
+  expect may_accept_corrected([noted, latest], none)
 }
 
 test "a line that has a warning is accepted by itself" {

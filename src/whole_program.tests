@@ -6,7 +6,7 @@ import server/scenarios { TestClient, kill, start, wait }
 import ../share/pipe { Half, Standing, Work }
 import ../share/status { Status }
 import ./account { signed_in }
-import ./concerns { Concern }
+import ./concerns { Concern, Earlier }
 import ./contractors { Crew, hired }
 import ./home_record
 import ./homes { Place, add_home }
@@ -76,10 +76,11 @@ fn new_run() -> Run {
 
 fn Run.crew(self, firm: Firm) -> Crew { @crews[Int(firm)] }
 
-fn Run.form(self, job: Job) -> Fields {
-  work = Work { ..saw(job.half, job.material, job.day.date), is_replaced: job.is_replaced }
-  form_for(@home_ids[Int(job.house)], work)
+fn work_of(job: Job) -> Work {
+  Work { ..saw(job.half, job.material, job.day.date), is_replaced: job.is_replaced }
 }
+
+fn Run.form(self, job: Job) -> Fields { form_for(@home_ids[Int(job.house)], work_of(job)) }
 
 // This comes from the model, so the server refuses it if its own line differs in any way.
 fn Run.version(self, line: ModelLine) -> Version {
@@ -349,13 +350,42 @@ fn Run.compare(self) {
         line = in_month.first_where(it => it.id == shown.version.id) else panic("no such line")
         expect shown.would_clear == @model.clearing(line)
         expect shown.concerns.filter_map(ordered_firm).first() == @model.sent_instead(line)?.label
+        expect shown.concerns.first_where(it => it is :corrected(_)) == @correction_warning(line)
       }
 
       expect report.lines.all(shown => shown.concerns.filter_map(ordered_firm).is_empty())
     }
   }
 
+  for house in houses { @compare_history(house) }
   @compare_orders()
+}
+
+fn address_unless_at(house: House, job: Job) -> Text? {
+  if job.house == house { none } else { Text(job.house.address) }
+}
+
+fn Run.correction_warning(self, line: ModelLine) -> Concern? {
+  was = try line.corrected_from()
+  :corrected(Earlier {
+    home_id: @home_ids[Int(was.house)],
+    work: work_of(was),
+    elsewhere: address_unless_at(line.job.house, was),
+  })
+}
+
+fn Run.compare_history(self, house: House) {
+  for reader in [none, some(Firm.acme), some(Firm.brook)] {
+    client = if reader is some(firm) { @crew(firm).client } else { @admin }
+    shown = client.send(Server.home_record.get(@home_ids[Int(house)])).events
+      .map(it => (it.contractor, it.work, it.elsewhere))
+    due = @model.steps_in_record(house, reader)
+      .map(((firm, job)) => (Text(firm.label), work_of(job), address_unless_at(house, job)))
+    expect shown.size == due.size
+    for step in due {
+      expect shown.count(it => it == step) == due.count(it => it == step)
+    }
+  }
 }
 
 fn ordered_firm(concern: Concern) -> Text? {

@@ -55,7 +55,14 @@ pub fn warning(concern: Concern) -> Text {
       "Lead was seen on the day of another contractor's replacement. {account_of(other)}"
     :nothing_to_replace => "The pipe that was replaced had no lead."
     :ordered_from(contractor, _) => "{contractor} has an open order on this half."
+    :corrected(was) => "It was handed in before as: {said(was.work, was.elsewhere)}."
   }
+}
+
+// What a line said at one step, as in "street half, saw lead on Nov 1, 2026, at 14 Elm St".
+fn said(work: Work, elsewhere: Text?) -> Text {
+  place = if elsewhere is some(address) { ", at {address}" } else { "" }
+  "{work.half.name} half, {deed(work).lower_ascii()} on {locale.date(work.day)}{place}"
 }
 
 pub fn clearing(warning: Clearing) -> Text {
