@@ -72,6 +72,7 @@
 - An officer is warned of rival claims, of lines that disagree, of lead seen after a replacement or by another contractor on its day, and of a replaced pipe that had no lead. The page asks a question before it accepts such a line.
 - A line that saw lead disagrees with one that saw none, unless an accepted replacement is dated between them. A replacement that isn't accepted only explains the lead that it found itself.
 - A returned line that saw lead and replaced nothing goes on raising its warnings on other lines, as if it were waiting, until it's corrected or withdrawn.
+- A waiting line has a warning if it was ever handed in with another address, half, material, replacement or day. The warning gives the latest such version, its contractor sees it too, and it counts like any other.
 - A waiting replacement has a warning if another contractor has an open order of either kind on its half. Only officers see it, and it counts like any other.
 - If a return's warning comes, changes or goes while its dialog is open, the next press is stopped.
 - An officer can tell that an address has a draft, but only by being refused when they remove or rewrite it.

@@ -60,6 +60,7 @@ Lines and lists:
 Warnings:
 - A line that has a warning is only accepted by itself, and only if the officer's request quoted the warning.
 - A replacement has a warning if the pipe had no lead, or if another contractor has an open order on that half.
+- A line that was ever handed in with another address, half, material, replacement or day has a warning, which gives the latest such version. How that address is named is only tested.
 - A line has a warning about each other line on its half that clashes with it. Two lines clash if both replaced the half, or if one saw lead after the other replaced it. If they're from different contractors, lead seen on the same day clashes too.
 - They also clash if one saw lead and the other saw none, unless a replacement in between explains it. That replacement has to be accepted, or else be the line that saw the lead.
 - The other lines that count are the accepted, the waiting, and the returned ones that saw lead and replaced nothing.

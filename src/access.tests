@@ -5,7 +5,7 @@ import server/scenarios { TestClient, anonymous }
 import server/two_worlds
 import ../share/pipe { Material, Work }
 import ./account { joined, signed_in }
-import ./concerns { Concern, Report }
+import ./concerns { Concern, Earlier, Report }
 import ./contractors { hired }
 import ./homes { add_home }
 import ./imports
@@ -52,18 +52,21 @@ test "only officers can tell what a member's email address is" with scenarios {
   })
 }
 
-test "a contractor can't tell what a rival has drafted, handed in, had returned or noted"
+test "a contractor can't tell what a rival has drafted, handed in, moved, had returned or noted"
     with scenarios {
   set_time_limit(5m)
   two_worlds.run(play, worlds => {
     town = small_town()
     Town { admin, acme, brook, elm } = town
+    fir = add_home(admin, "5 Fir St")
     _ = handed_in(brook, elm, replaced(:street))
     _ = accepted(admin, acme, elm, saw(:private, :lead))
     _ = ordered(admin, brook, elm, :street)  // which mentions just Brook's own lines
     _ = worlds.secretly(owner: acme.client, outsiders: [copy brook.client, anonymous()], () => {
       _ = drafted(acme, elm, saw(:street, :copper, "2027-02-01"))
       admin.send(returning(handed_in(acme, elm, saw(:street, :iron)), "No photo."))
+      moved = handed_in(acme, elm, saw(:private, :iron))
+      _ = correct_as(acme.client, moved, form_for(fir, saw(:private, :lead)))
       draft = drafted(acme, elm, replaced(:street, "2027-02-11"), "We got there first.")
       acme.client.post_call(Server.lines.hand_in(Seen.of([draft])))
     })
@@ -263,5 +266,6 @@ fn every_kind_of_concern() -> List<Concern> {
     :disagrees(it),
     :lead_on_same_day(it),
     :ordered_from(it.contractor, "an order"),
+    :corrected(Earlier { home_id: "a home", work: it.work, elsewhere: "3 Elm St" }),
   ])
 }

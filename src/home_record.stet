@@ -64,18 +64,11 @@ export query get(user: User, db: State, now: Now, id: Text) -> Record {
   }
 }
 
-// An older build let an address be removed if only a history named it.
 fn events_of(db: State, viewer: Viewer, found: OpenLine) -> List<Event> {
   found.line.history.map(step => Event {
     contractor: access.contractor_name(db, viewer, found.contractor_id),
     work: step.entry.work,
-    elsewhere: if step.entry.home_id != found.line.entry.home_id {
-      some(
-        access.home(db, viewer, step.entry.home_id)?.address else "an address that has been removed"
-      )
-    } else {
-      none
-    },
+    elsewhere: shown_line.address_unless_at(db, viewer, step.entry, found.line.entry.home_id),
     step: shown_line.shown_step(db, step),
   })
 }

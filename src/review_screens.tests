@@ -56,12 +56,18 @@ test "Accept is stopped once if the line changed while the officer was away" {
     Town { admin, acme, elm, .. } = small_town()
     sent = handed_in(acme, elm, saw(:street, :lead))
     tab = admin.open_tab("/contractors/{acme.id}/2027-02")
-    _ = correct_as(acme.client, sent, form_for(elm, replaced(:street)))
-    expect becomes_true(15s, () => tab.texts(css("tbody .work")) == ["Replaced lead Street half"])
+    (fields, shown) = each(
+      (form_for(elm, replaced(:street)), "Replaced lead"),
+      (form_for(elm, saw(:street, :lead), "Photo sent"), "Photo sent"),
+    )
+    _ = correct_as(acme.client, sent, fields)
+    expect becomes_true(15s, () => tab.has_text(css("tbody"), shown))
     tab.click("Accept 1 Elm St, street half")
+    if fields.is_replaced { tab.click("Accept anyway") }
     expect tab.has_text(css("body"), "has changed since")
       and tab.texts(css("tbody .line-status")) == ["Waiting"]
     tab.click("Accept 1 Elm St, street half")
+    if fields.is_replaced { tab.click("Accept anyway") }
     expect tab.texts(css("tbody .line-status")) == ["Accepted"]
   })
 }

@@ -7,7 +7,7 @@ import ./access
 import ./access { Action, OpenLine, Viewer }
 import ./account
 import ./concerns
-import ./concerns { Clearing, Concern, Report }
+import ./concerns { Clearing, Concern, Earlier, Report }
 import ./line { Entry, Line, Step }
 import ./line_rules { Other }
 import ./lines
@@ -63,6 +63,12 @@ pub fn shown_step(db: State, step: Step) -> ShownStep {
   }
 }
 
+// An older build let an address be removed if only a history named it.
+pub fn address_unless_at(db: State, viewer: Viewer, entry: Entry, home_id: Str) -> Text? {
+  if entry.home_id == home_id { return none }
+  some(access.home(db, viewer, entry.home_id)?.address else "an address that has been removed")
+}
+
 pub fn concerns_about(db: State, viewer: Viewer, found: OpenLine) -> List<Concern> {
   // An officer is shown each warning that's due, and none if none is.
   claim if viewer.contractor_id is none and found.line.status is :waiting {
@@ -72,7 +78,18 @@ pub fn concerns_about(db: State, viewer: Viewer, found: OpenLine) -> List<Concer
 
   var warnings = concerns_from_lines(db, viewer, found)
   if concern_from_order(db, viewer, found) is some(warning) { warnings.push(warning) }
+  if concern_from_history(db, viewer, found.line) is some(warning) { warnings.push(warning) }
   warnings
+}
+
+fn concern_from_history(db: State, viewer: Viewer, line: Line) -> Concern? {
+  if line.status is not :waiting { return none }
+  was = try line.history.last_where(step => not step.entry.repeats(line.entry))?.entry
+  :corrected(Earlier {
+    home_id: was.home_id,
+    work: was.work,
+    elsewhere: address_unless_at(db, viewer, was, line.entry.home_id),
+  })
 }
 
 fn concern_from_order(db: State, viewer: Viewer, found: OpenLine) -> Concern? {

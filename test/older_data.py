@@ -63,7 +63,10 @@ def a_town_keeps_everything_and_carries_on():
         record = officer("home_record/get", id=ids["9 First Av"])
         elsewhere = [event["elsewhere"] for event in record["events"] if event.get("elsewhere")]
         assert elsewhere == ["23 Elm St", "an address that has been removed"]
-        officer("review/accept", seen=[line["version"] for line in record["lines"]], known=[])
+        warned_of = [it["corrected"]["elsewhere"] for line in record["lines"] for it in line["concerns"]]
+        assert sorted(warned_of) == elsewhere
+        for line in record["lines"]:
+            officer("review/accept", seen=[line["version"]], known=line["concerns"])
 
         # It has no orders, and can be given them.
         left = officer("work_left/list", query={})
