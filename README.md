@@ -101,6 +101,7 @@ These aren't proved, but a change that breaks one saves nothing.
 
 ## What's only tested
 - The trend, the pace, the figures for each neighborhood and month, the half-done homes that still have lead, importing and downloading. Generated runs compare these with a plain model (src/whole_program.tests), which also says which requests are refused and which returns have a warning. It has four homes and work in six months, with corrections, withdrawals, imports, batches, orders, reopenings, removed addresses and restarts.
+- Which steps of a line's history each reader sees in each address's record, against the same model.
 - Work left's order and days, what's overdue, the overview's two counts and the order of a contractor's list, against the same model. Scenes check the filters, the download, the 1,000 halves that one press takes, and what a refusal names.
 - That valid changes to contractors, people and a named address's neighborhood are accepted, that a refusal says why, and what a warning says.
 - That the rules in src/state.stet refuse what they should, since one that allowed too much would be proved too.

@@ -37,7 +37,7 @@ test "a replacement whose day was changed has a warning, and its history gives e
     tab.visit("/addresses/{elm}")
     expect tab.texts(css(".history li div"))[..3] == [
       "ann handed in Acme's line: street half, replaced lead on Nov 15, 2026",
-      "Admin returned Acme's line: street half, replaced lead on Nov 1, 2026“Brook saw lead later”",
+      "Admin returned Acme's line: street half, replaced lead on Nov 1, 2026 “Brook saw lead later”",
       "ann handed in Acme's line: street half, replaced lead on Nov 1, 2026",
     ]
     tab.click("Accept 1 Elm St, street half")
@@ -77,7 +77,7 @@ test "a line that's moved to another address stays in the first one's history" {
       tab = reader.open_tab("/addresses/{first}")
       expect tab.texts(css(".history li div")) == [
         "ann handed in {said}, at 15 Elm St",
-        "Admin returned {said}“Wrong house”",
+        "Admin returned {said} “Wrong house”",
         "Admin accepted {said}",
         "ann handed in {said}",
       ]
@@ -86,7 +86,7 @@ test "a line that's moved to another address stays in the first one's history" {
       tab.visit("/addresses/{second}")
       expect tab.texts(css(".history li div")) == [
         "ann handed in {said}",
-        "Admin returned {said}, at 14 Elm St“Wrong house”",
+        "Admin returned {said}, at 14 Elm St “Wrong house”",
         "Admin accepted {said}, at 14 Elm St",
         "ann handed in {said}, at 14 Elm St",
       ]

@@ -18,8 +18,8 @@ import ./state { State }
 // What one accepted line found.
 pub data Evidence { key line_id: Text, contractor: Text, work: Work }
 
-// One step in the history of one of the address's lines. `work` is what the line said then, and
-// `elsewhere` is the address that it had, if that was another.
+// One step in the history of a line that has been handed in at this address. `work` is what the
+// line said then, and `elsewhere` is the address that it had, if that was another.
 pub data Event { contractor: Text, work: Work, elsewhere: Text?, step: ShownStep }
 
 pub data Record {
@@ -40,7 +40,6 @@ export query get(user: User, db: State, now: Now, id: Text) -> Record {
   viewer = access.viewer(db, user)
   home = access.home(db, viewer, id) else fail calls.not_found("That address isn't on the list.")
   pipe = sorting.pipe_shown_by(access.accepted_work(db, viewer, id))
-  lines = access.lines_at(db, viewer, id)
   evidence = access.findings_at(db, viewer, id).map(((line_id, finding)) => Evidence {
     line_id,
     contractor: access.contractor_name(db, viewer, finding.contractor_id),
@@ -52,9 +51,9 @@ export query get(user: User, db: State, now: Now, id: Text) -> Record {
     pipe,
     standing: sorting.standing(pipe),
     evidence: evidence.sorted_by(it => (it.work.day, it.work.is_replaced)),
-    lines: shown_line.all(db, viewer, lines),
-    events: lines
-      .flat_map(found => events_of(db, viewer, found))
+    lines: shown_line.all(db, viewer, access.lines_at(db, viewer, id)),
+    events: access.lines_naming(db, viewer, id)
+      .flat_map(found => events_of(db, viewer, found, id))
       .sorted_by(it => it.step.at)
       .reversed(),
     orders: access.orders_at(db, viewer, id)
@@ -64,11 +63,11 @@ export query get(user: User, db: State, now: Now, id: Text) -> Record {
   }
 }
 
-fn events_of(db: State, viewer: Viewer, found: OpenLine) -> List<Event> {
+fn events_of(db: State, viewer: Viewer, found: OpenLine, home_id: Str) -> List<Event> {
   found.line.history.map(step => Event {
     contractor: access.contractor_name(db, viewer, found.contractor_id),
     work: step.entry.work,
-    elsewhere: shown_line.address_unless_at(db, viewer, step.entry, found.line.entry.home_id),
+    elsewhere: shown_line.address_unless_at(db, viewer, step.entry, home_id),
     step: shown_line.shown_step(db, step),
   })
 }

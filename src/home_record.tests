@@ -26,8 +26,8 @@ test "a home is finished by two contractors months apart, and unfinished by a re
     admin.send(returning(last, "No photo."))
     expect becomes_true(15s, () => tab.texts(css(".standing")) == ["Half done"])
     expect tab.texts(css(".history li div")) == [
-      "Admin accepted Acme's line: street half, replaced lead",
-      "ann handed in Acme's line: street half, replaced lead",
+      "Admin accepted Acme's line: street half, replaced lead on Sep 14, 2026",
+      "ann handed in Acme's line: street half, replaced lead on Sep 14, 2026",
     ]
     expect admin.open_tab("/addresses/{elm}").count(css(".history li")) == 5
   })

@@ -487,7 +487,9 @@ test "they agree all through a year's work" {
     :hand_in_all(:brook),
     :order_all(:brook),
     :restart,
-    :accept_all(:brook),  // which gets three of those orders done
+    :accept_all(:brook),  // refused, since the corrected line has a warning
+    :move(2, :accept),
+    :accept_all(:brook),  // which makes three of those orders done
     :finish(:acme, Job { ..lead, house: :ash, half: :private, material: :copper, day: :february }),
     :report(:acme, Job { ..lead, day: :today }, :accepted_and_returned),
     :correct(0, Job { ..lead, day: :today }),

@@ -34,7 +34,7 @@ view AddressScreen(id: Text) at "/addresses/{id}" in Shell {
         <p>{@record.place.neighborhood}</p>
       </hgroup>
       if @me.employer is none {
-        <OfficerButtons id={id} place={@record.place} has_lines={not @record.lines.is_empty()}/>
+        <OfficerButtons id={id} place={@record.place} has_history={not @record.events.is_empty()}/>
       } else {
         <ReportButton home={combobox.Option { value: id, label: @record.place.address }}/>
       }
@@ -128,7 +128,7 @@ view ReportButton(home: combobox.Option) {
   }
 }
 
-view OfficerButtons(id: Text, place: Place, has_lines: Bool) {
+view OfficerButtons(id: Text, place: Place, has_history: Bool) {
   live decision = calls.deciding_on(place)
   var is_changing = false
 
@@ -148,7 +148,7 @@ view OfficerButtons(id: Text, place: Place, has_lines: Bool) {
   }
 
   <button on.click={@is_changing = true}><Icon name={icons.pencil}/>"Change"</button>
-  if not has_lines {
+  if not has_history {
     <button class="ghost" on.click={remove()}>"Remove"</button>
   }
   if @is_changing {

@@ -88,6 +88,5 @@ pub fn happening(event: Event) -> Text {
     event.step.status.name
   }
 
-  place = if event.elsewhere is some(address) { ", at {address}" } else { "" }
-  "{event.step.by} {verb} {event.contractor}'s line: {event.work.half.name} half, {deed(event.work).lower_ascii()}{place}"
+  "{event.step.by} {verb} {event.contractor}'s line: {said(event.work, event.elsewhere)}"
 }
