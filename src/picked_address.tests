@@ -1,10 +1,10 @@
 // An officer changes an address while a contractor has it in a line's form.
-import calls { Edit }
+import calls { Edit, Seen }
 import test_tabs { BrowserTab, css }
 import server/scenarios { wait }
 import ./homes { Place, add_home }
 import ./imports
-import ./lines { february, handed_in }
+import ./lines { Fields, Version, correct_as, drafted, february, handed_in }
 import ./main { play }
 import ./reports
 import ./review { Town, returning, small_town }
@@ -91,5 +91,92 @@ test "a respelling doesn't stop the press" {
     wait(5s)
     tab.click("Hand in again")
     expect acmes_lines(town) == ["waiting at 30 Elm Street"]
+  })
+}
+
+// How the address got into the form. The last is a draft's, which a colleague moves away for as
+// long as the officer needs.
+type Choice = clicked | typed_out | entered | opened_at_record | opened_at_draft
+
+// What the officer does to it. `is_same_home` says whether it's still the home that was chosen.
+table Fate     | is_same_home: Bool {
+  respelled    | true
+  rezoned      | true
+  changed_back | true
+  changed      | false
+  handed_down  | false  // It's changed, and a new row is given the old address.
+  removed      | false
+}
+
+fn bring_about(fate: Fate, town: Town, home_id: Str) {
+  was = Place { address: "30 Elm St", neighborhood: "Mill" }
+  other = Place { ..was, address: "30 Elm St NW" }
+  match fate {
+    :respelled => change_30_elm(town, home_id, Place { ..was, address: "30 elm street" })
+    :rezoned => change_30_elm(town, home_id, Place { ..was, neighborhood: "Hill" })
+    :removed => town.admin.send(Server.homes.remove(home_id, Seen.of(was)))
+    else => change_30_elm(town, home_id, other)
+  }
+
+  if fate is :changed_back {
+    _ = town.admin.send(Server.homes.change(home_id, Edit.of(other, was)))
+  }
+
+  if fate is :handed_down { _ = add_home(town.admin, was.address) }
+}
+
+test "whatever becomes of a form's address, its line is saved at the chosen home or nowhere" {
+  set_time_limit(5m)
+  play(() => {
+    (thirty, town) = town_with_30_elm(false)
+    (acme, choice, fate) = (town.acme, each(Choice.all), each(Fate.all))
+    draft =
+      drafted(acme, if choice is :opened_at_draft { thirty } else { town.elm }, saw(:street, :iron))
+    tab = acme.client.open_tab(
+      if choice is :opened_at_record {
+        "/addresses/{thirty}"
+      } else {
+        "/contractors/{acme.id}/2027-02"
+      }
+    )
+    match choice {
+      :opened_at_draft => tab.click("Edit 30 Elm St, street half")
+      :clicked => tab.click("Edit 1 Elm St, street half")
+      else => tab.click("Add a line")
+    }
+
+    if choice is :clicked { pick(tab, "30 Elm St") }
+    if choice is :typed_out { tab.type("Address", "30 Elm St") }
+    if choice is :entered {
+      tab.type("Address", "30 elm street")
+      tab.press("enter")
+    }
+
+    // The page hears nothing until it's all over, and may not even then.
+    has_heard = each(true, false)
+    if not has_heard { fill_in(tab) }
+    if choice is :opened_at_draft {
+      away = correct_as(acme.client, draft, Fields { ..draft.fields, home_id: town.elm })
+      bring_about(fate, town, thirty)
+      if fate is :removed { return }
+      _ = correct_as(acme.client, Version { ..draft, fields: away }, draft.fields)
+    } else {
+      bring_about(fate, town, thirty)
+    }
+
+    if has_heard {
+      wait(15s)
+      if choice is :opened_at_record and fate is :removed { return }  // Its screen has gone.
+      fill_in(tab)
+    }
+
+    // Pressing again isn't picking again.
+    for _ in 0..2 {
+      if tab.is_visible("Save draft") { tab.click("Save draft") }
+    }
+
+    saved = acme.client.send(Server.reports.month(acme.id, february)).lines
+      .filter(line => line.version.fields.material is :copper)
+    expect saved.map(line => line.home_id) == if fate.is_same_home { [thirty] } else { [] }
   })
 }
