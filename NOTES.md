@@ -35,6 +35,7 @@
 - A half's replacement is credited once. Two contractors never both get it, and one never gets it twice, even if the half is replaced twice.
 - The officers' list of contractors has every contractor, even one with no people.
 - Only a contractor's own people write or change what its lines say. No other contractor can, and no officer can.
+- A line is only saved at the home that its writer chose.
 - Only an officer accepts or returns a line, and never one that they wrote or handed in themselves.
 - An accepted line doesn't change, unless an officer returns it first.
 - A line is never returned without a reason.
@@ -85,6 +86,7 @@
 - St is short for both Saint and Street, so those are one word, and a search for either finds both.
 - A search of the addresses keeps to a quarter that's typed, unless that may be an unfinished word, as "12 N W" is for 12 N Walnut St. A report's search looks for each word in every column, so a lone letter there narrows little.
 - In a line's form, Enter picks an address only if it's the home that was typed, in any spelling. Any other takes a click or an arrow key.
+- If a form's address has become another home since it was picked, or since the form opened with it, nothing is saved. The form says why, empties the address and keeps the rest. A respelling or a new neighborhood stops nothing.
 - A search of over 500 bytes finds no address, and a filter with more than some 500 long names ticked is refused.
 - The list sorts streets by their short forms, so First Ave comes where 1st Ave would.
 - An import takes up to 20,000 addresses or 1,000 lines. One wrong row stops all of it, and repeats are skipped, as is a repeat of the headings. A day such as 2/9/2027 has its month first.

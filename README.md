@@ -86,6 +86,8 @@ Orders:
 
 A valid request could still fail for its size, a full disk, a panic, or one of the checks in the next section.
 
+**A line's form** (src/lines.stet) only saves it at a home that's still listed under the address that the request quoted, in some spelling. That the page quotes the address as it read when it was chosen is only tested.
+
 **An import of lines** (src/imports.stet) changes no saved line, and adds none whose address and work are in the history of one of that contractor's lines. That it adds the other rows, and names what it skips, is only tested.
 
 **Who can read a line or an order** (src/access.stet). Screens can only read them through two functions, which never give a contractor another's line or order, or an officer a draft. What an accepted line found is shared with everyone in the program. That no count, warning or refusal hints at the rest is only tested.

@@ -110,9 +110,11 @@ test "an officer can't tell what a draft says" with scenarios {
     _ = worlds.secretly_either(
       owner: acme.client,
       outsiders: [copy admin],
-      () => acme.client.post_call(Server.lines.write(form_for(elm, replaced(:street), "Ours."))),
       () => acme.client.post_call(
-        Server.lines.write(form_for(elm, saw(:private, :copper, "2027-01-05")))
+        Server.lines.write("1 Elm St", form_for(elm, replaced(:street), "Ours."))
+      ),
+      () => acme.client.post_call(
+        Server.lines.write("1 Elm St", form_for(elm, saw(:private, :copper, "2027-01-05")))
       ),
     )
     admin.send(Server.review.accept(Seen.of([rival]), []))
@@ -128,7 +130,8 @@ test "an officer can only tell that there's a draft by removing or rewriting its
     worlds => {
       town = small_town()
       Town { admin, acme, .. } = town
-      writing = Server.lines.write(form_for(add_home(admin, "2 Oak St"), replaced(:street)))
+      writing =
+        Server.lines.write("2 Oak St", form_for(add_home(admin, "2 Oak St"), replaced(:street)))
       _ = worlds.secretly(
         owner: acme.client,
         outsiders: [copy admin],
@@ -153,9 +156,9 @@ fn probe(town: Town, outsiders: [TestClient]) {
   try_as(
     outsiders,
     brook.client,
-    Server.lines.write(form_for(elm, replaced(:street, "2027-02-11"))),
+    Server.lines.write("1 Elm St", form_for(elm, replaced(:street, "2027-02-11"))),
   )
-  try_as(outsiders, brook.client, Server.lines.correct(Seen.of(draft), rewording))
+  try_as(outsiders, brook.client, Server.lines.correct(Seen.of(draft), "1 Elm St", rewording))
   try_as(outsiders, brook.client, Server.imports.drafts(sheet))
   try_as(
     outsiders,

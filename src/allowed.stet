@@ -55,8 +55,7 @@ pub spec fn is_credit_free(db: State, fields: Fields) -> Bool {
 // `own_id`.
 pub spec fn may_say(db: State, contractor_id: Text, entry: Entry, own_id: Text?) -> Bool {
   is_already_there = own_id is some(id) and db.line(id)?.entry.home_id == entry.home_id
-  db.homes.row(entry.home_id) is not none
-    and not is_repeat(db, contractor_id, entry, own_id)
+  not is_repeat(db, contractor_id, entry, own_id)
     and (is_already_there or has_room(db, contractor_id, entry.home_id))
 }
 
@@ -90,10 +89,21 @@ pub spec fn has_come(day: time.Date, now: Moment) -> Bool {
   day.year >= 2000 and day <= time.date(now + 14h)
 }
 
-pub spec fn may_write(db: State, tx: Tx, fields: Fields, own_id: Text?) -> Bool {
+pub spec fn is_listed_as(db: State, home_id: Text, picked: Text) -> Bool {
+  db.homes.row(home_id) is some(home) and address.key(home.address) == address.key(picked)
+}
+
+// Says whether the line `id` is at the home that `picked` is a spelling of.
+pub spec fn is_at(db: State, id: Text, picked: Text) -> Bool {
+  db.line(id) is some(line) and is_listed_as(db, line.entry.home_id, picked)
+}
+
+pub spec fn may_write(db: State, tx: Tx, picked: Text, fields: Fields, own_id: Text?) -> Bool {
   contractor_id = employer(db, tx) else return false
   entry = entry_in(fields) else return false
-  may_say(db, contractor_id, entry, own_id) and has_come(fields.day, tx.now)
+  is_listed_as(db, entry.home_id, picked)
+    and may_say(db, contractor_id, entry, own_id)
+    and has_come(fields.day, tx.now)
 }
 
 // Says whether `known` is the warning that the caller's screen has about returning this line, if it

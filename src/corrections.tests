@@ -6,7 +6,6 @@ import ./home_record
 import ./homes { add_home }
 import ./lines { Fields, Version, correct_as, drafted, form_for, handed_in, line_in_report }
 import ./main { play }
-import ./reports
 import ./review { Town, accepted, returning, small_town }
 import ./sorting { replaced, saw }
 

@@ -125,7 +125,9 @@ test "an address isn't removed just as a line is written for it" with scenarios 
           address: "1 Elm St",
           neighborhood: "Mill",
         }))),
-        () => acme.client.post_call(Server.lines.write(form_for(elm, replaced(:street)))),
+        () => acme.client.post_call(
+          Server.lines.write("1 Elm St", form_for(elm, replaced(:street)))
+        ),
       )
       expect (removing.status(), writing.status()) is (200, 400) | (400, 200)
     })

@@ -124,7 +124,7 @@ test "importing a sheet again doesn't bring back a line that was corrected or wi
       "Row 2 was skipped, since you've corrected or withdrawn that line.",
       "Row 3 was skipped, since you've corrected or withdrawn that line.",
     ]
-    _ = acme.client.send(Server.lines.write(sent[1].fields))
+    _ = acme.client.send(Server.lines.write("6 Elm St", sent[1].fields))
 
     rivals_tab = import_in_tab(brook, sheet)
     expect rivals_tab.is_visible("Added 2 drafts.") and rivals_tab.count(css("dialog li")) == 0

@@ -120,7 +120,9 @@ pub fn covers_correction(warnings: [Concern], line: Line) -> Bool {
   Entry { home_id, work, .. } = line.entry
   was = line.history.last_where(it => it.entry.home_id != home_id or it.entry.work != work)?.entry
     else return true
-  warnings.any(it => it is :corrected(told) and told.home_id == was.home_id and told.work == was.work)
+  warnings.any(
+    it => it is :corrected(told) and told.home_id == was.home_id and told.work == was.work
+  )
 }
 
 pub fn clashes(work: Work, other: Other, others: [Other]) -> Bool {

@@ -3,6 +3,7 @@ import calls { Edit, Seen }
 import time
 import server/backend { Tx }
 import server/private_rows { Private }
+import ../share/address
 import ../share/pipe { Half, Material, Work }
 import ../share/status { Status }
 import ./access
@@ -40,9 +41,11 @@ fn fields_of(entry: Entry) -> Fields {
   Fields { home_id: entry.home_id, half, material, is_replaced, day, note: entry.note }
 }
 
-// Saves a draft, and returns its id.
-export mutation write(edit db: State, edit tx: Tx, fields: Fields) -> Text {
-  claim succeeds == allowed.may_write(old db, old tx, fields, none)
+// Saves a draft, and returns its id. `picked` is its address as that read when it was chosen. The
+// id alone won't do, since it stays the same when an officer changes an address into another.
+export mutation write(edit db: State, edit tx: Tx, picked: Text, fields: Fields) -> Text {
+  claim succeeds == allowed.may_write(old db, old tx, picked, fields, none)
+  claim if succeeds { allowed.is_at(db, result, picked) }
   claim if succeeds {
     db.line(result) is some(line)
       and line.status is :draft
@@ -51,7 +54,7 @@ export mutation write(edit db: State, edit tx: Tx, fields: Fields) -> Text {
 
   viewer = access.writer(db, tx)
   _ = access.employer(viewer)
-  entry = checked_entry(db, viewer, fields)
+  entry = checked_entry(db, viewer, picked, fields)
   check_room(db, viewer, entry.home_id)
   add_draft(edit db, edit tx, entry)
 }
@@ -92,11 +95,12 @@ export mutation correct(
   edit db: State,
   edit tx: Tx,
   seen: Seen<Version>,
+  picked: Text,
   change: Edit<Fields>,
 ) -> Fields {
   claim if change.over(seen.value.fields) returns fields {
     if allowed.may_do(old db, old tx, seen.value, :correct)
-        and allowed.may_write(old db, old tx, fields, seen.value.id) {
+        and allowed.may_write(old db, old tx, picked, fields, seen.value.id) {
       succeeds
     }
   }
@@ -107,9 +111,11 @@ export mutation correct(
       and line.entry == allowed.entry_in(change.over(seen.value.fields))
   }
 
+  claim if succeeds { allowed.is_at(db, seen.value.id, picked) }
+
   (viewer, id) = (access.writer(db, tx), seen.value.id)
   found = steps.as_seen(db, viewer, seen.value, :correct)
-  entry = checked_entry(db, viewer, change.over(fields_of(found.line.entry)), own_id: id)
+  entry = checked_entry(db, viewer, picked, change.over(fields_of(found.line.entry)), own_id: id)
   if entry.home_id != found.line.entry.home_id { check_room(db, viewer, entry.home_id) }
 
   // A returned line may be handed in again just as it was.
@@ -169,11 +175,23 @@ export mutation withdraw(edit db: State, edit tx: Tx, seen: Seen<Version>) {
 
 // Gives what a line would say, or refuses the field that's wrong. `own_id` is the line's, if it
 // has been saved.
-fn checked_entry(db: State, viewer: Viewer, fields: Fields, own_id: Text? = none) -> Entry {
+fn checked_entry(
+  db: State,
+  viewer: Viewer,
+  picked: Str,
+  fields: Fields,
+  own_id: Text? = none,
+) -> Entry {
   Fields { half, material, is_replaced, day, note, .. } = fields
   unlisted = calls.invalid("Pick an address from the program's list.", field: "home_id")
   home_id = fields.home_id else fail unlisted
-  if access.home(db, viewer, home_id) is none { fail unlisted }
+  listed = access.home(db, viewer, home_id)?.address else fail unlisted
+  if address.key(listed) != address.key(picked) {
+    fail calls.invalid(
+      "{picked} has been changed to {listed}, so nothing was saved. Pick the address again."
+    ).with_code("another_home")
+  }
+
   entry = Entry { home_id, work: Work { half, material, is_replaced, day }, note }
   if is_written(db, viewer, entry, own_id) {
     fail calls.invalid("You already have a line that says this.")
@@ -187,9 +205,9 @@ pub fn check_room(db: State, viewer: Viewer, home_id: Text) {
   claim if viewer.contractor_id is some(own) { succeeds == allowed.has_room(db, own, home_id) }
 
   if count_unsettled(db, viewer, home_id) < line.max_unsettled { return }
-  address = access.home(db, viewer, home_id)?.address else panic("a line's home is never removed")
+  listed = access.home(db, viewer, home_id)?.address else panic("a line's home is never removed")
   fail calls.invalid(
-    "You can have up to {line.max_unsettled} lines at {address} that are drafts, waiting or returned."
+    "You can have up to {line.max_unsettled} lines at {listed} that are drafts, waiting or returned."
   )
 }
 

@@ -1,6 +1,7 @@
 import server/scenarios { TestClient, kill, start }
 import ./account { signed_in }
 import ./contractors { Crew, hired }
+import ./home_record
 import ./homes { add_home }
 import ./main { play }
 import ./people { invited }
@@ -29,8 +30,16 @@ pub fn line_in_report(
   report.lines.first_where(it => it.version.id == id) else panic("it isn't in that report")
 }
 
+// Gives the address as `writer` would pick it now.
+fn address_of(writer: TestClient, home_id: Text?) -> Text {
+  id = home_id else panic("no address was picked")
+  writer.send(Server.home_record.get(id)).place.address
+}
+
 pub fn drafted(crew: Crew, home_id: Str, work: Work, note: Note = "") -> Version {
-  id = crew.client.send(Server.lines.write(form_for(home_id, work, note)))
+  id = crew.client.send(
+    Server.lines.write(address_of(crew.client, home_id), form_for(home_id, work, note))
+  )
   Version { id, status: :draft, steps: 0, fields: form_for(home_id, work, note) }
 }
 
@@ -41,7 +50,8 @@ pub fn handed_in(crew: Crew, home_id: Str, work: Work, note: Note = "") -> Versi
 }
 
 pub fn correct_as(writer: TestClient, seen: Version, fields: Fields) -> Fields {
-  writer.send(Server.lines.correct(Seen.of(seen), Edit.of(seen.fields, fields)))
+  picked = address_of(writer, fields.home_id)
+  writer.send(Server.lines.correct(Seen.of(seen), picked, Edit.of(seen.fields, fields)))
 }
 
 fn acme_and_a_home() -> (Crew, Text) {
@@ -59,14 +69,15 @@ test "neither another contractor nor an officer can touch a line" {
       (copy brook.client, calls.CallErrorKind.not_found),
       (copy admin, calls.CallErrorKind.forbidden),
     ] {
-      expect client.send(Server.lines.correct(Seen.of(sent), change)) fails e and e.kind == kind
+      expect client.send(Server.lines.correct(Seen.of(sent), "1 Elm St", change)) fails e
+        and e.kind == kind
       expect client.send(Server.lines.withdraw(Seen.of(sent))) fails e and e.kind == kind
       expect client.send(Server.lines.delete(Seen.of(draft))) fails e and e.kind is :not_found
       expect client.send(Server.lines.hand_in(Seen.of([copy draft]))) fails e
         and e.kind is :not_found
     }
 
-    expect admin.send(Server.lines.write(sent.fields)) fails e and e.kind is :forbidden
+    expect admin.send(Server.lines.write("1 Elm St", sent.fields)) fails e and e.kind is :forbidden
     expect brook.client.send(Server.reports.all(acme.id)) fails e and e.kind is :not_found
     expect admin.send(Server.reports.month(acme.id, february)).lines.map(it => it.version) == [sent]
   })
@@ -82,7 +93,8 @@ test "a line needs a listed address and a day that has come, and isn't written t
       (elm[..], "0027-02-01", "Check the year."),
       (elm[..], "2027-03-01", "You already have a line that says this."),
     ] {
-      expect drafted(acme, home_id, replaced(:street, day)) fails e and e.message == message
+      writing = Server.lines.write("1 Elm St", form_for(home_id, replaced(:street, day)))
+      expect acme.client.send(writing) fails e and e.message == message
     }
   })
 }
@@ -142,10 +154,10 @@ test "a line is saved once, even if it's sent again after the server is killed" 
   play(() => {
     (acme, elm) = acme_and_a_home()
     same_call = acme.client.with_header("idempotency-key", "k1")
-    id = same_call.send(Server.lines.write(form_for(elm, replaced(:street))))
+    id = same_call.send(Server.lines.write("1 Elm St", form_for(elm, replaced(:street))))
     kill()
     start([])
-    expect same_call.send(Server.lines.write(form_for(elm, replaced(:street)))) == id
+    expect same_call.send(Server.lines.write("1 Elm St", form_for(elm, replaced(:street)))) == id
     expect acme.client.send(Server.reports.all(acme.id)).totals.drafts == 1
   })
 }

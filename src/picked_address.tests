@@ -1,10 +1,11 @@
 // An officer changes an address while a contractor has it in a line's form.
 import calls { Edit, Seen }
+import tasks
 import test_tabs { BrowserTab, css }
 import server/scenarios { wait }
 import ./homes { Place, add_home }
 import ./imports
-import ./lines { Fields, Version, correct_as, drafted, february, handed_in }
+import ./lines { Fields, Version, correct_as, drafted, february, form_for, handed_in }
 import ./main { play }
 import ./reports
 import ./review { Town, returning, small_town }
@@ -38,9 +39,9 @@ fn pick(tab: BrowserTab, address: Str) {
 }
 
 fn fill_in(tab: BrowserTab) {
-  for choice in ["Private half", "Copper"] { tab.click(choice) }
   tab.type("Day of the work", "2027-02-20")
   tab.type("Note for the officer", "By the porch")
+  for choice in ["Private half", "Copper"] { tab.click(choice) }
 }
 
 fn is_filled_in(tab: BrowserTab) -> Bool {
@@ -73,7 +74,7 @@ test "a line isn't saved at an address that has become another since it was pick
     wait(5s)
     tab.click(button)
     expect acmes_lines(town) == ["returned at 13 Elm St"]
-    expect tab.is_visible(why) and is_filled_in(tab)
+    expect tab.is_visible(why) and tab.value("Address") == "" and is_filled_in(tab)
 
     pick(tab, "80 Elm St")
     tab.click(button)
@@ -178,5 +179,61 @@ test "whatever becomes of a form's address, its line is saved at the chosen home
     saved = acme.client.send(Server.reports.month(acme.id, february)).lines
       .filter(line => line.version.fields.material is :copper)
     expect saved.map(line => line.home_id) == if fate.is_same_home { [thirty] } else { [] }
+  })
+}
+
+test "after a stop at an address's record, the next line starts with the address as it now is" {
+  play(() => {
+    (thirty, town) = town_with_30_elm(each(true, false))
+    tab = town.acme.client.open_tab("/addresses/{thirty}")
+    tab.click("Add a line")
+    change_30_elm(town, thirty, Place { address: "80 Elm St", neighborhood: "Mill" })
+    wait(15s)
+    expect tab.value("Address") == "30 Elm St"
+    fill_in(tab)
+    tab.click("Add another next")
+    tab.click("Save draft")
+    expect tab.is_visible(why)
+
+    pick(tab, "80 Elm St")
+    expect tab.value("Address") == "80 Elm St"
+    tab.click("Save draft")
+    expect acmes_lines(town) == ["returned at 13 Elm St", "draft at 80 Elm St"]
+    expect tab.value("Address") == "80 Elm St" and not tab.is_checked("Copper")
+  })
+}
+
+test "a form follows a colleague who moves its line to another address" {
+  play(() => {
+    (thirty, town) = town_with_30_elm(each(true, false))
+    draft = drafted(town.acme, town.elm, saw(:street, :iron, "2027-02-11"))
+    tab = town.acme.client.open_tab("/contractors/{town.acme.id}/2027-02")
+    tab.click("Edit 1 Elm St, street half")
+    fill_in(tab)
+    _ = correct_as(town.acme.client, draft, Fields { ..draft.fields, home_id: thirty })
+    wait(15s)
+    expect tab.value("Address") == "30 Elm St"
+    for _ in 0..2 { tab.click("Save draft") }
+    expect acmes_lines(town) == ["returned at 13 Elm St", "draft at 30 Elm St"]
+    expect not tab.is_visible("Edit a line")
+  })
+}
+
+test "of a new line and a change to its address at the same time, just one is saved" {
+  play(() => {
+    Town { admin, acme, elm, .. } = small_town()
+    was = Place { address: "1 Elm St", neighborhood: "Mill" }
+    simulate(only: [], () => {
+      (changing, writing) = tasks.all(
+        () => admin.post_call(Server.homes.change(elm, Edit.of(was, Place {
+          ..was,
+          address: "8 Elm St",
+        }))),
+        () => acme.client.post_call(
+          Server.lines.write("1 Elm St", form_for(elm, saw(:street, :lead)))
+        ),
+      )
+      expect (changing.status(), writing.status()) is (200, 400) | (400, 200)
+    })
   })
 }

@@ -123,7 +123,7 @@ test "of a correction and an acceptance at the same time, just one is saved" {
       (accepting, correcting) = tasks.all(
         () => admin.post_call(Server.review.accept(Seen.of([copy sent]), [])),
         () => acme.client.post_call(
-          Server.lines.correct(Seen.of(sent), calls.Edit.of(sent.fields, corrected))
+          Server.lines.correct(Seen.of(sent), "1 Elm St", calls.Edit.of(sent.fields, corrected))
         ),
       )
       now = line_in_report(admin, acme, sent.id).version

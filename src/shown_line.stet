@@ -202,7 +202,11 @@ proof fn an_officer_sees_all_pending(
     rows
         .filter_map(((other_id, stored)) => access.open(viewer, other_id, stored))
         .filter(other => other.id != id and concerns.is_pending(other.line))
-        .map(other => Other { work: other.line.entry.work, is_accepted: false, is_rival: other.contractor_id != owner })
+        .map(other => Other {
+          work: other.line.entry.work,
+          is_accepted: false,
+          is_rival: other.contractor_id != owner,
+        })
       == rows.filter_map(((other_id, stored)) => state.pending_work(other_id != id, owner, stored))
   }
 

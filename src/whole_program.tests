@@ -137,7 +137,7 @@ fn Run.picked(self, pick: Pick) -> Int? {
 }
 
 fn Run.report(edit self, firm: Firm, job: Job, fate: Fate) {
-  writing = Server.lines.write(@form(job))
+  writing = Server.lines.write(job.house.other_spelling, @form(job))
   id = send(@crew(firm).client, writing, @model.may_say(firm, job)) else return
   @model.lines.push(ModelLine { id, firm, job })
   for move in [Move.hand_in, :accept, :send_back][..Int(fate)] {
@@ -172,7 +172,11 @@ fn Run.correct(edit self, i: Int, job: Job) {
   line = copy @model.lines[i]
   is_allowed = line.status is :draft | :waiting | :returned
     and (job == line.job or @model.may_say(line.firm, job))
-  correcting = Server.lines.correct(Seen.of(@version(line)), Edit.of(@form(line.job), @form(job)))
+  correcting = Server.lines.correct(
+    Seen.of(@version(line)),
+    job.house.address,
+    Edit.of(@form(line.job), @form(job)),
+  )
   if send(@crew(line.firm).client, correcting, is_allowed) is none { return }
   @model.lines[i].job = job
   if line.status is :returned or (line.status is :waiting and job != line.job) {

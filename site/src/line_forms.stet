@@ -21,8 +21,9 @@ pub view NewLineDialog(
   on.save: time.YearMonth,
   on.close,
 ) {
+  var first_home = home  // This stays as it was, even if an officer changes that address.
   var draft = Draft<Fields>.blank().preset((edit new) => {
-    new.home_id.set(home?.value)
+    new.home_id.set(@first_home?.value)
     if half is some(given) { new.half.set(given) }
   })
 
@@ -35,14 +36,19 @@ pub view NewLineDialog(
       key={1}
       on.submit={
         day = @draft.day.value()
-        _ = await Server.lines.write(form)
+        _ = await Server.lines.write(picked_in(@draft, @first_home)?.label else "", form) catch e {
+          if e.code == "another_home" { @draft.home_id.set(none) }
+          fail e
+        }
+
         month = day?.year_month() else return
         toasts.show("Saved as a draft in the report for {words.month_name(month)}.", kind: :success)
+        @first_home = home
         form.reset()
         if not @adds_another { on.save(month) }
       }
     >
-      <LineFields line={edit @draft} home={home}/>
+      <LineFields line={edit @draft} home={@first_home}/>
       <footer>
         <label class="start">
           <input type="checkbox" checked={edit @adds_another} data-never-store=""/>
@@ -57,13 +63,18 @@ pub view NewLineDialog(
 
 pub view CorrectionDialog(line: ShownLine, on.close) {
   var draft = Draft.of(line.version.fields)
-  var opened = line.version
+  var opened = line
+  live home = combobox.Option {
+    value: line.home_id,
+    label: if line.home_id == @opened.home_id { @opened.address } else { line.address },
+  }
+
   live decision = calls.deciding_on(line.version)
 
   // It takes two steps for a line to leave its status and come back.
-  live is_only_reworded = line.version.fields != @opened.fields
-    and line.version.status == @opened.status
-    and line.version.steps <= @opened.steps + 1
+  live is_only_reworded = line.version.fields != @opened.version.fields
+    and line.version.status == @opened.version.status
+    and line.version.steps <= @opened.version.steps + 1
 
   <dialog.Dialog aria-label="Edit a line" class="roomy" on.close={on.close()}>
     <h2>"Edit a line"</h2>
@@ -76,14 +87,15 @@ pub view CorrectionDialog(line: ShownLine, on.close) {
       on.submit={
         // allow(unchecked-edit): the form itself stops a press after a rewording, and once is enough.
         seen = if @is_only_reworded { calls.Seen.of(line.version) } else { @decision.seen }
-        await Server.lines.correct(seen, form)
+        await Server.lines.correct(seen, picked_in(@draft, @home)?.label else "", form) catch e {
+          if e.code == "another_home" { @draft.home_id.set(none) }
+          fail e
+        }
+
         on.close()
       }
     >
-      <LineFields
-        line={edit @draft}
-        home={combobox.Option { value: line.home_id, label: line.address }}
-      />
+      <LineFields line={edit @draft} home={@home}/>
       <footer>
         <button type="button" on.click={on.close()}>"Cancel"</button>
         <button class="primary">
@@ -94,11 +106,31 @@ pub view CorrectionDialog(line: ShownLine, on.close) {
   </dialog.Dialog>
 }
 
+// Gives a form's home, with its address as that read when it was chosen. A pick leaves that in the
+// draft, which until then has just the id of `home`, the one that the form began with.
+fn picked_in(line: Draft<Fields>, home: combobox.Option?) -> combobox.Option? {
+  id = try line.home_id.value()
+  if line.home_id.text() == home?.value { return home }
+  combobox.Option { value: id, label: line.home_id.text() }
+}
+
+// The field goes by the labels of its options, so the picked one keeps its own until a new search.
+fn options_for(
+  found: [homes.Suggestion],
+  typed: Str,
+  picked: combobox.Option?,
+) -> List<combobox.Option> {
+  listed = found.map(it => combobox.Option { value: it.id, label: it.address })
+  kept = picked else return listed
+  if not typed.is_empty() and typed != kept.label { return listed }
+  [copy kept] + listed.filter(it => it.value != kept.value and it.label != kept.label)
+}
+
 view LineFields(edit line: Draft<Fields>, home: combobox.Option?) {
   var typed = ""
   live found = Server.homes.suggest(@typed)
-  live options =
-    @found.map(all => all.map(it => combobox.Option { value: it.id, label: it.address }))
+  live picked = picked_in(@line, home)
+  live options = @found.map(all => options_for(all, @typed, @picked))
 
   // A search also finds neighbors, so Enter only picks by itself if this is the very home.
   live is_listed =
@@ -110,7 +142,7 @@ view LineFields(edit line: Draft<Fields>, home: combobox.Option?) {
       <combobox.SelectField
         value={edit @line.home_id}
         options={@options}
-        saved={home}
+        saved={@picked}
         mode={if @is_listed { :auto_highlight } else { :suggest }}
         no_options="That isn't on the program's list. An officer can add it."
         not_an_option="Pick an address from the program's list."
