@@ -79,6 +79,62 @@ test "a ditto mark doesn't swallow the row under it" {
   })
 }
 
+fn town_with_fir_st() -> Town {
+  town = small_town()
+  for number in 1..=4 { _ = add_home(town.admin, "{number} Fir St") }
+  town
+}
+
+test "stray quotation marks don't lose rows or notes, and the refusal names their row" {
+  play(() => {
+    Town { admin, acme, .. } = town_with_fir_st()
+    swallowed = """
+      Address,Half,Material,Replaced,Day,Note
+      1 Fir St,street,copper,no,2026-03-02,"old pipe
+      2 Fir St,street,lead,no,2026-03-02,
+      3 Fir St,street,lead,no,2026-03-02,size 3/4"
+      """
+    addresses = """
+      Address,Neighborhood,Ward
+      1 Ash St,Mill,3
+      2 Ash St,","
+      """
+    dittos = """
+      Address,Half,Material,Replaced,Day,Crew,Truck,Note
+      4 Fir St,street,lead,no,2026-03-02,",",gooseneck left in
+      """
+    separator = each(",", ";")
+    (client, importing, row) = each(
+      (acme.client, Server.imports.drafts(swallowed.replace(",", separator)), 2),
+      (admin, Server.imports.addresses(addresses.replace(",", separator)), 3),
+      (acme.client, Server.imports.drafts(dittos.replace(",", separator)), 2),
+    )
+    expect client.send(importing) fails e
+      and e.message == "Row {row} can't be read. Check its quotation marks."
+    expect acme.client.send(Server.reports.all(acme.id)).totals.drafts == 0
+    expect admin.send(Server.homes.suggest("Ash")).is_empty()
+  })
+}
+
+test "a note keeps its comma, its line break or its inch mark" {
+  play(() => {
+    acme = town_with_fir_st().acme
+    sheet = """
+      Address,Half,Material,Replaced,Day,Note
+      1 Fir St,street,copper,no,2026-03-02,"by the curb, left side"
+      2 Fir St,street,lead,no,2026-03-02,"by the curb
+      left side"
+      3 Fir St,street,lead,no,2026-03-02,size 3/4"
+      """
+    expect acme.client.send(Server.imports.drafts(sheet)) == Outcome { added: 3 }
+    march = time.YearMonth { year: 2026, month: 3 }
+    added =
+      acme.client.send(Server.reports.month(acme.id, march)).lines.sorted_by(it => it.address[..])
+    expect added.map(it => it.version.fields.note)
+      == ["by the curb, left side", "by the curb\nleft side", "size 3/4\""]
+  })
+}
+
 test "the headings of a second sheet, pasted under the first, aren't listed as a home" {
   play(() => {
     sheets = "Address,Neighborhood\n2 Oak St,Mill\nADDRESS,Neighborhood\n3 Ash St,Hill\n"
