@@ -83,6 +83,33 @@ test "a sheet gives just the rows that its spreadsheet had, or else is refused" 
   expect found.map(row => headings.map(heading => row.cell(heading))) == rows
 }
 
+const typed_cells: [Str] = ["", "Mill", "\"", "\" ", "3/4\"", "\"old pipe"]
+
+test "a sheet that's typed with no quoting loses no row and no cell, or else is refused" {
+  (separator, line_end) = (each(",", ";", "|", "\t"), each("\n", "\r\n", "\r"))
+  headings: List<Text> = ["address", "neighborhood", "note"]
+  pairs = typed_cells.flat_map(left => typed_cells.map(right => (left, right)))
+  for upper in pairs {
+    for lower in pairs {
+      rows: List<List<Text>> = [["1 Elm St", upper.0, upper.1], ["2 Elm St", lower.0, lower.1]]
+      text = ([copy headings] + rows).map(cells => cells.join(separator)).join(line_end)
+      found = read(text, headings.map(it => it[..]), 2).rows catch _ {
+        expect text.has('"')
+        continue
+      }
+
+      expect found.size == 2
+      for i, cells in rows {
+        // Nothing tells this from a note that's quoted for its comma.
+        is_like_a_note = cells[1] == "\"old pipe" and cells[2].ends_with("\"")
+        expect found[i].cell("address") == cells[0]
+        expect is_like_a_note
+          or headings.map(it => found[i].cell(it)) == cells.map(it => Text(it.trim()))
+      }
+    }
+  }
+}
+
 test "days are read with the month first, and nothing is guessed" {
   expect day(each("2027-02-09", "2/9/2027", "02/09/2027")) == time.Date.of(2027, 2, 9)
   expect day(each("", "2/9/27", "2/30/2027", "Feb 9")) is none
