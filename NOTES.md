@@ -94,7 +94,7 @@
 - An import of addresses names each skipped one that's written differently from the listed one, with its row and the listed spelling. Case, spacing and characters that can't be seen don't count as a difference. A sheet of lines names no other spellings.
 - A column headed Notes is read as Note, so a sheet of lines with both is refused. An import names every other column that it ignores, and gives the number of one that has cells but no heading.
 - What an import names stays on the screen until it's closed. If a reply with many thousands of names is lost on the way, the page says so, and importing the sheet again gives them.
-- A sheet is refused if a stray quotation mark, such as a ditto, would run its cells together. Between commas, a cell that begins with a mark and then words is read as CSV has it, up to the next mark.
+- A sheet with commas is refused, naming the row, if any cell starts with a comma, even after spaces, or has both a comma and a line break. The same goes for semicolons or bars (|) in a sheet that's parted by them. A sheet with tabs is refused if any cell has a tab.
 - One press hands in or accepts up to 1,000 lines, out of those that the report's search and filter leave, on all of its pages.
 - The trend uses today's addresses and today's accepted lines, by the day of their work, so a late line changes past months.
 - The pace is the accepted replacements of the last three whole months. The current month goes by UTC.

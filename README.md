@@ -30,6 +30,13 @@ A contractor can import a sheet again as it grows. A row is skipped, and named, 
 
 **A draft has no history.** If a line is corrected or deleted before it's first handed in, its old row does come back, so mend the sheet too.
 
+## Commas and quotation marks in a sheet
+A stray quotation mark, such as a ditto, runs cells and rows together up to the next one. So **a sheet with commas is refused if any cell starts with a comma, or has both a comma and a line break.** The same goes for semicolons or bars (|) in a sheet that's parted by them. The refusal names the row, and nothing is added.
+
+If that row has a stray mark, take it out. If it has a real note that meets this limit, put the note on one line or take out its commas, and don't start it with one. Or copy the rows from the spreadsheet and paste them in, since tabs then part the cells and the note can stay as it is.
+
+Two stray marks in one row, with words after the first, still read as one quoted cell. Nothing tells `"old pipe,3/4"` from `"by the curb, left side"`.
+
 ## What's proved
 The proofs are about the server, and four things limit them all:
 - Searching, filtering, reading a sheet, writing a download and drawing a screen are only tested. So is that the page shows each warning, and that its requests quote what it showed.
@@ -109,7 +116,7 @@ These aren't proved, but a change that breaks one saves nothing.
 - That the rules in src/state.stet refuse what they should, since one that allowed too much would be proved too.
 - That no count, warning or refusal gives a hidden line or a rival's order away, beyond an officer learning that an address has a draft, and that someone who is waiting sees nothing.
 - Which spellings are one home. Every form in the list above is tried on each path, and generated addresses check that different homes stay apart.
-- That a sheet gives just the rows that its spreadsheet had, or is refused, and that Enter in a line's form picks no home but the one that was typed.
+- That a sheet gives just the rows that its spreadsheet had, or that were typed by hand, or else is refused, and that Enter in a line's form picks no home but the one that was typed.
 - What an import names, and that a report's Accept and Hand in take just the lines that its search and filter leave.
 - Starting on data that the first release saved (test/older_data.py). One town keeps every address, line and credit, and has no orders. Another, with two spellings of a home, stops the start and is left as it was. An order that a later release cancelled, when that was final, shows as it did and can be reopened.
 - Every screen, and what happens with a stale screen, two people at once, a lost reply or a crash.

@@ -107,10 +107,11 @@ fn next_row(edit reader: csv.Reader, separator: csv.Separator) -> Bool {
 }
 
 // A stray quotation mark, such as a ditto, opens a cell that takes in all up to the next one. No
-// real cell of a pasted sheet has a tab. Between commas, only a mark that stands alone shows.
+// real cell of a pasted sheet has a tab. One in a file may have a comma, but it seldom starts with
+// that, as two dittos do, or has a line break too, as a cell that took in a row does.
 fn has_run_on(cell: Str, separator: csv.Separator) -> Bool {
   if not cell.has(separator) { return false }
-  separator == '\t' or (cell.has('\n') and (cell[0] == separator or cell[0] is '\r' | '\n'))
+  separator == '\t' or unicode.trim(cell)[0] == separator or cell.has('\n') or cell.has('\r')
 }
 
 fn unreadable(row_number: Int) -> calls.CallError {

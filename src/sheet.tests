@@ -37,6 +37,17 @@ test "a row has the number that its spreadsheet shows, even under a note of seve
   expect read("{top}{wrong}", ["address"], 5) fails e and e.message.starts_with("Row 4 ")
 }
 
+test "a cell is refused if it starts with its sheet's separator, or has that and a line break" {
+  (separator, other) = each((",", ";"), (";", ","), ("|", ","))
+  for cell in ["_dug", "dug_\nfilled", "dug\r\nfilled_", "dug\rfilled_ left"] {
+    top = "address{separator}note\n1 Elm St{separator}x\n2 Elm St{separator}"
+    expect read("{top}\"{cell.replace("_", separator)}\"", ["address"], 5) fails e
+      and e.message.starts_with("Row 3 ")
+    note = cell.replace("_", other)
+    expect read("{top}\"{note}\"", ["address"], 5).rows[1].cell("note") == note
+  }
+}
+
 test "no text makes the reader panic" (text: Text) {
   _ = read(text, [], 5).rows catch _ { [] }
 }
@@ -48,7 +59,9 @@ table Cell    | text: Str {
   inches      | "3/4\""
   half_quoted | "\"old pipe"
   commas      | "dug, looked, filled"
-  two_lines   | "dug, looked\nfilled, left"
+  two_lines   | "dug\nfilled"
+  both        | "dug, looked\nfilled, left"
+  comma_first | ", dug"
 }
 
 // A spreadsheet quotes all that needs it in a file. In what's copied, it may only quote line
@@ -74,12 +87,15 @@ test "a sheet gives just the rows that its spreadsheet had, or else is refused" 
   // It may have come in two parts, each with the headings.
   var grid = [copy headings] + rows
   if Int(joint) <= rows.size { grid.insert(Int(joint) + 1, headings) }
+  is_ruled_out = not is_pasted
+    and drawn.any(((left, right)) => left is :both | :comma_first or right is :both | :comma_first)
   found = read(exported(grid, is_pasted), ["address"], rows.size).rows catch _ {
     has_bare_quote = rows.any(cells => cells.any(cell => cell.starts_with("\"")))
-    expect rows.is_empty() or (is_pasted and has_bare_quote)
+    expect rows.is_empty() or is_ruled_out or (is_pasted and has_bare_quote)
     return
   }
 
+  expect not is_ruled_out
   expect found.map(row => headings.map(heading => row.cell(heading))) == rows
 }
 
