@@ -1,10 +1,13 @@
 // What a report's search finds.
 import test_tabs { BrowserTab, css }
 import server/scenarios { wait }
+import ../share/address
+import ../share/pipe { Work }
 import ./homes { add_home }
-import ./lines { handed_in }
+import ./lines { Fields, correct_as, handed_in }
 import ./main { play }
-import ./review { Town, returning, small_town }
+import ./orders { ordered }
+import ./review { Town, accepted, returning, small_town }
 import ./sorting { replaced, saw }
 
 with scenarios, test_tabs
@@ -41,5 +44,54 @@ test "a search finds what the lines found, and why one was returned" {
     }
 
     expect found_by(tab, "done").is_empty()
+  })
+}
+
+// Adds a line of Acme's for each other thing that Work or Remarks can say.
+fn add_every_kind(town: Town) {
+  Town { admin, acme, brook, .. } = town
+  for i, (rivals, ours) in [
+    (replaced(:street, "2027-01-04"), Work { ..replaced(:street), material: :unknown }),
+    (replaced(:street, "2027-01-04"), saw(:street, :galvanized)),
+    (replaced(:private), saw(:private, :lead)),
+    (saw(:street, :lead, "2026-12-01"), saw(:street, :plastic)),
+    (saw(:private, :unknown), Work { ..replaced(:street), material: :iron }),
+  ] {
+    home_id = add_home(admin, "{i + 1} Fir St")
+    _ = accepted(admin, brook, home_id, rivals)
+    _ = handed_in(acme, home_id, ours)
+    if ours.material is :iron { _ = ordered(admin, brook, home_id, :street) }
+  }
+
+  moved = handed_in(acme, add_home(admin, "14 Yew Cir"), saw(:private, :unknown))
+  _ = correct_as(acme.client, moved, Fields { ..moved.fields, home_id: town.elm })
+}
+
+// This goes by what the table draws, so it holds whatever its cells come to say.
+test "each word under Work, or in a note, a reason or a warning, finds just the rows that show it" {
+  set_time_limit(120s)
+  play(() => {
+    town = oak_road()
+    add_every_kind(town)
+    tab = town.admin.open_tab("/contractors/{town.acme.id}/2027-02")
+    addresses = tab.texts(css("tbody .address"))
+    expect addresses.size == 18 and tab.count(css(".remarks .warning")) == 7
+
+    var shown = List<(Text, Text)>()
+    for i, listed in addresses {
+      parts = ":is(.address, .work, .line-status, .remarks p:not(.muted))"
+      texts = tab.texts(css("tbody tr:nth-child({i + 1}) {parts}"))
+      shown.push((listed, texts.join(" ").replace("Admin: ", "").lower_ascii()))
+    }
+
+    // A number would also be found in a day.
+    all_words =
+      (shown.map(row => row.1) + tab.texts(css(".remarks .muted"))).join(" ").lower_ascii()
+    for word in Set.of(all_words.words().list().filter(it => not it[0].is_digit())) {
+      due = shown.filter(row => row.1.contains(word) or address.matches(row.0, word))
+      expect found_by(tab, word) == due.map(row => row.0)
+    }
+
+    expect found_by(tab, "14 yew circle") == ["1 Elm St"]  // as its warning names 14 Yew Cir
   })
 }
