@@ -84,7 +84,8 @@
 - Names of contractors, or of neighborhoods, are the same if they differ only in case, in spacing or in characters that can't be seen. A neighborhood keeps the spelling that its other homes have.
 - Someone works for one contractor at a time, and an officer for none. Their lines stay behind if they move.
 - St is short for both Saint and Street, so those are one word, and a search for either finds both.
-- A search of the addresses keeps to a quarter that's typed, unless that may be an unfinished word, as "12 N W" is for 12 N Walnut St. A report's search looks for each word in every column, so a lone letter there narrows little.
+- A search of the addresses keeps to a quarter that's typed, unless that may be an unfinished word, as "12 N W" is for 12 N Walnut St.
+- A report's search looks for each word in every column, so a lone letter there narrows little. That includes the words under Work, and a row's note, warnings and return's reason. It skips the "If accepted" remark, and the name of who returned a line.
 - In a line's form, Enter picks an address only if it's the home that was typed, in any spelling. Any other takes a click or an arrow key.
 - If a form's address has become another home since it was picked, or since the form opened with it, nothing is saved. The form says why, empties the address and keeps the rest. A respelling or a new neighborhood stops nothing.
 - A search of over 500 bytes finds no address, and a filter with more than some 500 long names ticked is refused.

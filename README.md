@@ -117,7 +117,7 @@ These aren't proved, but a change that breaks one saves nothing.
 - That no count, warning or refusal gives a hidden line or a rival's order away, beyond an officer learning that an address has a draft, and that someone who is waiting sees nothing.
 - Which spellings are one home. Every form in the list above is tried on each path, and generated addresses check that different homes stay apart.
 - That a sheet gives just the rows that its spreadsheet had, or that were typed by hand, or else is refused, and that Enter in a line's form picks no home but the one that was typed.
-- What an import names, and that a report's Accept and Hand in take just the lines that its search and filter leave.
+- What an import names, that a report's search finds the words of each row's work, note, reason and warnings, and that a report's Accept and Hand in take just the lines that its search and filter leave.
 - Starting on data that the first release saved (test/older_data.py). One town keeps every address, line and credit, and has no orders. Another, with two spellings of a home, stops the start and is left as it was. An order that a later release cancelled, when that was final, shows as it did and can be reopened.
 - Every screen, and what happens with a stale screen, two people at once, a lost reply or a crash.
 

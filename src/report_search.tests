@@ -79,15 +79,18 @@ test "each word under Work, or in a note, a reason or a warning, finds just the 
 
     var shown = List<(Text, Text)>()
     for i, listed in addresses {
-      parts = ":is(.address, .work, .line-status, .remarks p:not(.muted))"
+      parts = ":is(.address, .day, .work, .line-status, .remarks p:not(.muted))"
       texts = tab.texts(css("tbody tr:nth-child({i + 1}) {parts}"))
       shown.push((listed, texts.join(" ").replace("Admin: ", "").lower_ascii()))
     }
 
-    // A number would also be found in a day.
+    // A number would also be found in a day as it's written in a sheet, which no cell shows. The
+    // table also takes a comma for a point.
     all_words =
       (shown.map(row => row.1) + tab.texts(css(".remarks .muted"))).join(" ").lower_ascii()
-    for word in Set.of(all_words.words().list().filter(it => not it[0].is_digit())) {
+    for word in Set.of(
+      all_words.replace(",", "").words().list().filter(it => not it[0].is_digit())
+    ) {
       due = shown.filter(row => row.1.contains(word) or address.matches(row.0, word))
       expect found_by(tab, word) == due.map(row => row.0)
     }

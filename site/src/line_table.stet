@@ -11,17 +11,27 @@ import ./line_buttons { LineButtons }
 import ./words
 
 // The table's search only finds text that a row has, and knows nothing of spellings. So a row also
-// has `typed_as`, which is those words of the search that its address spells another way.
-data Row { line: ShownLine, typed_as: Text }
+// has the words that its cells draw, and `typed_as`, which is those words of the search that an
+// address in it spells another way.
+data Row { line: ShownLine, work: Text, remarks: Text, typed_as: Text = "" }
 
 Row is fields.Fields
 
+// "If accepted" is left out, since it isn't what the line found.
+fn row_for(line: ShownLine) -> Row {
+  work = words.work_in(line.version.fields)
+  var remarks = line.concerns.map(words.warning)
+  if line.last_step is some(step) and step.status is :returned { remarks.push(step.reason) }
+  Row { line, work: "{words.deed(work)} {work.half.label}", remarks: remarks.join(" ") }
+}
+
 // This leaves out the words that the table finds by itself, so most keystrokes change no row.
-fn row_for(line: ShownLine, search_words: [Text]) -> Row {
-  respelled = search_words
-    .filter(word => not text_search.contains(line.address, word))
-    .filter(word => address.matches(line.address, word))
-  Row { line, typed_as: respelled.join(" ") }
+fn respelled(line: ShownLine, search_words: [Text]) -> Text {
+  named = [copy line.address]
+    + line.concerns.filter_map(it => if it is :corrected(was) { was.elsewhere } else { none })
+  search_words
+    .filter(word => named.any(it => not text_search.contains(it, word) and address.matches(it, word)))
+    .join(" ")
 }
 
 const day_field = "line.version.fields.day"
@@ -31,7 +41,8 @@ const status_field = "line.version.status"
 pub helper listing(lines: List<ShownLine>, is_one_address: Bool = false) {
   var query = Query {}
   live search_words = @query.search_words()
-  live rows = lines.map(line => row_for(line, @search_words))
+  live worded = lines.map(row_for)
+  live rows = @worded.map(row => Row { ..row, typed_as: respelled(row.line, @search_words) })
   live statuses = Status.all.map(it => data_table.FilterOption { value: it.name, label: it.label })
 
   live columns = [
@@ -41,7 +52,7 @@ pub helper listing(lines: List<ShownLine>, is_one_address: Bool = false) {
       data_table.column("line.address", "Address", cell_class: "address", also_shows: ["typed_as"])
     },
     data_table.column(day_field, "Day", cell_class: "day"),
-    data_table.column("line.version.fields.half", "Work", cell_class: "work"),
+    data_table.column("line.version.fields.half", "Work", cell_class: "work", also_shows: ["work"]),
     data_table.column(
       status_field,
       "Status",
@@ -53,6 +64,7 @@ pub helper listing(lines: List<ShownLine>, is_one_address: Bool = false) {
       "Remarks",
       sortable: false,
       cell_class: "wrap remarks",
+      also_shows: ["remarks"],
     ),
     data_table.actions_column("Actions", width: 190),
   ]
