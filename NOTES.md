@@ -1,10 +1,7 @@
 # Notes
 
 ## Open questions
-1. **Is it right that some cancelled orders can't be reopened?** The ticket names no exception, but reopening these would break a rule below, so the press is refused and says why:
-   - The half has another open order. Cancel that one first.
-   - The work has been done meanwhile, so the half is clear, or it's lead and the order was to inspect it. The order stays cancelled, and isn't marked done.
-   - The address has been removed, or changed into another, so a crew would go to a home that isn't the listed one. That includes mending a mistyped number, after which the half has to be ordered afresh.
+None.
 
 ## Rules that must always hold
 
@@ -109,6 +106,7 @@
 - A picked half is also refused, and named, if its address has been changed or removed since the officer saw it.
 - An open order is overdue after its due day. These days go by UTC, and a replacement that's dated ahead of UTC shows as today's.
 - An order to replace stays open if its half goes back to unknown, since the returned line may only need mending. A cancelled one can be reopened then too.
+- A cancelled order can't be reopened if its half has another open order, its work has been done meanwhile, or its address has been removed or changed into another. The press is refused and says why, and the order stays cancelled.
 - Any officer can reopen an order, with no reason. If its due day has passed, it's overdue at once. If its address has only been respelled, it takes the new spelling.
 - When several lines are accepted together, an order goes by what they all leave its half as.
 - A contractor's open orders come first, by due day and then in the address list's order. The done and the cancelled follow together, with the latest to end first. The download has just the open ones.
