@@ -84,7 +84,7 @@ None.
 - A search of the addresses keeps to a quarter that's typed, unless that may be an unfinished word, as "12 N W" is for 12 N Walnut St.
 - A report's search looks for each word in every column, so a lone letter there narrows little. That includes the words under Work, and a row's note, warnings and return's reason. It skips the "If accepted" remark, and the name of who returned a line.
 - In a line's form, Enter picks an address only if it's the home that was typed, in any spelling. Any other takes a click or an arrow key.
-- If a form's address has become another home since it was picked, or since the form opened with it, nothing is saved. The form says why, empties the address and keeps the rest. A respelling or a new neighborhood stops nothing.
+- If a form's address has become another home since it was picked, or since the form opened with it, nothing is saved. The form says why and keeps the rest, and the address has to be picked again. A respelling or a new neighborhood stops nothing. Until the field is left, an address that's typed out in full means whichever home is listed under it.
 - A search of over 500 bytes finds no address, and a filter with more than some 500 long names ticked is refused.
 - The list sorts streets by their short forms, so First Ave comes where 1st Ave would.
 - An import takes up to 20,000 addresses or 1,000 lines. One wrong row stops all of it, and repeats are skipped, as is a repeat of the headings. A day such as 2/9/2027 has its month first.

@@ -188,8 +188,9 @@ fn checked_entry(
   listed = access.home(db, viewer, home_id)?.address else fail unlisted
   if address.key(listed) != address.key(picked) {
     fail calls.invalid(
-      "{picked} has been changed to {listed}, so nothing was saved. Pick the address again."
-    ).with_code("another_home")
+      "{picked} has been changed to {listed}, so nothing was saved. Pick the address again.",
+      field: "home_id",
+    )
   }
 
   entry = Entry { home_id, work: Work { half, material, is_replaced, day }, note }

@@ -74,11 +74,31 @@ test "a line isn't saved at an address that has become another since it was pick
     wait(5s)
     tab.click(button)
     expect acmes_lines(town) == ["returned at 13 Elm St"]
-    expect tab.is_visible(why) and tab.value("Address") == "" and is_filled_in(tab)
+    expect tab.texts(css(".field-error")) == [why] and is_filled_in(tab)
+    expect not tab.has_text(css("body"), "may not have been saved")
 
     pick(tab, "80 Elm St")
     tab.click(button)
     expect acmes_lines(town).join(", ") == saved
+  })
+}
+
+test "a new home that's given the old address has to be picked too, and can be" {
+  play(() => {
+    (thirty, town) = town_with_30_elm(each(true, false))
+    tab = town.acme.client.open_tab("/contractors/{town.acme.id}/2027-02")
+    tab.click("Edit 13 Elm St, street half")
+    pick(tab, "30 Elm St")
+    change_30_elm(town, thirty, Place { address: "80 Elm St", neighborhood: "Mill" })
+    _ = add_home(town.admin, "30 Elm St")
+    wait(5s)
+    tab.click("Hand in again")
+    expect tab.is_visible(why)
+
+    tab.type("Address", each("30 Elm", "30 Elm St"))
+    tab.click(css("[role=option]", text: "30 Elm St"))
+    tab.click("Hand in again")
+    expect acmes_lines(town) == ["waiting at 30 Elm St"]
   })
 }
 
@@ -178,6 +198,14 @@ test "whatever becomes of a form's address, its line is saved at the chosen home
 
     saved = acme.client.send(Server.reports.month(acme.id, february)).lines
       .filter(line => line.version.fields.material is :copper)
+
+    // Words that are still being typed go by the list as the page has it, so they choose the new
+    // row.
+    if (choice, fate, has_heard) == (:typed_out, :handed_down, true) {
+      expect saved.map(line => line.address) == ["30 Elm St"] and saved[0].home_id != thirty
+      return
+    }
+
     expect saved.map(line => line.home_id) == if fate.is_same_home { [thirty] } else { [] }
   })
 }

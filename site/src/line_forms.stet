@@ -36,11 +36,8 @@ pub view NewLineDialog(
       key={1}
       on.submit={
         day = @draft.day.value()
-        _ = await Server.lines.write(picked_in(@draft, @first_home)?.label else "", form) catch e {
-          if e.code == "another_home" { @draft.home_id.set(none) }
-          fail e
-        }
-
+        picked = picked_in(@draft, @first_home)?.label else ""
+        _ = await Server.lines.write(picked, form)
         month = day?.year_month() else return
         toasts.show("Saved as a draft in the report for {words.month_name(month)}.", kind: :success)
         @first_home = home
@@ -87,11 +84,8 @@ pub view CorrectionDialog(line: ShownLine, on.close) {
       on.submit={
         // allow(unchecked-edit): the form itself stops a press after a rewording, and once is enough.
         seen = if @is_only_reworded { calls.Seen.of(line.version) } else { @decision.seen }
-        await Server.lines.correct(seen, picked_in(@draft, @home)?.label else "", form) catch e {
-          if e.code == "another_home" { @draft.home_id.set(none) }
-          fail e
-        }
-
+        picked = picked_in(@draft, @home)?.label else ""
+        await Server.lines.correct(seen, picked, form)
         on.close()
       }
     >
@@ -114,23 +108,18 @@ fn picked_in(line: Draft<Fields>, home: combobox.Option?) -> combobox.Option? {
   combobox.Option { value: id, label: line.home_id.text() }
 }
 
-// The field goes by the labels of its options, so the picked one keeps its own until a new search.
-fn options_for(
-  found: [homes.Suggestion],
-  typed: Str,
-  picked: combobox.Option?,
-) -> List<combobox.Option> {
-  listed = found.map(it => combobox.Option { value: it.id, label: it.address })
-  kept = picked else return listed
-  if not typed.is_empty() and typed != kept.label { return listed }
-  [copy kept] + listed.filter(it => it.value != kept.value and it.label != kept.label)
-}
-
 view LineFields(edit line: Draft<Fields>, home: combobox.Option?) {
   var typed = ""
   live found = Server.homes.suggest(@typed)
   live picked = picked_in(@line, home)
-  live options = @found.map(all => options_for(all, @typed, @picked))
+
+  // The field goes by the labels of its options, so the picked one keeps its own until a new
+  // search.
+  live kept = if @typed.is_empty() or @typed == @picked?.label { @picked } else { none }
+  live options = @found.map(all => all.map(it => combobox.Option {
+    value: it.id,
+    label: if @kept is some(kept) and kept.value == it.id { kept.label } else { it.address },
+  }))
 
   // A search also finds neighbors, so Enter only picks by itself if this is the very home.
   live is_listed =

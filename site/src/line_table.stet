@@ -30,7 +30,9 @@ fn respelled(line: ShownLine, search_words: [Text]) -> Text {
   named = [copy line.address]
     + line.concerns.filter_map(it => if it is :corrected(was) { was.elsewhere } else { none })
   search_words
-    .filter(word => named.any(it => not text_search.contains(it, word) and address.matches(it, word)))
+    .filter(
+      word => named.any(it => not text_search.contains(it, word) and address.matches(it, word))
+    )
     .join(" ")
 }
 
