@@ -76,7 +76,7 @@ None.
 - An officer can tell that an address has a draft, but only by being refused when they remove or rewrite it.
 - An address that was listed by mistake stays listed once a line's history names it, and goes on counting as unknown. Nothing merges two addresses.
 - A line's whole history shows in the record of every address that it has been handed in at, to officers and its own contractor. Each step gives the day of work that the line had then, and names its address if that was another. Such a record doesn't offer "Remove".
-- A history may say "an address that has been removed", if that happened before histories kept their addresses.
+- A history or a warning may say "an address that has been removed", if that happened before histories kept their addresses.
 - An address's neighborhood can always be changed. A contractor can be renamed, but never removed.
 - Names of contractors, or of neighborhoods, are the same if they differ only in case, in spacing or in characters that can't be seen. A neighborhood keeps the spelling that its other homes have.
 - Someone works for one contractor at a time, and an officer for none. Their lines stay behind if they move.

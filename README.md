@@ -121,7 +121,7 @@ These aren't proved, but a change that breaks one saves nothing.
 - Starting on data that the first release saved (test/older_data.py). One town keeps every address, line and credit, and has no orders. Another, with two spellings of a home, stops the start and is left as it was. An order that a later release cancelled, when that was final, shows as it did and can be reopened.
 - Every screen, and what happens with a stale screen, two people at once, a lost reply or a crash.
 
-test/largest_sheets.py runs the largest imports through the built server. With 60,000 addresses and 18,000 lines, the overview took about 0.1 seconds, accepting 1,000 lines 0.1, and the largest import 0.5. It also sends the longest searches and a sheet whose every row is named, and test/crowded_address.py hands in the most lines that one address can have. test/largest_orders.py orders all 40,000 halves of a town, where Work left, a contractor's list and its download each took about 0.1 seconds. It also cancels and reopens one order 200 times.
+test/largest_sheets.py runs the largest imports through the built server. With 60,000 addresses and 18,000 lines, the overview took about 0.1 seconds, accepting 1,000 lines 0.1, and the largest import 0.5. It also sends the longest searches and a sheet whose every row is named, and test/crowded_address.py hands in the most lines that one address can have, and moves them all 20 times. test/largest_orders.py orders all 40,000 halves of a town, where Work left, a contractor's list and its download each took about 0.1 seconds. It also cancels and reopens one order 200 times.
 
 ## Finding your way
 - src/ is the server. Start with state.stet, which has the data and its rules, access.stet, which says who may see and do what, and sorting.stet.
