@@ -205,6 +205,7 @@ fn set_up_users(name: Str) -> Customer {
   home_id = add_home(admin, if name == access_test.names[0] { "1 Elm St" } else { "2 Elm St" })
   draft = drafted(crew, home_id, saw(:private, :lead))
   _ = correct_as(crew.client, draft, form_for(home_id, saw(:private, :lead), "Draft of {name}"))
+  crew.client.send(Server.lines.delete(Seen.of(drafted(crew, home_id, saw(:private, :plastic)))))
   _ = handed_in(crew, home_id, saw(:street, :lead), "Note of {name}")
   crew.client.send(Server.lines.withdraw(Seen.of(handed_in(crew, home_id, saw(:street, :iron)))))
   admin.send(returning(handed_in(crew, home_id, saw(:private, :iron)), "Ask {name}"))
