@@ -197,7 +197,7 @@ test "an order to replace stays open until its half is clear, even if a return i
   })
 }
 
-test "it also stays open if the half goes back to unknown, or is clear only part of the way through a batch" {
+test "it also stays open if the half goes back to unknown, or has copper accepted beside its lead" {
   play(() => {
     town = elm_street()
     ElmStreet { admin, acme, .. } = town
@@ -218,7 +218,13 @@ test "it also stays open if the half goes back to unknown, or is clear only part
     copper = handed_in(acme, five, saw(:street, :copper, "2027-02-03"))
     lead = handed_in(acme, five, saw(:street, :lead, "2027-02-01"))
     dug = handed_in(acme, five, replaced(:street, "2027-02-02"))
-    admin.send(Server.review.accept(Seen.of([copper, lead]), []))
+    expect admin.send(Server.review.accept(Seen.of([copper, lead]), [])) fails e
+      and e.message.contains("a warning that you haven't seen")
+    for line in [lead, copper] {
+      expect row_of(admin, five, :street)?.order == order
+      _ = review.accept_anyway(admin, acme, line)
+    }
+
     expect row_of(admin, five, :street)?.order == order
     admin.send(Server.review.accept(Seen.of([dug]), []))
     expect admin.send(cancelling(order, "Too late.")) fails e
