@@ -125,7 +125,7 @@ test/largest_sheets.py runs the largest imports through the built server. With 6
 
 ## Finding your way
 - src/ is the server. Start with state.stet, which has the data and its rules, access.stet, which says who may see and do what, and sorting.stet.
-- older_data/ has three small stores that earlier releases saved, and the scripts that made them.
+- older_data/ has four small stores that earlier releases saved, and the scripts that made them.
 - site/src/ is the page, with a file for each screen. share/ has what both use, including address.stet, which knows the spellings.
 - The page uses Stet's data tables, dialogs, menus, toasts, comboboxes, file button and icons. It leaves out tabs, since an officer needs both halves of a pipe in view at once, and the upload queue, since a sheet is read on the page and sent as text. Work left keeps its ticks in the data table's `selection`, under checkboxes of its own, since the table's are lost at each new page or search when a server does the paging. Stet has no part for charts, so those are drawn here.
 

@@ -149,3 +149,31 @@ test "a searched batch is still stopped once if one of its lines has changed" {
     expect tab.texts(css(".stats dd"))[0] == "9"
   })
 }
+
+test "one press hands in or accepts the first 1,000 lines, and the next the rest" {
+  set_time_limit(5m)
+  play(() => {
+    Town { admin, acme, .. } = small_town()
+    oak_st = List.filled_by(600, i => "{i + 1} Oak St")
+    homes = oak_st.map(it => "{it},Mill\n").join("")
+    _ = admin.send(Server.imports.addresses("Address,Neighborhood\n{homes}"))
+    for half in ["street", "private"] {
+      rows = oak_st.map(it => "{it},{half},copper,no,2027-02-10\n").join("")
+      _ = acme.client.send(Server.imports.drafts("Address,Half,Material,Replaced,Day\n{rows}"))
+    }
+
+    february = "/contractors/{acme.id}/2027-02"
+    theirs = acme.client.open_tab(february)
+    for count in ["1,000", "200"] { theirs.click("Hand in {count} drafts") }
+    theirs.close()
+
+    office = admin.open_tab(february)
+    for count in ["1,000", "200"] {
+      office.click("Accept {count} lines with no warnings")
+      office.click("Accept them")
+    }
+
+    office.visit("/")
+    expect office.texts(css("h1")) == ["600 of 601 homes finished"]
+  })
+}

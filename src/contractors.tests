@@ -4,6 +4,7 @@ import server/scenarios { TestClient }
 import ../share/status { Status }
 import ./account { signed_in }
 import ./homes { add_home }
+import ./inventory
 import ./lines { drafted, handed_in }
 import ./main { play }
 import ./people { invited }
@@ -33,6 +34,33 @@ test "an officer adds and renames contractors, and no two share a name" with sce
     tab.click("Save")
     expect tab.texts(css("tbody .name")) == ["Acme Pipe", "Brook Plumbing"]
     expect tab.texts(css("tbody .people")) == ["0", "1"]
+  })
+}
+
+test "a renamed contractor keeps its credit, and has its new name everywhere"
+    with scenarios, test_tabs {
+  play(() => {
+    Town { admin, acme, brook, .. } = small_town()
+    six = add_home(admin, "6 Elm St")
+    _ = accepted(admin, acme, six, replaced(:street))
+    _ = handed_in(brook, six, replaced(:street))
+    expect admin.send(Server.contractors.rename(acme.id, Edit.of("Acme", "BROOK"))) fails e
+      and e.message == "Brook is already a contractor."
+    expect admin.send(Server.contractors.rename(acme.id, Edit.of("Acme", "ACME"))) == "ACME"
+    _ = admin.send(Server.contractors.rename(acme.id, Edit.of("ACME", "Acme Pipe")))
+
+    tab = admin.open_tab("/addresses/{six}")
+    expect tab.texts(css(".remarks .warning"))
+      == ["Acme Pipe is already credited with replacing this half."]
+    expect tab.texts(css(".history li div")) == [
+      "bo handed in Brook's line: street half, replaced lead on Feb 10, 2027",
+      "Admin accepted Acme Pipe's line: street half, replaced lead on Feb 10, 2027",
+      "ann handed in Acme Pipe's line: street half, replaced lead on Feb 10, 2027",
+    ]
+    expect admin.send(Server.inventory.as_csv()).lines()[2]
+      == "6 Elm St,Mill,Half done,Replaced,Acme Pipe,2027-02-10,Unknown,,"
+    expect admin.send(Server.contractors.list()).map(it => "{it.name} {it.counts.street_credits}")
+      == ["Acme Pipe 1", "Brook 0"]
   })
 }
 

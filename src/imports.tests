@@ -2,6 +2,7 @@ import calls { Seen }
 import test_tabs { BrowserTab, css }
 import time
 import server/scenarios { wait }
+import ../share/pipe { Work }
 import ./contractors { Crew }
 import ./homes { add_home }
 import ./lines { Fields, correct_as, drafted, form_for, handed_in }
@@ -52,6 +53,27 @@ test "a contractor's sheet is imported whole or not at all, and only once" {
     expect tab.texts(css("tbody .work")) == ["Replaced lead Street half", "Saw copper Private half"]
     expect acme.client.send(Server.imports.drafts("{headings}{good_rows}"))
       == Outcome { skipped: 2 }
+  })
+}
+
+test "a sheet may use other words for a half, a material, a yes or a no, and a day" {
+  play(() => {
+    Town { admin, acme, .. } = small_town()
+    (three, four) = (add_home(admin, "3 Elm St"), add_home(admin, "4 Elm St"))
+    sheet = """
+      Address,Half,Material,Replaced,Day
+      3 Elm St,Public,Galvanized steel,Y,11/9/2026
+      3 Elm St,customer,Cast iron,false,2026-11-09
+      4 Elm St,Private half,Couldn't tell,N,2026-11-09
+      """
+    expect acme.client.send(Server.imports.drafts(sheet)) == Outcome { added: 3 }
+    (day, november) = ("2026-11-09", time.YearMonth { year: 2026, month: 11 })
+    drafts = acme.client.send(Server.reports.month(acme.id, november)).lines
+    expect drafts.map(line => line.version.fields) == [
+      form_for(three, Work { ..saw(:street, :galvanized, day), is_replaced: true }),
+      form_for(three, saw(:private, :iron, day)),
+      form_for(four, saw(:private, :unknown, day)),
+    ]
   })
 }
 

@@ -97,6 +97,31 @@ test "an invitation puts someone with the contractor that it names" with scenari
   })
 }
 
+test "a withdrawn invitation leaves nobody on the lists, and its link is refused" with scenarios {
+  play(() => {
+    (acme, admin, since) = (hired("Acme", "ann"), signed_in("admin"), checkpoint())
+    admin.send(Server.people.invite(:contractor, "Cy", "cy@example.com", some(copy acme.id)))
+    code = mailed_code("cy", since)
+    admin.send(Server.people.withdraw(id_of(admin, "cy")))
+    expect admin.send(Server.people.list()).map(it => it.name).sorted() == ["Admin", "ann"]
+    expect admin.send(Server.contractors.list())[0].people == 1
+    expect anonymous().send(Server.reset.set_password(code, "a-password")) fails e
+      and e.message == "This link has been used or has expired."
+  })
+}
+
+test "someone who is disabled can't sign in, and has the same contractor once they're enabled"
+    with scenarios {
+  play(() => {
+    (acme, admin) = (hired("Acme", "ann"), signed_in("admin"))
+    admin.send(Server.people.set_disabled(acme.user_id, true))
+    expect anonymous().send(Server.account.sign_in("ann@example.com", "a-password")) fails e
+      and e.message == "That account has been disabled."
+    admin.send(Server.people.set_disabled(acme.user_id, false))
+    expect signed_in("ann").send(Server.account.me()).employer?.name == "Acme"
+  })
+}
+
 test "nobody is both an officer and a contractor's" with scenarios {
   play(() => {
     (acme, admin) = (hired("Acme", "ann"), signed_in("admin"))

@@ -7,6 +7,7 @@ import ./homes { Place, add_home }
 import ./imports
 import ./lines { Fields, Version, correct_as, drafted, february, form_for, handed_in }
 import ./main { play }
+import ./orders { cancelling, ordered }
 import ./reports
 import ./review { Town, returning, small_town }
 import ./sorting { saw }
@@ -228,6 +229,26 @@ test "after a stop at an address's record, the next line starts with the address
     tab.click("Save draft")
     expect acmes_lines(town) == ["returned at 13 Elm St", "draft at 80 Elm St"]
     expect tab.value("Address") == "80 Elm St" and not tab.is_checked("Copper")
+  })
+}
+
+test "a line that's started from an order isn't saved once its address has become another" {
+  play(() => {
+    town = small_town()
+    Town { admin, acme, .. } = town
+    thirty = add_home(admin, "30 Elm St")
+    order = ordered(admin, acme, thirty, :street)
+    tab = acme.client.open_tab("/orders")
+    tab.click("Add a line for 30 Elm St, street half")
+    tab.click("Copper")
+    tab.type("Day of the work", "2027-02-10")
+    admin.send(cancelling(order, "No such house"))
+    change_30_elm(town, thirty, Place { address: "80 Elm St", neighborhood: "Mill" })
+    wait(5s)
+    tab.click("Save draft")
+    expect acmes_lines(town).is_empty() and tab.texts(css(".field-error")) == [why]
+    expect tab.value("Address") == "30 Elm St" and tab.value("Day of the work") == "2027-02-10"
+    expect tab.is_checked("Street half") and tab.is_checked("Copper")
   })
 }
 

@@ -3,8 +3,9 @@ import calls { Seen }
 import test_tabs { css }
 import server/scenarios
 import ./home_record
-import ./lines { handed_in }
+import ./lines { Version, correct_as, form_for, handed_in }
 import ./main { play }
+import ./orders { ordered }
 import ./review { Town, accepted, small_town }
 import ./sorting { replaced, saw }
 
@@ -50,5 +51,43 @@ test "a waiting replacement explains the lead that it found itself" {
     tab.click("Accept 2 lines with no warnings")
     tab.click("Accept them")
     expect tab.texts(css("tbody .line-status")) == ["Accepted", "Accepted"]
+  })
+}
+
+test "a line's warnings come in order, and its contractor sees none about a rival's hidden work" {
+  play(() => {
+    Town { admin, acme, brook, elm } = small_town()
+    _ = accepted(admin, brook, elm, saw(:street, :lead, "2027-02-20"))
+    _ = ordered(admin, brook, elm, :street)
+    _ = handed_in(brook, elm, replaced(:street, "2027-02-22"))
+    dug = handed_in(acme, elm, replaced(:street, "2027-02-01"))
+    _ = correct_as(acme.client, dug, form_for(elm, replaced(:street, "2027-02-10")))
+
+    due: List<Text> = [
+      "Lead was seen after a replacement. Brook saw lead on Feb 20, 2027.",
+      "Brook also claims to have replaced this half.",
+      "Brook has an open order on this half.",
+      "It was handed in before as: street half, replaced lead on Feb 1, 2027.",
+    ]
+    february = "/contractors/{acme.id}/2027-02"
+    expect admin.open_tab(february).texts(css(".remarks .warning")) == due
+    expect acme.client.open_tab(february).texts(css(".remarks .warning")) == [due[0], due[3]]
+  })
+}
+
+test "a line whose day is corrected and then put back moves between reports, and has a warning" {
+  play(() => {
+    Town { admin, acme, elm, .. } = small_town()
+    var line = handed_in(acme, elm, saw(:street, :lead, "2027-02-10"))
+    for (day, month) in [("2027-01-20", "January 2027"), ("2027-02-10", "February 2027")] {
+      fields = correct_as(acme.client, line, form_for(elm, saw(:street, :lead, day)))
+      line = Version { ..line, steps: line.steps + 1, fields }
+      expect acme.client.open_tab("/contractors/{acme.id}").texts(css(".months tbody a")) == [month]
+    }
+
+    tab = admin.open_tab("/contractors/{acme.id}/2027-02")
+    expect tab.texts(css(".remarks .warning"))
+      == ["It was handed in before as: street half, saw lead on Jan 20, 2027."]
+    expect not tab.has_text(css("main"), "with no warnings")
   })
 }

@@ -1,7 +1,7 @@
 #!/usr/bin/env python3
 # Starts the built server on data that earlier releases saved. The scripts in older_data/ say what's in it.
-import pathlib, zipfile
-from running_server import logged, refusal, serving, signed_in, started
+import json, pathlib, zipfile
+from running_server import answers_about_orders, logged, refusal, serving, signed_in, started
 
 ARCHIVES = pathlib.Path(__file__).resolve().parent.parent / "older_data"
 OAK_IDS = ["0664959c9dcd200c851251e826624844", "0664959c9dd108b7eb50731262ad7357"]
@@ -97,6 +97,23 @@ def an_order_that_was_cancelled_can_be_reopened():
         assert (step["cancelled_by"], step["cancelled_at"], step["reason"]) == ("Admin", at, "Owner away")
 
 
+def open_cancelled_and_done_orders_are_as_they_were():
+    def as_seen(order):
+        return {key: order[key] for key in ("home_id", "half", "id")} | {"times_reopened": len(order["reopenings"])}
+
+    answered = json.loads((ARCHIVES / "three_orders.json").read_text())
+    done, cancelled, reopened = answered["record"]["orders"]
+    assert "done" in done["ending"] and "cancelled" in cancelled["ending"]
+    assert "ending" not in reopened and len(reopened["reopenings"]) == 1
+    with serving(unpacked("three_orders")) as officer:
+        assert answers_about_orders(officer, done["home_id"]) == answered
+        why = "It can't be reopened. The private half of 5 Elm St no longer needs that work."
+        assert why in refusal(officer, "orders/reopen", **as_seen(cancelled))
+        officer("orders/cancel", **as_seen(reopened), reason="No such house")
+        assert officer("work_left/list", query={})["unordered"] == 1
+
+
 two_spellings_stop_the_start()
 a_town_keeps_everything_and_carries_on()
 an_order_that_was_cancelled_can_be_reopened()
+open_cancelled_and_done_orders_are_as_they_were()

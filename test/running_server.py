@@ -56,6 +56,16 @@ def hired(officer, contractor, name):
     return contractor_id, signed_in(name)
 
 
+# Ann works for Acme, and Bo for Brook.
+def answers_about_orders(officer, home_id):
+    return {
+        "record": officer("home_record/get", id=home_id),
+        "work left": officer("work_left/list", query={}),
+        "Acme's orders": signed_in("ann")("our_orders/list", query={}),
+        "Brook's orders": signed_in("bo")("our_orders/list", query={}),
+    }
+
+
 def logged(pattern):
     for _ in range(300):
         with open("server.log") as log:
