@@ -8,6 +8,7 @@ import server/private_rows { Private }
 import ../share/address
 import ../share/pipe { Half, Work }
 import ../share/status { Status }
+import ./keys { ClosedKey }
 import ./line { Line }
 import ./on_record
 import ./order { Order }
@@ -298,10 +299,10 @@ pub fn read_order(viewer: Viewer, stored: Private<Order>) -> FoundOrder? {
 }
 
 pub fn open_order_on(db: State, viewer: Viewer, home_id: Str, half: Half) -> FoundOrder? {
-  read_order(viewer, try db.open_orders.get(state.half_key(home_id, half)))
+  read_order(viewer, try db.open_orders.get(keys.of_half(home_id, half)))
 }
 
-pub fn closed_order(db: State, viewer: Viewer, key: (Text, Bool, Text)) -> FoundOrder? {
+pub fn closed_order(db: State, viewer: Viewer, key: ClosedKey) -> FoundOrder? {
   read_order(viewer, try db.closed_orders.get(key))
 }
 

@@ -8,6 +8,7 @@ import ../share/status { Status }
 import ./access
 import ./access { Action }
 import ./concerns { Clearing, Concern }
+import ./keys { HalfKey }
 import ./line { Entry, Line }
 import ./lines { Fields, Version }
 import ./on_record
@@ -203,7 +204,8 @@ pub spec fn may_order(
     }
 }
 
-spec fn key_of(pick: Pick) -> (Text, Bool) { (pick.home_id, pick.half is :street) }
+// These functions spell each key out, so that a slip in keys.stet can't pass.
+spec fn key_of(pick: Pick) -> HalfKey { (pick.home_id, pick.half is :street) }
 
 pub spec fn are_different_halves(picks: [Pick]) -> Bool {
   every i in 0..picks.size {
@@ -225,7 +227,7 @@ pub spec fn is_ordered(db: State, pick: Pick, contractor_id: Text, due: time.Dat
 }
 
 pub spec fn has_only_ordered(before: State, after: State, picks: [Pick]) -> Bool {
-  every key: (Text, Bool) {
+  every key: HalfKey {
     identical(after.open_orders.row(key), before.open_orders.row(key))
       or any pick in picks { key_of(pick) == key }
   }

@@ -8,6 +8,7 @@ import ../share/pipe { Condition, Half }
 import ./access
 import ./access { FoundOrder, Viewer }
 import ./allowed
+import ./keys { HalfKey }
 import ./lines { Version }
 import ./on_record
 import ./order { Ending, Order, Reopening }
@@ -67,7 +68,7 @@ export mutation make(
     invariant db.has_only_made_rightly(before, tx)
 
     Pick { home_id, address, half, condition } = pick
-    key = state.half_key(home_id, half)
+    key = keys.of_half(home_id, half)
     if db.open_orders.has(key) { fail calls.invalid("A half is in that list twice.") }
     job = order.job_for(condition) else fail calls.invalid("A clear half needs no order.")
     made = Order { id: tx.new_id(), home_id, address, half, job, due, by: tx.user_id, at: tx.now }
@@ -114,8 +115,8 @@ export mutation cancel(
   times_reopened: Seen<Int>,
   reason: Reason,
 ) {
-  spec key = state.half_key(home_id, half)
-  spec closed_key = (key.0, key.1, id)
+  spec key = keys.of_half(home_id, half)
+  spec closed_key = keys.of_closed(key, id)
   claim if allowed.is_officer(old tx) {
     succeeds
       == (state.order_of((old db).open_orders.row(key)) is some(open)
@@ -148,7 +149,7 @@ export mutation cancel(
   found = access.open_order_on(db, access.writer(db, tx), home_id, half) else fail ended
   if found.order.id != id { fail ended }
   times_reopened.check_unchanged(found.order.reopenings.size, reopened_since)
-  close(edit db, state.half_key(home_id, half), found, :cancelled(tx.user_id, tx.now, reason))
+  close(edit db, keys.of_half(home_id, half), found, :cancelled(tx.user_id, tx.now, reason))
 }
 
 // Takes back the cancellation that the officer saw, unless the half or its address has moved on.
@@ -161,7 +162,7 @@ export mutation reopen(
   id: Text,
   times_reopened: Seen<Int>,
 ) {
-  spec open_key = state.half_key(home_id, half)
+  spec open_key = keys.of_half(home_id, half)
   claim if allowed.is_officer(old tx) {
     succeeds == allowed.may_reopen(old db, home_id, half, id, times_reopened.value)
   }
@@ -172,12 +173,12 @@ export mutation reopen(
   }
 
   claim db.open_orders.differs_only_at((old db).open_orders, open_key)
-    and db.closed_orders.differs_only_at((old db).closed_orders, (home_id, open_key.1, id))
+    and db.closed_orders.differs_only_at((old db).closed_orders, keys.of_closed(open_key, id))
   claim db.differs_only_in_orders(old db)
 
-  (viewer, key) = (access.writer(db, tx), state.half_key(home_id, half))
+  (viewer, key) = (access.writer(db, tx), keys.of_half(home_id, half))
   not_cancelled = calls.invalid("That order is no longer cancelled.")
-  found = access.closed_order(db, viewer, (key.0, key.1, id)) else fail not_cancelled
+  found = access.closed_order(db, viewer, keys.of_closed(key, id)) else fail not_cancelled
   if found.order.id != id { panic("an order is saved under its own id") }
   some(:cancelled(cancelled_by, cancelled_at, reason)) = found.order.ending else fail not_cancelled
   times_reopened.check_unchanged(found.order.reopenings.size, reopened_since)
@@ -200,7 +201,7 @@ export mutation reopen(
     at: tx.now,
   })
 
-  db.closed_orders.remove((key.0, key.1, id))
+  db.closed_orders.remove(keys.of_closed(key, id))
   db.open_orders.put(key, Private(found.contractor_id, reopened))
 }
 
@@ -229,17 +230,17 @@ pub fn close_done(edit db: State, tx: Tx, decided: [Version]) {
     home_id = line.fields.home_id else panic("a saved line has an address")
     found = access.open_order_on(db, viewer, home_id, line.fields.half) else continue
     if found.order.is_done(condition_of(db, viewer, home_id, line.fields.half)) {
-      close(edit db, state.half_key(home_id, line.fields.half), found, :done(tx.now))
+      close(edit db, keys.of_half(home_id, line.fields.half), found, :done(tx.now))
     }
   }
 }
 
 spec fn is_settled(db: State, line: Version) -> Bool {
-  if line.fields.home_id is some(id) { db.has_no_spent_order(state.half_key(id, line.fields.half)) }
+  if line.fields.home_id is some(id) { db.has_no_spent_order(keys.of_half(id, line.fields.half)) }
 }
 
-fn close(edit db: State, key: (Text, Bool), found: FoundOrder, ending: Ending) {
+fn close(edit db: State, key: HalfKey, found: FoundOrder, ending: Ending) {
   closed = Order { ..found.order, ending }
   db.open_orders.remove(key)
-  db.closed_orders.insert((key.0, key.1, closed.id), Private(found.contractor_id, closed))
+  db.closed_orders.insert(keys.of_closed(key, closed.id), Private(found.contractor_id, closed))
 }

@@ -10,6 +10,7 @@ import ../share/address { Address, Neighborhood }
 import ../share/looks
 import ../share/pipe { Condition, Half, Pipe, Work }
 import ./concerns { Concern }
+import ./keys { ClosedKey, HalfKey }
 import ./line { Entry, Line }
 import ./line_rules { Change, Other }
 import ./on_record
@@ -93,20 +94,22 @@ pub data Finding { home_id: Text, contractor_id: Text, work: Work }
 
 pub data FindingIndexes {
   home: store.Index<Text>,
-  credit: store.Index<(Text, Bool)>,  // replacements, by `half_key`
+  credit: store.Index<HalfKey>,  // replacements
 }
 
 pub FindingIndexes is store.Indexes<Text, Finding> {
   fn add_keys(edit self, _id: Text, finding: Finding) {
     // The rule about credit counts these keys, so it would say nothing if one were left out.
-    claim if finding.work.is_replaced { @credit.has(half_key(finding.home_id, finding.work.half)) }
+    claim if finding.work.is_replaced {
+      @credit.has(keys.of_half(finding.home_id, finding.work.half))
+    }
 
     @home.add(finding.home_id)
-    if finding.work.is_replaced { @credit.add(half_key(finding.home_id, finding.work.half)) }
+    if finding.work.is_replaced {
+      @credit.add(keys.of_half(finding.home_id, finding.work.half))
+    }
   }
 }
-
-pub fn half_key(home_id: Str, half: Half) -> (Text, Bool) { (home_id, half is :street) }
 
 pub type State {
   // By user id. Show these to others, and not email addresses.
@@ -121,10 +124,10 @@ pub type State {
   pub findings: store.Table<Text, Finding, store.InMemory, FindingIndexes> = store.Table(),
   pub sightings: Sightings = Sightings(),
 
-  // Each order's owner is its contractor. These are by `half_key`, so no half can have two.
-  pub open_orders: store.Table<(Text, Bool), Private<Order>> = store.Table(),
-  // The done and the cancelled, by that key and then their id.
-  pub closed_orders: store.Table<(Text, Bool, Text), Private<Order>> = store.Table(),
+  // Each order's owner is its contractor. These are by half, so no half can have two.
+  pub open_orders: store.Table<HalfKey, Private<Order>> = store.Table(),
+  // The done and the cancelled.
+  pub closed_orders: store.Table<ClosedKey, Private<Order>> = store.Table(),
 }
 
 // Saves a line, which has a finding for just as long as it's accepted.
@@ -166,7 +169,8 @@ pub fn State.findings_at(self, home_id: Str) -> List<(Text, Finding)> {
 }
 
 pub fn State.has_open_order(self, home_id: Str) -> Bool {
-  @open_orders.has(half_key(home_id, :street)) or @open_orders.has(half_key(home_id, :private))
+  @open_orders.has(keys.of_half(home_id, :street))
+    or @open_orders.has(keys.of_half(home_id, :private))
 }
 
 pub State is store.Tables
@@ -320,9 +324,9 @@ pub State is saved_state.Stored {
     proved require kept_closed
 
     is_final = closed_orders.all_changes(before.closed_orders, (key, was, _) => {
-      half = (key.0, key.1)
+      (half, id) = keys.half_and_order(key)
       was is none
-        or (opened(open_orders.get(half))?.1.id == key.2
+        or (opened(open_orders.get(half))?.1.id == id
           and after.has_reopened(before, half, tx.user_id, tx.now))
     })
 
@@ -355,7 +359,8 @@ pub State is saved_state.Stored {
 
     is_credited_once = findings.all_changes(before.findings, (_, _, finding) => {
       Finding { home_id, work, .. } = finding else return true
-      not work.is_replaced or findings.count_by(it => it.credit, half_key(home_id, work.half)) <= 1
+      not work.is_replaced
+        or findings.count_by(it => it.credit, keys.of_half(home_id, work.half)) <= 1
     })
 
     kept_credit = checks.keeps_rule("a half's replacement is credited once", is_credited_once)
@@ -411,7 +416,7 @@ pub fn State.is_covered_by(self, warnings: [Concern], id: Text, owner: Text, lin
 }
 
 pub fn State.rival_order(self, owner: Text, entry: Entry) -> Text? {
-  (contractor_id, open) = try opened(@open_orders.get(half_key(entry.home_id, entry.work.half)))
+  (contractor_id, open) = try opened(@open_orders.get(keys.of_half(entry.home_id, entry.work.half)))
   if contractor_id == owner { none } else { open.id }
 }
 
@@ -464,74 +469,69 @@ fn finding_of(stored: Private<Line>?) -> Finding? {
   Finding { home_id: line.entry.home_id, contractor_id, work: line.entry.work }
 }
 
-fn State.condition_at(self, key: (Text, Bool)) -> Condition {
-  pipe = @pipe_at(key.0)
-  if key.1 { pipe.street } else { pipe.private }
+fn State.condition_at(self, key: HalfKey) -> Condition {
+  (home_id, half) = keys.home_and_half(key)
+  @pipe_at(home_id).condition(half)
 }
 
 pub fn State.may_be_new_order(
   self,
-  key: (Text, Bool),
+  key: HalfKey,
   stored: Private<Order>?,
   user_id: Str,
   now: Moment,
 ) -> Bool {
   (contractor_id, made) = opened(stored) else return true
-  key == half_key(made.home_id, made.half)
+  key == keys.of_half(made.home_id, made.half)
     and @contractors.has(contractor_id)
     and @homes.get(made.home_id)?.address == made.address
     and order_rules.is_rightly_made(made, @condition_at(key), user_id, now)
 }
 
 // Says whether the half's open order is one that was cancelled, and has just been moved back.
-pub fn State.has_reopened(
-  self,
-  before: State,
-  key: (Text, Bool),
-  user_id: Str,
-  now: Moment,
-) -> Bool {
+pub fn State.has_reopened(self, before: State, key: HalfKey, user_id: Str, now: Moment) -> Bool {
   (contractor_id, open) = opened(@open_orders.get(key)) else return false
-  closed_key = (key.0, key.1, open.id)
+  (home_id, _) = keys.home_and_half(key)
+  closed_key = keys.of_closed(key, open.id)
   (owner, closed) = opened(before.closed_orders.get(closed_key)) else return false
   owner == contractor_id
     and not before.open_orders.has(key)
     and not @closed_orders.has(closed_key)
-    and @homes.get(key.0)?.address == open.address
+    and @homes.get(home_id)?.address == open.address
     and order_rules.is_left_to_do(open.job, @condition_at(key))
     and order_rules.is_rightly_reopened(closed, open, user_id, now)
 }
 
-pub fn State.has_closed(self, before: State, key: (Text, Bool), was: Private<Order>?) -> Bool {
+pub fn State.has_closed(self, before: State, key: HalfKey, was: Private<Order>?) -> Bool {
   (_, open) = opened(was) else return true
-  @closed_orders.has((key.0, key.1, open.id))
-    and not before.closed_orders.has((key.0, key.1, open.id))
+  closed_key = keys.of_closed(key, open.id)
+  @closed_orders.has(closed_key) and not before.closed_orders.has(closed_key)
 }
 
 pub fn State.may_be_closed_order(
   self,
   before: State,
-  key: (Text, Bool, Text),
+  key: ClosedKey,
   stored: Private<Order>?,
   user_id: Str,
   now: Moment,
 ) -> Bool {
   (owner, closed) = opened(stored) else return true
-  half = (key.0, key.1)
+  (half, id) = keys.half_and_order(key)
   (contractor_id, open) = opened(before.open_orders.get(half)) else return false
-  (owner, key.2) == (contractor_id, open.id)
+  (owner, id) == (contractor_id, open.id)
     and opened(@open_orders.get(half))?.1.id != open.id
     and order_rules.is_rightly_closed(open, closed, @condition_at(half), user_id, now)
 }
 
-pub fn State.has_no_spent_order(self, key: (Text, Bool)) -> Bool {
+pub fn State.has_no_spent_order(self, key: HalfKey) -> Bool {
   (_, open) = opened(@open_orders.get(key)) else return true
   order_rules.is_left_to_do(open.job, @condition_at(key))
 }
 
 fn State.has_no_spent_order_for(self, stored: Private<Line>?) -> Bool {
   Finding { home_id, work, .. } = finding_of(stored) else return true
-  @has_no_spent_order(half_key(home_id, work.half))
+  @has_no_spent_order(keys.of_half(home_id, work.half))
 }
 
 // ## For the proofs
@@ -560,7 +560,7 @@ pub spec fn State.may_be_in_a_batch(self, before: State, id: Text) -> Bool {
 // Says that if the line `id` has a half's credit, no other line has.
 pub spec fn State.is_only_credit(self, id: Text) -> Bool {
   if @findings.row(id) is some(it) and it.work.is_replaced {
-    @findings.rows_with(indexes => indexes.credit, (it.home_id, it.work.half is :street)).size()
+    @findings.rows_with(indexes => indexes.credit, keys.of_half(it.home_id, it.work.half)).size()
       <= 1
   }
 }
@@ -604,7 +604,7 @@ pub spec fn State.differs_only_in_orders(self, before: State) -> Bool {
 }
 
 pub spec fn State.has_only_made_rightly(self, before: State, tx: saved_state.Tx) -> Bool {
-  identical(@closed_orders, before.closed_orders) and every key: (Text, Bool) {
+  identical(@closed_orders, before.closed_orders) and every key: HalfKey {
     identical(@open_orders.row(key), before.open_orders.row(key))
       or (before.open_orders.row(key) is none
         and @may_be_new_order(key, @open_orders.row(key), tx.user_id, tx.now))
@@ -612,15 +612,16 @@ pub spec fn State.has_only_made_rightly(self, before: State, tx: saved_state.Tx)
 }
 
 pub spec fn State.has_only_closed_rightly(self, before: State, tx: saved_state.Tx) -> Bool {
-  (every key: (Text, Bool) {
+  (every key: HalfKey {
     identical(@open_orders.row(key), before.open_orders.row(key))
       or (@open_orders.row(key) is none and @has_closed(before, key, before.open_orders.row(key)))
   })
-    and every key: (Text, Bool, Text) {
+    and every key: ClosedKey {
+      (half, _) = keys.half_and_order(key)
       identical(@closed_orders.row(key), before.closed_orders.row(key))
         or (before.closed_orders.row(key) is none
           and @closed_orders.row(key) is not none
-          and @open_orders.row((key.0, key.1)) is none
+          and @open_orders.row(half) is none
           and @may_be_closed_order(before, key, @closed_orders.row(key), tx.user_id, tx.now))
     }
 }

@@ -558,7 +558,8 @@ test "a half's replacement is credited once" {
 
 // ## Orders
 
-const elm_street: (Text, Bool) = ("elm", true)
+const elm_street = keys.of_half("elm", :street)
+const first_closed = keys.of_closed(elm_street, "first")
 
 fn inspection() -> Order {
   Order {
@@ -629,7 +630,7 @@ test "each part of a new order is true" {
 
 test "an address that has an open order stays as it is" {
   var before = elm_with([])
-  before.open_orders.put(("elm", each(true, false)), Private("acme", inspection()))
+  before.open_orders.put(keys.of_half("elm", each(Half.all)), Private("acme", inspection()))
   other = Home { address: "2 Elm St", neighborhood: "Mill" }
   expect broken_by("olga", before, db => db.homes.put("elm", other)).contains("open order")
   expect broken_by("olga", before, db => db.homes.remove("elm")).contains("open order")
@@ -656,7 +657,7 @@ test "an officer is warned of another contractor's order before accepting a repl
 
 fn put_closed(edit db: State, closed: Order, contractor_id: Str = "acme") {
   db.open_orders.remove(elm_street)
-  db.closed_orders.put(("elm", true, "first"), Private(contractor_id, closed))
+  db.closed_orders.put(first_closed, Private(contractor_id, closed))
 }
 
 fn cancelled() -> Order {
@@ -697,7 +698,7 @@ test "an open order only changes by being done or cancelled, and that's truly re
     broken_by(
       "olga",
       before,
-      db => db.closed_orders.put(("elm", true, "first"), Private("acme", cancelled())),
+      db => db.closed_orders.put(first_closed, Private("acme", cancelled())),
     ),
     broken_by("olga", elm_with([]), db => put_closed(edit db, cancelled())),
   ] {
@@ -721,7 +722,7 @@ fn reopened(reopenings: List<Reopening> = [reopening()]) -> Order {
 }
 
 fn put_back(edit db: State, open: Order, contractor_id: Str = "acme") {
-  db.closed_orders.remove(("elm", true, "first"))
+  db.closed_orders.remove(first_closed)
   put_order(edit db, open, contractor_id)
 }
 
@@ -769,10 +770,10 @@ test "it isn't reopened if it was done, or if its half or its address has moved 
     "ordered" => put_order(edit before, second)
     "removed" => before.homes.remove("elm")
     "moved" => before.homes.put("elm", Home { address: "2 Elm St", neighborhood: "Mill" })
-    "another goes too" => before.closed_orders.put(("elm", true, "second"), Private("acme", Order {
-      ..second,
-      ending: :done(now),
-    }))
+    "another goes too" => before.closed_orders.put(
+      keys.of_closed(elm_street, "second"),
+      Private("acme", Order { ..second, ending: :done(now) }),
+    )
     else => {}
   }
 

@@ -5,6 +5,7 @@ import ../share/status { Status }
 import ./access
 import ./access { Action, OpenLine, Viewer }
 import ./allowed
+import ./keys
 import ./line { Note, Step }
 import ./lines
 import ./lines { Version }
@@ -133,7 +134,7 @@ fn check_warned(db: State, tx: Tx, sighting: Sighting, is_alone: Bool) {
 
 fn check_not_credited(db: State, found: OpenLine) {
   entry = found.line.entry
-  half = state.half_key(entry.home_id, entry.work.half)
+  half = keys.of_half(entry.home_id, entry.work.half)
   if entry.work.is_replaced and db.findings.count_by(it => it.credit, half) > 0 {
     fail calls.invalid(
       "That half's replacement has already been credited. Return one of the two lines."
