@@ -52,7 +52,7 @@ The proofs are about the server, and four things limit them all:
 - A contractor's total credits are its accepted replacements, in its reports and in the officers' list. That list has every contractor.
 - Work left (src/work_left.stet) has every half that isn't clear and none that is, each in its right group, with the groups in order. The order within a group, and all else that a row says, are only tested.
 
-**Every change follows these rules** (src/state.stet), which the server also checks as it runs.
+**Every change follows these rules** (src/state.stet and src/state/), which the server also checks as it runs.
 
 Lines and lists:
 - Only accepted lines count toward a home.

@@ -33,7 +33,12 @@ export mutation addresses(_: Staff, edit db: State, edit tx: Tx, text: Text) -> 
   Sheet { rows, ignored } = sheet.read(text, ["address", "neighborhood"], max_addresses)
   (places, problems) = read_all(rows, row => place_in(row))
   var outcome = Outcome { notices: ignored, problems }
+  spec before = db
   for (number, place) in places {
+    invariant every id: Text {
+      before.homes.row(id) is none or db.homes.row(id) == before.homes.row(id)
+    }
+
     if db.homes.find(it => it.address, address.key(place.address)) is some((_, listed)) {
       outcome.skipped += 1
 
