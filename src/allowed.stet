@@ -7,6 +7,7 @@ import ../share/pipe { Half, Work }
 import ../share/status { Status }
 import ./access
 import ./access { Action }
+import ./concerns
 import ./concerns { Clearing, Concern }
 import ./keys { HalfKey }
 import ./line { Entry, Line }
@@ -14,7 +15,6 @@ import ./lines { Fields, Version }
 import ./on_record
 import ./orders { Pick }
 import ./roles { Role }
-import ./shown_line
 import ./state { State }
 
 pub spec fn is_officer(tx: Tx) -> Bool { tx.role >= Role.officer.rank() }
@@ -112,7 +112,7 @@ pub spec fn may_write(db: State, tx: Tx, picked: Text, fields: Fields, own_id: T
 pub spec fn knows_clearing(db: State, tx: Tx, id: Text, known: Clearing?) -> Bool {
   if access.writer(db, tx) returns viewer
       and access.line_for(db, viewer, id, :send_back) returns found
-      and shown_line.would_clear(db, viewer, found) is some(shown) {
+      and concerns.on_return(db, viewer, found) is some(shown) {
     known == shown
   }
 }
@@ -141,7 +141,7 @@ pub spec fn are_rivals(a: Fields, b: Fields) -> Bool {
 pub spec fn knows_warnings(db: State, tx: Tx, id: Text, known: [Concern]) -> Bool {
   if access.writer(db, tx) returns viewer
       and access.line_for(db, viewer, id, :accept) returns found
-      and shown_line.concerns_about(db, viewer, found) returns shown {
+      and concerns.on_line(db, viewer, found) returns shown {
     shown.all(warning => known.has(warning))
   }
 }

@@ -1,7 +1,15 @@
-// What an officer should know before deciding on a line, given the others about the same home.
+// What an officer should know before accepting or returning a line. The screens show these, and a
+// decision that doesn't quote them is refused.
+import server/private_rows { Private }
 import ../share/pipe { Half, Work }
-import ./line { Line }
+import ./access
+import ./access { OpenLine, Viewer }
+import ./homes
+import ./line { Entry, Line }
 import ./line_rules { Other }
+import ./on_record
+import ./sorting
+import ./state { State }
 
 // A line that's accepted or pending. `is_rival` says that it and the line that it's compared with
 // are two contractors'.
@@ -27,9 +35,76 @@ pub data Earlier { home_id: Text, work: Work, elsewhere: Text? }
 // The warning that returning a line turns its half from lead to clear.
 pub data Clearing { half: Half, finishes_home: Bool }
 
+// ## A line's warnings
+
+// Gives those that this viewer sees beside the line, in the order in which they're shown.
+pub fn on_line(db: State, viewer: Viewer, found: OpenLine) -> List<Concern> {
+  // An officer is shown each warning that's due, and none if none is.
+  claim if viewer.contractor_id is none and found.line.status is :waiting {
+    db.is_covered_by(result, found.id, found.contractor_id, found.line)
+      and result.is_empty() == db.is_covered_by([], found.id, found.contractor_id, found.line)
+  }
+
+  var warnings = from_lines(db, viewer, found)
+  if from_order(db, viewer, found) is some(warning) { warnings.push(warning) }
+  if from_history(db, viewer, found.line) is some(warning) { warnings.push(warning) }
+  warnings
+}
+
+// Compares a line with the others that this viewer may see, so a contractor learns nothing of a
+// rival's line until it's accepted.
+fn from_lines(db: State, viewer: Viewer, found: OpenLine) -> List<Concern> {
+  spec work = found.line.entry.work
+  spec others = db.work_beside(found.id, found.contractor_id, found.line.entry.home_id)
+  claim if viewer.contractor_id is none and found.line.status is :waiting {
+    line_rules.covers(result, work, others)
+      and result.is_empty() == line_rules.covers([], work, others)
+  }
+
+  if found.line.status is :accepted | :withdrawn { return [] }
+  home_id = found.line.entry.home_id
+  accepted = access.findings_at(db, viewer, home_id).map(((_, finding)) => Report {
+    contractor: access.contractor_name(db, viewer, finding.contractor_id),
+    work: finding.work,
+    is_accepted: true,
+    is_rival: finding.contractor_id != found.contractor_id,
+  })
+
+  pending = access.lines_at(db, viewer, home_id)
+    .filter(other => other.id != found.id and is_pending(other.line))
+    .map(other => Report {
+      contractor: access.contractor_name(db, viewer, other.contractor_id),
+      work: other.line.entry.work,
+      is_accepted: false,
+      is_rival: other.contractor_id != found.contractor_id,
+    })
+
+  // For an officer, these are the same lines as the rule about warnings looks at.
+  proof an_officer_sees_all_pending(viewer, found.id, found.contractor_id, db.lines_at(home_id))
+  prove accepted.map(it => it.as_other())
+    == db.findings_at(home_id).map(((_, finding)) => finding.beside(found.contractor_id))
+  prove pending.map(it => it.as_other())
+    == access.lines_at(db, viewer, home_id)
+      .filter(other => other.id != found.id and is_pending(other.line))
+      .map(other => Other {
+        work: other.line.entry.work,
+        is_accepted: false,
+        is_rival: other.contractor_id != found.contractor_id,
+      })
+
+  prove (accepted + pending).map(it => it.as_other())
+    == accepted.map(it => it.as_other()) + pending.map(it => it.as_other())
+  prove if viewer.contractor_id is none {
+    (accepted + pending).map(it => it.as_other())
+      == db.work_beside(found.id, found.contractor_id, home_id)
+  }
+
+  from_clashes(found.line.entry.work, accepted + pending)
+}
+
 // Lead that was seen is still in the ground while its line is away being mended, so that line
 // goes on raising its warnings as if it were waiting.
-pub fn is_pending(line: Line) -> Bool {
+fn is_pending(line: Line) -> Bool {
   claim result == line_rules.is_pending(line)
 
   match line.status {
@@ -39,7 +114,53 @@ pub fn is_pending(line: Line) -> Bool {
   }
 }
 
-pub fn about(work: Work, others: [Report]) -> List<Concern> {
+proof fn an_officer_sees_all_pending(
+  viewer: Viewer,
+  id: Text,
+  owner: Text,
+  rows: [(Text, Private<Line>)],
+) {
+  claim if viewer.contractor_id is none {
+    rows
+        .filter_map(((other_id, stored)) => access.open(viewer, other_id, stored))
+        .filter(other => other.id != id and is_pending(other.line))
+        .map(other => Other {
+          work: other.line.entry.work,
+          is_accepted: false,
+          is_rival: other.contractor_id != owner,
+        })
+      == rows.filter_map(((other_id, stored)) => state.pending_work(other_id != id, owner, stored))
+  }
+
+  if rows.size > 0 {
+    an_officer_sees_all_pending(viewer, id, owner, rows[..rows.size - 1])
+  }
+}
+
+fn from_order(db: State, viewer: Viewer, found: OpenLine) -> Concern? {
+  // A contractor is never given this about a line of theirs.
+  claim if viewer.contractor_id == found.contractor_id { result is none }
+
+  Entry { home_id, work, .. } = found.line.entry
+  if found.line.status is not :waiting or not work.is_replaced { return none }
+  open = try access.open_order_on(db, viewer, home_id, work.half)
+  if open.contractor_id == found.contractor_id { return none }
+  :ordered_from(access.contractor_name(db, viewer, open.contractor_id), open.order.id)
+}
+
+fn from_history(db: State, viewer: Viewer, line: Line) -> Concern? {
+  if line.status is not :waiting { return none }
+  was = try line.history.last_where(step => not step.entry.repeats(line.entry))?.entry
+  :corrected(Earlier {
+    home_id: was.home_id,
+    work: was.work,
+    elsewhere: homes.address_unless_at(db, viewer, was, line.entry.home_id),
+  })
+}
+
+// ## Clashes between lines
+
+fn from_clashes(work: Work, others: [Report]) -> List<Concern> {
   // No warning that's due is left out, and a line that needs none gets none.
   claim line_rules.covers(result, work, others.map(it => it.as_other()))
   claim if line_rules.covers([], work, others.map(it => it.as_other())) { result.is_empty() }
@@ -125,8 +246,8 @@ fn is_dug_between(dug: Work, lead: Work, clean: Work) -> Bool {
 pub proof fn a_rivals_lead_is_never_buried(dug: Work, seen: Work, other: Report, others: [Report]) {
   require dug.is_replaced and seen.material is :lead | :galvanized
   require seen.half == dug.half and seen.day >= dug.day and others.has(other) and other.is_rival
-  claim if other.work == seen { not about(dug, others).is_empty() }
-  claim if other.work == dug { not about(seen, others).is_empty() }
+  claim if other.work == seen { not from_clashes(dug, others).is_empty() }
+  claim if other.work == dug { not from_clashes(seen, others).is_empty() }
 }
 
 // No contractor can get rid of a warning by handing more in. `later` has the lines in `others`, and
@@ -134,7 +255,7 @@ pub proof fn a_rivals_lead_is_never_buried(dug: Work, seen: Work, other: Report,
 pub proof fn handing_in_lifts_no_warning(work: Work, others: [Report], later: [Report]) {
   require every it in others { later.has(it) }
   require every it in later { others.has(it) or not it.is_accepted }
-  claim every warning in about(work, others) { about(work, later).has(warning) }
+  claim every warning in from_clashes(work, others) { from_clashes(work, later).has(warning) }
 
   // Both lists have the same accepted work, so each pair of lines gets the same answer.
   spec was = accepted_on(work.half, others)
@@ -144,13 +265,46 @@ pub proof fn handing_in_lifts_no_warning(work: Work, others: [Report], later: [R
   prove every other in others { between(work, other, was) == between(work, other, now) }
   prove every other in others {
     if other.work.half == work.half and between(work, other, was) is some(warning) {
-      about(work, later).has(warning)
+      from_clashes(work, later).has(warning)
     }
   }
 
-  prove every warning in about(work, others) {
-    (warning is :nothing_to_replace and about(work, later).has(warning)) or any other in others {
-      other.work.half == work.half and between(work, other, was) == warning
-    }
+  prove every warning in from_clashes(work, others) {
+    (warning is :nothing_to_replace and from_clashes(work, later).has(warning))
+      or any other in others {
+        other.work.half == work.half and between(work, other, was) == warning
+      }
   }
+}
+
+// ## A return's warning
+
+pub fn on_return(db: State, viewer: Viewer, found: OpenLine) -> Clearing? {
+  if found.line.status is not :accepted { return none }
+  if access.refusal(viewer, found, :send_back) is not none { return none }
+  Entry { home_id, work, .. } = found.line.entry
+  if sorting.condition(access.accepted_work(db, viewer, home_id), work.half) is not :lead {
+    return none
+  }
+
+  after = sorting.pipe_shown_by(access.accepted_work_without(db, viewer, home_id, found.id))
+  if not after.condition(work.half).is_clear { return none }
+  Clearing { half: work.half, finishes_home: sorting.standing(after) is :finished }
+}
+
+// An officer is warned of just what a return will do, and isn't if it will clear nothing.
+pub proof fn the_warning_comes_true(before: State, after: State, viewer: Viewer, found: OpenLine) {
+  require found.line.status is :accepted and access.refusal(viewer, found, :send_back) is none
+  require after.findings.differs_only_at(before.findings, found.id)
+  require after.findings.row(found.id) is none
+
+  spec home_id = found.line.entry.home_id
+  claim on_return(before, viewer, found) == line_rules.clearing(
+    found.line.entry.work.half,
+    on_record.pipe(before, home_id),
+    on_record.pipe(after, home_id),
+  )
+
+  spec rest = access.accepted_work_without(before, viewer, home_id, found.id)
+  proof on_record.is_shown_by(after, home_id, rest)
 }

@@ -67,7 +67,7 @@ fn events_of(db: State, viewer: Viewer, found: OpenLine, home_id: Str) -> List<E
   found.line.history.map(step => Event {
     contractor: access.contractor_name(db, viewer, found.contractor_id),
     work: step.entry.work,
-    elsewhere: shown_line.address_unless_at(db, viewer, step.entry, home_id),
+    elsewhere: homes.address_unless_at(db, viewer, step.entry, home_id),
     step: shown_line.shown_step(db, step),
   })
 }

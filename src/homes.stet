@@ -10,6 +10,7 @@ import ../share/pipe { Pipe, Standing }
 import ./access
 import ./access { Viewer }
 import ./allowed
+import ./line { Entry }
 import ./on_record
 import ./sorting
 import ./state { Home, State }
@@ -157,6 +158,13 @@ export mutation remove(_: Staff, edit db: State, id: Text, seen: Seen<Place>) {
 
 pub fn place_of(home: Home) -> Place {
   Place { address: home.address, neighborhood: home.neighborhood }
+}
+
+// Gives the address that a line once had, unless that's the home `home_id`. An older build let an
+// address be removed if only a history named it.
+pub fn address_unless_at(db: State, viewer: Viewer, entry: Entry, home_id: Str) -> Text? {
+  if entry.home_id == home_id { return none }
+  some(access.home(db, viewer, entry.home_id)?.address else "an address that has been removed")
 }
 
 fn is_reported_on(db: State, id: Text) -> Bool {

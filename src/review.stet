@@ -6,12 +6,12 @@ import server/backend { Staff, Tx, User }
 import ./access
 import ./access { Viewer }
 import ./allowed
+import ./concerns
 import ./concerns { Clearing, Concern }
 import ./line_rules
 import ./lines { Version }
 import ./on_record
 import ./orders
-import ./shown_line
 import ./sightings
 import ./state { State }
 import ./steps
@@ -48,7 +48,7 @@ export query queue(staff: Staff, db: State) -> List<WaitingReport> {
     })
 
     report.lines += 1
-    if not shown_line.concerns_about(db, viewer, found).is_empty() { report.with_concerns += 1 }
+    if not concerns.on_line(db, viewer, found).is_empty() { report.with_concerns += 1 }
     if since < report.since { report.since = since }
   }
 
@@ -104,7 +104,7 @@ export mutation send_back(
 
   (viewer, version) = (access.writer(db, tx), seen.value.version)
   found = steps.as_seen(db, viewer, version, :send_back)
-  due = shown_line.would_clear(db, viewer, found)
+  due = concerns.on_return(db, viewer, found)
   if due is not none {
     unseen = "There's a warning that you haven't seen, so nothing was returned."
     seen.check_unchanged(Returning { version, warning: due }, unseen)
@@ -119,7 +119,7 @@ export mutation send_back(
       on_record.pipe(db, found.line.entry.home_id),
     )
   } by {
-    shown_line.the_warning_comes_true(before, db, viewer, found)
+    concerns.the_warning_comes_true(before, db, viewer, found)
   }
 
   spec returned = db

@@ -5,11 +5,11 @@ import ../share/status { Status }
 import ./access
 import ./access { Action, OpenLine, Viewer }
 import ./allowed
+import ./concerns
 import ./keys
 import ./line { Note, Step }
 import ./lines
 import ./lines { Version }
-import ./shown_line
 import ./sightings { Sighting }
 import ./state { State }
 
@@ -122,7 +122,7 @@ fn check_warned(db: State, tx: Tx, sighting: Sighting, is_alone: Bool) {
   viewer = access.writer(db, tx)
   found = as_seen(db, viewer, sighting.version, :accept)
   check_not_credited(db, found)
-  warnings = shown_line.concerns_about(db, viewer, found)
+  warnings = concerns.on_line(db, viewer, found)
   if warnings.any(it => not sighting.warnings.has(it)) {
     fail calls.invalid("There's a warning that you haven't seen, so nothing was accepted.")
   }
