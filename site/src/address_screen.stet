@@ -3,12 +3,12 @@ import calls
 import icons { Icon }
 import locale
 import router
-import widgets/combobox
 import widgets/dialog
 import ../../share/pipe { Condition, Half }
 import ../../src/account
 import ../../src/home_record { Event, Evidence }
 import ../../src/homes { Place }
+import ./address_field { ChosenHome }
 import ./address_forms { ChangeAddressDialog }
 import ./layout { BackLink, Shell }
 import ./line_forms { NewLineDialog }
@@ -36,7 +36,7 @@ view AddressScreen(id: Text) at "/addresses/{id}" in Shell {
       if @me.employer is none {
         <OfficerButtons id={id} place={@record.place} has_history={not @record.events.is_empty()}/>
       } else {
-        <ReportButton home={combobox.Option { value: id, label: @record.place.address }}/>
+        <ReportButton home={ChosenHome { id, address: @record.place.address }}/>
       }
     </header>
     <PipeDrawing pipe={@record.pipe}/>
@@ -117,7 +117,7 @@ view History(events: [Event]) {
   </section>
 }
 
-view ReportButton(home: combobox.Option) {
+view ReportButton(home: ChosenHome) {
   var is_adding = false
 
   <button class="primary" on.click={@is_adding = true}>

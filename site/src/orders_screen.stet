@@ -4,9 +4,9 @@ import icons { Icon }
 import locale
 import router
 import extra/data_table { Query }
-import widgets/combobox
 import ../../src/our_orders { OrderRow }
 import ../../src/shown_order { ShownOrder }
+import ./address_field { ChosenHome }
 import ./layout { Shell }
 import ./line_forms { NewLineDialog }
 import ./order_views { OrderBadge, OrderSteps }
@@ -62,7 +62,7 @@ view OrdersScreen(
   if @reporting_on is some(order) {
     <NewLineDialog
       key={order.id}
-      home={combobox.Option { value: order.home_id, label: order.address }}
+      home={ChosenHome { id: order.home_id, address: order.address }}
       half={order.half}
       on.save={router.push("/contractors/{order.contractor_id}/{value}")}
       on.close={@reporting_on = none}
