@@ -4,18 +4,18 @@ import server/access_test { Customer }
 import server/scenarios { TestClient, anonymous }
 import server/two_worlds
 import ../share/pipe { Material, Work }
-import ./account { joined, signed_in }
 import ./concerns { Concern, Earlier, Report }
-import ./contractors { hired }
-import ./homes { add_home }
+import ./helpers {
+  Town, accepted, add_home, cancelling, correct_as, drafted, form_for, handed_in, hired, id_of,
+  invited, joined, line_in_report, ordered, ordering, pick_of, reopening, replaced, returning, saw,
+  signed_in, small_town,
+}
 import ./imports
-import ./lines { correct_as, drafted, form_for, handed_in, line_in_report }
+import ./lines
 import ./main { play }
-import ./orders { cancelling, ordered, ordering, pick_of, reopening }
-import ./people { id_of, invited }
+import ./people
 import ./reports
-import ./review { Town, accepted, returning, small_town }
-import ./sorting { replaced, saw }
+import ./review
 
 // This fails if a contractor can see or change what's another's, or use what's only for officers.
 // It finds each export by itself.
@@ -57,7 +57,7 @@ test "a contractor can't tell what a rival has drafted, handed in, moved, had re
   set_time_limit(5m)
   two_worlds.run(play, worlds => {
     town = small_town()
-    Town { admin, acme, brook, elm } = town
+    Town { admin, acme, brook, elm, .. } = town
     fir = add_home(admin, "5 Fir St")
     _ = handed_in(brook, elm, replaced(:street))
     _ = accepted(admin, acme, elm, saw(:private, :lead))
@@ -83,7 +83,7 @@ test "a contractor can't tell what a rival has been ordered to do" with scenario
   set_time_limit(5m)
   two_worlds.run(play, worlds => {
     town = small_town()
-    Town { admin, acme, brook, elm } = town
+    Town { admin, acme, brook, elm, .. } = town
     oak = add_home(admin, "2 Oak St")
     _ = handed_in(brook, elm, replaced(:street))
     _ = worlds.secretly(owner: admin, outsiders: [copy brook.client, anonymous()], () => {
@@ -105,7 +105,7 @@ test "an officer can't tell what a draft says" with scenarios {
   set_time_limit(5m)
   two_worlds.run(play, worlds => {
     town = small_town()
-    Town { admin, acme, brook, elm } = town
+    Town { admin, acme, brook, elm, .. } = town
     rival = handed_in(brook, elm, replaced(:street))
     _ = worlds.secretly_either(
       owner: acme.client,
@@ -146,7 +146,7 @@ test "an officer can only tell that there's a draft by removing or rewriting its
 // Sends the writes whose arguments two_worlds can't make up. Each outsider tries each one, and then
 // someone sends it who may. The lines say what the secret ones do, so as to clash with them.
 fn probe(town: Town, outsiders: [TestClient]) {
-  Town { admin, acme, brook, elm } = town
+  Town { admin, acme, brook, elm, .. } = town
   draft = drafted(brook, elm, saw(:private, :unknown))
   rewording = Edit.of(draft.fields, form_for(elm, saw(:street, :iron)))
   sent = handed_in(brook, elm, saw(:private, :plastic))

@@ -3,12 +3,12 @@ import calls { Seen }
 import test_tabs { BrowserTab, css }
 import time
 import server/scenarios { wait }
+import ./helpers { Town, correct_as, small_town }
 import ./imports
+import ./lines { Fields }
 import ./main { play }
 import ./reports
-import ./review { Town, small_town }
 import ./shown_line { ShownLine }
-import ./lines { Fields, correct_as }
 
 with scenarios, test_tabs
 

@@ -1,4 +1,4 @@
-import ./sorting { replaced, saw }
+import ./helpers { replaced, saw }
 
 fn by_brook(work: Work) -> Report {
   Report { contractor: "Brook", work, is_accepted: true, is_rival: true }

@@ -1,24 +1,15 @@
 import calls { Seen }
 import test_tabs { css }
-import server/scenarios { TestClient }
+import server/scenarios
 import ../share/status { Status }
-import ./account { signed_in }
-import ./homes { add_home }
-import ./inventory
-import ./lines { drafted, handed_in }
-import ./main { play }
-import ./people { invited }
-import ./review { Town, accepted, returning, small_town }
-import ./sorting { replaced }
-
-// A contractor, and a client for the one person who works there.
-pub data Crew { id: Text, client: TestClient, user_id: Text }
-
-pub fn hired(contractor: Str, person: Str) -> Crew {
-  id = signed_in("admin").send(Server.contractors.add(contractor))
-  (client, user_id) = invited(person, contractor_id: some(copy id))
-  Crew { id, client, user_id }
+import ./helpers {
+  Town, accepted, add_home, drafted, handed_in, hired, replaced, returning, signed_in, small_town,
 }
+import ./homes
+import ./inventory
+import ./lines
+import ./main { play }
+import ./people
 
 test "an officer adds and renames contractors, and no two share a name" with scenarios, test_tabs {
   play(() => {
@@ -80,7 +71,7 @@ test "no two contractors, and no two neighborhoods, have names that look the sam
 test "a contractor whose people have all left stays on the list, whatever its lines"
     with scenarios, test_tabs {
   play(() => {
-    Town { admin, acme, brook, elm } = small_town()
+    Town { admin, acme, brook, elm, .. } = small_town()
     work = replaced(:street)
     status = each(Status.all)
     match status {

@@ -2,12 +2,14 @@
 import calls { Seen }
 import test_tabs { css }
 import server/scenarios { kill, start }
+import ./helpers {
+  Town, accepted, add_home, correct_as, drafted, form_for, handed_in, line_in_report, replaced,
+  returning, saw, small_town,
+}
 import ./home_record
-import ./homes { add_home }
-import ./lines { Fields, Version, correct_as, drafted, form_for, handed_in, line_in_report }
+import ./lines { Fields, Version }
 import ./main { play }
-import ./review { Town, accepted, returning, small_town }
-import ./sorting { replaced, saw }
+import ./review
 
 with scenarios, test_tabs
 
@@ -21,7 +23,7 @@ fn returned_and_corrected(town: Town, line: Version, reason: review.Reason, fiel
 test "a replacement whose day was changed has a warning, and its history gives each day" {
   play(() => {
     town = small_town()
-    Town { admin, acme, brook, elm } = town
+    Town { admin, acme, brook, elm, .. } = town
     _ = accepted(admin, brook, elm, saw(:street, :lead, "2026-11-10"))
     dug = handed_in(acme, elm, replaced(:street, "2026-11-01"))
     later = form_for(elm, replaced(:street, "2026-11-15"))

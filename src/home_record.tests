@@ -1,15 +1,13 @@
 import test_tabs { css }
 import server/scenarios { becomes_true }
-import ./lines { handed_in }
+import ./helpers { Town, accepted, handed_in, replaced, returning, saw, small_town }
 import ./main { play }
-import ./review { Town, accepted, returning, small_town }
-import ./sorting { replaced, saw }
 
 with scenarios, test_tabs
 
 test "a home is finished by two contractors months apart, and unfinished by a return" {
   play(() => {
-    Town { admin, acme, brook, elm } = small_town()
+    Town { admin, acme, brook, elm, .. } = small_town()
     tab = acme.client.open_tab("/addresses/{elm}")
     expect tab.texts(css(".standing")) == ["Unknown"]
     _ = accepted(admin, acme, elm, replaced(:street, "2026-09-14"))
@@ -35,7 +33,7 @@ test "a home is finished by two contractors months apart, and unfinished by a re
 
 test "lead stands against copper, and the screen says why" {
   play(() => {
-    Town { admin, acme, brook, elm } = small_town()
+    Town { admin, acme, brook, elm, .. } = small_town()
     _ = accepted(admin, acme, elm, saw(:street, :lead, "2027-01-04"))
     _ = accepted(admin, brook, elm, saw(:street, :copper))
     _ = handed_in(brook, elm, replaced(:street))

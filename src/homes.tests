@@ -1,16 +1,13 @@
 import tasks
 import test_tabs { css }
-import server/scenarios { TestClient }
-import ./account { signed_in }
-import ./home_record
-import ./lines { Fields, correct_as, drafted, form_for, handed_in }
-import ./main { play }
-import ./review { Town, accepted, small_town }
-import ./sorting { replaced, saw }
-
-pub fn add_home(officer: TestClient, street_address: Str, neighborhood: Str = "Mill") -> Text {
-  officer.send(Server.homes.add(Place { address: street_address, neighborhood }))
+import server/scenarios
+import ./helpers {
+  Town, add_home, busy_town, correct_as, drafted, form_for, handed_in, replaced, saw, signed_in,
+  small_town,
 }
+import ./home_record
+import ./lines { Fields }
+import ./main { play }
 
 test "an officer lists an address once, however it's spelled" with scenarios, test_tabs {
   play(() => {
@@ -28,25 +25,6 @@ test "an officer lists an address once, however it's spelled" with scenarios, te
     expect tab.texts(css("tbody .address")) == ["2 Elm St", "10 Elm Street"]
     expect tab.texts(css("tbody td:nth-child(2)")) == ["Mill", "Mill"]
   })
-}
-
-// Adds homes of each kind to the small town. Elm is finished, and Yew only has lines that aren't
-// accepted.
-pub fn busy_town() -> Town {
-  town = small_town()
-  Town { admin, acme, brook, elm } = town
-  (oak, ash) = (add_home(admin, "2 Oak St"), add_home(admin, "3 Ash St", "Hill"))
-  (fir, yew) = (add_home(admin, "4 Fir St", " hill "), add_home(admin, "5 Yew St", "Hill"))
-  _ = accepted(admin, acme, elm, replaced(:street, "2026-12-10"))
-  _ = accepted(admin, brook, elm, replaced(:private))
-  _ = accepted(admin, acme, oak, replaced(:street, "2027-01-31"))
-  _ = accepted(admin, brook, oak, saw(:private, :galvanized))
-  _ = accepted(admin, acme, ash, saw(:street, :lead, "2026-12-01"))
-  _ = accepted(admin, brook, fir, saw(:private, :copper))
-  _ = accepted(admin, brook, fir, saw(:street, :unknown))
-  _ = handed_in(acme, yew, replaced(:street))
-  _ = drafted(acme, yew, replaced(:private))
-  town
 }
 
 test "the list shows both halves of each home, and filters by them" with scenarios, test_tabs {

@@ -3,13 +3,11 @@ import test_tabs { BrowserTab, css }
 import time
 import server/scenarios { wait }
 import ../share/pipe { Work }
-import ./contractors { Crew }
-import ./homes { add_home }
-import ./lines { Fields, correct_as, drafted, form_for, handed_in }
+import ./helpers { Crew, Town, add_home, correct_as, drafted, form_for, handed_in, saw, small_town }
+import ./homes
+import ./lines { Fields }
 import ./main { play }
-import ./review { Town, small_town }
 import ./reports
-import ./sorting { saw }
 
 with scenarios, test_tabs
 

@@ -1,6 +1,6 @@
 import test_tabs
 import server/scenarios
-import ./homes { add_home, busy_town }
+import ./helpers { add_home, busy_town }
 import ./main { play }
 
 test "the download has each home's halves and credits, and no formulas" with scenarios, test_tabs {

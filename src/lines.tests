@@ -1,58 +1,14 @@
-import server/scenarios { TestClient, kill, start }
-import ./account { signed_in }
-import ./contractors { Crew, hired }
-import ./home_record
-import ./homes { add_home }
-import ./main { play }
-import ./people { invited }
-import ./shown_line { ShownLine }
-import ./sorting { replaced, saw }
-import ./reports
-import ./review { returning }
+import server/scenarios { kill, start }
+import ./helpers {
+  Crew, accepted, add_home, correct_as, drafted, february, form_for, handed_in, hired, invited,
+  line_in_report, replaced, returning, saw, signed_in,
+}
 import ./imports
+import ./main { play }
+import ./people
+import ./reports
 
 with scenarios
-
-pub fn form_for(home_id: Str, work: Work, note: Note = "") -> Fields {
-  fields_of(Entry { home_id, work, note })
-}
-
-pub const february = time.YearMonth { year: 2027, month: 2 }
-
-// Gives a line as `viewer` sees it in its contractor's report.
-pub fn line_in_report(
-  viewer: TestClient,
-  crew: Crew,
-  id: Str,
-  month: time.YearMonth = february,
-) -> ShownLine {
-  report = viewer.send(Server.reports.month(crew.id, month))
-  report.lines.first_where(it => it.version.id == id) else panic("it isn't in that report")
-}
-
-// Gives the address as `writer` would pick it now.
-fn address_of(writer: TestClient, home_id: Text?) -> Text {
-  id = home_id else panic("no address was picked")
-  writer.send(Server.home_record.get(id)).place.address
-}
-
-pub fn drafted(crew: Crew, home_id: Str, work: Work, note: Note = "") -> Version {
-  id = crew.client.send(
-    Server.lines.write(address_of(crew.client, home_id), form_for(home_id, work, note))
-  )
-  Version { id, status: :draft, steps: 0, fields: form_for(home_id, work, note) }
-}
-
-pub fn handed_in(crew: Crew, home_id: Str, work: Work, note: Note = "") -> Version {
-  draft = drafted(crew, home_id, work, note)
-  crew.client.send(Server.lines.hand_in(Seen.of([copy draft])))
-  Version { ..draft, status: :waiting, steps: 1 }
-}
-
-pub fn correct_as(writer: TestClient, seen: Version, fields: Fields) -> Fields {
-  picked = address_of(writer, fields.home_id)
-  writer.send(Server.lines.correct(Seen.of(seen), picked, Edit.of(seen.fields, fields)))
-}
 
 fn acme_and_a_home() -> (Crew, Text) {
   (hired("Acme", "ann"), add_home(signed_in("admin"), "1 Elm St"))
@@ -195,7 +151,7 @@ test "settling a line makes room, and a full address's lines can still be correc
     ((acme, elm), admin) = (acme_and_a_home(), signed_in("admin"))
     import_visits(acme, 49)
     acme.client.send(Server.lines.withdraw(Seen.of(handed_in(acme, elm, saw(:private, :iron)))))
-    settled = review.accepted(admin, acme, elm, saw(:private, :copper))
+    settled = accepted(admin, acme, elm, saw(:private, :copper))
     _ = drafted(acme, elm, saw(:private, :plastic))
 
     // A return makes it 51.

@@ -1,7 +1,7 @@
 // Scenes run the real main on a simulated network, disk and clock. Most are beside the exports they
 // try.
 import server/scenarios
-import ./account { joined }  // so that stet eval has it
+import ./helpers { joined, signed_in, small_town }  // so that stet eval has them
 
 // Starts the server and runs a scene. Put any settings that the server needs here, as in "LIMIT=5".
 pub fn play(scene: fn()) {

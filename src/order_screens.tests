@@ -2,24 +2,21 @@
 import calls { Edit }
 import test_tabs { BrowserTab, css }
 import server/scenarios { wait }
-import ./account { signed_in }
-import ./contractors { hired }
+import ./helpers {
+  Town, accepted, cancelling, elm_street, halves_shown, hired, invited, ordered, replaced, saw,
+  signed_in,
+}
 import ./homes { Place }
 import ./imports
-import ./our_orders
 import ./main { play }
-import ./orders { cancelling, ordered }
-import ./people { invited }
-import ./review { accepted }
-import ./sorting { replaced, saw }
-import ./work_left { ElmStreet, elm_street, halves_shown }
+import ./our_orders
 
 with scenarios, test_tabs
 
 test "a row shows its order, which is overdue once its due day has ended in UTC" {
   play(() => {
     town = elm_street()
-    ElmStreet { admin, acme, brook, .. } = town
+    Town { admin, acme, brook, .. } = town
     _ = ordered(admin, acme, town.home(1), :private)
     _ = ordered(admin, acme, town.home(5), :street)
     _ = ordered(admin, brook, town.home(3), :private, "2027-03-11")
@@ -156,7 +153,7 @@ test "it's refused if one of them changes while the dialog is open" {
 test "it shows who made or cancelled each order and when, and a contractor just its own" {
   play(() => {
     town = elm_street()
-    ElmStreet { admin, acme, brook, .. } = town
+    Town { admin, acme, brook, .. } = town
     (five, (olga, _)) = (town.home(5), invited("olga", :officer))
     first = ordered(admin, acme, five, :street)
     wait(1h)

@@ -1,47 +1,20 @@
-import calls { Edit, ExportCall, Seen }
+import calls { Edit, Seen }
 import tasks
 import test_tabs { css }
 import extra/data_table { Query }
-import server/scenarios { TestClient }
+import server/scenarios
 import ./concerns { Clearing }
-import ./contractors { Crew }
+import ./helpers {
+  Crew, Town, accept_anyway, accepted, cancelling, elm_street, handed_in, invited, line_in_report,
+  ordered, ordering, replaced, returning, row_of, saw,
+}
 import ./homes { Place }
+import ./lines { Version }
 import ./main { play }
 import ./our_orders
-import ./people { invited }
-import ./lines { Version, handed_in, line_in_report }
-import ./review { accept_anyway, accepted, returning }
-import ./shown_order { ShownOrder }
-import ./sorting { replaced, saw }
-import ./work_left { ElmStreet, HalfRow, elm_street }
+import ./review
 
 with scenarios
-
-pub fn row_of(officer: TestClient, home_id: Str, half: Half) -> HalfRow? {
-  officer.send(Server.work_left.list(Query { page_size: 1000 })).page.rows
-    .first_where(row => row.pick.home_id == home_id and row.pick.half == half)
-}
-
-pub fn pick_of(officer: TestClient, home_id: Str, half: Half) -> Pick {
-  row_of(officer, home_id, half)?.pick else panic("that half isn't left")
-}
-
-pub fn ordering(picks: [Pick], crew: Crew, due: Str = "2027-03-10") -> ExportCall<()> {
-  Server.orders.make(picks, crew.id, time.Date.parse(due) else panic("not a date"))
-}
-
-pub fn ordered(
-  officer: TestClient,
-  crew: Crew,
-  home_id: Str,
-  half: Half,
-  due: Str = "2027-03-10",
-) -> ShownOrder {
-  officer.send(ordering([pick_of(officer, home_id, half)], crew, due))
-  row_of(officer, home_id, half)?.order else panic("it wasn't ordered")
-}
-
-fn ElmStreet.pick(self, number: Int, half: Half) -> Pick { pick_of(@admin, @home(number), half) }
 
 test "lead is ordered replaced and an unknown half inspected, and no figure changes" {
   play(() => {
@@ -61,7 +34,7 @@ test "lead is ordered replaced and an unknown half inspected, and no figure chan
 test "nothing is ordered if any picked half is taken or has changed, and each such half is named" {
   play(() => {
     town = elm_street()
-    ElmStreet { admin, acme, brook, .. } = town
+    Town { admin, acme, brook, .. } = town
     picks = [
       town.pick(1, :private), town.pick(3, :private), town.pick(4, :private), town.pick(5, :street),
     ]
@@ -152,14 +125,6 @@ test "an open order keeps its address, though not its neighborhood" {
 
 // ## Done and cancelled
 
-pub fn cancelling(order: ShownOrder, reason: Reason) -> ExportCall<()> {
-  Server.orders.cancel(order.home_id, order.half, order.id, Seen.of(order.reopenings.size), reason)
-}
-
-pub fn reopening(order: ShownOrder) -> ExportCall<()> {
-  Server.orders.reopen(order.home_id, order.half, order.id, Seen.of(order.reopenings.size))
-}
-
 test "an inspection is done once an accepted line makes the half out, whoever's it is" {
   play(() => {
     town = elm_street()
@@ -200,7 +165,7 @@ test "an order to replace stays open until its half is clear, even if a return i
 test "it also stays open if the half goes back to unknown, or has copper accepted beside its lead" {
   play(() => {
     town = elm_street()
-    ElmStreet { admin, acme, .. } = town
+    Town { admin, acme, .. } = town
     five = town.home(5)
     first = accepted(admin, acme, five, saw(:street, :galvanized))
     order = ordered(admin, acme, five, :street)
@@ -222,7 +187,7 @@ test "it also stays open if the half goes back to unknown, or has copper accepte
       and e.message.contains("a warning that you haven't seen")
     for line in [lead, copper] {
       expect row_of(admin, five, :street)?.order == order
-      _ = review.accept_anyway(admin, acme, line)
+      _ = accept_anyway(admin, acme, line)
     }
 
     expect row_of(admin, five, :street)?.order == order
@@ -275,7 +240,7 @@ test "it has a warning for officers alone, and is credited if it's accepted by i
     with test_tabs {
   play(() => {
     town = elm_street()
-    ElmStreet { admin, acme, brook, .. } = town
+    Town { admin, acme, brook, .. } = town
     order = ordered(admin, acme, town.home(1), :private)
     dug = handed_in(brook, town.home(1), replaced(:private, "2027-03-01"))
     plain = handed_in(brook, town.home(3), replaced(:private, "2027-03-01"))
@@ -308,7 +273,7 @@ test "it has a warning for officers alone, and is credited if it's accepted by i
 test "there's none on the ordered firm's own line, on a sighting, or once the order is cancelled" {
   play(() => {
     town = elm_street()
-    ElmStreet { admin, acme, brook, .. } = town
+    Town { admin, acme, brook, .. } = town
     (one, five) = (town.home(1), town.home(5))
     _ = ordered(admin, acme, one, :private)
     inspection = ordered(admin, acme, five, :street)

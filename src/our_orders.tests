@@ -3,15 +3,14 @@ import calls { Edit, Seen }
 import test_tabs { BrowserTab, css }
 import server/scenarios { kill, start, wait }
 import ../share/pipe { Half }
-import ./contractors { Crew }
+import ./helpers {
+  Crew, Town, accept_anyway, accepted, cancelling, drafted, elm_street, form_for, handed_in,
+  ordered, replaced, returning, saw,
+}
 import ./homes { Place }
-import ./lines { Version, drafted, form_for, handed_in }
+import ./lines { Version }
 import ./main { play }
-import ./orders { cancelling, ordered }
-import ./review { accept_anyway, accepted, returning }
 import ./reports
-import ./sorting { replaced, saw }
-import ./work_left { ElmStreet, elm_street }
 
 with scenarios, test_tabs
 
@@ -22,7 +21,7 @@ fn rows_shown(tab: BrowserTab) -> List<Text> {
 test "a contractor sees its open orders by due day, then the rest, and downloads the open ones" {
   play(() => {
     town = elm_street()
-    ElmStreet { admin, acme, brook, .. } = town
+    Town { admin, acme, brook, .. } = town
     expect acme.client.open_tab("/orders").is_visible("You haven't been given any orders.")
     dropped = ordered(admin, acme, town.home(3), :private, "2027-03-01")
     for (number, half, due) in [
@@ -72,7 +71,7 @@ test "a contractor sees its open orders by due day, then the rest, and downloads
 test "a line that's started from an order has its address and half, and can get it done" {
   play(() => {
     town = elm_street()
-    ElmStreet { admin, acme, .. } = town
+    Town { admin, acme, .. } = town
     _ = ordered(admin, acme, town.home(1), :private)
     _ = ordered(admin, acme, town.home(5), :street)
     tab = acme.client.open_tab("/orders")
@@ -138,7 +137,7 @@ fn saying(words: Str) -> List<Text> { ["Our lines about this half: {words}"] }
 test "an open order says if its own contractor has a draft, waiting or returned line on its half" {
   play(() => {
     town = elm_street()
-    ElmStreet { admin, acme, brook, .. } = town
+    Town { admin, acme, brook, .. } = town
     five = town.home(5)
     order = ordered(admin, acme, five, :street)
     _ = handed_in(brook, five, saw(:street, :lead))

@@ -1,10 +1,7 @@
 import test_tabs { css }
 import server/scenarios { kill, start, wait }
-import ./account { signed_in }
-import ./homes { add_home, busy_town }
+import ./helpers { accepted, add_home, busy_town, replaced, saw, signed_in }
 import ./main { play }
-import ./review { accepted }
-import ./sorting { replaced, saw }
 
 with scenarios, test_tabs
 

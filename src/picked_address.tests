@@ -3,14 +3,15 @@ import calls { Edit, Seen }
 import tasks
 import test_tabs { BrowserTab, css }
 import server/scenarios { wait }
-import ./homes { Place, add_home }
+import ./helpers {
+  Town, add_home, cancelling, correct_as, drafted, february, form_for, handed_in, ordered,
+  returning, saw, small_town,
+}
+import ./homes { Place }
 import ./imports
-import ./lines { Fields, Version, correct_as, drafted, february, form_for, handed_in }
+import ./lines { Fields, Version }
 import ./main { play }
-import ./orders { cancelling, ordered }
 import ./reports
-import ./review { Town, returning, small_town }
-import ./sorting { saw }
 
 with scenarios, test_tabs
 

@@ -5,23 +5,20 @@ import test_tabs { BrowserTab, css }
 import extra/data_table { Query }
 import server/scenarios { TestClient, kill, start, wait }
 import ../share/address { Address }
-import ./account { signed_in }
+import ./helpers {
+  Town, accepted, cancelling, elm_street, handed_in, invited, ordered, ordering, pick_of, reopening,
+  replaced, returning, row_of, saw, signed_in,
+}
 import ./home_record
 import ./homes { Place }
-import ./lines { handed_in }
 import ./main { play }
-import ./orders { cancelling, ordered, ordering, pick_of, reopening, row_of }
 import ./our_orders
-import ./people { invited }
-import ./review { accepted, returning }
 import ./shown_order { ShownOrder }
-import ./sorting { replaced, saw }
-import ./work_left { ElmStreet, elm_street }
 
 with scenarios
 
 // Olga has ordered 1 Elm's private half replaced and 5 Elm's street half inspected, by Acme.
-data Ordered { town: ElmStreet, olga: TestClient, replacement: ShownOrder, inspection: ShownOrder }
+data Ordered { town: Town, olga: TestClient, replacement: ShownOrder, inspection: ShownOrder }
 
 fn two_orders() -> Ordered {
   (town, (olga, _)) = (elm_street(), invited("olga", :officer))
@@ -33,7 +30,7 @@ fn two_orders() -> Ordered {
   }
 }
 
-fn acmes_orders(town: ElmStreet) -> List<ShownOrder> {
+fn acmes_orders(town: Town) -> List<ShownOrder> {
   town.acme.client.send(Server.our_orders.list(Query {})).rows.map(row => row.order)
 }
 
@@ -59,7 +56,7 @@ test "a reopened order is the same one again, and no other order or figure chang
 }
 
 // Checks that trying changed none of Acme's orders, and gives the reason.
-fn refusal(town: ElmStreet, order: ShownOrder) -> Text {
+fn refusal(town: Town, order: ShownOrder) -> Text {
   before = acmes_orders(town)
   _ = town.admin.send(reopening(order)) catch calls.CallError(e) {
     expect acmes_orders(town) == before

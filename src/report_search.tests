@@ -3,12 +3,11 @@ import test_tabs { BrowserTab, css }
 import server/scenarios { wait }
 import ../share/address
 import ../share/pipe { Work }
-import ./homes { add_home }
-import ./lines { Fields, correct_as, handed_in }
+import ./helpers {
+  Town, accepted, add_home, correct_as, handed_in, ordered, replaced, returning, saw, small_town,
+}
+import ./lines { Fields }
 import ./main { play }
-import ./orders { ordered }
-import ./review { Town, accepted, returning, small_town }
-import ./sorting { replaced, saw }
 
 with scenarios, test_tabs
 

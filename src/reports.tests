@@ -2,11 +2,12 @@
 import calls { Seen }
 import test_tabs { BrowserTab, css }
 import server/scenarios { wait }
-import ./homes { add_home }
-import ./lines { Fields, Version, correct_as, drafted, form_for, handed_in, line_in_report }
+import ./helpers {
+  Town, accepted, add_home, correct_as, drafted, form_for, handed_in, line_in_report, replaced,
+  returning, saw, small_town,
+}
+import ./lines { Fields, Version }
 import ./main { play }
-import ./review { Town, accepted, returning, small_town }
-import ./sorting { replaced, saw }
 
 with scenarios, test_tabs
 
@@ -251,7 +252,7 @@ test "a press with an unlisted address doesn't use up the stop for a return" {
 
 test "the months add up, and only accepted replacements are credited" {
   play(() => {
-    Town { admin, acme, brook, elm } = small_town()
+    Town { admin, acme, brook, elm, .. } = small_town()
     (oak, ash) = (add_home(admin, "2 Oak St"), add_home(admin, "3 Ash St"))
     for home in [copy elm, copy oak] {
       _ = accepted(admin, acme, home, replaced(:street, "2027-01-31"))

@@ -4,19 +4,21 @@ import tasks
 import test_tabs { BrowserTab, css }
 import server/scenarios { wait }
 import ../share/pipe { Standing }
+import ./helpers {
+  Town, accept_anyway, accepted, correct_as, form_for, handed_in, invited, line_in_report, replaced,
+  returning, saw, small_town,
+}
 import ./home_record
-import ./lines { Version, correct_as, form_for, handed_in, line_in_report }
+import ./lines { Version }
 import ./main { play }
-import ./people { invited }
-import ./review { Town, accept_anyway, accepted, returning, small_town }
-import ./sorting { replaced, saw }
+import ./review
 
 with scenarios, test_tabs
 
 // Acme saw copper in both halves of 1 Elm St, and Brook then saw lead in the private one. This
 // gives their lines about that half.
 fn disputed_home(town: Town) -> (Version, Version) {
-  Town { admin, acme, brook, elm } = town
+  Town { admin, acme, brook, elm, .. } = town
   _ = accepted(admin, acme, elm, saw(:street, :copper, "2026-09-01"))
   copper = accepted(admin, acme, elm, saw(:private, :copper, "2026-09-01"))
   (copper, accepted(admin, brook, elm, saw(:private, :lead, "2026-10-01")))
@@ -94,7 +96,7 @@ test "a warning that falls due while the dialog is open stops one press" {
 test "so does one that now says that the home is finished" {
   play(() => {
     town = small_town()
-    Town { admin, acme, brook, elm } = town
+    Town { admin, acme, brook, elm, .. } = town
     _ = accepted(admin, acme, elm, saw(:private, :copper, "2026-09-01"))
     _ = accepted(admin, brook, elm, saw(:private, :lead, "2026-10-01"))
     tab = open_return(town, "{brook.id}/2026-10")
@@ -131,7 +133,7 @@ test "a warning that's there when the dialog opens stops no press" {
 test "a return is stopped once if the line was accepted while its dialog was open" {
   play(() => {
     town = small_town()
-    Town { admin, acme, brook, elm } = town
+    Town { admin, acme, brook, elm, .. } = town
     _ = accepted(admin, acme, elm, saw(:private, :copper, "2026-09-01"))
     sent = handed_in(brook, elm, saw(:private, :lead, "2026-10-01"))
     tab = open_return(town, "{brook.id}/2026-10")
@@ -165,7 +167,7 @@ test "of two officers who each return one of a half's two lead lines at once, ju
 
 test "returned lead goes on warning an officer about copper, until it's withdrawn or corrected" {
   play(() => {
-    Town { admin, acme, brook, elm } = small_town()
+    Town { admin, acme, brook, elm, .. } = small_town()
     lead = handed_in(brook, elm, saw(:private, each(:lead, :galvanized), "2026-10-01"))
     copper = handed_in(acme, elm, saw(:private, :copper, "2026-09-01"))
     plain = handed_in(acme, elm, saw(:street, :copper, "2026-09-01"))
@@ -196,7 +198,7 @@ test "returned lead goes on warning an officer about copper, until it's withdraw
 
 test "a returned line that saw no lead, or replaced it, raises no warning" {
   play(() => {
-    Town { admin, acme, brook, elm } = small_town()
+    Town { admin, acme, brook, elm, .. } = small_town()
     theirs = handed_in(brook, elm, each(saw(:street, :copper), replaced(:street, "2027-02-01")))
     lead = handed_in(acme, elm, saw(:street, :lead))
     expect line_in_report(admin, acme, lead.id).concerns.size == 1

@@ -1,47 +1,16 @@
 import tasks
-import server/scenarios { TestClient }
+import server/scenarios
 import ../share/pipe { Half, Work }
-import ./account { signed_in }
-import ./contractors { Crew, hired }
-import ./homes { add_home }
-import ./lines { correct_as, form_for, handed_in, line_in_report }
+import ./helpers {
+  Crew, Town, accepted, add_home, correct_as, form_for, handed_in, invited, line_in_report,
+  replaced, returning, saw, small_town,
+}
+import ./lines
 import ./main { play }
-import ./people { invited }
-import ./sorting { replaced, saw }
+import ./people
 import ./reports
 
 with scenarios
-
-// Accepts a line as it now stands, whatever its warnings.
-pub fn accept_anyway(officer: TestClient, crew: Crew, sent: Version) -> Version {
-  shown = line_in_report(officer, crew, sent.id, sent.fields.day.year_month())
-  officer.send(Server.review.accept(Seen.of([copy shown.version]), shown.concerns))
-  Version { ..shown.version, status: :accepted, steps: shown.version.steps + 1 }
-}
-
-pub fn accepted(officer: TestClient, crew: Crew, home_id: Str, work: Work) -> Version {
-  accept_anyway(officer, crew, handed_in(crew, home_id, work))
-}
-
-pub fn returning(
-  version: Version,
-  reason: Reason,
-  warning: Clearing? = none,
-) -> calls.ExportCall<()> {
-  Server.review.send_back(Seen.of(Returning { version, warning }), reason)
-}
-
-pub data Town { admin: TestClient, acme: Crew, brook: Crew, elm: Text }
-
-pub fn small_town() -> Town {
-  admin = signed_in("admin")
-  Town {
-    acme: hired("Acme", "ann"),
-    brook: hired("Brook", "bo"),
-    elm: add_home(admin, "1 Elm St"),
-    admin,
-  }
-}
 
 fn street_credits(crew: Crew) -> Int {
   crew.client.send(Server.reports.all(crew.id)).totals.street_credits
@@ -49,7 +18,7 @@ fn street_credits(crew: Crew) -> Int {
 
 test "a replacement's credit moves only when its first line is returned" {
   play(() => {
-    Town { admin, acme, brook, elm } = small_town()
+    Town { admin, acme, brook, elm, .. } = small_town()
     first = accepted(admin, acme, elm, replaced(:street))
     for crew in [copy acme, copy brook] {
       expect accepted(admin, crew, elm, replaced(:street, "2027-02-20")) fails e
@@ -64,7 +33,7 @@ test "a replacement's credit moves only when its first line is returned" {
 
 test "two claims on one half can't be accepted together" {
   play(() => {
-    Town { admin, acme, brook, elm } = small_town()
+    Town { admin, acme, brook, elm, .. } = small_town()
     (first, second) =
       (handed_in(acme, elm, replaced(:street)), handed_in(brook, elm, replaced(:street)))
     known = line_in_report(admin, acme, first.id).concerns
@@ -100,7 +69,7 @@ test "lines that have a warning are only accepted one at a time, whatever a requ
 test "of two officers who accept rival claims at once, just one succeeds" {
   play(() => {
     simulate(only: [], () => {
-      Town { admin, acme, brook, elm } = small_town()
+      Town { admin, acme, brook, elm, .. } = small_town()
       (officers, crews) = ([copy admin, invited("olga", :officer).0], [copy acme, copy brook])
       claims = crews.map(crew => handed_in(crew, elm, replaced(:street)))
       known = [0, 1].map(i => line_in_report(admin, crews[i], claims[i].id).concerns)
@@ -151,7 +120,7 @@ test "a line is accepted once, even if the server crashes or its disk fails" {
 
 test "a line isn't accepted if it has changed, or has a new warning, since the officer saw it" {
   play(() => {
-    Town { admin, acme, brook, elm } = small_town()
+    Town { admin, acme, brook, elm, .. } = small_town()
     sent = handed_in(acme, elm, saw(:street, :copper))
     _ = handed_in(brook, elm, saw(:street, :lead))
     expect admin.send(Server.review.accept(Seen.of([copy sent]), [])) fails e

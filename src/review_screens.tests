@@ -2,18 +2,17 @@
 import test_tabs { css }
 import server/scenarios { becomes_true, wait }
 import ./contractors
+import ./helpers {
+  Town, accepted, add_home, correct_as, drafted, form_for, handed_in, replaced, saw, small_town,
+}
 import ./home_record
-import ./homes { add_home }
-import ./lines { correct_as, drafted, form_for, handed_in }
 import ./main { play }
-import ./review { Town, accepted, small_town }
-import ./sorting { replaced, saw }
 
 with scenarios, test_tabs
 
 test "an officer accepts the plain lines together, and settles a rival claim" {
   play(() => {
-    Town { admin, acme, brook, elm } = small_town()
+    Town { admin, acme, brook, elm, .. } = small_town()
     oak = add_home(admin, "2 Oak St")
     _ = handed_in(brook, elm, replaced(:street))
     _ = handed_in(acme, elm, replaced(:street, "2027-02-01"))
@@ -74,7 +73,7 @@ test "Accept is stopped once if the line changed while the officer was away" {
 
 test "an officer is asked about each warning, even one that comes while they're being asked" {
   play(() => {
-    Town { admin, acme, brook, elm } = small_town()
+    Town { admin, acme, brook, elm, .. } = small_town()
     _ = handed_in(brook, elm, saw(:street, :lead))
     _ = handed_in(acme, elm, saw(:street, :copper))
     tab = admin.open_tab("/contractors/{acme.id}/2027-02")
@@ -100,7 +99,7 @@ test "an officer is asked about each warning, even one that comes while they're 
 
 test "the list of contractors shows each one's credit and what's open" {
   play(() => {
-    Town { admin, acme, brook, elm } = small_town()
+    Town { admin, acme, brook, elm, .. } = small_town()
     oak = add_home(admin, "2 Oak St")
     for home in [copy elm, copy oak] { _ = accepted(admin, acme, home, replaced(:street)) }
     _ = accepted(admin, brook, elm, replaced(:private))
@@ -113,7 +112,7 @@ test "the list of contractors shows each one's credit and what's open" {
 
 test "the report that has waited longest is first, and a warning names the other line" {
   play(() => {
-    Town { admin, acme, brook, elm } = small_town()
+    Town { admin, acme, brook, elm, .. } = small_town()
     _ = handed_in(brook, elm, saw(:street, :lead, "2027-02-20"))
     wait(2h)
     _ = handed_in(acme, elm, replaced(:street))
@@ -132,7 +131,7 @@ test "the report that has waited longest is first, and a warning names the other
 
 test "lead that another firm saw on a replacement's day is a warning on both lines" {
   play(() => {
-    Town { admin, acme, brook, elm } = small_town()
+    Town { admin, acme, brook, elm, .. } = small_town()
     _ = handed_in(brook, elm, saw(:street, :lead, "2026-10-01"))
     _ = handed_in(acme, elm, replaced(:street, "2026-10-01"))
     warning = "Lead was seen on the day of another contractor's replacement."

@@ -1,13 +1,4 @@
-import time
-import ../share/pipe { Material }
-
-pub fn saw(half: Half, material: Material, day: Str = "2027-02-10") -> Work {
-  Work { half, material, is_replaced: false, day: time.Date.parse(day) else panic("not a date") }
-}
-
-pub fn replaced(half: Half, day: Str = "2027-02-10") -> Work {
-  Work { ..saw(half, :lead, day), is_replaced: true }
-}
+import ./helpers { replaced, saw }
 
 fn standing_after(accepted: [Work]) -> Standing { standing(pipe_shown_by(accepted)) }
 

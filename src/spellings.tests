@@ -6,15 +6,13 @@ import time
 import extra/data_table { Query }
 import server/scenarios { TestClient, wait }
 import ../share/address { homes_in_readme }
-import ./account { signed_in }
-import ./contractors { hired }
-import ./homes { Place, add_home }
+import ./helpers { accept_anyway, add_home, hired, signed_in }
+import ./homes { Place }
 import ./imports { Outcome }
 import ./lines
 import ./main { play }
 import ./overview
 import ./reports
-import ./review { accept_anyway }
 
 with scenarios, test_tabs
 

@@ -5,9 +5,9 @@ import time
 import ../share/status { Status }
 import ./access { OpenLine }
 import ./concerns { Concern, Report }
+import ./helpers { replaced }
 import ./line { Step }
 import ./lines { Version }
-import ./sorting { replaced, saw }
 
 const now = Moment.epoch() + 876_000h  // a century on
 

@@ -2,12 +2,13 @@
 import calls { Seen }
 import test_tabs { css }
 import server/scenarios
+import ./helpers {
+  Town, accepted, correct_as, form_for, handed_in, ordered, replaced, saw, small_town,
+}
 import ./home_record
-import ./lines { Version, correct_as, form_for, handed_in }
+import ./lines { Version }
 import ./main { play }
-import ./orders { ordered }
-import ./review { Town, accepted, small_town }
-import ./sorting { replaced, saw }
+import ./review
 
 with scenarios, test_tabs
 
@@ -21,7 +22,7 @@ fn warning_counts(town: Town) -> List<Int> {
 test "copper after lead has a warning until the replacement between them is accepted" {
   play(() => {
     town = small_town()
-    Town { admin, acme, brook, elm } = town
+    Town { admin, acme, brook, elm, .. } = town
     _ = accepted(admin, acme, elm, saw(:private, :copper))
     _ = handed_in(brook, elm, saw(:street, :lead, "2026-12-01"))
     copper = handed_in(acme, elm, saw(:street, :copper, "2027-02-01"))
@@ -56,7 +57,7 @@ test "a waiting replacement explains the lead that it found itself" {
 
 test "a line's warnings come in order, and its contractor sees none about a rival's hidden work" {
   play(() => {
-    Town { admin, acme, brook, elm } = small_town()
+    Town { admin, acme, brook, elm, .. } = small_town()
     _ = accepted(admin, brook, elm, saw(:street, :lead, "2027-02-20"))
     _ = ordered(admin, brook, elm, :street)
     _ = handed_in(brook, elm, replaced(:street, "2027-02-22"))

@@ -5,22 +5,23 @@ import extra/data_table { Query }
 import server/scenarios { TestClient, kill, start, wait }
 import ../share/pipe { Half, Standing, Work }
 import ../share/status { Status }
-import ./account { signed_in }
 import ./concerns { Concern, Earlier }
-import ./contractors { Crew, hired }
+import ./contractors
+import ./helpers {
+  Crew, add_home, form_for, hired, line_in_report, ordering, returning, row_of, saw, signed_in,
+}
 import ./home_record
-import ./homes { Place, add_home }
+import ./homes { Place }
 import ./imports
 import ./inventory
-import ./lines { Fields, Version, form_for, line_in_report }
+import ./lines { Fields, Version }
 import ./main { play }
-import ./orders { Reason, ordering, row_of }
+import ./orders { Reason }
 import ./our_orders
 import ./overview
 import ./plain_model { Firm, HalfLeft, House, Job, Model, ModelLine, ModelOrder, OrderStatus }
 import ./reports
-import ./review { returning }
-import ./sorting { saw }
+import ./review
 import ./work_left
 
 with scenarios

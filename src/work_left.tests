@@ -1,69 +1,12 @@
-import test_tabs { BrowserTab, css }
-import server/scenarios { TestClient, wait }
-import ./account { signed_in }
-import ./contractors { Crew, hired }
-import ./homes { add_home }
-import ./inventory
-import ./lines { drafted, handed_in }
+import test_tabs { css }
+import server/scenarios { wait }
+import ./helpers {
+  Town, accepted, add_home, drafted, elm_street, halves_shown, handed_in, replaced, returning, saw,
+}
 import ./main { play }
 import ./overview
-import ./review { accepted, returning }
-import ./sorting { replaced, saw }
 
 with scenarios, test_tabs
-
-pub data ElmStreet { admin: TestClient, acme: Crew, brook: Crew, home_ids: List<Text> }
-
-pub fn ElmStreet.home(self, number: Int) -> Text { @home_ids[number - 1] }
-
-// Six homes with seven halves left, of every group. 6 Elm St is finished, and 5 has no lines.
-pub fn elm_street() -> ElmStreet {
-  admin = signed_in("admin")
-  town = ElmStreet {
-    acme: hired("Acme", "ann"),
-    brook: hired("Brook", "bo"),
-    home_ids: List.filled_by(
-      6,
-      i => add_home(admin, "{i + 1} Elm St", if i < 3 { "Mill" } else { "Hill" }),
-    ),
-    admin,
-  }
-
-  day = "2026-09-01"
-  for (number, work) in [
-    (1, replaced(:street, "2026-12-01")),
-    (1, saw(:private, :lead, day)),
-    (2, saw(:street, :galvanized, day)),
-    (2, replaced(:private, "2026-10-01")),
-    (3, saw(:street, :copper, day)),
-    (3, saw(:private, :lead, day)),
-    (4, saw(:street, :lead, day)),
-    (6, saw(:street, :copper, day)),
-    (6, saw(:private, :copper, day)),
-  ] {
-    _ = accepted(town.admin, town.acme, town.home(number), work)
-  }
-
-  town
-}
-
-// As in "Acme replace 1 Elm St private", in the order of the work left.
-pub fn ElmStreet.open_orders(self) -> List<Text> {
-  @admin.send(Server.work_left.list(Query {})).page.rows
-    .filter_map(row => row.order)
-    .map(it => "{it.contractor} {it.job.name} {it.address} {it.half.name}")
-}
-
-pub fn ElmStreet.figures(self) -> (overview.Overview, Text) {
-  (@admin.send(Server.overview.get()), @admin.send(Server.inventory.as_csv()))
-}
-
-// Reads the table's halves, as in "2 street, 1 private".
-pub fn halves_shown(tab: BrowserTab) -> Text {
-  tab.texts(css("tbody .address"))
-    .map(it => it.replace(" Elm St", "").replace(" half", "").lower_ascii())
-    .join(", ")
-}
 
 test "every half that's left is listed in its group, with the oldest replacement first" {
   play(() => {
@@ -89,7 +32,7 @@ test "every half that's left is listed in its group, with the oldest replacement
 
 test "the overview counts partial replacements for an officer, and only they can see the list" {
   play(() => {
-    ElmStreet { admin, acme, .. } = elm_street()
+    Town { admin, acme, .. } = elm_street()
     tab = admin.open_tab("/")
     tab.click("2 partial replacements")
     expect halves_shown(tab) == "2 street, 1 private"
@@ -120,7 +63,7 @@ test "the list is searched in any spelling, and filtered by neighborhood and gro
 test "a row says if a line about its half is waiting or returned, and nothing of a draft" {
   play(() => {
     town = elm_street()
-    ElmStreet { admin, acme, brook, .. } = town
+    Town { admin, acme, brook, .. } = town
     _ = drafted(acme, town.home(4), saw(:private, :lead))
     _ = handed_in(acme, town.home(5), saw(:private, :lead))
     for number in [3, 5] {

@@ -1,8 +1,8 @@
 import time
 import ../../share/status { Status }
+import ../helpers { replaced, saw }
 import ../line { Step }
 import ../lines { Fields, Version }
-import ../sorting { replaced, saw }
 
 test "only a contractor's own people write its lines" {
   before = with_anns_line(:draft)

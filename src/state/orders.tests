@@ -3,9 +3,9 @@ import time
 import ../../share/job { Job }
 import ../../share/status { Status }
 import ../concerns { Clearing }
+import ../helpers { replaced, saw }
 import ../order { Reopening }
 import ../review { Returning }
-import ../sorting { replaced, saw }
 
 test "only an officer makes an order" {
   user = each("olga", "ann", "")

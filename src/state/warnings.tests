@@ -2,9 +2,9 @@ import calls { Seen }
 import ../../share/pipe { Half }
 import ../../share/status { Status }
 import ../concerns { Clearing, Earlier }
+import ../helpers { replaced, saw }
 import ../line { Step }
 import ../review { Returning }
-import ../sorting { replaced, saw }
 
 // Says whether Olga may accept Ann's line about `work`, knowing just these warnings.
 fn may_accept(
