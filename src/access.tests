@@ -1,14 +1,13 @@
 import calls { Edit, ExportCall, Seen }
-import time
 import server/access_test { Customer }
 import server/scenarios { TestClient, anonymous }
 import server/two_worlds
 import ../share/pipe { Material, Work }
 import ./concerns { Concern, Earlier, Report }
 import ./helpers {
-  Town, accepted, add_home, cancelling, correct_as, drafted, form_for, handed_in, hired, id_of,
-  invited, joined, line_in_report, ordered, ordering, pick_of, reopening, replaced, returning, saw,
-  signed_in, small_town,
+  Town, accepted, add_home, cancelling, correct_as, drafted, february, form_for, handed_in, hired,
+  id_of, import_addresses, import_work, invited, joined, line_in_report, ordered, ordering, pick_of,
+  reopening, replaced, returning, saw, sheet_of, signed_in, small_town,
 }
 import ./imports
 import ./lines
@@ -72,7 +71,6 @@ test "a contractor can't tell what a rival has drafted, handed in, moved, had re
     })
 
     // This has too many inputs for two_worlds to try, so ask for the month that has the secret.
-    february = time.YearMonth { year: 2027, month: 2 }
     try_as([copy brook.client, anonymous()], acme.client, Server.reports.month(acme.id, february))
     try_as([anonymous()], brook.client, Server.reports.month(brook.id, february))
     probe(town, [copy brook.client, anonymous()])
@@ -150,7 +148,10 @@ fn probe(town: Town, outsiders: [TestClient]) {
   draft = drafted(brook, elm, saw(:private, :unknown))
   rewording = Edit.of(draft.fields, form_for(elm, saw(:street, :iron)))
   sent = handed_in(brook, elm, saw(:private, :plastic))
-  sheet = "Address,Half,Material,Replaced,Day\n1 Elm St,street,copper,no,2027-02-01\n1 Elm St,private,copper,no,2027-01-05"
+  sheet = sheet_of([
+    ("1 Elm St", saw(:street, :copper, "2027-02-01")),
+    ("1 Elm St", saw(:private, :copper, "2027-01-05")),
+  ])
   admin.send(Server.people.invite(:contractor, "Cy", "cy@example.com", none))
   newcomer_id = id_of(admin, "cy")
   try_as(
@@ -235,10 +236,8 @@ fn set_up_users(name: Str) -> Customer {
     )
   }
 
-  _ = admin.send(Server.imports.addresses("Address,Neighborhood\n9 Oak St,Mill"))
-  _ = crew.client.send(
-    Server.imports.drafts("Address,Half,Material,Replaced,Day\n9 Oak St,street,lead,no,2027-02-01")
-  )
+  _ = import_addresses(admin, ["9 Oak St"])
+  _ = import_work(crew, ["9 Oak St"], saw(:street, :lead, "2027-02-01"))
   Customer {
     people: [copy crew.client],
     staff: [copy admin, copy clerk],  // They may see every contractor's data.

@@ -1,39 +1,20 @@
 // The buttons that hand in or accept many of a month's lines at once.
 import calls { Seen }
 import test_tabs { BrowserTab, css }
-import time
 import server/scenarios { wait }
-import ./helpers { Town, correct_as, small_town }
-import ./imports
+import ../share/pipe { Half }
+import ./helpers {
+  Town, correct_as, import_addresses, import_work, lines_in, november, saw, search, small_town,
+  town_with_drafts,
+}
 import ./lines { Fields }
 import ./main { play }
-import ./reports
 import ./shown_line { ShownLine }
 
 with scenarios, test_tabs
 
-// Gives a town where Acme has a draft for November at each of these addresses.
-fn town_with_drafts(addresses: [Text]) -> Town {
-  town = small_town()
-  homes = addresses.map(it => "{it},Mill\n").join("")
-  _ = town.admin.send(Server.imports.addresses("Address,Neighborhood\n{homes}"))
-  rows = addresses.map(it => "{it},street,lead,yes,2026-11-10\n").join("")
-  _ = town.acme.client.send(Server.imports.drafts("Address,Half,Material,Replaced,Day\n{rows}"))
-  town
-}
-
-fn november_lines(town: Town) -> List<ShownLine> {
-  november = time.YearMonth { year: 2026, month: 11 }
-  town.acme.client.send(Server.reports.month(town.acme.id, november)).lines
-}
-
 fn hand_in(town: Town, lines: [ShownLine]) {
   town.acme.client.send(Server.lines.hand_in(Seen.of(lines.map(line => line.version))))
-}
-
-fn search(tab: BrowserTab, words: Str) {
-  tab.type(css("input[type=search]"), words)
-  wait(1s)
 }
 
 fn three_of_twelve_on_oak() -> List<Text> {
@@ -43,10 +24,10 @@ fn three_of_twelve_on_oak() -> List<Text> {
 test "Accept keeps to an officer's search" {
   play(() => {
     town = town_with_drafts(three_of_twelve_on_oak())
-    hand_in(town, november_lines(town))
+    hand_in(town, lines_in(town.acme, november))
     tab = town.admin.open_tab("/contractors/{town.acme.id}/2026-11")
     expect tab.is_visible("Accept 12 lines with no warnings")
-    search(tab, "Oak")
+    _ = search(tab, "Oak")
     tab.click("Accept 3 lines with no warnings")
     tab.click("Accept them")
     expect tab.texts(css("tbody .line-status")) == ["Accepted", "Accepted", "Accepted"]
@@ -58,7 +39,7 @@ test "Hand in keeps to a contractor's search" {
   play(() => {
     town = town_with_drafts(three_of_twelve_on_oak())
     tab = town.acme.client.open_tab("/contractors/{town.acme.id}/2026-11")
-    search(tab, "Oak")
+    _ = search(tab, "Oak")
     tab.click("Hand in 3 drafts")
     expect tab.texts(css("tbody .line-status")) == ["Waiting", "Waiting", "Waiting"]
     expect tab.texts(css(".stats dd")) == ["9", "3", "0", "0"]
@@ -90,13 +71,13 @@ test "a batch is just the lines that the table has on its pages, whatever narrow
       each((town.admin, "Waiting", "Accept"), (town.acme.client, "Draft", "Hand in"))
     hand_in(
       town,
-      november_lines(town).filter(line => line.address.contains("7") == (from == "Draft")),
+      lines_in(town.acme, november).filter(line => line.address.contains("7") == (from == "Draft")),
     )
-    before = november_lines(town)
+    before = lines_in(town.acme, november)
 
     tab = client.open_tab("/contractors/{town.acme.id}/2026-11")
     (words, status) = each(("circle", ""), ("ash", "Waiting"), ("", "Draft"), ("nowhere", ""))
-    search(tab, words)
+    _ = search(tab, words)
     if not status.is_empty() {
       tab.click(css(".row button", text: "Status"))
       tab.click(status)
@@ -112,7 +93,8 @@ test "a batch is just the lines that the table has on its pages, whatever narrow
       if verb == "Accept" { tab.click("Accept them") }
     }
 
-    moved = november_lines(town).filter(line => not before.any(it => it.version == line.version))
+    moved =
+      lines_in(town.acme, november).filter(line => not before.any(it => it.version == line.version))
     expect moved.map(line => line.address).sorted() == due.sorted()
   })
 }
@@ -120,15 +102,15 @@ test "a batch is just the lines that the table has on its pages, whatever narrow
 test "a press that comes hard on a search accepts as many lines as it asked about" {
   play(() => {
     town = town_with_drafts(three_of_twelve_on_oak())
-    hand_in(town, november_lines(town))
+    hand_in(town, lines_in(town.acme, november))
     tab = town.admin.open_tab("/contractors/{town.acme.id}/2026-11")
-    search(tab, "Oak")
+    _ = search(tab, "Oak")
     tab.type(css("input[type=search]"), "Ash")
     tab.click(css("main > header button.primary"))
     question = tab.texts(css("dialog h2"))
     wait(1s)
     tab.click("Accept them")
-    accepted = november_lines(town).count(line => line.version.status is :accepted)
+    accepted = lines_in(town.acme, november).count(line => line.version.status is :accepted)
     expect question == ["Accept {accepted} lines?"]
   })
 }
@@ -137,12 +119,12 @@ test "a searched batch is still stopped once if one of its lines has changed" {
   play(() => {
     town = town_with_drafts(three_of_twelve_on_oak())
     tab = town.acme.client.open_tab("/contractors/{town.acme.id}/2026-11")
-    search(tab, each("", "Oak"))
-    draft = november_lines(town).first_where(it => it.address == "1 Oak St")?.version
+    _ = search(tab, each("", "Oak"))
+    draft = lines_in(town.acme, november).first_where(it => it.address == "1 Oak St")?.version
       else panic("it's there")
     _ = correct_as(town.acme.client, draft, Fields { ..draft.fields, material: :copper })
     wait(15s)
-    search(tab, "Oak")
+    _ = search(tab, "Oak")
     tab.click("Hand in 3 drafts")
     expect tab.texts(css(".stats dd"))[0] == "12"
     tab.click("Hand in 3 drafts")
@@ -155,12 +137,8 @@ test "one press hands in or accepts the first 1,000 lines, and the next the rest
   play(() => {
     Town { admin, acme, .. } = small_town()
     oak_st = List.filled_by(600, i => "{i + 1} Oak St")
-    homes = oak_st.map(it => "{it},Mill\n").join("")
-    _ = admin.send(Server.imports.addresses("Address,Neighborhood\n{homes}"))
-    for half in ["street", "private"] {
-      rows = oak_st.map(it => "{it},{half},copper,no,2027-02-10\n").join("")
-      _ = acme.client.send(Server.imports.drafts("Address,Half,Material,Replaced,Day\n{rows}"))
-    }
+    _ = import_addresses(admin, oak_st)
+    for half in Half.all { _ = import_work(acme, oak_st, saw(half, :copper)) }
 
     february = "/contractors/{acme.id}/2027-02"
     theirs = acme.client.open_tab(february)

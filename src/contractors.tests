@@ -4,6 +4,7 @@ import server/scenarios
 import ../share/status { Status }
 import ./helpers {
   Town, accepted, add_home, drafted, handed_in, hired, replaced, returning, signed_in, small_town,
+  warnings_shown,
 }
 import ./homes
 import ./inventory
@@ -41,8 +42,7 @@ test "a renamed contractor keeps its credit, and has its new name everywhere"
     _ = admin.send(Server.contractors.rename(acme.id, Edit.of("ACME", "Acme Pipe")))
 
     tab = admin.open_tab("/addresses/{six}")
-    expect tab.texts(css(".remarks .warning"))
-      == ["Acme Pipe is already credited with replacing this half."]
+    expect warnings_shown(tab) == ["Acme Pipe is already credited with replacing this half."]
     expect tab.texts(css(".history li div")) == [
       "bo handed in Brook's line: street half, replaced lead on Feb 10, 2027",
       "Admin accepted Acme Pipe's line: street half, replaced lead on Feb 10, 2027",

@@ -4,7 +4,7 @@ import test_tabs { css }
 import server/scenarios { kill, start }
 import ./helpers {
   Town, accepted, add_home, correct_as, drafted, form_for, handed_in, line_in_report, replaced,
-  returning, saw, small_town,
+  returning, saw, small_town, warnings_shown,
 }
 import ./home_record
 import ./lines { Fields, Version }
@@ -30,7 +30,7 @@ test "a replacement whose day was changed has a warning, and its history gives e
     returned_and_corrected(town, dug, "Brook saw lead later", later)
 
     tab = admin.open_tab("/contractors/{acme.id}/2026-11")
-    expect tab.texts(css(".remarks .warning"))
+    expect warnings_shown(tab)
       == ["It was handed in before as: street half, replaced lead on Nov 1, 2026."]
     expect not tab.has_text(css("main"), "with no warnings")
     expect admin.send(Server.review.queue()).map(it => it.with_concerns) == [1]
@@ -91,7 +91,7 @@ test "a line that's moved to another address stays in the first one's history" {
         "Admin accepted {said}, at 14 Elm St",
         "ann handed in {said}, at 14 Elm St",
       ]
-      expect tab.texts(css(".remarks .warning"))
+      expect warnings_shown(tab)
         == ["It was handed in before as: street half, saw lead on Feb 10, 2027, at 14 Elm St."]
     }
 

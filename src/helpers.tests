@@ -8,7 +8,7 @@ import test_tabs { BrowserTab, css }
 import time
 import extra/data_table { Query }
 import server/scenarios {
-  Checkpoint, Reply, TestClient, anonymous, as_user, becomes_true, checkpoint, last_as_reply,
+  Checkpoint, Reply, TestClient, anonymous, as_user, becomes_true, checkpoint, last_as_reply, wait,
 }
 import ../share/joining { anyone_may_join }
 import ../share/pipe { Half, Material, Work }
@@ -17,6 +17,7 @@ import ./concerns { Clearing }
 import ./contractors
 import ./home_record
 import ./homes { Place }
+import ./imports { Outcome }
 import ./inventory
 import ./lines { Fields, Note, Version }
 import ./orders { Pick }
@@ -85,6 +86,14 @@ pub fn elm_street() -> Town {
     _ = accepted(town.admin, town.acme, town.home(number), work)
   }
 
+  town
+}
+
+// Acme has a draft for November at each of these. A report takes over ten to get a search box.
+pub fn town_with_drafts(addresses: [Text]) -> Town {
+  town = small_town()
+  _ = import_addresses(town.admin, addresses)
+  _ = import_work(town.acme, addresses, replaced(:street, "2026-11-10"), "Dog in yard")
   town
 }
 
@@ -163,6 +172,52 @@ pub fn add_home(officer: TestClient, street_address: Str, neighborhood: Str = "M
   officer.send(Server.homes.add(Place { address: street_address, neighborhood }))
 }
 
+fn place_at(viewer: TestClient, home_id: Str) -> Place {
+  viewer.send(Server.home_record.get(home_id)).place
+}
+
+pub fn change_address(officer: TestClient, home_id: Str, address: homes.Address) -> Place {
+  was = place_at(officer, home_id)
+  officer.send(Server.homes.change(home_id, Edit.of(was, Place { ..was, address })))
+}
+
+pub fn change_neighborhood(
+  officer: TestClient,
+  home_id: Str,
+  neighborhood: homes.Neighborhood,
+) -> Place {
+  was = place_at(officer, home_id)
+  officer.send(Server.homes.change(home_id, Edit.of(was, Place { ..was, neighborhood })))
+}
+
+pub fn remove_home(officer: TestClient, home_id: Str) {
+  officer.send(Server.homes.remove(home_id, Seen.of(place_at(officer, home_id))))
+}
+
+// ## Sheets
+
+// They're all in Mill.
+pub fn import_addresses(officer: TestClient, addresses: [Text]) -> Outcome {
+  rows = addresses.map(it => "\"{it}\",Mill\n").join("")
+  officer.send(Server.imports.addresses("Address,Neighborhood\n{rows}"))
+}
+
+// Gives a sheet of lines, with a row for each address and its work.
+pub fn sheet_of(lines: [(Text, Work)], note: Str = "") -> Text {
+  var sheet = "Address,Half,Material,Replaced,Day,Note\n"
+  for (address, work) in lines {
+    replaced = if work.is_replaced { "yes" } else { "no" }
+    sheet.add("{address},{work.half.name},{work.material.name},{replaced},{work.day},{note}\n")
+  }
+
+  sheet
+}
+
+// Imports the same work at each of these addresses.
+pub fn import_work(crew: Crew, addresses: [Text], work: Work, note: Str = "") -> Outcome {
+  crew.client.send(Server.imports.drafts(sheet_of(addresses.map(it => (it, work)), note)))
+}
+
 // ## Lines
 
 pub fn saw(half: Half, material: Material, day: Str = "2027-02-10") -> Work {
@@ -174,10 +229,16 @@ pub fn replaced(half: Half, day: Str = "2027-02-10") -> Work {
 }
 
 pub const february = time.YearMonth { year: 2027, month: 2 }
+pub const november = time.YearMonth { year: 2026, month: 11 }
 
 pub fn form_for(home_id: Str, work: Work, note: Note = "") -> Fields {
   Work { half, material, is_replaced, day } = work
   Fields { home_id, half, material, is_replaced, day, note }
+}
+
+// Gives a contractor's report as they see it.
+pub fn lines_in(crew: Crew, month: time.YearMonth) -> List<ShownLine> {
+  crew.client.send(Server.reports.month(crew.id, month)).lines
 }
 
 // Gives a line as `viewer` sees it in its contractor's report.
@@ -194,7 +255,7 @@ pub fn line_in_report(
 // Gives the address as `writer` would pick it now.
 fn address_of(writer: TestClient, home_id: Text?) -> Text {
   id = home_id else panic("no address was picked")
-  writer.send(Server.home_record.get(id)).place.address
+  place_at(writer, id).address
 }
 
 pub fn drafted(crew: Crew, home_id: Str, work: Work, note: Note = "") -> Version {
@@ -291,6 +352,21 @@ pub fn sign_in_by_form(tab: BrowserTab, name: Str, password: Str) {
   tab.type("Password", password)
   tab.click("Sign in")
 }
+
+// Clicks it among those that a line's form offers, once most of it has been typed.
+pub fn pick_address(tab: BrowserTab, address: Str) {
+  tab.type("Address", address[..address.size - 1])
+  tab.click(css("[role=option]", text: address))
+}
+
+// Searches a table, and gives the addresses on its page.
+pub fn search(tab: BrowserTab, words: Str) -> List<Text> {
+  tab.type(css("input[type=search]"), words)
+  wait(1s)
+  tab.texts(css("tbody .address"))
+}
+
+pub fn warnings_shown(tab: BrowserTab) -> List<Text> { tab.texts(css(".remarks .warning")) }
 
 // Reads the table's halves, as in "2 street, 1 private".
 pub fn halves_shown(tab: BrowserTab) -> Text {

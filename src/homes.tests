@@ -2,8 +2,8 @@ import tasks
 import test_tabs { css }
 import server/scenarios
 import ./helpers {
-  Town, add_home, busy_town, correct_as, drafted, form_for, handed_in, replaced, saw, signed_in,
-  small_town,
+  Town, add_home, busy_town, change_address, change_neighborhood, correct_as, drafted, form_for,
+  handed_in, remove_home, replaced, saw, signed_in, small_town,
 }
 import ./home_record
 import ./lines { Fields }
@@ -55,16 +55,10 @@ test "an address can't be changed or removed once a line names it" with scenario
   play(() => {
     Town { admin, acme, elm, .. } = small_town()
     _ = drafted(acme, elm, replaced(:street))
-    was = Place { address: "1 Elm St", neighborhood: "Mill" }
-    expect admin.send(Server.homes.change(elm, Edit.of(was, Place {
-      ..was,
-      address: "9 Elm St",
-    }))) fails e and e.message.contains("can't be changed")
-
-    expect admin.send(Server.homes.remove(elm, Seen.of(was))) fails e
-      and e.message.contains("can't be removed")
-    moved = Place { ..was, neighborhood: "Hill" }
-    expect admin.send(Server.homes.change(elm, Edit.of(was, moved))) == moved
+    expect change_address(admin, elm, "9 Elm St") fails e and e.message.contains("can't be changed")
+    expect remove_home(admin, elm) fails e and e.message.contains("can't be removed")
+    expect change_neighborhood(admin, elm, "Hill")
+      == Place { address: "1 Elm St", neighborhood: "Hill" }
   })
 }
 
@@ -80,17 +74,14 @@ test "nor can an address that only a line's history names, but one that a draft 
       _ = correct_as(acme.client, line, Fields { ..line.fields, home_id: elm })
     }
 
-    was = Place { address: "23 Elm St", neighborhood: "Mill" }
-    expect admin.send(Server.homes.remove(first, Seen.of(was))) fails e
-      and e.message.contains("can't be removed")
-    rewriting = Edit.of(was, Place { ..was, address: "25 Elm St" })
-    expect admin.send(Server.homes.change(first, rewriting)) fails e
+    expect remove_home(admin, first) fails e and e.message.contains("can't be removed")
+    expect change_address(admin, first, "25 Elm St") fails e
       and e.message.contains("can't be changed")
     expect admin.send(Server.home_record.get(elm)).events.filter_map(it => it.elsewhere)
       == ["23 Elm St"]
     expect admin.send(Server.home_record.get(first)).lines.is_empty()
 
-    admin.send(Server.homes.remove(second, Seen.of(Place { ..was, address: "24 Elm St" })))
+    remove_home(admin, second)
   })
 }
 

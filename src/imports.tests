@@ -2,8 +2,11 @@ import calls { Seen }
 import test_tabs { BrowserTab, css }
 import time
 import server/scenarios { wait }
-import ../share/pipe { Work }
-import ./helpers { Crew, Town, add_home, correct_as, drafted, form_for, handed_in, saw, small_town }
+import ../share/pipe { Material, Work }
+import ./helpers {
+  Crew, Town, add_home, correct_as, drafted, form_for, handed_in, lines_in, november, replaced, saw,
+  sheet_of, small_town,
+}
 import ./homes
 import ./lines { Fields }
 import ./main { play }
@@ -65,8 +68,8 @@ test "a sheet may use other words for a half, a material, a yes or a no, and a d
       4 Elm St,Private half,Couldn't tell,N,2026-11-09
       """
     expect acme.client.send(Server.imports.drafts(sheet)) == Outcome { added: 3 }
-    (day, november) = ("2026-11-09", time.YearMonth { year: 2026, month: 11 })
-    drafts = acme.client.send(Server.reports.month(acme.id, november)).lines
+    day = "2026-11-09"
+    drafts = lines_in(acme, november)
     expect drafts.map(line => line.version.fields) == [
       form_for(three, Work { ..saw(:street, :galvanized, day), is_replaced: true }),
       form_for(three, saw(:private, :iron, day)),
@@ -148,8 +151,7 @@ test "a note keeps its comma, its line break or its inch mark" {
       """
     expect acme.client.send(Server.imports.drafts(sheet)) == Outcome { added: 3 }
     march = time.YearMonth { year: 2026, month: 3 }
-    added =
-      acme.client.send(Server.reports.month(acme.id, march)).lines.sorted_by(it => it.address[..])
+    added = lines_in(acme, march).sorted_by(it => it.address[..])
     expect added.map(it => it.version.fields.note)
       == ["by the curb, left side", "by the curb\nleft side", "size 3/4\""]
   })
@@ -186,11 +188,11 @@ test "importing a sheet again doesn't bring back a line that was corrected or wi
   play(() => {
     Town { admin, acme, brook, .. } = small_town()
     for address in ["5 Elm St", "6 Elm St"] { _ = add_home(admin, address) }
-    sheet = "{headings}5 Elm St,street,copper,no,10/1/2026\n6 Elm St,street,lead,yes,10/1/2026"
+    day = "2026-10-01"
+    sheet =
+      sheet_of([("5 Elm St", saw(:street, :copper, day)), ("6 Elm St", replaced(:street, day))])
     import_in_tab(acme, sheet).click("Hand in 2 drafts")
-    sent = acme.client.send(Server.reports.month(acme.id, october)).lines
-      .sorted_by(it => it.address[..])
-      .map(it => it.version)
+    sent = lines_in(acme, october).sorted_by(it => it.address[..]).map(it => it.version)
     _ = correct_as(acme.client, sent[0], Fields { ..sent[0].fields, material: :lead })
     acme.client.send(Server.lines.withdraw(Seen.of(sent[1])))
 
@@ -219,8 +221,9 @@ test "a row is named if it was ever handed in, and what a draft once said comes 
       _ = correct_as(acme.client, line, form_for(oak, saw(:private, line.fields.material)))
     }
 
-    rows = ["iron", "lead", "copper", "iron"].map(it => "1 Elm St,street,{it},no,2027-02-10\n")
-    expect acme.client.send(Server.imports.drafts("{headings}{rows.join("")}")) == Outcome {
+    rows: List<(Text, Work)> =
+      [Material.iron, :lead, :copper, :iron].map(it => ("1 Elm St", saw(:street, it)))
+    expect acme.client.send(Server.imports.drafts(sheet_of(rows))) == Outcome {
       added: 1,
       skipped: 3,
       notices: [
@@ -272,9 +275,7 @@ test "a column headed Notes is read as Note, so a sheet with both is refused" {
     (columns, row) =
       ("Address,Half,Material,Replaced,Day", "1 Elm St,street,lead,no,10/1/2026,Bent")
     expect acme.client.send(Server.imports.drafts("{columns},Notes\n{row}")) == Outcome { added: 1 }
-    expect acme.client.send(Server.reports.month(acme.id, october)).lines
-        .map(it => it.version.fields.note)
-      == ["Bent"]
+    expect lines_in(acme, october).map(it => it.version.fields.note) == ["Bent"]
     expect acme.client.send(Server.imports.drafts("{columns},Notes,Note\n{row},")) fails e
       and e.message == "The first row can have just one heading for note."
   })
@@ -303,7 +304,7 @@ test "whatever a column is headed, its cells are saved, or the import names it" 
       admin.send(Server.imports.addresses(sheet))
     }
 
-    drafts = acme.client.send(Server.reports.month(acme.id, october)).lines
+    drafts = lines_in(acme, october)
     is_saved = drafts.any(it => it.version.fields.note == "Bent")
     name: Text = if heading.is_empty() {
       "Column {if is_first { 1 } else { columns.split(',').list().size + 1 }} "

@@ -1,7 +1,7 @@
 import server/scenarios { kill, start }
 import ./helpers {
   Crew, accepted, add_home, correct_as, drafted, february, form_for, handed_in, hired, invited,
-  line_in_report, replaced, returning, saw, signed_in,
+  line_in_report, replaced, returning, saw, sheet_of, signed_in,
 }
 import ./imports
 import ./main { play }
@@ -119,13 +119,9 @@ test "a line is saved once, even if it's sent again after the server is killed" 
 }
 
 fn import_visits(crew: Crew, count: Int) {
-  rows = List.filled_by(
-    count,
-    i => "1 Elm St,street,lead,no,{2000 + i / 12}-{(i % 12 + 1).zero_pad(2)}-01",
-  )
-  _ = crew.client.send(
-    Server.imports.drafts("Address,Half,Material,Replaced,Day\n{rows.join("\n")}")
-  )
+  days = List.filled_by(count, i => "{2000 + i / 12}-{(i % 12 + 1).zero_pad(2)}-01")
+  sheet = sheet_of(days.map(day => ("1 Elm St", saw(:street, :lead, day))))
+  _ = crew.client.send(Server.imports.drafts(sheet))
 }
 
 const no_room = "You can have up to 50 lines at 1 Elm St that are drafts, waiting or returned."

@@ -1,12 +1,10 @@
 // The screens on which orders are made, seen and cancelled.
-import calls { Edit }
 import test_tabs { BrowserTab, css }
 import server/scenarios { wait }
 import ./helpers {
-  Town, accepted, cancelling, elm_street, halves_shown, hired, invited, ordered, replaced, saw,
-  signed_in,
+  Town, accepted, cancelling, change_address, elm_street, halves_shown, hired, invited, ordered,
+  replaced, saw, search, signed_in,
 }
-import ./homes { Place }
 import ./imports
 import ./main { play }
 import ./our_orders
@@ -122,11 +120,7 @@ test "ordering all takes the rows with no order that the search and filter leave
     _ = ordered(town.admin, town.acme, town.home(4), :private)
     tab = town.admin.open_tab("/work?page_size=1&filter=neighborhood:Hill")
     is_searched = each(true, false)
-    if is_searched {
-      tab.type(css("input[type=search]"), "5 elm street")
-      wait(1s)
-    }
-
+    if is_searched { _ = search(tab, "5 elm street") }
     tab.click("Order all {if is_searched { 2 } else { 3 }} with no order")
     make_orders(tab, "Brook")
     expect not tab.has_text(css("main > header"), "Order all")
@@ -158,8 +152,7 @@ test "it shows who made or cancelled each order and when, and a contractor just 
     first = ordered(admin, acme, five, :street)
     wait(1h)
     olga.send(cancelling(first, "No such house"))
-    was = Place { address: "5 Elm St", neighborhood: "Hill" }
-    _ = admin.send(Server.homes.change(five, Edit.of(was, Place { ..was, address: "7 Elm St" })))
+    _ = change_address(admin, five, "7 Elm St")
     _ = ordered(olga, brook, five, :street)
     wait(1h)
     _ = accepted(admin, acme, five, saw(:street, :lead))

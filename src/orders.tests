@@ -1,12 +1,13 @@
-import calls { Edit, Seen }
+import calls { Seen }
 import tasks
 import test_tabs { css }
 import extra/data_table { Query }
 import server/scenarios
 import ./concerns { Clearing }
 import ./helpers {
-  Crew, Town, accept_anyway, accepted, cancelling, elm_street, handed_in, invited, line_in_report,
-  ordered, ordering, replaced, returning, row_of, saw,
+  Crew, Town, accept_anyway, accepted, cancelling, change_address, change_neighborhood, elm_street,
+  handed_in, invited, line_in_report, ordered, ordering, remove_home, replaced, returning, row_of,
+  saw, warnings_shown,
 }
 import ./homes { Place }
 import ./lines { Version }
@@ -40,13 +41,10 @@ test "nothing is ordered if any picked half is taken or has changed, and each su
     ]
     _ = ordered(admin, acme, town.home(1), :private)
     _ = accepted(admin, acme, town.home(4), saw(:private, each(:lead, :copper)))
-    was = Place { address: "5 Elm St", neighborhood: "Hill" }
     if each(true, false) {
-      admin.send(Server.homes.remove(town.home(5), Seen.of(was)))
+      remove_home(admin, town.home(5))
     } else {
-      _ = admin.send(
-        Server.homes.change(town.home(5), Edit.of(was, Place { ..was, address: "5 Oak St" }))
-      )
+      _ = change_address(admin, town.home(5), "5 Oak St")
     }
 
     expect admin.send(ordering(picks, brook)) fails e
@@ -110,16 +108,12 @@ test "an open order keeps its address, though not its neighborhood" {
     town = elm_street()
     (admin, five) = (town.admin, town.home(5))
     _ = ordered(admin, town.acme, five, each(Half.all))
-    was = Place { address: "5 Elm St", neighborhood: "Hill" }
-    expect admin.send(Server.homes.remove(five, Seen.of(was))) fails e
+    expect remove_home(admin, five) fails e
       and e.message == "This address has an open order, so it can't be removed."
-    expect admin.send(Server.homes.change(five, Edit.of(was, Place {
-      ..was,
-      address: "7 Elm St",
-    }))) fails e and e.message == "This address has an open order, so it can't be changed."
-
-    moved = Place { ..was, neighborhood: "Mill" }
-    expect admin.send(Server.homes.change(five, Edit.of(was, moved))) == moved
+    expect change_address(admin, five, "7 Elm St") fails e
+      and e.message == "This address has an open order, so it can't be changed."
+    expect change_neighborhood(admin, five, "Mill")
+      == Place { address: "5 Elm St", neighborhood: "Mill" }
   })
 }
 
@@ -209,10 +203,7 @@ test "an officer cancels just the order that they saw, which frees its half and 
     expect admin.send(cancelling(first, "Again.")) fails e and e.message.contains("no longer open")
     expect town.open_orders() == ["Brook inspect 5 Elm St street"]
     admin.send(cancelling(second, "No such house"))
-    admin.send(Server.homes.remove(five, Seen.of(Place {
-      address: "5 Elm St",
-      neighborhood: "Hill",
-    })))
+    remove_home(admin, five)
   })
 }
 
@@ -245,13 +236,13 @@ test "it has a warning for officers alone, and is credited if it's accepted by i
     dug = handed_in(brook, town.home(1), replaced(:private, "2027-03-01"))
     plain = handed_in(brook, town.home(3), replaced(:private, "2027-03-01"))
     march = "/contractors/{brook.id}/2027-03"
-    expect brook.client.open_tab(march).count(css(".remarks .warning")) == 0
+    expect warnings_shown(brook.client.open_tab(march)).is_empty()
     expect admin.send(Server.review.queue()).map(it => it.with_concerns) == [1]
     batch = Server.review.accept(Seen.of([copy dug, plain]), [:ordered_from("Acme", order.id)])
     expect admin.send(batch) fails e and e.message.contains("by itself")
 
     tab = admin.open_tab(march)
-    expect tab.texts(css(".remarks .warning")) == ["Acme has an open order on this half."]
+    expect warnings_shown(tab) == ["Acme has an open order on this half."]
     tab.click("Accept 1 line with no warnings")
     tab.click("Accept them")
     expect tab.texts(css("tbody .line-status")) == ["Waiting", "Accepted"]

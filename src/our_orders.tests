@@ -1,16 +1,14 @@
 // What a contractor's people see of their orders.
-import calls { Edit, Seen }
+import calls { Seen }
 import test_tabs { BrowserTab, css }
 import server/scenarios { kill, start, wait }
 import ../share/pipe { Half }
 import ./helpers {
-  Crew, Town, accept_anyway, accepted, cancelling, drafted, elm_street, form_for, handed_in,
-  ordered, replaced, returning, saw,
+  Crew, Town, accept_anyway, accepted, cancelling, change_address, drafted, elm_street, form_for,
+  handed_in, lines_in, ordered, remove_home, replaced, returning, saw,
 }
-import ./homes { Place }
 import ./lines { Version }
 import ./main { play }
-import ./reports
 
 with scenarios, test_tabs
 
@@ -86,10 +84,7 @@ test "a line that's started from an order has its address and half, and can get 
     tab.type("Day of the work", "2027-03-01")
     tab.click("Save draft")
     tab.click("Hand in 1 draft")
-    [sent] = acme.client.send(Server.reports.month(acme.id, time.YearMonth {
-      year: 2027,
-      month: 3,
-    })).lines else panic("there's one line")
+    [sent] = lines_in(acme, time.YearMonth { year: 2027, month: 3 }) else panic("there's one line")
 
     expect sent.version.fields == form_for(town.home(5), saw(:street, :unknown, "2027-03-01"))
     _ = accept_anyway(admin, acme, sent.version)
@@ -107,11 +102,10 @@ test "a cancelled order shows its address as it was, even after a restart" {
     town = elm_street()
     (admin, five) = (town.admin, town.home(5))
     admin.send(cancelling(ordered(admin, town.acme, five, :street), "No such house"))
-    was = Place { address: "5 Elm St", neighborhood: "Hill" }
     if each(true, false) {
-      admin.send(Server.homes.remove(five, Seen.of(was)))
+      remove_home(admin, five)
     } else {
-      _ = admin.send(Server.homes.change(five, Edit.of(was, Place { ..was, address: "9 Oak St" })))
+      _ = change_address(admin, five, "9 Oak St")
     }
 
     kill()

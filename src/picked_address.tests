@@ -1,17 +1,16 @@
 // An officer changes an address while a contractor has it in a line's form.
-import calls { Edit, Seen }
+import calls { Edit }
 import tasks
 import test_tabs { BrowserTab, css }
-import server/scenarios { wait }
+import server/scenarios { TestClient, wait }
 import ./helpers {
-  Town, add_home, cancelling, correct_as, drafted, february, form_for, handed_in, ordered,
-  returning, saw, small_town,
+  Town, add_home, cancelling, change_address, change_neighborhood, correct_as, drafted, february,
+  form_for, handed_in, import_addresses, lines_in, ordered, pick_address, remove_home, returning,
+  saw, small_town,
 }
 import ./homes { Place }
-import ./imports
 import ./lines { Fields, Version }
 import ./main { play }
-import ./reports
 
 with scenarios, test_tabs
 
@@ -21,23 +20,12 @@ fn town_with_30_elm(has_ash_st: Bool) -> (Text, Town) {
   town = small_town()
   Town { admin, acme, .. } = town
   if has_ash_st {
-    rows = List.filled_by(30, i => "{i + 2} Ash St,Mill\n").join("")
-    _ = admin.send(Server.imports.addresses("Address,Neighborhood\n{rows}"))
+    _ = import_addresses(admin, List.filled_by(30, i => "{i + 2} Ash St"))
   }
 
   sent = handed_in(acme, add_home(admin, "13 Elm St"), saw(:street, :lead))
   admin.send(returning(sent, "Wrong house"))
   (add_home(admin, "30 Elm St"), town)
-}
-
-fn change_30_elm(town: Town, home_id: Str, place: Place) {
-  was = Place { address: "30 Elm St", neighborhood: "Mill" }
-  _ = town.admin.send(Server.homes.change(home_id, Edit.of(was, place)))
-}
-
-fn pick(tab: BrowserTab, address: Str) {
-  tab.type("Address", address[..address.size - 1])
-  tab.click(css("[role=option]", text: address))
 }
 
 fn fill_in(tab: BrowserTab) {
@@ -54,8 +42,7 @@ fn is_filled_in(tab: BrowserTab) -> Bool {
 }
 
 fn acmes_lines(town: Town) -> List<Text> {
-  town.acme.client.send(Server.reports.month(town.acme.id, february)).lines
-    .map(line => "{line.version.status.name} at {line.address}")
+  lines_in(town.acme, february).map(line => "{line.version.status.name} at {line.address}")
 }
 
 const why = "30 Elm St has been changed to 80 Elm St, so nothing was saved. Pick the address again."
@@ -70,16 +57,16 @@ test "a line isn't saved at an address that has become another since it was pick
     )
     tab = town.acme.client.open_tab("/contractors/{town.acme.id}/2027-02")
     tab.click(opener)
-    pick(tab, "30 Elm St")
+    pick_address(tab, "30 Elm St")
     fill_in(tab)
-    change_30_elm(town, thirty, Place { address: "80 Elm St", neighborhood: "Mill" })
+    _ = change_address(town.admin, thirty, "80 Elm St")
     wait(5s)
     tab.click(button)
     expect acmes_lines(town) == ["returned at 13 Elm St"]
     expect tab.texts(css(".field-error")) == [why] and is_filled_in(tab)
     expect not tab.has_text(css("body"), "may not have been saved")
 
-    pick(tab, "80 Elm St")
+    pick_address(tab, "80 Elm St")
     tab.click(button)
     expect acmes_lines(town).join(", ") == saved
   })
@@ -90,8 +77,8 @@ test "a new home that's given the old address has to be picked too, and can be" 
     (thirty, town) = town_with_30_elm(each(true, false))
     tab = town.acme.client.open_tab("/contractors/{town.acme.id}/2027-02")
     tab.click("Edit 13 Elm St, street half")
-    pick(tab, "30 Elm St")
-    change_30_elm(town, thirty, Place { address: "80 Elm St", neighborhood: "Mill" })
+    pick_address(tab, "30 Elm St")
+    _ = change_address(town.admin, thirty, "80 Elm St")
     _ = add_home(town.admin, "30 Elm St")
     wait(5s)
     tab.click("Hand in again")
@@ -109,8 +96,8 @@ test "a respelling doesn't stop the press" {
     (thirty, town) = town_with_30_elm(each(true, false))
     tab = town.acme.client.open_tab("/contractors/{town.acme.id}/2027-02")
     tab.click("Edit 13 Elm St, street half")
-    pick(tab, "30 Elm St")
-    change_30_elm(town, thirty, Place { address: "30 Elm Street", neighborhood: "Mill" })
+    pick_address(tab, "30 Elm St")
+    _ = change_address(town.admin, thirty, "30 Elm Street")
     wait(5s)
     tab.click("Hand in again")
     expect acmes_lines(town) == ["waiting at 30 Elm Street"]
@@ -131,21 +118,16 @@ table Fate     | is_same_home: Bool {
   removed      | false
 }
 
-fn bring_about(fate: Fate, town: Town, home_id: Str) {
-  was = Place { address: "30 Elm St", neighborhood: "Mill" }
-  other = Place { ..was, address: "30 Elm St NW" }
+fn bring_about(fate: Fate, officer: TestClient, home_id: Str) {
   match fate {
-    :respelled => change_30_elm(town, home_id, Place { ..was, address: "30 elm street" })
-    :rezoned => change_30_elm(town, home_id, Place { ..was, neighborhood: "Hill" })
-    :removed => town.admin.send(Server.homes.remove(home_id, Seen.of(was)))
-    else => change_30_elm(town, home_id, other)
+    :respelled => _ = change_address(officer, home_id, "30 elm street")
+    :rezoned => _ = change_neighborhood(officer, home_id, "Hill")
+    :removed => remove_home(officer, home_id)
+    else => _ = change_address(officer, home_id, "30 Elm St NW")
   }
 
-  if fate is :changed_back {
-    _ = town.admin.send(Server.homes.change(home_id, Edit.of(other, was)))
-  }
-
-  if fate is :handed_down { _ = add_home(town.admin, was.address) }
+  if fate is :changed_back { _ = change_address(officer, home_id, "30 Elm St") }
+  if fate is :handed_down { _ = add_home(officer, "30 Elm St") }
 }
 
 test "whatever becomes of a form's address, its line is saved at the chosen home or nowhere" {
@@ -168,7 +150,7 @@ test "whatever becomes of a form's address, its line is saved at the chosen home
       else => tab.click("Add a line")
     }
 
-    if choice is :clicked { pick(tab, "30 Elm St") }
+    if choice is :clicked { pick_address(tab, "30 Elm St") }
     if choice is :typed_out { tab.type("Address", "30 Elm St") }
     if choice is :entered {
       tab.type("Address", "30 elm street")
@@ -180,11 +162,11 @@ test "whatever becomes of a form's address, its line is saved at the chosen home
     if not has_heard { fill_in(tab) }
     if choice is :opened_at_draft {
       away = correct_as(acme.client, draft, Fields { ..draft.fields, home_id: town.elm })
-      bring_about(fate, town, thirty)
+      bring_about(fate, town.admin, thirty)
       if fate is :removed { return }
       _ = correct_as(acme.client, Version { ..draft, fields: away }, draft.fields)
     } else {
-      bring_about(fate, town, thirty)
+      bring_about(fate, town.admin, thirty)
     }
 
     if has_heard {
@@ -198,8 +180,7 @@ test "whatever becomes of a form's address, its line is saved at the chosen home
       if tab.is_visible("Save draft") { tab.click("Save draft") }
     }
 
-    saved = acme.client.send(Server.reports.month(acme.id, february)).lines
-      .filter(line => line.version.fields.material is :copper)
+    saved = lines_in(acme, february).filter(line => line.version.fields.material is :copper)
 
     // Words that are still being typed go by the list as the page has it, so they choose the new
     // row.
@@ -217,7 +198,7 @@ test "after a stop at an address's record, the next line starts with the address
     (thirty, town) = town_with_30_elm(each(true, false))
     tab = town.acme.client.open_tab("/addresses/{thirty}")
     tab.click("Add a line")
-    change_30_elm(town, thirty, Place { address: "80 Elm St", neighborhood: "Mill" })
+    _ = change_address(town.admin, thirty, "80 Elm St")
     wait(15s)
     expect tab.value("Address") == "30 Elm St"
     fill_in(tab)
@@ -225,7 +206,7 @@ test "after a stop at an address's record, the next line starts with the address
     tab.click("Save draft")
     expect tab.is_visible(why)
 
-    pick(tab, "80 Elm St")
+    pick_address(tab, "80 Elm St")
     expect tab.value("Address") == "80 Elm St"
     tab.click("Save draft")
     expect acmes_lines(town) == ["returned at 13 Elm St", "draft at 80 Elm St"]
@@ -244,7 +225,7 @@ test "a line that's started from an order isn't saved once its address has becom
     tab.click("Copper")
     tab.type("Day of the work", "2027-02-10")
     admin.send(cancelling(order, "No such house"))
-    change_30_elm(town, thirty, Place { address: "80 Elm St", neighborhood: "Mill" })
+    _ = change_address(town.admin, thirty, "80 Elm St")
     wait(5s)
     tab.click("Save draft")
     expect acmes_lines(town).is_empty() and tab.texts(css(".field-error")) == [why]

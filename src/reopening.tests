@@ -1,16 +1,16 @@
 // Officers take back the cancellation of an order.
-import calls { Edit, Seen }
+import calls
 import tasks
 import test_tabs { BrowserTab, css }
 import extra/data_table { Query }
 import server/scenarios { TestClient, kill, start, wait }
 import ../share/address { Address }
 import ./helpers {
-  Town, accepted, cancelling, elm_street, handed_in, invited, ordered, ordering, pick_of, reopening,
-  replaced, returning, row_of, saw, signed_in,
+  Town, accepted, add_home, cancelling, change_address, elm_street, handed_in, invited, ordered,
+  ordering, pick_of, remove_home, reopening, replaced, returning, row_of, saw, signed_in,
+  warnings_shown,
 }
 import ./home_record
-import ./homes { Place }
 import ./main { play }
 import ./our_orders
 import ./shown_order { ShownOrder }
@@ -116,14 +116,12 @@ test "it isn't reopened if its address is gone or is another, but follows a new 
   play(() => {
     Ordered { town, olga, inspection, .. } = two_orders()
     olga.send(cancelling(inspection, "Owner away"))
-    was = Place { address: "5 Elm St", neighborhood: "Hill" }
     fate = each("removed", "7 Elm St", "5 Elm Street")
     if fate == "removed" {
-      olga.send(Server.homes.remove(town.home(5), Seen.of(was)))
-      _ = olga.send(Server.homes.add(was))  // which is a new home
+      remove_home(olga, town.home(5))
+      _ = add_home(olga, "5 Elm St", "Hill")  // which is a new home
     } else {
-      address = Address.of(fate) else panic("not an address")
-      _ = olga.send(Server.homes.change(town.home(5), Edit.of(was, Place { ..was, address })))
+      _ = change_address(olga, town.home(5), Address.of(fate) else panic("not an address"))
     }
 
     if fate == "5 Elm Street" {
@@ -276,7 +274,7 @@ test "a reopened order warns of a rival's replacement" with test_tabs {
     olga.send(cancelling(replacement, "Wrong row"))
     olga.send(reopening(replacement))
     _ = handed_in(town.brook, town.home(1), replaced(:private, "2027-03-01"))
-    expect olga.open_tab("/contractors/{town.brook.id}/2027-03").texts(css(".remarks .warning"))
+    expect warnings_shown(olga.open_tab("/contractors/{town.brook.id}/2027-03"))
       == ["Acme has an open order on this half."]
   })
 }
@@ -306,12 +304,7 @@ test "its contractor still sees every step once the address has been removed" wi
     olga.send(cancelling(inspection, "Owner away"))
     olga.send(reopening(inspection))
     olga.send(cancelling(acmes_orders(town)[1], "No such house"))
-    olga.send(
-      Server.homes.remove(
-        town.home(5),
-        Seen.of(Place { address: "5 Elm St", neighborhood: "Hill" }),
-      )
-    )
+    remove_home(olga, town.home(5))
     expect town.acme.client.open_tab("/orders").texts(css("tbody .remarks small"))[1..] == [
       "olga cancelled it on Mar 1, 2027, 9:00 AM: “Owner away”",
       "olga reopened it on Mar 1, 2027, 9:00 AM.",

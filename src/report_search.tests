@@ -1,21 +1,16 @@
 // What a report's search finds.
-import test_tabs { BrowserTab, css }
-import server/scenarios { wait }
+import test_tabs { css }
+import server/scenarios
 import ../share/address
 import ../share/pipe { Work }
 import ./helpers {
-  Town, accepted, add_home, correct_as, handed_in, ordered, replaced, returning, saw, small_town,
+  Town, accepted, add_home, correct_as, handed_in, ordered, replaced, returning, saw, search,
+  small_town,
 }
 import ./lines { Fields }
 import ./main { play }
 
 with scenarios, test_tabs
-
-fn found_by(tab: BrowserTab, words: Str) -> List<Text> {
-  tab.type(css("input[type=search]"), words)
-  wait(1s)
-  tab.texts(css("tbody .address"))
-}
 
 // Acme has handed in twelve lines, at 2 to 13 Oak Rd, and the last has been returned.
 fn oak_road() -> Town {
@@ -35,14 +30,14 @@ test "a search finds what the lines found, and why one was returned" {
   play(() => {
     Town { admin, acme, .. } = oak_road()
     tab = admin.open_tab("/contractors/{acme.id}/2027-02")
-    expect found_by(tab, "lead").size == 9 and tab.is_visible("Accept 8 lines with no warnings")
+    expect search(tab, "lead").size == 9 and tab.is_visible("Accept 8 lines with no warnings")
     for (words, from, to) in [
       ("copper", 2, 5), ("replaced", 10, 13), ("private half", 6, 9), ("blurry", 13, 13),
     ] {
-      expect found_by(tab, words) == List.filled_by(to - from + 1, i => "{from + i} Oak Rd")
+      expect search(tab, words) == List.filled_by(to - from + 1, i => "{from + i} Oak Rd")
     }
 
-    expect found_by(tab, "done").is_empty()
+    expect search(tab, "done").is_empty()
   })
 }
 
@@ -91,9 +86,9 @@ test "each word under Work, or in a note, a reason or a warning, finds just the 
       all_words.replace(",", "").words().list().filter(it => not it[0].is_digit())
     ) {
       due = shown.filter(row => row.1.contains(word) or address.matches(row.0, word))
-      expect found_by(tab, word) == due.map(row => row.0)
+      expect search(tab, word) == due.map(row => row.0)
     }
 
-    expect found_by(tab, "14 yew circle") == ["1 Elm St"]  // as its warning names 14 Yew Cir
+    expect search(tab, "14 yew circle") == ["1 Elm St"]  // as its warning names 14 Yew Cir
   })
 }

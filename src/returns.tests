@@ -6,7 +6,7 @@ import server/scenarios { wait }
 import ../share/pipe { Standing }
 import ./helpers {
   Town, accept_anyway, accepted, correct_as, form_for, handed_in, invited, line_in_report, replaced,
-  returning, saw, small_town,
+  returning, saw, small_town, warnings_shown,
 }
 import ./home_record
 import ./lines { Version }
@@ -174,7 +174,7 @@ test "returned lead goes on warning an officer about copper, until it's withdraw
     admin.send(returning(lead, "Check the day."))
 
     september = "/contractors/{acme.id}/2026-09"
-    expect acme.client.open_tab(september).count(css(".remarks .warning")) == 0
+    expect warnings_shown(acme.client.open_tab(september)).is_empty()
     expect admin.send(Server.review.accept(Seen.of([copy plain, copy copper]), [])) fails e
       and e.message.contains("a warning that you haven't seen")
     tab = admin.open_tab(september)
@@ -191,7 +191,7 @@ test "returned lead goes on warning an officer about copper, until it's withdraw
     }
 
     tab.reload()
-    expect tab.count(css(".remarks .warning")) == 0
+    expect warnings_shown(tab).is_empty()
     expect tab.is_visible("Accept 1 line with no warnings")
   })
 }

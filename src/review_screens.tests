@@ -4,6 +4,7 @@ import server/scenarios { becomes_true, wait }
 import ./contractors
 import ./helpers {
   Town, accepted, add_home, correct_as, drafted, form_for, handed_in, replaced, saw, small_town,
+  warnings_shown,
 }
 import ./home_record
 import ./main { play }
@@ -122,7 +123,7 @@ test "the report that has waited longest is first, and a warning names the other
     tab = admin.open_tab("/review")
     expect tab.texts(css("tbody .since")) == ["5 hours ago", "3 hours ago"]
     tab.click("Acme, February 2027")
-    expect tab.texts(css(".remarks .warning")) == [
+    expect warnings_shown(tab) == [
       "Lead was seen after a replacement. Brook saw lead on Feb 20, 2027.",
       "Another line disagrees. Brook saw lead on Feb 21, 2027.",
     ]
@@ -140,7 +141,7 @@ test "lead that another firm saw on a replacement's day is a warning on both lin
       [(copy brook, "Acme replaced"), (copy acme, "Brook saw")],
     ) {
       tab = admin.open_tab("/contractors/{crew.id}/2026-10")
-      expect tab.texts(css(".remarks .warning")) == ["{warning} {other} lead on Oct 1, 2026."]
+      expect warnings_shown(tab) == ["{warning} {other} lead on Oct 1, 2026."]
       expect not tab.has_text(css("main"), "with no warnings")
       tab.click("Accept 1 Elm St, street half")
       tab.click("Accept anyway")
@@ -157,7 +158,7 @@ test "a firm's own sighting on the day of its replacement needs no warning" {
     _ = handed_in(acme, elm, saw(:street, :lead, "2026-10-01"))
     _ = handed_in(acme, elm, replaced(:street, "2026-10-01"))
     tab = admin.open_tab("/contractors/{acme.id}/2026-10")
-    expect tab.count(css(".remarks .warning")) == 0
+    expect warnings_shown(tab).is_empty()
     tab.click("Accept 2 lines with no warnings")
     tab.click("Accept them")
     expect tab.texts(css("tbody .line-status")) == ["Accepted", "Accepted"]

@@ -1,12 +1,14 @@
 // A home is one home however its address is spelled, on every path that takes an address.
-import calls { Edit, Seen }
+import calls { Seen }
 import tasks
-import test_tabs { BrowserTab, css }
-import time
+import test_tabs { css }
 import extra/data_table { Query }
-import server/scenarios { TestClient, wait }
+import server/scenarios { TestClient }
 import ../share/address { homes_in_readme }
-import ./helpers { accept_anyway, add_home, hired, signed_in }
+import ./helpers {
+  accept_anyway, add_home, change_address, hired, import_addresses, import_work, lines_in, november,
+  replaced, search, signed_in, town_with_drafts, warnings_shown,
+}
 import ./homes { Place }
 import ./imports { Outcome }
 import ./lines
@@ -16,13 +18,10 @@ import ./reports
 
 with scenarios, test_tabs
 
-fn import_addresses(officer: TestClient, addresses: [Str]) -> Outcome {
-  rows = addresses.map(it => "\"{it}\",Mill\n").join("")
-  officer.send(Server.imports.addresses("Address,Neighborhood\n{rows}"))
-}
+const dug = replaced(:street, "2026-11-10")
 
-fn found_by(client: TestClient, search: Str) -> List<Text> {
-  client.send(Server.homes.list(Query { search })).rows.map(row => row.address)
+fn homes_found_by(client: TestClient, words: Str) -> List<Text> {
+  client.send(Server.homes.list(Query { search: words })).rows.map(row => row.address)
 }
 
 test "an address can't be added under a second spelling, or changed to one" {
@@ -31,9 +30,7 @@ test "an address can't be added under a second spelling, or changed to one" {
     _ = add_home(admin, "14 Oak Circle")
     refusal = "That's already on the list, as 14 Oak Circle."
     expect add_home(admin, "14 oak cir.") fails e and e.message == refusal
-    was = Place { address: "15 Oak Circle", neighborhood: "Mill" }
-    respelling = Edit.of(was, Place { ..was, address: "14 Oak Cir" })
-    expect admin.send(Server.homes.change(add_home(admin, was.address), respelling)) fails e
+    expect change_address(admin, add_home(admin, "15 Oak Circle"), "14 Oak Cir") fails e
       and e.message == refusal
   })
 }
@@ -49,7 +46,7 @@ test "of three spellings that are added at once, just one is listed" {
 
       replies = tasks.map(places, place => admin.post_call(Server.homes.add(place)))
       expect replies.count(reply => reply.status() == 200) == 1
-      expect found_by(admin, "").size == 1
+      expect homes_found_by(admin, "").size == 1
     })
   })
 }
@@ -70,7 +67,7 @@ test "a pasted address with a zero-width space in it is the home that it looks l
     pasted = each("14 Oak St\u{200b}", "14 \u{feff}Oak St")
     expect import_addresses(admin, [pasted]) == Outcome { skipped: 1 }
     expect add_home(admin, pasted) fails e and e.message.contains("already on the list")
-    expect found_by(admin, pasted) == ["14 Oak St"]
+    expect homes_found_by(admin, pasted) == ["14 Oak St"]
   })
 }
 
@@ -79,15 +76,14 @@ test "a half that two contractors report under two spellings is credited once" {
     (admin, acme, brook) = (signed_in("admin"), hired("Acme", "ann"), hired("Brook", "bo"))
     oak = add_home(admin, "14 Oak Circle")
     for (crew, spelled) in [(copy acme, "14 Oak Circle"), (copy brook, "14 Oak Cir")] {
-      sheet = "Address,Half,Material,Replaced,Day\n{spelled},street,lead,yes,2026-11-10"
-      expect crew.client.send(Server.imports.drafts(sheet)) == Outcome { added: 1 }
-      drafts = crew.client.send(Server.reports.month(crew.id, november)).lines
+      expect import_work(crew, [spelled], dug) == Outcome { added: 1 }
+      drafts = lines_in(crew, november)
       expect drafts.map(line => line.home_id) == [copy oak]
       crew.client.send(Server.lines.hand_in(Seen.of(drafts.map(line => line.version))))
     }
 
     tab = admin.open_tab("/contractors/{acme.id}/2026-11")
-    expect tab.texts(css(".remarks .warning")) == ["Brook also claims to have replaced this half."]
+    expect warnings_shown(tab) == ["Brook also claims to have replaced this half."]
     tab.click("Accept 14 Oak Circle, street half")
     tab.click("Accept anyway")
     rival = admin.send(Server.reports.month(brook.id, november)).lines[0].version
@@ -99,8 +95,6 @@ test "a half that two contractors report under two spellings is credited once" {
     expect (tally.finished, tally.half_done, tally.lead, tally.unknown) == (0, 1, 0, 0)
   })
 }
-
-const november = time.YearMonth { year: 2026, month: 11 }
 
 test "an import skips other spellings of a quarter, and the first one shows" {
   play(() => {
@@ -154,7 +148,7 @@ test "a line's form and the list's search find a home by another spelling" {
     tab.click("Add a line")
     tab.type("Address", "5 Lake Parkway")
     expect tab.texts(css("[role=option]")) == ["5 Lake Pkwy"]
-    expect found_by(admin, "8 1st Avenue") == ["8 First Ave"]
+    expect homes_found_by(admin, "8 1st Avenue") == ["8 First Ave"]
   })
 }
 
@@ -179,7 +173,7 @@ test "addresses that only look alike are different homes" {
 test "a town with both streets can list them apart as README.md says" {
   play(() => {
     (admin, acme) = (signed_in("admin"), hired("Acme", "ann"))
-    (plain, marked) = each(
+    (plain, marked) = each<(List<Text>, List<Text>)>(
       (["9 E St", "9 East St"], ["9 E St (letter)", "9 East St (word)"]),
       (
         ["12 N West St", "12 Northwest St"],
@@ -189,9 +183,7 @@ test "a town with both streets can list them apart as README.md says" {
     expect address.key(plain[0]) == address.key(plain[1])
     expect import_addresses(admin, marked) == Outcome { added: 2 }
     for (addresses, expected) in [(plain, (0, 2)), (marked, (2, 0))] {
-      rows = addresses.map(it => "{it},street,lead,yes,2026-11-10\n").join("")
-      outcome =
-        acme.client.send(Server.imports.drafts("Address,Half,Material,Replaced,Day\n{rows}"))
+      outcome = import_work(acme, addresses, dug)
       expect (outcome.added, outcome.problems.size) == expected
     }
   })
@@ -202,31 +194,27 @@ test "every spelling in README.md leads to its own home, on every path" {
   set_time_limit(2m)
   play(() => {
     (admin, acme) = (signed_in("admin"), hired("Acme", "ann"))
-    spare = Place { address: "9 Spare Way", neighborhood: "Mill" }
-    spare_id = add_home(admin, spare.address)
+    spare_id = add_home(admin, "9 Spare Way")
     homes = homes_in_readme()
     ids = homes.map(spellings => add_home(admin, spellings[0]))
     for i, spellings in homes {
       refusal = "That's already on the list, as {spellings[0]}."
       for spelled in spellings[1..] {
         expect add_home(admin, spelled) fails e and e.message == refusal
-        respelling = Edit.of(spare, Place { ..spare, address: spelled })
-        expect admin.send(Server.homes.change(spare_id, respelling)) fails e
-          and e.message == refusal
-        expect found_by(admin, spelled).has(spellings[0])
+        expect change_address(admin, spare_id, spelled) fails e and e.message == refusal
+        expect homes_found_by(admin, spelled).has(spellings[0])
         expect acme.client.send(Server.homes.suggest(spelled)).first()?.id == ids[i]
       }
     }
 
     every_spelling = homes.flat_map(it => it)
-    outcome = import_addresses(admin, every_spelling.map(it => it[..]))
+    outcome = import_addresses(admin, every_spelling)
     expect outcome == Outcome { skipped: every_spelling.size, notices: outcome.notices }
     expect outcome.notices.size == every_spelling.size - homes.size
 
-    rows = every_spelling.map(it => "{it},street,lead,yes,2026-11-10\n").join("")
-    expect acme.client.send(Server.imports.drafts("Address,Half,Material,Replaced,Day\n{rows}"))
+    expect import_work(acme, every_spelling, dug)
       == Outcome { added: homes.size, skipped: every_spelling.size - homes.size }
-    drafts = acme.client.send(Server.reports.month(acme.id, november)).lines
+    drafts = lines_in(acme, november)
     expect drafts.map(line => line.home_id).sorted() == ids.sorted()
   })
 }
@@ -245,38 +233,25 @@ test "an import names each address that it skips, unless only case or spacing se
     }
 
     admin = signed_in("admin")
-    expect import_addresses(admin, rows.map(it => it[..]))
+    expect import_addresses(admin, rows)
       == Outcome { added: homes.size, skipped: rows.size - homes.size, notices }
-    expect import_addresses(admin, rows.map(it => it[..]))
-      == Outcome { skipped: rows.size, notices }
+    expect import_addresses(admin, rows) == Outcome { skipped: rows.size, notices }
   })
-}
-
-// Opens a report that has a draft for each of these homes. It takes over ten to get a search box.
-fn report_on(addresses: [Text]) -> BrowserTab {
-  (admin, acme) = (signed_in("admin"), hired("Acme", "ann"))
-  _ = import_addresses(admin, addresses.map(it => it[..]))
-  rows = addresses.map(it => "{it},street,lead,yes,2026-11-10,Dog in yard\n").join("")
-  _ = acme.client.send(Server.imports.drafts("Address,Half,Material,Replaced,Day,Note\n{rows}"))
-  acme.client.open_tab("/contractors/{acme.id}/2026-11")
-}
-
-fn lines_found_by(tab: BrowserTab, search: Str) -> List<Text> {
-  tab.type(css("input[type=search]"), search)
-  wait(1s)
-  tab.texts(css("tbody .address"))
 }
 
 test "a report's search finds a line by another spelling, along with its other columns" {
   play(() => {
-    tab = report_on(List.filled_by(11, i => "{30 + i} Oak Cir") + ["14 Oak Cir", "14 Oak Ct"])
-    for search in ["14 Oak Circle", "14 oak cir.", "dog 14 circle 2026-11-10"] {
-      expect lines_found_by(tab, search) == ["14 Oak Cir"]
+    acme = town_with_drafts(
+      List.filled_by(11, i => "{30 + i} Oak Cir") + ["14 Oak Cir", "14 Oak Ct"]
+    ).acme
+    tab = acme.client.open_tab("/contractors/{acme.id}/2026-11")
+    for words in ["14 Oak Circle", "14 oak cir.", "dog 14 circle 2026-11-10"] {
+      expect search(tab, words) == ["14 Oak Cir"]
     }
 
-    expect lines_found_by(tab, "14 Oak Circle cat") == []
-    expect lines_found_by(tab, "14 dog") == ["14 Oak Cir", "14 Oak Ct"]
-    expect lines_found_by(tab, "").size == 13
+    expect search(tab, "14 Oak Circle cat") == []
+    expect search(tab, "14 dog") == ["14 Oak Cir", "14 Oak Ct"]
+    expect search(tab, "").size == 13
   })
 }
 
@@ -284,17 +259,19 @@ test "every spelling in README.md finds its home's line in a report" {
   set_time_limit(2m)
   play(() => {
     homes = homes_in_readme()
-    tab = report_on(homes.map(spellings => spellings[0]))
+    acme = town_with_drafts(homes.map(spellings => spellings[0])).acme
+    tab = acme.client.open_tab("/contractors/{acme.id}/2026-11")
     for spellings in homes {
-      for spelled in spellings[1..] { expect lines_found_by(tab, spelled).has(spellings[0]) }
+      for spelled in spellings[1..] { expect search(tab, spelled).has(spellings[0]) }
     }
   })
 }
 
 test "a report that's being searched can be paged, sorted and filtered" {
   play(() => {
-    tab = report_on(List.filled_by(27, i => "{30 + i} Oak Cir") + ["14 Oak Ct"])
-    expect lines_found_by(tab, "circle").size == 25
+    acme = town_with_drafts(List.filled_by(27, i => "{30 + i} Oak Cir") + ["14 Oak Ct"]).acme
+    tab = acme.client.open_tab("/contractors/{acme.id}/2026-11")
+    expect search(tab, "circle").size == 25
     tab.click("Next page")
     expect tab.texts(css("tbody .address")) == ["55 Oak Cir", "56 Oak Cir"]
     for _ in 0..2 { tab.click(css("th button", text: "Address")) }

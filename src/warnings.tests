@@ -4,6 +4,7 @@ import test_tabs { css }
 import server/scenarios
 import ./helpers {
   Town, accepted, correct_as, form_for, handed_in, ordered, replaced, saw, small_town,
+  warnings_shown,
 }
 import ./home_record
 import ./lines { Version }
@@ -48,7 +49,7 @@ test "a waiting replacement explains the lead that it found itself" {
     _ = handed_in(acme, elm, replaced(:street, "2027-02-05"))
     _ = handed_in(acme, elm, saw(:street, :copper, "2027-02-20"))
     tab = admin.open_tab("/contractors/{acme.id}/2027-02")
-    expect tab.count(css(".remarks .warning")) == 0
+    expect warnings_shown(tab).is_empty()
     tab.click("Accept 2 lines with no warnings")
     tab.click("Accept them")
     expect tab.texts(css("tbody .line-status")) == ["Accepted", "Accepted"]
@@ -71,8 +72,8 @@ test "a line's warnings come in order, and its contractor sees none about a riva
       "It was handed in before as: street half, replaced lead on Feb 1, 2027.",
     ]
     february = "/contractors/{acme.id}/2027-02"
-    expect admin.open_tab(february).texts(css(".remarks .warning")) == due
-    expect acme.client.open_tab(february).texts(css(".remarks .warning")) == [due[0], due[3]]
+    expect warnings_shown(admin.open_tab(february)) == due
+    expect warnings_shown(acme.client.open_tab(february)) == [due[0], due[3]]
   })
 }
 
@@ -87,7 +88,7 @@ test "a line whose day is corrected and then put back moves between reports, and
     }
 
     tab = admin.open_tab("/contractors/{acme.id}/2027-02")
-    expect tab.texts(css(".remarks .warning"))
+    expect warnings_shown(tab)
       == ["It was handed in before as: street half, saw lead on Jan 20, 2027."]
     expect not tab.has_text(css("main"), "with no warnings")
   })

@@ -8,7 +8,8 @@ import ../share/status { Status }
 import ./concerns { Concern, Earlier }
 import ./contractors
 import ./helpers {
-  Crew, add_home, form_for, hired, line_in_report, ordering, returning, row_of, saw, signed_in,
+  Crew, add_home, form_for, hired, line_in_report, lines_in, ordering, returning, row_of, saw,
+  signed_in,
 }
 import ./home_record
 import ./homes { Place }
@@ -158,7 +159,7 @@ fn Run.import_sheet(edit self, firm: Firm, jobs: [Job]) {
   for job in jobs {
     if unlisted > 0 or not @model.may_say(firm, job) or @model.has_handed_in(firm, job) { continue }
     fields = @form(job)
-    shown = crew.client.send(Server.reports.month(crew.id, fields.day.year_month())).lines
+    shown = lines_in(crew, fields.day.year_month())
     draft = shown.first_where(it => it.version.status is :draft and it.version.fields == fields)
       else panic("it wasn't imported")
     @model.lines.push(ModelLine { id: draft.version.id, firm, job })
