@@ -3,8 +3,8 @@ import test_tabs { css }
 import server/scenarios
 import ../share/status { Status }
 import ./helpers {
-  Town, accepted, add_home, drafted, handed_in, hired, replaced, returning, signed_in, small_town,
-  warnings_shown,
+  Town, accepted, add_home, drafted, handed_in, hired, replaced, returning, saw, signed_in,
+  small_town, warnings_shown,
 }
 import ./homes
 import ./inventory
@@ -103,5 +103,18 @@ test "a long list of contractors has the rest on its next page" with scenarios, 
     first_page = tab.texts(css("tbody .name"))
     tab.click("Next page")
     expect first_page + tab.texts(css("tbody .name")) == names
+  })
+}
+
+test "the list of contractors shows each one's credit and what's open" with scenarios, test_tabs {
+  play(() => {
+    Town { admin, acme, brook, elm, .. } = small_town()
+    oak = add_home(admin, "2 Oak St")
+    for home in [copy elm, copy oak] { _ = accepted(admin, acme, home, replaced(:street)) }
+    _ = accepted(admin, brook, elm, replaced(:private))
+    _ = accepted(admin, brook, oak, saw(:private, :lead))
+    _ = handed_in(brook, oak, replaced(:private))
+    expect admin.open_tab("/contractors").texts(css("tbody td")).join("|")
+      == "Acme|1|2|0|2|0|0||Brook|1|0|1|2|1|0|"
   })
 }

@@ -295,6 +295,13 @@ pub fn returning(
   Server.review.send_back(Seen.of(Returning { version, warning }), reason)
 }
 
+// Returns one of Acme's lines, which they hand in again as `fields`.
+pub fn returned_and_corrected(town: Town, line: Version, reason: review.Reason, fields: Fields) {
+  town.admin.send(returning(line, reason))
+  returned = Version { ..line, status: :returned, steps: line.steps + 1 }
+  _ = correct_as(town.acme.client, returned, fields)
+}
+
 // ## Orders
 
 pub fn row_of(officer: TestClient, home_id: Str, half: Half) -> HalfRow? {

@@ -1,6 +1,9 @@
 import test_tabs { css }
-import server/scenarios { becomes_true }
-import ./helpers { Town, accepted, handed_in, replaced, returning, saw, small_town }
+import server/scenarios { becomes_true, kill, start }
+import ./helpers {
+  Town, accepted, add_home, form_for, handed_in, replaced, returned_and_corrected, returning, saw,
+  small_town, warnings_shown,
+}
 import ./main { play }
 
 with scenarios, test_tabs
@@ -43,19 +46,6 @@ test "lead stands against copper, and the screen says why" {
   })
 }
 
-test "a line that's added from an address starts with that address" {
-  play(() => {
-    Town { acme, elm, .. } = small_town()
-    tab = acme.client.open_tab("/addresses/{elm}")
-    tab.click("Add a line")
-    expect tab.value("Address") == "1 Elm St"
-    for choice in ["Street half", "Cast iron"] { tab.click(choice) }
-    tab.type("Day of the work", "2027-02-09")
-    tab.click("Save draft")
-    expect tab.texts(css("tbody .work")) == ["Saw cast iron Street half"]
-  })
-}
-
 test "an officer mends an address, and then removes it" {
   play(() => {
     Town { admin, elm, .. } = small_town()
@@ -67,5 +57,45 @@ test "an officer mends an address, and then removes it" {
     tab.click("Remove")
     tab.click("Remove it")
     expect tab.address() == "/addresses" and tab.count(css("tbody .address")) == 0
+  })
+}
+
+test "a line that's moved to another address stays in the first one's history" {
+  play(() => {
+    town = small_town()
+    Town { admin, acme, brook, .. } = town
+    (first, second) = (add_home(admin, "14 Elm St"), add_home(admin, "15 Elm St"))
+    line = accepted(admin, acme, first, saw(:street, :lead))
+    returned_and_corrected(town, line, "Wrong house", form_for(second, saw(:street, :lead)))
+    if each(false, true) {
+      kill()
+      start([])
+    }
+
+    said = "Acme's line: street half, saw lead on Feb 10, 2027"
+    for reader in [copy acme.client, copy admin] {
+      tab = reader.open_tab("/addresses/{first}")
+      expect tab.texts(css(".history li div")) == [
+        "ann handed in {said}, at 15 Elm St",
+        "Admin returned {said} “Wrong house”",
+        "Admin accepted {said}",
+        "ann handed in {said}",
+      ]
+      expect tab.texts(css(".standing")) == ["Unknown"] and not tab.is_visible("Remove")
+
+      tab.visit("/addresses/{second}")
+      expect tab.texts(css(".history li div")) == [
+        "ann handed in {said}",
+        "Admin returned {said}, at 14 Elm St “Wrong house”",
+        "Admin accepted {said}, at 14 Elm St",
+        "ann handed in {said}, at 14 Elm St",
+      ]
+      expect warnings_shown(tab)
+        == ["It was handed in before as: street half, saw lead on Feb 10, 2027, at 14 Elm St."]
+    }
+
+    for home_id in [first, second] {
+      expect brook.client.open_tab("/addresses/{home_id}").count(css(".history li")) == 0
+    }
   })
 }

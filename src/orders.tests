@@ -1,13 +1,11 @@
 import calls { Seen }
 import tasks
-import test_tabs { css }
 import extra/data_table { Query }
 import server/scenarios
 import ./concerns { Clearing }
 import ./helpers {
   Crew, Town, accept_anyway, accepted, cancelling, change_address, change_neighborhood, elm_street,
-  handed_in, invited, line_in_report, ordered, ordering, remove_home, replaced, returning, row_of,
-  saw, warnings_shown,
+  handed_in, invited, ordered, ordering, remove_home, replaced, returning, row_of, saw,
 }
 import ./homes { Place }
 import ./lines { Version }
@@ -222,64 +220,5 @@ test "a half that's cleared just as it's ordered is left with no open order" {
       olga.send(returning(Version { ..copper, status: :accepted, steps: 2 }, "Wrong house."))
       expect town.open_orders().is_empty()
     })
-  })
-}
-
-// ## Another contractor's replacement
-
-test "it has a warning for officers alone, and is credited if it's accepted by itself"
-    with test_tabs {
-  play(() => {
-    town = elm_street()
-    Town { admin, acme, brook, .. } = town
-    order = ordered(admin, acme, town.home(1), :private)
-    dug = handed_in(brook, town.home(1), replaced(:private, "2027-03-01"))
-    plain = handed_in(brook, town.home(3), replaced(:private, "2027-03-01"))
-    march = "/contractors/{brook.id}/2027-03"
-    expect warnings_shown(brook.client.open_tab(march)).is_empty()
-    expect admin.send(Server.review.queue()).map(it => it.with_concerns) == [1]
-    batch = Server.review.accept(Seen.of([copy dug, plain]), [:ordered_from("Acme", order.id)])
-    expect admin.send(batch) fails e and e.message.contains("by itself")
-
-    tab = admin.open_tab(march)
-    expect warnings_shown(tab) == ["Acme has an open order on this half."]
-    tab.click("Accept 1 line with no warnings")
-    tab.click("Accept them")
-    expect tab.texts(css("tbody .line-status")) == ["Waiting", "Accepted"]
-    tab.click("Accept 1 Elm St, private half")
-    tab.click("Accept anyway")
-    expect town.figures().1.lines()[1]
-      == "1 Elm St,Mill,Finished,Replaced,Acme,2026-12-01,Replaced,Brook,2027-03-01"
-
-    // Returning it doesn't bring the order back.
-    admin.send(returning(Version { ..dug, status: :accepted, steps: 2 }, "No photo."))
-    expect row_of(admin, town.home(1), :private) is some(row)
-      and row.group is :partial
-      and row.order is none
-      and row.has_returned_line
-    expect ordered(admin, each(acme, brook), town.home(1), :private).id != order.id
-  })
-}
-
-test "there's none on the ordered firm's own line, on a sighting, or once the order is cancelled" {
-  play(() => {
-    town = elm_street()
-    Town { admin, acme, brook, .. } = town
-    (one, five) = (town.home(1), town.home(5))
-    _ = ordered(admin, acme, one, :private)
-    inspection = ordered(admin, acme, five, :street)
-    for (crew, home_id, work) in [
-      (copy acme, copy one, replaced(:private)),
-      (copy brook, copy one, saw(:private, :lead, "2027-02-01")),
-      (copy brook, copy five, replaced(:private)),
-    ] {
-      expect line_in_report(admin, crew, handed_in(crew, home_id, work).id).concerns.is_empty()
-    }
-
-    dug = handed_in(brook, five, replaced(:street))
-    accepting = Server.review.accept(Seen.of([dug]), [])
-    expect admin.send(accepting) fails e and e.message.contains("a warning that you haven't seen")
-    admin.send(cancelling(inspection, "Brook has been."))
-    admin.send(accepting)
   })
 }

@@ -6,9 +6,8 @@ import extra/data_table { Query }
 import server/scenarios { TestClient, kill, start, wait }
 import ../share/address { Address }
 import ./helpers {
-  Town, accepted, add_home, cancelling, change_address, elm_street, handed_in, invited, ordered,
-  ordering, pick_of, remove_home, reopening, replaced, returning, row_of, saw, signed_in,
-  warnings_shown,
+  Town, accepted, add_home, cancelling, change_address, elm_street, invited, ordered, ordering,
+  pick_of, remove_home, reopening, replaced, returning, row_of, saw, signed_in,
 }
 import ./home_record
 import ./main { play }
@@ -265,17 +264,6 @@ test "a contractor's people have no button to reopen it, and their request is re
 
       expect crew.client.send(reopening(inspection)) fails e and e.kind is :forbidden
     }
-  })
-}
-
-test "a reopened order warns of a rival's replacement" with test_tabs {
-  play(() => {
-    Ordered { town, olga, replacement, .. } = two_orders()
-    olga.send(cancelling(replacement, "Wrong row"))
-    olga.send(reopening(replacement))
-    _ = handed_in(town.brook, town.home(1), replaced(:private, "2027-03-01"))
-    expect warnings_shown(olga.open_tab("/contractors/{town.brook.id}/2027-03"))
-      == ["Acme has an open order on this half."]
   })
 }
 

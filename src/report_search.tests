@@ -1,11 +1,11 @@
 // What a report's search finds.
 import test_tabs { css }
 import server/scenarios
-import ../share/address
+import ../share/address { homes_in_readme }
 import ../share/pipe { Work }
 import ./helpers {
   Town, accepted, add_home, correct_as, handed_in, ordered, replaced, returning, saw, search,
-  small_town,
+  small_town, town_with_drafts,
 }
 import ./lines { Fields }
 import ./main { play }
@@ -90,5 +90,48 @@ test "each word under Work, or in a note, a reason or a warning, finds just the 
     }
 
     expect search(tab, "14 yew circle") == ["1 Elm St"]  // as its warning names 14 Yew Cir
+  })
+}
+
+test "a report's search finds a line by another spelling, along with its other columns" {
+  play(() => {
+    acme = town_with_drafts(
+      List.filled_by(11, i => "{30 + i} Oak Cir") + ["14 Oak Cir", "14 Oak Ct"]
+    ).acme
+    tab = acme.client.open_tab("/contractors/{acme.id}/2026-11")
+    for words in ["14 Oak Circle", "14 oak cir.", "dog 14 circle 2026-11-10"] {
+      expect search(tab, words) == ["14 Oak Cir"]
+    }
+
+    expect search(tab, "14 Oak Circle cat") == []
+    expect search(tab, "14 dog") == ["14 Oak Cir", "14 Oak Ct"]
+    expect search(tab, "").size == 13
+  })
+}
+
+test "every spelling in README.md finds its home's line in a report" {
+  set_time_limit(2m)
+  play(() => {
+    homes = homes_in_readme()
+    acme = town_with_drafts(homes.map(spellings => spellings[0])).acme
+    tab = acme.client.open_tab("/contractors/{acme.id}/2026-11")
+    for spellings in homes {
+      for spelled in spellings[1..] { expect search(tab, spelled).has(spellings[0]) }
+    }
+  })
+}
+
+test "a report that's being searched can be paged, sorted and filtered" {
+  play(() => {
+    acme = town_with_drafts(List.filled_by(27, i => "{30 + i} Oak Cir") + ["14 Oak Ct"]).acme
+    tab = acme.client.open_tab("/contractors/{acme.id}/2026-11")
+    expect search(tab, "circle").size == 25
+    tab.click("Next page")
+    expect tab.texts(css("tbody .address")) == ["55 Oak Cir", "56 Oak Cir"]
+    for _ in 0..2 { tab.click(css("th button", text: "Address")) }
+    expect tab.texts(css("tbody .address"))[..2] == ["56 Oak Cir", "55 Oak Cir"]
+    tab.click(css(".row button", text: "Status"))
+    tab.click("Accepted")
+    expect tab.texts(css("tbody .address")) == []
   })
 }

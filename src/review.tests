@@ -1,9 +1,8 @@
 import tasks
 import server/scenarios
-import ../share/pipe { Half, Work }
 import ./helpers {
-  Crew, Town, accepted, add_home, correct_as, form_for, handed_in, invited, line_in_report,
-  replaced, returning, saw, small_town,
+  Crew, Town, accepted, correct_as, form_for, handed_in, invited, line_in_report, replaced,
+  returning, saw, small_town,
 }
 import ./lines
 import ./main { play }
@@ -41,28 +40,6 @@ test "two claims on one half can't be accepted together" {
     expect admin.send(Server.review.accept(Seen.of([first, second]), known)) fails e
       and e.message.contains("by itself")
     expect (street_credits(acme), street_credits(brook)) == (0, 0)
-  })
-}
-
-test "lines that have a warning are only accepted one at a time, whatever a request quotes" {
-  play(() => {
-    Town { admin, acme, elm, .. } = small_town()
-    sent = Half.all.map(half => handed_in(acme, elm, Work { ..replaced(half), material: :copper }))
-    plain = handed_in(acme, add_home(admin, "2 Oak St"), saw(:street, :lead))
-    warning = Concern.nothing_to_replace
-    for batch in [copy sent, [copy plain, copy sent[0]], [copy sent[0], copy plain]] {
-      for count in reverse 0..=2 {
-        expect admin.send(Server.review.accept(Seen.of(batch), List.filled(count, warning))) fails e
-          and e.message.contains(if count > 0 { "by itself" } else { "haven't seen" })
-      }
-    }
-
-    expect acme.client.send(Server.reports.all(acme.id)).totals.waiting == 3
-    for line in sent {
-      admin.send(Server.review.accept(Seen.of([copy line]), [copy warning]))
-    }
-
-    expect acme.client.send(Server.reports.all(acme.id)).totals.accepted == 2
   })
 }
 

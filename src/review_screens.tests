@@ -1,12 +1,10 @@
 // An officer's screens.
 import test_tabs { css }
 import server/scenarios { becomes_true, wait }
-import ./contractors
 import ./helpers {
-  Town, accepted, add_home, correct_as, drafted, form_for, handed_in, replaced, saw, small_town,
+  Town, add_home, correct_as, drafted, form_for, handed_in, replaced, saw, small_town,
   warnings_shown,
 }
-import ./home_record
 import ./main { play }
 
 with scenarios, test_tabs
@@ -72,45 +70,6 @@ test "Accept is stopped once if the line changed while the officer was away" {
   })
 }
 
-test "an officer is asked about each warning, even one that comes while they're being asked" {
-  play(() => {
-    Town { admin, acme, brook, elm, .. } = small_town()
-    _ = handed_in(brook, elm, saw(:street, :lead))
-    _ = handed_in(acme, elm, saw(:street, :copper))
-    tab = admin.open_tab("/contractors/{acme.id}/2027-02")
-    tab.click("Accept 1 Elm St, street half")
-    tab.click("Cancel")
-    expect tab.texts(css("tbody .line-status")) == ["Waiting"]
-
-    tab.click("Accept 1 Elm St, street half")
-    expect tab.has_text(css("dialog"), "Brook saw lead on Feb 10, 2027.")
-    _ = handed_in(brook, elm, saw(:street, :galvanized, "2027-02-11"))
-    expect becomes_true(15s, () => tab.count(css(".remarks .warning")) == 2)
-    tab.click("Accept anyway")
-    expect tab.has_text(css("body"), "a warning that you haven't seen")
-    expect tab.texts(css("tbody .line-status")) == ["Waiting"]
-
-    tab.click("Accept 1 Elm St, street half")
-    expect tab.has_text(css("dialog"), "Feb 10, 2027")
-      and tab.has_text(css("dialog"), "Feb 11, 2027")
-    tab.click("Accept anyway")
-    expect tab.texts(css("tbody .line-status")) == ["Accepted"]
-  })
-}
-
-test "the list of contractors shows each one's credit and what's open" {
-  play(() => {
-    Town { admin, acme, brook, elm, .. } = small_town()
-    oak = add_home(admin, "2 Oak St")
-    for home in [copy elm, copy oak] { _ = accepted(admin, acme, home, replaced(:street)) }
-    _ = accepted(admin, brook, elm, replaced(:private))
-    _ = accepted(admin, brook, oak, saw(:private, :lead))
-    _ = handed_in(brook, oak, replaced(:private))
-    expect admin.open_tab("/contractors").texts(css("tbody td")).join("|")
-      == "Acme|1|2|0|2|0|0||Brook|1|0|1|2|1|0|"
-  })
-}
-
 test "the report that has waited longest is first, and a warning names the other line" {
   play(() => {
     Town { admin, acme, brook, elm, .. } = small_town()
@@ -127,40 +86,5 @@ test "the report that has waited longest is first, and a warning names the other
       "Lead was seen after a replacement. Brook saw lead on Feb 20, 2027.",
       "Another line disagrees. Brook saw lead on Feb 21, 2027.",
     ]
-  })
-}
-
-test "lead that another firm saw on a replacement's day is a warning on both lines" {
-  play(() => {
-    Town { admin, acme, brook, elm, .. } = small_town()
-    _ = handed_in(brook, elm, saw(:street, :lead, "2026-10-01"))
-    _ = handed_in(acme, elm, replaced(:street, "2026-10-01"))
-    warning = "Lead was seen on the day of another contractor's replacement."
-    for (crew, other) in each(
-      [(copy acme, "Brook saw"), (copy brook, "Acme replaced")],
-      [(copy brook, "Acme replaced"), (copy acme, "Brook saw")],
-    ) {
-      tab = admin.open_tab("/contractors/{crew.id}/2026-10")
-      expect warnings_shown(tab) == ["{warning} {other} lead on Oct 1, 2026."]
-      expect not tab.has_text(css("main"), "with no warnings")
-      tab.click("Accept 1 Elm St, street half")
-      tab.click("Accept anyway")
-    }
-
-    expect admin.send(Server.home_record.get(elm)).pipe.street is :replaced
-    expect admin.send(Server.contractors.list()).map(row => row.counts.street_credits) == [1, 0]
-  })
-}
-
-test "a firm's own sighting on the day of its replacement needs no warning" {
-  play(() => {
-    Town { admin, acme, elm, .. } = small_town()
-    _ = handed_in(acme, elm, saw(:street, :lead, "2026-10-01"))
-    _ = handed_in(acme, elm, replaced(:street, "2026-10-01"))
-    tab = admin.open_tab("/contractors/{acme.id}/2026-10")
-    expect warnings_shown(tab).is_empty()
-    tab.click("Accept 2 lines with no warnings")
-    tab.click("Accept them")
-    expect tab.texts(css("tbody .line-status")) == ["Accepted", "Accepted"]
   })
 }

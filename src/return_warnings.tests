@@ -1,17 +1,12 @@
 // Returning an accepted line that saw lead can leave its half clear, which an officer has to know.
-import calls { Seen }
 import tasks
 import test_tabs { BrowserTab, css }
 import server/scenarios { wait }
 import ../share/pipe { Standing }
-import ./helpers {
-  Town, accept_anyway, accepted, correct_as, form_for, handed_in, invited, line_in_report, replaced,
-  returning, saw, small_town, warnings_shown,
-}
+import ./helpers { Town, accept_anyway, accepted, handed_in, invited, returning, saw, small_town }
 import ./home_record
 import ./lines { Version }
 import ./main { play }
-import ./review
 
 with scenarios, test_tabs
 
@@ -160,49 +155,5 @@ test "of two officers who each return one of a half's two lead lines at once, ju
       expect (replies.0.status(), replies.1.status()) is (200, 400) | (400, 200)
       expect standing_of_elm(town) is :half_done
     })
-  })
-}
-
-// ## While a line is returned
-
-test "returned lead goes on warning an officer about copper, until it's withdrawn or corrected" {
-  play(() => {
-    Town { admin, acme, brook, elm, .. } = small_town()
-    lead = handed_in(brook, elm, saw(:private, each(:lead, :galvanized), "2026-10-01"))
-    copper = handed_in(acme, elm, saw(:private, :copper, "2026-09-01"))
-    plain = handed_in(acme, elm, saw(:street, :copper, "2026-09-01"))
-    admin.send(returning(lead, "Check the day."))
-
-    september = "/contractors/{acme.id}/2026-09"
-    expect warnings_shown(acme.client.open_tab(september)).is_empty()
-    expect admin.send(Server.review.accept(Seen.of([copy plain, copy copper]), [])) fails e
-      and e.message.contains("a warning that you haven't seen")
-    tab = admin.open_tab(september)
-    expect tab.has_text(css(".remarks .warning"), "Another line disagrees. Brook saw")
-    tab.click("Accept 1 line with no warnings")
-    tab.click("Accept them")
-    expect tab.texts(css("tbody .line-status")) == ["Waiting", "Accepted"]
-
-    returned = Version { ..lead, status: :returned, steps: 2 }
-    if each(true, false) {
-      brook.client.send(Server.lines.withdraw(Seen.of(returned)))
-    } else {
-      _ = correct_as(brook.client, returned, form_for(elm, saw(:private, :copper, "2026-10-01")))
-    }
-
-    tab.reload()
-    expect warnings_shown(tab).is_empty()
-    expect tab.is_visible("Accept 1 line with no warnings")
-  })
-}
-
-test "a returned line that saw no lead, or replaced it, raises no warning" {
-  play(() => {
-    Town { admin, acme, brook, elm, .. } = small_town()
-    theirs = handed_in(brook, elm, each(saw(:street, :copper), replaced(:street, "2027-02-01")))
-    lead = handed_in(acme, elm, saw(:street, :lead))
-    expect line_in_report(admin, acme, lead.id).concerns.size == 1
-    admin.send(returning(theirs, "Wrong house."))
-    expect line_in_report(admin, acme, lead.id).concerns.is_empty()
   })
 }

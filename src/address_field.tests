@@ -1,4 +1,4 @@
-// An officer changes an address while a contractor has it in a line's form.
+// Choosing the address in a line's form.
 import calls { Edit }
 import tasks
 import test_tabs { BrowserTab, css }
@@ -11,8 +11,70 @@ import ./helpers {
 import ./homes { Place }
 import ./lines { Fields, Version }
 import ./main { play }
+import ./reports
 
 with scenarios, test_tabs
+
+test "a line that's added from an address starts with that address" {
+  play(() => {
+    Town { acme, elm, .. } = small_town()
+    tab = acme.client.open_tab("/addresses/{elm}")
+    tab.click("Add a line")
+    expect tab.value("Address") == "1 Elm St"
+    for choice in ["Street half", "Cast iron"] { tab.click(choice) }
+    tab.type("Day of the work", "2027-02-09")
+    tab.click("Save draft")
+    expect tab.texts(css("tbody .work")) == ["Saw cast iron Street half"]
+  })
+}
+
+test "Enter doesn't swap an address that isn't listed for a neighbor's" {
+  play(() => {
+    Town { admin, acme, .. } = small_town()
+    _ = add_home(admin, "112 Oak St")
+    tab = acme.client.open_tab("/contractors/{acme.id}")
+    tab.click("Add a line")
+    for choice in ["Street half", "Copper"] { tab.click(choice) }
+    tab.type("Day of the work", "2027-02-09")
+    tab.type("Address", "12 Oak St")
+    for _ in 0..2 { tab.press("enter") }
+    expect acme.client.send(Server.reports.all(acme.id)).totals.drafts == 0
+    expect tab.is_visible("Pick an address from the program's list.")
+  })
+}
+
+// Each home is here with another way to type it. Many are found by a search for another.
+const look_alikes: [(Str, Str)] = [
+  ("12 Oak St", "12 oak street"),
+  ("112 Oak St", "112 OAK ST."),
+  ("12 N Oak St", "12 north oak st"),
+  ("12 Oak St NW", "12 oak st n.w."),
+  ("12 Oak Court", "12 oak court"),
+  ("12 Oak Courtyard", "12 oak courtyard"),
+  ("7 Pine St", "7 pine street"),
+  ("7 E Pine St", "7 e pine st"),
+]
+
+test "Enter picks the home that was typed if it's listed, and never another" {
+  set_time_limit(120s)
+  play(() => {
+    Town { admin, acme, .. } = small_town()
+    unlisted = each(0..look_alikes.size)
+    for i, (address, _) in look_alikes {
+      if i != unlisted { _ = add_home(admin, address) }
+    }
+
+    tab = acme.client.open_tab("/contractors/{acme.id}")
+    tab.click("Add a line")
+    for i, (address, typed) in look_alikes {
+      tab.type("Address", typed)
+      tab.press("enter")
+      expect tab.value("Address") == if i == unlisted { typed } else { address }
+    }
+  })
+}
+
+// ## When an officer changes it meanwhile
 
 // Gives a town and the id of its 30 Elm St. Acme has a returned line at 13 Elm St. With Ash St,
 // 30 Elm St isn't among the first few addresses that a form offers.
