@@ -153,7 +153,7 @@ test "a new home that's given the old address has to be picked too, and can be" 
   })
 }
 
-test "a respelling doesn't stop the press" {
+test "a line is still saved if its address has only been respelled since it was picked" {
   play(() => {
     (thirty, town) = town_with_30_elm(each(true, false))
     tab = town.acme.client.open_tab("/contractors/{town.acme.id}/2027-02")

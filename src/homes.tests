@@ -62,7 +62,7 @@ test "an address can't be changed or removed once a line names it" with scenario
   })
 }
 
-test "nor can an address that only a line's history names, but one that a draft left can"
+test "an address that only a line's history names stays, but one that a draft left can be removed"
     with scenarios {
   play(() => {
     Town { admin, acme, elm, .. } = small_town()

@@ -11,7 +11,7 @@ import ./our_orders
 
 with scenarios, test_tabs
 
-test "a row shows its order, which is overdue once its due day has ended in UTC" {
+test "a row of Work left shows its order, which is overdue once its due day has ended in UTC" {
   play(() => {
     town = elm_street()
     Town { admin, acme, brook, .. } = town
@@ -129,7 +129,7 @@ test "ordering all takes the rows with no order that the search and filter leave
   })
 }
 
-test "it's refused if one of them changes while the dialog is open" {
+test "ordering all is refused if one of its halves changes while the dialog is open" {
   play(() => {
     town = elm_street()
     tab = town.admin.open_tab("/work")
@@ -144,7 +144,7 @@ test "it's refused if one of them changes while the dialog is open" {
 
 // ## An address's record
 
-test "it shows who made or cancelled each order and when, and a contractor just its own" {
+test "a record shows who made or cancelled each order and when, and a contractor just its own" {
   play(() => {
     town = elm_street()
     Town { admin, acme, brook, .. } = town
@@ -176,7 +176,7 @@ test "it shows who made or cancelled each order and when, and a contractor just 
   })
 }
 
-test "an officer can't remove the address until they've cancelled its order there" {
+test "an officer can't remove an address until they've cancelled its order in its record" {
   play(() => {
     town = elm_street()
     _ = ordered(town.admin, town.acme, town.home(5), :street)

@@ -154,7 +154,7 @@ test "an order to replace stays open until its half is clear, even if a return i
   })
 }
 
-test "it also stays open if the half goes back to unknown, or has copper accepted beside its lead" {
+test "an order to replace stays open if its half goes back to unknown, or has copper beside lead" {
   play(() => {
     town = elm_street()
     Town { admin, acme, .. } = town

@@ -7,7 +7,7 @@ with scenarios, test_tabs
 
 // Beside the busy town's five homes there are three that nobody has looked at, so that few
 // figures agree by chance.
-test "the overview's figures and bars" {
+test "the overview's figures and bars agree with a count by hand" {
   play(() => {
     town = busy_town()
     for address in ["6 Yew St", "7 Yew St", "8 Yew St"] {

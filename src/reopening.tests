@@ -65,7 +65,7 @@ fn refusal(town: Town, order: ShownOrder) -> Text {
   panic("it was reopened")
 }
 
-test "it waits until its half has no other open order" {
+test "an order isn't reopened until its half has no other open order" {
   play(() => {
     Ordered { town, olga, inspection, .. } = two_orders()
     olga.send(cancelling(inspection, "Owner away"))
@@ -79,7 +79,7 @@ test "it waits until its half has no other open order" {
   })
 }
 
-test "it stays cancelled for as long as accepted lines show its work done" {
+test "an order stays cancelled for as long as accepted lines show its work done" {
   play(() => {
     Ordered { town, olga, replacement, inspection } = two_orders()
     (order, work) = each(
@@ -111,7 +111,7 @@ test "an order to replace is reopened even if its half has gone back to unknown"
   })
 }
 
-test "it isn't reopened if its address is gone or is another, but follows a new spelling" {
+test "an order isn't reopened if its address is gone or is another, but follows a new spelling" {
   play(() => {
     Ordered { town, olga, inspection, .. } = two_orders()
     olga.send(cancelling(inspection, "Owner away"))
@@ -171,7 +171,7 @@ const reopen_five = "Reopen Acme's order for 5 Elm St, street half"
 
 fn steps_shown(tab: BrowserTab) -> List<Text> { tab.texts(css(".order-history small")) }
 
-test "an officer reopens it from the record, and it's overdue at once if its day has passed"
+test "an officer reopens an order from the record, and it's overdue if its day has passed"
     with test_tabs {
   play(() => {
     Ordered { town, olga, inspection, .. } = two_orders()
@@ -194,7 +194,7 @@ test "an officer reopens it from the record, and it's overdue at once if its day
   })
 }
 
-test "a press from an older screen is refused, and every step is kept in order" with test_tabs {
+test "a reopening from an older screen is refused, and every step is kept in order" with test_tabs {
   play(() => {
     Ordered { town, olga, inspection, .. } = two_orders()
     record = "/addresses/{town.home(5)}"
@@ -252,7 +252,7 @@ test "a cancellation from an older screen doesn't undo a reopening" with test_ta
   })
 }
 
-test "a contractor's people have no button to reopen it, and their request is refused"
+test "a contractor's people have no button to reopen an order, and their request is refused"
     with test_tabs {
   play(() => {
     Ordered { town, olga, inspection, .. } = two_orders()
@@ -286,7 +286,8 @@ test "a reopened order can be done, which is final and keeps its steps" with tes
   })
 }
 
-test "its contractor still sees every step once the address has been removed" with test_tabs {
+test "a contractor still sees every step of a reopened order once its address has been removed"
+    with test_tabs {
   play(() => {
     Ordered { town, olga, inspection, .. } = two_orders()
     olga.send(cancelling(inspection, "Owner away"))

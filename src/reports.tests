@@ -29,7 +29,7 @@ test "the months add up, and only accepted replacements are credited" {
   })
 }
 
-test "each stage has its own count" {
+test "a report counts its drafts, waiting, returned and accepted lines apart" {
   play(() => {
     Town { admin, acme, elm, .. } = small_town()
     days = [1, 2, 3, 4].map(day => "2027-02-0{day}")

@@ -56,7 +56,7 @@ test "an officer is told that a return finishes the home, and may go on" {
   })
 }
 
-test "returning the line that saw copper has no such warning" {
+test "returning a line that saw copper has no warning that it clears the half" {
   play(() => {
     town = small_town()
     _ = disputed_home(town)
@@ -67,7 +67,7 @@ test "returning the line that saw copper has no such warning" {
   })
 }
 
-test "a warning that falls due while the dialog is open stops one press" {
+test "a return's warning that falls due while the dialog is open stops one press" {
   play(() => {
     town = small_town()
     _ = disputed_home(town)
@@ -88,7 +88,7 @@ test "a warning that falls due while the dialog is open stops one press" {
   })
 }
 
-test "so does one that now says that the home is finished" {
+test "a return's warning that comes to say that the home is finished stops one press" {
   play(() => {
     town = small_town()
     Town { admin, acme, brook, elm, .. } = town
@@ -108,7 +108,7 @@ test "so does one that now says that the home is finished" {
   })
 }
 
-test "a warning that's there when the dialog opens stops no press" {
+test "a return's warning that's there when the dialog opens stops no press" {
   play(() => {
     town = small_town()
     _ = disputed_home(town)

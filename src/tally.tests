@@ -1,4 +1,4 @@
-test "a tally of one of each kind of home" {
+test "a tally counts each kind of home, with the best and the worst case" {
   tally = of([
     Pipe { street: :replaced, private: :lead_free },
     Pipe { street: :replaced, private: :lead },

@@ -213,7 +213,7 @@ test "a returned line that saw no lead, or replaced it, raises no warning" {
 
 // ## About another contractor's order
 
-test "it has a warning for officers alone, and is credited if it's accepted by itself" {
+test "replacing a half that a rival was sent to warns only officers, and is accepted by itself" {
   play(() => {
     town = elm_street()
     Town { admin, acme, brook, .. } = town
@@ -246,7 +246,7 @@ test "it has a warning for officers alone, and is credited if it's accepted by i
   })
 }
 
-test "there's none on the ordered firm's own line, on a sighting, or once the order is cancelled" {
+test "an order brings no warning on its own firm's line, on a sighting, or once it's cancelled" {
   play(() => {
     town = elm_street()
     Town { admin, acme, brook, .. } = town

@@ -453,7 +453,7 @@ test "the server agrees with a plain model" (steps: Steps) {
 }
 
 // Generated runs are mostly short, so this one takes every kind of step, and compares after each.
-test "they agree all through a year's work" {
+test "the server and the plain model agree all through a year's work" {
   set_time_limit(2m)
   lead = Job { house: :elm, half: :street, material: :lead, is_replaced: false, day: :long_ago }
   dug = Job { ..lead, is_replaced: true, day: :december }

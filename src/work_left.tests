@@ -45,7 +45,7 @@ test "the overview counts partial replacements for an officer, and only they can
   })
 }
 
-test "the list is searched in any spelling, and filtered by neighborhood and group" {
+test "Work left is searched in any spelling, and filtered by neighborhood and group" {
   play(() => {
     tab = elm_street().admin.open_tab("/")
     for (query, expected) in [

@@ -48,7 +48,7 @@ test "an address that a line names stays as it is" {
   expect broken_by("olga", before, db => db.homes.remove("elm")).contains("stays as it is")
 }
 
-test "so does one that only a line's history names" {
+test "an address that only a line's history names stays as it is" {
   var before = with_anns_line(:draft)
   before.homes.put("oak", Home { address: "1 Oak St", neighborhood: "Mill" })
   for person in ["ann", "bo"] {

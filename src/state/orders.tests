@@ -145,7 +145,7 @@ test "an officer reopens the same order, and its cancellations and reopenings ar
   expect broken_by("olga", before, db => put_closed(edit db, cancelled())).contains("only changes")
 }
 
-test "it isn't reopened if it was done, or if its half or its address has moved on" {
+test "an order isn't reopened if it was done, or if its half or its address has moved on" {
   change = each("none", "done", "inspected", "ordered", "removed", "moved", "another goes too")
   var before = elm_with(if change == "inspected" { [saw(:street, :lead)] } else { [] })
   put_closed(edit before, cancelled())

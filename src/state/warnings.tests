@@ -40,14 +40,14 @@ test "an officer has seen a line's warnings before accepting it" {
   expect may_accept(work, Work { ..other, half: :private }, :waiting, [])
 }
 
-test "that goes for a rival claim too, and for a replaced pipe that had no lead" {
+test "an officer is warned of a rival claim, and of a replaced pipe that had no lead" {
   expect not may_accept(replaced(:street), replaced(:street), :waiting, [])
   copper = Work { ..replaced(:street), material: :copper }
   expect not may_accept(copper, saw(:private, :lead), :waiting, [])
   expect may_accept(copper, saw(:private, :lead), :waiting, [:nothing_to_replace])
 }
 
-test "and for lead that was seen on a replacement's day, unless by the same contractor" {
+test "an officer is warned of lead seen on a replacement's day, unless by the same contractor" {
   (dug, lead) = (replaced(:street), saw(:street, each(:lead, :galvanized)))
   (work, other) = each((dug, lead), (lead, dug))
   expect not may_accept(work, other, each(:waiting, :accepted), [])
@@ -94,7 +94,7 @@ fn may_accept_corrected(versions: [Entry], told: Entry?) -> Bool {
   broken.is_empty()
 }
 
-test "and for the last thing that the line itself said otherwise, apart from its note" {
+test "an officer is warned of the last thing that a line said otherwise, apart from its note" {
   latest = draft_by("ann").entry
   (work, noted) = (latest.work, Entry { ..latest, note: "Other" })
   oldest = Entry { ..latest, work: saw(:private, :iron) }
