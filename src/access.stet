@@ -106,10 +106,10 @@ pub fn contractor_name(db: State, _viewer: Viewer, id: Str) -> Text {
 // ## Seeing lines
 
 // A line that the viewer may see.
-pub data OpenLine { id: Text, contractor_id: Text, line: Line }
+pub data ReadableLine { id: Text, contractor_id: Text, line: Line }
 
 // This is the only way into a saved line.
-pub fn open(viewer: Viewer, id: Str, stored: Private<Line>) -> OpenLine? {
+pub fn read_line(viewer: Viewer, id: Str, stored: Private<Line>) -> ReadableLine? {
   // A contractor gets only their own lines, and an officer never gets a draft.
   claim if result is some(found) {
     if viewer.contractor_id is some(own) {
@@ -121,36 +121,36 @@ pub fn open(viewer: Viewer, id: Str, stored: Private<Line>) -> OpenLine? {
 
   line = try stored.read(private_rows.read_as(viewer.contractor_id else stored.owner))
   if viewer.contractor_id is none and line.status is :draft { return none }
-  OpenLine { id, contractor_id: stored.owner, line }
+  ReadableLine { id, contractor_id: stored.owner, line }
 }
 
-fn open_all(viewer: Viewer, rows: [(Text, Private<Line>)]) -> List<OpenLine> {
-  rows.filter_map(((id, stored)) => open(viewer, id, stored))
+fn read_lines(viewer: Viewer, rows: [(Text, Private<Line>)]) -> List<ReadableLine> {
+  rows.filter_map(((id, stored)) => read_line(viewer, id, stored))
 }
 
-pub fn lines_at(db: State, viewer: Viewer, home_id: Str) -> List<OpenLine> {
+pub fn lines_at(db: State, viewer: Viewer, home_id: Str) -> List<ReadableLine> {
   claim every found in result {
     db.lines.row(found.id) is some(stored)
-      and open(viewer, found.id, stored) == found
+      and read_line(viewer, found.id, stored) == found
       and found.line.entry.home_id == home_id
   }
 
   claim every id: Text {
     if db.lines.row(id) is some(stored)
-        and open(viewer, id, stored) is some(found)
+        and read_line(viewer, id, stored) is some(found)
         and found.line.entry.home_id == home_id {
       result.has(found)
     }
   }
 
-  open_all(viewer, db.lines_at(home_id))
+  read_lines(viewer, db.lines_at(home_id))
 }
 
 // Gives the lines that are at a home, or whose history is.
-pub fn lines_naming(db: State, viewer: Viewer, home_id: Text) -> List<OpenLine> {
+pub fn lines_naming(db: State, viewer: Viewer, home_id: Text) -> List<ReadableLine> {
   claim every id: Text {
     if db.lines.row(id) is some(stored)
-        and open(viewer, id, stored) is some(found)
+        and read_line(viewer, id, stored) is some(found)
         and found.line.names(home_id) {
       result.has(found)
     }
@@ -163,11 +163,11 @@ pub fn lines_naming(db: State, viewer: Viewer, home_id: Text) -> List<OpenLine> 
     }
   }
 
-  open_all(viewer, rows)
+  read_lines(viewer, rows)
 }
 
-pub fn waiting_lines(db: State, viewer: Viewer) -> List<OpenLine> {
-  open_all(viewer, db.lines.all_by(it => it.status).under(Status.waiting.name).to_list())
+pub fn waiting_lines(db: State, viewer: Viewer) -> List<ReadableLine> {
+  read_lines(viewer, db.lines.all_by(it => it.status).under(Status.waiting.name).to_list())
 }
 
 // Counts the lines that are waiting for an officer, or that have been returned to a contractor.
@@ -184,7 +184,7 @@ pub fn lines_of(
   viewer: Viewer,
   contractor_id: Str,
   month: YearMonth? = none,
-) -> List<OpenLine> {
+) -> List<ReadableLine> {
   claim if succeeds and month is none {
     every half: Half {
       result.count(found => on_record.earns_credit(found.line, half))
@@ -201,14 +201,14 @@ pub fn lines_of(
 
   prove every half: Half {
     if month is none {
-      open_all(viewer, rows).count(found => on_record.earns_credit(found.line, half))
+      read_lines(viewer, rows).count(found => on_record.earns_credit(found.line, half))
         == on_record.credits(db, contractor_id, half)
     }
   } by {
     no_credit_is_hidden(viewer, rows, half)
   }
 
-  open_all(viewer, rows)
+  read_lines(viewer, rows)
 }
 
 proof fn no_credit_is_hidden(viewer: Viewer, rows: [(Text, Private<Line>)], half: Half) {
@@ -216,7 +216,7 @@ proof fn no_credit_is_hidden(viewer: Viewer, rows: [(Text, Private<Line>)], half
     viewer.contractor_id is none or viewer.contractor_id == stored.owner
   } {
     rows
-        .filter_map(((id, stored)) => open(viewer, id, stored))
+        .filter_map(((id, stored)) => read_line(viewer, id, stored))
         .count(found => on_record.earns_credit(found.line, half))
       == rows.count(
         ((_, stored)) => state.line_of(stored) is some(line) and on_record.earns_credit(line, half)
@@ -237,21 +237,19 @@ pub type Action = correct | delete | hand_in | withdraw | accept | send_back
 
 // Returns why the viewer may not do `action` to this line, or none if they may. The page's buttons
 // come from this too, so it offers only what the server would allow.
-pub fn refusal(viewer: Viewer, open_line: OpenLine, action: Action) -> Str? {
+pub fn refusal(viewer: Viewer, found: ReadableLine, action: Action) -> Str? {
   if action is :accept | :send_back {
     if viewer.contractor_id is not none { return "Only a program officer can decide on a line." }
-    if open_line.line.writers.has(viewer.id) {
+    if found.line.writers.has(viewer.id) {
       return "You had a hand in that line, so another officer has to decide on it."
     }
 
-    return officers_refusal(action, open_line.line.status)
+    return officers_refusal(action, found.line.status)
   }
 
-  if viewer.contractor_id != open_line.contractor_id {
-    return "Only its contractor can change a line."
-  }
+  if viewer.contractor_id != found.contractor_id { return "Only its contractor can change a line." }
 
-  contractors_refusal(action, open_line.line.status)
+  contractors_refusal(action, found.line.status)
 }
 
 // The first row that matches wins.
@@ -275,10 +273,10 @@ table officers_refusal(action: Action, status: Status) -> Str? {
 
 // Returns the line if the viewer may do `action` to it. Someone who may not see it can't tell that
 // it exists.
-pub fn line_for(db: State, viewer: Viewer, id: Str, action: Action) -> OpenLine {
+pub fn line_for(db: State, viewer: Viewer, id: Str, action: Action) -> ReadableLine {
   missing = calls.not_found("That line doesn't exist, or has been deleted.")
   stored = db.lines.get(id) else fail missing
-  found = open(viewer, id, stored) else fail missing
+  found = read_line(viewer, id, stored) else fail missing
   if refusal(viewer, found, action) is some(reason) { fail calls.forbidden(reason) }
   found
 }
@@ -286,35 +284,35 @@ pub fn line_for(db: State, viewer: Viewer, id: Str, action: Action) -> OpenLine 
 // ## Seeing orders
 
 // An order that the viewer may see.
-pub data FoundOrder { contractor_id: Text, order: Order }
+pub data ReadableOrder { contractor_id: Text, order: Order }
 
 // This is the only way into a saved order.
-pub fn read_order(viewer: Viewer, stored: Private<Order>) -> FoundOrder? {
+pub fn read_order(viewer: Viewer, stored: Private<Order>) -> ReadableOrder? {
   // A contractor gets just their own orders, and an officer gets them all.
   claim (result is not none)
     == (viewer.contractor_id is none or viewer.contractor_id == stored.owner)
 
   order = try stored.read(private_rows.read_as(viewer.contractor_id else stored.owner))
-  FoundOrder { contractor_id: stored.owner, order }
+  ReadableOrder { contractor_id: stored.owner, order }
 }
 
-pub fn open_order_on(db: State, viewer: Viewer, home_id: Str, half: Half) -> FoundOrder? {
+pub fn open_order_on(db: State, viewer: Viewer, home_id: Str, half: Half) -> ReadableOrder? {
   read_order(viewer, try db.open_orders.get(keys.of_half(home_id, half)))
 }
 
-pub fn closed_order(db: State, viewer: Viewer, key: ClosedKey) -> FoundOrder? {
+pub fn closed_order(db: State, viewer: Viewer, key: ClosedKey) -> ReadableOrder? {
   read_order(viewer, try db.closed_orders.get(key))
 }
 
-pub fn open_orders(db: State, viewer: Viewer) -> List<FoundOrder> {
+pub fn open_orders(db: State, viewer: Viewer) -> List<ReadableOrder> {
   db.open_orders.all().values().filter_map(stored => read_order(viewer, stored))
 }
 
-pub fn closed_orders(db: State, viewer: Viewer) -> List<FoundOrder> {
+pub fn closed_orders(db: State, viewer: Viewer) -> List<ReadableOrder> {
   db.closed_orders.all().values().filter_map(stored => read_order(viewer, stored))
 }
 
-pub fn orders_at(db: State, viewer: Viewer, home_id: Text) -> List<FoundOrder> {
+pub fn orders_at(db: State, viewer: Viewer, home_id: Text) -> List<ReadableOrder> {
   rows =
     db.closed_orders.all().under(home_id).values() + db.open_orders.all().under(home_id).values()
   rows.filter_map(stored => read_order(viewer, stored))

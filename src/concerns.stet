@@ -3,7 +3,7 @@
 import server/private_rows { Private }
 import ../share/pipe { Half, Work }
 import ./access
-import ./access { OpenLine, Viewer }
+import ./access { ReadableLine, Viewer }
 import ./homes
 import ./line { Entry, Line }
 import ./line_rules { Other }
@@ -38,7 +38,7 @@ pub data Clearing { half: Half, finishes_home: Bool }
 // ## A line's warnings
 
 // Gives those that this viewer sees beside the line, in the order in which they're shown.
-pub fn on_line(db: State, viewer: Viewer, found: OpenLine) -> List<Concern> {
+pub fn on_line(db: State, viewer: Viewer, found: ReadableLine) -> List<Concern> {
   // An officer is shown each warning that's due, and none if none is.
   claim if viewer.contractor_id is none and found.line.status is :waiting {
     db.is_covered_by(result, found.id, found.contractor_id, found.line)
@@ -53,7 +53,7 @@ pub fn on_line(db: State, viewer: Viewer, found: OpenLine) -> List<Concern> {
 
 // Compares a line with the others that this viewer may see, so a contractor learns nothing of a
 // rival's line until it's accepted.
-fn from_lines(db: State, viewer: Viewer, found: OpenLine) -> List<Concern> {
+fn from_lines(db: State, viewer: Viewer, found: ReadableLine) -> List<Concern> {
   spec work = found.line.entry.work
   spec others = db.work_beside(found.id, found.contractor_id, found.line.entry.home_id)
   claim if viewer.contractor_id is none and found.line.status is :waiting {
@@ -122,7 +122,7 @@ proof fn an_officer_sees_all_pending(
 ) {
   claim if viewer.contractor_id is none {
     rows
-        .filter_map(((other_id, stored)) => access.open(viewer, other_id, stored))
+        .filter_map(((other_id, stored)) => access.read_line(viewer, other_id, stored))
         .filter(other => other.id != id and is_pending(other.line))
         .map(other => Other {
           work: other.line.entry.work,
@@ -137,7 +137,7 @@ proof fn an_officer_sees_all_pending(
   }
 }
 
-fn from_order(db: State, viewer: Viewer, found: OpenLine) -> Concern? {
+fn from_order(db: State, viewer: Viewer, found: ReadableLine) -> Concern? {
   // A contractor is never given this about a line of theirs.
   claim if viewer.contractor_id == found.contractor_id { result is none }
 
@@ -279,7 +279,7 @@ pub proof fn handing_in_lifts_no_warning(work: Work, others: [Report], later: [R
 
 // ## A return's warning
 
-pub fn on_return(db: State, viewer: Viewer, found: OpenLine) -> Clearing? {
+pub fn on_return(db: State, viewer: Viewer, found: ReadableLine) -> Clearing? {
   if found.line.status is not :accepted { return none }
   if access.refusal(viewer, found, :send_back) is not none { return none }
   Entry { home_id, work, .. } = found.line.entry
@@ -293,7 +293,12 @@ pub fn on_return(db: State, viewer: Viewer, found: OpenLine) -> Clearing? {
 }
 
 // An officer is warned of just what a return will do, and isn't if it will clear nothing.
-pub proof fn the_warning_comes_true(before: State, after: State, viewer: Viewer, found: OpenLine) {
+pub proof fn the_warning_comes_true(
+  before: State,
+  after: State,
+  viewer: Viewer,
+  found: ReadableLine,
+) {
   require found.line.status is :accepted and access.refusal(viewer, found, :send_back) is none
   require after.findings.differs_only_at(before.findings, found.id)
   require after.findings.row(found.id) is none

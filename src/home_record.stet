@@ -4,7 +4,7 @@ import time
 import server/backend { Now, User }
 import ../share/pipe { Pipe, Standing, Work }
 import ./access
-import ./access { OpenLine, Viewer }
+import ./access { ReadableLine, Viewer }
 import ./homes
 import ./homes { Place }
 import ./on_record
@@ -63,7 +63,7 @@ export query get(user: User, db: State, now: Now, id: Text) -> Record {
   }
 }
 
-fn events_of(db: State, viewer: Viewer, found: OpenLine, home_id: Str) -> List<Event> {
+fn events_of(db: State, viewer: Viewer, found: ReadableLine, home_id: Str) -> List<Event> {
   found.line.history.map(step => Event {
     contractor: access.contractor_name(db, viewer, found.contractor_id),
     work: step.entry.work,

@@ -7,7 +7,7 @@ import ../share/address
 import ../share/pipe { Half, Material, Work }
 import ../share/status { Status }
 import ./access
-import ./access { OpenLine, Viewer }
+import ./access { ReadableLine, Viewer }
 import ./allowed
 import ./line { Entry, Line, Step }
 import ./sightings
@@ -31,7 +31,7 @@ pub data Fields {
 // line which was changed and then changed back still counts as changed.
 pub data Version { key id: Text, status: Status, steps: Int, fields: Fields }
 
-pub fn version_of(found: OpenLine) -> Version {
+pub fn version_of(found: ReadableLine) -> Version {
   Line { entry, status, history, .. } = found.line
   Version { id: found.id, status, steps: history.size, fields: fields_of(entry) }
 }
@@ -222,7 +222,7 @@ fn count_unsettled(db: State, viewer: Viewer, home_id: Text) -> Int {
 proof fn a_contractor_sees_its_unsettled(viewer: Viewer, rows: [(Text, Private<Line>)]) {
   claim if viewer.contractor_id is some(own) {
     rows
-        .filter_map(((id, stored)) => access.open(viewer, id, stored))
+        .filter_map(((id, stored)) => access.read_line(viewer, id, stored))
         .count(it => line.is_unsettled(it.line.status))
       == rows.count(((_, stored)) => state.is_unsettled_by(own, stored))
   }
@@ -256,7 +256,7 @@ pub fn is_written(db: State, viewer: Viewer, entry: Entry, own_id: Text? = none)
 
 // Gives the viewer's lines that reported the same work at the same address, at any step of their
 // history.
-pub fn that_once_said(db: State, viewer: Viewer, entry: Entry) -> List<OpenLine> {
+pub fn that_once_said(db: State, viewer: Viewer, entry: Entry) -> List<ReadableLine> {
   claim if viewer.contractor_id is some(own) and allowed.was_handed_in(db, own, entry) {
     not result.is_empty()
   }

@@ -22,7 +22,7 @@ import ./steps
 
 // Only these can look inside a saved line or order. This doesn't cover a copy of what's in one.
 claim never uses private_rows.read_as except [
-  access.open,
+  access.read_line,
   access.read_order,
   state.State.rules,
   state.State.invariants,

@@ -6,7 +6,7 @@ import server/private_rows { Private }
 import ../share/address
 import ../share/pipe { Condition, Half }
 import ./access
-import ./access { FoundOrder, Viewer }
+import ./access { ReadableOrder, Viewer }
 import ./allowed
 import ./keys { HalfKey }
 import ./lines { Version }
@@ -239,7 +239,7 @@ spec fn is_settled(db: State, line: Version) -> Bool {
   if line.fields.home_id is some(id) { db.has_no_spent_order(keys.of_half(id, line.fields.half)) }
 }
 
-fn close(edit db: State, key: HalfKey, found: FoundOrder, ending: Ending) {
+fn close(edit db: State, key: HalfKey, found: ReadableOrder, ending: Ending) {
   closed = Order { ..found.order, ending }
   db.open_orders.remove(key)
   db.closed_orders.insert(keys.of_closed(key, closed.id), Private(found.contractor_id, closed))

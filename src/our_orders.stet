@@ -7,7 +7,7 @@ import server/backend { Now, User }
 import ../share/address
 import ../share/status { Status }
 import ./access
-import ./access { FoundOrder, Viewer }
+import ./access { ReadableOrder, Viewer }
 import ./order { Order }
 import ./shown_order
 import ./shown_order { ShownOrder }
@@ -41,7 +41,7 @@ export query list(user: User, db: State, now: Now, query: Query) -> ServerPage<O
 }
 
 // Gives the open orders. A day's are in the order in which a crew would walk them.
-fn by_due_day(db: State, viewer: Viewer) -> List<FoundOrder> {
+fn by_due_day(db: State, viewer: Viewer) -> List<ReadableOrder> {
   access.open_orders(db, viewer)
     .map(it => ((it.order.due, address.walking_order(it.order.address), Int(it.order.half)), it))
     .sorted_by(((place, _)) => place)

@@ -32,20 +32,21 @@ pub table Day | date: Str    | days_before_march: Int {
 
 pub fn Day.month(self) -> Text { @date.first_bytes(7) }
 
-pub data Job { house: House, half: Half, material: Material, is_replaced: Bool, day: Day }
+// What a line says: where its crew went, and its work there.
+pub data Visit { house: House, half: Half, material: Material, is_replaced: Bool, day: Day }
 
 // `history` has what it said at each step.
 pub data ModelLine {
   id: Text,
   firm: Firm,
-  job: Job,
+  visit: Visit,
   status: Status = :draft,
-  history: List<Job> = [],
+  history: List<Visit> = [],
 }
 
 pub fn ModelLine.move_to(edit self, status: Status) {
   @status = status
-  @history.push(@job)
+  @history.push(@visit)
 }
 
 pub type OrderStatus = open | done | cancelled
@@ -86,22 +87,22 @@ pub fn Model.places_of(self, firm: Firm, status: Status) -> List<Int> {
 
 // ## What's allowed
 
-pub fn Model.may_say(self, firm: Firm, job: Job) -> Bool {
-  not @removed.has(job.house)
-    and not @lines.any(it => it.firm == firm and it.job == job and it.status is not :withdrawn)
+pub fn Model.may_say(self, firm: Firm, visit: Visit) -> Bool {
+  not @removed.has(visit.house)
+    and not @lines.any(it => it.firm == firm and it.visit == visit and it.status is not :withdrawn)
 }
 
-pub fn Model.has_handed_in(self, firm: Firm, job: Job) -> Bool {
-  @lines.any(it => it.firm == firm and it.history.has(job))
+pub fn Model.has_handed_in(self, firm: Firm, visit: Visit) -> Bool {
+  @lines.any(it => it.firm == firm and it.history.has(visit))
 }
 
 pub fn Model.may_credit(self, more: [ModelLine]) -> Bool {
-  dug = (@accepted() + more).filter(line => line.job.is_replaced)
-  Set.of(dug.map(line => (line.job.house.name, line.job.half.name))).size == dug.size
+  dug = (@accepted() + more).filter(line => line.visit.is_replaced)
+  Set.of(dug.map(line => (line.visit.house.name, line.visit.half.name))).size == dug.size
 }
 
 pub fn Model.names(self, house: House) -> Bool {
-  @lines.any(line => line.job.house == house or line.history.any(job => job.house == house))
+  @lines.any(line => line.visit.house == house or line.history.any(visit => visit.house == house))
 }
 
 // ## What's shown
@@ -111,13 +112,13 @@ fn Model.accepted(self) -> List<ModelLine> { @lines.filter(line => line.status i
 // Follows one half through time.
 pub fn Model.condition(self, house: House, half: Half) -> Condition {
   var known = Condition.unknown
-  for job in @accepted().map(line => line.job).sorted_by(it => (it.day.date, it.is_replaced)) {
-    if job.house != house or job.half != half { continue }
-    if job.is_replaced {
+  for visit in @accepted().map(line => line.visit).sorted_by(it => (it.day.date, it.is_replaced)) {
+    if visit.house != house or visit.half != half { continue }
+    if visit.is_replaced {
       known = :replaced
-    } else if job.material is :lead | :galvanized {
+    } else if visit.material is :lead | :galvanized {
       known = :lead
-    } else if job.material is not :unknown and known is :unknown {
+    } else if visit.material is not :unknown and known is :unknown {
       known = :lead_free
     }
   }
@@ -138,27 +139,27 @@ pub fn Model.standing(self, house: House) -> Standing {
 }
 
 // Gives the earlier version that a line's warning has.
-pub fn ModelLine.corrected_from(self) -> Job? {
-  var found: Job? = none
-  for job in @history {
-    if @status is :waiting and job != @job { found = job }
+pub fn ModelLine.corrected_from(self) -> Visit? {
+  var found: Visit? = none
+  for visit in @history {
+    if @status is :waiting and visit != @visit { found = visit }
   }
 
   found
 }
 
 // Gives every step in a house's record. `reader` is none for an officer.
-pub fn Model.steps_in_record(self, house: House, reader: Firm?) -> List<(Firm, Job)> {
+pub fn Model.steps_in_record(self, house: House, reader: Firm?) -> List<(Firm, Visit)> {
   @lines
     .filter(line => reader is none or reader == line.firm)
-    .filter(line => line.history.any(job => job.house == house))
-    .flat_map(line => line.history.map(job => (line.firm, job)))
+    .filter(line => line.history.any(visit => visit.house == house))
+    .flat_map(line => line.history.map(visit => (line.firm, visit)))
 }
 
 // Tries returning the line, and sees what becomes of its house.
 pub fn Model.clearing(self, line: ModelLine) -> Clearing? {
   after = Model { ..self, lines: @lines.filter(it => it.id != line.id) }
-  house = line.job.house
+  house = line.visit.house
   half = try Half.all.first_where(
     it => @condition(house, it) is :lead and after.condition(house, it) is :replaced | :lead_free
   )
@@ -200,7 +201,7 @@ const months: [Str] = [
 pub fn Model.trend(self) -> List<(Text, Remaining)> {
   var trend = List<(Text, Remaining)>()
   for month in months {
-    then = Model { ..self, lines: @accepted().filter(line => line.job.day.month() <= month) }
+    then = Model { ..self, lines: @accepted().filter(line => line.visit.day.month() <= month) }
     if then.lines.is_empty() and month != "2027-03" { trend.clear() }
     trend.push((month, then.tally(@houses()).homes_left))
   }
@@ -209,8 +210,8 @@ pub fn Model.trend(self) -> List<(Text, Remaining)> {
 }
 
 pub fn Model.pace(self) -> Pace? {
-  replaced =
-    @accepted().count(it => it.job.is_replaced and it.job.day is :december | :january | :february)
+  replaced = @accepted()
+    .count(it => it.visit.is_replaced and it.visit.day is :december | :january | :february)
   left = @halves_left(@houses(), Half.all)
   if replaced == 0 or left.worst == 0 { return none }
   months_left = Remaining {
@@ -231,9 +232,9 @@ pub fn Model.sheet_row(self, house: House) -> Text {
   var row = "{house.address},{house.neighborhood},{@standing(house).label}"
   for half in Half.all {
     dug = @accepted()
-      .first_where(it => it.job.is_replaced and (it.job.house, it.job.half) == (house, half))
+      .first_where(it => it.visit.is_replaced and (it.visit.house, it.visit.half) == (house, half))
     row.add(
-      ",{@condition(house, half).label},{dug?.firm.label else ""},{dug?.job.day.date else ""}"
+      ",{@condition(house, half).label},{dug?.firm.label else ""},{dug?.visit.day.date else ""}"
     )
   }
 
@@ -241,14 +242,14 @@ pub fn Model.sheet_row(self, house: House) -> Text {
 }
 
 pub fn counts(lines: [ModelLine]) -> Counts {
-  dug = lines.filter(line => line.status is :accepted and line.job.is_replaced)
+  dug = lines.filter(line => line.status is :accepted and line.visit.is_replaced)
   Counts {
     drafts: lines.count(line => line.status is :draft),
     waiting: lines.count(line => line.status is :waiting),
     returned: lines.count(line => line.status is :returned),
     accepted: lines.count(line => line.status is :accepted),
-    street_credits: dug.count(line => line.job.half is :street),
-    private_credits: dug.count(line => line.job.half is :private),
+    street_credits: dug.count(line => line.visit.half is :street),
+    private_credits: dug.count(line => line.visit.half is :private),
   }
 }
 
@@ -290,7 +291,7 @@ pub fn Model.is_overdue(self, order: ModelOrder) -> Bool {
 pub fn Model.our_lines(self, order: ModelOrder) -> List<Status> {
   var found = Set<Text>()
   for line in @lines {
-    if (line.firm, line.job.house, line.job.half) == (order.firm, order.house, order.half) {
+    if (line.firm, line.visit.house, line.visit.half) == (order.firm, order.house, order.half) {
       found.add(line.status.name)
     }
   }
@@ -302,8 +303,8 @@ pub fn Model.our_lines(self, order: ModelOrder) -> List<Status> {
 
 // Gives the firm whose order an officer is warned of, beside this line.
 pub fn Model.sent_instead(self, line: ModelLine) -> Firm? {
-  order = try @open_order(line.job.house, line.job.half)
-  if line.status is :waiting and line.job.is_replaced and order.firm != line.firm {
+  order = try @open_order(line.visit.house, line.visit.half)
+  if line.status is :waiting and line.visit.is_replaced and order.firm != line.firm {
     order.firm
   } else {
     none
@@ -338,21 +339,21 @@ fn Model.half_left(self, house: House, half: Half) -> HalfLeft? {
     else => return none
   }
 
-  here = @lines.filter(it => it.job.house == house)
+  here = @lines.filter(it => it.visit.house == house)
   dug = here.first_where(
-    it => it.status is :accepted and it.job.is_replaced and it.job.half != half
+    it => it.status is :accepted and it.visit.is_replaced and it.visit.half != half
   )
   HalfLeft {
     address: house.address,
     half,
     group,
     days_since: if group == 1 {
-      dug.map(it => it.job.day.days_before_march + @today - 1)
+      dug.map(it => it.visit.day.days_before_march + @today - 1)
     } else {
       none
     },
-    is_waiting: here.any(it => it.job.half == half and it.status is :waiting),
-    is_returned: here.any(it => it.job.half == half and it.status is :returned),
+    is_waiting: here.any(it => it.visit.half == half and it.status is :waiting),
+    is_returned: here.any(it => it.visit.half == half and it.status is :returned),
     order_id: @open_order(house, half)?.id,
   }
 }

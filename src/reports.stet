@@ -5,7 +5,7 @@ import server/backend { User }
 import ../share/pipe { Half }
 import ../share/status { Status }
 import ./access
-import ./access { OpenLine }
+import ./access { ReadableLine }
 import ./on_record
 import ./shown_line
 import ./shown_line { ShownLine }
@@ -21,7 +21,7 @@ pub data Counts {
   private_credits: Int,
 }
 
-pub fn count(lines: [OpenLine]) -> Counts {
+pub fn count(lines: [ReadableLine]) -> Counts {
   Counts {
     drafts: with_status(lines, :draft),
     waiting: with_status(lines, :waiting),
@@ -37,11 +37,11 @@ pub spec fn Counts.has_credits_of(self, db: State, contractor_id: Text) -> Bool 
     and @private_credits == on_record.credits(db, contractor_id, :private)
 }
 
-fn with_status(lines: [OpenLine], status: Status) -> Int {
+fn with_status(lines: [ReadableLine], status: Status) -> Int {
   lines.count(found => found.line.status == status)
 }
 
-fn credits(lines: [OpenLine], half: Half) -> Int {
+fn credits(lines: [ReadableLine], half: Half) -> Int {
   claim result == lines.count(found => on_record.earns_credit(found.line, half))
 
   lines.count(found => {
@@ -66,7 +66,7 @@ export query all(user: User, db: State, contractor_id: Text) -> Reports {
 
   viewer = access.viewer(db, user)
   lines = access.lines_of(db, viewer, contractor_id)
-  var by_month = Map<YearMonth, List<OpenLine>>()
+  var by_month = Map<YearMonth, List<ReadableLine>>()
   for found in lines {
     by_month.get_or_insert(found.line.entry.work.day.year_month(), []).push(found)
   }

@@ -3,7 +3,7 @@ import fields
 import ../share/pipe { Standing }
 import ../share/status { Status }
 import ./access
-import ./access { Action, OpenLine, Viewer }
+import ./access { Action, ReadableLine, Viewer }
 import ./account
 import ./concerns
 import ./concerns { Clearing, Concern }
@@ -31,11 +31,11 @@ pub ShownLine is fields.Fields
 pub data ShownStep { status: Status, by: Text, at: Moment, reason: Text }
 
 // Gives them in the order in which the work was done.
-pub fn all(db: State, viewer: Viewer, found: [OpenLine]) -> List<ShownLine> {
+pub fn all(db: State, viewer: Viewer, found: [ReadableLine]) -> List<ShownLine> {
   found.map(it => one(db, viewer, it)).sorted_by(shown => shown.version.fields.day)
 }
 
-pub fn one(db: State, viewer: Viewer, found: OpenLine) -> ShownLine {
+pub fn one(db: State, viewer: Viewer, found: ReadableLine) -> ShownLine {
   home_id = found.line.entry.home_id
   ShownLine {
     version: lines.version_of(found),
@@ -60,7 +60,7 @@ pub fn shown_step(db: State, step: Step) -> ShownStep {
   }
 }
 
-fn would_make(db: State, viewer: Viewer, found: OpenLine) -> Standing? {
+fn would_make(db: State, viewer: Viewer, found: ReadableLine) -> Standing? {
   if access.refusal(viewer, found, :accept) is not none { return none }
   entry = found.line.entry
   accepted = access.accepted_work(db, viewer, entry.home_id)

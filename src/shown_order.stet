@@ -4,7 +4,7 @@ import time
 import ../share/job { Job }
 import ../share/pipe { Half }
 import ./access
-import ./access { FoundOrder, Viewer }
+import ./access { ReadableOrder, Viewer }
 import ./account
 import ./order { Ending, Order, Reopening }
 import ./state { State }
@@ -30,7 +30,7 @@ pub data ShownOrder {
 
 pub ShownOrder is fields.Fields
 
-pub fn one(db: State, viewer: Viewer, found: FoundOrder, today: time.Date) -> ShownOrder {
+pub fn one(db: State, viewer: Viewer, found: ReadableOrder, today: time.Date) -> ShownOrder {
   Order { id, home_id, address, half, job, due, .. } = found.order
   home = access.home(db, viewer, home_id)
   ShownOrder {

@@ -296,7 +296,7 @@ fn Save.new(before: State, after: State, tx: saved_state.Tx) -> Save {
 }
 
 // Gives a row's contractor and what's inside, whoever's it is. main.stet lets only the rules do so.
-fn opened<T: Owned + Copy>(stored: Private<T>?) -> (Text, T)? {
+fn unwrapped<T: Owned + Copy>(stored: Private<T>?) -> (Text, T)? {
   row = try stored
   (row.owner, try row.read(private_rows.read_as(row.owner)))
 }

@@ -3,7 +3,7 @@
 import calls { Seen }
 import time
 import ../share/status { Status }
-import ./access { OpenLine }
+import ./access { ReadableLine }
 import ./concerns { Concern, Report }
 import ./helpers { replaced }
 import ./line { Step }
@@ -51,12 +51,12 @@ fn draft_by(writer: Str, work: Work = replaced(:street)) -> Line {
 }
 
 fn line_in(db: State, id: Str) -> (Text, Line) {
-  opened(db.lines.get(id)) else panic("no such line")
+  unwrapped(db.lines.get(id)) else panic("no such line")
 }
 
 fn version_in(db: State, id: Str) -> Version {
   (contractor_id, line) = line_in(db, id)
-  lines.version_of(OpenLine { id, contractor_id, line })
+  lines.version_of(ReadableLine { id, contractor_id, line })
 }
 
 fn warning_of(work: Work) -> Concern {

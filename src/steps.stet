@@ -3,7 +3,7 @@ import calls { Seen }
 import server/backend { Tx }
 import ../share/status { Status }
 import ./access
-import ./access { Action, OpenLine, Viewer }
+import ./access { Action, ReadableLine, Viewer }
 import ./allowed
 import ./concerns
 import ./keys
@@ -14,7 +14,7 @@ import ./sightings { Sighting }
 import ./state { State }
 
 // Returns a line if the viewer may do `action` to it, and it's still as they saw it.
-pub fn as_seen(db: State, viewer: Viewer, seen: Version, action: Action) -> OpenLine {
+pub fn as_seen(db: State, viewer: Viewer, seen: Version, action: Action) -> ReadableLine {
   found = access.line_for(db, viewer, seen.id, action)
   Seen.of(seen).check_unchanged(lines.version_of(found))
   found
@@ -132,7 +132,7 @@ fn check_warned(db: State, tx: Tx, sighting: Sighting, is_alone: Bool) {
   }
 }
 
-fn check_not_credited(db: State, found: OpenLine) {
+fn check_not_credited(db: State, found: ReadableLine) {
   entry = found.line.entry
   half = keys.of_half(entry.home_id, entry.work.half)
   if entry.work.is_replaced and db.findings.count_by(it => it.credit, half) > 0 {

@@ -20,7 +20,7 @@ import ./main { play }
 import ./orders { Reason }
 import ./our_orders
 import ./overview
-import ./plain_model { Firm, HalfLeft, House, Job, Model, ModelLine, ModelOrder, OrderStatus }
+import ./plain_model { Firm, HalfLeft, House, Model, ModelLine, ModelOrder, OrderStatus, Visit }
 import ./reports
 import ./review
 import ./work_left
@@ -28,7 +28,7 @@ import ./work_left
 with scenarios
 
 type Pick = Int where 0 <= it <= 5  // counts back from the newest line
-type Sheet = List<Job> where it.size <= 3
+type Sheet = List<Visit> where it.size <= 3
 type Halves = List<(House, Half)> where 1 <= it.size <= 3
 type DaysAhead = Int where -1 <= it <= 1
 type Fate = draft | waiting | accepted | accepted_and_returned
@@ -42,11 +42,11 @@ table Move  | leads_to: Status? {
 }
 
 type Step =
-  | report(Firm, Job, Fate)
-  | finish(Firm, Job)  // the same as an accepted report, so that most runs have some
+  | report(Firm, Visit, Fate)
+  | finish(Firm, Visit)  // the same as an accepted report, so that most runs have some
   | import_sheet(Firm, Sheet)
   | import_again(Firm, Pick)  // all that a line has ever said, whoever's it is
-  | correct(Pick, Job)
+  | correct(Pick, Visit)
   | move(Pick, Move)
   | hand_in_all(Firm)
   | accept_all(Firm)
@@ -78,15 +78,15 @@ fn new_run() -> Run {
 
 fn Run.crew(self, firm: Firm) -> Crew { @crews[Int(firm)] }
 
-fn work_of(job: Job) -> Work {
-  Work { ..saw(job.half, job.material, job.day.date), is_replaced: job.is_replaced }
+fn work_of(visit: Visit) -> Work {
+  Work { ..saw(visit.half, visit.material, visit.day.date), is_replaced: visit.is_replaced }
 }
 
-fn Run.form(self, job: Job) -> Fields { form_for(@home_ids[Int(job.house)], work_of(job)) }
+fn Run.form(self, visit: Visit) -> Fields { form_for(@home_ids[Int(visit.house)], work_of(visit)) }
 
 // This comes from the model, so the server refuses it if its own line differs in any way.
 fn Run.version(self, line: ModelLine) -> Version {
-  Version { id: line.id, status: line.status, steps: line.history.size, fields: @form(line.job) }
+  Version { id: line.id, status: line.status, steps: line.history.size, fields: @form(line.visit) }
 }
 
 fn send<T: Owned>(client: TestClient, call: ExportCall<T>, is_allowed: Bool) -> T? {
@@ -97,13 +97,13 @@ fn send<T: Owned>(client: TestClient, call: ExportCall<T>, is_allowed: Bool) -> 
 
 fn Run.take_step(edit self, step: Step) {
   match step {
-    :report(firm, job, fate) => @report(firm, job, fate)
-    :finish(firm, job) => @report(firm, job, :accepted)
-    :import_sheet(firm, jobs) => @import_sheet(firm, jobs)
+    :report(firm, visit, fate) => @report(firm, visit, fate)
+    :finish(firm, visit) => @report(firm, visit, :accepted)
+    :import_sheet(firm, visits) => @import_sheet(firm, visits)
     :import_again(firm, pick) => if @picked(pick) is some(i) {
-      @import_sheet(firm, @model.lines[i].history + [@model.lines[i].job])
+      @import_sheet(firm, @model.lines[i].history + [@model.lines[i].visit])
     }
-    :correct(pick, job) => if @picked(pick) is some(i) { @correct(i, job) }
+    :correct(pick, visit) => if @picked(pick) is some(i) { @correct(i, visit) }
     :move(pick, move) => if @picked(pick) is some(i) { @move([i], move) }
     :hand_in_all(firm) => @move(@model.places_of(firm, :draft), :hand_in)
     :accept_all(firm) => @move(@model.places_of(firm, :waiting), :accept)
@@ -138,50 +138,53 @@ fn Run.picked(self, pick: Pick) -> Int? {
   if size == 0 { none } else { size - 1 - pick % size }
 }
 
-fn Run.report(edit self, firm: Firm, job: Job, fate: Fate) {
-  writing = Server.lines.write(job.house.other_spelling, @form(job))
-  id = send(@crew(firm).client, writing, @model.may_say(firm, job)) else return
-  @model.lines.push(ModelLine { id, firm, job })
+fn Run.report(edit self, firm: Firm, visit: Visit, fate: Fate) {
+  writing = Server.lines.write(visit.house.other_spelling, @form(visit))
+  id = send(@crew(firm).client, writing, @model.may_say(firm, visit)) else return
+  @model.lines.push(ModelLine { id, firm, visit })
   for move in [Move.hand_in, :accept, :send_back][..Int(fate)] {
     @move([@model.lines.size - 1], move)
   }
 }
 
-fn Run.import_sheet(edit self, firm: Firm, jobs: [Job]) {
-  rows = jobs.map(
+fn Run.import_sheet(edit self, firm: Firm, visits: [Visit]) {
+  rows = visits.map(
     it => "{it.house.other_spelling},{it.half.name},{it.material.name},{it.is_replaced},{it.day.date}"
   )
   crew = @crew(firm)
   importing = Server.imports.drafts("Address,Half,Material,Replaced,Day\n{rows.join("\n")}")
-  outcome = send(crew.client, importing, not jobs.is_empty()) else return
-  unlisted = jobs.count(job => @model.removed.has(job.house))
+  outcome = send(crew.client, importing, not visits.is_empty()) else return
+  unlisted = visits.count(visit => @model.removed.has(visit.house))
   var added = 0
-  for job in jobs {
-    if unlisted > 0 or not @model.may_say(firm, job) or @model.has_handed_in(firm, job) { continue }
-    fields = @form(job)
+  for visit in visits {
+    if unlisted > 0 or not @model.may_say(firm, visit) or @model.has_handed_in(firm, visit) {
+      continue
+    }
+
+    fields = @form(visit)
     shown = lines_in(crew, fields.day.year_month())
     draft = shown.first_where(it => it.version.status is :draft and it.version.fields == fields)
       else panic("it wasn't imported")
-    @model.lines.push(ModelLine { id: draft.version.id, firm, job })
+    @model.lines.push(ModelLine { id: draft.version.id, firm, visit })
     added += 1
   }
 
-  skipped = if unlisted > 0 { 0 } else { jobs.size - added }
+  skipped = if unlisted > 0 { 0 } else { visits.size - added }
   expect (outcome.added, outcome.skipped, outcome.problems.size) == (added, skipped, unlisted)
 }
 
-fn Run.correct(edit self, i: Int, job: Job) {
+fn Run.correct(edit self, i: Int, visit: Visit) {
   line = copy @model.lines[i]
   is_allowed = line.status is :draft | :waiting | :returned
-    and (job == line.job or @model.may_say(line.firm, job))
+    and (visit == line.visit or @model.may_say(line.firm, visit))
   correcting = Server.lines.correct(
     Seen.of(@version(line)),
-    job.house.address,
-    Edit.of(@form(line.job), @form(job)),
+    visit.house.address,
+    Edit.of(@form(line.visit), @form(visit)),
   )
   if send(@crew(line.firm).client, correcting, is_allowed) is none { return }
-  @model.lines[i].job = job
-  if line.status is :returned or (line.status is :waiting and job != line.job) {
+  @model.lines[i].visit = visit
+  if line.status is :returned or (line.status is :waiting and visit != line.visit) {
     @model.lines[i].move_to(:waiting)
   }
 }
@@ -240,7 +243,7 @@ fn Run.warnings(self, crew: Crew, seen: [Version]) -> List<Concern> {
 // Gives each warning that an officer sees at these lines' homes, with the id of its line.
 fn Run.warnings_beside(self, lines: [ModelLine]) -> List<(Text, Concern)> {
   House.all
-    .filter(house => lines.any(line => line.job.house == house))
+    .filter(house => lines.any(line => line.visit.house == house))
     .flat_map(house => @admin.send(Server.home_record.get(@home_ids[Int(house)])).lines)
     .flat_map(shown => shown.concerns.map(it => (shown.version.id, it)))
 }
@@ -345,9 +348,9 @@ fn Run.compare(self) {
     expect reports.totals == plain_model.counts(lines)
     expect listed[Int(firm)].counts
       == plain_model.counts(lines.filter(it => it.status is not :draft))
-    expect reports.months.size == Set.of(lines.map(line => line.job.day.month())).size
+    expect reports.months.size == Set.of(lines.map(line => line.visit.day.month())).size
     for row in reports.months {
-      in_month = lines.filter(line => line.job.day.month() == "{row.month}")
+      in_month = lines.filter(line => line.visit.day.month() == "{row.month}")
       report = crew.client.send(Server.reports.month(crew.id, row.month))
       expect row.counts == plain_model.counts(in_month) and report.counts == row.counts
       expect report.lines.map(it => it.version).sorted_by(it => it.id)
@@ -367,8 +370,8 @@ fn Run.compare(self) {
   @compare_orders()
 }
 
-fn address_unless_at(house: House, job: Job) -> Text? {
-  if job.house == house { none } else { Text(job.house.address) }
+fn address_unless_at(house: House, visit: Visit) -> Text? {
+  if visit.house == house { none } else { Text(visit.house.address) }
 }
 
 fn Run.correction_warning(self, line: ModelLine) -> Concern? {
@@ -376,7 +379,7 @@ fn Run.correction_warning(self, line: ModelLine) -> Concern? {
   :corrected(Earlier {
     home_id: @home_ids[Int(was.house)],
     work: work_of(was),
-    elsewhere: address_unless_at(line.job.house, was),
+    elsewhere: address_unless_at(line.visit.house, was),
   })
 }
 
@@ -386,7 +389,7 @@ fn Run.compare_history(self, house: House) {
     shown = client.send(Server.home_record.get(@home_ids[Int(house)])).events
       .map(it => (it.contractor, it.work, it.elsewhere))
     due = @model.steps_in_record(house, reader)
-      .map(((firm, job)) => (Text(firm.label), work_of(job), address_unless_at(house, job)))
+      .map(((firm, visit)) => (Text(firm.label), work_of(visit), address_unless_at(house, visit)))
     expect shown.size == due.size
     for step in due {
       expect shown.count(it => it == step) == due.count(it => it == step)
@@ -455,8 +458,8 @@ test "the server agrees with a plain model" (steps: Steps) {
 // Generated runs are mostly short, so this one takes every kind of step, and compares after each.
 test "the server and the plain model agree all through a year's work" {
   set_time_limit(2m)
-  lead = Job { house: :elm, half: :street, material: :lead, is_replaced: false, day: :long_ago }
-  dug = Job { ..lead, is_replaced: true, day: :december }
+  lead = Visit { house: :elm, half: :street, material: :lead, is_replaced: false, day: :long_ago }
+  dug = Visit { ..lead, is_replaced: true, day: :december }
   steps: List<Step> = [
     :order(:brook, [(:elm, :street), (:fir, :private)], 0),
     :finish(:acme, lead),                                   // which gets that inspection done
@@ -473,22 +476,22 @@ test "the server and the plain model agree all through a year's work" {
     :cancel(0),
     :reopen(3),  // refused, since it's done
     :report(:acme, dug, :waiting),
-    :report(:brook, Job { ..dug, day: :january }, :accepted),
+    :report(:brook, Visit { ..dug, day: :january }, :accepted),
     :accept_all(:acme),  // refused, since Brook has the credit
     :move(0, :send_back),
     :accept_all(:acme),
-    :correct(0, Job { ..dug, house: :oak, day: :february }),
-    :correct(0, Job { ..dug, half: :private, day: :february }),
+    :correct(0, Visit { ..dug, house: :oak, day: :february }),
+    :correct(0, Visit { ..dug, half: :private, day: :february }),
     :import_again(:brook, 0),  // adds nothing, though the line has left the other address
     :remove_or_add(:oak),      // refused, since that line's history names it
     :remove_or_add(:fir),
-    :import_sheet(:brook, [Job { ..lead, house: :fir }, lead]),
+    :import_sheet(:brook, [Visit { ..lead, house: :fir }, lead]),
     :remove_or_add(:fir),
     :reopen(0),  // refused, since that's a new home
     :import_sheet(:brook, [
-      Job { ..dug, house: :fir, day: :november },
-      Job { ..dug, house: :ash, day: :today },
-      Job { ..dug, house: :ash, day: :today },
+      Visit { ..dug, house: :fir, day: :november },
+      Visit { ..dug, house: :ash, day: :today },
+      Visit { ..dug, house: :ash, day: :today },
     ]),
     :hand_in_all(:brook),
     :order_all(:brook),
@@ -496,29 +499,36 @@ test "the server and the plain model agree all through a year's work" {
     :accept_all(:brook),  // refused, since the corrected line has a warning
     :move(2, :accept),
     :accept_all(:brook),  // which makes three of those orders done
-    :finish(:acme, Job { ..lead, house: :ash, half: :private, material: :copper, day: :february }),
-    :report(:acme, Job { ..lead, day: :today }, :accepted_and_returned),
-    :correct(0, Job { ..lead, day: :today }),
+    :finish(:acme, Visit {
+      ..lead,
+      house: :ash,
+      half: :private,
+      material: :copper,
+      day: :february,
+    }),
+    :report(:acme, Visit { ..lead, day: :today }, :accepted_and_returned),
+    :correct(0, Visit { ..lead, day: :today }),
     :move(0, :accept),
     :order(:brook, [(:elm, :street)], 0),
     :move(0, :send_back),  // with a warning, since it's the only lead that's left there
-    :correct(0, Job { ..lead, day: :today }),
+    :correct(0, Visit { ..lead, day: :today }),
     :move(0, :accept),
-    :report(:acme, Job { ..dug, house: :oak, material: :copper }, :waiting),
-    :report(:acme, Job { ..lead, house: :oak }, :waiting),
+    :report(:acme, Visit { ..dug, house: :oak, material: :copper }, :waiting),
+    :report(:acme, Visit { ..lead, house: :oak }, :waiting),
     :accept_all(:acme),  // refused, since they have warnings
     :move(0, :withdraw),
     :import_again(:acme, 0),
     :import_again(:brook, 0),
-    :report(:acme, Job { ..lead, house: :oak }, :draft),
+    :report(:acme, Visit { ..lead, house: :oak }, :draft),
     :move(0, :delete),
-    :report(:brook, Job { ..lead, house: :oak, half: :private }, :waiting),
+    :report(:brook, Visit { ..lead, house: :oak, half: :private }, :waiting),
     :report(
       :acme,
-      Job { ..lead, house: :oak, half: :private, material: :iron, day: :today },
+      Visit { ..lead, house: :oak, half: :private, material: :iron, day: :today },
       :waiting,
     ),
-    :report(:acme, Job { ..dug, house: :oak, half: :private }, :waiting),  // which lifts no warning
+    // which lifts no warning
+    :report(:acme, Visit { ..dug, house: :oak, half: :private }, :waiting),
   ]
 
   play(() => {

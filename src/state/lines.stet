@@ -4,7 +4,7 @@ part of state
 // Tests each line that has changed, with its id.
 fn Save.all_lines(self, rule: fn(Text, Change) -> Bool) -> Bool {
   @after.lines.all_changes(@before.lines, (id, was, now) => {
-    rule(id, Change { was: opened(was), now: opened(now) })
+    rule(id, Change { was: unwrapped(was), now: unwrapped(now) })
   })
 }
 
@@ -50,7 +50,7 @@ pub fn State.unsettled_at(self, contractor_id: Text, home_id: Text) -> Int {
 }
 
 pub fn is_unsettled_by(contractor_id: Text, stored: Private<Line>) -> Bool {
-  (owner, line) = opened(stored) else return false
+  (owner, line) = unwrapped(stored) else return false
   owner == contractor_id and line.status is not :accepted | :withdrawn
 }
 
@@ -59,7 +59,7 @@ pub fn is_unsettled_by(contractor_id: Text, stored: Private<Line>) -> Bool {
 // A line's address is on the list.
 fn State.lines_have_homes(self, before: State) -> Bool {
   @lines.all_changes(before.lines, (_, _, stored) => {
-    (_, line) = opened(stored) else return true
+    (_, line) = unwrapped(stored) else return true
     @homes.has(line.entry.home_id)
   })
 }
@@ -71,7 +71,7 @@ fn State.is_in_step(self, before: State) -> Bool {
 }
 
 fn finding_of(stored: Private<Line>?) -> Finding? {
-  (contractor_id, line) = try opened(stored)
+  (contractor_id, line) = try unwrapped(stored)
   if line.status is not :accepted { return none }
   Finding { home_id: line.entry.home_id, contractor_id, work: line.entry.work }
 }

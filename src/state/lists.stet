@@ -28,7 +28,7 @@ fn Save.keeps_named_homes(self) -> Bool {
 
 // That rule asks an index, so it would say nothing of a line that the index missed.
 pub proof fn every_naming_line_is_counted(db: State, line_id: Text, home_id: Text) {
-  require opened(db.lines.row(line_id)) is some((_, line)) and line.names(home_id)
+  require unwrapped(db.lines.row(line_id)) is some((_, line)) and line.names(home_id)
   claim db.lines.count_by(it => it.named, home_id) > 0
 }
 

@@ -23,7 +23,7 @@ pub fn State.may_be_new_order(
   user_id: Str,
   now: Moment,
 ) -> Bool {
-  (contractor_id, made) = opened(stored) else return true
+  (contractor_id, made) = unwrapped(stored) else return true
   key == keys.of_half(made.home_id, made.half)
     and @contractors.has(contractor_id)
     and @homes.get(made.home_id)?.address == made.address
@@ -32,10 +32,10 @@ pub fn State.may_be_new_order(
 
 // Says whether the half's open order is one that was cancelled, and has just been moved back.
 pub fn State.has_reopened(self, before: State, key: HalfKey, user_id: Str, now: Moment) -> Bool {
-  (contractor_id, open) = opened(@open_orders.get(key)) else return false
+  (contractor_id, open) = unwrapped(@open_orders.get(key)) else return false
   (home_id, _) = keys.home_and_half(key)
   closed_key = keys.of_closed(key, open.id)
-  (owner, closed) = opened(before.closed_orders.get(closed_key)) else return false
+  (owner, closed) = unwrapped(before.closed_orders.get(closed_key)) else return false
   owner == contractor_id
     and not before.open_orders.has(key)
     and not @closed_orders.has(closed_key)
@@ -56,7 +56,7 @@ fn Save.closes_rightly(self) -> Bool {
 }
 
 pub fn State.has_closed(self, before: State, key: HalfKey, was: Private<Order>?) -> Bool {
-  (_, open) = opened(was) else return true
+  (_, open) = unwrapped(was) else return true
   closed_key = keys.of_closed(key, open.id)
   @closed_orders.has(closed_key) and not before.closed_orders.has(closed_key)
 }
@@ -69,11 +69,11 @@ pub fn State.may_be_closed_order(
   user_id: Str,
   now: Moment,
 ) -> Bool {
-  (owner, closed) = opened(stored) else return true
+  (owner, closed) = unwrapped(stored) else return true
   (half, id) = keys.half_and_order(key)
-  (contractor_id, open) = opened(before.open_orders.get(half)) else return false
+  (contractor_id, open) = unwrapped(before.open_orders.get(half)) else return false
   (owner, id) == (contractor_id, open.id)
-    and opened(@open_orders.get(half))?.1.id != open.id
+    and unwrapped(@open_orders.get(half))?.1.id != open.id
     and order_rules.is_rightly_closed(open, closed, @condition_at(half), user_id, now)
 }
 
@@ -82,7 +82,7 @@ fn Save.keeps_endings(self) -> Bool {
   @after.closed_orders.all_changes(@before.closed_orders, (key, was, _) => {
     (half, id) = keys.half_and_order(key)
     was is none
-      or (opened(@after.open_orders.get(half))?.1.id == id
+      or (unwrapped(@after.open_orders.get(half))?.1.id == id
         and @after.has_reopened(@before, half, @user_id, @now))
   })
 }
@@ -104,7 +104,7 @@ fn State.orders_have_work(self, before: State) -> Bool {
 }
 
 pub fn State.has_no_spent_order(self, key: HalfKey) -> Bool {
-  (_, open) = opened(@open_orders.get(key)) else return true
+  (_, open) = unwrapped(@open_orders.get(key)) else return true
   order_rules.is_left_to_do(open.job, @condition_at(key))
 }
 

@@ -5,7 +5,7 @@ part of state
 // The prover follows a batch of lines one at a time.
 
 pub spec fn State.follows_line_rules(self, before: State, id: Text, tx: saved_state.Tx) -> Bool {
-  change = Change { was: opened(before.lines.row(id)), now: opened(@lines.row(id)) }
+  change = Change { was: unwrapped(before.lines.row(id)), now: unwrapped(@lines.row(id)) }
   is_officer = tx.role >= Role.officer.rank()
   change.is_by_its_contractor(if is_officer { none } else { before.crews.row(tx.user_id) })
     and change.is_decided_fairly(tx.user_id, is_officer)
@@ -48,7 +48,7 @@ pub proof fn credit_rule_carries_on(first: State, last: State, next: State, move
   claim next.follows_credit_rule(first)
 }
 
-pub spec fn line_of(stored: Private<Line>?) -> Line? { opened(stored)?.1 }
+pub spec fn line_of(stored: Private<Line>?) -> Line? { unwrapped(stored)?.1 }
 
 pub spec fn State.line(self, id: Text) -> Line? { line_of(@lines.row(id)) }
 
@@ -65,7 +65,7 @@ pub spec fn State.differs_only_at_line(self, before: State, id: Text) -> Bool {
 
 // ## Orders
 
-pub spec fn order_of(stored: Private<Order>?) -> Order? { opened(stored)?.1 }
+pub spec fn order_of(stored: Private<Order>?) -> Order? { unwrapped(stored)?.1 }
 
 // A home's standing, the best and worst case and everyone's credit come from the other tables.
 pub spec fn State.differs_only_in_orders(self, before: State) -> Bool {

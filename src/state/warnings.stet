@@ -14,7 +14,7 @@ fn Save.is_warned(self) -> Bool {
 
 // A batch is judged by the warnings that its lines had before any of them was accepted.
 fn was_warned(before: State, id: Text, now: Private<Line>?, sighting: Sighting?) -> Bool {
-  (owner, line) = opened(now) else return true
+  (owner, line) = unwrapped(now) else return true
   if line.status is not :accepted { return true }
   seen = sighting else return false
   before.is_covered_by(seen.warnings, id, owner, line)
@@ -29,7 +29,7 @@ fn Save.accepts_singly(self) -> Bool {
 }
 
 fn needs_no_warning(before: State, id: Text, now: Private<Line>?) -> Bool {
-  (owner, line) = opened(now) else return true
+  (owner, line) = unwrapped(now) else return true
   line.status is not :accepted or before.is_covered_by([], id, owner, line)
 }
 
@@ -53,13 +53,14 @@ pub fn Finding.beside(self, owner: Text) -> Other {
 }
 
 pub fn pending_work(is_other: Bool, owner: Text, stored: Private<Line>) -> Other? {
-  (contractor_id, other) = try opened(stored)
+  (contractor_id, other) = try unwrapped(stored)
   if not is_other or not line_rules.is_pending(other) { return none }
   Other { work: other.entry.work, is_accepted: false, is_rival: contractor_id != owner }
 }
 
 pub fn State.rival_order(self, owner: Text, entry: Entry) -> Text? {
-  (contractor_id, open) = try opened(@open_orders.get(keys.of_half(entry.home_id, entry.work.half)))
+  (contractor_id, open) =
+    try unwrapped(@open_orders.get(keys.of_half(entry.home_id, entry.work.half)))
   if contractor_id == owner { none } else { open.id }
 }
 
@@ -74,7 +75,7 @@ fn Save.clears_knowingly(self) -> Bool {
 
 // This goes by what really became of the home, once the whole change was made.
 fn knew_of_clearing(before: State, after: State, was: Private<Line>?, sighting: Sighting?) -> Bool {
-  (_, line) = opened(was) else return true
+  (_, line) = unwrapped(was) else return true
   if line.status is not :accepted { return true }
   Entry { home_id, work, .. } = line.entry
   due = line_rules.clearing(work.half, before.pipe_at(home_id), after.pipe_at(home_id))
