@@ -71,7 +71,7 @@ Warnings:
 - A line has a warning about each other line on its half that clashes with it. Two lines clash if both replaced the half, or if one saw lead after the other replaced it. If they're from different contractors, lead seen on the same day clashes too.
 - They also clash if one saw lead and the other saw none, unless a replacement in between explains it. That replacement has to be accepted, or else be the line that saw the lead.
 - The other lines that count are the accepted, the waiting, and the returned ones that saw lead and replaced nothing.
-- More lines that aren't accepted never take away a warning that one line has about another (src/concerns.stet). That handing in a draft takes away no warning of any kind is only tested.
+- More lines that aren't accepted never take away a warning that one line has about another (src/warnings.stet). That handing in a draft takes away no warning of any kind is only tested.
 - No return turns a half from lead to clear unless the officer's request quoted a warning that names the half and says whether the home becomes finished.
 
 Orders:

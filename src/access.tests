@@ -3,7 +3,6 @@ import server/access_test { Customer }
 import server/scenarios { TestClient, anonymous }
 import server/two_worlds
 import ../share/pipe { Material, Work }
-import ./concerns { Concern, Earlier, Report }
 import ./helpers {
   Town, accepted, add_home, cancelling, correct_as, drafted, february, form_for, handed_in, hired,
   id_of, import_addresses, import_work, invited, joined, line_in_report, ordered, ordering, pick_of,
@@ -15,6 +14,7 @@ import ./main { play }
 import ./people
 import ./reports
 import ./review
+import ./warnings { Earlier, OtherLine, Warning }
 
 // This fails if a contractor can see or change what's another's, or use what's only for officers.
 // It finds each export by itself.
@@ -224,7 +224,7 @@ fn set_up_users(name: Str) -> Customer {
   admin.send(
     Server.review.accept(
       Seen.of([copy clean]),
-      line_in_report(admin, crew, clean.id).concerns + every_kind_of_concern(),
+      line_in_report(admin, crew, clean.id).warnings + every_kind_of_warning(),
     )
   )
   for material in Material.all {
@@ -255,8 +255,8 @@ fn set_up_users(name: Str) -> Customer {
   }
 }
 
-fn every_kind_of_concern() -> List<Concern> {
-  reports = Material.all.map(material => Report {
+fn every_kind_of_warning() -> List<Warning> {
+  reports = Material.all.map(material => OtherLine {
     contractor: "Other",
     work: saw(:private, material),
     is_accepted: false,
@@ -264,7 +264,7 @@ fn every_kind_of_concern() -> List<Concern> {
   })
 
   reports.flat_map(it => [
-    Concern.also_replaced(it),
+    Warning.also_replaced(it),
     :lead_after_replacement(it),
     :disagrees(it),
     :lead_on_same_day(it),

@@ -7,8 +7,6 @@ import ../share/pipe { Half, Work }
 import ../share/status { Status }
 import ./access
 import ./access { Action }
-import ./concerns
-import ./concerns { Clearing, Concern }
 import ./keys { HalfKey }
 import ./line { Entry, Line }
 import ./lines { Fields, Version }
@@ -16,6 +14,8 @@ import ./on_record
 import ./orders { Pick }
 import ./roles { Role }
 import ./state { State }
+import ./warnings
+import ./warnings { Clearing, Warning }
 
 pub spec fn is_officer(tx: Tx) -> Bool { tx.role >= Role.officer.rank() }
 
@@ -112,7 +112,7 @@ pub spec fn may_write(db: State, tx: Tx, picked: Text, fields: Fields, own_id: T
 pub spec fn knows_clearing(db: State, tx: Tx, id: Text, known: Clearing?) -> Bool {
   if access.writer(db, tx) returns viewer
       and access.line_for(db, viewer, id, :send_back) returns found
-      and concerns.on_return(db, viewer, found) is some(shown) {
+      and warnings.on_return(db, viewer, found) is some(shown) {
     known == shown
   }
 }
@@ -138,10 +138,10 @@ pub spec fn are_rivals(a: Fields, b: Fields) -> Bool {
 }
 
 // Says whether `known` has every warning that the caller's screen shows beside this line.
-pub spec fn knows_warnings(db: State, tx: Tx, id: Text, known: [Concern]) -> Bool {
+pub spec fn knows_warnings(db: State, tx: Tx, id: Text, known: [Warning]) -> Bool {
   if access.writer(db, tx) returns viewer
       and access.line_for(db, viewer, id, :accept) returns found
-      and concerns.on_line(db, viewer, found) returns shown {
+      and warnings.on_line(db, viewer, found) returns shown {
     shown.all(warning => known.has(warning))
   }
 }
@@ -149,7 +149,7 @@ pub spec fn knows_warnings(db: State, tx: Tx, id: Text, known: [Concern]) -> Boo
 pub spec fn has_no_warning(db: State, tx: Tx, id: Text) -> Bool { knows_warnings(db, tx, id, []) }
 
 // Says whether `known` has every warning that's due for this line, by the rule's own account.
-pub spec fn is_warned(db: State, id: Text, known: [Concern]) -> Bool {
+pub spec fn is_warned(db: State, id: Text, known: [Warning]) -> Bool {
   db.line(id) is some(line)
     and db.lines.row(id) is some(stored)
     and db.is_covered_by(known, id, stored.owner, line)

@@ -13,7 +13,6 @@ import server/scenarios {
 import ../share/joining { anyone_may_join }
 import ../share/pipe { Half, Material, Work }
 import ./account
-import ./concerns { Clearing }
 import ./contractors
 import ./home_record
 import ./homes { Place }
@@ -29,6 +28,7 @@ import ./review { Returning }
 import ./roles { Role }
 import ./shown_line { ShownLine }
 import ./shown_order { ShownOrder }
+import ./warnings { Clearing }
 import ./work_left { HalfRow }
 
 // ## Towns
@@ -279,7 +279,7 @@ pub fn correct_as(writer: TestClient, seen: Version, fields: Fields) -> Fields {
 // Accepts a line as it now stands, whatever its warnings.
 pub fn accept_anyway(officer: TestClient, crew: Crew, sent: Version) -> Version {
   shown = line_in_report(officer, crew, sent.id, sent.fields.day.year_month())
-  officer.send(Server.review.accept(Seen.of([copy shown.version]), shown.concerns))
+  officer.send(Server.review.accept(Seen.of([copy shown.version]), shown.warnings))
   Version { ..shown.version, status: :accepted, steps: shown.version.steps + 1 }
 }
 

@@ -1,10 +1,10 @@
 // What `State.rules` asks of each change to a line. These are written apart from the code that
 // makes the changes, so that a slip there can't slip here too.
 import ../share/pipe { Half, Pipe, Work }
-import ./concerns { Clearing, Concern }
 import ./line { Entry, Line }
 import ./lines { Fields }
 import ./sightings { Sighting }
+import ./warnings { Clearing, Warning }
 
 // One line, before and after a change. Each has its contractor's id, and is none if there's no row.
 pub data Change { was: (Text, Line)?, now: (Text, Line)? }
@@ -83,7 +83,7 @@ pub fn Change.arrival(self) -> (Text, Text)? {
 // ## Warnings
 
 // Another line's work at the same home. `is_rival` says that it's another contractor's.
-pub data Other { work: Work, is_accepted: Bool, is_rival: Bool }
+pub data OtherWork { work: Work, is_accepted: Bool, is_rival: Bool }
 
 // Says whether a line that isn't accepted still has to be weighed against the others.
 pub fn is_pending(line: Line) -> Bool {
@@ -94,14 +94,14 @@ pub fn is_pending(line: Line) -> Bool {
 
 // Says whether `warnings` has all that an officer should know before accepting `work`. `others` is
 // the rest of the work at that home that's accepted or pending.
-pub fn covers(warnings: [Concern], work: Work, others: [Other]) -> Bool {
+pub fn covers(warnings: [Warning], work: Work, others: [OtherWork]) -> Bool {
   if work.is_replaced and is_clean(work) and not warnings.has(:nothing_to_replace) { return false }
   others.all(
     other => not clashes(work, other, others) or warnings.any(it => is_about(it, other.work))
   )
 }
 
-pub fn is_about(warning: Concern, other: Work) -> Bool {
+pub fn is_about(warning: Warning, other: Work) -> Bool {
   match warning {
     :also_replaced(it) | :lead_after_replacement(it) | :disagrees(it) | :lead_on_same_day(it) =>
       it.work == other
@@ -110,13 +110,13 @@ pub fn is_about(warning: Concern, other: Work) -> Bool {
 }
 
 // The same for `rival_order`, which is the id of another contractor's open order on that half.
-pub fn covers_order(warnings: [Concern], work: Work, rival_order: Text?) -> Bool {
+pub fn covers_order(warnings: [Warning], work: Work, rival_order: Text?) -> Bool {
   id = rival_order else return true
   not work.is_replaced or warnings.any(it => it is :ordered_from(_, order_id) and order_id == id)
 }
 
 // The same for the line's own past. Of the steps at which it said something else, the last is due.
-pub fn covers_correction(warnings: [Concern], line: Line) -> Bool {
+pub fn covers_correction(warnings: [Warning], line: Line) -> Bool {
   Entry { home_id, work, .. } = line.entry
   was = line.history.last_where(it => it.entry.home_id != home_id or it.entry.work != work)?.entry
     else return true
@@ -125,7 +125,7 @@ pub fn covers_correction(warnings: [Concern], line: Line) -> Bool {
   )
 }
 
-pub fn clashes(work: Work, other: Other, others: [Other]) -> Bool {
+pub fn clashes(work: Work, other: OtherWork, others: [OtherWork]) -> Bool {
   if work.half != other.work.half { return false }
   if work.is_replaced and other.work.is_replaced { return true }
   casts_doubt(work, other.work, other.is_rival, others)
@@ -134,7 +134,7 @@ pub fn clashes(work: Work, other: Other, others: [Other]) -> Bool {
 
 // Says whether lead was seen after `other` replaced the half, or by a rival on that day, or where
 // `other` saw none and neither its own replacement nor an accepted one explains that.
-fn casts_doubt(seen: Work, other: Work, are_rivals: Bool, others: [Other]) -> Bool {
+fn casts_doubt(seen: Work, other: Work, are_rivals: Bool, others: [OtherWork]) -> Bool {
   if seen.material is not :lead | :galvanized { return false }
   if other.is_replaced and other.day < seen.day { return true }
   if other.is_replaced and other.day == seen.day and are_rivals { return true }

@@ -2,7 +2,6 @@ import calls { Seen }
 import tasks
 import extra/data_table { Query }
 import server/scenarios
-import ./concerns { Clearing }
 import ./helpers {
   Crew, Town, accept_anyway, accepted, cancelling, change_address, change_neighborhood, elm_street,
   handed_in, invited, ordered, ordering, remove_home, replaced, returning, row_of, saw,
@@ -12,6 +11,7 @@ import ./lines { Version }
 import ./main { play }
 import ./our_orders
 import ./review
+import ./warnings { Clearing }
 
 with scenarios
 

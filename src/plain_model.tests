@@ -1,10 +1,10 @@
 // The program as NOTES.md describes it, on plain lists. It shares only its types with the server.
 import ../share/pipe { Condition, Half, Material, Standing }
 import ../share/status { Status }
-import ./concerns { Clearing }
 import ./overview { Pace }
 import ./reports { Counts }
 import ./tally { Remaining, Tally }
+import ./warnings { Clearing }
 
 pub table Firm | label: Str {
   acme         | "Acme"

@@ -1,13 +1,12 @@
 // Officers accept or return the lines that have been handed in.
 import calls { Seen }
 import fields
+import json { Json }
 import time { YearMonth }
 import server/backend { Staff, Tx, User }
 import ./access
 import ./access { Viewer }
 import ./allowed
-import ./concerns
-import ./concerns { Clearing, Concern }
 import ./line_rules
 import ./lines { Version }
 import ./on_record
@@ -15,6 +14,8 @@ import ./orders
 import ./sightings
 import ./state { State }
 import ./steps
+import ./warnings
+import ./warnings { Clearing, Warning }
 
 pub type Reason = Text
   where not it.is_blank() and it.char_count() <= 500, "Say what's wrong, in up to 500 characters."
@@ -25,11 +26,14 @@ pub data WaitingReport {
   contractor: Text,
   month: YearMonth,
   lines: Int,
-  with_concerns: Int,
+  with_warnings: Int,
   since: Moment,
 }
 
 pub WaitingReport is fields.Fields
+
+// The server's answers keep the word that its first release had for a warning.
+pub WaitingReport is Json { with_warnings as "with_concerns" }
 
 export query queue(staff: Staff, db: State) -> List<WaitingReport> {
   viewer = access.viewer(db, User.of_staff(staff))
@@ -43,19 +47,19 @@ export query queue(staff: Staff, db: State) -> List<WaitingReport> {
       contractor,
       month,
       lines: 0,
-      with_concerns: 0,
+      with_warnings: 0,
       since,
     })
 
     report.lines += 1
-    if not concerns.on_line(db, viewer, found).is_empty() { report.with_concerns += 1 }
+    if not warnings.on_line(db, viewer, found).is_empty() { report.with_warnings += 1 }
     if since < report.since { report.since = since }
   }
 
   reports.values()
 }
 
-// Accepts all of these lines or none. `known` are the concerns that the officer was shown and chose
+// Accepts all of these lines or none. `known` are the warnings that the officer was shown and chose
 // to overrule. Any other has come up since, so they have to look again. A line that has any is only
 // accepted by itself.
 export mutation accept(
@@ -63,7 +67,7 @@ export mutation accept(
   edit db: State,
   edit tx: Tx,
   seen: Seen<List<Version>>,
-  known: List<Concern>,
+  known: List<Warning>,
 ) {
   claim if allowed.may_do_all(old db, old tx, seen.value, :accept)
       and allowed.are_credits_free(old db, seen.value)
@@ -104,7 +108,7 @@ export mutation send_back(
 
   (viewer, version) = (access.writer(db, tx), seen.value.version)
   found = steps.as_seen(db, viewer, version, :send_back)
-  due = concerns.on_return(db, viewer, found)
+  due = warnings.on_return(db, viewer, found)
   if due is not none {
     unseen = "There's a warning that you haven't seen, so nothing was returned."
     seen.check_unchanged(Returning { version, warning: due }, unseen)
@@ -119,7 +123,7 @@ export mutation send_back(
       on_record.pipe(db, found.line.entry.home_id),
     )
   } by {
-    concerns.the_warning_comes_true(before, db, viewer, found)
+    warnings.the_warning_comes_true(before, db, viewer, found)
   }
 
   spec returned = db

@@ -35,8 +35,8 @@ test "two claims on one half can't be accepted together" {
     Town { admin, acme, brook, elm, .. } = small_town()
     (first, second) =
       (handed_in(acme, elm, replaced(:street)), handed_in(brook, elm, replaced(:street)))
-    known = line_in_report(admin, acme, first.id).concerns
-      + line_in_report(admin, brook, second.id).concerns
+    known = line_in_report(admin, acme, first.id).warnings
+      + line_in_report(admin, brook, second.id).warnings
     expect admin.send(Server.review.accept(Seen.of([first, second]), known)) fails e
       and e.message.contains("by itself")
     expect (street_credits(acme), street_credits(brook)) == (0, 0)
@@ -49,7 +49,7 @@ test "of two officers who accept rival claims at once, just one succeeds" {
       Town { admin, acme, brook, elm, .. } = small_town()
       (officers, crews) = ([copy admin, invited("olga", :officer).0], [copy acme, copy brook])
       claims = crews.map(crew => handed_in(crew, elm, replaced(:street)))
-      known = [0, 1].map(i => line_in_report(admin, crews[i], claims[i].id).concerns)
+      known = [0, 1].map(i => line_in_report(admin, crews[i], claims[i].id).warnings)
       replies = tasks.map_index(
         2,
         i => officers[i].post_call(Server.review.accept(Seen.of([copy claims[i]]), known[i])),

@@ -1,17 +1,18 @@
 // A line as the screens show it, with what this viewer may do to it.
 import fields
+import json { Json }
 import ../share/pipe { Standing }
 import ../share/status { Status }
 import ./access
 import ./access { Action, ReadableLine, Viewer }
 import ./account
-import ./concerns
-import ./concerns { Clearing, Concern }
 import ./line { Step }
 import ./lines
 import ./lines { Version }
 import ./sorting
 import ./state { State }
+import ./warnings
+import ./warnings { Clearing, Warning }
 
 pub data ShownLine {
   version: Version,
@@ -20,13 +21,16 @@ pub data ShownLine {
   contractor_id: Text,
   contractor: Text,
   last_step: ShownStep?,
-  concerns: List<Concern>,
+  warnings: List<Warning>,
   would_make: Standing?,   // what its home becomes if it's accepted, where that's a change
   would_clear: Clearing?,  // the warning that's due if it's returned
   allowed: List<Action>,
 }
 
 pub ShownLine is fields.Fields
+
+// The server's answers keep the word that its first release had for a warning.
+pub ShownLine is Json { warnings as "concerns" }
 
 pub data ShownStep { status: Status, by: Text, at: Moment, reason: Text }
 
@@ -44,9 +48,9 @@ pub fn one(db: State, viewer: Viewer, found: ReadableLine) -> ShownLine {
     contractor_id: found.contractor_id,
     contractor: access.contractor_name(db, viewer, found.contractor_id),
     last_step: found.line.history.last().map(step => shown_step(db, step)),
-    concerns: concerns.on_line(db, viewer, found),
+    warnings: warnings.on_line(db, viewer, found),
     would_make: would_make(db, viewer, found),
-    would_clear: concerns.on_return(db, viewer, found),
+    would_clear: warnings.on_return(db, viewer, found),
     allowed: Action.all.filter(action => access.refusal(viewer, found, action) is none),
   }
 }

@@ -2,15 +2,15 @@
 // step leaves one of these in the State, and `State.rules` compares it with the line as it stood.
 import calls { Seen }
 import server/store
-import ./concerns { Clearing, Concern }
 import ./lines { Version }
 import ./review { Returning }
+import ./warnings { Clearing, Warning }
 
 // Only this module can make one, and only from a `Seen`. main.stet keeps the server from making
 // those, so a mutation can't pass off the saved line as the one that was seen.
 pub type Sighting {
   pub readonly version: Version,
-  pub readonly warnings: Frozen<List<Concern>>,  // those that an officer chose to overrule
+  pub readonly warnings: Frozen<List<Warning>>,  // those that an officer chose to overrule
   pub readonly clearing: Clearing?,              // the same, for a return
 }
 
@@ -26,7 +26,7 @@ pub fn of_return(seen: Seen<Returning>) -> Sighting {
   Sighting { version: seen.value.version, warnings: Frozen.of([]), clearing: seen.value.warning }
 }
 
-pub fn of_all(seen: Seen<List<Version>>, warnings: [Concern] = []) -> List<Sighting> {
+pub fn of_all(seen: Seen<List<Version>>, warnings: [Warning] = []) -> List<Sighting> {
   claim result.map(it => it.version) == seen.value
   claim every it in result { it.warnings == Frozen.of(warnings.list()) }
 

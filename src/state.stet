@@ -11,16 +11,16 @@ import server/store
 import ../share/address { Address, Neighborhood }
 import ../share/looks
 import ../share/pipe { Condition, Pipe, Work }
-import ./concerns { Concern }
 import ./keys { ClosedKey, HalfKey }
 import ./line { Entry, Line }
-import ./line_rules { Change, Other }
+import ./line_rules { Change, OtherWork }
 import ./on_record
 import ./order { Order }
 import ./order_rules
 import ./roles { Role }
 import ./sightings { Sighting, Sightings }
 import ./sorting
+import ./warnings { Warning }
 
 // A form shows the message that follows each `where`.
 pub type UserName = Text

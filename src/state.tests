@@ -4,10 +4,10 @@ import calls { Seen }
 import time
 import ../share/status { Status }
 import ./access { ReadableLine }
-import ./concerns { Concern, Report }
 import ./helpers { replaced }
 import ./line { Step }
 import ./lines { Version }
+import ./warnings { OtherLine, Warning }
 
 const now = Moment.epoch() + 876_000h  // a century on
 
@@ -59,11 +59,11 @@ fn version_in(db: State, id: Str) -> Version {
   lines.version_of(ReadableLine { id, contractor_id, line })
 }
 
-fn warning_of(work: Work) -> Concern {
-  :disagrees(Report { contractor: "Brook", work, is_accepted: false, is_rival: true })
+fn warning_of(work: Work) -> Warning {
+  :disagrees(OtherLine { contractor: "Brook", work, is_accepted: false, is_rival: true })
 }
 
-fn note_sighting(edit db: State, user_id: Str, version: Version, warnings: [Concern] = []) {
+fn note_sighting(edit db: State, user_id: Str, version: Version, warnings: [Warning] = []) {
   db.sightings.put(user_id, sightings.of_all(Seen.of([copy version]), warnings)[0])
 }
 

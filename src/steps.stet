@@ -5,13 +5,13 @@ import ../share/status { Status }
 import ./access
 import ./access { Action, ReadableLine, Viewer }
 import ./allowed
-import ./concerns
 import ./keys
 import ./line { Note, Step }
 import ./lines
 import ./lines { Version }
 import ./sightings { Sighting }
 import ./state { State }
+import ./warnings
 
 // Returns a line if the viewer may do `action` to it, and it's still as they saw it.
 pub fn as_seen(db: State, viewer: Viewer, seen: Version, action: Action) -> ReadableLine {
@@ -122,7 +122,7 @@ fn check_warned(db: State, tx: Tx, sighting: Sighting, is_alone: Bool) {
   viewer = access.writer(db, tx)
   found = as_seen(db, viewer, sighting.version, :accept)
   check_not_credited(db, found)
-  warnings = concerns.on_line(db, viewer, found)
+  warnings = warnings.on_line(db, viewer, found)
   if warnings.any(it => not sighting.warnings.has(it)) {
     fail calls.invalid("There's a warning that you haven't seen, so nothing was accepted.")
   }

@@ -3,7 +3,6 @@ import calls { Seen }
 import test_tabs { css }
 import server/scenarios { becomes_true }
 import ../share/pipe { Half, Work }
-import ./concerns { Concern }
 import ./contractors
 import ./helpers {
   Town, accepted, add_home, cancelling, correct_as, drafted, elm_street, form_for, handed_in,
@@ -72,7 +71,7 @@ test "lines that have a warning are only accepted one at a time, whatever a requ
     Town { admin, acme, elm, .. } = small_town()
     sent = Half.all.map(half => handed_in(acme, elm, Work { ..replaced(half), material: :copper }))
     plain = handed_in(acme, add_home(admin, "2 Oak St"), saw(:street, :lead))
-    warning = Concern.nothing_to_replace
+    warning = Warning.nothing_to_replace
     for batch in [copy sent, [copy plain, copy sent[0]], [copy sent[0], copy plain]] {
       for count in reverse 0..=2 {
         expect admin.send(Server.review.accept(Seen.of(batch), List.filled(count, warning))) fails e
@@ -90,6 +89,38 @@ test "lines that have a warning are only accepted one at a time, whatever a requ
 }
 
 // ## About other lines
+
+fn by_brook(work: Work) -> OtherLine {
+  OtherLine { contractor: "Brook", work, is_accepted: true, is_rival: true }
+}
+
+test "seeing lead, replacing it and then seeing copper raises nothing" {
+  story = [
+    saw(:street, :lead, "2027-01-05"), replaced(:street, "2027-02-01"), saw(:street, :copper),
+  ]
+  work = story[each(0..3)]
+  expect from_clashes(work, story.filter(it => it != work).map(by_brook)).is_empty()
+}
+
+test "lines about different halves never clash" {
+  expect from_clashes(replaced(:street), [by_brook(replaced(:private))]).is_empty()
+}
+
+test "a clash is raised on both of its lines" {
+  (dug, lead, copper) =
+    (replaced(:street, "2027-01-05"), saw(:street, :lead), saw(:street, :copper))
+  expect from_clashes(replaced(:street), [by_brook(dug)]) is [:also_replaced(_)]
+  expect from_clashes(lead, [by_brook(dug)]) is [:lead_after_replacement(_)]
+  expect from_clashes(dug, [by_brook(lead)]) is [:lead_after_replacement(_)]
+  expect from_clashes(lead, [by_brook(copper)]) is [:disagrees(_)]
+  expect from_clashes(copper, [by_brook(lead)]) is [:disagrees(_)]
+}
+
+test "replacing a pipe that was said to be copper is questioned" {
+  expect from_clashes(replaced(:street), [by_brook(saw(:street, :copper, "2027-01-05"))])
+    is [:disagrees(_)]
+  expect from_clashes(Work { ..replaced(:street), material: :copper }, []) is [:nothing_to_replace]
+}
 
 test "lead that another firm saw on a replacement's day is a warning on both lines" {
   play(() => {
@@ -130,7 +161,7 @@ test "a firm's own sighting on the day of its replacement needs no warning" {
 fn warning_counts(town: Town) -> List<Int> {
   town.admin.send(Server.home_record.get(town.elm)).lines
     .filter(line => line.version.status is :waiting)
-    .map(line => line.concerns.size)
+    .map(line => line.warnings.size)
 }
 
 test "copper after lead has a warning until the replacement between them is accepted" {
@@ -205,9 +236,9 @@ test "a returned line that saw no lead, or replaced it, raises no warning" {
     Town { admin, acme, brook, elm, .. } = small_town()
     theirs = handed_in(brook, elm, each(saw(:street, :copper), replaced(:street, "2027-02-01")))
     lead = handed_in(acme, elm, saw(:street, :lead))
-    expect line_in_report(admin, acme, lead.id).concerns.size == 1
+    expect line_in_report(admin, acme, lead.id).warnings.size == 1
     admin.send(returning(theirs, "Wrong house."))
-    expect line_in_report(admin, acme, lead.id).concerns.is_empty()
+    expect line_in_report(admin, acme, lead.id).warnings.is_empty()
   })
 }
 
@@ -222,7 +253,7 @@ test "replacing a half that a rival was sent to warns only officers, and is acce
     plain = handed_in(brook, town.home(3), replaced(:private, "2027-03-01"))
     march = "/contractors/{brook.id}/2027-03"
     expect warnings_shown(brook.client.open_tab(march)).is_empty()
-    expect admin.send(Server.review.queue()).map(it => it.with_concerns) == [1]
+    expect admin.send(Server.review.queue()).map(it => it.with_warnings) == [1]
     batch = Server.review.accept(Seen.of([copy dug, plain]), [:ordered_from("Acme", order.id)])
     expect admin.send(batch) fails e and e.message.contains("by itself")
 
@@ -258,7 +289,7 @@ test "an order brings no warning on its own firm's line, on a sighting, or once 
       (copy brook, copy one, saw(:private, :lead, "2027-02-01")),
       (copy brook, copy five, replaced(:private)),
     ] {
-      expect line_in_report(admin, crew, handed_in(crew, home_id, work).id).concerns.is_empty()
+      expect line_in_report(admin, crew, handed_in(crew, home_id, work).id).warnings.is_empty()
     }
 
     dug = handed_in(brook, five, replaced(:street))
@@ -296,7 +327,7 @@ test "a replacement whose day was changed has a warning, and its history gives e
     expect warnings_shown(tab)
       == ["It was handed in before as: street half, replaced lead on Nov 1, 2026."]
     expect not tab.has_text(css("main"), "with no warnings")
-    expect admin.send(Server.review.queue()).map(it => it.with_concerns) == [1]
+    expect admin.send(Server.review.queue()).map(it => it.with_warnings) == [1]
 
     tab.visit("/addresses/{elm}")
     expect tab.texts(css(".history li div"))[..3] == [
@@ -318,9 +349,9 @@ test "a change to a draft, or to a note alone, brings no warning" {
     fields = correct_as(acme.client, draft, form_for(elm, replaced(:street)))
     acme.client.send(Server.lines.hand_in(Seen.of([Version { ..draft, fields }])))
     sent = line_in_report(admin, acme, draft.id)
-    expect sent.concerns.is_empty()
+    expect sent.warnings.is_empty()
     returned_and_corrected(town, sent.version, "No photo", Fields { ..fields, note: "Photo sent" })
-    expect line_in_report(admin, acme, draft.id).concerns.is_empty()
+    expect line_in_report(admin, acme, draft.id).warnings.is_empty()
   })
 }
 

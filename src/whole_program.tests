@@ -5,7 +5,6 @@ import extra/data_table { Query }
 import server/scenarios { TestClient, kill, start, wait }
 import ../share/pipe { Half, Standing, Work }
 import ../share/status { Status }
-import ./concerns { Concern, Earlier }
 import ./contractors
 import ./helpers {
   Crew, add_home, form_for, hired, line_in_report, lines_in, ordering, returning, row_of, saw,
@@ -23,6 +22,7 @@ import ./overview
 import ./plain_model { Firm, HalfLeft, House, Model, ModelLine, ModelOrder, OrderStatus, Visit }
 import ./reports
 import ./review
+import ./warnings { Earlier, Warning }
 import ./work_left
 
 with scenarios
@@ -234,18 +234,18 @@ fn Run.move(edit self, places: [Int], move: Move) {
   @model.mark_done()
 }
 
-fn Run.warnings(self, crew: Crew, seen: [Version]) -> List<Concern> {
+fn Run.warnings(self, crew: Crew, seen: [Version]) -> List<Warning> {
   seen
     .filter(it => it.status is :waiting)
-    .flat_map(it => line_in_report(@admin, crew, it.id, it.fields.day.year_month()).concerns)
+    .flat_map(it => line_in_report(@admin, crew, it.id, it.fields.day.year_month()).warnings)
 }
 
 // Gives each warning that an officer sees at these lines' homes, with the id of its line.
-fn Run.warnings_beside(self, lines: [ModelLine]) -> List<(Text, Concern)> {
+fn Run.warnings_beside(self, lines: [ModelLine]) -> List<(Text, Warning)> {
   House.all
     .filter(house => lines.any(line => line.visit.house == house))
     .flat_map(house => @admin.send(Server.home_record.get(@home_ids[Int(house)])).lines)
-    .flat_map(shown => shown.concerns.map(it => (shown.version.id, it)))
+    .flat_map(shown => shown.warnings.map(it => (shown.version.id, it)))
 }
 
 fn Run.remove_or_add(edit self, house: House) {
@@ -358,11 +358,11 @@ fn Run.compare(self) {
       for shown in @admin.send(Server.reports.month(crew.id, row.month)).lines {
         line = in_month.first_where(it => it.id == shown.version.id) else panic("no such line")
         expect shown.would_clear == @model.clearing(line)
-        expect shown.concerns.filter_map(ordered_firm).first() == @model.sent_instead(line)?.label
-        expect shown.concerns.first_where(it => it is :corrected(_)) == @correction_warning(line)
+        expect shown.warnings.filter_map(ordered_firm).first() == @model.sent_instead(line)?.label
+        expect shown.warnings.first_where(it => it is :corrected(_)) == @correction_warning(line)
       }
 
-      expect report.lines.all(shown => shown.concerns.filter_map(ordered_firm).is_empty())
+      expect report.lines.all(shown => shown.warnings.filter_map(ordered_firm).is_empty())
     }
   }
 
@@ -374,7 +374,7 @@ fn address_unless_at(house: House, visit: Visit) -> Text? {
   if visit.house == house { none } else { Text(visit.house.address) }
 }
 
-fn Run.correction_warning(self, line: ModelLine) -> Concern? {
+fn Run.correction_warning(self, line: ModelLine) -> Warning? {
   was = try line.corrected_from()
   :corrected(Earlier {
     home_id: @home_ids[Int(was.house)],
@@ -397,8 +397,8 @@ fn Run.compare_history(self, house: House) {
   }
 }
 
-fn ordered_firm(concern: Concern) -> Text? {
-  if concern is :ordered_from(firm, _) { firm } else { none }
+fn ordered_firm(warning: Warning) -> Text? {
+  if warning is :ordered_from(firm, _) { firm } else { none }
 }
 
 fn Run.compare_orders(self) {

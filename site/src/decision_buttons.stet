@@ -11,7 +11,7 @@ import ./words
 pub view DecisionButtons(line: ShownLine) {
   live accepting = calls.deciding_on(List.filled(1, line.version))
   live name = words.line_name(line)
-  live is_credit_taken = line.concerns.any(it => it is :also_replaced(other) and other.is_accepted)
+  live is_credit_taken = line.warnings.any(it => it is :also_replaced(other) and other.is_accepted)
   var is_returning = false
 
   // Only the dialog shows this warning, so a press is only stopped by a change while that's open.
@@ -21,7 +21,7 @@ pub view DecisionButtons(line: ShownLine) {
   action accept() {
     skip if running
 
-    known = copy line.concerns
+    known = copy line.warnings
     warnings = known.map(words.warning).join(" ")
     if known.is_empty()
         or await dialog.confirm(

@@ -20,7 +20,7 @@ Row is fields.Fields
 // "If accepted" is left out, since it isn't what the line found.
 fn row_for(line: ShownLine) -> Row {
   work = words.work_in(line.version.fields)
-  var remarks = line.concerns.map(words.warning)
+  var remarks = line.warnings.map(words.warning)
   if line.last_step is some(step) and step.status is :returned { remarks.push(step.reason) }
   Row { line, work: "{words.deed(work)} {work.half.label}", remarks: remarks.join(" ") }
 }
@@ -28,7 +28,7 @@ fn row_for(line: ShownLine) -> Row {
 // This leaves out the words that the table finds by itself, so most keystrokes change no row.
 fn respelled(line: ShownLine, search_words: [Text]) -> Text {
   named = [copy line.address]
-    + line.concerns.filter_map(it => if it is :corrected(was) { was.elsewhere } else { none })
+    + line.warnings.filter_map(it => if it is :corrected(was) { was.elsewhere } else { none })
   search_words
     .filter(
       word => named.any(it => not text_search.contains(it, word) and address.matches(it, word))
@@ -135,8 +135,8 @@ pub view Remarks(line: ShownLine) {
     if line.last_step is some(step) and step.status is :returned {
       <p class="danger"><Icon name={icons.undo_2}/>"{step.by}: {step.reason}"</p>
     }
-    for i, concern in line.concerns key i {
-      <p class="warning"><Icon name={icons.triangle_alert}/>{words.warning(concern)}</p>
+    for i, warning in line.warnings key i {
+      <p class="warning"><Icon name={icons.triangle_alert}/>{words.warning(warning)}</p>
     }
     if not line.version.fields.note.is_blank() {
       <p><Icon name={icons.message_square}/>{line.version.fields.note}</p>

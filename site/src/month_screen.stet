@@ -22,7 +22,7 @@ view MonthScreen(id: Text, month: YearMonth) at "/contractors/{id}/{month}" in S
   live listed = line_table.listing(@report.lines)
   live drafts = batch(@listed.matching.filter(line => line.allowed.has(:hand_in)))
   live plain =
-    batch(@listed.matching.filter(line => line.allowed.has(:accept) and line.concerns.is_empty()))
+    batch(@listed.matching.filter(line => line.allowed.has(:accept) and line.warnings.is_empty()))
   var is_adding = false
 
   <title>"{words.month_name(month)}, {@report.contractor}"</title>

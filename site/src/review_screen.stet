@@ -12,7 +12,7 @@ view ReviewScreen() at "/review" in Shell {
     data_table.column("month", "Report"),
     data_table.column("since", "Handed in", cell_class: "since"),
     data_table.column("lines", "Lines waiting"),
-    data_table.column("with_concerns", "With a warning"),
+    data_table.column("with_warnings", "With a warning"),
   ]
   live table = data_table.table(
     @reports,
@@ -45,8 +45,8 @@ view ReviewScreen() at "/review" in Shell {
           </a>
           "month" => "{words.month_name(report.month)}"
           "since" => <RelativeTime at={report.since} is_past={true}/>
-          "with_concerns" if report.with_concerns > 0 => <span class="badge warning">
-            "{report.with_concerns}"
+          "with_warnings" if report.with_warnings > 0 => <span class="badge warning">
+            "{report.with_warnings}"
           </span>
           else => "{@table.cell_text(report, field)}"
         }

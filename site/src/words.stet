@@ -2,12 +2,12 @@
 import locale
 import time { YearMonth }
 import ../../share/pipe { Half, Work }
-import ../../src/concerns { Clearing, Concern, Report }
 import ../../src/home_record { Event }
 import ../../src/lines { Fields }
 import ../../src/shown_line { ShownLine }
 import ../../src/shown_order { ShownOrder }
 import ../../src/tally { Remaining }
+import ../../src/warnings { Clearing, OtherLine, Warning }
 
 pub fn homes(count: Int) -> Text { count.with_noun("home", "homes") }
 
@@ -44,8 +44,8 @@ pub fn deed(work: Work) -> Text {
   }
 }
 
-pub fn warning(concern: Concern) -> Text {
-  match concern {
+pub fn warning(given: Warning) -> Text {
+  match given {
     :also_replaced(other) if other.is_accepted =>
       "{other.contractor} is already credited with replacing this half."
     :also_replaced(other) => "{other.contractor} also claims to have replaced this half."
@@ -75,7 +75,7 @@ pub fn clearing(warning: Clearing) -> Text {
   "Without this line, the {warning.half.name} half goes from lead to clear, {home}."
 }
 
-fn account_of(other: Report) -> Text {
+fn account_of(other: OtherLine) -> Text {
   "{other.contractor} {deed(other.work).lower_ascii()} on {locale.date(other.work.day)}."
 }
 

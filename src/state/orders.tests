@@ -2,10 +2,10 @@ import calls { Seen }
 import time
 import ../../share/job { Job }
 import ../../share/status { Status }
-import ../concerns { Clearing }
 import ../helpers { replaced, saw }
 import ../order { Reopening }
 import ../review { Returning }
+import ../warnings { Clearing }
 
 test "only an officer makes an order" {
   user = each("olga", "ann", "")

@@ -34,7 +34,7 @@ fn needs_no_warning(before: State, id: Text, now: Private<Line>?) -> Bool {
 }
 
 // Says whether `warnings` has all that are due on `owner`'s `line`, whose id is `id`.
-pub fn State.is_covered_by(self, warnings: [Concern], id: Text, owner: Text, line: Line) -> Bool {
+pub fn State.is_covered_by(self, warnings: [Warning], id: Text, owner: Text, line: Line) -> Bool {
   entry = line.entry
   line_rules.covers(warnings, entry.work, @work_beside(id, owner, entry.home_id))
     and line_rules.covers_order(warnings, entry.work, @rival_order(owner, entry))
@@ -42,20 +42,20 @@ pub fn State.is_covered_by(self, warnings: [Concern], id: Text, owner: Text, lin
 }
 
 // Gives the work at a home that's accepted or pending, apart from `owner`'s waiting line `id`.
-pub fn State.work_beside(self, id: Text, owner: Text, home_id: Text) -> List<Other> {
+pub fn State.work_beside(self, id: Text, owner: Text, home_id: Text) -> List<OtherWork> {
   pending = @lines_at(home_id)
     .filter_map(((other_id, stored)) => pending_work(other_id != id, owner, stored))
   @findings_at(home_id).map(((_, finding)) => finding.beside(owner)) + pending
 }
 
-pub fn Finding.beside(self, owner: Text) -> Other {
-  Other { work: @work, is_accepted: true, is_rival: @contractor_id != owner }
+pub fn Finding.beside(self, owner: Text) -> OtherWork {
+  OtherWork { work: @work, is_accepted: true, is_rival: @contractor_id != owner }
 }
 
-pub fn pending_work(is_other: Bool, owner: Text, stored: Private<Line>) -> Other? {
+pub fn pending_work(is_other: Bool, owner: Text, stored: Private<Line>) -> OtherWork? {
   (contractor_id, other) = try unwrapped(stored)
   if not is_other or not line_rules.is_pending(other) { return none }
-  Other { work: other.entry.work, is_accepted: false, is_rival: contractor_id != owner }
+  OtherWork { work: other.entry.work, is_accepted: false, is_rival: contractor_id != owner }
 }
 
 pub fn State.rival_order(self, owner: Text, entry: Entry) -> Text? {

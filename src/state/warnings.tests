@@ -1,17 +1,17 @@
 import calls { Seen }
 import ../../share/pipe { Half }
 import ../../share/status { Status }
-import ../concerns { Clearing, Earlier }
 import ../helpers { replaced, saw }
 import ../line { Step }
 import ../review { Returning }
+import ../warnings { Clearing, Earlier }
 
 // Says whether Olga may accept Ann's line about `work`, knowing just these warnings.
 fn may_accept(
   work: Work,
   bos_work: Work,
   bos_status: Status,
-  warnings: [Concern],
+  warnings: [Warning],
   bos_firm: Str = "brook",
 ) -> Bool {
   var before = with_anns_line(:draft)
@@ -80,7 +80,7 @@ fn may_accept_corrected(versions: [Entry], told: Entry?) -> Bool {
 
   before.put_line("ann", "acme", line)
   before.remove_line("bo")
-  var warnings = List<Concern>()
+  var warnings = List<Warning>()
   if told is some(it) {
     warnings.push(:corrected(Earlier { home_id: it.home_id, work: it.work, elsewhere: none }))
   }

@@ -6,24 +6,24 @@ import ./access
 import ./access { ReadableLine, Viewer }
 import ./homes
 import ./line { Entry, Line }
-import ./line_rules { Other }
+import ./line_rules { OtherWork }
 import ./on_record
 import ./sorting
 import ./state { State }
 
-// A line that's accepted or pending. `is_rival` says that it and the line that it's compared with
-// are two contractors'.
-pub data Report { contractor: Text, work: Work, is_accepted: Bool, is_rival: Bool }
+// Another line at the same home, which is accepted or pending. `is_rival` says that it and the
+// line that it's compared with are two contractors'.
+pub data OtherLine { contractor: Text, work: Work, is_accepted: Bool, is_rival: Bool }
 
-pub spec fn Report.as_other(self) -> Other {
-  Other { work: @work, is_accepted: @is_accepted, is_rival: @is_rival }
+pub spec fn OtherLine.as_work(self) -> OtherWork {
+  OtherWork { work: @work, is_accepted: @is_accepted, is_rival: @is_rival }
 }
 
-pub type Concern =
-  | also_replaced(Report)           // Only one of the two can be credited.
-  | lead_after_replacement(Report)  // One of the two saw lead after the other replaced it.
-  | disagrees(Report)               // One saw lead and one didn't, and no replacement explains it.
-  | lead_on_same_day(Report)        // One saw lead on the day that another contractor replaced it.
+pub type Warning =
+  | also_replaced(OtherLine)  // Only one of the two can be credited.
+  | lead_after_replacement(OtherLine)  // One of the two saw lead after the other replaced it.
+  | disagrees(OtherLine)  // One saw lead and one didn't, and no replacement explains it.
+  | lead_on_same_day(OtherLine)  // One saw lead on the day that another contractor replaced it.
   | nothing_to_replace
   | ordered_from(contractor: Text, order_id: Text)  // Another contractor was sent to that half.
   | corrected(Earlier)
@@ -38,7 +38,7 @@ pub data Clearing { half: Half, finishes_home: Bool }
 // ## A line's warnings
 
 // Gives those that this viewer sees beside the line, in the order in which they're shown.
-pub fn on_line(db: State, viewer: Viewer, found: ReadableLine) -> List<Concern> {
+pub fn on_line(db: State, viewer: Viewer, found: ReadableLine) -> List<Warning> {
   // An officer is shown each warning that's due, and none if none is.
   claim if viewer.contractor_id is none and found.line.status is :waiting {
     db.is_covered_by(result, found.id, found.contractor_id, found.line)
@@ -53,7 +53,7 @@ pub fn on_line(db: State, viewer: Viewer, found: ReadableLine) -> List<Concern> 
 
 // Compares a line with the others that this viewer may see, so a contractor learns nothing of a
 // rival's line until it's accepted.
-fn from_lines(db: State, viewer: Viewer, found: ReadableLine) -> List<Concern> {
+fn from_lines(db: State, viewer: Viewer, found: ReadableLine) -> List<Warning> {
   spec work = found.line.entry.work
   spec others = db.work_beside(found.id, found.contractor_id, found.line.entry.home_id)
   claim if viewer.contractor_id is none and found.line.status is :waiting {
@@ -63,7 +63,7 @@ fn from_lines(db: State, viewer: Viewer, found: ReadableLine) -> List<Concern> {
 
   if found.line.status is :accepted | :withdrawn { return [] }
   home_id = found.line.entry.home_id
-  accepted = access.findings_at(db, viewer, home_id).map(((_, finding)) => Report {
+  accepted = access.findings_at(db, viewer, home_id).map(((_, finding)) => OtherLine {
     contractor: access.contractor_name(db, viewer, finding.contractor_id),
     work: finding.work,
     is_accepted: true,
@@ -72,7 +72,7 @@ fn from_lines(db: State, viewer: Viewer, found: ReadableLine) -> List<Concern> {
 
   pending = access.lines_at(db, viewer, home_id)
     .filter(other => other.id != found.id and is_pending(other.line))
-    .map(other => Report {
+    .map(other => OtherLine {
       contractor: access.contractor_name(db, viewer, other.contractor_id),
       work: other.line.entry.work,
       is_accepted: false,
@@ -81,21 +81,21 @@ fn from_lines(db: State, viewer: Viewer, found: ReadableLine) -> List<Concern> {
 
   // For an officer, these are the same lines as the rule about warnings looks at.
   proof an_officer_sees_all_pending(viewer, found.id, found.contractor_id, db.lines_at(home_id))
-  prove accepted.map(it => it.as_other())
+  prove accepted.map(it => it.as_work())
     == db.findings_at(home_id).map(((_, finding)) => finding.beside(found.contractor_id))
-  prove pending.map(it => it.as_other())
+  prove pending.map(it => it.as_work())
     == access.lines_at(db, viewer, home_id)
       .filter(other => other.id != found.id and is_pending(other.line))
-      .map(other => Other {
+      .map(other => OtherWork {
         work: other.line.entry.work,
         is_accepted: false,
         is_rival: other.contractor_id != found.contractor_id,
       })
 
-  prove (accepted + pending).map(it => it.as_other())
-    == accepted.map(it => it.as_other()) + pending.map(it => it.as_other())
+  prove (accepted + pending).map(it => it.as_work())
+    == accepted.map(it => it.as_work()) + pending.map(it => it.as_work())
   prove if viewer.contractor_id is none {
-    (accepted + pending).map(it => it.as_other())
+    (accepted + pending).map(it => it.as_work())
       == db.work_beside(found.id, found.contractor_id, home_id)
   }
 
@@ -124,7 +124,7 @@ proof fn an_officer_sees_all_pending(
     rows
         .filter_map(((other_id, stored)) => access.read_line(viewer, other_id, stored))
         .filter(other => other.id != id and is_pending(other.line))
-        .map(other => Other {
+        .map(other => OtherWork {
           work: other.line.entry.work,
           is_accepted: false,
           is_rival: other.contractor_id != owner,
@@ -137,7 +137,7 @@ proof fn an_officer_sees_all_pending(
   }
 }
 
-fn from_order(db: State, viewer: Viewer, found: ReadableLine) -> Concern? {
+fn from_order(db: State, viewer: Viewer, found: ReadableLine) -> Warning? {
   // A contractor is never given this about a line of theirs.
   claim if viewer.contractor_id == found.contractor_id { result is none }
 
@@ -148,7 +148,7 @@ fn from_order(db: State, viewer: Viewer, found: ReadableLine) -> Concern? {
   :ordered_from(access.contractor_name(db, viewer, open.contractor_id), open.order.id)
 }
 
-fn from_history(db: State, viewer: Viewer, line: Line) -> Concern? {
+fn from_history(db: State, viewer: Viewer, line: Line) -> Warning? {
   if line.status is not :waiting { return none }
   was = try line.history.last_where(step => not step.entry.repeats(line.entry))?.entry
   :corrected(Earlier {
@@ -160,10 +160,10 @@ fn from_history(db: State, viewer: Viewer, line: Line) -> Concern? {
 
 // ## Clashes between lines
 
-fn from_clashes(work: Work, others: [Report]) -> List<Concern> {
+fn from_clashes(work: Work, others: [OtherLine]) -> List<Warning> {
   // No warning that's due is left out, and a line that needs none gets none.
-  claim line_rules.covers(result, work, others.map(it => it.as_other()))
-  claim if line_rules.covers([], work, others.map(it => it.as_other())) { result.is_empty() }
+  claim line_rules.covers(result, work, others.map(it => it.as_work()))
+  claim if line_rules.covers([], work, others.map(it => it.as_work())) { result.is_empty() }
 
   same_half = others.filter(other => other.work.half == work.half)
   accepted = accepted_on(work.half, others)
@@ -171,13 +171,13 @@ fn from_clashes(work: Work, others: [Report]) -> List<Concern> {
   if work.is_replaced and work.material.shows is :lead_free { found.push(:nothing_to_replace) }
 
   // Each clash has a warning, and each warning has a clash.
-  spec works = others.map(it => it.as_other())
+  spec works = others.map(it => it.as_work())
   prove every dug in accepted {
     dug.half == work.half and works.any(it => it.is_accepted and it.work == dug)
   }
 
   prove every other in others {
-    if line_rules.clashes(work, other.as_other(), works) {
+    if line_rules.clashes(work, other.as_work(), works) {
       found.any(it => line_rules.is_about(it, other.work))
     }
   } by {
@@ -189,7 +189,7 @@ fn from_clashes(work: Work, others: [Report]) -> List<Concern> {
 
   prove every other in same_half {
     if between(work, other, accepted) is not none {
-      line_rules.clashes(work, other.as_other(), works)
+      line_rules.clashes(work, other.as_work(), works)
     }
   } by {
     prove every dug in works {
@@ -200,11 +200,11 @@ fn from_clashes(work: Work, others: [Report]) -> List<Concern> {
   found
 }
 
-fn accepted_on(half: Half, reports: [Report]) -> List<Work> {
+fn accepted_on(half: Half, reports: [OtherLine]) -> List<Work> {
   reports.filter(it => it.is_accepted and it.work.half == half).map(it => it.work)
 }
 
-fn between(work: Work, other: Report, accepted: [Work]) -> Concern? {
+fn between(work: Work, other: OtherLine, accepted: [Work]) -> Warning? {
   if work.is_replaced and other.work.is_replaced { return :also_replaced(other) }
   if is_lead_after(work, other.work) or is_lead_after(other.work, work) {
     return :lead_after_replacement(other)
@@ -243,7 +243,12 @@ fn is_dug_between(dug: Work, lead: Work, clean: Work) -> Bool {
 
 // No contractor's word that it dug a pipe up outweighs another's that lead was there, without a
 // warning on both lines, unless the lead was seen on an earlier day.
-pub proof fn a_rivals_lead_is_never_buried(dug: Work, seen: Work, other: Report, others: [Report]) {
+pub proof fn a_rivals_lead_is_never_buried(
+  dug: Work,
+  seen: Work,
+  other: OtherLine,
+  others: [OtherLine],
+) {
   require dug.is_replaced and seen.material is :lead | :galvanized
   require seen.half == dug.half and seen.day >= dug.day and others.has(other) and other.is_rival
   claim if other.work == seen { not from_clashes(dug, others).is_empty() }
@@ -252,7 +257,7 @@ pub proof fn a_rivals_lead_is_never_buried(dug: Work, seen: Work, other: Report,
 
 // No contractor can get rid of a warning by handing more in. `later` has the lines in `others`, and
 // any number of new ones that no officer has accepted.
-pub proof fn handing_in_lifts_no_warning(work: Work, others: [Report], later: [Report]) {
+pub proof fn handing_in_lifts_no_warning(work: Work, others: [OtherLine], later: [OtherLine]) {
   require every it in others { later.has(it) }
   require every it in later { others.has(it) or not it.is_accepted }
   claim every warning in from_clashes(work, others) { from_clashes(work, later).has(warning) }
