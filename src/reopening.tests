@@ -126,7 +126,7 @@ test "an order isn't reopened if its address is gone or is another, but follows 
     if fate == "5 Elm Street" {
       olga.send(reopening(inspection))
       again = acmes_orders(town)[1]
-      expect again.ending is none and again.address == fate and again.neighborhood == "Hill"
+      expect again.ending is none and again.address == fate and again.listed_in == "Hill"
     } else {
       expect refusal(town, inspection)
         == "The street half of 5 Elm St is no longer listed under that address."

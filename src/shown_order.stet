@@ -1,5 +1,6 @@
 // An order as the screens show it.
 import fields
+import json { Json }
 import time
 import ../share/job { Job }
 import ../share/pipe { Half }
@@ -9,13 +10,13 @@ import ./account
 import ./order { Ending, Order, Reopening }
 import ./state { State }
 
-// `neighborhood` is none if the home has been removed, or no longer has this address. `made_by`,
-// and the people in `reopenings` and `ending`, are names.
+// `listed_in` is the neighborhood in which its home is still listed under this address, if it is.
+// `made_by`, and the people in `reopenings` and `ending`, are names.
 pub data ShownOrder {
   key id: Text,
   home_id: Text,
   address: Text,
-  neighborhood: Text?,
+  listed_in: Text?,
   half: Half,
   job: Job,
   due: time.Date,
@@ -30,6 +31,9 @@ pub data ShownOrder {
 
 pub ShownOrder is fields.Fields
 
+// The server's answers keep the name that this field first had.
+pub ShownOrder is Json { listed_in as "neighborhood" }
+
 pub fn one(db: State, viewer: Viewer, found: ReadableOrder, today: time.Date) -> ShownOrder {
   Order { id, home_id, address, half, job, due, .. } = found.order
   home = access.home(db, viewer, home_id)
@@ -37,7 +41,7 @@ pub fn one(db: State, viewer: Viewer, found: ReadableOrder, today: time.Date) ->
     id,
     home_id,
     address,
-    neighborhood: if home?.address == address { home?.neighborhood } else { none },
+    listed_in: if home?.address == address { home?.neighborhood } else { none },
     half,
     job,
     due,

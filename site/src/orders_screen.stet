@@ -74,13 +74,7 @@ view OrderCell(row: OrderRow, field: Text, on.report) {
   order = row.order
 
   match field {
-    "address" => if order.neighborhood is some(neighborhood) {
-      <span class="two-lines">
-        <a href="/addresses/{order.home_id}">{order.address}</a> " " <small>{neighborhood}</small>
-      </span>
-    } else {
-      {order.address}
-    }
+    "address" => <OrderAddress order={order}/>
     "job" => "{words.job(order)}"
     "due" => "{locale.date(order.due)}"
     "status" => <OrderBadge order={order}/>
@@ -96,13 +90,29 @@ view OrderCell(row: OrderRow, field: Text, on.report) {
         </button>
       </div>
       some(:done(at)) => <span class="muted">"Marked done on {locale.date_time(at)}"</span>
-      // With its address gone, there's no link to the record that has these.
-      some(:cancelled(_, _, _))
-        if order.neighborhood is none
-          and not order.reopenings.is_empty() => <span class="two-lines">
-            <OrderSteps order={order}/>
-          </span>
-      some(:cancelled(_, _, reason)) => "“{reason}”"
+      some(:cancelled(_, _, reason)) => <WhyCancelled order={order} reason={reason}/>
     }
+  }
+}
+
+// This links to the home's record for as long as that's listed under the order's address.
+view OrderAddress(order: ShownOrder) {
+  if order.listed_in is some(neighborhood) {
+    <span class="two-lines">
+      <a href="/addresses/{order.home_id}">{order.address}</a> " " <small>{neighborhood}</small>
+    </span>
+  } else {
+    {order.address}
+  }
+}
+
+// The record has an order's reopenings, so they're only shown here if there's no link to that.
+view WhyCancelled(order: ShownOrder, reason: Str) {
+  is_listed = order.listed_in is not none
+
+  if not is_listed and not order.reopenings.is_empty() {
+    <span class="two-lines"><OrderSteps order={order}/></span>
+  } else {
+    "“{reason}”"
   }
 }
