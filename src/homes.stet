@@ -10,6 +10,7 @@ import ../share/pipe { Pipe, Standing }
 import ./access
 import ./access { Viewer }
 import ./allowed
+import ./filters
 import ./line { Entry }
 import ./on_record
 import ./sorting
@@ -43,23 +44,17 @@ pub fn rows(db: State, viewer: Viewer) -> List<HomeRow> {
   })
 }
 
-// Reading a filter or a sort takes time by the square of its size. This is enough to tick 500
-// neighborhoods.
-const max_choice_bytes = 50_000
-
-pub fn check_size(query: Query) {
-  if max(query.filter.size, query.sort.size) > max_choice_bytes {
-    fail calls.invalid("That's too much to filter or sort by.")
-  }
-}
-
 export query list(user: User, db: State, query: Query) -> ServerPage<HomeRow> {
   var found = rows(db, access.viewer(db, user))
-  check_size(query)
-  keep_checked(edit found, query.filter_values("standing"), row => row.standing.name)
-  keep_checked(edit found, query.filter_values("pipe.street"), row => row.pipe.street.name)
-  keep_checked(edit found, query.filter_values("pipe.private"), row => row.pipe.private.name)
-  keep_checked(edit found, query.filter_values("neighborhood"), row => row.neighborhood)
+  filters.check_size(query)
+  filters.keep_checked(edit found, query.filter_values("standing"), row => row.standing.name)
+  filters.keep_checked(edit found, query.filter_values("pipe.street"), row => row.pipe.street.name)
+  filters.keep_checked(
+    edit found,
+    query.filter_values("pipe.private"),
+    row => row.pipe.private.name,
+  )
+  filters.keep_checked(edit found, query.filter_values("neighborhood"), row => row.neighborhood)
   if not query.search.is_blank() {
     found.retain(row => address.matches(row.address, query.search))
   }
@@ -75,11 +70,6 @@ export query list(user: User, db: State, query: Query) -> ServerPage<HomeRow> {
 
   if order.is_descending { found.reverse() }
   query.page_of(found)
-}
-
-pub fn keep_checked<T: Owned>(edit found: List<T>, checked: [Text], value_of: fn(T) -> Text) {
-  wanted = Set.of(checked)
-  if not checked.is_empty() { found.retain(row => wanted.has(value_of(row))) }
 }
 
 export query neighborhoods(user: User, db: State) -> List<Text> {

@@ -9,6 +9,7 @@ import ../share/pipe { Condition, Half, Pipe }
 import ../share/urgency { Group }
 import ./access
 import ./access { Viewer }
+import ./filters
 import ./homes
 import ./homes { HomeRow }
 import ./on_record
@@ -136,16 +137,16 @@ fn days_since_replaced(
 pub data Listing { page: ServerPage<HalfRow>, unordered: Int, next_batch: List<Pick> }
 
 export query list(staff: Staff, db: State, now: Now, query: Query) -> Listing {
-  homes.check_size(query)
+  filters.check_size(query)
   var found = rows(db, access.viewer(db, User.of_staff(staff)), time.date(now))
-  homes.keep_checked(edit found, query.filter_values("neighborhood"), row => row.neighborhood)
-  homes.keep_checked(edit found, query.filter_values("group"), row => row.group.name)
-  homes.keep_checked(
+  filters.keep_checked(edit found, query.filter_values("neighborhood"), row => row.neighborhood)
+  filters.keep_checked(edit found, query.filter_values("group"), row => row.group.name)
+  filters.keep_checked(
     edit found,
     query.filter_values("contractor"),
     row => row.order?.contractor_id else "",
   )
-  homes.keep_checked(edit found, query.filter_values("order"), row => match row.order {
+  filters.keep_checked(edit found, query.filter_values("order"), row => match row.order {
     none => "none"
     some(open) => if open.is_overdue { "overdue" } else { "open" }
   })
