@@ -21,9 +21,7 @@ test "nobody joins without the code that was mailed to their address" with scena
   play(() => {
     since = checkpoint()
     _ = post_join("ann", none)
-    code = if anyone_may_join { mailed_code("ann", since) } else { "" }
-    refusal = if anyone_may_join { "That code is wrong" } else { "You need an invitation" }
-    expect post_join("bo", code).contains(refusal)
+    expect post_join("bo", mailed_code("ann", since)).contains("That code is wrong")
     expect anonymous().send(Server.account.sign_in("bo@example.com", "a-password")) fails _
   })
 }

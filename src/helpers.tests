@@ -10,7 +10,6 @@ import extra/data_table { Query }
 import server/scenarios {
   Checkpoint, Reply, TestClient, anonymous, as_user, becomes_true, checkpoint, last_as_reply, wait,
 }
-import ../share/joining { anyone_may_join }
 import ../share/pipe { Half, Material, Work }
 import ./account
 import ./contractors
@@ -121,7 +120,6 @@ pub fn signed_in(name: Str) -> TestClient {
 }
 
 pub fn joined(name: Str) -> TestClient {
-  if not anyone_may_join { return invited(name).0 }
   since = checkpoint()
   _ = post_join(name, none)
   as_user(name).with_login(post_join(name, mailed_code(name, since)))
@@ -339,11 +337,6 @@ pub fn reopening(order: ShownOrder) -> ExportCall<()> {
 // ## Screens
 
 pub fn join_by_form(tab: BrowserTab, name: Str) {
-  if not anyone_may_join {
-    _ = invited(name)
-    return sign_in_by_form(tab, name, "a-password")
-  }
-
   tab.click("Create an account")
   tab.type("Email", "{name}@example.com")
   tab.type("Name", name)
