@@ -62,17 +62,15 @@ None.
 - Names of contractors, or of neighborhoods, are the same if they differ only in case, in spacing or in characters that can't be seen. A neighborhood keeps the spelling that its other homes have.
 - Someone works for one contractor at a time, and an officer for none. Their lines stay behind if they move.
 - An officer can tell that an address has a draft, but only by being refused when they remove or rewrite it.
-- An address that was listed by mistake stays listed once a line's history names it, and goes on counting as unknown. Nothing merges two addresses.
 - The list sorts streets by their short forms, so First Ave comes where 1st Ave would.
 - A search of the addresses for Saint, Street or St finds all three. It keeps to a quarter that's typed, unless that may be an unfinished word, as "12 N W" is for 12 N Walnut St.
-- A search of over 500 bytes finds no address, and a filter with more than some 500 long names ticked is refused.
 
 ### Lines and reports
 - A line is in the report for the month in which its work was done. A report never closes, so a late line can still be handed in.
 - A line's material is what the crew found, before any replacement. Replacing a half clears it, whatever it was.
 - A line's day can't be before 2000, or later than today is anywhere on Earth.
 - A contractor can't have two lines with the same address, half, material, replacement and day, unless one is withdrawn.
-- A contractor can have up to 50 lines at one address that are drafts, waiting or returned. One more is refused, along with the rest of its sheet, until some are accepted, withdrawn or deleted. There's no limit in all.
+- A line that would pass a contractor's limit at an address is refused, along with the rest of its sheet, until some there are accepted, withdrawn or deleted. There's no limit in all.
 - A contractor can edit a line until it's accepted or withdrawn. Editing a returned line hands it in again. Withdrawing is final.
 - A contractor may hand in a replacement that another has been credited with, so as to dispute it.
 - In a line's form, Enter picks an address only if it's the home that was typed, in any spelling. Any other takes a click or an arrow key. Until the field is left, an address that's typed out in full means whichever home is listed under it.
@@ -80,7 +78,7 @@ None.
 - A line's whole history shows in the record of every address that it has been handed in at, to officers and its own contractor. Each step gives the day of work that the line had then, and names its address if that was another. Such a record doesn't offer "Remove".
 - A history or a warning may say "an address that has been removed", if that happened before histories kept their addresses.
 - A report's search looks for each word in every column, so a lone letter there narrows little. That includes the words under Work, and a row's note, warnings and return's reason. It skips the "If accepted" remark, and the name of who returned a line.
-- One press hands in or accepts up to 1,000 lines, out of those that the report's search and filter leave, on all of its pages.
+- A report's Hand in and Accept take the lines that the report's search and filter leave, on all of its pages.
 
 ### Warnings
 - A waiting line has these warnings, in this order, and the page asks a question before it accepts a line that has any:
@@ -93,8 +91,7 @@ None.
 - If a return's warning comes, changes or goes while its dialog is open, the next press is stopped.
 
 ### Imports
-- An import takes up to 20,000 addresses or 1,000 lines. One wrong row stops all of it, and repeats are skipped, as is a repeat of the headings. A day such as 2/9/2027 has its month first.
-- A column headed Notes is read as Note, so a sheet of lines with both is refused. A sheet with tabs is refused if any cell has a tab.
+- Repeats are skipped, as is a repeat of the headings. A sheet of lines with both Note and Notes is refused.
 - An import names what it leaves out, and that stays on the screen until it's closed:
   - Each column that it ignores, by its number if it has cells but no heading.
   - Each skipped address that's written differently from the listed one, with its row and the listed spelling. Case, spacing and characters that can't be seen aren't a difference.
@@ -110,8 +107,8 @@ None.
 - Work left has a row for every half that isn't clear, in four groups: lead halves whose other half stands replaced, other lead halves, unknown halves whose other half is lead or replaced, and other unknown halves. The first group has the oldest replacement first, with the days since. Ties go in the address list's order, street half first.
 - A row shows its open order's contractor and due day, and says if a line about that half is waiting or returned.
 - Work left can be searched by address, and filtered by neighborhood, group, contractor, no order, and overdue. Ticking both of the last two shows both kinds of row.
-- An officer orders the rows that they've ticked, on any page or under any search, or all those with no order that the search and filter leave, on every page. One press takes the first 1,000, and lists them so that any can be left out.
-- An open order is overdue after its due day. These days go by UTC, and a replacement that's dated ahead of UTC shows as today's.
+- An officer orders the rows that they've ticked, on any page or under any search, or all those with no order that the search and filter leave, on every page. A press lists the halves that it takes, from the first, so that any can be left out.
+- An open order is overdue after its due day. A replacement that's dated ahead of UTC shows in Work left as today's.
 - An order to replace is still to do if its half goes back to unknown, since the returned line may only need mending. So it stays open, or can be reopened.
 - Any officer can reopen an order, with no reason. It's overdue at once if its due day has passed, and it takes its address's new spelling if there is one.
 - When several lines are accepted together, an order goes by what they all leave its half as.

@@ -1,12 +1,68 @@
 # Both Halves
 
-A web app for a lead pipe replacement program. Contractors hand in monthly lines that say which half of a home's pipe they saw, what it was made of and whether they replaced it. A program officer accepts or returns each line. The app sorts addresses into finished, half done, lead and unknown, and shows the best and worst case for the work remaining. Officers see the halves that are left, with the most urgent first, and order them from contractors. NOTES.md has the rules, and any question that's still open.
+This is a web app for a town that's replacing its lead water pipes. A home's pipe has a street half and a private half, and different contractors may inspect or replace them months apart. The app keeps track of both, and counts a home as finished only when both are clear.
+
+Contractors hand in monthly *lines*, each of which says which half they saw, what it was made of and whether they replaced it. A program officer accepts or returns each line, and is warned if it clashes with another. The app sorts the addresses into finished, half done, lead and unknown, and shows the best and worst case for the work that remains. Officers also see the halves that are left, with the most urgent first, and order them from contractors.
+
+NOTES.md has the rules in full.
+
+## From an empty start to a finished home
+Start the app from this folder. It needs Stet, and Node 22.15 or later.
 
     ADMIN_EMAIL=you@example.com ADMIN_PASSWORD=a-long-password stet run --watch
 
-Open http://127.0.0.1:8081 and sign in. Import the addresses, add the contractors, and invite their people. `stet run` prints the mail that it would send. It and `stet test` need Node 22.15 or later.
+**1. List the addresses.** Open http://127.0.0.1:8081 and sign in with that email and password. You're the admin, who can do all that an officer can. Under Addresses, press Import, paste this sheet, and press "Import the rows".
 
-Anyone can also join by themselves, and sees nothing until an officer puts them with a contractor. Admins give roles, and can demote or disable each other.
+```
+Address,Neighborhood
+1 Elm St,Mill
+2 Elm St,Mill
+3 Elm St,Mill
+```
+
+**2. Add two contractors.** Under Contractors, add Acme and Brook. Under People, press "Invite someone" to invite Ann, at ann@example.com, to Acme, and again to invite Bo, at bo@example.com, to Brook. No mail is sent, but the terminal prints a link for each of them.
+
+**3. Hand in Acme's lines.** Open Ann's link in a private window, choose a password, and sign in as her. Under Our reports, import this sheet. Then open November 2026, and press "Hand in 2 drafts".
+
+```
+Address,Half,Material,Replaced,Day
+1 Elm St,street,lead,yes,2026-11-09
+2 Elm St,street,lead,no,2026-11-09
+```
+
+**4. Hand in Brook's lines.** Do the same with Bo's link and this sheet, whose report is December 2026.
+
+```
+Address,Half,Material,Replaced,Day
+1 Elm St,private,copper,no,2026-12-07
+2 Elm St,private,plastic,no,2026-12-07
+```
+
+**5. Accept them.** In your own window, open Review. Open each of the two reports, press "Accept 2 lines with no warnings", and then "Accept them".
+
+**6. Read the result.** The overview now says "1 of 3 homes finished". That's 1 Elm St, whose street half was replaced and whose private half is copper. 2 Elm St is half done, and 3 Elm St is unknown. The best case is 1 half left to replace, which is the lead at 2 Elm St. The worst case is 3, since both halves of 3 Elm St may be lead too.
+
+From here, Work left lists those three halves, and you can order them from a contractor. A contractor can also type lines in one at a time, with "Add a line".
+
+People can also join by themselves, and see nothing until an officer puts them with a contractor. Admins give roles, and can demote or disable each other.
+
+## What a sheet can say
+A sheet is a CSV file, or rows that are pasted from a spreadsheet. Its first row has the headings, in any order. Case doesn't matter in a heading or in the words below, and any other column is ignored. If one row is wrong, nothing is imported.
+
+A sheet of addresses has the columns Address and Neighborhood. A sheet of lines has these:
+
+| Column | What it accepts |
+|-|-|
+| Address | An address that's on the list, in any of its spellings |
+| Half | `street`, `street half` or `public` for the street half, and `private`, `private half` or `customer` for the private one |
+| Material | What the crew found: `lead`, `galvanized` or `galvanized steel`, `copper`, `plastic`, `iron` or `cast iron`, and `unknown` or `couldn't tell` |
+| Replaced | `yes`, `y` or `true`, and `no`, `n` or `false` |
+| Day | The day of the work, as `2026-11-09`, or with the month first as `11/9/2026` |
+| Note | Any text of up to 500 characters. This column can be left out, or headed Notes |
+
+A contractor can import a sheet again as it grows. A row is skipped, and named, if one of their lines said the same at any step of its history, so what they've corrected or withdrawn doesn't come back. It can still be typed in by hand.
+
+A stray quotation mark, such as a ditto, runs cells and rows together up to the next one. So **a sheet with commas is refused if any cell starts with a comma, even after spaces, or has both a comma and a line break.** The same goes for semicolons or bars (|) in a sheet that's parted by them. The refusal names the row. If that row has a stray mark, take it out. If it has a real note, put the note on one line or take out its commas, and don't start it with one. Or paste the rows from the spreadsheet, since tabs then part the cells, and only a cell with a tab is refused.
 
 ## Spellings of an address
 These forms are the same wherever an address is added, changed, imported or searched for. The tests read this list.
@@ -25,108 +81,65 @@ If your town has both streets, add a word to every address on each of them, as i
 
 **Any other spelling makes another home,** whose halves are credited separately. That goes for Pky, Eleventh beside 11th, North-West, and words in another order. So if an import says that an address isn't on the list, search for it before you add it.
 
-## Importing a sheet again
-A contractor can import a sheet again as it grows. A row is skipped, and named, if one of their lines said the same at any step of its history, so what they've corrected or withdrawn doesn't come back. It can still be typed in by hand.
+## Limits and known gaps
+- An import takes up to 20,000 addresses or 1,000 lines.
+- One press hands in or accepts up to 1,000 lines, or orders up to 1,000 halves.
+- A contractor can have up to 50 lines at one address that are drafts, waiting or returned.
+- A search of over 500 bytes finds no address, and a filter with more than some 500 long names ticked is refused.
 
-**A draft has no history.** If a line is corrected or deleted before it's first handed in, its old row does come back, so mend the sheet too.
+These gaps are known, and have been left as they are.
 
-## Commas and quotation marks in a sheet
-A stray quotation mark, such as a ditto, runs cells and rows together up to the next one. So **a sheet with commas is refused if any cell starts with a comma, or has both a comma and a line break.** The same goes for semicolons or bars (|) in a sheet that's parted by them. The refusal names the row, and nothing is added.
-
-If that row has a stray mark, take it out. If it has a real note that meets this limit, put the note on one line or take out its commas, and don't start it with one. Or copy the rows from the spreadsheet and paste them in, since tabs then part the cells and the note can stay as it is.
-
-Two stray marks in one row, with words after the first, still read as one quoted cell. Nothing tells `"old pipe,3/4"` from `"by the curb, left side"`.
+- **Lead can drop out of sight once its line is returned.** If that line is then withdrawn, or was a replacement, it raises no warning on a line that saw copper.
+- **A replacement of "Couldn't tell" has no warning,** even where accepted lines show no lead, and is credited like any other.
+- **A half that's really replaced twice** can't be cleared again unless the first replacement is returned, which takes away its credit.
+- **An officer can act as any contractor,** by inviting a second account of their own, and can then accept its lines.
+- **A draft has no history.** If a line is corrected or deleted before it's first handed in, its old row comes back with the next import, and may clear the wrong home. So mend the sheet too.
+- **Two stray quotation marks in one row,** with words after the first, read as one quoted cell. Nothing tells `"old pipe,3/4"` from `"by the curb, left side"`.
+- **A spelling that isn't listed above can be paid twice,** since it makes another home.
+- **A second home with the same address** is skipped by an import without being named, even if its neighborhood is another.
+- **An address that was listed by mistake counts for ever** once a line about it has been handed in, so the worst case never reaches zero. Nothing merges two addresses.
+- **Removing an address puts its cancelled orders out of every officer's sight,** and they can't be reopened. The question that's asked first doesn't mention them.
+- **A crew that couldn't tell may be sent twice.** Once that line is accepted, its order to inspect stays open and mentions no line.
+- **An order's days go by UTC,** so in the Americas it shows as overdue on the afternoon or evening of its due day.
+- **A house number in a report's search also matches the day.** In a report for 2027, "27 Oak Rd" leaves every line on Oak Rd, and the button offers to accept them all.
+- **"Keep mine / Use theirs" shows an id for a colleague's address,** when two people pick different addresses for one line. Both choices save the right home.
 
 ## What's proved
-The proofs are about the server, and four things limit them all:
-- Searching, filtering, reading a sheet, writing a download and drawing a screen are only tested. So is that the page shows each warning, and that its requests quote what it showed.
-- Knowing that two spellings are one home is only tested.
-- They go by account, so they can't tell if one person has two.
-- They take Stet's store and sign-in on trust.
+`stet prove` proves these of the server, for every input. The proofs go by account, so they can't tell if one person has two, and they take Stet's store and sign-in on trust.
 
-**The figures** (src/sorting.stet, src/tally.stet and src/on_record.stet), for any saved lines in any order:
-- A home is finished exactly when both halves were replaced or seen to be free of lead, and no lead that was seen has been left. A half that nobody could make out never counts as clear.
-- Whatever the unknown halves turn out to be, the street halves, private halves and homes left to dig are each between their best and worst case, and either case can happen.
-- A home's standing and the condition of each half go by all of its accepted lines and no others, in its record, the list and the download. Who the record and the download say replaced a half, and when, is only tested.
-- The overview's totals count every listed home once, each in one of the four standings, and its halves left are the street's and the private ones together.
-- A contractor's total credits are its accepted replacements, in its reports and in the officers' list. That list has every contractor.
-- Work left (src/work_left.stet) has every half that isn't clear and none that is, each in its right group, with the groups in order. The order within a group, and all else that a row says, are only tested.
+**Standings and totals follow the accepted lines.** A home is finished exactly when its accepted lines show both halves replaced or free of lead, with no lead left, and unknown never counts as clear. Its record, the list and the download all give that standing, and the overview counts every home once. The work that remains is between the best and the worst case, and either can happen. Each contractor's total credits are its accepted replacements, and no contractor is missing from the officers' list. Work left has just the halves that aren't clear, each in its right group, with the groups in order.
 
-**Every change follows these rules** (src/state.stet and src/state/), which the server also checks as it runs.
+**Every change to a line follows the rules.** A half's replacement is credited at most once at each listed address. Only a contractor's own people write its lines, and only an officer who had no hand in one decides on it. An accepted line can only be returned, and a return has a reason. A line that has been handed in is never deleted, its history only grows, and no line is dated in the future. Nobody moves a line on unless their request quoted it just as it stood. A form only saves a line at a home that's still listed under the address that it quoted. An import changes no saved line, and adds none that its contractor has handed in before.
 
-Lines and lists:
-- Only accepted lines count toward a home.
-- At each listed address, a half's replacement is credited at most once.
-- Only a contractor's own people write or change its lines. Only an officer who had no hand in a line accepts or returns it, and a return has a reason.
-- An accepted line can only be returned. A line that has been handed in is never deleted, and its history only grows.
-- Nobody hands in, withdraws, accepts or returns a line unless their request quoted it just as it stood. That includes a correction which hands it in again.
-- No line is dated later than today is anywhere on Earth.
-- Only an officer changes the addresses, the contractors or who works for whom. A contractor is never removed.
-- An address is never removed or rewritten while a line, a line's history or an open order names it. A history that the first release saved may still name one that had already gone.
+**No warning is skipped.** An officer is given a warning about each thing that NOTES.md lists for a waiting line, and none if none is due. A line that has one is only accepted by itself, by a request that quoted it. No return clears a half unless its request quoted the warning that says so. More lines that aren't accepted never take away a warning that one line has about another.
 
-Warnings:
-- A line that has a warning is only accepted by itself, and only if the officer's request quoted the warning.
-- A replacement has a warning if the pipe had no lead, or if another contractor has an open order on that half.
-- A line that was ever handed in with another address, half, material, replacement or day has a warning, which gives the latest such version. How that address is named is only tested.
-- A line has a warning about each other line on its half that clashes with it. Two lines clash if both replaced the half, or if one saw lead after the other replaced it. If they're from different contractors, lead seen on the same day clashes too.
-- They also clash if one saw lead and the other saw none, unless a replacement in between explains it. That replacement has to be accepted, or else be the line that saw the lead.
-- The other lines that count are the accepted, the waiting, and the returned ones that saw lead and replaced nothing.
-- More lines that aren't accepted never take away a warning that one line has about another (src/warnings.stet). That handing in a draft takes away no warning of any kind is only tested.
-- No return turns a half from lead to clear unless the officer's request quoted a warning that names the half and says whether the home becomes finished.
+**Orders and lists follow the rules too.** Only an officer changes the orders, the addresses, the contractors or who works for whom. A half never has two open orders, or one whose work is done. Done is final, a reopened order is the same order, and no cancellation or reopening is lost. Making or ending an order changes no standing or credit. An address stays as it is while a line, a history or an open order names it, and a contractor is never removed.
 
-Orders:
-- A half never has two open orders. A clear half has none, and an order to inspect is only open while its half is unknown.
-- Only an officer's change makes, ends or reopens an order. Who made, cancelled or reopened it, and when, is truly recorded.
-- A new order is to replace a lead half or inspect an unknown one, at a listed address, and isn't due before today.
-- An open order can only be cancelled with a reason, or marked done once its work is. Done is final.
-- A cancelled order can only be reopened, and keeps its contractor, kind, due day and maker. Its half must have no open order, its work must still be to do, and its home must still be listed under that address.
-- No cancellation or reopening is ever lost from a saved order, or rewritten.
+**Lines and orders are private.** The screens can only get a line or an order through two functions, which never give a contractor another's, or an officer a draft. What an accepted line found is shared with everyone in the program. "Our lines" says just which of the reader's own lines about that half are drafts, waiting or returned.
 
-**A valid request is accepted** (src/allowed.stet), so a server that refused everything wouldn't pass:
-- Writing, correcting, deleting, handing in, withdrawing, accepting and returning lines all succeed when NOTES.md allows them, and leave each line as was asked. A batch moves no other line.
-- An officer is given every warning that's due on a waiting line, and none if none is. Quoting those is enough to accept it by itself, unless it's a second replacement of its half.
-- The warning about returning an accepted line says just what the return will do, and quoting it is enough to go on. There's none if the return clears nothing.
-- A new address can be added, and one that no line or open order names can be changed or removed. That it's saved as it was typed is only tested.
-- Ordering succeeds just when the contractor and the day are valid, and each half is picked once, isn't clear, has no open order, and is as the request quoted it. It orders just those halves, from that contractor and for that day.
-- An open order can always be cancelled, and a cancelled one reopened whenever the rule above allows. Either is refused if the order has been reopened since the officer saw it. Reopening changes no other order.
-- Making, cancelling, reopening and finishing orders change nothing but the orders, so no standing, best or worst case, or credit.
-
-A valid request could still fail for its size, a full disk, a panic, or one of the checks in the next section.
-
-**A line's form** (src/lines.stet) only saves it at a home that's still listed under the address that the request quoted, in some spelling. That the page quotes the address as it read when it was chosen is only tested.
-
-**An import of lines** (src/imports.stet) changes no saved line, and adds none whose address and work are in the history of one of that contractor's lines. That it adds the other rows, and names what it skips, is only tested.
-
-**Who can read a line or an order** (src/access.stet). Screens can only read them through two functions, which never give a contractor another's line or order, or an officer a draft. What an accepted line found is shared with everyone in the program. That no count, warning or refusal hints at the rest is only tested.
-
-**"Our lines"** (src/our_orders.stet) says draft, waiting or returned just when the reader's own contractor has such a line about the order's half. The order of those words is only tested.
-
-## What's checked as it runs
-These aren't proved, but a change that breaks one saves nothing.
+**A valid request is accepted,** so a server that refused everything wouldn't pass. That's proved for writing and deciding on lines, for making, cancelling and reopening orders, and for adding an address or changing or removing one that isn't in use. Such a request could still fail for its size, a full disk, a panic, or one of these four rules, which aren't proved but are checked on every change:
 - A line's address is on the list.
 - No two addresses are spellings of one home, and no two contractors share a name.
 - Only an officer sets someone else's name.
-- No contractor adds a line at an address where it has 50 that are drafts, waiting or returned.
+- No contractor passes its limit of 50 lines at an address.
 
 ## What's only tested
-- The trend, the pace, the figures for each neighborhood and month, the half-done homes that still have lead, importing and downloading. Generated runs compare these with a plain model (src/whole_program.tests), which also says which requests are refused and which returns have a warning. It has four homes and work in six months, with corrections, withdrawals, imports, batches, orders, reopenings, removed addresses and restarts.
-- Which steps of a line's history each reader sees in each address's record, against the same model.
-- Work left's order and days, what's overdue, the overview's two counts and the order of a contractor's list, against the same model. Scenes check the filters, the download, the 1,000 halves that one press takes, and what a refusal names.
-- That valid changes to contractors, people and a named address's neighborhood are accepted, that a refusal says why, and what a warning says.
-- That the rules in src/state.stet refuse what they should, since one that allowed too much would be proved too.
-- That no count, warning or refusal gives a hidden line or a rival's order away, beyond an officer learning that an address has a draft, and that someone who is waiting sees nothing.
-- Which spellings are one home. Every form in the list above is tried on each path, and generated addresses check that different homes stay apart.
-- That a sheet gives just the rows that its spreadsheet had, or that were typed by hand, or else is refused, and that Enter in a line's form picks no home but the one that was typed.
-- What an import names, that a report's search finds the words of each row's work, note, reason and warnings, and that a report's Accept and Hand in take just the lines that its search and filter leave.
-- Starting on data that the first release saved (test/older_data.py). One town keeps every address, line and credit, and has no orders. Another, with two spellings of a home, stops the start and is left as it was. An order that a later release cancelled, when that was final, shows as it did and can be reopened.
-- Every screen, and what happens with a stale screen, two people at once, a lost reply or a crash.
+`stet test --scripts` tests the rest.
 
-test/largest_sheets.py runs the largest imports through the built server. With 60,000 addresses and 18,000 lines, the overview took about 0.1 seconds, accepting 1,000 lines 0.1, and the largest import 0.5. It also sends the longest searches and a sheet whose every row is named, and test/crowded_address.py hands in the most lines that one address can have, and moves them all 20 times. test/largest_orders.py orders all 40,000 halves of a town, where Work left, a contractor's list and its download each took about 0.1 seconds. It also cancels and reopens one order 200 times.
+- Tests drive every screen, including with a stale page, two people at once, a lost reply or a crash. That the page shows each warning, and that its requests quote what it showed, rests on them. So do the order of a line's warnings, and the words of each warning and refusal.
+- Searching, filtering, reading a sheet, writing a download and knowing that two spellings are one home are only tested. So is that an import adds the rows that it should, and names what it skips. The tests run this page's example, and try each word and spelling that it lists.
+- Generated runs compare the server with a plain model of a town of four homes. They cover the trend, the pace, the half-done homes that still have lead, the figures for each neighborhood and month, who replaced a half and when, the histories that each reader sees, what a row of Work left says, the order of those rows and of a contractor's orders, and what's overdue. They also check that handing in a draft takes away no warning of any kind.
+- That no count, warning or refusal hints at a hidden line or a rival's order is only tested, as is that someone who is waiting sees nothing.
+- That an address is saved as it was typed, and that valid changes to contractors, to people and to the neighborhood of an address that's in use are accepted, are only tested.
+- Each rule is broken on purpose, since one that allowed too much would be proved too.
+- Scripts start the built server on data that earlier releases saved, and run the largest imports, batches and orders through it. With 60,000 addresses and 18,000 lines, the overview took about 0.1 seconds, and the largest import 0.5.
 
 ## Finding your way
-- src/ is the server. Start with state.stet, which has the data and its rules, access.stet, which says who may see and do what, and sorting.stet.
-- older_data/ has four small stores that earlier releases saved, and the scripts that made them.
+AGENTS.md says how to work on the code.
+
+- src/ is the server. Start with state.stet, which has the data and lists its rules, access.stet, which says who may see and do what, and sorting.stet, which works out a home's standing.
 - site/src/ is the page, with a file for each screen. share/ has what both use, including address.stet, which knows the spellings.
+- Most tests are beside the code, in files that end in .tests. test/ has the scripts, and older_data/ has four small stores that earlier releases saved.
 - The page uses Stet's data tables, dialogs, menus, toasts, comboboxes, file button and icons. It leaves out tabs, since an officer needs both halves of a pipe in view at once, and the upload queue, since a sheet is read on the page and sent as text. Work left keeps its ticks in the data table's `selection`, under checkboxes of its own, since the table's are lost at each new page or search when a server does the paging. Stet has no part for charts, so those are drawn here.
 
 ## Putting it online
