@@ -1,8 +1,8 @@
 // What the scenes share, apart from `play` in main.tests.
 //
 // `Server.FILE.NAME(…)` makes the call that the page would. A client's `send` sends it and returns
-// the result, or fails as it would on the page. `post_call` returns the whole reply.
-// A helper whose name ends in -ing only makes such a call, and the rest send theirs.
+// the result, or fails as it would on the page. `post_call` returns the whole reply. A helper whose
+// name ends in -ing only makes such a call, and the rest send theirs.
 import calls { Edit, ExportCall, Seen }
 import test_tabs { BrowserTab, css }
 import time
